@@ -1,0 +1,158 @@
+// Shares a length among boxes by weight, and freezes each box that reaches a limit.
+
+// How long a box may be, and would like to be, in one direction. `preferred` may be outside the
+// limits, so that boxes which all prefer 0 come out in proportion to their weights.
+pub data Limits { min: Int = 0, preferred: Int = 0, max: Int? = none }
+  where min >= 0 and min <= (max else min)
+
+// Returns the allowed length that's nearest to `length`.
+pub fn Limits.nearest(self, length: Int) -> Int {
+  claim @allows(result)
+  claim if @allows(length) { result == length }
+
+  max(@min, min(length, @max else length))
+}
+
+pub spec fn Limits.allows(self, length: Int) -> Bool { @min <= length <= (@max else length) }
+
+// Returns the length that a box has when it neither grows nor shrinks.
+pub fn Limits.natural(self) -> Int { @nearest(@preferred) }
+
+pub data Item { limits: Limits, grow: Size = 0, shrink: Size = 0 }
+
+// Returns the least that sharing can leave this item.
+pub fn Item.shortest(self) -> Int {
+  if @shrink > 0 { @limits.min } else { @limits.natural() }
+}
+
+// Returns the most that sharing `space` can give this item.
+pub fn Item.longest(self, space: Int) -> Int {
+  if @grow > 0 { @limits.max else max(space, @limits.natural()) } else { @limits.natural() }
+}
+
+// Returns each item's length. They add up to `space`, or come as near to it as the items allow.
+pub fn share(items: [Item], space: Int) -> List<Int> {
+  claim result.size == items.size
+  claim every i, item in items { item.limits.allows(result[i]) }
+  claim every i, item in items { item.shortest() <= result[i] <= item.longest(space) }
+  claim result.sum()
+    == max(items.sum(item => item.shortest()), min(space, items.sum(item => item.longest(space))))
+
+  is_growing = items.sum(item => item.limits.natural()) < space
+  parts = items.map(item => if is_growing { growing(item, space) } else { shrinking(item) })
+  total = max(parts.sum(part => part.low), min(space, parts.sum(part => part.high)))
+  divide(parts, total)
+}
+
+// An item, once it's known whether the items grow or shrink. A frozen one has no weight.
+data Part { base: Int, weight: Size, low: Int, high: Int }
+  where 0 <= low <= high and (weight > 0 or low == base == high)
+
+fn frozen(length: Int) -> Part { Part { base: length, weight: 0, low: length, high: length } }
+
+fn growing(item: Item, space: Int) -> Part {
+  natural = item.limits.natural()
+  if item.grow == 0 { return frozen(natural) }
+  Part { base: item.limits.preferred, weight: item.grow, low: natural, high: item.longest(space) }
+}
+
+fn shrinking(item: Item) -> Part {
+  natural = item.limits.natural()
+  if item.shrink == 0 { return frozen(natural) }
+  Part { base: item.limits.preferred, weight: item.shrink, low: item.limits.min, high: natural }
+}
+
+// Each unit of weight gets `spare / weight` pixels. To keep that exact, lengths are compared in
+// *ticks*, of which a pixel has `weight`.
+data Rate { spare: Int, weight: Int } where weight > 0
+
+fn Rate.ticks(self, length: Int) -> i128 { i128(length) * @weight }
+fn Rate.offer(self, part: Part) -> i128 { @ticks(part.base) + i128(@spare) * part.weight }
+fn Rate.is_short(self, part: Part) -> Bool { @offer(part) < @ticks(part.low) }
+fn Rate.is_long(self, part: Part) -> Bool { @offer(part) > @ticks(part.high) }
+
+fn divide(parts: [Part], total: Int) -> List<Int> {
+  proved require parts.sum(part => part.low) <= total <= parts.sum(part => part.high)
+  claim result.size == parts.size and result.sum() == total
+  claim every i, part in parts { part.low <= result[i] <= part.high }
+
+  var rest = copy parts
+  loop {
+    invariant rest.size == parts.size
+    invariant every i, part in parts { part.low <= rest[i].low and rest[i].high <= part.high }
+    invariant rest.sum(part => part.low) <= total <= rest.sum(part => part.high)
+
+    weight = rest.sum(part => Int(part.weight))
+    if weight == 0 { return rest.map(part => part.base) }
+
+    rate = Rate { spare: total - rest.sum(part => part.base), weight }
+    if not rest.any(part => rate.is_short(part) or rate.is_long(part)) {
+      return round(rest, rate, total)
+    }
+
+    rest = freeze(rest, rate, total)
+  }
+}
+
+spec fn Rate.divides(self, parts: [Part], total: Int) -> Bool {
+  @weight == parts.sum(part => Int(part.weight)) and @spare == total - parts.sum(part => part.base)
+}
+
+// Freezes the parts on one side of their limits. If keeping to every limit would take more than
+// there is, the rate has to fall, so the parts that are too short now will stay too short.
+// Otherwise it has to rise, and those that are too long will stay so.
+fn freeze(parts: [Part], rate: Rate, total: Int) -> List<Part> {
+  proved require rate.divides(parts, total)
+  proved require parts.sum(part => part.low) <= total <= parts.sum(part => part.high)
+  claim result.size == parts.size
+  claim every i, part in parts { part.low <= result[i].low and result[i].high <= part.high }
+  claim result.sum(part => part.low) <= total <= result.sum(part => part.high)
+
+  var needed: i128 = 0
+  for at, part in parts {
+    // Freezing a part that's too long still leaves enough for the others' minimums, and so on.
+    invariant needed >= parts[..at].sum(each => rate.capped(each).low) * rate.weight
+    invariant needed <= parts[..at].sum(each => rate.raised(each).high) * rate.weight
+
+    needed += max(rate.ticks(part.low), min(rate.offer(part), rate.ticks(part.high)))
+  }
+
+  if needed > rate.ticks(total) {
+    parts.map(part => rate.raised(part))
+  } else {
+    parts.map(part => rate.capped(part))
+  }
+}
+
+fn Rate.raised(self, part: Part) -> Part {
+  if @is_short(part) { frozen(part.low) } else { part }
+}
+
+fn Rate.capped(self, part: Part) -> Part {
+  if @is_long(part) { frozen(part.high) } else { part }
+}
+
+// Rounds the edges between parts to the nearest pixel, and not their lengths, so that no pixel is
+// lost or gained.
+fn round(parts: [Part], rate: Rate, total: Int) -> List<Int> {
+  proved require rate.divides(parts, total)
+  proved require every part in parts { not rate.is_short(part) and not rate.is_long(part) }
+  claim result.size == parts.size and result.sum() == total
+  claim every i, part in parts { part.low <= result[i] <= part.high }
+
+  var lengths = List<Int>(), carry = i128(rate.weight / 2)
+  for at, part in parts {
+    invariant 0 <= carry < rate.weight and lengths.size == at
+    invariant every i in 0..at { parts[i].low <= lengths[i] <= parts[i].high }
+    invariant lengths.sum() * rate.weight + carry
+      == rate.weight / 2
+        + parts[..at].sum(each => each.base) * rate.weight
+        + parts[..at].sum(each => Int(each.weight)) * rate.spare
+
+    due = rate.offer(part) + carry
+    lengths.push(Int(due / rate.weight))
+    carry = due % rate.weight
+  }
+
+  lengths
+}
