@@ -1,0 +1,104 @@
+// Positions boxes along one line and across it. The line may be a row or a column.
+
+import ./share { Item, Limits, share }
+
+pub data Span { start: Int, length: Int }
+
+pub fn Span.end(self) -> Int { @start + @length }
+
+// Where the boxes of a line go if they can't grow enough to fill it. `space_between` widens the
+// gaps, and leaves a single box at the start.
+pub type Justify = start | center | end | space_between
+
+// Where a box goes across its line. `stretch` makes it as thick as the line, within its limits.
+pub type Align = stretch | start | center | end
+
+// Returns the total of the gaps between `count` boxes.
+pub fn gaps(count: Size, gap: Size) -> Int { max(count - 1, 0) * gap }
+
+// Returns the shortest space that holds these items.
+pub fn min_length(items: [Item], gap: Size) -> Int {
+  items.sum(item => item.shortest()) + gaps(items.size, gap)
+}
+
+// Returns the space that these items take when none grows or shrinks.
+pub fn natural_length(items: [Item], gap: Size) -> Int {
+  items.sum(item => item.limits.natural()) + gaps(items.size, gap)
+}
+
+// Shares `space` among the items, and puts them in order with at least `gap` between them.
+pub fn lay_along(items: [Item], space: Int, gap: Size, justify: Justify) -> List<Span> {
+  spec room = space - gap * (items.size - 1)
+  spec fits = items.sum(item => item.shortest()) <= room
+  spec can_fill = room <= items.sum(item => item.longest(room))
+
+  claim result.size == items.size
+  claim every i, item in items { item.limits.allows(result[i].length) }
+  claim every i in 1..result.size { result[i - 1].end() + gap <= result[i].start }
+  claim if items.size > 0 {
+    result[0].start >= 0 and (result[items.size - 1].end() <= space) == fits
+  }
+
+  // A filled line is covered exactly, from edge to edge.
+  claim if items.size > 0 and fits and can_fill {
+    result[0].start == 0
+      and result[items.size - 1].end() == space
+      and every i in 1..result.size { result[i - 1].end() + gap == result[i].start }
+  }
+
+  if items.is_empty() { return [] }
+
+  for_boxes = space - gaps(items.size, gap)
+  lengths = share(items, for_boxes)
+  unused = max(for_boxes - lengths.sum(), 0)
+
+  var spans = List<Span>(), packed = 0
+  for i, length in lengths {
+    invariant spans.size == i and packed == lengths[..i].sum() + i * gap
+    invariant every k in 0..i { spans[k].length == lengths[k] }
+    invariant if i > 0 {
+      spans[0].start == unused_before(0, items.size, unused, justify)
+        and spans[i - 1].end() + gap == packed + unused_before(i - 1, items.size, unused, justify)
+    }
+
+    invariant every k in 1..i { spans[k - 1].end() + gap <= spans[k].start }
+    invariant if unused == 0 {
+      every k in 1..i { spans[k - 1].end() + gap == spans[k].start }
+    }
+
+    spans.push(Span { start: packed + unused_before(i, items.size, unused, justify), length })
+    packed += length + gap
+  }
+
+  spans
+}
+
+// Returns how much of a line's unused space comes before the box at `index`.
+fn unused_before(index: Size, count: Size, unused: Int, justify: Justify) -> Int {
+  require index < count and unused >= 0
+  claim 0 <= result <= unused
+
+  match justify {
+    :start => 0
+    :center => unused / 2
+    :end => unused
+    :space_between => unused.mul_div(index, max(count - 1, 1), :floor) else never
+  }
+}
+
+// Sizes and positions one box across a line that's `space` thick.
+pub fn lay_across(limits: Limits, space: Int, align: Align) -> Span {
+  claim limits.allows(result.length) and result.start >= 0
+  claim (result.end() <= space) == (limits.min <= space)
+  claim if align is :stretch and limits.allows(space) { result == Span { start: 0, length: space } }
+
+  length = limits.nearest(if align is :stretch { space } else { min(limits.preferred, space) })
+  unused = max(space - length, 0)
+  start = match align {
+    :stretch | :start => 0
+    :center => unused / 2
+    :end => unused
+  }
+
+  Span { start, length }
+}
