@@ -1,1 +1,116 @@
 // Lays out nested rows and columns of boxes, for a program that draws its own dialogs.
+
+import idmap { IdMap }
+import ./src/node { BoxId, Node, NodeId, Nodes }
+import ./src/style { Style }
+
+// Why an edit was refused. The tree is then as it was.
+pub type Problem =
+  // The box has been removed, or never existed.
+  | no_such_box
+  // A number in the style is negative, or above max_number.
+  | bad_style
+  // The parent shows content, and so can't have children.
+  | is_content
+  // The root can't be moved or removed.
+  | is_root
+  // The new parent is the box itself, or is inside it.
+  | inside_itself
+  // The position is negative, or past the end of the parent's other children.
+  | bad_position
+
+// A dialog's boxes.
+pub type Tree { nodes: Nodes, root_id: NodeId }
+
+// Returns a tree that has only its root, which is a column with the default style.
+export fn Tree.new() -> Tree {
+  var nodes: Nodes = IdMap.new()
+  root_id = nodes.add(Node { style: Style {} })
+  Tree { nodes, root_id }
+}
+
+export fn Tree.root(self) -> BoxId { BoxId(@root_id) }
+
+// Adds a row or a column as the last child of `parent`. If it's left empty, it's a spacer.
+export fn Tree.add_box(edit self, parent: BoxId, style: Style) -> BoxId fails Problem {
+  @add(parent, Node { style })
+}
+
+// Adds a box that shows content, as the last child of `parent`. `widget` is any number that tells
+// you which content it is, such as an index or an address.
+export fn Tree.add_content(edit self, parent: BoxId, widget: u64, style: Style) -> BoxId
+    fails Problem {
+  @add(parent, Node { style, widget })
+}
+
+export fn Tree.style(self, box: BoxId) -> Style fails Problem { @nodes.at(@find(box)).style }
+
+export fn Tree.set_style(edit self, box: BoxId, style: Style) fails Problem {
+  id = @find(box)
+  if not style.is_valid() { fail :bad_style }
+  @nodes.at(id).style = style
+}
+
+// Makes a box a child of `parent`, with `position` of its other children before it.
+export fn Tree.move(edit self, box: BoxId, parent: BoxId, position: Int) fails Problem {
+  id = @find(box)
+  parent_id = @find_parent(parent)
+  if id == @root_id { fail :is_root }
+  if @is_within(parent_id, id) { fail :inside_itself }
+  if not 0 <= position <= @nodes.at(parent_id).children.count(child => child != id) {
+    fail :bad_position
+  }
+
+  @detach(id)
+  @attach(id, parent_id, position)
+}
+
+// Removes a box and everything inside it.
+export fn Tree.remove(edit self, box: BoxId) fails Problem {
+  id = @find(box)
+  if id == @root_id { fail :is_root }
+
+  @detach(id)
+  var doomed: List<NodeId> = [id]
+  while doomed.pop() is some(next) {
+    removed = @nodes.remove(next) else panic("a box's children are in the tree")
+    doomed.extend(removed.children)
+  }
+}
+
+fn Tree.find(self, box: BoxId) -> NodeId fails Problem {
+  id = box.node_id() else fail :no_such_box
+  if not @nodes.has(id) { fail :no_such_box }
+  id
+}
+
+fn Tree.find_parent(self, box: BoxId) -> NodeId fails Problem {
+  id = @find(box)
+  if @nodes.at(id).widget is not none { fail :is_content }
+  id
+}
+
+fn Tree.is_within(self, id: NodeId, outer: NodeId) -> Bool {
+  var at = id
+  while at != outer { at = @nodes.at(at).parent else return false }
+  true
+}
+
+fn Tree.add(edit self, parent: BoxId, take node: Node) -> BoxId fails Problem {
+  parent_id = @find_parent(parent)
+  if not node.style.is_valid() { fail :bad_style }
+
+  id = @nodes.add(node)
+  @attach(id, parent_id, @nodes.at(parent_id).children.size)
+  BoxId(id)
+}
+
+fn Tree.attach(edit self, id: NodeId, parent: NodeId, position: Int) {
+  @nodes.at(id).parent = parent
+  @nodes.at(parent).children.insert(position, id)
+}
+
+fn Tree.detach(edit self, id: NodeId) {
+  parent = @nodes.at(id).parent.take() else panic("only the root has no parent")
+  @nodes.at(parent).children.retain(child => child != id)
+}
