@@ -1,8 +1,11 @@
 // Lays out nested rows and columns of boxes, for a program that draws its own dialogs.
 
 import idmap { IdMap }
+import ./src/content { Content, LayoutProblem }
+import ./src/line { Extent }
 import ./src/node { BoxId, Node, NodeId, Nodes }
 import ./src/style { Style }
+import ./src/widths
 
 // Why an edit was refused. The tree is then as it was.
 pub type Problem =
@@ -40,7 +43,7 @@ export fn Tree.add_box(edit self, parent: BoxId, style: Style) -> BoxId fails Pr
 // you which content it is, such as an index or an address.
 export fn Tree.add_content(edit self, parent: BoxId, widget: u64, style: Style) -> BoxId
     fails Problem {
-  @add(parent, Node { style, widget })
+  @add(parent, Node { style, content: Content(widget) })
 }
 
 export fn Tree.style(self, box: BoxId) -> Style fails Problem { @nodes.at(@find(box)).style }
@@ -78,6 +81,13 @@ export fn Tree.remove(edit self, box: BoxId) fails Problem {
   }
 }
 
+// Returns the narrowest that the root can be, and its width if nothing grows or shrinks.
+export fn Tree.widths(edit self, measure_widths: fn(u64) -> Extent) -> Extent fails LayoutProblem {
+  widths.measure(edit @nodes, @root_id, measure_widths)
+  limits = @nodes.at(@root_id).width_limits()
+  Extent { min: limits.min, natural: limits.natural() }
+}
+
 fn Tree.find(self, box: BoxId) -> NodeId fails Problem {
   id = box.node_id() else fail :no_such_box
   if not @nodes.has(id) { fail :no_such_box }
@@ -86,7 +96,7 @@ fn Tree.find(self, box: BoxId) -> NodeId fails Problem {
 
 fn Tree.find_parent(self, box: BoxId) -> NodeId fails Problem {
   id = @find(box)
-  if @nodes.at(id).widget is not none { fail :is_content }
+  if @nodes.at(id).content is not none { fail :is_content }
   id
 }
 

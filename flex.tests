@@ -3,7 +3,7 @@ import ./src/style { Edges, Sizing, max_number }
 // Shows the tree's shape, as in "(1 (2 3))".
 fn outline(tree: Tree, id: NodeId) -> Text {
   node = tree.nodes.at(id)
-  if node.widget is some(widget) { return "{widget}" }
+  if node.content is some(content) { return "{content.widget}" }
   "({node.children.map(child => outline(tree, child)).join(" ")})"
 }
 

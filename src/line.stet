@@ -16,14 +16,27 @@ pub type Align = stretch | start | center | end
 // Returns the total of the gaps between `count` boxes.
 pub fn gaps(count: Size, gap: Size) -> Int { max(count - 1, 0) * gap }
 
-// Returns the shortest space that holds these items.
-pub fn min_length(items: [Item], gap: Size) -> Int {
-  items.sum(item => item.shortest()) + gaps(items.size, gap)
+// The least that something needs in one direction, and what it would take if it had room. For
+// text, those widths are its longest word and its whole length.
+pub data Extent { min: Int, natural: Int }
+
+// Returns how long a line of these items is.
+pub fn extent_along(items: [Item], gap: Size) -> Extent {
+  Extent {
+    min: items.sum(item => item.shortest()) + gaps(items.size, gap),
+    natural: items.sum(item => item.limits.natural()) + gaps(items.size, gap),
+  }
 }
 
-// Returns the space that these items take when none grows or shrinks.
-pub fn natural_length(items: [Item], gap: Size) -> Int {
-  items.sum(item => item.limits.natural()) + gaps(items.size, gap)
+// Returns how thick a line is, given its items' limits across it.
+pub fn extent_across(items: [Item]) -> Extent {
+  var extent = Extent { min: 0, natural: 0 }
+  for item in items {
+    extent.min = max(extent.min, item.limits.min)
+    extent.natural = max(extent.natural, item.limits.natural())
+  }
+
+  extent
 }
 
 // Shares `space` among the items, and puts them in order with at least `gap` between them.

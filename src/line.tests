@@ -22,8 +22,8 @@ test "a line that's filled or too long starts at the edge, whatever justify says
 
 test "a line's lengths count the gaps between boxes, and only those" {
   items = [rigid(10), Item { limits: Limits { min: 5, preferred: 20 }, shrink: 1 }]
-  expect min_length(items, 2) == 17 and natural_length(items, 2) == 32
-  expect min_length([], 2) == 0
+  expect extent_along(items, 2) == Extent { min: 17, natural: 32 }
+  expect extent_along([], 2) == Extent { min: 0, natural: 0 }
 }
 
 const label = Limits { min: 10, preferred: 20, max: 40 }

@@ -1,7 +1,10 @@
 // A box as the tree stores it.
 
 import idmap { Id, IdMap }
-import ./style { Style }
+import ./content { Content }
+import ./line { Extent }
+import ./share { Item, Limits }
+import ./style { Sizing, Style }
 
 pub type Nodes = IdMap<Node>
 pub type NodeId = Id<Node>
@@ -18,5 +21,34 @@ pub data Node {
   parent: NodeId? = none,
   children: List<NodeId> = [],
   // A box that shows one of the caller's widgets has no children.
-  widget: u64? = none,
+  content: Content? = none,
+  // What its content or its children need, not counting its padding.
+  inner_widths: Extent? = none,
+}
+
+pub fn Node.widths(self) -> Extent { @inner_widths else panic("widths are measured first") }
+
+pub fn Node.width_limits(self) -> Limits {
+  limits(@style.width, @style.padding.horizontal(), @widths())
+}
+
+// Returns this box as an item of its parent's row or column.
+pub fn Node.item(self, limits: Limits) -> Item {
+  Item { limits, grow: @style.grow, shrink: @style.shrink }
+}
+
+// Combines what the caller asked for with what's inside the box.
+fn limits(sizing: Sizing, padding: Size, inner: Extent) -> Limits {
+  spec needed = padding + if sizing.clips { 0 } else { inner.min }
+
+  require inner.min >= 0
+  claim result.min == max(sizing.min, needed)
+  claim result.max == sizing.max.map(most => max(most, result.min))
+
+  least = max(sizing.min, padding + if sizing.clips { 0 } else { inner.min })
+  Limits {
+    min: least,
+    preferred: sizing.preferred else (padding + inner.natural),
+    max: sizing.max.map(most => max(most, least)),
+  }
 }

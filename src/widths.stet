@@ -1,0 +1,39 @@
+// The first pass, which works out how wide each box has to be and would like to be.
+
+import ./content { LayoutProblem }
+import ./line { Extent }
+import ./node { Node, NodeId, Nodes }
+import ./share { Item }
+
+pub fn measure(edit nodes: Nodes, root: NodeId, measure_content: fn(u64) -> Extent)
+    fails LayoutProblem {
+  // The passes keep lists and don't recurse, so that no tree is too deep for the caller's stack.
+  var pending: List<NodeId> = [root], parents_first = List<NodeId>()
+  while pending.pop() is some(id) {
+    parents_first.push(id)
+    pending.extend(nodes.at(id).children)
+  }
+
+  for id in reverse parents_first {
+    widths = if nodes.at(id).content is some(content) {
+      content.widths(measure_content)
+    } else {
+      of_children(nodes, nodes.at(id))
+    }
+
+    nodes.at(id).inner_widths = widths
+  }
+}
+
+// Returns a box's children, ready to share its width.
+pub fn items(nodes: Nodes, node: Node) -> List<Item> {
+  node.children.map(id => nodes.at(id).item(nodes.at(id).width_limits()))
+}
+
+fn of_children(nodes: Nodes, node: Node) -> Extent {
+  children = items(nodes, node)
+  match node.style.flow {
+    :column => line.extent_across(children)
+    :row => line.extent_along(children, node.style.gap)
+  }
+}

@@ -1,0 +1,36 @@
+import ../src/line { Extent }
+import ../src/style { Edges, Sizing, Style }
+import ./dialog { Dialog }
+
+test "a row needs all its children's widths, and a column only its widest" {
+  var dialog = Dialog(Style { padding: Edges { left: 1, right: 2 } })
+  row = dialog.tree.add_box(dialog.root(), Style { flow: :row, gap: 5 })
+  _ = dialog.add(row, :text(4, 10), Style { shrink: 1 })
+  _ = dialog.add(row, :text(3, 10))
+  expect dialog.widths() == Extent { min: 48, natural: 78 }
+
+  _ = dialog.add(dialog.root(), :text(20, 10))
+  expect dialog.widths() == Extent { min: 48, natural: 203 }
+}
+
+fn picture_widths(width: Sizing) -> Extent {
+  var dialog = Dialog(Style {})
+  _ = dialog.add(dialog.root(), :picture(50, 10), Style { width, padding: Edges { left: 4 } })
+  dialog.widths()
+}
+
+test "a box is never narrower than its content, unless it clips" {
+  expect picture_widths(Sizing { min: 20 }) == Extent { min: 54, natural: 54 }
+  expect picture_widths(Sizing { min: 80 }) == Extent { min: 80, natural: 80 }
+  expect picture_widths(Sizing { max: 20 }) == Extent { min: 54, natural: 54 }
+  expect picture_widths(Sizing { preferred: 70 }) == Extent { min: 54, natural: 70 }
+  expect picture_widths(Sizing { clips: true }) == Extent { min: 4, natural: 54 }
+  expect picture_widths(Sizing { max: 20, clips: true }) == Extent { min: 4, natural: 20 }
+}
+
+test "a width that's out of range is refused, and names its widget" {
+  var dialog = Dialog(Style {})
+  _ = dialog.add(dialog.root(), :text(1, 10))
+  _ = dialog.add(dialog.root(), :picture(each(-1, 2_147_483_648), 10))
+  expect dialog.widths() fails :bad_measurement(1)
+}
