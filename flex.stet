@@ -1,10 +1,12 @@
 // Lays out nested rows and columns of boxes, for a program that draws its own dialogs.
 
 import idmap { IdMap }
-import ./src/content { Content, LayoutProblem }
+import ./src/content { Content, Height, LayoutProblem }
+import ./src/heights
 import ./src/line { Extent }
 import ./src/node { BoxId, Node, NodeId, Nodes }
-import ./src/style { Style }
+import ./src/place { Overflow, Placed, Rect, place }
+import ./src/style { Style, is_in_range }
 import ./src/widths
 
 // Why an edit was refused. The tree is then as it was.
@@ -21,6 +23,16 @@ pub type Problem =
   | inside_itself
   // The position is negative, or past the end of the parent's other children.
   | bad_position
+
+pub data Layout {
+  // Every box, in drawing order. The root is first, and each parent comes before its children.
+  boxes: List<Placed>,
+  // How far the root reaches past the window.
+  overflow: Overflow,
+  // The least that the root can be. Its height is for the width that it has now.
+  min_width: Int,
+  min_height: Int,
+}
 
 // A dialog's boxes.
 pub type Tree { nodes: Nodes, root_id: NodeId }
@@ -82,11 +94,44 @@ export fn Tree.remove(edit self, box: BoxId) fails Problem {
 }
 
 // Returns the narrowest that the root can be, and its width if nothing grows or shrinks.
-export fn Tree.widths(edit self, measure_widths: fn(u64) -> Extent) -> Extent fails LayoutProblem {
+export fn Tree.widths(edit self, measure_widths: fn(widget: u64) -> Extent) -> Extent
+    fails LayoutProblem {
   widths.measure(edit @nodes, @root_id, measure_widths)
   limits = @nodes.at(@root_id).width_limits()
   Extent { min: limits.min, natural: limits.natural() }
 }
+
+// Lays the boxes out in a window. If its width or height is none, the root takes its natural one.
+//
+// `measure_widths` says how narrow a widget's content can be, and how wide it would like to be.
+// `measure_height` says how tall it is at a width, which is never below that minimum. Neither may
+// use this tree.
+export fn Tree.layout(
+  edit self,
+  width: Int?,
+  height: Int?,
+  measure_widths: fn(widget: u64) -> Extent,
+  measure_height: fn(widget: u64, width: Int) -> Height,
+) -> Layout fails LayoutProblem {
+  if not (is_in_range(width else 0) and is_in_range(height else 0)) { fail :bad_size }
+
+  widths.measure(edit @nodes, @root_id, measure_widths)
+  across = @nodes.at(@root_id).width_limits()
+  root_width = across.nearest(width else across.preferred)
+
+  heights.measure(edit @nodes, @root_id, root_width, measure_height)
+  down = @nodes.at(@root_id).height_limits()
+  root_height = down.nearest(height else down.preferred)
+
+  Layout {
+    boxes: place(@nodes, @root_id, Rect { x: 0, y: 0, width: root_width, height: root_height }),
+    overflow: Overflow { right: excess(root_width, width), bottom: excess(root_height, height) },
+    min_width: across.min,
+    min_height: down.min,
+  }
+}
+
+fn excess(length: Int, window: Int?) -> Int { max(length - (window else length), 0) }
 
 fn Tree.find(self, box: BoxId) -> NodeId fails Problem {
   id = box.node_id() else fail :no_such_box

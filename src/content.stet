@@ -3,6 +3,9 @@
 import ./line { Extent }
 import ./style { is_in_range }
 
+// How tall content is at some width.
+pub data Height { height: Int }
+
 pub type LayoutProblem =
   // The width or height to lay out in is negative, or above max_number.
   | bad_size
@@ -19,5 +22,12 @@ pub fn Content.widths(self, measure: fn(u64) -> Extent) -> Extent fails LayoutPr
     fail :bad_measurement(@widget)
   }
 
+  answer
+}
+
+pub fn Content.height_at(self, width: Int, measure: fn(u64, Int) -> Height) -> Height
+    fails LayoutProblem {
+  answer = measure(@widget, width)
+  if not is_in_range(answer.height) { fail :bad_measurement(@widget) }
   answer
 }

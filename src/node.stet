@@ -2,7 +2,7 @@
 
 import idmap { Id, IdMap }
 import ./content { Content }
-import ./line { Extent }
+import ./line { Align, Extent, Span }
 import ./share { Item, Limits }
 import ./style { Sizing, Style }
 
@@ -24,13 +24,42 @@ pub data Node {
   content: Content? = none,
   // What its content or its children need, not counting its padding.
   inner_widths: Extent? = none,
+  fit: Fit? = none,
+}
+
+// How the inside of a box comes out at one width.
+pub data Fit {
+  // The box's width, with its padding.
+  width: Int,
+  // Where each child goes from left to right.
+  spans: List<Span>,
+  // What its content or its children then need, not counting its padding.
+  heights: Extent = Extent { min: 0, natural: 0 },
 }
 
 pub fn Node.widths(self) -> Extent { @inner_widths else panic("widths are measured first") }
+pub fn Node.fitted(self) -> read Fit { @fit else panic("a box is fitted before it's used") }
 
 pub fn Node.width_limits(self) -> Limits {
   limits(@style.width, @style.padding.horizontal(), @widths())
 }
+
+pub fn Node.height_limits(self) -> Limits {
+  limits(@style.height, @style.padding.vertical(), @fitted().heights)
+}
+
+// Returns the width that the contents are laid out in, if the box is `width` wide. That's more than
+// its inner width if it clips them, so that they aren't squeezed.
+pub fn Node.room_across(self, width: Int) -> Int {
+  max(width - @style.padding.horizontal(), @widths().min)
+}
+
+// The same for its height.
+pub fn Node.room_down(self, height: Int) -> Int {
+  max(height - @style.padding.vertical(), @fitted().heights.min)
+}
+
+pub fn Node.align_of(self, child: Node) -> Align { child.style.align_self else @style.align }
 
 // Returns this box as an item of its parent's row or column.
 pub fn Node.item(self, limits: Limits) -> Item {
