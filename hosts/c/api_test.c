@@ -1,0 +1,104 @@
+// Calls the library as a C program does. The layout rules themselves are tested in Stet.
+#include <stdio.h>
+#include <stdlib.h>
+#include "flex.h"
+
+#define EXPECT(condition) \
+  do { \
+    if (!(condition)) { \
+      fprintf(stderr, "%s:%d: failed: %s\n", __FILE__, __LINE__, #condition); \
+      exit(1); \
+    } \
+  } while (0)
+
+// Every widget is text whose words are 10 pixels square.
+typedef struct {
+  int64_t words[3];
+} Widgets;
+
+static flex_Extent measure_widths(void *context, uint64_t widget) {
+  Widgets *widgets = context;
+  return (flex_Extent){.min = 10, .natural = widgets->words[widget] * 10};
+}
+
+static flex_Height measure_height(void *context, uint64_t widget, int64_t width) {
+  Widgets *widgets = context;
+  int64_t per_line = width / 10;
+  return (flex_Height){.height = (widgets->words[widget] + per_line - 1) / per_line * 10};
+}
+
+static flex_LayoutOrLayoutProblem try_layout(flex_Tree *tree, Widgets *widgets, int64_t width) {
+  return flex_Tree_layout(tree, (flex_IntOrNone){true, width}, (flex_IntOrNone){0},
+                          measure_widths, widgets, measure_height, widgets);
+}
+
+static flex_Layout lay_out(flex_Tree *tree, Widgets *widgets, int64_t width) {
+  flex_LayoutOrLayoutProblem result = try_layout(tree, widgets, width);
+  EXPECT(result.kind == flex_LayoutOrLayoutProblem_ok);
+  return result.ok;
+}
+
+static flex_BoxId added(flex_BoxIdOrProblem result) {
+  EXPECT(result.kind == flex_BoxIdOrProblem_ok);
+  return result.ok;
+}
+
+static bool is_at(flex_Placed box, int64_t x, int64_t y, int64_t width, int64_t height) {
+  return box.rect.x == x && box.rect.y == y && box.rect.width == width && box.rect.height == height;
+}
+
+// Builds a row of widgets 0 and 1, and returns the box of widget 1.
+static flex_BoxId build_row(flex_Tree *tree) {
+  flex_Tree_new(tree);
+  flex_BoxId root = flex_Tree_root(tree);
+  flex_BoxId row = added(flex_Tree_add_box(tree, &root, &(flex_Style){.flow = flex_Flow_row, .gap = 5}));
+  added(flex_Tree_add_content(tree, &row, 0, &(flex_Style){0}));
+  return added(flex_Tree_add_content(tree, &row, 1, &(flex_Style){.grow = 1, .shrink = 1}));
+}
+
+static void a_row_is_filled_or_overflows(void) {
+  flex_Tree tree;
+  flex_BoxId second = build_row(&tree);
+  Widgets widgets = {.words = {2, 9}};
+
+  flex_Layout layout = lay_out(&tree, &widgets, 60);
+  EXPECT(layout.boxes.size == 4 && layout.overflow.right == 0);
+  EXPECT(!layout.boxes.data[1].widget.is_some);
+  EXPECT(is_at(layout.boxes.data[2], 0, 0, 20, 30));
+  EXPECT(is_at(layout.boxes.data[3], 25, 0, 35, 30));
+  EXPECT(layout.boxes.data[3].widget.value == 1 && layout.boxes.data[3].box.number == second.number);
+  flex_drop_Layout(&layout);
+
+  layout = lay_out(&tree, &widgets, 30);
+  EXPECT(layout.overflow.right == 5 && layout.min_width == 35 && layout.min_height == 90);
+  flex_drop_Layout(&layout);
+  flex_drop_Tree(&tree);
+}
+
+static void mistakes_are_refused_and_the_tree_survives(void) {
+  flex_Tree tree;
+  build_row(&tree);
+  flex_BoxId root = flex_Tree_root(&tree);
+  Widgets widgets = {.words = {2, -1}};
+
+  flex_BoxIdOrProblem box = flex_Tree_add_box(&tree, &root, &(flex_Style){.gap = -1});
+  EXPECT(box.kind == flex_BoxIdOrProblem_failed && box.failed == flex_Problem_bad_style);
+  flex_NothingOrProblem removal = flex_Tree_remove(&tree, &(flex_BoxId){0});
+  EXPECT(removal.kind == flex_NothingOrProblem_failed && removal.failed == flex_Problem_no_such_box);
+
+  flex_LayoutOrLayoutProblem result = try_layout(&tree, &widgets, 60);
+  EXPECT(result.kind == flex_LayoutOrLayoutProblem_failed);
+  EXPECT(result.failed.kind == flex_LayoutProblem_bad_measurement && result.failed.bad_measurement == 1);
+
+  widgets.words[1] = 9;
+  flex_Layout layout = lay_out(&tree, &widgets, 60);
+  EXPECT(layout.boxes.size == 4 && is_at(layout.boxes.data[3], 25, 0, 35, 30));
+  flex_drop_Layout(&layout);
+  flex_drop_Tree(&tree);
+}
+
+int main(void) {
+  a_row_is_filled_or_overflows();
+  mistakes_are_refused_and_the_tree_survives();
+  puts("api_test passed");
+}
