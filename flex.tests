@@ -68,6 +68,7 @@ test "a style with a number out of range is refused" {
     Style { grow: bad },
     Style { shrink: bad },
     Style { gap: bad },
+    Style { line_gap: bad },
   ]
 
   var tree = Tree.new()

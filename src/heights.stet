@@ -4,7 +4,7 @@ import ./content { Height, LayoutProblem }
 import ./line { Extent, Span }
 import ./node { Fit, Node, NodeId, Nodes }
 import ./share { Item }
-import ./widths
+import ./row
 
 pub fn measure(edit nodes: Nodes, root: NodeId, width: Int, measure_content: fn(u64, Int) -> Height)
     fails LayoutProblem {
@@ -22,37 +22,38 @@ pub fn measure(edit nodes: Nodes, root: NodeId, width: Int, measure_content: fn(
       height = content.height_at(room, measure_content).height
       fit.heights = Extent { min: height, natural: height }
     } else {
-      fit.heights = of_children(nodes, nodes.at(id))
+      fit.heights = of_children(nodes, nodes.at(id), fit)
     }
 
     nodes.at(id).fit = fit
   }
 }
 
-// Returns a box's children, ready to share its height.
-pub fn items(nodes: Nodes, node: Node) -> List<Item> {
+// Returns a column's children, ready to share its height.
+fn items(nodes: Nodes, node: Node) -> List<Item> {
   node.children.map(id => nodes.at(id).item(nodes.at(id).height_limits()))
 }
 
 // Starts a box's fit, with all but its heights.
 fn divide_width(nodes: Nodes, node: Node, width: Int) -> Fit {
-  room = node.room_across(width)
-  spans: List<Span> = match node.style.flow {
-    :column => node.children.map(id => {
-      child = nodes.at(id)
-      line.lay_across(child.width_limits(), room, node.align_of(child))
-    })
-    :row => line.lay_along(widths.items(nodes, node), room, node.style.gap, node.style.justify)
-  }
+  match node.style.flow {
+    :column => {
+      room = node.room_across(width)
+      spans = node.children.map(id => {
+        child = nodes.at(id)
+        line.lay_across(child.width_limits(), room, node.align_of(child))
+      })
 
-  Fit { width, spans }
+      Fit { width, spans }
+    }
+    :row | :wrapping_row => row.divide_width(nodes, node, width)
+  }
 }
 
-fn of_children(nodes: Nodes, node: Node) -> Extent {
-  children = items(nodes, node)
+fn of_children(nodes: Nodes, node: Node, fit: Fit) -> Extent {
   match node.style.flow {
-    :column => line.extent_along(children, node.style.gap)
-    :row => line.extent_across(children)
+    :column => line.extent_along(items(nodes, node), node.style.gap)
+    :row | :wrapping_row => row.heights(nodes, node, fit.lines)
   }
 }
 
@@ -61,9 +62,6 @@ pub fn divide_height(nodes: Nodes, node: Node, height: Int) -> List<Span> {
   room = node.room_down(height)
   match node.style.flow {
     :column => line.lay_along(items(nodes, node), room, node.style.gap, node.style.justify)
-    :row => node.children.map(id => {
-      child = nodes.at(id)
-      line.lay_across(child.height_limits(), room, node.align_of(child))
-    })
+    :row | :wrapping_row => row.divide_height(nodes, node, room)
   }
 }

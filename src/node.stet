@@ -5,6 +5,7 @@ import ./content { Content }
 import ./line { Align, Extent, Span }
 import ./share { Item, Limits }
 import ./style { Sizing, Style }
+import ./wrap { Run }
 
 pub type Nodes = IdMap<Node>
 pub type NodeId = Id<Node>
@@ -33,6 +34,8 @@ pub data Fit {
   width: Int,
   // Where each child goes from left to right.
   spans: List<Span>,
+  // Which children are on each line of a row. A column has no lines.
+  lines: List<Run> = [],
   // What its content or its children then need, not counting its padding.
   heights: Extent = Extent { min: 0, natural: 0 },
 }

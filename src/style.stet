@@ -7,8 +7,9 @@ export const max_number = 2_147_483_647
 
 pub fn is_in_range(number: Int) -> Bool { 0 <= number <= max_number }
 
-// How a box arranges its children.
-pub type Flow = column | row
+// How a box arranges its children. A wrapping row starts a new line when the next child doesn't fit
+// at its natural width.
+pub type Flow = column | row | wrapping_row
 
 // A box's width or height in pixels, including its padding.
 pub data Sizing {
@@ -43,6 +44,8 @@ pub data Style {
   flow: Flow = :column,
   // The space between one child and the next.
   gap: Int = 0,
+  // The space between the lines of a wrapping row.
+  line_gap: Int = 0,
   justify: Justify = :start,
   align: Align = :stretch,
 }
@@ -52,7 +55,7 @@ pub fn Style.is_valid(self) -> Bool {
   Edges { left, top, right, bottom } = @padding
   @width.is_valid()
     and @height.is_valid()
-    and [left, top, right, bottom, @grow, @shrink, @gap].all(is_in_range)
+    and [left, top, right, bottom, @grow, @shrink, @gap, @line_gap].all(is_in_range)
 }
 
 fn Sizing.is_valid(self) -> Bool { [@min, @preferred else 0, @max else 0].all(is_in_range) }

@@ -35,5 +35,9 @@ fn of_children(nodes: Nodes, node: Node) -> Extent {
   match node.style.flow {
     :column => line.extent_across(children)
     :row => line.extent_along(children, node.style.gap)
+    :wrapping_row => Extent {
+      min: children.map(child => child.shortest()).max() else 0,
+      natural: line.extent_along(children, node.style.gap).natural,
+    }
   }
 }

@@ -1,0 +1,60 @@
+// Breaks a row into lines.
+
+import ./share { Item }
+
+// The items from `start` up to but not including `end`.
+pub data Run { start: Size, end: Size }
+
+// Puts as many items on each line as fit at their natural widths. One that's wider than `space` has
+// a line to itself.
+pub fn wrap(items: [Item], space: Int, gap: Size) -> List<Run> {
+  // Every item is on exactly one line, in order.
+  claim result.is_empty() == items.is_empty()
+  claim if result.size > 0 {
+    result[0].start == 0 and result[result.size - 1].end == items.size
+  }
+
+  claim every i in 1..result.size { result[i - 1].end == result[i].start }
+  claim every run in result { is_full_line(items, run, space, gap) }
+
+  var runs = List<Run>(), start = 0
+  while start < items.size {
+    invariant 0 <= start <= items.size and runs.is_empty() == (start == 0)
+    invariant if runs.size > 0 { runs[0].start == 0 and runs[runs.size - 1].end == start }
+    invariant every i in 1..runs.size { runs[i - 1].end == runs[i].start }
+    invariant every run in runs { is_full_line(items, run, space, gap) }
+
+    run = line_from(items, start, space, gap)
+    runs.push(run)
+    start = run.end
+  }
+
+  runs
+}
+
+fn line_from(items: [Item], start: Size, space: Int, gap: Size) -> Run {
+  require start < items.size
+  claim result.start == start and is_full_line(items, result, space, gap)
+
+  var end = start + 1, used = items[start].limits.natural()
+  while end < items.size and used + gap + items[end].limits.natural() <= space {
+    invariant start < end <= items.size and used == natural_width(items[start..end], gap)
+    invariant end == start + 1 or used <= space
+
+    used += gap + items[end].limits.natural()
+    end += 1
+  }
+
+  Run { start, end }
+}
+
+// The line isn't empty, it's only too wide if it has one item, and the next item wouldn't fit.
+pub spec fn is_full_line(items: [Item], run: Run, space: Int, gap: Int) -> Bool {
+  run.start < run.end <= items.size
+    and (run.end == run.start + 1 or natural_width(items[run.start..run.end], gap) <= space)
+    and (run.end == items.size or natural_width(items[run.start..run.end + 1], gap) > space)
+}
+
+spec fn natural_width(items: [Item], gap: Int) -> Int {
+  items.sum(item => item.limits.natural()) + (items.size - 1) * gap
+}
