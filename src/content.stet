@@ -4,7 +4,11 @@ import ./line { Extent }
 import ./style { is_in_range }
 
 // How tall content is at some width.
-pub data Height { height: Int }
+pub data Height {
+  height: Int,
+  // From the top to where the first line of text sits. A picture has none.
+  baseline: Int? = none,
+}
 
 pub type LayoutProblem =
   // The width or height to lay out in is negative, or above max_number.
@@ -28,6 +32,9 @@ pub fn Content.widths(self, measure: fn(u64) -> Extent) -> Extent fails LayoutPr
 pub fn Content.height_at(self, width: Int, measure: fn(u64, Int) -> Height) -> Height
     fails LayoutProblem {
   answer = measure(@widget, width)
-  if not is_in_range(answer.height) { fail :bad_measurement(@widget) }
+  if not (is_in_range(answer.height) and is_in_range(answer.baseline else 0)) {
+    fail :bad_measurement(@widget)
+  }
+
   answer
 }

@@ -2,7 +2,7 @@
 
 import ./content { Height, LayoutProblem }
 import ./line { Extent, Span }
-import ./node { Fit, Node, NodeId, Nodes }
+import ./node { FirstText, Fit, Node, NodeId, Nodes }
 import ./share { Item }
 import ./row
 
@@ -19,10 +19,11 @@ pub fn measure(edit nodes: Nodes, root: NodeId, width: Int, measure_content: fn(
     var fit = divided
     room = nodes.at(id).room_across(fit.width)
     if nodes.at(id).content is some(content) {
-      height = content.height_at(room, measure_content).height
+      Height { height, baseline } = content.height_at(room, measure_content)
       fit.heights = Extent { min: height, natural: height }
+      fit.first_text = baseline.map(offset => FirstText.own(offset))
     } else {
-      fit.heights = of_children(nodes, nodes.at(id), fit)
+      fit_children(nodes, nodes.at(id), edit fit)
     }
 
     nodes.at(id).fit = fit
@@ -50,10 +51,43 @@ fn divide_width(nodes: Nodes, node: Node, width: Int) -> Fit {
   }
 }
 
-fn of_children(nodes: Nodes, node: Node, fit: Fit) -> Extent {
+// Finishes a box's fit, once its children's are finished.
+fn fit_children(nodes: Nodes, node: Node, edit fit: Fit) {
+  with_text = node.children.find_where(id => nodes.at(id).fitted().first_text is not none)
+  fit.first_text = with_text.map(index => FirstText.in_child(index))
+
   match node.style.flow {
-    :column => line.extent_along(items(nodes, node), node.style.gap)
-    :row | :wrapping_row => row.heights(nodes, node, fit.lines)
+    :column => fit.heights = line.extent_along(items(nodes, node), node.style.gap)
+    :row | :wrapping_row => {
+      fit.baselines = node.children.map(id => {
+        child = nodes.at(id)
+        if node.align_of(child) is :baseline { baseline_of(nodes, id) } else { none }
+      })
+
+      fit.heights = row.heights(nodes, node, fit)
+    }
+  }
+}
+
+// Returns how far a box's first line of text is below its top, when the box has its natural height.
+// A box with no text stands on the line, as a picture does among words.
+fn baseline_of(nodes: Nodes, box: NodeId) -> Int {
+  var id = box, top = 0, height = nodes.at(box).height_limits().natural()
+  loop {
+    node = nodes.at(id)
+    first_text = node.fitted().first_text else return height
+    match first_text {
+      :own(baseline) => return top + node.style.padding.top + baseline
+      :in_child(index) => {
+        span = divide_height(nodes, node, height)[index]
+        top += node.style.padding.top + span.start
+
+        // Stopping here keeps nested rows from each walking all the way down.
+        if node.fitted().baselines.get(index) is some(some(known)) { return top + known }
+        id = node.children[index]
+        height = span.length
+      }
+    }
   }
 }
 

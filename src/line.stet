@@ -11,7 +11,9 @@ pub fn Span.end(self) -> Int { @start + @length }
 pub type Justify = start | center | end | space_between
 
 // Where a box goes across its line. `stretch` makes it as thick as the line, within its limits.
-pub type Align = stretch | start | center | end
+// With `baseline`, a box in a row keeps its natural height, and its first line of text is level
+// with its neighbors'. In a column, that's the same as `start`.
+pub type Align = stretch | start | center | end | baseline
 
 // Returns the total of the gaps between `count` boxes.
 pub fn gaps(count: Size, gap: Size) -> Int { max(count - 1, 0) * gap }
@@ -108,7 +110,7 @@ pub fn lay_across(limits: Limits, space: Int, align: Align) -> Span {
   length = limits.nearest(if align is :stretch { space } else { min(limits.preferred, space) })
   unused = max(space - length, 0)
   start = match align {
-    :stretch | :start => 0
+    :stretch | :start | :baseline => 0
     :center => unused / 2
     :end => unused
   }

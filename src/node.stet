@@ -38,7 +38,14 @@ pub data Fit {
   lines: List<Run> = [],
   // What its content or its children then need, not counting its padding.
   heights: Extent = Extent { min: 0, natural: 0 },
+  first_text: FirstText? = none,
+  // For each child of a row that's aligned by its baseline, how far that is below the child's top.
+  // A column's list is empty.
+  baselines: List<Int?> = [],
 }
+
+// Where the first line of text in a box is.
+pub type FirstText = own(baseline: Int) | in_child(index: Size)
 
 pub fn Node.widths(self) -> Extent { @inner_widths else panic("widths are measured first") }
 pub fn Node.fitted(self) -> read Fit { @fit else panic("a box is fitted before it's used") }

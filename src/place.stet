@@ -17,6 +17,8 @@ pub data Placed {
   rect: Rect,
   // The rect without its padding, which is where content is drawn.
   inner: Rect,
+  // The y of the content's first line of text. A picture, a row or a column has none.
+  baseline: Int?,
   // How far the contents reach past `inner`. Only a box that clips has any.
   overflow: Overflow,
 }
@@ -58,5 +60,11 @@ fn describe(id: NodeId, node: Node, rect: Rect) -> Placed {
     bottom: node.room_down(rect.height) - inner.height,
   }
 
-  Placed { box: BoxId(id), widget: node.content?.widget, rect, inner, overflow }
+  baseline: Int? = if node.fitted().first_text is some(:own(offset)) {
+    inner.y + offset
+  } else {
+    none
+  }
+
+  Placed { box: BoxId(id), widget: node.content?.widget, rect, inner, baseline, overflow }
 }

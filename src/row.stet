@@ -23,23 +23,29 @@ pub fn divide_width(nodes: Nodes, row: Node, width: Int) -> Fit {
   Fit { width, spans, lines }
 }
 
-// Returns how tall these lines are together.
-pub fn heights(nodes: Nodes, row: Node, lines: [Run]) -> Extent {
-  line.extent_along(lines.map(run => line_item(nodes, row, run)), row.style.line_gap)
+// Returns how tall the lines are together.
+pub fn heights(nodes: Nodes, row: Node, fit: Fit) -> Extent {
+  line.extent_along(line_items(nodes, row, fit), row.style.line_gap)
 }
 
 // Shares `room` among the lines, and returns where each child goes from top to bottom.
 pub fn divide_height(nodes: Nodes, row: Node, room: Int) -> List<Span> {
-  lines = row.fitted().lines
-  bands =
-    line.lay_along(lines.map(run => line_item(nodes, row, run)), room, row.style.line_gap, :start)
+  fit = row.fitted()
+  bands = line.lay_along(line_items(nodes, row, fit), room, row.style.line_gap, :start)
 
   var spans = List<Span>()
-  for i, run in lines {
-    for id in row.children[run.start..run.end] {
-      child = nodes.at(id)
-      span = line.lay_across(child.height_limits(), bands[i].length, row.align_of(child))
-      spans.push(Span { ..span, start: bands[i].start + span.start })
+  for number, run in fit.lines {
+    band = bands[number]
+    level = line_baseline(fit, run)
+    for i in run.start..run.end {
+      child = nodes.at(row.children[i])
+      span = if fit.baselines[i] is some(baseline) {
+        on_baseline(child, baseline, level)
+      } else {
+        line.lay_across(child.height_limits(), band.length, row.align_of(child))
+      }
+
+      spans.push(Span { ..span, start: band.start + span.start })
     }
   }
 
@@ -47,9 +53,36 @@ pub fn divide_height(nodes: Nodes, row: Node, room: Int) -> List<Span> {
 }
 
 // Every line has the same weight, so a single one takes the row's whole height.
-fn line_item(nodes: Nodes, row: Node, run: Run) -> Item {
-  children =
-    row.children[run.start..run.end].map(id => Item { limits: nodes.at(id).height_limits() })
-  extent = line.extent_across(children)
-  Item { limits: Limits { min: extent.min, preferred: extent.natural }, grow: 1, shrink: 1 }
+fn line_items(nodes: Nodes, row: Node, fit: Fit) -> List<Item> {
+  fit.lines.map(run => Item { limits: line_limits(nodes, row, fit, run), grow: 1, shrink: 1 })
+}
+
+fn line_limits(nodes: Nodes, row: Node, fit: Fit, run: Run) -> Limits {
+  level = line_baseline(fit, run)
+  var least = 0, preferred = 0
+  for i in run.start..run.end {
+    child = nodes.at(row.children[i])
+    needs = if fit.baselines[i] is some(baseline) {
+      Limits { min: on_baseline(child, baseline, level).end() }
+    } else {
+      child.height_limits()
+    }
+
+    least = max(least, needs.min)
+    preferred = max(preferred, needs.natural())
+  }
+
+  Limits { min: least, preferred }
+}
+
+// Returns how far a line's baseline is below its top.
+fn line_baseline(fit: Fit, run: Run) -> Int {
+  var level = 0
+  for baseline in fit.baselines[run.start..run.end] { level = max(level, baseline else 0) }
+  level
+}
+
+// Returns where a child goes in its line, so that its baseline is `level` below the line's top.
+fn on_baseline(child: Node, baseline: Int, level: Int) -> Span {
+  Span { start: level - baseline, length: child.height_limits().natural() }
 }

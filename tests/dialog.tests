@@ -7,7 +7,7 @@ import ../src/node { BoxId }
 import ../src/style { Style }
 
 pub type Widget =
-  // Words that are each 10 pixels wide, and wrap.
+  // Words that are each 10 pixels wide, and wrap. The baseline is four fifths down a line.
   | text(words: Size, line_height: Size)
   | picture(width: Int, height: Int)
 
@@ -20,7 +20,10 @@ pub fn Widget.widths(self) -> Extent {
 
 pub fn Widget.height_at(self, width: Int) -> Height {
   match self {
-    :text(words, line_height) => Height { height: words.ceil_div(max(width / 10, 1)) * line_height }
+    :text(words, line_height) => Height {
+      height: words.ceil_div(max(width / 10, 1)) * line_height,
+      baseline: line_height * 4 / 5,
+    }
     :picture(_, height) => Height { height }
   }
 }
