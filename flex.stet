@@ -4,7 +4,7 @@ import idmap { IdMap }
 import ./src/content { Content, Height, LayoutProblem }
 import ./src/heights
 import ./src/line { Extent }
-import ./src/node { BoxId, Node, NodeId, Nodes }
+import ./src/node { BoxId, Node, NodeId, Nodes, invalidate, subtree }
 import ./src/place { Overflow, Placed, Rect, place }
 import ./src/style { Style, is_in_range }
 import ./src/widths
@@ -64,6 +64,18 @@ export fn Tree.set_style(edit self, box: BoxId, style: Style) fails Problem {
   id = @find(box)
   if not style.is_valid() { fail :bad_style }
   @nodes.at(id).style = style
+  invalidate(edit @nodes, id)
+}
+
+// Says that a box's content may now measure differently. For a row or a column, that covers all the
+// content inside it, so pass the root when a font changes.
+export fn Tree.content_changed(edit self, box: BoxId) fails Problem {
+  for id in subtree(@nodes, @find(box), _ => true) {
+    if edit @nodes.at(id).content is some(content) {
+      content.forget()
+      invalidate(edit @nodes, id)
+    }
+  }
 }
 
 // Makes a box a child of `parent`, with `position` of its other children before it.
@@ -86,11 +98,7 @@ export fn Tree.remove(edit self, box: BoxId) fails Problem {
   if id == @root_id { fail :is_root }
 
   @detach(id)
-  var doomed: List<NodeId> = [id]
-  while doomed.pop() is some(next) {
-    removed = @nodes.remove(next) else panic("a box's children are in the tree")
-    doomed.extend(removed.children)
-  }
+  for inside in subtree(@nodes, id, _ => true) { _ = @nodes.remove(inside) }
 }
 
 // Returns the narrowest that the root can be, and its width if nothing grows or shrinks.
@@ -105,7 +113,7 @@ export fn Tree.widths(edit self, measure_widths: fn(widget: u64) -> Extent) -> E
 //
 // `measure_widths` says how narrow a widget's content can be, and how wide it would like to be.
 // `measure_height` says how tall it is at a width, which is never below that minimum. Neither may
-// use this tree.
+// use this tree. Their answers are kept until you call content_changed.
 export fn Tree.layout(
   edit self,
   width: Int?,
@@ -163,9 +171,11 @@ fn Tree.add(edit self, parent: BoxId, take node: Node) -> BoxId fails Problem {
 fn Tree.attach(edit self, id: NodeId, parent: NodeId, position: Int) {
   @nodes.at(id).parent = parent
   @nodes.at(parent).children.insert(position, id)
+  invalidate(edit @nodes, parent)
 }
 
 fn Tree.detach(edit self, id: NodeId) {
   parent = @nodes.at(id).parent.take() else panic("only the root has no parent")
   @nodes.at(parent).children.retain(child => child != id)
+  invalidate(edit @nodes, parent)
 }

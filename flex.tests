@@ -35,6 +35,7 @@ test "a removed box's id names nothing, even after others are added" {
   expect tree.set_style(box, Style {}) fails :no_such_box
   expect tree.add_box(box, Style {}) fails :no_such_box
   expect tree.move(box, tree.root(), 0) fails :no_such_box
+  expect tree.content_changed(box) fails :no_such_box
   expect tree.remove(box) fails :no_such_box
 }
 

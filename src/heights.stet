@@ -10,6 +10,10 @@ pub fn measure(edit nodes: Nodes, root: NodeId, width: Int, measure_content: fn(
     fails LayoutProblem {
   var pending: List<(NodeId, Int)> = [(root, width)], parents_first = List<(NodeId, Fit)>()
   while pending.pop() is some((id, given)) {
+    if nodes.at(id).fit is some(kept) and kept.width == given { continue }
+
+    // If a measurement fails, the old fit mustn't outlive changes to the children's.
+    nodes.at(id).fit = none
     fit = divide_width(nodes, nodes.at(id), given)
     for i, child in nodes.at(id).children { pending.push((child, fit.spans[i].length)) }
     parents_first.push((id, fit))
@@ -18,7 +22,7 @@ pub fn measure(edit nodes: Nodes, root: NodeId, width: Int, measure_content: fn(
   while parents_first.pop() is some((id, divided)) {
     var fit = divided
     room = nodes.at(id).room_across(fit.width)
-    if nodes.at(id).content is some(content) {
+    if edit nodes.at(id).content is some(content) {
       Height { height, baseline } = content.height_at(room, measure_content)
       fit.heights = Extent { min: height, natural: height }
       fit.first_text = baseline.map(offset => FirstText.own(offset))

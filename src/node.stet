@@ -23,6 +23,10 @@ pub data Node {
   children: List<NodeId> = [],
   // A box that shows one of the caller's widgets has no children.
   content: Content? = none,
+
+  // The last two fields are kept from one layout to the next, and depend only on this box and those
+  // inside it. If either is none, it's none in every box around this one too.
+
   // What its content or its children need, not counting its padding.
   inner_widths: Extent? = none,
   fit: Fit? = none,
@@ -46,6 +50,32 @@ pub data Fit {
 
 // Where the first line of text in a box is.
 pub type FirstText = own(baseline: Int) | in_child(index: Size)
+
+// Drops what was worked out for a box and those around it. The caller's answers are kept.
+pub fn invalidate(edit nodes: Nodes, id: NodeId) {
+  var next: NodeId? = id
+  while next is some(at) and nodes.at(at).inner_widths is not none {
+    edit node = nodes.at(at)
+    node.inner_widths = none
+    node.fit = none
+    next = node.parent
+  }
+}
+
+// Returns a box and those inside it, each before its children. It leaves out any that isn't
+// wanted, and all that's inside that one. Nothing here recurses, so no tree is too deep for the
+// caller's stack.
+pub fn subtree(nodes: Nodes, root: NodeId, is_wanted: fn(Node) -> Bool) -> List<NodeId> {
+  var pending: List<NodeId> = [root], found = List<NodeId>()
+  while pending.pop() is some(id) {
+    node = nodes.at(id)
+    if not is_wanted(node) { continue }
+    found.push(id)
+    pending.extend(node.children)
+  }
+
+  found
+}
 
 pub fn Node.widths(self) -> Extent { @inner_widths else panic("widths are measured first") }
 pub fn Node.fitted(self) -> read Fit { @fit else panic("a box is fitted before it's used") }

@@ -2,20 +2,14 @@
 
 import ./content { LayoutProblem }
 import ./line { Extent }
-import ./node { Node, NodeId, Nodes }
+import ./node { Node, NodeId, Nodes, subtree }
 import ./share { Item }
 
 pub fn measure(edit nodes: Nodes, root: NodeId, measure_content: fn(u64) -> Extent)
     fails LayoutProblem {
-  // The passes keep lists and don't recurse, so that no tree is too deep for the caller's stack.
-  var pending: List<NodeId> = [root], parents_first = List<NodeId>()
-  while pending.pop() is some(id) {
-    parents_first.push(id)
-    pending.extend(nodes.at(id).children)
-  }
-
-  for id in reverse parents_first {
-    widths = if nodes.at(id).content is some(content) {
+  stale = subtree(nodes, root, node => node.inner_widths is none)
+  for id in reverse stale {
+    widths = if edit nodes.at(id).content is some(content) {
       content.widths(measure_content)
     } else {
       of_children(nodes, nodes.at(id))

@@ -28,7 +28,10 @@ pub fn Widget.height_at(self, width: Int) -> Height {
   }
 }
 
-pub data Dialog { tree: Tree, widgets: List<Widget> = [] }
+// The widgets that a layout measured.
+pub data Asked { widths: List<Int> = [], heights: List<Int> = [] }
+
+pub data Dialog { tree: Tree, widgets: List<Widget> = [], asked: Asked = Asked {} }
 
 pub fn Dialog.new(style: Style) -> Dialog {
   var tree = Tree.new()
@@ -46,13 +49,29 @@ pub fn Dialog.add(edit self, parent: BoxId, widget: Widget, style: Style = Style
 
 pub fn Dialog.widths(edit self) -> Extent { @tree.widths(widget => @widgets[Int(widget)].widths()) }
 
+pub fn Dialog.change(edit self, box: BoxId, number: Int, widget: Widget) {
+  @widgets[number] = widget
+  @tree.content_changed(box)
+}
+
 pub fn Dialog.layout(edit self, width: Int?, height: Int?) -> Layout {
-  @tree.layout(
+  var asked_widths = List<Int>(), asked_heights = List<Int>()
+  layout = @tree.layout(
     width,
     height,
-    widget => @widgets[Int(widget)].widths(),
-    (widget, room) => @widgets[Int(widget)].height_at(room),
+    widget => {
+      asked_widths.push(Int(widget))
+      @widgets[Int(widget)].widths()
+    },
+    (widget, room) => {
+      asked_heights.push(Int(widget))
+      expect room >= @widgets[Int(widget)].widths().min
+      @widgets[Int(widget)].height_at(room)
+    },
   )
+
+  @asked = Asked { widths: asked_widths.sorted(), heights: asked_heights.sorted() }
+  layout
 }
 
 // Returns the x, y, width and height of each box that has content.

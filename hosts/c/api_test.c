@@ -13,16 +13,19 @@
 
 // Every widget is text whose words are 10 pixels square.
 typedef struct {
-  int64_t words[3];
+  int64_t words[2];
+  int times_asked[2];
 } Widgets;
 
 static flex_Extent measure_widths(void *context, uint64_t widget) {
   Widgets *widgets = context;
+  widgets->times_asked[widget]++;
   return (flex_Extent){.min = 10, .natural = widgets->words[widget] * 10};
 }
 
 static flex_Height measure_height(void *context, uint64_t widget, int64_t width) {
   Widgets *widgets = context;
+  widgets->times_asked[widget]++;
   int64_t per_line = width / 10;
   return (flex_Height){.height = (widgets->words[widget] + per_line - 1) / per_line * 10};
 }
@@ -75,6 +78,22 @@ static void a_row_is_filled_or_overflows(void) {
   flex_drop_Tree(&tree);
 }
 
+static void only_changed_content_is_measured_again(void) {
+  flex_Tree tree;
+  flex_BoxId second = build_row(&tree);
+  Widgets widgets = {.words = {2, 9}};
+  flex_Layout layout = lay_out(&tree, &widgets, 60);
+  flex_drop_Layout(&layout);
+
+  widgets = (Widgets){.words = {2, 12}};
+  EXPECT(flex_Tree_content_changed(&tree, &second).kind == flex_NothingOrProblem_ok);
+  layout = lay_out(&tree, &widgets, 60);
+  EXPECT(is_at(layout.boxes.data[2], 0, 0, 20, 40) && is_at(layout.boxes.data[3], 25, 0, 35, 40));
+  EXPECT(widgets.times_asked[0] == 0 && widgets.times_asked[1] == 2);
+  flex_drop_Layout(&layout);
+  flex_drop_Tree(&tree);
+}
+
 static void mistakes_are_refused_and_the_tree_survives(void) {
   flex_Tree tree;
   build_row(&tree);
@@ -99,6 +118,7 @@ static void mistakes_are_refused_and_the_tree_survives(void) {
 
 int main(void) {
   a_row_is_filled_or_overflows();
+  only_changed_content_is_measured_again();
   mistakes_are_refused_and_the_tree_survives();
   puts("api_test passed");
 }
