@@ -1,0 +1,69 @@
+// Checks the rules in NOTES.md on random dialogs, from the rectangles alone.
+
+import random
+import ../src/place { Placed, Rect }
+import ../src/style { Sizing }
+import ./sketch { Sketch, random_sketch, random_window }
+
+test "random dialogs keep the rules" (seed: u64) {
+  var rng = random.new(seed)
+  for _ in 0..10 {
+    sketch = random_sketch(edit rng, 3)
+    width = random_window(edit rng)
+    height = random_window(edit rng)
+    var dialog = sketch.build()
+    layout = dialog.layout(width, height)
+    expect check(sketch, layout.boxes) == layout.boxes.size
+
+    root = layout.boxes[0].rect
+    expect layout.overflow.right == max(root.width - (width else root.width), 0)
+    expect layout.overflow.bottom == max(root.height - (height else root.height), 0)
+    expect layout.overflow.right == 0 or root.width == layout.min_width
+    expect layout.overflow.bottom == 0 or root.height == layout.min_height
+  }
+}
+
+// Checks the box that `boxes` starts with and all that's inside it, and returns how many that is.
+fn check(sketch: Sketch, boxes: [Placed]) -> Int {
+  box = boxes[0]
+  check_size(sketch.style.width, box.rect.width, box.inner.width, box.overflow.right)
+  check_size(sketch.style.height, box.rect.height, box.inner.height, box.overflow.bottom)
+
+  room = Rect {
+    ..box.inner,
+    width: box.inner.width + box.overflow.right,
+    height: box.inner.height + box.overflow.bottom,
+  }
+
+  if sketch.widget is some(widget) {
+    expect room.width >= widget.widths().min and room.height >= widget.height_at(room.width).height
+  }
+
+  var count = 1, children = List<Rect>()
+  for child in sketch.children {
+    rect = boxes[count].rect
+    expect room.x <= rect.x and right(rect) <= right(room)
+    expect room.y <= rect.y and bottom(rect) <= bottom(room)
+    expect children.all(earlier => right(earlier) <= rect.x or bottom(earlier) <= rect.y)
+    children.push(rect)
+    count += check(child, boxes[count..])
+  }
+
+  can_fill = sketch.children.any(child => child.style.grow > 0 and child.style.width.max is none)
+  if sketch.style.flow is :row and can_fill {
+    expect children.sum(rect => rect.width) + (children.size - 1) * sketch.style.gap == room.width
+  }
+
+  count
+}
+
+fn check_size(sizing: Sizing, outer: Int, inner: Int, overflow: Int) {
+  expect outer >= sizing.min and inner >= 0 and overflow >= 0
+  expect overflow == 0 or sizing.clips
+  if sizing.clips and sizing.max is some(most) {
+    expect outer <= max(most, max(sizing.min, outer - inner))
+  }
+}
+
+fn right(rect: Rect) -> Int { rect.x + rect.width }
+fn bottom(rect: Rect) -> Int { rect.y + rect.height }

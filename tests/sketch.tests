@@ -1,0 +1,87 @@
+// A dialog as plain nested data, from which a tree can be built, and a way to make up random ones.
+
+import random { Rng }
+import ../src/line { Align, Justify }
+import ../src/node { BoxId }
+import ../src/style { Edges, Flow, Sizing, Style }
+import ./dialog { Dialog, Widget }
+
+pub data Sketch { style: Style, widget: Widget? = none, children: List<Sketch> = [] }
+
+// Widgets are numbered in drawing order.
+pub fn Sketch.build(self) -> Dialog {
+  var dialog = Dialog(@style)
+  for child in @children { child.add_to(edit dialog, dialog.root()) }
+  dialog
+}
+
+fn Sketch.add_to(self, edit dialog: Dialog, parent: BoxId) {
+  if @widget is some(widget) {
+    _ = dialog.add(parent, widget, @style)
+    return
+  }
+
+  box = dialog.tree.add_box(parent, @style)
+  for child in @children { child.add_to(edit dialog, box) }
+}
+
+pub fn random_sketch(edit rng: Rng, depth: Int) -> Sketch {
+  var sketch = Sketch { style: random_style(edit rng) }
+  for _ in 0..rng.below(6) {
+    sketch.children.push(
+      if depth > 0 and rng.below(5) < 2 {
+        random_sketch(edit rng, depth - 1)
+      } else {
+        Sketch { style: random_style(edit rng), widget: random_widget(edit rng) }
+      }
+    )
+  }
+
+  sketch
+}
+
+pub fn random_widget(edit rng: Rng) -> Widget {
+  if rng.below(4) == 0 {
+    :picture(rng.below(50), rng.below(50))
+  } else {
+    :text(rng.below(12), rng.below(25))
+  }
+}
+
+pub fn random_window(edit rng: Rng) -> Int? {
+  if rng.below(8) == 0 { none } else { rng.below(600) }
+}
+
+pub fn random_style(edit rng: Rng) -> Style {
+  Style {
+    width: random_sizing(edit rng),
+    height: random_sizing(edit rng),
+    padding: Edges {
+      left: rng.below(4),
+      top: rng.below(4),
+      right: rng.below(4),
+      bottom: rng.below(4),
+    },
+    grow: rng.below(4),
+    shrink: rng.below(4),
+    align_self: if rng.below(3) == 0 { Align.all[rng.below(5)] } else { none },
+    flow: Flow.all[rng.below(3)],
+    gap: rng.below(5),
+    line_gap: rng.below(5),
+    justify: Justify.all[rng.below(4)],
+    align: if rng.below(3) == 0 { :baseline } else { Align.all[rng.below(5)] },
+  }
+}
+
+fn random_sizing(edit rng: Rng) -> Sizing {
+  Sizing {
+    min: sometimes(edit rng, 80) else 0,
+    preferred: sometimes(edit rng, 120),
+    max: sometimes(edit rng, 160),
+    clips: rng.below(6) == 0,
+  }
+}
+
+fn sometimes(edit rng: Rng, limit: Int) -> Int? {
+  if rng.below(4) == 0 { rng.below(limit) } else { none }
+}
