@@ -18,3 +18,22 @@
 5. Text that's aligned by baseline sits on one line, however deeply it's nested.
 6. An updated layout always equals one computed from scratch.
 7. I'm only asked to measure content that is new, has changed or has been given another width.
+
+## Other rules that a user would notice
+- Along a row or column, a box's exact share is its preferred size plus or minus its weight times a
+  common rate, held within its limits. The edges between boxes are then rounded to the nearest
+  pixel, with halves going up. So a box may lose a pixel as its window gains one.
+- A box's natural size is its preferred size, held within its limits. A parent's minimum counts a
+  child that can't shrink at its natural size along the line, and at its minimum across it.
+- Across its line, a box that isn't stretched has its natural size, or less if the line is thinner.
+  Weights play no part there, and stretching ignores the preferred size.
+- Centering and `space_between` round toward the start.
+- The lines of a wrapping row share spare height, or a shortage of it, equally.
+- Content is at the top of a box that's taller than it needs.
+- The baseline of a row or column is that of the first text inside it. A box with no text stands on
+  the baseline by its bottom edge.
+- A box that clips lays its contents out at their minimum size, if it's smaller than that.
+- A root with a maximum may be smaller than the window, and stays at its top left.
+- Content whose natural width is below its minimum is treated as if they were equal.
+- A content box ignores the style's fields for children.
+- Content remembers its height at one width, so going back to an earlier width asks again.

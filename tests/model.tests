@@ -1,0 +1,244 @@
+// A slow, plain layout that follows README.md and NOTES.md, and calls none of the library's code.
+// It recurses, remembers nothing, and finds shares by bisection.
+
+import random
+import ../src/line { Align, Justify }
+import ../src/style { Sizing }
+import ./sketch { Sketch, random_sketch, random_window }
+
+test "the library agrees with a plain model" (seed: u64) {
+  var rng = random.new(seed)
+  for _ in 0..4 {
+    sketch = random_sketch(edit rng, 2)
+    width = random_window(edit rng)
+    height = random_window(edit rng)
+
+    across = width_range(sketch)
+    root_width = across.hold(width else across.preferred)
+    down = height_range(sketch, root_width)
+    expected = arrange(sketch, root_width, down.hold(height else down.preferred))
+
+    var dialog = sketch.build()
+    actual = dialog.layout(width, height).boxes.map(box => Frame {
+      x: box.rect.x,
+      y: box.rect.y,
+      width: box.rect.width,
+      height: box.rect.height,
+      baseline: box.baseline,
+    })
+
+    expect actual == expected
+  }
+}
+
+const unlimited = 1_000_000
+
+data Frame { x: Int = 0, y: Int = 0, width: Int, height: Int, baseline: Int? = none }
+data Range { least: Int, preferred: Int, most: Int = unlimited, grow: Int = 1, shrink: Int = 1 }
+data Slot { at: Int, size: Int }
+
+fn Range.hold(self, size: Int) -> Int { size.clamp(@least, @most) }
+fn Range.natural(self) -> Int { @hold(@preferred) }
+
+fn Range.smallest(self) -> Int {
+  if @shrink == 0 { @natural() } else { @least }
+}
+
+fn Range.at_rate(self, rate: F64) -> F64 {
+  size = F64(@preferred) + rate * F64(if rate > 0.0 { @grow } else { @shrink })
+  size.clamp(F64(@least), F64(@most))
+}
+
+fn largest(numbers: [Int]) -> Int { numbers.max() else 0 }
+fn with_gaps(sizes: [Int], gap: Int) -> Int { sizes.sum() + gap * max(sizes.size - 1, 0) }
+
+fn end_to_end(ranges: [Range], gap: Int) -> Range {
+  Range {
+    least: with_gaps(ranges.map(range => range.smallest()), gap),
+    preferred: with_gaps(ranges.map(range => range.natural()), gap),
+  }
+}
+
+fn side_by_side(ranges: [Range]) -> Range {
+  Range {
+    least: largest(ranges.map(range => range.least)),
+    preferred: largest(ranges.map(range => range.natural())),
+  }
+}
+
+fn along(ranges: [Range], room: Int, gap: Int, justify: Justify) -> List<Slot> {
+  var low = -10_000.0, high = 10_000.0
+  for _ in 0..45 {
+    rate = (low + high) / 2.0
+    var total = F64(gap * (ranges.size - 1))
+    for range in ranges { total += range.at_rate(rate) }
+    if total < F64(room) { low = rate } else { high = rate }
+  }
+
+  var edges: List<Int> = [0], exact = 0.0
+  for range in ranges {
+    exact += range.at_rate(high)
+    edges.push((exact + 0.500001).floor().to_int() else panic("it's finite"))
+  }
+
+  unused = room - edges[ranges.size] - gap * (ranges.size - 1)
+  List.filled_by(ranges.size, i => {
+    lead = match justify {
+      :start => 0
+      :center => unused / 2
+      :end => unused
+      :space_between => if i == 0 { 0 } else { unused * i / (ranges.size - 1) }
+    }
+
+    Slot { at: lead + edges[i] + gap * i, size: edges[i + 1] - edges[i] }
+  })
+}
+
+fn across(range: Range, room: Int, align: Align) -> Slot {
+  size = min(range.natural(), room)
+  match align {
+    :stretch => Slot { at: 0, size: range.hold(room) }
+    :start | :baseline => Slot { at: 0, size }
+    :center => Slot { at: (room - size) / 2, size }
+    :end => Slot { at: room - size, size }
+  }
+}
+
+fn outer(box: Sketch, sizing: Sizing, padding: Int, inner: Range) -> Range {
+  least = max(sizing.min, if sizing.clips { padding } else { padding + inner.least })
+  Range {
+    least,
+    preferred: sizing.preferred else (padding + inner.preferred),
+    most: max(least, sizing.max else unlimited),
+    grow: box.style.grow,
+    shrink: box.style.shrink,
+  }
+}
+
+fn sides(box: Sketch) -> Int { box.style.padding.left + box.style.padding.right }
+fn ends(box: Sketch) -> Int { box.style.padding.top + box.style.padding.bottom }
+fn align_in(box: Sketch, child: Sketch) -> Align { child.style.align_self else box.style.align }
+
+fn inner_widths(box: Sketch) -> Range {
+  if box.widget is some(widget) {
+    return Range { least: widget.widths().min, preferred: widget.widths().natural }
+  }
+
+  ranges = box.children.map(width_range)
+  match box.style.flow {
+    :column => side_by_side(ranges)
+    :row => end_to_end(ranges, box.style.gap)
+    :wrapping_row => Range {
+      ..end_to_end(ranges, box.style.gap),
+      least: largest(ranges.map(range => range.smallest())),
+    }
+  }
+}
+
+fn width_range(box: Sketch) -> Range { outer(box, box.style.width, sides(box), inner_widths(box)) }
+
+fn height_range(box: Sketch, width: Int) -> Range {
+  outer(box, box.style.height, ends(box), inner_heights(box, width, lines_of(box, width)))
+}
+
+fn room_in(box: Sketch, width: Int) -> Int { max(width - sides(box), inner_widths(box).least) }
+
+// A child that has its place from left to right. `drop` is set if it's aligned by its baseline.
+data Cell { child: Sketch, slot: Slot, heights: Range, drop: Int? = none }
+
+// A column's children count as one line.
+fn lines_of(box: Sketch, width: Int) -> List<List<Cell>> {
+  room = room_in(box, width)
+  if box.style.flow is :column {
+    cells = box.children.map(child => {
+      slot = across(width_range(child), room, align_in(box, child))
+      Cell { child, slot, heights: height_range(child, slot.size) }
+    })
+
+    return [cells]
+  }
+
+  var lines = List<List<Cell>>(), current = List<Sketch>()
+  for child in box.children {
+    wanted = end_to_end((current + [child]).map(width_range), box.style.gap).preferred
+    if box.style.flow is :wrapping_row and current.size > 0 and wanted > room {
+      lines.push(row_line(box, current, room))
+      current.clear()
+    }
+
+    current.push(child)
+  }
+
+  lines + [row_line(box, current, room)]
+}
+
+fn row_line(box: Sketch, children: [Sketch], room: Int) -> List<Cell> {
+  var cells = List<Cell>(), baselines = List<Int?>()
+  for i, slot in along(children.map(width_range), room, box.style.gap, box.style.justify) {
+    heights = height_range(children[i], slot.size)
+    cells.push(Cell { child: children[i], slot, heights })
+    if align_in(box, children[i]) is :baseline {
+      frames = arrange(children[i], slot.size, heights.natural())
+      baselines.push(frames.filter_map(frame => frame.baseline).first() else heights.natural())
+    } else {
+      baselines.push(none)
+    }
+  }
+
+  lowest = largest(baselines.filter_map(baseline => baseline))
+  for i, baseline in baselines { cells[i].drop = baseline.map(own => lowest - own) }
+  cells
+}
+
+fn thickness(cells: [Cell]) -> Range {
+  side_by_side(cells.map(cell => {
+    drop = cell.drop else return cell.heights
+    Range { least: drop + cell.heights.natural(), preferred: 0 }
+  }))
+}
+
+fn inner_heights(box: Sketch, width: Int, lines: [List<Cell>]) -> Range {
+  if box.widget is some(widget) {
+    height = widget.height_at(room_in(box, width)).height
+    Range { least: height, preferred: height }
+  } else if box.style.flow is :column {
+    end_to_end(lines[0].map(cell => cell.heights), box.style.gap)
+  } else {
+    end_to_end(lines.map(cells => thickness(cells)), box.style.line_gap)
+  }
+}
+
+// Returns the frames of a box and all that's inside it, from the box's top left corner.
+fn arrange(box: Sketch, width: Int, height: Int) -> List<Frame> {
+  padding = box.style.padding
+  if box.widget is some(widget) {
+    baseline = widget.height_at(room_in(box, width)).baseline.map(offset => padding.top + offset)
+    return [Frame { width, height, baseline }]
+  }
+
+  lines = lines_of(box, width)
+  room = max(height - ends(box), inner_heights(box, width, lines).least)
+  var downs = List<Slot>()
+  if box.style.flow is :column {
+    downs = along(lines[0].map(cell => cell.heights), room, box.style.gap, box.style.justify)
+  } else {
+    for i, band in along(lines.map(cells => thickness(cells)), room, box.style.line_gap, :start) {
+      for cell in lines[i] {
+        slot = across(cell.heights, band.size, align_in(box, cell.child))
+        downs.push(Slot { at: band.at + (cell.drop else slot.at), size: slot.size })
+      }
+    }
+  }
+
+  var frames: List<Frame> = [Frame { width, height }]
+  for i, cell in lines.flat_map(cells => cells) {
+    x = padding.left + cell.slot.at
+    y = padding.top + downs[i].at
+    for frame in arrange(cell.child, cell.slot.size, downs[i].size) {
+      baseline = frame.baseline.map(offset => offset + y)
+      frames.push(Frame { ..frame, x: frame.x + x, y: frame.y + y, baseline })
+    }
+  }
+
+  frames
+}
