@@ -40,7 +40,10 @@ pub fn share(items: [Item], space: Int) -> List<Int> {
 
   is_growing = items.sum(item => item.limits.natural()) < space
   parts = items.map(item => if is_growing { growing(item, space) } else { shrinking(item) })
-  total = max(parts.sum(part => part.low), min(space, parts.sum(part => part.high)))
+
+  // Each unlimited part may take the whole space, so this sum can be too large for an Int.
+  most = parts.sum(part => i128(part.high))
+  total = max(parts.sum(part => part.low), Int(min(most, i128(space))))
   divide(parts, total)
 }
 

@@ -39,6 +39,7 @@ test "huge lengths and weights don't overflow" {
   huge = 2_147_483_647
   items = List.filled(1000, flexible(huge, huge))
   expect share(items, 1000) == List.filled(1000, 1)
+  expect share(items, 10.pow(18)) == List.filled(1000, 10.pow(15))
 }
 
 type Small = Int where 0 <= it <= 60

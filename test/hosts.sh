@@ -13,3 +13,6 @@ compile() {
 
 compile api_test
 "$out/api_test"
+
+compile large_test
+"$out/large_test"

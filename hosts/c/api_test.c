@@ -1,15 +1,7 @@
 // Calls the library as a C program does. The layout rules themselves are tested in Stet.
 #include <stdio.h>
-#include <stdlib.h>
 #include "flex.h"
-
-#define EXPECT(condition) \
-  do { \
-    if (!(condition)) { \
-      fprintf(stderr, "%s:%d: failed: %s\n", __FILE__, __LINE__, #condition); \
-      exit(1); \
-    } \
-  } while (0)
+#include "testing.h"
 
 // Every widget is text whose words are 10 pixels square.
 typedef struct {
@@ -38,11 +30,6 @@ static flex_LayoutOrLayoutProblem try_layout(flex_Tree *tree, Widgets *widgets, 
 static flex_Layout lay_out(flex_Tree *tree, Widgets *widgets, int64_t width) {
   flex_LayoutOrLayoutProblem result = try_layout(tree, widgets, width);
   EXPECT(result.kind == flex_LayoutOrLayoutProblem_ok);
-  return result.ok;
-}
-
-static flex_BoxId added(flex_BoxIdOrProblem result) {
-  EXPECT(result.kind == flex_BoxIdOrProblem_ok);
   return result.ok;
 }
 

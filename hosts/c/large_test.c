@@ -1,0 +1,122 @@
+// Lays out very large trees with the largest numbers allowed, and prints how long each takes.
+#include <stdio.h>
+#include <time.h>
+#include "flex.h"
+#include "testing.h"
+
+enum { COUNT = 200000 };
+
+// All the content is text of this many pixels in one line, with lines of `line_height`.
+typedef struct {
+  int64_t length, line_height;
+  long times_asked;
+} Text;
+
+static flex_Extent measure_widths(void *context, uint64_t widget) {
+  (void)widget;
+  Text *text = context;
+  text->times_asked++;
+  return (flex_Extent){.min = 10, .natural = text->length};
+}
+
+static flex_Height measure_height(void *context, uint64_t widget, int64_t width) {
+  (void)widget;
+  Text *text = context;
+  text->times_asked++;
+  int64_t lines = (text->length + width - 1) / width;
+  return (flex_Height){.height = lines * text->line_height, .baseline = {true, text->line_height}};
+}
+
+static flex_Layout timed_layout(const char *name, flex_Tree *tree, Text *text, int64_t width) {
+  text->times_asked = 0;
+  clock_t start = clock();
+  flex_LayoutOrLayoutProblem result = flex_Tree_layout(
+      tree, (flex_IntOrNone){true, width}, (flex_IntOrNone){0}, measure_widths, text, measure_height, text);
+  EXPECT(result.kind == flex_LayoutOrLayoutProblem_ok);
+  printf("%-22s %7zu boxes, %7ld measurements, %7.2f ms\n", name, result.ok.boxes.size, text->times_asked,
+         1000.0 * (double)(clock() - start) / CLOCKS_PER_SEC);
+  return result.ok;
+}
+
+static void a_long_form(int rows) {
+  flex_Tree tree;
+  flex_Tree_new(&tree);
+  flex_BoxId root = flex_Tree_root(&tree), last = {0};
+  for (int i = 0; i < rows; i++) {
+    flex_Style style = {.flow = flex_Flow_wrapping_row, .gap = 4, .align = flex_Align_baseline};
+    flex_BoxId row = added(flex_Tree_add_box(&tree, &root, &style));
+    for (int k = 0; k < 4; k++) last = added(flex_Tree_add_content(&tree, &row, 0, &(flex_Style){.grow = k + 1}));
+  }
+
+  Text text = {.length = 90, .line_height = 12};
+  flex_Layout layout = timed_layout("form", &tree, &text, 300);
+  EXPECT(layout.min_height == 24 * rows && text.times_asked == 8 * rows);
+  flex_drop_Layout(&layout);
+
+  EXPECT(flex_Tree_content_changed(&tree, &last).kind == flex_NothingOrProblem_ok);
+  layout = timed_layout("form, after a change", &tree, &text, 300);
+  EXPECT(layout.min_height == 24 * rows && text.times_asked == 2);
+  flex_drop_Layout(&layout);
+  flex_drop_Tree(&tree);
+}
+
+// Each level is a label beside the next level, and all are on one baseline.
+static void a_deep_nest(void) {
+  flex_Tree tree;
+  flex_Tree_new(&tree);
+  flex_BoxId parent = flex_Tree_root(&tree), outermost = {0};
+  flex_Style row = {.flow = flex_Flow_row, .align = flex_Align_baseline, .padding = {.top = 1}};
+  for (int i = 0; i < COUNT; i++) {
+    flex_BoxId inner = added(flex_Tree_add_box(&tree, &parent, &row));
+    if (i == 0) outermost = inner;
+    else added(flex_Tree_add_content(&tree, &parent, 0, &(flex_Style){0}));
+    parent = inner;
+  }
+  added(flex_Tree_add_content(&tree, &parent, 0, &(flex_Style){0}));
+
+  Text text = {.length = 10, .line_height = 12};
+  flex_Layout layout = timed_layout("deep nest", &tree, &text, 100);
+  EXPECT(layout.overflow.right == 10 * COUNT - 100);
+  for (size_t i = 0; i < layout.boxes.size; i++) {
+    flex_Placed box = layout.boxes.data[i];
+    EXPECT(!box.widget.is_some || box.baseline.value == COUNT + 12);
+  }
+
+  flex_drop_Layout(&layout);
+  EXPECT(flex_Tree_remove(&tree, &outermost).kind == flex_NothingOrProblem_ok);
+  flex_drop_Tree(&tree);
+}
+
+// One row is as wide as it can be. Another has to fill that width, and half its boxes freeze.
+static void the_largest_numbers(void) {
+  flex_Tree tree;
+  flex_Tree_new(&tree);
+  flex_BoxId root = flex_Tree_root(&tree);
+  flex_Style row = {.flow = flex_Flow_row, .gap = flex_max_number};
+  flex_BoxId wide = added(flex_Tree_add_box(&tree, &root, &row));
+  flex_BoxId filled = added(flex_Tree_add_box(&tree, &root, &(flex_Style){.flow = flex_Flow_row}));
+  for (int i = 0; i < COUNT; i++) {
+    added(flex_Tree_add_content(&tree, &wide, 0, &(flex_Style){0}));
+    flex_Style style = {.grow = flex_max_number - i, .width = {.max = {i % 2, (int64_t)i * 10000}}};
+    added(flex_Tree_add_box(&tree, &filled, &style));
+  }
+
+  Text text = {.length = flex_max_number, .line_height = flex_max_number};
+  flex_Layout layout = timed_layout("largest numbers", &tree, &text, flex_max_number);
+  int64_t x = 0;
+  for (size_t i = layout.boxes.size - COUNT; i < layout.boxes.size; i++) {
+    EXPECT(layout.boxes.data[i].rect.x == x);
+    x += layout.boxes.data[i].rect.width;
+  }
+
+  EXPECT(x == (int64_t)flex_max_number * (2 * COUNT - 1) && x == layout.min_width);
+  flex_drop_Layout(&layout);
+  flex_drop_Tree(&tree);
+}
+
+int main(void) {
+  a_long_form(200);
+  a_long_form(COUNT / 5);
+  a_deep_nest();
+  the_largest_numbers();
+}
