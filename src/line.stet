@@ -61,6 +61,11 @@ pub fn lay_along(items: [Item], space: Int, gap: Size, justify: Justify) -> List
       and every i in 1..result.size { result[i - 1].end() + gap == result[i].start }
   }
 
+  // One box that can grow without limit is enough to fill it.
+  claim if fits and items.any(item => item.grow > 0 and item.limits.max is none) {
+    result[items.size - 1].end() == space
+  }
+
   if items.is_empty() { return [] }
 
   for_boxes = space - gaps(items.size, gap)

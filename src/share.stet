@@ -32,6 +32,7 @@ pub fn Item.longest(self, space: Int) -> Int {
 
 // Returns each item's length. They add up to `space`, or come as near to it as the items allow.
 pub fn share(items: [Item], space: Int) -> List<Int> {
+  claim terminates
   claim result.size == items.size
   claim every i, item in items { item.limits.allows(result[i]) }
   claim every i, item in items { item.shortest() <= result[i] <= item.longest(space) }
@@ -81,6 +82,7 @@ fn divide(parts: [Part], total: Int) -> List<Int> {
 
   var rest = copy parts
   loop {
+    decreases total_weight(rest)
     invariant rest.size == parts.size
     invariant every i, part in parts { part.low <= rest[i].low and rest[i].high <= part.high }
     invariant rest.sum(part => part.low) <= total <= rest.sum(part => part.high)
@@ -97,8 +99,10 @@ fn divide(parts: [Part], total: Int) -> List<Int> {
   }
 }
 
+spec fn total_weight(parts: [Part]) -> Int { parts.sum(part => Int(part.weight)) }
+
 spec fn Rate.divides(self, parts: [Part], total: Int) -> Bool {
-  @weight == parts.sum(part => Int(part.weight)) and @spare == total - parts.sum(part => part.base)
+  @weight == total_weight(parts) and @spare == total - parts.sum(part => part.base)
 }
 
 // Freezes the parts on one side of their limits. If keeping to every limit would take more than
@@ -107,15 +111,30 @@ spec fn Rate.divides(self, parts: [Part], total: Int) -> Bool {
 fn freeze(parts: [Part], rate: Rate, total: Int) -> List<Part> {
   proved require rate.divides(parts, total)
   proved require parts.sum(part => part.low) <= total <= parts.sum(part => part.high)
+  proved require parts.any(part => rate.is_short(part) or rate.is_long(part))
+  claim total_weight(result) < total_weight(parts)
   claim result.size == parts.size
   claim every i, part in parts { part.low <= result[i].low and result[i].high <= part.high }
   claim result.sum(part => part.low) <= total <= result.sum(part => part.high)
 
   var needed: i128 = 0
   for at, part in parts {
-    // Freezing a part that's too long still leaves enough for the others' minimums, and so on.
+    // Whichever side is frozen below, the parts can still add up to the total.
     invariant needed >= parts[..at].sum(each => rate.capped(each).low) * rate.weight
     invariant needed <= parts[..at].sum(each => rate.raised(each).high) * rate.weight
+
+    // The side that's chosen below has a part to freeze.
+    spec done = parts[..at]
+    spec offered = done.sum(each => each.base) * rate.weight + total_weight(done) * rate.spare
+    spec if_raised = done.sum(each => Int(rate.raised(each).weight))
+    spec if_capped = done.sum(each => Int(rate.capped(each).weight))
+
+    invariant if_raised <= total_weight(done) and if_capped <= total_weight(done)
+    invariant needed <= offered or if_raised < total_weight(done)
+    invariant needed > offered
+      or if_capped < total_weight(done)
+      or done.all(each => not rate.is_short(each) and not rate.is_long(each))
+    invariant needed >= offered or if_capped < total_weight(done)
 
     needed += max(rate.ticks(part.low), min(rate.offer(part), rate.ticks(part.high)))
   }
