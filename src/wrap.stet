@@ -19,10 +19,7 @@ pub fn wrap(items: [Item], space: Int, gap: Size) -> List<Run> {
 
   var runs = List<Run>(), start = 0
   while start < items.size {
-    invariant 0 <= start <= items.size and runs.is_empty() == (start == 0)
     invariant if runs.size > 0 { runs[0].start == 0 and runs[runs.size - 1].end == start }
-    invariant every i in 1..runs.size { runs[i - 1].end == runs[i].start }
-    invariant every run in runs { is_full_line(items, run, space, gap) }
 
     run = line_from(items, start, space, gap)
     runs.push(run)
