@@ -16,3 +16,7 @@ compile api_test
 
 compile large_test
 "$out/large_test"
+
+compile demo
+"$out/demo" 60 20 36 > "$out/demo.txt"
+diff hosts/c/demo.expected "$out/demo.txt"
