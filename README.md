@@ -1,3 +1,110 @@
 # flex
 
-Lays out nested rows and columns for a C program. SPEC.md has the brief, and NOTES.md the rules.
+A library for C programs that draw their own dialogs. You describe nested rows and columns, and it
+returns a pixel rectangle for each box. Boxes grow and shrink by weight, stop at their limits, wrap
+into lines and line up by their baselines. You keep the widgets, and it asks you to measure them.
+
+```
++----------------------------------+
+| Choose a name and a format for   |
+| the exported drawing.            |
+|       +------------------------+ |
+| Name: | harbor at dusk         | |
+|       +------------------------+ |
+| +-----+ +------+ +-----+ +-----+ |
+| | PNG | | JPEG | | SVG | | PDF | |
+| +-----+ +------+ +-----+ +-----+ |
+|              +--------+ +------+ |
+| That name is | Cancel | | Save | |
+| in use.      +--------+ +------+ |
++----------------------------------+
+```
+
+## Building it
+This builds the library, and then the demo that drew that dialog, and runs it at two widths.
+```sh
+stet release flex.stet --lib c -o out
+cc -O2 -iquote out hosts/c/demo.c out/flex_rt.c out/libflex.a -pthread -o out/demo
+out/demo 60 36
+```
+out/flex.h describes every function and field.
+
+## Using it
+Compile this in the same way as the demo.
+```c
+#include <stdio.h>
+#include "flex.h"
+
+// Each widget here is some words, 40 pixels wide, on lines that are 16 tall.
+static flex_Extent widths(void *words, uint64_t widget) {
+  return (flex_Extent){.min = 40, .natural = 40 * ((int *)words)[widget]};
+}
+
+static flex_Height height(void *words, uint64_t widget, int64_t width) {
+  int64_t per_line = width / 40, lines = (((int *)words)[widget] + per_line - 1) / per_line;
+  return (flex_Height){.height = 16 * lines, .baseline = {true, 12}};
+}
+
+int main(void) {
+  int words[] = {1, 9};
+  flex_Tree tree;
+  flex_Tree_new(&tree);
+
+  flex_BoxId root = flex_Tree_root(&tree);
+  flex_Style row = {.flow = flex_Flow_row, .gap = 8, .align = flex_Align_baseline};
+  flex_Style rigid = {0}, flexible = {.grow = 1, .shrink = 1};
+  if (flex_Tree_set_style(&tree, &root, &row).kind != flex_NothingOrProblem_ok ||
+      flex_Tree_add_content(&tree, &root, 0, &rigid).kind != flex_BoxIdOrProblem_ok ||
+      flex_Tree_add_content(&tree, &root, 1, &flexible).kind != flex_BoxIdOrProblem_ok) return 1;
+
+  // The window is 200 wide, and as tall as it needs to be.
+  flex_LayoutOrLayoutProblem result = flex_Tree_layout(
+      &tree, (flex_IntOrNone){true, 200}, (flex_IntOrNone){0}, widths, words, height, words);
+  if (result.kind != flex_LayoutOrLayoutProblem_ok) return 1;
+
+  for (size_t i = 0; i < result.ok.boxes.size; i++) {
+    flex_Rect r = result.ok.boxes.data[i].rect;  // 0,0 200x48, then 0,0 40x16, then 48,0 152x48
+    printf("%d,%d %dx%d\n", (int)r.x, (int)r.y, (int)r.width, (int)r.height);
+  }
+
+  flex_drop_Layout(&result.ok);
+  flex_drop_Tree(&tree);
+}
+```
+- **Styles.** A zeroed style is a column that neither grows nor shrinks, and stretches its children
+  across it. So text in a row wraps only if you give it a `shrink`. For boxes of equal width, give
+  each `.width.preferred = {true, 0}` and the same `grow`.
+- **Overflow.** A box is at least as large as its contents need, even if its `max` says less. If the
+  window is too small, the layout's `overflow` says by how much. For a scrolling view, set `clips`
+  on a box's width or height, and read that box's own `overflow`.
+- **Changes.** When a widget would measure differently, call `flex_Tree_content_changed`, and lay
+  out again. Until then the library trusts your earlier answers. It notices `add_box`,
+  `add_content`, `set_style`, `move` and `remove` by itself.
+- **Mistakes.** A stale id, or a number that isn't from 0 to 2^31 - 1, is returned as a failure, and
+  the tree can still be used. A style's enum that has no such value aborts the process, as running
+  out of memory does, unless the call is in `flex_TRY`. Nothing detects an id from another tree, a
+  callback that uses the tree it's measuring, or two threads that use one tree at once.
+
+A first layout of 1,000 boxes takes about 0.4 ms, and one after a change about 0.1 ms, apart from
+your own measuring. A layout always lists every box. NOTES.md has the finer rules.
+
+## What's proved and what's tested
+These are **proved** for any one line of boxes, given each box's limits and the line's size:
+- No box is below its minimum or above its maximum, along the line or across it.
+- Boxes are in order, with at least the gap between them, and stay within the line if they can fit.
+- If the boxes can fill the line, their lengths and the gaps add up to it exactly. If they fit, one
+  box that can grow without limit is enough for that.
+- Sharing always comes to an end.
+- Wrapping puts every box on exactly one line, in order, and breaks only when the next won't fit.
+- The minimum that's used for a box is the larger of the one that you set, and its padding plus
+  (unless it clips) its contents' minimum.
+
+These are only **tested**:
+- Adding up those minimums and passing the lines' sizes through a nested tree, baselines, and the
+  overflow that's reported. Random dialogs are checked against the rules, and against a plain model.
+- Each box is less than a pixel from its exact share by weight.
+- An updated layout equals one from scratch, and the only content measured is what's new, has
+  changed or has another width. Both are checked after random edits.
+- Calls from C, including trees that are 200,000 boxes wide or deep, and the largest numbers.
+
+Arithmetic overflow and the tree's own links are **checked at run time**.
