@@ -76,7 +76,7 @@ int main(void) {
   each `.width.preferred = {true, 0}` and the same `grow`.
 - **Overflow.** A box is at least as large as its contents need, even if its `max` says less. If the
   window is too small, the layout's `overflow` says by how much. For a scrolling view, set `clips`
-  on a box's width or height, and read that box's own `overflow`.
+  on a box's width or height, give it a `shrink` or a `max`, and read its own `overflow`.
 - **Changes.** When a widget would measure differently, call `flex_Tree_content_changed`, and lay
   out again. Until then the library trusts your earlier answers. It notices `add_box`,
   `add_content`, `set_style`, `move` and `remove` by itself.
@@ -89,7 +89,8 @@ A first layout of 1,000 boxes takes about 0.4 ms, and one after a change about 0
 your own measuring. A layout always lists every box. NOTES.md has the finer rules.
 
 ## What's proved and what's tested
-These are **proved** for any one line of boxes, given each box's limits and the line's size:
+These are **proved** for any one line of boxes, given each box's limits and the line's size. They
+don't cover how a box that's aligned by its baseline is placed across the line.
 - No box is below its minimum or above its maximum, along the line or across it.
 - Boxes are in order, with at least the gap between them, and stay within the line if they can fit.
 - If the boxes can fill the line, their lengths and the gaps add up to it exactly. If they fit, one

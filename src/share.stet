@@ -16,7 +16,14 @@ pub fn Limits.nearest(self, length: Int) -> Int {
 pub spec fn Limits.allows(self, length: Int) -> Bool { @min <= length <= (@max else length) }
 
 // Returns the length that a box has when it neither grows nor shrinks.
-pub fn Limits.natural(self) -> Int { @nearest(@preferred) }
+pub fn Limits.natural(self) -> Int {
+  claim @allows(result)
+  claim result == @preferred
+    or @preferred < result == @min
+    or (@preferred > result and @max == result)
+
+  @nearest(@preferred)
+}
 
 pub data Item { limits: Limits, grow: Size = 0, shrink: Size = 0 }
 
