@@ -28,10 +28,18 @@ pub fn Widget.height_at(self, width: Int) -> Height {
   }
 }
 
-// The widgets that a layout measured.
+// The widgets that a call measured, even if it then failed.
 pub data Asked { widths: List<Int> = [], heights: List<Int> = [] }
 
-pub data Dialog { tree: Tree, widgets: List<Widget> = [], asked: Asked = Asked {} }
+// A question about one widget, to which the caller gives an answer that's out of range.
+pub type Fault = widths(widget: Int) | height(widget: Int)
+
+pub data Dialog {
+  tree: Tree,
+  widgets: List<Widget> = [],
+  asked: Asked = Asked {},
+  fault: Fault? = none,
+}
 
 pub fn Dialog.new(style: Style) -> Dialog {
   var tree = Tree.new()
@@ -47,7 +55,10 @@ pub fn Dialog.add(edit self, parent: BoxId, widget: Widget, style: Style = Style
   box
 }
 
-pub fn Dialog.widths(edit self) -> Extent { @tree.widths(widget => @widgets[Int(widget)].widths()) }
+pub fn Dialog.widths(edit self) -> Extent {
+  @asked = Asked {}
+  @tree.widths(widget => answer_widths(@widgets, Int(widget), @fault, edit @asked.widths))
+}
 
 pub fn Dialog.change(edit self, box: BoxId, number: Int, widget: Widget) {
   @widgets[number] = widget
@@ -55,23 +66,34 @@ pub fn Dialog.change(edit self, box: BoxId, number: Int, widget: Widget) {
 }
 
 pub fn Dialog.layout(edit self, width: Int?, height: Int?) -> Layout {
-  var asked_widths = List<Int>(), asked_heights = List<Int>()
-  layout = @tree.layout(
+  @asked = Asked {}
+  @tree.layout(
     width,
     height,
-    widget => {
-      asked_widths.push(Int(widget))
-      @widgets[Int(widget)].widths()
-    },
-    (widget, room) => {
-      asked_heights.push(Int(widget))
-      expect room >= @widgets[Int(widget)].widths().min
-      @widgets[Int(widget)].height_at(room)
-    },
+    widget => answer_widths(@widgets, Int(widget), @fault, edit @asked.widths),
+    (widget, room) => answer_height(@widgets, Int(widget), room, @fault, edit @asked.heights),
   )
+}
 
-  @asked = Asked { widths: asked_widths.sorted(), heights: asked_heights.sorted() }
-  layout
+fn answer_widths(widgets: [Widget], number: Int, fault: Fault?, edit asked: List<Int>) -> Extent {
+  asked.push(number)
+  asked.sort()
+  if fault == Fault.widths(number) { return Extent { min: -1, natural: 0 } }
+  widgets[number].widths()
+}
+
+fn answer_height(
+  widgets: [Widget],
+  number: Int,
+  room: Int,
+  fault: Fault?,
+  edit asked: List<Int>,
+) -> Height {
+  expect room >= widgets[number].widths().min
+  asked.push(number)
+  asked.sort()
+  if fault == Fault.height(number) { return Height { height: -1 } }
+  widgets[number].height_at(room)
 }
 
 // Returns the x, y, width and height of each box that has content.

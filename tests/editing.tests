@@ -1,11 +1,11 @@
 // Makes random edits to a tree, and compares each layout with that of a tree built from nothing.
 
 import random { Rng }
-import ../flex { Layout }
+import ../flex { Layout, Problem }
 import ../src/node { BoxId }
 import ../src/place { Placed }
 import ../src/style { Style }
-import ./dialog { Asked, Dialog }
+import ./dialog { Asked, Dialog, Fault }
 import ./sketch { Sketch, random_style, random_widget, random_window }
 
 // The test's own record of a box.
@@ -13,7 +13,10 @@ data Record { style: Style, widget: Int? = none, parent: BoxId? = none, children
 
 type Session {
   dialog: Dialog,
+  // This keeps the boxes that have been removed too.
   records: Map<BoxId, Record>,
+  // The widgets whose widths have been measured since they last changed.
+  has_widths: Set<Int> = Set(),
   // The width that each widget was last measured at, unless it has changed since.
   measured_at: Map<Int, Int> = Map(),
 }
@@ -34,29 +37,152 @@ test "an updated layout equals one from scratch, and measures only what it must"
 
   for _ in 0..30 {
     for _ in 0..rng.below(4) { session.apply(Edit.all[rng.below(6)], edit rng) }
+    for _ in 0..rng.below(3) { session.interrupt(width, edit rng) }
     if rng.below(4) == 0 { width = random_window(edit rng) }
     if rng.below(8) == 0 { session.lay_out(random_window(edit rng), none) }
     session.lay_out(width, random_window(edit rng))
   }
 }
 
-fn Session.lay_out(edit self, width: Int?, height: Int?) {
-  layout = @dialog.layout(width, height)
-  var fresh = @sketch(@dialog.root()).build()
-  expect without_names(layout) == without_names(fresh.layout(width, height))
-  expect layout.boxes.map(placed => placed.box) == @within(@dialog.root())
-
-  var needed = Asked {}
-  for placed in layout.boxes {
-    expect placed.widget.map(Int) == @record(placed.box).widget
-    widget = Int(placed.widget else continue)
-    room = placed.inner.width + placed.overflow.right
-    if not @measured_at.has(widget) { needed.widths.push(widget) }
-    if @measured_at.get(widget) != room { needed.heights.push(widget) }
-    @measured_at[widget] = room
+// Does something that mustn't show in the next layout, and sometimes edits the tree after it.
+fn Session.interrupt(edit self, width: Int?, edit rng: Rng) {
+  widget = rng.below(@dialog.widgets.size + 1)
+  other_width = if rng.below(2) == 0 { width } else { random_window(edit rng) }
+  match rng.below(6) {
+    0 => @ask_widths()
+    1 => @with_fault(:widths(widget), session => session.ask_widths())
+    2 => @with_fault(:widths(widget), session => session.lay_out(other_width, none))
+    3 | 4 => @with_fault(:height(widget), session => session.lay_out(other_width, none))
+    else => @make_mistake(edit rng)
   }
 
-  expect @dialog.asked == Asked { widths: needed.widths.sorted(), heights: needed.heights.sorted() }
+  if rng.below(2) == 0 { @apply(Edit.all[rng.below(6)], edit rng) }
+}
+
+fn Session.with_fault(edit self, fault: Fault, call: fn(edit Session)) {
+  @dialog.fault = fault
+  call(edit self)
+  @dialog.fault = none
+}
+
+fn Session.ask_widths(edit self) {
+  var fresh = @sketch(@dialog.root()).build()
+  needed = Asked { widths: @widgets().filter(widget => not @has_widths.has(widget)).sorted() }
+  if @failing_widget(needed) is some(widget) {
+    expect @dialog.widths() fails :bad_measurement(named) and named == widget
+  } else {
+    expect @dialog.widths() == fresh.widths()
+  }
+
+  @check_questions(needed, Map())
+}
+
+fn Session.lay_out(edit self, width: Int?, height: Int?) {
+  var fresh = @sketch(@dialog.root()).build()
+  expected = fresh.layout(width, height)
+  boxes = @within(@dialog.root())
+
+  var needed = Asked {}, rooms = Map<Int, Int>()
+  for i, placed in expected.boxes {
+    widget = @record(boxes[i]).widget else continue
+    rooms[widget] = placed.inner.width + placed.overflow.right
+    if not @has_widths.has(widget) { needed.widths.push(widget) }
+    if @measured_at.get(widget) != rooms[widget] { needed.heights.push(widget) }
+  }
+
+  if @failing_widget(needed) is some(widget) {
+    expect @dialog.layout(width, height) fails :bad_measurement(named) and named == widget
+  } else {
+    layout = @dialog.layout(width, height)
+    expect without_names(layout) == without_names(expected)
+    expect layout.boxes.map(placed => placed.box) == boxes
+    expect layout.boxes.all(placed => placed.widget.map(Int) == @record(placed.box).widget)
+  }
+
+  @check_questions(
+    Asked { widths: needed.widths.sorted(), heights: needed.heights.sorted() },
+    rooms,
+  )
+}
+
+// Returns the widget whose bad answer a call will get, if it has to ask these questions.
+fn Session.failing_widget(self, needed: Asked) -> Int? {
+  match try @dialog.fault {
+    :widths(widget) if needed.widths.has(widget) => widget
+    :height(widget) if needed.heights.has(widget) => widget
+    else => none
+  }
+}
+
+// Checks that the last call asked just what it needed, or part of that if it failed. Then notes the
+// good answers, which mustn't be asked for again.
+fn Session.check_questions(edit self, needed: Asked, rooms: Map<Int, Int>) {
+  asked = @dialog.asked
+  expect asked
+    == if @failing_widget(needed) is none {
+      needed
+    } else {
+      Asked {
+        widths: needed.widths.filter(widget => asked.widths.has(widget)),
+        heights: needed.heights.filter(widget => asked.heights.has(widget)),
+      }
+    }
+
+  for widget in asked.widths {
+    if @dialog.fault != Fault.widths(widget) { @has_widths.add(widget) }
+  }
+
+  for widget in asked.heights {
+    if @dialog.fault != Fault.height(widget) { @measured_at[widget] = rooms[widget] }
+  }
+}
+
+// Makes a call that has to be refused. The records are left alone, so the tree has to be too.
+fn Session.make_mistake(edit self, edit rng: Rng) {
+  root = @dialog.root()
+  boxes = @within(root)
+  box = boxes[rng.below(boxes.size)]
+  gone = rng.choice(@records.keys().filter(each => not boxes.has(each))) else BoxId { number: 0 }
+  style = random_style(edit rng)
+
+  edit tree = @dialog.tree
+  match Problem.all[rng.below(Problem.all.size)] {
+    :no_such_box => {
+      expect tree.add_content(gone, 0, style) fails :no_such_box
+      expect tree.set_style(gone, style) fails :no_such_box
+      expect tree.content_changed(gone) fails :no_such_box
+      expect tree.move(gone, root, 0) fails :no_such_box
+      expect tree.move(box, gone, 0) fails :no_such_box
+      expect tree.remove(gone) fails :no_such_box
+    }
+    :bad_style => {
+      expect tree.add_box(root, Style { ..style, gap: -1 }) fails :bad_style
+      expect tree.set_style(box, Style { ..style, grow: -1 }) fails :bad_style
+    }
+    :is_content => if @records[box].widget is not none {
+      expect tree.add_box(box, style) fails :is_content
+      expect tree.move(boxes[rng.below(boxes.size)], box, 0) fails :is_content
+    }
+    :is_root => {
+      expect tree.move(root, root, 0) fails :is_root
+      expect tree.remove(root) fails :is_root
+    }
+    :inside_itself => {
+      var outer = box
+      while @records[box].widget is none and @records[outer].parent is some(parent) {
+        expect tree.move(outer, box, 0) fails :inside_itself
+        outer = parent
+      }
+    }
+    :bad_position => if box != root {
+      others = @records[root].children.count(child => child != box)
+      expect tree.move(box, root, -1) fails :bad_position
+      expect tree.move(box, root, others + 1) fails :bad_position
+    }
+  }
+
+  expect @dialog.layout(-1, none) fails :bad_size
+  expect @dialog.tree.style(box) == @record(box).style
 }
 
 fn without_names(layout: Layout) -> Layout {
@@ -85,6 +211,7 @@ fn Session.apply(edit self, step: Edit, edit rng: Rng) {
       for inside in @within(box) {
         widget = @record(inside).widget else continue
         @dialog.widgets[widget] = random_widget(edit rng)
+        _ = @has_widths.swap_remove(widget)
         _ = @measured_at.swap_remove(widget)
       }
 
@@ -118,6 +245,10 @@ fn Session.detach(edit self, box: BoxId) {
 
 fn Session.within(self, box: BoxId) -> List<BoxId> {
   [box] + @record(box).children.flat_map(child => @within(child))
+}
+
+fn Session.widgets(self) -> List<Int> {
+  @within(@dialog.root()).filter_map(box => @record(box).widget)
 }
 
 fn Session.sketch(self, box: BoxId) -> Sketch {
