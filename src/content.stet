@@ -37,8 +37,9 @@ pub fn Content.widths(edit self, measure: fn(u64) -> Extent) -> Extent fails Lay
     fail :bad_measurement(@widget)
   }
 
-  @known_widths = answer
-  answer
+  widths = Extent { min: answer.min, natural: max(answer.natural, answer.min) }
+  @known_widths = widths
+  widths
 }
 
 pub fn Content.height_at(edit self, width: Int, measure: fn(u64, Int) -> Height) -> Height

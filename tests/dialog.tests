@@ -10,11 +10,14 @@ pub type Widget =
   // Words that are each 10 pixels wide, and wrap. The baseline is four fifths down a line.
   | text(words: Size, line_height: Size)
   | picture(width: Int, height: Int)
+  // Answers that needn't make sense together, such as a baseline that's below the bottom.
+  | odd(widths: Extent, height: Height)
 
 pub fn Widget.widths(self) -> Extent {
   match self {
     :text(words, _) => Extent { min: min(words, 1) * 10, natural: words * 10 }
     :picture(width, _) => Extent { min: width, natural: width }
+    :odd(widths, _) => widths
   }
 }
 
@@ -25,6 +28,7 @@ pub fn Widget.height_at(self, width: Int) -> Height {
       baseline: line_height * 4 / 5,
     }
     :picture(_, height) => Height { height }
+    :odd(_, height) => Height { ..height, height: height.height + width % 7 }
   }
 }
 

@@ -121,7 +121,8 @@ fn align_in(box: Sketch, child: Sketch) -> Align { child.style.align_self else b
 
 fn inner_widths(box: Sketch) -> Range {
   if box.widget is some(widget) {
-    return Range { least: widget.widths().min, preferred: widget.widths().natural }
+    least = widget.widths().min
+    return Range { least, preferred: max(least, widget.widths().natural) }
   }
 
   ranges = box.children.map(width_range)

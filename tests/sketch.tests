@@ -1,7 +1,8 @@
 // A dialog as plain nested data, from which a tree can be built, and a way to make up random ones.
 
 import random { Rng }
-import ../src/line { Align, Justify }
+import ../src/content { Height }
+import ../src/line { Align, Extent, Justify }
 import ../src/node { BoxId }
 import ../src/style { Edges, Flow, Sizing, Style }
 import ./dialog { Dialog, Widget }
@@ -41,10 +42,13 @@ pub fn random_sketch(edit rng: Rng, depth: Int) -> Sketch {
 }
 
 pub fn random_widget(edit rng: Rng) -> Widget {
-  if rng.below(4) == 0 {
-    :picture(rng.below(50), rng.below(50))
-  } else {
-    :text(rng.below(12), rng.below(25))
+  match rng.below(8) {
+    0 | 1 => :picture(rng.below(50), rng.below(50))
+    2 => :odd(
+      Extent { min: rng.below(50), natural: rng.below(50) },
+      Height { height: rng.below(30), baseline: rng.below(60) },
+    )
+    else => :text(rng.below(12), rng.below(25))
   }
 }
 

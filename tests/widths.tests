@@ -1,3 +1,4 @@
+import ../src/content { Height }
 import ../src/line { Extent }
 import ../src/style { Edges, Sizing, Style }
 import ./dialog { Dialog }
@@ -33,4 +34,21 @@ test "a width that's out of range is refused, and names its widget" {
   _ = dialog.add(dialog.root(), :text(1, 10))
   _ = dialog.add(dialog.root(), :picture(each(-1, 2_147_483_648), 10))
   expect dialog.widths() fails :bad_measurement(1)
+}
+
+test "a natural width that's below the minimum counts as the minimum" {
+  var dialog = Dialog(Style { flow: :row })
+  flexible = Style { grow: 1, width: Sizing { clips: each(false, true) } }
+  for widget in 0..2 {
+    _ = dialog.tree.add_content(dialog.root(), u64(widget), flexible)
+  }
+
+  layout = dialog.tree.layout(
+    100,
+    none,
+    widget => Extent { min: 40, natural: if widget == 0 { 0 } else { 40 } },
+    (_, _) => Height { height: 10 },
+  )
+
+  expect layout.boxes.map(box => box.rect.width) == [100, 50, 50]
 }
