@@ -35,19 +35,32 @@ fn check(sketch: Sketch, boxes: [Placed]) -> Int {
     height: box.inner.height + box.overflow.bottom,
   }
 
+  // How far the contents reach, to the right and below.
+  var reach = (room.x, room.y)
   if sketch.widget is some(widget) {
-    expect room.width >= widget.widths().min and room.height >= widget.height_at(room.width).height
+    reach = (room.x + widget.widths().min, room.y + widget.height_at(room.width).height)
   }
 
-  var count = 1, children = List<Rect>()
+  var count = 1, children = List<Rect>(), baselines = List<Int>()
   for child in sketch.children {
     rect = boxes[count].rect
-    expect room.x <= rect.x and right(rect) <= right(room)
-    expect room.y <= rect.y and bottom(rect) <= bottom(room)
+    expect room.x <= rect.x and room.y <= rect.y
     expect children.all(earlier => right(earlier) <= rect.x or bottom(earlier) <= rect.y)
     children.push(rect)
-    count += check(child, boxes[count..])
+    reach = (max(reach.0, right(rect)), max(reach.1, bottom(rect)))
+
+    inside = boxes[count..count + check(child, boxes[count..])]
+    if (child.style.align_self else sketch.style.align) is :baseline {
+      baselines.push(inside.filter_map(each => each.baseline).first() else bottom(rect))
+    }
+
+    count += inside.size
   }
+
+  // The overflow is neither more nor less than what doesn't fit.
+  expect box.overflow.right == max(reach.0 - right(box.inner), 0)
+  expect box.overflow.bottom == max(reach.1 - bottom(box.inner), 0)
+  expect sketch.style.flow is not :row or baselines.all(baseline => baseline == baselines[0])
 
   can_fill = sketch.children.any(child => child.style.grow > 0 and child.style.width.max is none)
   if sketch.style.flow is :row and can_fill {
