@@ -1,5 +1,7 @@
 // Shares a length among boxes by weight, and freezes each box that reaches a limit.
 
+part proofs/share
+
 // How long a box may be, and would like to be, in one direction. `preferred` may be outside the
 // limits, so that boxes which all prefer 0 come out in proportion to their weights.
 pub data Limits { min: Int = 0, preferred: Int = 0, max: Int? = none }
@@ -37,6 +39,37 @@ pub fn Item.longest(self, space: Int) -> Int {
   if @grow > 0 { @limits.max else max(space, @limits.natural()) } else { @limits.natural() }
 }
 
+// Returns this item's exact share at some rate, in that rate's ticks: its preferred length plus or
+// minus its weight times the rate, held within its limits.
+spec fn Item.exact_share(self, rate: Rate) -> Int {
+  weight = if rate.spare > 0 { @grow } else { @shrink }
+  offer = max(@limits.preferred * rate.weight + weight * rate.spare, @limits.min * rate.weight)
+  if @limits.max is some(most) { min(offer, most * rate.weight) } else { offer }
+}
+
+// At whatever rate the exact shares add up to the same total as these lengths, each length is less
+// than a pixel from its exact share.
+pub spec fn is_fair(items: [Item], lengths: [Int]) -> Bool {
+  lengths.size == items.size and every rate: Rate {
+    if items.sum(item => item.exact_share(rate)) == lengths.sum() * rate.weight {
+      every i, item in items { rate.is_near(lengths[i], item.exact_share(rate)) }
+    }
+  }
+}
+
+// That rules out a lopsided answer, so it isn't true merely for want of such a rate.
+pub proof fn weights_matter(lengths: [Int]) {
+  spec light = Item { limits: Limits {}, grow: 1 }
+  spec heavy = Item { limits: Limits {}, grow: 3 }
+
+  require is_fair([light, heavy], lengths) and lengths.sum() == 100
+
+  claim lengths == [25, 75]
+
+  spec rate = Rate { spare: 25, weight: 1 }
+  prove [light, heavy].sum(item => item.exact_share(rate)) == 100
+}
+
 // Returns each item's length. They add up to `space`, or come as near to it as the items allow.
 pub fn share(items: [Item], space: Int) -> List<Int> {
   claim terminates
@@ -45,6 +78,7 @@ pub fn share(items: [Item], space: Int) -> List<Int> {
   claim every i, item in items { item.shortest() <= result[i] <= item.longest(space) }
   claim result.sum()
     == max(items.sum(item => item.shortest()), min(space, items.sum(item => item.longest(space))))
+  claim is_fair(items, result)
 
   is_growing = items.sum(item => item.limits.natural()) < space
   parts = items.map(item => if is_growing { growing(item, space) } else { shrinking(item) })
@@ -52,7 +86,9 @@ pub fn share(items: [Item], space: Int) -> List<Int> {
   // Each unlimited part may take the whole space, so this sum can be too large for an Int.
   most = parts.sum(part => i128(part.high))
   total = max(parts.sum(part => part.low), Int(min(most, i128(space))))
-  divide(parts, total)
+  lengths = divide(parts, total)
+  proof fair_to_items(items, space, parts, lengths)
+  lengths
 }
 
 // An item, once it's known whether the items grow or shrink. A frozen one has no weight.
@@ -82,10 +118,15 @@ fn Rate.offer(self, part: Part) -> i128 { @ticks(part.base) + i128(@spare) * par
 fn Rate.is_short(self, part: Part) -> Bool { @offer(part) < @ticks(part.low) }
 fn Rate.is_long(self, part: Part) -> Bool { @offer(part) > @ticks(part.high) }
 
+spec fn Rate.is_near(self, length: Int, ticks: Int) -> Bool {
+  (length - 1) * @weight < ticks < (length + 1) * @weight
+}
+
 fn divide(parts: [Part], total: Int) -> List<Int> {
   proved require parts.sum(part => part.low) <= total <= parts.sum(part => part.high)
   claim result.size == parts.size and result.sum() == total
   claim every i, part in parts { part.low <= result[i] <= part.high }
+  claim is_fair_to_parts(parts, result)
 
   var rest = copy parts
   loop {
@@ -93,6 +134,7 @@ fn divide(parts: [Part], total: Int) -> List<Int> {
     invariant rest.size == parts.size
     invariant every i, part in parts { part.low <= rest[i].low and rest[i].high <= part.high }
     invariant rest.sum(part => part.low) <= total <= rest.sum(part => part.high)
+    invariant has_same_shares(parts, rest, total)
 
     weight = rest.sum(part => Int(part.weight))
     if weight == 0 { return rest.map(part => part.base) }
@@ -124,8 +166,13 @@ fn freeze(parts: [Part], rate: Rate, total: Int) -> List<Part> {
   claim every i, part in parts { part.low <= result[i].low and result[i].high <= part.high }
   claim result.sum(part => part.low) <= total <= result.sum(part => part.high)
 
+  // A part is only frozen at the length that it would have had anyway.
+  claim has_same_shares(parts, result, total) by { freezing_is_fair(parts, result, total, rate) }
+
   var needed: i128 = 0
   for at, part in parts {
+    invariant needed == parts[..at].sum(each => rate.held(each))
+
     // Whichever side is frozen below, the parts can still add up to the total.
     invariant needed >= parts[..at].sum(each => rate.capped(each).low) * rate.weight
     invariant needed <= parts[..at].sum(each => rate.raised(each).high) * rate.weight
@@ -168,11 +215,13 @@ fn round(parts: [Part], rate: Rate, total: Int) -> List<Int> {
   proved require every part in parts { not rate.is_short(part) and not rate.is_long(part) }
   claim result.size == parts.size and result.sum() == total
   claim every i, part in parts { part.low <= result[i] <= part.high }
+  claim is_fair_to_parts(parts, result) by { rounding_is_fair(parts, result, rate) }
 
   var lengths = List<Int>(), carry = i128(rate.weight / 2)
   for at, part in parts {
     invariant 0 <= carry < rate.weight and lengths.size == at
     invariant every i in 0..at { parts[i].low <= lengths[i] <= parts[i].high }
+    invariant every i in 0..at { rate.is_near(lengths[i], rate.held(parts[i])) }
     invariant lengths.sum() * rate.weight + carry
       == rate.weight / 2
         + parts[..at].sum(each => each.base) * rate.weight
