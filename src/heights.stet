@@ -1,10 +1,11 @@
 // The second pass, which gives each box its width and then works out how tall it has to be.
 
+import ./arrange
+import ./child { Child }
 import ./content { Height, LayoutProblem }
-import ./line { Extent, Span }
+import ./line { Extent }
 import ./node { FirstText, Fit, Node, NodeId, Nodes }
-import ./share { Item }
-import ./row
+import ./widths
 
 pub fn measure(edit nodes: Nodes, root: NodeId, width: Int, measure_content: fn(u64, Int) -> Height)
     fails LayoutProblem {
@@ -15,7 +16,7 @@ pub fn measure(edit nodes: Nodes, root: NodeId, width: Int, measure_content: fn(
     // If a measurement fails, the old fit mustn't outlive changes to the children's.
     nodes.at(id).fit = none
     fit = divide_width(nodes, nodes.at(id), given)
-    for i, child in nodes.at(id).children { pending.push((child, fit.spans[i].length)) }
+    for i, child in nodes.at(id).children { pending.push((child, fit.across.spans[i].length)) }
     parents_first.push((id, fit))
   }
 
@@ -34,43 +35,24 @@ pub fn measure(edit nodes: Nodes, root: NodeId, width: Int, measure_content: fn(
   }
 }
 
-// Returns a column's children, ready to share its height.
-fn items(nodes: Nodes, node: Node) -> List<Item> {
-  node.children.map(id => nodes.at(id).item(nodes.at(id).height_limits()))
-}
-
 // Starts a box's fit, with all but its heights.
 fn divide_width(nodes: Nodes, node: Node, width: Int) -> Fit {
-  match node.style.flow {
-    :column => {
-      room = node.room_across(width)
-      spans = node.children.map(id => {
-        child = nodes.at(id)
-        line.lay_across(child.width_limits(), room, node.align_of(child))
-      })
-
-      Fit { width, spans }
-    }
-    :row | :wrapping_row => row.divide_width(nodes, node, width)
-  }
+  room = node.room_across(width)
+  Fit { width, across: arrange.divide_width(node.style, widths.children(nodes, node), room) }
 }
 
 // Finishes a box's fit, once its children's are finished.
 fn fit_children(nodes: Nodes, node: Node, edit fit: Fit) {
   with_text = node.children.find_where(id => nodes.at(id).fitted().first_text is not none)
   fit.first_text = with_text.map(index => FirstText.in_child(index))
+  fit.children = node.children.map(id => fitted_child(nodes, node, id))
+  fit.heights = arrange.heights(node.style, fit.children, fit.across.lines)
+}
 
-  match node.style.flow {
-    :column => fit.heights = line.extent_along(items(nodes, node), node.style.gap)
-    :row | :wrapping_row => {
-      fit.baselines = node.children.map(id => {
-        child = nodes.at(id)
-        if node.align_of(child) is :baseline { baseline_of(nodes, id) } else { none }
-      })
-
-      fit.heights = row.heights(nodes, node, fit)
-    }
-  }
+fn fitted_child(nodes: Nodes, parent: Node, id: NodeId) -> Child {
+  child = parent.view_of(nodes.at(id), nodes.at(id).height_limits())
+  if parent.style.flow is :column or child.align is not :baseline { return child }
+  Child { ..child, baseline: baseline_of(nodes, id) }
 }
 
 // Returns how far a box's first line of text is below its top, when the box has its natural height.
@@ -83,23 +65,14 @@ fn baseline_of(nodes: Nodes, box: NodeId) -> Int {
     match first_text {
       :own(baseline) => return top + node.style.padding.top + baseline
       :in_child(index) => {
-        span = divide_height(nodes, node, height)[index]
+        span = node.divide_height(height)[index]
         top += node.style.padding.top + span.start
 
         // Stopping here keeps nested rows from each walking all the way down.
-        if node.fitted().baselines.get(index) is some(some(known)) { return top + known }
+        if node.fitted().children[index].baseline is some(known) { return top + known }
         id = node.children[index]
         height = span.length
       }
     }
-  }
-}
-
-// Returns where each child of a measured box goes from top to bottom, if the box is `height` tall.
-pub fn divide_height(nodes: Nodes, node: Node, height: Int) -> List<Span> {
-  room = node.room_down(height)
-  match node.style.flow {
-    :column => line.lay_along(items(nodes, node), room, node.style.gap, node.style.justify)
-    :row | :wrapping_row => row.divide_height(nodes, node, room)
   }
 }

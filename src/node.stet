@@ -1,11 +1,12 @@
 // A box as the tree stores it.
 
 import idmap { Id, IdMap }
+import ./arrange { Across }
+import ./child { Child }
 import ./content { Content }
-import ./line { Align, Extent, Span }
+import ./line { Extent, Span }
 import ./share { Item, Limits }
 import ./style { Sizing, Style }
-import ./wrap { Run }
 
 pub type Nodes = IdMap<Node>
 pub type NodeId = Id<Node>
@@ -36,16 +37,12 @@ pub data Node {
 pub data Fit {
   // The box's width, with its padding.
   width: Int,
-  // Where each child goes from left to right.
-  spans: List<Span>,
-  // Which children are on each line of a row. A column has no lines.
-  lines: List<Run> = [],
+  across: Across,
+  // Its children at those widths, ready to share its height.
+  children: List<Child> = [],
   // What its content or its children then need, not counting its padding.
   heights: Extent = Extent { min: 0, natural: 0 },
   first_text: FirstText? = none,
-  // For each child of a row that's aligned by its baseline, how far that is below the child's top.
-  // A column's list is empty.
-  baselines: List<Int?> = [],
 }
 
 // Where the first line of text in a box is.
@@ -99,11 +96,17 @@ pub fn Node.room_down(self, height: Int) -> Int {
   max(height - @style.padding.vertical(), @fitted().heights.min)
 }
 
-pub fn Node.align_of(self, child: Node) -> Align { child.style.align_self else @style.align }
+// Returns where each child goes from top to bottom, if the box is `height` tall.
+pub fn Node.divide_height(self, height: Int) -> List<Span> {
+  arrange.divide_height(@style, @fitted().children, @fitted().across.lines, @room_down(height))
+}
 
-// Returns this box as an item of its parent's row or column.
-pub fn Node.item(self, limits: Limits) -> Item {
-  Item { limits, grow: @style.grow, shrink: @style.shrink }
+// Returns a child as this box sees it, given its limits in one direction.
+pub fn Node.view_of(self, child: Node, limits: Limits) -> Child {
+  Child {
+    item: Item { limits, grow: child.style.grow, shrink: child.style.shrink },
+    align: child.style.align_self else @style.align,
+  }
 }
 
 // Combines what the caller asked for with what's inside the box.

@@ -1,6 +1,5 @@
 // The last pass, which gives each box its height and its place. It only reads the tree.
 
-import ./heights
 import ./node { BoxId, Node, NodeId, Nodes }
 
 // In pixels, to the right of and below the window's top left corner.
@@ -33,9 +32,9 @@ pub fn place(nodes: Nodes, root: NodeId, root_rect: Rect) -> List<Placed> {
     boxes.push(placed)
     if node.children.is_empty() { continue }
 
-    spans_down = heights.divide_height(nodes, node, rect.height)
+    spans_down = node.divide_height(rect.height)
     for i, child in reverse node.children {
-      across = node.fitted().spans[i]
+      across = node.fitted().across.spans[i]
       down = spans_down[i]
       x = placed.inner.x + across.start
       y = placed.inner.y + down.start

@@ -1,71 +1,71 @@
 // Arranges a row's children in lines. A row that doesn't wrap is the same, with a single line.
 
+import ./arrange { Across }
+import ./child { Child }
 import ./line { Extent, Span }
-import ./node { Fit, Node, Nodes }
 import ./share { Item, Limits }
-import ./widths
+import ./style { Style }
 import ./wrap { Run, wrap }
 
 // Breaks the row into lines, and shares the width of each.
-pub fn divide_width(nodes: Nodes, row: Node, width: Int) -> Fit {
-  room = row.room_across(width)
-  items = widths.items(nodes, row)
-  lines: List<Run> = if row.style.flow is :wrapping_row {
-    wrap(items, room, row.style.gap)
+pub fn divide_width(style: Style, items: [Item], room: Int) -> Across {
+  lines: List<Run> = if style.flow is :wrapping_row {
+    wrap(items, room, style.gap)
   } else {
     [Run { start: 0, end: items.size }]
   }
 
   spans = lines.flat_map(run => {
-    line.lay_along(items[run.start..run.end], room, row.style.gap, row.style.justify)
+    line.lay_along(items[run.start..run.end], room, style.gap, style.justify)
   })
 
-  Fit { width, spans, lines }
+  Across { spans, lines }
 }
 
 // Returns how tall the lines are together.
-pub fn heights(nodes: Nodes, row: Node, fit: Fit) -> Extent {
-  line.extent_along(line_items(nodes, row, fit), row.style.line_gap)
+pub fn heights(children: [Child], lines: [Run], line_gap: Size) -> Extent {
+  line.extent_along(line_items(children, lines), line_gap)
 }
 
 // Shares `room` among the lines, and returns where each child goes from top to bottom.
-pub fn divide_height(nodes: Nodes, row: Node, room: Int) -> List<Span> {
-  fit = row.fitted()
-  bands = line.lay_along(line_items(nodes, row, fit), room, row.style.line_gap, :start)
+pub fn divide_height(children: [Child], lines: [Run], room: Int, line_gap: Size) -> List<Span> {
+  bands = line.lay_along(line_items(children, lines), room, line_gap, :start)
 
   var spans = List<Span>()
-  for number, run in fit.lines {
-    band = bands[number]
-    level = line_baseline(fit, run)
-    for i in run.start..run.end {
-      child = nodes.at(row.children[i])
-      span = if fit.baselines[i] is some(baseline) {
-        on_baseline(child, baseline, level)
-      } else {
-        line.lay_across(child.height_limits(), band.length, row.align_of(child))
-      }
-
-      spans.push(Span { ..span, start: band.start + span.start })
-    }
+  for number, run in lines {
+    lay_in_band(children[run.start..run.end], bands[number], edit spans)
   }
 
   spans
 }
 
-// Every line has the same weight, so a single one takes the row's whole height.
-fn line_items(nodes: Nodes, row: Node, fit: Fit) -> List<Item> {
-  fit.lines.map(run => Item { limits: line_limits(nodes, row, fit, run), grow: 1, shrink: 1 })
+// Adds where each child of one line goes from top to bottom, if the line is at `band`.
+fn lay_in_band(children: [Child], band: Span, edit spans: List<Span>) {
+  level = line_baseline(children)
+  for child in children {
+    span = if child.baseline is some(baseline) {
+      on_baseline(child, baseline, level)
+    } else {
+      line.lay_across(child.item.limits, band.length, child.align)
+    }
+
+    spans.push(Span { ..span, start: band.start + span.start })
+  }
 }
 
-fn line_limits(nodes: Nodes, row: Node, fit: Fit, run: Run) -> Limits {
-  level = line_baseline(fit, run)
+// Every line has the same weight, so a single one takes the row's whole height.
+fn line_items(children: [Child], lines: [Run]) -> List<Item> {
+  lines.map(run => Item { limits: line_limits(children[run.start..run.end]), grow: 1, shrink: 1 })
+}
+
+fn line_limits(children: [Child]) -> Limits {
+  level = line_baseline(children)
   var least = 0, preferred = 0
-  for i in run.start..run.end {
-    child = nodes.at(row.children[i])
-    needs = if fit.baselines[i] is some(baseline) {
+  for child in children {
+    needs = if child.baseline is some(baseline) {
       Limits { min: on_baseline(child, baseline, level).end() }
     } else {
-      child.height_limits()
+      child.item.limits
     }
 
     least = max(least, needs.min)
@@ -76,13 +76,13 @@ fn line_limits(nodes: Nodes, row: Node, fit: Fit, run: Run) -> Limits {
 }
 
 // Returns how far a line's baseline is below its top.
-fn line_baseline(fit: Fit, run: Run) -> Int {
+fn line_baseline(children: [Child]) -> Int {
   var level = 0
-  for baseline in fit.baselines[run.start..run.end] { level = max(level, baseline else 0) }
+  for child in children { level = max(level, child.baseline else 0) }
   level
 }
 
 // Returns where a child goes in its line, so that its baseline is `level` below the line's top.
-fn on_baseline(child: Node, baseline: Int, level: Int) -> Span {
-  Span { start: level - baseline, length: child.height_limits().natural() }
+fn on_baseline(child: Child, baseline: Int, level: Int) -> Span {
+  Span { start: level - baseline, length: child.item.limits.natural() }
 }

@@ -1,9 +1,10 @@
 // The first pass, which works out how wide each box has to be and would like to be.
 
+import ./arrange
+import ./child { Child }
 import ./content { LayoutProblem }
 import ./line { Extent }
 import ./node { Node, NodeId, Nodes, subtree }
-import ./share { Item }
 
 pub fn measure(edit nodes: Nodes, root: NodeId, measure_content: fn(u64) -> Extent)
     fails LayoutProblem {
@@ -12,7 +13,7 @@ pub fn measure(edit nodes: Nodes, root: NodeId, measure_content: fn(u64) -> Exte
     widths = if edit nodes.at(id).content is some(content) {
       content.widths(measure_content)
     } else {
-      of_children(nodes, nodes.at(id))
+      arrange.widths(nodes.at(id).style, children(nodes, nodes.at(id)))
     }
 
     nodes.at(id).inner_widths = widths
@@ -20,18 +21,6 @@ pub fn measure(edit nodes: Nodes, root: NodeId, measure_content: fn(u64) -> Exte
 }
 
 // Returns a box's children, ready to share its width.
-pub fn items(nodes: Nodes, node: Node) -> List<Item> {
-  node.children.map(id => nodes.at(id).item(nodes.at(id).width_limits()))
-}
-
-fn of_children(nodes: Nodes, node: Node) -> Extent {
-  children = items(nodes, node)
-  match node.style.flow {
-    :column => line.extent_across(children)
-    :row => line.extent_along(children, node.style.gap)
-    :wrapping_row => Extent {
-      min: children.map(child => child.shortest()).max() else 0,
-      natural: line.extent_along(children, node.style.gap).natural,
-    }
-  }
+pub fn children(nodes: Nodes, node: Node) -> List<Child> {
+  node.children.map(id => node.view_of(nodes.at(id), nodes.at(id).width_limits()))
 }
