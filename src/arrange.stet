@@ -1,8 +1,8 @@
 // Arranges one box's children. Nothing here reads the tree, so each answer depends only on the
 // arguments.
 
-import ./child { Child, items }
-import ./line { Extent, Span }
+import ./child { Child, are_inside, items, reach }
+import ./line { Extent, Span, largest, least_along }
 import ./row
 import ./style { Style }
 import ./wrap { Run }
@@ -14,8 +14,29 @@ pub data Across {
   lines: List<Run> = [],
 }
 
+// Returns the least room that the children need from left to right.
+pub spec fn least_width(style: Style, children: [Child]) -> Int {
+  match style.flow {
+    :column => largest(children.map(child => child.item.limits.min))
+    :row => least_along(children.map(child => child.item), style.gap)
+    :wrapping_row => largest(children.map(child => child.item.shortest()))
+  }
+}
+
+// The rules for where children go from left to right. If they have only the room that they need,
+// they use all of it.
+pub spec fn fit_across(style: Style, children: [Child], across: Across, room: Int) -> Bool {
+  are_inside(children, across.spans, room)
+    and (room > least_width(style, children) or reach(across.spans, room))
+    and (style.flow is :column
+      or row.shares_lines(children.map(child => child.item), across, room, style.gap))
+    and (style.flow is not :row or across.lines.size == 1)
+}
+
 // Returns how wide the children are together.
 pub fn widths(style: Style, children: [Child]) -> Extent {
+  claim result.min == least_width(style, children)
+
   match style.flow {
     :column => line.extent_across(items(children))
     :row => line.extent_along(items(children), style.gap)
@@ -27,6 +48,8 @@ pub fn widths(style: Style, children: [Child]) -> Extent {
 }
 
 pub fn divide_width(style: Style, children: [Child], room: Int) -> Across {
+  claim if room >= least_width(style, children) { fit_across(style, children, result, room) }
+
   match style.flow {
     :column => Across {
       spans: children.map(child => line.lay_across(child.item.limits, room, child.align)),

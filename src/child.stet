@@ -1,6 +1,6 @@
 // All that a row or a column needs to know about one of its children, in one direction.
 
-import ./line { Align }
+import ./line { Align, Span }
 import ./share { Item }
 
 pub data Child {
@@ -11,3 +11,15 @@ pub data Child {
 }
 
 pub fn items(children: [Child]) -> List<Item> { children.map(child => child.item) }
+
+// Every child keeps its limits, and is inside `room`.
+pub spec fn are_inside(children: [Child], spans: [Span], room: Int) -> Bool {
+  spans.size == children.size and every i, span in spans {
+    children[i].item.limits.allows(span.length) and 0 <= span.start and span.edge() <= room
+  }
+}
+
+// If there are any spans, one of them ends just at `edge`.
+pub spec fn reach(spans: [Span], edge: Int) -> Bool {
+  spans.size == 0 or any span in spans { span.edge() == edge }
+}

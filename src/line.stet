@@ -1,10 +1,13 @@
 // Positions boxes along one line and across it. The line may be a row or a column.
 
-import ./share { Item, Limits, share }
+import ./share { Item, Limits, is_fair, share }
 
 pub data Span { start: Int, length: Int }
 
 pub fn Span.end(self) -> Int { @start + @length }
+
+// The same for claims, where it can't overflow.
+pub spec fn Span.edge(self) -> Int { @start + @length }
 
 // Where the boxes of a line go if they can't grow enough to fill it. `space_between` widens the
 // gaps, and leaves a single box at the start.
@@ -22,8 +25,24 @@ pub fn gaps(count: Size, gap: Size) -> Int { max(count - 1, 0) * gap }
 // text, those widths are its longest word and its whole length.
 pub data Extent { min: Int, natural: Int }
 
+// Returns the least space that a line of these items fits in.
+pub spec fn least_along(items: [Item], gap: Int) -> Int {
+  items.sum(item => item.shortest()) + max(items.size - 1, 0) * gap
+}
+
+// Returns the largest of some lengths, or 0 if there are none.
+pub spec fn largest(lengths: [Int]) -> Int {
+  claim result >= 0 and every length in lengths { length <= result }
+  claim result == 0 or any length in lengths { length == result }
+
+  last = lengths.last() else return 0
+  max(largest(lengths[..lengths.size - 1]), last)
+}
+
 // Returns how long a line of these items is.
 pub fn extent_along(items: [Item], gap: Size) -> Extent {
+  claim result.min == least_along(items, gap)
+
   Extent {
     min: items.sum(item => item.shortest()) + gaps(items.size, gap),
     natural: items.sum(item => item.limits.natural()) + gaps(items.size, gap),
@@ -32,6 +51,9 @@ pub fn extent_along(items: [Item], gap: Size) -> Extent {
 
 // Returns how thick a line is, given its items' limits across it.
 pub fn extent_across(items: [Item]) -> Extent {
+  claim result.min >= 0 and every item in items { item.limits.min <= result.min }
+  claim result.min == 0 or any item in items { item.limits.min == result.min }
+
   var extent = Extent { min: 0, natural: 0 }
   for item in items {
     extent.min = max(extent.min, item.limits.min)
@@ -39,6 +61,30 @@ pub fn extent_across(items: [Item]) -> Extent {
   }
 
   extent
+}
+
+// There's at least `gap` between each span and every later one.
+pub spec fn are_in_order(spans: [Span], gap: Int) -> Bool {
+  every j in 0..spans.size {
+    every i in 0..j { spans[i].edge() + gap <= spans[j].start }
+  }
+}
+
+// The items share a line by weight. If they can grow to fill it, their lengths and the gaps add up
+// to it exactly.
+pub spec fn share_line(items: [Item], spans: [Span], space: Int, gap: Int) -> Bool {
+  opaque
+
+  lengths = spans.map(span => span.length)
+  room = space - gap * (items.size - 1)
+  can_fill = items.any(item => item.grow > 0 and item.limits.max is none)
+    or room <= items.sum(item => if item.grow > 0 {
+      item.limits.max else 0
+    } else {
+      item.limits.natural()
+    })
+
+  is_fair(items, lengths) and if items.size > 0 and can_fill { lengths.sum() == room }
 }
 
 // Shares `space` among the items, and puts them in order with at least `gap` between them.
@@ -49,21 +95,33 @@ pub fn lay_along(items: [Item], space: Int, gap: Size, justify: Justify) -> List
 
   claim result.size == items.size
   claim every i, item in items { item.limits.allows(result[i].length) }
-  claim every i in 1..result.size { result[i - 1].end() + gap <= result[i].start }
+  claim every i, item in items { item.shortest() <= result[i].length }
+  claim are_in_order(result, gap)
   claim if items.size > 0 {
-    result[0].start >= 0 and (result[items.size - 1].end() <= space) == fits
+    result[0].start >= 0 and (result[items.size - 1].edge() <= space) == fits
+  }
+
+  claim if fits {
+    share_line(items, result, space, gap)
+      and every span in result { span.start >= 0 and span.edge() <= space }
+  }
+
+  // With no space to spare, every box is as short as it can be.
+  claim if items.size > 0 and space == least_along(items, gap) {
+    result[items.size - 1].edge() == space
+      and every i, item in items { result[i].length == item.shortest() }
   }
 
   // A filled line is covered exactly, from edge to edge.
   claim if items.size > 0 and fits and can_fill {
     result[0].start == 0
-      and result[items.size - 1].end() == space
-      and every i in 1..result.size { result[i - 1].end() + gap == result[i].start }
+      and result[items.size - 1].edge() == space
+      and every i in 1..result.size { result[i - 1].edge() + gap == result[i].start }
   }
 
   // One box that can grow without limit is enough to fill it.
   claim if fits and items.any(item => item.grow > 0 and item.limits.max is none) {
-    result[items.size - 1].end() == space
+    result[items.size - 1].edge() == space
   }
 
   if items.is_empty() { return [] }
@@ -78,18 +136,19 @@ pub fn lay_along(items: [Item], space: Int, gap: Size, justify: Justify) -> List
     invariant every k in 0..i { spans[k].length == lengths[k] }
     invariant if i > 0 {
       spans[0].start == unused_before(0, items.size, unused, justify)
-        and spans[i - 1].end() + gap == packed + unused_before(i - 1, items.size, unused, justify)
+        and spans[i - 1].edge() + gap == packed + unused_before(i - 1, items.size, unused, justify)
     }
 
-    invariant every k in 1..i { spans[k - 1].end() + gap <= spans[k].start }
+    invariant are_in_order(spans, gap)
     invariant if unused == 0 {
-      every k in 1..i { spans[k - 1].end() + gap == spans[k].start }
+      every k in 1..i { spans[k - 1].edge() + gap == spans[k].start }
     }
 
     spans.push(Span { start: packed + unused_before(i, items.size, unused, justify), length })
     packed += length + gap
   }
 
+  prove spans.map(span => span.length) == lengths
   spans
 }
 
@@ -109,7 +168,7 @@ fn unused_before(index: Size, count: Size, unused: Int, justify: Justify) -> Int
 // Sizes and positions one box across a line that's `space` thick.
 pub fn lay_across(limits: Limits, space: Int, align: Align) -> Span {
   claim limits.allows(result.length) and result.start >= 0
-  claim (result.end() <= space) == (limits.min <= space)
+  claim (result.edge() <= space) == (limits.min <= space)
   claim if align is :stretch and limits.allows(space) { result == Span { start: 0, length: space } }
 
   length = limits.nearest(if align is :stretch { space } else { min(limits.preferred, space) })

@@ -2,22 +2,97 @@
 
 import ./arrange { Across }
 import ./child { Child }
-import ./line { Extent, Span }
+import ./line { Extent, Span, least_along, share_line }
 import ./share { Item, Limits }
 import ./style { Style }
-import ./wrap { Run, wrap }
+import ./wrap { Run, breaks_between, covers, wrap }
+
+// The children on each line are in order with the gap between them, and share its width.
+pub spec fn shares_lines(items: [Item], across: Across, room: Int, gap: Int) -> Bool {
+  Across { spans, lines } = across
+  spans.size == items.size
+    and covers(lines, items.size)
+    and are_apart(spans, lines, gap)
+    and every run in lines {
+      share_line(items[run.start..run.end], spans[run.start..run.end], room, gap)
+    }
+}
+
+spec fn are_apart(spans: [Span], lines: [Run], gap: Int) -> Bool {
+  every j in 0..spans.size {
+    every i in 0..j {
+      spans[i].edge() + gap <= spans[j].start or breaks_between(lines, i, j)
+    }
+  }
+}
 
 // Breaks the row into lines, and shares the width of each.
 pub fn divide_width(style: Style, items: [Item], room: Int) -> Across {
+  spec is_wrapping = style.flow is :wrapping_row
+  spec fits = if is_wrapping {
+    room >= 0 and every item in items { item.shortest() <= room }
+  } else {
+    least_along(items, style.gap) <= room
+  }
+
+  claim is_wrapping or result.lines.size == 1
+  claim if fits {
+    shares_lines(items, result, room, style.gap) and every i, span in result.spans {
+      items[i].limits.allows(span.length) and 0 <= span.start and span.edge() <= room
+    }
+  }
+
+  claim if fits
+      and items.size > 0
+      and (if is_wrapping {
+        any item in items { item.shortest() == room }
+      } else {
+        least_along(items, style.gap) == room
+      }) {
+    any span in result.spans { span.edge() == room }
+  }
+
   lines: List<Run> = if style.flow is :wrapping_row {
     wrap(items, room, style.gap)
   } else {
     [Run { start: 0, end: items.size }]
   }
 
-  spans = lines.flat_map(run => {
-    line.lay_along(items[run.start..run.end], room, style.gap, style.justify)
-  })
+  prove covers(lines, items.size)
+  prove if fits {
+    every run in lines { least_along(items[run.start..run.end], style.gap) <= room }
+  }
+
+  var spans = List<Span>()
+  for number, run in lines {
+    invariant spans.size == if number == 0 { 0 } else { lines[number - 1].end }
+    invariant are_apart(spans, lines, style.gap)
+    invariant if fits {
+      every i, span in spans {
+        items[i].limits.allows(span.length)
+          and 0 <= span.start
+          and span.edge() <= room
+          and span.length >= items[i].shortest()
+      }
+    }
+
+    invariant if fits
+        and not is_wrapping
+        and number > 0
+        and items.size > 0
+        and least_along(items, style.gap) == room {
+      spans[items.size - 1].edge() == room
+    }
+
+    invariant every done in lines[..number] {
+      done.end <= spans.size
+        and if fits {
+          share_line(items[done.start..done.end], spans[done.start..done.end], room, style.gap)
+        }
+    }
+
+    spans.append(line.lay_along(items[run.start..run.end], room, style.gap, style.justify))
+  }
 
   Across { spans, lines }
 }

@@ -5,6 +5,24 @@ import ./share { Item }
 // The items from `start` up to but not including `end`.
 pub data Run { start: Size, end: Size }
 
+// Each of `count` items is on exactly one line, in order.
+pub spec fn covers(lines: [Run], count: Int) -> Bool {
+  (if lines.size == 0 {
+    count == 0
+  } else {
+    lines[0].start == 0 and lines[lines.size - 1].end == count
+  })
+    and (every i in 1..lines.size { lines[i - 1].end == lines[i].start })
+    and every run in lines {
+      run.end <= count and (run.start < run.end or count == run.start == 0)
+    }
+}
+
+// A line ends after item `i`, and before item `j`.
+pub spec fn breaks_between(lines: [Run], i: Int, j: Int) -> Bool {
+  any run in lines { i < run.end <= j }
+}
+
 // Puts as many items on each line as fit at their natural widths. One that's wider than `space` has
 // a line to itself.
 pub fn wrap(items: [Item], space: Int, gap: Size) -> List<Run> {
