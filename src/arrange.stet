@@ -2,10 +2,10 @@
 // arguments.
 
 import ./child { Child, are_inside, items, reach }
-import ./line { Extent, Span, largest, least_along }
+import ./line { Extent, Span, are_in_order, largest, least_along, share_line }
 import ./row
 import ./style { Style }
-import ./wrap { Run }
+import ./wrap { Run, covers }
 
 // Where a box's children go from left to right.
 pub data Across {
@@ -58,8 +58,38 @@ pub fn divide_width(style: Style, children: [Child], room: Int) -> Across {
   }
 }
 
+// Returns the least room that the children need from top to bottom.
+pub spec fn least_height(style: Style, children: [Child], lines: [Run]) -> Int {
+  if style.flow is :column {
+    least_along(children.map(child => child.item), style.gap)
+  } else {
+    row.least_height(children, lines, style.line_gap)
+  }
+}
+
+// The rules for where children go from top to bottom. If they have only the room that they need,
+// they use all of it.
+pub spec fn fit_down(
+  style: Style,
+  children: [Child],
+  lines: [Run],
+  spans: [Span],
+  room: Int,
+) -> Bool {
+  are_inside(children, spans, room)
+    and (room > least_height(style, children, lines) or reach(spans, room))
+    and if style.flow is :column {
+      are_in_order(spans, style.gap)
+        and share_line(children.map(child => child.item), spans, room, style.gap)
+    } else {
+      row.are_in_lines(children, lines, spans, style.line_gap)
+    }
+}
+
 // Returns how tall the children are together.
 pub fn heights(style: Style, children: [Child], lines: [Run]) -> Extent {
+  claim result.min == least_height(style, children, lines)
+
   match style.flow {
     :column => line.extent_along(items(children), style.gap)
     :row | :wrapping_row => row.heights(children, lines, style.line_gap)
@@ -68,6 +98,11 @@ pub fn heights(style: Style, children: [Child], lines: [Run]) -> Extent {
 
 // Returns where each child goes from top to bottom.
 pub fn divide_height(style: Style, children: [Child], lines: [Run], room: Int) -> List<Span> {
+  claim if room >= least_height(style, children, lines)
+      and (style.flow is :column or covers(lines, children.size)) {
+    fit_down(style, children, lines, result, room)
+  }
+
   match style.flow {
     :column => line.lay_along(items(children), room, style.gap, style.justify)
     :row | :wrapping_row => row.divide_height(children, lines, room, style.line_gap)

@@ -1,8 +1,8 @@
 // Arranges a row's children in lines. A row that doesn't wrap is the same, with a single line.
 
 import ./arrange { Across }
-import ./child { Child }
-import ./line { Extent, Span, least_along, share_line }
+import ./child { Child, are_inside, reach }
+import ./line { Extent, Span, largest, least_along, share_line }
 import ./share { Item, Limits }
 import ./style { Style }
 import ./wrap { Run, breaks_between, covers, wrap }
@@ -97,17 +97,81 @@ pub fn divide_width(style: Style, items: [Item], room: Int) -> Across {
   Across { spans, lines }
 }
 
+// Returns the least height of one line. A child that's aligned by its baseline keeps its natural
+// height, and is lowered until it's level with the one whose baseline is furthest from its top.
+spec fn least_thickness(children: [Child]) -> Int {
+  level = largest(children.map(child => child.baseline else 0))
+  largest(children.map(child => least_depth(child, level)))
+}
+
+spec fn least_depth(child: Child, level: Int) -> Int {
+  baseline = child.baseline else return child.item.limits.min
+  level - baseline + child.item.limits.natural()
+}
+
+pub spec fn least_height(children: [Child], lines: [Run], line_gap: Int) -> Int {
+  lines.sum(run => least_thickness(on_line(children, run))) + max(lines.size - 1, 0) * line_gap
+}
+
+spec fn on_line(children: [Child], run: Run) -> [Child] {
+  if run.start <= run.end <= children.size { children[run.start..run.end] } else { [] }
+}
+
+// The children of `run` that are aligned by their baselines have their natural heights, and their
+// baselines are level.
+pub spec fn are_level(children: [Child], spans: [Span], start: Int, end: Int) -> Bool {
+  0 <= start and end <= spans.size <= children.size and every i in start..end {
+    if children[i].baseline is some(own) {
+      spans[i].length == children[i].item.limits.natural() and every j in start..end {
+        if children[j].baseline is some(other) { spans[i].start + own == spans[j].start + other }
+      }
+    }
+  }
+}
+
+// Each line's baselines are level, and all of its children are `line_gap` above all later ones.
+pub spec fn are_in_lines(children: [Child], lines: [Run], spans: [Span], line_gap: Int) -> Bool {
+  every run in lines {
+    are_level(children, spans, run.start, run.end) and every j in run.end..spans.size {
+      every i in 0..run.end { spans[i].edge() + line_gap <= spans[j].start }
+    }
+  }
+}
+
 // Returns how tall the lines are together.
 pub fn heights(children: [Child], lines: [Run], line_gap: Size) -> Extent {
+  claim result.min == least_height(children, lines, line_gap)
+
   line.extent_along(line_items(children, lines), line_gap)
 }
 
 // Shares `room` among the lines, and returns where each child goes from top to bottom.
 pub fn divide_height(children: [Child], lines: [Run], room: Int, line_gap: Size) -> List<Span> {
+  spec least = least_height(children, lines, line_gap)
+  spec fits = room >= least and covers(lines, children.size)
+
+  claim if fits {
+    are_inside(children, result, room) and are_in_lines(children, lines, result, line_gap)
+  }
+
+  claim if fits and room == least { reach(result, room) }
+
   bands = line.lay_along(line_items(children, lines), room, line_gap, :start)
 
   var spans = List<Span>()
   for number, run in lines {
+    invariant if fits {
+      spans.size == if number == 0 { 0 } else { lines[number - 1].end }
+    }
+
+    invariant if fits { are_inside(children[..spans.size], spans, room) }
+    invariant if fits and number > 0 {
+      every span in spans { span.edge() <= bands[number - 1].edge() }
+    }
+
+    invariant if fits { are_in_lines(children, lines[..number], spans, line_gap) }
+    invariant if fits and room == least and number > 0 { reach(spans, bands[number - 1].edge()) }
+
     lay_in_band(children[run.start..run.end], bands[number], edit spans)
   }
 
@@ -116,8 +180,23 @@ pub fn divide_height(children: [Child], lines: [Run], room: Int, line_gap: Size)
 
 // Adds where each child of one line goes from top to bottom, if the line is at `band`.
 fn lay_in_band(children: [Child], band: Span, edit spans: List<Span>) {
+  spec first = old spans.size
+
+  claim spans.size == first + children.size and spans[..first] == old spans
+  claim are_level(children, spans[first..], 0, children.size)
+  claim every i, child in children { child.item.limits.allows(spans[first + i].length) }
+  claim every span in spans[first..] { span.start >= band.start }
+  claim if band.length >= least_thickness(children) {
+    every span in spans[first..] { span.edge() <= band.edge() }
+  }
+
+  claim if band.length == least_thickness(children) { reach(spans[first..], band.edge()) }
+
   level = line_baseline(children)
-  for child in children {
+  for at, child in children {
+    invariant spans.size == first + at and spans[..first] == old spans
+    invariant every i in 0..at { is_in_band(children[i], spans[first + i], band, level) }
+
     span = if child.baseline is some(baseline) {
       on_baseline(child, baseline, level)
     } else {
@@ -128,15 +207,34 @@ fn lay_in_band(children: [Child], band: Span, edit spans: List<Span>) {
   }
 }
 
+spec fn is_in_band(child: Child, span: Span, band: Span, level: Int) -> Bool {
+  child.item.limits.allows(span.length)
+    and span.start >= band.start
+    and span.edge() >= band.start + least_depth(child, level)
+    and (span.edge() <= band.edge() or least_depth(child, level) > band.length)
+    and if child.baseline is some(baseline) {
+      span.start + baseline == band.start + level and span.length == child.item.limits.natural()
+    }
+}
+
 // Every line has the same weight, so a single one takes the row's whole height.
 fn line_items(children: [Child], lines: [Run]) -> List<Item> {
+  claim result.size == lines.size
+  claim every i, run in lines {
+    result[i].shortest() == least_thickness(on_line(children, run))
+  }
+
   lines.map(run => Item { limits: line_limits(children[run.start..run.end]), grow: 1, shrink: 1 })
 }
 
 fn line_limits(children: [Child]) -> Limits {
+  claim result.min == least_thickness(children)
+
   level = line_baseline(children)
   var least = 0, preferred = 0
-  for child in children {
+  for at, child in children {
+    invariant least == largest(children[..at].map(each => least_depth(each, level)))
+
     needs = if child.baseline is some(baseline) {
       Limits { min: on_baseline(child, baseline, level).end() }
     } else {
@@ -152,6 +250,8 @@ fn line_limits(children: [Child]) -> Limits {
 
 // Returns how far a line's baseline is below its top.
 fn line_baseline(children: [Child]) -> Int {
+  claim result == largest(children.map(child => child.baseline else 0))
+
   var level = 0
   for child in children { level = max(level, child.baseline else 0) }
   level
