@@ -4,8 +4,9 @@ import idmap { IdMap }
 import ./src/content { Content, Height, LayoutProblem }
 import ./src/heights
 import ./src/line { Extent }
-import ./src/node { BoxId, Node, NodeId, Nodes, invalidate, subtree }
+import ./src/node { BoxId, Node, NodeId, Nodes, invalidate, remove_subtree, subtree }
 import ./src/place { Overflow, Placed, Rect, place }
+import ./src/sound { are_linked, are_same_dialog, is_root }
 import ./src/style { Style, is_in_range }
 import ./src/widths
 
@@ -36,6 +37,7 @@ pub data Layout {
 
 // A dialog's boxes.
 pub type Tree { nodes: Nodes, root_id: NodeId }
+  claim are_linked(@nodes) and is_root(@nodes, @root_id)
 
 // Returns a tree that has only its root, which is a column with the default style.
 export fn Tree.new() -> Tree {
@@ -48,6 +50,8 @@ export fn Tree.root(self) -> BoxId { BoxId(@root_id) }
 
 // Adds a row or a column as the last child of `parent`. If it's left empty, it's a spacer.
 export fn Tree.add_box(edit self, parent: BoxId, style: Style) -> BoxId fails Problem {
+  claim if fails { identical(self, old self) }
+
   @add(parent, Node { style })
 }
 
@@ -55,12 +59,16 @@ export fn Tree.add_box(edit self, parent: BoxId, style: Style) -> BoxId fails Pr
 // you which content it is, such as an index or an address.
 export fn Tree.add_content(edit self, parent: BoxId, widget: u64, style: Style) -> BoxId
     fails Problem {
+  claim if fails { identical(self, old self) }
+
   @add(parent, Node { style, content: Content(widget) })
 }
 
 export fn Tree.style(self, box: BoxId) -> Style fails Problem { @nodes.at(@find(box)).style }
 
 export fn Tree.set_style(edit self, box: BoxId, style: Style) fails Problem {
+  claim if fails { identical(self, old self) }
+
   id = @find(box)
   if not style.is_valid() { fail :bad_style }
   @nodes.at(id).style = style
@@ -70,7 +78,11 @@ export fn Tree.set_style(edit self, box: BoxId, style: Style) fails Problem {
 // Says that a box's content may now measure differently. For a row or a column, that covers all the
 // content inside it, so pass the root when a font changes.
 export fn Tree.content_changed(edit self, box: BoxId) fails Problem {
+  claim if fails { identical(self, old self) }
+
   for id in subtree(@nodes, @find(box), _ => true) {
+    invariant are_same_dialog(old @nodes, @nodes)
+
     if edit @nodes.at(id).content is some(content) {
       content.forget()
       invalidate(edit @nodes, id)
@@ -80,6 +92,8 @@ export fn Tree.content_changed(edit self, box: BoxId) fails Problem {
 
 // Makes a box a child of `parent`, with `position` of its other children before it.
 export fn Tree.move(edit self, box: BoxId, parent: BoxId, position: Int) fails Problem {
+  claim if fails { identical(self, old self) }
+
   id = @find(box)
   parent_id = @find_parent(parent)
   if id == @root_id { fail :is_root }
@@ -94,16 +108,20 @@ export fn Tree.move(edit self, box: BoxId, parent: BoxId, position: Int) fails P
 
 // Removes a box and everything inside it.
 export fn Tree.remove(edit self, box: BoxId) fails Problem {
+  claim if fails { identical(self, old self) }
+
   id = @find(box)
   if id == @root_id { fail :is_root }
 
   @detach(id)
-  for inside in subtree(@nodes, id, _ => true) { _ = @nodes.remove(inside) }
+  remove_subtree(edit @nodes, id)
 }
 
 // Returns the narrowest that the root can be, and its width if nothing grows or shrinks.
 export fn Tree.widths(edit self, measure_widths: fn(widget: u64) -> Extent) -> Extent
     fails LayoutProblem {
+  claim are_same_dialog(old @nodes, @nodes) and @root_id == old @root_id
+
   widths.measure(edit @nodes, @root_id, measure_widths)
   limits = @nodes.at(@root_id).width_limits()
   Extent { min: limits.min, natural: limits.natural() }
@@ -121,6 +139,8 @@ export fn Tree.layout(
   measure_widths: fn(widget: u64) -> Extent,
   measure_height: fn(widget: u64, width: Int) -> Height,
 ) -> Layout fails LayoutProblem {
+  claim are_same_dialog(old @nodes, @nodes) and @root_id == old @root_id
+
   if not (is_in_range(width else 0) and is_in_range(height else 0)) { fail :bad_size }
 
   widths.measure(edit @nodes, @root_id, measure_widths)
@@ -160,6 +180,8 @@ fn Tree.is_within(self, id: NodeId, outer: NodeId) -> Bool {
 }
 
 fn Tree.add(edit self, parent: BoxId, take node: Node) -> BoxId fails Problem {
+  proved require node.parent is none and node.children.is_empty()
+
   parent_id = @find_parent(parent)
   if not node.style.is_valid() { fail :bad_style }
 
@@ -169,12 +191,23 @@ fn Tree.add(edit self, parent: BoxId, take node: Node) -> BoxId fails Problem {
 }
 
 fn Tree.attach(edit self, id: NodeId, parent: NodeId, position: Int) {
+  proved require @nodes.has(id) and @nodes.at(id).parent is none and id != @root_id
+  proved require @nodes.has(parent) and @nodes.at(parent).content is none
+
   @nodes.at(id).parent = parent
   @nodes.at(parent).children.insert(position, id)
   invalidate(edit @nodes, parent)
 }
 
 fn Tree.detach(edit self, id: NodeId) {
+  claim @nodes.has(id) and @nodes.at(id).parent is none and @root_id == old @root_id
+  claim every other: NodeId {
+    @nodes.has(other) == (old @nodes).has(other)
+      and if @nodes.has(other) {
+        identical(@nodes.at(other).content, (old @nodes).at(other).content)
+      }
+  }
+
   parent = @nodes.at(id).parent.take() else panic("only the root has no parent")
   @nodes.at(parent).children.retain(child => child != id)
   invalidate(edit @nodes, parent)

@@ -6,6 +6,7 @@ import ./child { Child }
 import ./content { Content }
 import ./line { Extent, Span }
 import ./share { Item, Limits }
+import ./sound { are_linked, are_same_dialog, have_same_answers }
 import ./style { Sizing, Style }
 
 pub type Nodes = IdMap<Node>
@@ -50,8 +51,12 @@ pub type FirstText = own(baseline: Int) | in_child(index: Size)
 
 // Drops what was worked out for a box and those around it. The caller's answers are kept.
 pub fn invalidate(edit nodes: Nodes, id: NodeId) {
+  claim are_same_dialog(old nodes, nodes) and have_same_answers(old nodes, nodes)
+
   var next: NodeId? = id
   while next is some(at) and nodes.at(at).inner_widths is not none {
+    invariant are_same_dialog(old nodes, nodes) and have_same_answers(old nodes, nodes)
+
     edit node = nodes.at(at)
     node.inner_widths = none
     node.fit = none
@@ -63,8 +68,38 @@ pub fn invalidate(edit nodes: Nodes, id: NodeId) {
 // wanted, and all that's inside that one. Nothing here recurses, so no tree is too deep for the
 // caller's stack.
 pub fn subtree(nodes: Nodes, root: NodeId, is_wanted: fn(Node) -> Bool) -> List<NodeId> {
+  claim every id in result { nodes.has(id) and is_wanted(nodes.at(id)) }
+  claim nodes.has(root) and (result.has(root) or not is_wanted(nodes.at(root)))
+  claim every id in result {
+    every child in nodes.at(id).children {
+      nodes.has(child) and (result.has(child) or not is_wanted(nodes.at(child)))
+    }
+  }
+
+  claim every id in result {
+    id == root or any outer in result { nodes.at(outer).children.has(id) }
+  }
+
   var pending: List<NodeId> = [root], found = List<NodeId>()
   while pending.pop() is some(id) {
+    invariant every each in found { nodes.has(each) and is_wanted(nodes.at(each)) }
+    invariant pending.has(root)
+      or (nodes.has(root) and (found.has(root) or not is_wanted(nodes.at(root))))
+    invariant every each in found {
+      every child in nodes.at(each).children {
+        pending.has(child)
+          or (nodes.has(child) and (found.has(child) or not is_wanted(nodes.at(child))))
+      }
+    }
+
+    invariant every each in found {
+      each == root or any outer in found { nodes.at(outer).children.has(each) }
+    }
+
+    invariant every each in pending {
+      each == root or any outer in found { nodes.at(outer).children.has(each) }
+    }
+
     node = nodes.at(id)
     if not is_wanted(node) { continue }
     found.push(id)
@@ -72,6 +107,39 @@ pub fn subtree(nodes: Nodes, root: NodeId, is_wanted: fn(Node) -> Bool) -> List<
   }
 
   found
+}
+
+// Removes a box that has no parent, and everything inside it.
+pub fn remove_subtree(edit nodes: Nodes, id: NodeId) {
+  spec before = old nodes
+
+  proved require are_linked(nodes) and nodes.has(id) and nodes.at(id).parent is none
+  claim are_linked(nodes) and not nodes.has(id)
+  claim every other: NodeId {
+    if nodes.has(other) {
+      before.has(other) and identical(nodes.at(other), before.at(other))
+    } else if before.has(other) {
+      other == id or (before.at(other).parent is some(parent) and not nodes.has(parent))
+    }
+  }
+
+  doomed = subtree(nodes, id, _ => true)
+  prove every each in doomed {
+    each == id or (nodes.at(each).parent is some(outer) and doomed.has(outer))
+  }
+
+  for at, inside in doomed {
+    invariant every other: NodeId {
+      nodes.has(other) == (before.has(other) and not doomed[..at].has(other))
+        and if nodes.has(other) { identical(nodes.at(other), before.at(other)) }
+    }
+
+    _ = nodes.remove(inside)
+  }
+
+  prove every other: NodeId {
+    nodes.has(other) == (before.has(other) and not doomed.has(other))
+  }
 }
 
 pub fn Node.widths(self) -> Extent { @inner_widths else panic("widths are measured first") }

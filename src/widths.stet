@@ -5,11 +5,16 @@ import ./child { Child }
 import ./content { LayoutProblem }
 import ./line { Extent }
 import ./node { Node, NodeId, Nodes, subtree }
+import ./sound { are_same_dialog }
 
 pub fn measure(edit nodes: Nodes, root: NodeId, measure_content: fn(u64) -> Extent)
     fails LayoutProblem {
+  claim are_same_dialog(old nodes, nodes)
+
   stale = subtree(nodes, root, node => node.inner_widths is none)
   for id in reverse stale {
+    invariant are_same_dialog(old nodes, nodes)
+
     widths = if edit nodes.at(id).content is some(content) {
       content.widths(measure_content)
     } else {
