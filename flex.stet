@@ -6,7 +6,7 @@ import ./src/heights
 import ./src/line { Extent }
 import ./src/node { BoxId, Node, NodeId, Nodes, invalidate, remove_subtree, subtree }
 import ./src/place { Overflow, Placed, Rect, place }
-import ./src/sound { are_linked, are_same_dialog, is_root }
+import ./src/sound { are_same_dialog, is_root, is_sound }
 import ./src/style { Style, is_in_range }
 import ./src/widths
 
@@ -37,7 +37,7 @@ pub data Layout {
 
 // A dialog's boxes.
 pub type Tree { nodes: Nodes, root_id: NodeId }
-  claim are_linked(@nodes) and is_root(@nodes, @root_id)
+  claim is_sound(@nodes) and is_root(@nodes, @root_id)
 
 // Returns a tree that has only its root, which is a column with the default style.
 export fn Tree.new() -> Tree {
@@ -71,8 +71,8 @@ export fn Tree.set_style(edit self, box: BoxId, style: Style) fails Problem {
 
   id = @find(box)
   if not style.is_valid() { fail :bad_style }
-  @nodes.at(id).style = style
   invalidate(edit @nodes, id)
+  @nodes.at(id).style = style
 }
 
 // Says that a box's content may now measure differently. For a row or a column, that covers all the
@@ -81,12 +81,11 @@ export fn Tree.content_changed(edit self, box: BoxId) fails Problem {
   claim if fails { identical(self, old self) }
 
   for id in subtree(@nodes, @find(box), _ => true) {
-    invariant are_same_dialog(old @nodes, @nodes)
+    invariant is_sound(@nodes) and are_same_dialog(old @nodes, @nodes)
 
-    if edit @nodes.at(id).content is some(content) {
-      content.forget()
-      invalidate(edit @nodes, id)
-    }
+    if @nodes.at(id).content is none { continue }
+    invalidate(edit @nodes, id)
+    if edit @nodes.at(id).content is some(content) { content.forget() }
   }
 }
 
@@ -181,6 +180,7 @@ fn Tree.is_within(self, id: NodeId, outer: NodeId) -> Bool {
 
 fn Tree.add(edit self, parent: BoxId, take node: Node) -> BoxId fails Problem {
   proved require node.parent is none and node.children.is_empty()
+  proved require node.inner_widths is none and node.fit is none
 
   parent_id = @find_parent(parent)
   if not node.style.is_valid() { fail :bad_style }
@@ -194,9 +194,9 @@ fn Tree.attach(edit self, id: NodeId, parent: NodeId, position: Int) {
   proved require @nodes.has(id) and @nodes.at(id).parent is none and id != @root_id
   proved require @nodes.has(parent) and @nodes.at(parent).content is none
 
+  invalidate(edit @nodes, parent)
   @nodes.at(id).parent = parent
   @nodes.at(parent).children.insert(position, id)
-  invalidate(edit @nodes, parent)
 }
 
 fn Tree.detach(edit self, id: NodeId) {
@@ -208,7 +208,8 @@ fn Tree.detach(edit self, id: NodeId) {
       }
   }
 
-  parent = @nodes.at(id).parent.take() else panic("only the root has no parent")
-  @nodes.at(parent).children.retain(child => child != id)
+  parent = @nodes.at(id).parent else panic("only the root has no parent")
   invalidate(edit @nodes, parent)
+  @nodes.at(id).parent = none
+  @nodes.at(parent).children.retain(child => child != id)
 }

@@ -18,12 +18,14 @@ pub type LayoutProblem =
 
 pub type Content {
   pub readonly widget: u64,
-  known_widths: Extent? = none,
+  pub readonly known_widths: Extent? = none,
   // Only the latest width is kept, so that resizing a window doesn't use up memory.
-  known_height: KnownHeight? = none,
+  pub readonly known_height: KnownHeight? = none,
 }
+  claim if @known_widths is some(known) { 0 <= known.min <= known.natural }
+  claim if @known_height is some(known) { known.answer.height >= 0 }
 
-data KnownHeight { width: Int, answer: Height }
+pub data KnownHeight { width: Int, answer: Height }
 
 pub fn Content.new(widget: u64) -> Content { Content { widget } }
 

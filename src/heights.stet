@@ -5,16 +5,17 @@ import ./child { Child }
 import ./content { Height, LayoutProblem }
 import ./line { Extent }
 import ./node { FirstText, Fit, Node, NodeId, Nodes }
-import ./sound { are_same_dialog }
+import ./sound { are_same_dialog, is_root, is_sound }
 import ./widths
 
 pub fn measure(edit nodes: Nodes, root: NodeId, width: Int, measure_content: fn(u64, Int) -> Height)
     fails LayoutProblem {
-  claim are_same_dialog(old nodes, nodes)
+  proved require is_sound(nodes) and is_root(nodes, root)
+  claim is_sound(nodes) and are_same_dialog(old nodes, nodes)
 
   var pending: List<(NodeId, Int)> = [(root, width)], parents_first = List<(NodeId, Fit)>()
   while pending.pop() is some((id, given)) {
-    invariant are_same_dialog(old nodes, nodes)
+    invariant is_sound(nodes) and are_same_dialog(old nodes, nodes)
 
     if nodes.at(id).fit is some(kept) and kept.width == given { continue }
 
@@ -26,7 +27,7 @@ pub fn measure(edit nodes: Nodes, root: NodeId, width: Int, measure_content: fn(
   }
 
   while parents_first.pop() is some((id, divided)) {
-    invariant are_same_dialog(old nodes, nodes)
+    invariant is_sound(nodes) and are_same_dialog(old nodes, nodes)
 
     var fit = divided
     room = nodes.at(id).room_across(fit.width)

@@ -6,7 +6,10 @@ import ./child { Child }
 import ./content { Content }
 import ./line { Extent, Span }
 import ./share { Item, Limits }
-import ./sound { are_linked, are_same_dialog, have_same_answers }
+import ./sound {
+  are_distinct, are_linked, are_same_dialog, have_same_answers, is_root, is_sound, is_up_to_date,
+  is_worked_out,
+}
 import ./style { Sizing, Style }
 
 pub type Nodes = IdMap<Node>
@@ -26,12 +29,14 @@ pub data Node {
   // A box that shows one of the caller's widgets has no children.
   content: Content? = none,
 
-  // The last two fields are kept from one layout to the next, and depend only on this box and those
-  // inside it. If either is none, it's none in every box around this one too.
+  // The rest is kept from one layout to the next, and sound.stet says when it's up to date.
 
   // What its content or its children need, not counting its padding.
   inner_widths: Extent? = none,
   fit: Fit? = none,
+
+  // Its children as they were when `inner_widths` was worked out.
+  measured_from: ProofOnly<List<Child>> = proof_only([]),
 }
 
 // How the inside of a box comes out at one width.
@@ -51,11 +56,21 @@ pub type FirstText = own(baseline: Int) | in_child(index: Size)
 
 // Drops what was worked out for a box and those around it. The caller's answers are kept.
 pub fn invalidate(edit nodes: Nodes, id: NodeId) {
+  proved require is_sound(nodes) and nodes.has(id)
+  claim is_sound(nodes) and nodes.has(id) and nodes.at(id).inner_widths is none
   claim are_same_dialog(old nodes, nodes) and have_same_answers(old nodes, nodes)
 
   var next: NodeId? = id
   while next is some(at) and nodes.at(at).inner_widths is not none {
     invariant are_same_dialog(old nodes, nodes) and have_same_answers(old nodes, nodes)
+    invariant nodes.has(id) and (next == id or nodes.at(id).inner_widths is none)
+
+    // Only the next box can still remember something about a child that has forgotten it.
+    invariant every each: NodeId {
+      if nodes.has(each) {
+        is_worked_out(nodes.at(each)) and (next == each or is_up_to_date(nodes, each))
+      }
+    }
 
     edit node = nodes.at(at)
     node.inner_widths = none
@@ -80,6 +95,8 @@ pub fn subtree(nodes: Nodes, root: NodeId, is_wanted: fn(Node) -> Bool) -> List<
     id == root or any outer in result { nodes.at(outer).children.has(id) }
   }
 
+  claim if are_linked(nodes) and is_root(nodes, root) { are_distinct(result) }
+
   var pending: List<NodeId> = [root], found = List<NodeId>()
   while pending.pop() is some(id) {
     invariant every each in found { nodes.has(each) and is_wanted(nodes.at(each)) }
@@ -100,6 +117,12 @@ pub fn subtree(nodes: Nodes, root: NodeId, is_wanted: fn(Node) -> Bool) -> List<
       each == root or any outer in found { nodes.at(outer).children.has(each) }
     }
 
+    invariant if are_linked(nodes) and is_root(nodes, root) {
+      are_distinct(found)
+        and are_distinct(pending)
+        and every each in pending { not found.has(each) }
+    }
+
     node = nodes.at(id)
     if not is_wanted(node) { continue }
     found.push(id)
@@ -113,8 +136,8 @@ pub fn subtree(nodes: Nodes, root: NodeId, is_wanted: fn(Node) -> Bool) -> List<
 pub fn remove_subtree(edit nodes: Nodes, id: NodeId) {
   spec before = old nodes
 
-  proved require are_linked(nodes) and nodes.has(id) and nodes.at(id).parent is none
-  claim are_linked(nodes) and not nodes.has(id)
+  proved require is_sound(nodes) and nodes.has(id) and nodes.at(id).parent is none
+  claim is_sound(nodes) and not nodes.has(id)
   claim every other: NodeId {
     if nodes.has(other) {
       before.has(other) and identical(nodes.at(other), before.at(other))

@@ -1,6 +1,82 @@
 // What's always true of a tree between calls.
 
+import ./arrange
+import ./child { Child }
+import ./line { Extent }
 import ./node { Node, NodeId, Nodes }
+import ./share { Limits }
+import ./style { Sizing, Style }
+
+// The links agree, and whatever a box remembers is what it would work out now.
+pub spec fn is_sound(nodes: Nodes) -> Bool {
+  are_linked(nodes) and every id: NodeId {
+    if nodes.has(id) { is_worked_out(nodes.at(id)) and is_up_to_date(nodes, id) }
+  }
+}
+
+// So an edit can stop forgetting as soon as it comes to a box that remembers nothing.
+pub proof fn forgetting_reaches_the_root(nodes: Nodes, id: NodeId, parent: NodeId) {
+  require is_sound(nodes) and nodes.has(id) and nodes.at(id).parent == parent
+  claim if nodes.at(id).inner_widths is none {
+    nodes.at(parent).inner_widths is none and nodes.at(parent).fit is none
+  }
+}
+
+// What a box remembers was worked out from its children as they are now.
+pub spec fn is_up_to_date(nodes: Nodes, id: NodeId) -> Bool {
+  nodes.has(id) and {
+    node = nodes.at(id)
+    node.inner_widths is none or are_seen_across(nodes, node, node.measured_from)
+  }
+}
+
+pub spec fn are_seen_across(nodes: Nodes, parent: Node, seen: [Child]) -> Bool {
+  seen.size == parent.children.size and every i, id in parent.children {
+    nodes.has(id)
+      and is_seen_across(seen[i], parent.style, nodes.at(id).style, nodes.at(id).inner_widths)
+  }
+}
+
+spec fn is_seen_across(seen: Child, parent: Style, style: Style, inner_widths: Extent?) -> Bool {
+  inner_widths is some(inner)
+    and is_seen_with_style(seen, parent, style)
+    and are_limits(seen.item.limits, style.width, style.padding.left + style.padding.right, inner)
+    and seen.baseline is none
+}
+
+spec fn is_seen_with_style(seen: Child, parent: Style, style: Style) -> Bool {
+  seen.item.grow == style.grow
+    and seen.item.shrink == style.shrink
+    and seen.align == (style.align_self else parent.align)
+}
+
+// A box's minimum covers its padding and, unless it clips, what's inside it.
+pub spec fn are_limits(limits: Limits, sizing: Sizing, padding: Int, inner: Extent) -> Bool {
+  limits.min == max(sizing.min, padding + if sizing.clips { 0 } else { inner.min })
+    and limits.preferred == (sizing.preferred else (padding + inner.natural))
+    and limits.max == sizing.max.map(most => max(most, limits.min))
+}
+
+// What a box remembers follows from what it was worked out from.
+pub spec fn is_worked_out(node: Node) -> Bool {
+  node.style.is_valid() and match node.inner_widths {
+    none => node.fit is none
+    some(inner) => node.measured_from.size == node.children.size
+      and inner == match node.content {
+        some(content) => content.known_widths
+        none => widths_if_any(node.style, node.measured_from)
+      }
+  }
+}
+
+// To a proof, this is none if the call wouldn't return.
+fn widths_if_any(style: Style, children: [Child]) -> Extent? { arrange.widths(style, children) }
+
+pub spec fn are_distinct(ids: [NodeId]) -> Bool {
+  every j in 0..ids.size {
+    every i in 0..j { ids[i] != ids[j] }
+  }
+}
 
 // Parents and children name each other, and no child is listed twice.
 pub spec fn are_linked(nodes: Nodes) -> Bool {
@@ -18,9 +94,7 @@ spec fn is_linked(nodes: Nodes, id: NodeId) -> Bool {
     node = nodes.at(id)
     (node.content is none or node.children.size == 0)
       and (every child in node.children { nodes.has(child) and nodes.at(child).parent == id })
-      and (every j in 0..node.children.size {
-        every i in 0..j { node.children[i] != node.children[j] }
-      })
+      and are_distinct(node.children)
       and if node.parent is some(parent) { nodes.has(parent) and nodes.at(parent).children.has(id) }
   }
 }

@@ -5,27 +5,35 @@ import ./child { Child }
 import ./content { LayoutProblem }
 import ./line { Extent }
 import ./node { Node, NodeId, Nodes, subtree }
-import ./sound { are_same_dialog }
+import ./sound { are_same_dialog, are_seen_across, is_root, is_sound }
 
 pub fn measure(edit nodes: Nodes, root: NodeId, measure_content: fn(u64) -> Extent)
     fails LayoutProblem {
-  claim are_same_dialog(old nodes, nodes)
+  proved require is_sound(nodes) and is_root(nodes, root)
+  claim is_sound(nodes) and are_same_dialog(old nodes, nodes)
+  claim if succeeds { nodes.at(root).inner_widths is not none }
 
   stale = subtree(nodes, root, node => node.inner_widths is none)
-  for id in reverse stale {
-    invariant are_same_dialog(old nodes, nodes)
+  for at, id in reverse stale {
+    invariant is_sound(nodes) and are_same_dialog(old nodes, nodes)
+    invariant every i in 0..at { nodes.at(stale[i]).inner_widths is none }
+    invariant stale[..at].has(root) or nodes.at(root).inner_widths is not none
 
-    widths = if edit nodes.at(id).content is some(content) {
+    seen = children(nodes, nodes.at(id))
+    edit node = nodes.at(id)
+    node.inner_widths = if edit node.content is some(content) {
       content.widths(measure_content)
     } else {
-      arrange.widths(nodes.at(id).style, children(nodes, nodes.at(id)))
+      arrange.widths(node.style, seen)
     }
 
-    nodes.at(id).inner_widths = widths
+    node.measured_from = proof_only(seen)
   }
 }
 
 // Returns a box's children, ready to share its width.
 pub fn children(nodes: Nodes, node: Node) -> List<Child> {
+  claim are_seen_across(nodes, node, result)
+
   node.children.map(id => node.view_of(nodes.at(id), nodes.at(id).width_limits()))
 }
