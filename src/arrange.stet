@@ -48,6 +48,7 @@ pub fn widths(style: Style, children: [Child]) -> Extent {
 }
 
 pub fn divide_width(style: Style, children: [Child], room: Int) -> Across {
+  claim result.spans.size == children.size
   claim if room >= least_width(style, children) { fit_across(style, children, result, room) }
 
   match style.flow {

@@ -1,33 +1,52 @@
 // The second pass, which gives each box its width and then works out how tall it has to be.
 
+part proofs/heights
+
 import ./arrange
 import ./child { Child }
 import ./content { Height, LayoutProblem }
 import ./line { Extent }
 import ./node { FirstText, Fit, Node, NodeId, Nodes }
-import ./sound { are_same_dialog, is_root, is_sound }
+import ./sound {
+  are_same_dialog, are_seen_across, have_widths, is_divided, is_root, is_sound, is_worked_out,
+}
 import ./widths
 
 pub fn measure(edit nodes: Nodes, root: NodeId, width: Int, measure_content: fn(u64, Int) -> Height)
     fails LayoutProblem {
   proved require is_sound(nodes) and is_root(nodes, root)
   claim is_sound(nodes) and are_same_dialog(old nodes, nodes)
+  claim if succeeds { nodes.at(root).fit?.width == width }
 
   var pending: List<(NodeId, Int)> = [(root, width)], parents_first = List<(NodeId, Fit)>()
   while pending.pop() is some((id, given)) {
     invariant is_sound(nodes) and are_same_dialog(old nodes, nodes)
+    invariant are_queued(nodes, root, width, pending, parents_first)
 
     if nodes.at(id).fit is some(kept) and kept.width == given { continue }
 
     // If a measurement fails, the old fit mustn't outlive changes to the children's.
     nodes.at(id).fit = none
     fit = divide_width(nodes, nodes.at(id), given)
-    for i, child in nodes.at(id).children { pending.push((child, fit.across.spans[i].length)) }
+    spec waiting = pending
+    for i, child in nodes.at(id).children {
+      invariant pending.size == waiting.size + i and pending[..waiting.size] == waiting
+      invariant every k in 0..i {
+        pending[waiting.size + k] == (nodes.at(id).children[k], fit.across.spans[k].length)
+      }
+
+      pending.push((child, fit.across.spans[i].length))
+    }
+
     parents_first.push((id, fit))
   }
 
   while parents_first.pop() is some((id, divided)) {
     invariant is_sound(nodes) and are_same_dialog(old nodes, nodes)
+    invariant are_queued(nodes, root, width, [], parents_first)
+
+    spec children = nodes.at(id).children.map(child => nodes.at(child))
+    prove have_widths(children, divided.across.spans)
 
     var fit = divided
     room = nodes.at(id).room_across(fit.width)
@@ -40,13 +59,20 @@ pub fn measure(edit nodes: Nodes, root: NodeId, width: Int, measure_content: fn(
     }
 
     nodes.at(id).fit = fit
+    nodes.at(id).fitted_from = proof_only(children)
   }
 }
 
 // Starts a box's fit, with all but its heights.
 fn divide_width(nodes: Nodes, node: Node, width: Int) -> Fit {
+  proved require is_worked_out(node)
+  proved require node.inner_widths is none or are_seen_across(nodes, node, node.measured_from)
+  claim result.width == width and is_divided(node, result)
+
   room = node.room_across(width)
-  Fit { width, across: arrange.divide_width(node.style, widths.children(nodes, node), room) }
+  seen = widths.children(nodes, node)
+  prove seen == node.measured_from
+  Fit { width, across: arrange.divide_width(node.style, seen, room) }
 }
 
 // Finishes a box's fit, once its children's are finished.

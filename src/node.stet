@@ -37,6 +37,8 @@ pub data Node {
 
   // Its children as they were when `inner_widths` was worked out.
   measured_from: ProofOnly<List<Child>> = proof_only([]),
+  // Its children, with all that's inside them, as they were when `fit` was worked out.
+  fitted_from: ProofOnly<List<Node>> = proof_only([]),
 }
 
 // How the inside of a box comes out at one width.

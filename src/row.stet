@@ -35,6 +35,7 @@ pub fn divide_width(style: Style, items: [Item], room: Int) -> Across {
     least_along(items, style.gap) <= room
   }
 
+  claim result.spans.size == items.size
   claim is_wrapping or result.lines.size == 1
   claim if fits {
     shares_lines(items, result, room, style.gap) and every i, span in result.spans {

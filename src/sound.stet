@@ -1,9 +1,9 @@
 // What's always true of a tree between calls.
 
-import ./arrange
+import ./arrange { Across }
 import ./child { Child }
-import ./line { Extent }
-import ./node { Node, NodeId, Nodes }
+import ./line { Extent, Span }
+import ./node { Fit, Node, NodeId, Nodes }
 import ./share { Limits }
 import ./style { Sizing, Style }
 
@@ -20,14 +20,22 @@ pub proof fn forgetting_reaches_the_root(nodes: Nodes, id: NodeId, parent: NodeI
   claim if nodes.at(id).inner_widths is none {
     nodes.at(parent).inner_widths is none and nodes.at(parent).fit is none
   }
+
+  claim if nodes.at(id).fit is none { nodes.at(parent).fit is none }
 }
 
 // What a box remembers was worked out from its children as they are now.
 pub spec fn is_up_to_date(nodes: Nodes, id: NodeId) -> Bool {
   nodes.has(id) and {
     node = nodes.at(id)
-    node.inner_widths is none or are_seen_across(nodes, node, node.measured_from)
+    (node.inner_widths is none or are_seen_across(nodes, node, node.measured_from))
+      and (node.fit is none or are_children(nodes, node, node.fitted_from))
   }
+}
+
+pub spec fn are_children(nodes: Nodes, parent: Node, children: [Node]) -> Bool {
+  children.size == parent.children.size
+    and every i, id in parent.children { nodes.has(id) and identical(nodes.at(id), children[i]) }
 }
 
 pub spec fn are_seen_across(nodes: Nodes, parent: Node, seen: [Child]) -> Bool {
@@ -59,7 +67,15 @@ pub spec fn are_limits(limits: Limits, sizing: Sizing, padding: Int, inner: Exte
 
 // What a box remembers follows from what it was worked out from.
 pub spec fn is_worked_out(node: Node) -> Bool {
-  node.style.is_valid() and match node.inner_widths {
+  node.style.is_valid()
+    and are_widths_worked_out(node)
+    and if node.fit is some(fit) {
+      is_divided(node, fit) and have_widths(node.fitted_from, fit.across.spans)
+    }
+}
+
+spec fn are_widths_worked_out(node: Node) -> Bool {
+  match node.inner_widths {
     none => node.fit is none
     some(inner) => node.measured_from.size == node.children.size
       and inner == match node.content {
@@ -69,7 +85,25 @@ pub spec fn is_worked_out(node: Node) -> Bool {
   }
 }
 
-// To a proof, this is none if the call wouldn't return.
+// The fit divides the box's width among its children.
+pub spec fn is_divided(node: Node, fit: Fit) -> Bool {
+  node.inner_widths is some(inner)
+    and node.measured_from.size == node.children.size
+    and fit.across.spans.size == node.children.size
+    and fit.across == across_if_any(node.style, node.measured_from, inner, fit.width)
+}
+
+// Each child has been fitted to its span.
+pub spec fn have_widths(children: [Node], spans: [Span]) -> Bool {
+  children.size == spans.size and every i, child in children { child.fit?.width == spans[i].length }
+}
+
+// To a proof, each of these is none if its call wouldn't return.
+
+fn across_if_any(style: Style, children: [Child], inner: Extent, width: Int) -> Across? {
+  arrange.divide_width(style, children, max(width - style.padding.horizontal(), inner.min))
+}
+
 fn widths_if_any(style: Style, children: [Child]) -> Extent? { arrange.widths(style, children) }
 
 pub spec fn are_distinct(ids: [NodeId]) -> Bool {

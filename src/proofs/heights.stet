@@ -1,0 +1,61 @@
+// Why the two loops of `measure` fit every box once, after its children and at the width that its
+// parent gave it.
+
+part of heights
+
+// `pending` has the boxes that have been given a width, and `started` those whose width has been
+// divided, each after its parent.
+spec fn are_queued(
+  nodes: Nodes,
+  root: NodeId,
+  width: Int,
+  pending: [(NodeId, Int)],
+  started: [(NodeId, Fit)],
+) -> Bool {
+  are_in_tree_order(nodes, root, pending, started)
+    and will_get(nodes, root, width, pending, started)
+    and every (id, fit) in started {
+      nodes.has(id)
+        and nodes.at(id).fit is none
+        and is_divided(nodes.at(id), fit)
+        and fit.across.spans.size == nodes.at(id).children.size
+        and every i, child in nodes.at(id).children {
+          will_get(nodes, child, fit.across.spans[i].length, pending, started)
+        }
+    }
+}
+
+spec fn are_in_tree_order(
+  nodes: Nodes,
+  root: NodeId,
+  pending: [(NodeId, Int)],
+  started: [(NodeId, Fit)],
+) -> Bool {
+  (every j in 0..started.size {
+    nodes.has(started[j].0)
+      and (started[j].0 == root or any i in 0..j { nodes.at(started[j].0).parent == started[i].0 })
+      and every i in 0..j { started[i].0 != started[j].0 }
+  })
+    and every j in 0..pending.size {
+      nodes.has(pending[j].0)
+        and (pending[j].0 == root
+          or any outer in started { nodes.at(pending[j].0).parent == outer.0 })
+        and (every i in 0..j { pending[i].0 != pending[j].0 })
+        and every other in started { other.0 != pending[j].0 }
+    }
+}
+
+// The box is waiting to be fitted at this width, or already has been and will be left alone.
+spec fn will_get(
+  nodes: Nodes,
+  id: NodeId,
+  width: Int,
+  pending: [(NodeId, Int)],
+  started: [(NodeId, Fit)],
+) -> Bool {
+  (any entry in pending { entry.0 == id and entry.1 == width })
+    or (any entry in started { entry.0 == id and entry.1.width == width })
+    or (nodes.has(id)
+      and nodes.at(id).fit?.width == width
+      and every entry in pending { entry.0 != id })
+}
