@@ -8,9 +8,10 @@ import ./content { Height, LayoutProblem }
 import ./line { Extent }
 import ./node { FirstText, Fit, Node, NodeId, Nodes }
 import ./sound {
-  are_same_dialog, are_seen_across, have_widths, is_divided, is_root, is_sound, is_worked_out,
+  are_same_dialog, baseline_in, have_widths, is_divided, is_fitted_to, is_root, is_sound,
 }
 import ./widths
+import ./wrap
 
 pub fn measure(edit nodes: Nodes, root: NodeId, width: Int, measure_content: fn(u64, Int) -> Height)
     fails LayoutProblem {
@@ -27,7 +28,7 @@ pub fn measure(edit nodes: Nodes, root: NodeId, width: Int, measure_content: fn(
 
     // If a measurement fails, the old fit mustn't outlive changes to the children's.
     nodes.at(id).fit = none
-    fit = divide_width(nodes, nodes.at(id), given)
+    fit = divide_width(nodes, id, given)
     spec waiting = pending
     for i, child in nodes.at(id).children {
       invariant pending.size == waiting.size + i and pending[..waiting.size] == waiting
@@ -64,11 +65,11 @@ pub fn measure(edit nodes: Nodes, root: NodeId, width: Int, measure_content: fn(
 }
 
 // Starts a box's fit, with all but its heights.
-fn divide_width(nodes: Nodes, node: Node, width: Int) -> Fit {
-  proved require is_worked_out(node)
-  proved require node.inner_widths is none or are_seen_across(nodes, node, node.measured_from)
-  claim result.width == width and is_divided(node, result)
+fn divide_width(nodes: Nodes, id: NodeId, width: Int) -> Fit {
+  proved require is_sound(nodes) and nodes.has(id)
+  claim result.width == width and is_divided(nodes.at(id), result) and result.children.size == 0
 
+  node = nodes.at(id)
   room = node.room_across(width)
   seen = widths.children(nodes, node)
   prove seen == node.measured_from
@@ -77,6 +78,11 @@ fn divide_width(nodes: Nodes, node: Node, width: Int) -> Fit {
 
 // Finishes a box's fit, once its children's are finished.
 fn fit_children(nodes: Nodes, node: Node, edit fit: Fit) {
+  proved require is_sound(nodes)
+  claim fit.width == old fit.width and fit.across == old fit.across
+  claim every id in node.children { nodes.has(id) }
+  claim is_fitted_to(node.style, fit, node.children.map(id => nodes.at(id)))
+
   with_text = node.children.find_where(id => nodes.at(id).fitted().first_text is not none)
   fit.first_text = with_text.map(index => FirstText.in_child(index))
   fit.children = node.children.map(id => fitted_child(nodes, node, id))
@@ -84,6 +90,9 @@ fn fit_children(nodes: Nodes, node: Node, edit fit: Fit) {
 }
 
 fn fitted_child(nodes: Nodes, parent: Node, id: NodeId) -> Child {
+  proved require is_sound(nodes)
+  claim nodes.has(id) and sound.is_seen_down(result, parent.style, nodes.at(id))
+
   child = parent.view_of(nodes.at(id), nodes.at(id).height_limits())
   if parent.style.flow is :column or child.align is not :baseline { return child }
   Child { ..child, baseline: baseline_of(nodes, id) }
@@ -92,14 +101,30 @@ fn fitted_child(nodes: Nodes, parent: Node, id: NodeId) -> Child {
 // Returns how far a box's first line of text is below its top, when the box has its natural height.
 // A box with no text stands on the line, as a picture does among words.
 fn baseline_of(nodes: Nodes, box: NodeId) -> Int {
+  spec baseline = baseline_in(nodes.at(box), nodes.at(box).height_limits().natural())
+
+  proved require is_sound(nodes) and nodes.has(box)
+  claim result == baseline
+
   var id = box, top = 0, height = nodes.at(box).height_limits().natural()
   loop {
+    invariant nodes.has(id) and top + baseline_in(nodes.at(id), height) == baseline
+    invariant top == 0 or sound.has_text(nodes.at(id))
+
     node = nodes.at(id)
     first_text = node.fitted().first_text else return height
     match first_text {
       :own(baseline) => return top + node.style.padding.top + baseline
       :in_child(index) => {
         span = node.divide_height(height)[index]
+        proof sound.children_fit(node, node.fitted(), node.widths(), height)
+        prove node.fitted().children[index].baseline is none
+            or span.length == node.fitted().children[index].item.limits.natural() by {
+          if node.style.flow is not :column {
+            wrap.is_on_a_line(node.fitted().across.lines, node.children.size, index)
+          }
+        }
+
         top += node.style.padding.top + span.start
 
         // Stopping here keeps nested rows from each walking all the way down.

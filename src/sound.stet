@@ -3,9 +3,10 @@
 import ./arrange { Across }
 import ./child { Child }
 import ./line { Extent, Span }
-import ./node { Fit, Node, NodeId, Nodes }
+import ./node { FirstText, Fit, Node, NodeId, Nodes }
 import ./share { Limits }
 import ./style { Sizing, Style }
+import ./wrap { Run }
 
 // The links agree, and whatever a box remembers is what it would work out now.
 pub spec fn is_sound(nodes: Nodes) -> Bool {
@@ -67,11 +68,15 @@ pub spec fn are_limits(limits: Limits, sizing: Sizing, padding: Int, inner: Exte
 
 // What a box remembers follows from what it was worked out from.
 pub spec fn is_worked_out(node: Node) -> Bool {
-  node.style.is_valid()
-    and are_widths_worked_out(node)
-    and if node.fit is some(fit) {
-      is_divided(node, fit) and have_widths(node.fitted_from, fit.across.spans)
-    }
+  node.style.is_valid() and are_widths_worked_out(node) and is_fit_worked_out(node)
+}
+
+spec fn is_fit_worked_out(node: Node) -> Bool {
+  fit = node.fit else return true
+  is_divided(node, fit)
+    and have_widths(node.fitted_from, fit.across.spans)
+    and (node.content is none or is_fitted_to_content(node, fit))
+    and (node.content is not none or is_fitted_to(node.style, fit, node.fitted_from))
 }
 
 spec fn are_widths_worked_out(node: Node) -> Bool {
@@ -98,7 +103,94 @@ pub spec fn have_widths(children: [Node], spans: [Span]) -> Bool {
   children.size == spans.size and every i, child in children { child.fit?.width == spans[i].length }
 }
 
+// The fit has the caller's answer for the room that the content has now.
+spec fn is_fitted_to_content(node: Node, fit: Fit) -> Bool {
+  known = node.content?.known_height else return false
+  inner = node.inner_widths else return false
+  known.width == max(fit.width - node.style.padding.left - node.style.padding.right, inner.min)
+    and fit.children.size == 0
+    and fit.heights == Extent { min: known.answer.height, natural: known.answer.height }
+    and fit.first_text == known.answer.baseline.map(offset => FirstText.own(offset))
+}
+
+// The fit's heights and first text are those of these children.
+pub spec fn is_fitted_to(style: Style, fit: Fit, children: [Node]) -> Bool {
+  fit.children.size == children.size
+    and (every i, child in children { is_seen_down(fit.children[i], style, child) })
+    and fit.heights == heights_if_any(style, fit.children, fit.across.lines)
+    and match fit.first_text {
+      none => every child in children { not has_text(child) }
+      some(:in_child(index)) => index < children.size
+        and has_text(children[index])
+        and every i in 0..index { not has_text(children[i]) }
+      some(:own(_)) => false
+    }
+}
+
+pub spec fn has_text(node: Node) -> Bool { node.fit?.first_text is not none }
+
+pub spec fn is_seen_down(seen: Child, parent: Style, child: Node) -> Bool {
+  fit = child.fit else return false
+  padding = child.style.padding.top + child.style.padding.bottom
+  is_by_baseline = parent.flow is not :column and seen.align is :baseline
+
+  is_seen_with_style(seen, parent, child.style)
+    and are_limits(seen.item.limits, child.style.height, padding, fit.heights)
+    and match seen.baseline {
+      some(baseline) =>
+        is_by_baseline and baseline == baseline_in(child, seen.item.limits.natural())
+      none => not is_by_baseline
+    }
+}
+
+// Returns how far the first text in a box is below its top, however deeply that text is nested, if
+// the box is `height` tall. With no text, that's its bottom edge.
+pub spec fn baseline_in(node: Node, height: Int) -> Int {
+  match node.fit?.first_text {
+    none => height
+    some(:own(offset)) => node.style.padding.top + offset
+    some(:in_child(index)) => {
+      spans = spans_down(node, height)
+      if index >= min(spans.size, node.fitted_from.size) { return 0 }
+      node.style.padding.top
+        + spans[index].start
+        + baseline_in(node.fitted_from[index], spans[index].length)
+    }
+  }
+}
+
+// Returns where each child goes from top to bottom, or nothing if that can't be worked out.
+pub spec fn spans_down(node: Node, height: Int) -> [Span] {
+  if not Int.min_value() <= height <= Int.max_value() { return [] }
+  if spans_down_if_any(node, height) is some(spans) { spans } else { [] }
+}
+
+// A fitted box has room for its children, and they keep the rules in it.
+pub proof fn children_fit(node: Node, fit: Fit, inner: Extent, height: Int) {
+  spec style = node.style
+  spec room_across = max(fit.width - style.padding.left - style.padding.right, inner.min)
+  spec room_down = max(height - style.padding.top - style.padding.bottom, fit.heights.min)
+
+  require is_worked_out(node)
+    and node.content is none
+    and node.fit == fit
+    and node.inner_widths == inner
+
+  claim inner.min == arrange.least_width(style, node.measured_from)
+  claim arrange.fit_across(style, node.measured_from, fit.across, room_across)
+  claim fit.heights.min == arrange.least_height(style, fit.children, fit.across.lines)
+  claim if spans_down(node, height).size > 0 {
+    arrange.fit_down(style, fit.children, fit.across.lines, spans_down(node, height), room_down)
+  }
+}
+
 // To a proof, each of these is none if its call wouldn't return.
+
+fn spans_down_if_any(node: Node, height: Int) -> List<Span>? { node.divide_height(height) }
+
+fn heights_if_any(style: Style, children: [Child], lines: [Run]) -> Extent? {
+  arrange.heights(style, children, lines)
+}
 
 fn across_if_any(style: Style, children: [Child], inner: Extent, width: Int) -> Across? {
   arrange.divide_width(style, children, max(width - style.padding.horizontal(), inner.min))

@@ -73,3 +73,12 @@ pub spec fn is_full_line(items: [Item], run: Run, space: Int, gap: Int) -> Bool 
 spec fn natural_width(items: [Item], gap: Int) -> Int {
   items.sum(item => item.limits.natural()) + (items.size - 1) * gap
 }
+
+pub proof fn is_on_a_line(lines: [Run], count: Int, index: Int) {
+  require covers(lines, count) and 0 <= index < count
+  claim any run in lines { run.start <= index < run.end }
+
+  prove every n in 1..=lines.size {
+    index >= lines[n - 1].end or any run in lines { run.start <= index < run.end }
+  }
+}

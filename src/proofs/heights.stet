@@ -18,6 +18,7 @@ spec fn are_queued(
       nodes.has(id)
         and nodes.at(id).fit is none
         and is_divided(nodes.at(id), fit)
+        and fit.children.size == 0
         and fit.across.spans.size == nodes.at(id).children.size
         and every i, child in nodes.at(id).children {
           will_get(nodes, child, fit.across.spans[i].length, pending, started)
