@@ -2,12 +2,13 @@
 
 import idmap { IdMap }
 import ./src/content { Content, Height, LayoutProblem }
+import ./src/frames { Frame, show }
 import ./src/heights
 import ./src/line { Extent }
 import ./src/node { BoxId, Node, NodeId, Nodes, invalidate, remove_subtree, subtree }
 import ./src/place { Overflow, Placed, Rect, place }
-import ./src/sound { are_same_dialog, is_root, is_sound }
-import ./src/style { Style, is_in_range }
+import ./src/sound { are_same_dialog, is_root, is_sound, least_length }
+import ./src/style { Sizing, Style, is_in_range }
 import ./src/widths
 
 // Why an edit was refused. The tree is then as it was.
@@ -139,6 +140,7 @@ export fn Tree.layout(
   measure_height: fn(widget: u64, width: Int) -> Height,
 ) -> Layout fails LayoutProblem {
   claim are_same_dialog(old @nodes, @nodes) and @root_id == old @root_id
+  claim if succeeds { show(result.boxes, @root_frame(width, height).all()) }
 
   if not (is_in_range(width else 0) and is_in_range(height else 0)) { fail :bad_size }
 
@@ -156,6 +158,36 @@ export fn Tree.layout(
     min_width: across.min,
     min_height: down.min,
   }
+}
+
+// Returns where a root that has been fitted goes in a window.
+pub spec fn Tree.root_frame(self, width: Int?, height: Int?) -> Frame {
+  node = @nodes.get(@root_id) else Node { style: Style {} }
+  padding = node.style.padding
+  nothing = Extent { min: 0, natural: 0 }
+  Frame {
+    id: @root_id,
+    node,
+    x: 0,
+    y: 0,
+    width: root_length(
+      width,
+      node.style.width,
+      padding.left + padding.right,
+      node.inner_widths else nothing,
+    ),
+    height: root_length(
+      height,
+      node.style.height,
+      padding.top + padding.bottom,
+      node.fit?.heights else nothing,
+    ),
+  }
+}
+
+spec fn root_length(window: Int?, sizing: Sizing, padding: Int, inner: Extent) -> Int {
+  wanted = window else (sizing.preferred else (padding + inner.natural))
+  max(min(wanted, sizing.max else wanted), least_length(sizing, padding, inner))
 }
 
 fn excess(length: Int, window: Int?) -> Int { max(length - (window else length), 0) }

@@ -18,10 +18,12 @@ pub fn measure(edit nodes: Nodes, root: NodeId, width: Int, measure_content: fn(
   proved require is_sound(nodes) and is_root(nodes, root)
   claim is_sound(nodes) and are_same_dialog(old nodes, nodes)
   claim if succeeds { nodes.at(root).fit?.width == width }
+  claim nodes.at(root).inner_widths == (old nodes).at(root).inner_widths
 
   var pending: List<(NodeId, Int)> = [(root, width)], parents_first = List<(NodeId, Fit)>()
   while pending.pop() is some((id, given)) {
     invariant is_sound(nodes) and are_same_dialog(old nodes, nodes)
+    invariant nodes.at(root).inner_widths == (old nodes).at(root).inner_widths
     invariant are_queued(nodes, root, width, pending, parents_first)
 
     if nodes.at(id).fit is some(kept) and kept.width == given { continue }
@@ -44,6 +46,7 @@ pub fn measure(edit nodes: Nodes, root: NodeId, width: Int, measure_content: fn(
 
   while parents_first.pop() is some((id, divided)) {
     invariant is_sound(nodes) and are_same_dialog(old nodes, nodes)
+    invariant nodes.at(root).inner_widths == (old nodes).at(root).inner_widths
     invariant are_queued(nodes, root, width, [], parents_first)
 
     spec children = nodes.at(id).children.map(child => nodes.at(child))

@@ -1,6 +1,9 @@
 // The last pass, which gives each box its height and its place. It only reads the tree.
 
+import ./frames { Frame, show, shows }
 import ./node { BoxId, Node, NodeId, Nodes }
+import ./sound { is_sound, spans_down }
+import ./style { Style }
 
 // In pixels, to the right of and below the window's top left corner.
 pub data Rect { x: Int, y: Int, width: Int, height: Int }
@@ -24,18 +27,35 @@ pub data Placed {
 
 // Returns every box in drawing order, which has each parent before its children.
 pub fn place(nodes: Nodes, root: NodeId, root_rect: Rect) -> List<Placed> {
+  spec all = frame_at(nodes, root, root_rect).all()
+
+  proved require is_sound(nodes) and nodes.has(root)
+  claim show(result, all)
+
+  spec var done: [Frame] = []
   var boxes = List<Placed>(), pending: List<(NodeId, Rect)> = [(root, root_rect)]
   boxes.reserve(nodes.size())
   while pending.pop() is some((id, rect)) {
+    invariant show(boxes, done) and identical(done + frames_left(nodes, pending), all)
+    invariant every (each, _) in pending { nodes.has(each) }
+
+    spec frame = frame_at(nodes, id, rect)
+    spec later = frames_left(nodes, pending)
+    spec done = done + [frame]
+
     node = nodes.at(id)
     placed = describe(id, node, rect)
     boxes.push(placed)
     if node.children.is_empty() { continue }
 
-    spans_down = node.divide_height(rect.height)
+    downs = node.divide_height(rect.height)
+    prove downs == spans_down(node, rect.height)
     for i, child in reverse node.children {
+      invariant identical(frames_left(nodes, pending), frame.inside_from(i) + later)
+      invariant every (each, _) in pending { nodes.has(each) }
+
       across = node.fitted().across.spans[i]
-      down = spans_down[i]
+      down = downs[i]
       x = placed.inner.x + across.start
       y = placed.inner.y + down.start
       pending.push((child, Rect { x, y, width: across.length, height: down.length }))
@@ -45,7 +65,26 @@ pub fn place(nodes: Nodes, root: NodeId, root_rect: Rect) -> List<Placed> {
   boxes
 }
 
+pub spec fn frame_at(nodes: Nodes, id: NodeId, rect: Rect) -> Frame {
+  node = if nodes.has(id) { nodes.at(id) } else { Node { style: Style {} } }
+  Frame { id, node, x: rect.x, y: rect.y, width: rect.width, height: rect.height }
+}
+
+spec fn frames_left(nodes: Nodes, pending: [(NodeId, Rect)]) -> [Frame] {
+  (id, rect) = pending.last() else return []
+  frame_at(nodes, id, rect).all() + frames_left(nodes, pending[..pending.size - 1])
+}
+
 fn describe(id: NodeId, node: Node, rect: Rect) -> Placed {
+  claim shows(result, Frame {
+    id,
+    node,
+    x: rect.x,
+    y: rect.y,
+    width: rect.width,
+    height: rect.height,
+  })
+
   padding = node.style.padding
   inner = Rect {
     x: rect.x + padding.left,

@@ -60,8 +60,12 @@ spec fn is_seen_with_style(seen: Child, parent: Style, style: Style) -> Bool {
 }
 
 // A box's minimum covers its padding and, unless it clips, what's inside it.
+pub spec fn least_length(sizing: Sizing, padding: Int, inner: Extent) -> Int {
+  max(sizing.min, padding + if sizing.clips { 0 } else { inner.min })
+}
+
 pub spec fn are_limits(limits: Limits, sizing: Sizing, padding: Int, inner: Extent) -> Bool {
-  limits.min == max(sizing.min, padding + if sizing.clips { 0 } else { inner.min })
+  limits.min == least_length(sizing, padding, inner)
     and limits.preferred == (sizing.preferred else (padding + inner.natural))
     and limits.max == sizing.max.map(most => max(most, limits.min))
 }
