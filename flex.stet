@@ -7,6 +7,7 @@ import ./src/heights
 import ./src/line { Extent }
 import ./src/node { BoxId, Node, NodeId, Nodes, invalidate, remove_subtree, subtree }
 import ./src/place { Overflow, Placed, Rect, place }
+import ./src/rules { keeps_rules }
 import ./src/sound { are_same_dialog, is_root, is_sound, least_length }
 import ./src/style { Sizing, Style, is_in_range }
 import ./src/widths
@@ -140,7 +141,22 @@ export fn Tree.layout(
   measure_height: fn(widget: u64, width: Int) -> Height,
 ) -> Layout fails LayoutProblem {
   claim are_same_dialog(old @nodes, @nodes) and @root_id == old @root_id
-  claim if succeeds { show(result.boxes, @root_frame(width, height).all()) }
+  claim if succeeds {
+    frames = @root_frame(width, height).all()
+    show(result.boxes, frames)
+      and every frame in frames { frame.is_in(@nodes) and keeps_rules(frame) }
+  }
+
+  // The root only reaches past the window if it's as small as it can be, and that's reported.
+  claim if succeeds {
+    root = @root_frame(width, height)
+    result.min_width == @root_frame(0, 0).width
+      and result.min_height == @root_frame(0, 0).height
+      and result.overflow.right == max(root.width - (width else root.width), 0)
+      and result.overflow.bottom == max(root.height - (height else root.height), 0)
+      and (result.overflow.right == 0 or root.width == result.min_width)
+      and (result.overflow.bottom == 0 or root.height == result.min_height)
+  }
 
   if not (is_in_range(width else 0) and is_in_range(height else 0)) { fail :bad_size }
 

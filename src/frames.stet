@@ -1,10 +1,14 @@
 // Says what a layout's list of boxes is. A frame is a fitted box with its place in the window.
 
-import ./node { Node, NodeId }
+import ./node { Node, NodeId, Nodes }
 import ./place { Placed }
 import ./sound { spans_down }
 
 pub spec data Frame { id: NodeId, node: Node, x: Int, y: Int, width: Int, height: Int }
+
+pub spec fn Frame.is_in(self, nodes: Nodes) -> Bool {
+  nodes.has(@id) and identical(nodes.at(@id), @node)
+}
 
 pub spec fn Frame.inner_x(self) -> Int { @x + @node.style.padding.left }
 pub spec fn Frame.inner_y(self) -> Int { @y + @node.style.padding.top }

@@ -2,6 +2,7 @@
 
 import ./frames { Frame, show, shows }
 import ./node { BoxId, Node, NodeId, Nodes }
+import ./rules { keeps_limits, keeps_rules, rules_pass_inward }
 import ./sound { is_sound, spans_down }
 import ./style { Style }
 
@@ -30,14 +31,17 @@ pub fn place(nodes: Nodes, root: NodeId, root_rect: Rect) -> List<Placed> {
   spec all = frame_at(nodes, root, root_rect).all()
 
   proved require is_sound(nodes) and nodes.has(root)
+  proved require keeps_limits(frame_at(nodes, root, root_rect))
   claim show(result, all)
+  claim every frame in all { frame.is_in(nodes) and keeps_rules(frame) }
 
   spec var done: [Frame] = []
   var boxes = List<Placed>(), pending: List<(NodeId, Rect)> = [(root, root_rect)]
   boxes.reserve(nodes.size())
   while pending.pop() is some((id, rect)) {
     invariant show(boxes, done) and identical(done + frames_left(nodes, pending), all)
-    invariant every (each, _) in pending { nodes.has(each) }
+    invariant every each in done { each.is_in(nodes) and keeps_rules(each) }
+    invariant are_ready(nodes, pending)
 
     spec frame = frame_at(nodes, id, rect)
     spec later = frames_left(nodes, pending)
@@ -46,13 +50,17 @@ pub fn place(nodes: Nodes, root: NodeId, root_rect: Rect) -> List<Placed> {
     node = nodes.at(id)
     placed = describe(id, node, rect)
     boxes.push(placed)
-    if node.children.is_empty() { continue }
+    if node.children.is_empty() {
+      proof rules_pass_inward(nodes, frame)
+      continue
+    }
 
     downs = node.divide_height(rect.height)
     prove downs == spans_down(node, rect.height)
+    proof rules_pass_inward(nodes, frame)
     for i, child in reverse node.children {
       invariant identical(frames_left(nodes, pending), frame.inside_from(i) + later)
-      invariant every (each, _) in pending { nodes.has(each) }
+      invariant are_ready(nodes, pending)
 
       across = node.fitted().across.spans[i]
       down = downs[i]
@@ -68,6 +76,10 @@ pub fn place(nodes: Nodes, root: NodeId, root_rect: Rect) -> List<Placed> {
 pub spec fn frame_at(nodes: Nodes, id: NodeId, rect: Rect) -> Frame {
   node = if nodes.has(id) { nodes.at(id) } else { Node { style: Style {} } }
   Frame { id, node, x: rect.x, y: rect.y, width: rect.width, height: rect.height }
+}
+
+spec fn are_ready(nodes: Nodes, pending: [(NodeId, Rect)]) -> Bool {
+  every (id, rect) in pending { nodes.has(id) and keeps_limits(frame_at(nodes, id, rect)) }
 }
 
 spec fn frames_left(nodes: Nodes, pending: [(NodeId, Rect)]) -> [Frame] {

@@ -14,7 +14,7 @@ pub spec fn covers(lines: [Run], count: Int) -> Bool {
   })
     and (every i in 1..lines.size { lines[i - 1].end == lines[i].start })
     and every run in lines {
-      run.end <= count and (run.start < run.end or count == run.start == 0)
+      run.end <= count and (run.start < run.end or (count == run.start == 0 and lines.size == 1))
     }
 }
 

@@ -1,0 +1,33 @@
+// Why a box that keeps its limits keeps all the rules, and its children keep their limits.
+
+part of rules
+
+pub proof fn rules_pass_inward(nodes: Nodes, box: Frame) {
+  spec node = box.node
+  spec count = node.children.size
+
+  require is_sound(nodes) and box.is_in(nodes) and keeps_limits(box)
+  require count == 0 or spans_down(node, box.height).size > 0
+
+  claim keeps_rules(box)
+  claim every i in 0..count { box.child(i) is some(child) and keeps_limits(child) }
+
+  fit = node.fit else return
+  widths = node.inner_widths else return
+  if node.content is none { children_fit(node, fit, widths, box.height) }
+  prove shares_room(box)
+  prove every i in 0..count { box.child(i) is some(child) and keeps_limits(child) }
+  prove holds_children(box)
+  prove holds_content(box)
+  prove if count == 0 and node.content is none { fit.heights.min == 0 }
+  prove reports_overflow(box)
+  prove fills_row(box) by {
+    if node.style.flow is :row and count > 0 {
+      items = node.measured_from.map(child => child.item)
+      prove items[0..count] == items and fit.across.spans[0..count] == fit.across.spans
+      prove line.share_line(items, fit.across.spans, room_across(box), node.style.gap)
+    }
+  }
+
+  prove levels_text(box)
+}

@@ -1,0 +1,151 @@
+// The rules that every box of a layout keeps, however deeply it's nested.
+
+part proofs/rules
+
+import ./arrange { fit_across, fit_down }
+import ./frames { Frame }
+import ./line { Extent }
+import ./node { Nodes }
+import ./sound { baseline_in, children_fit, has_text, is_sound, least_length, spans_down }
+import ./style { Sizing }
+
+pub spec fn keeps_rules(box: Frame) -> Bool {
+  opaque
+
+  keeps_limits(box)
+    and holds_children(box)
+    and holds_content(box)
+    and reports_overflow(box)
+    and shares_room(box)
+    and fills_row(box)
+    and levels_text(box)
+}
+
+// The box isn't below its minimum or past its maximum, and its inside was fitted to this width.
+pub spec fn keeps_limits(box: Frame) -> Bool {
+  style = box.node.style
+  widths = box.node.inner_widths else return false
+  fit = box.node.fit else return false
+  fit.width == box.width
+    and is_allowed(box.width, style.width, style.padding.left + style.padding.right, widths)
+    and is_allowed(box.height, style.height, style.padding.top + style.padding.bottom, fit.heights)
+}
+
+spec fn is_allowed(length: Int, sizing: Sizing, padding: Int, inner: Extent) -> Bool {
+  least = least_length(sizing, padding, inner)
+  least <= length <= max(least, sizing.max else length)
+}
+
+// Every child is inside the box's padding, apart from the overflow, and off all the others.
+spec fn holds_children(box: Frame) -> Bool {
+  every j in 0..box.node.children.size {
+    box.child(j) is some(child) and is_inside(child, box) and every i in 0..j {
+      box.child(i) is some(earlier) and comes_before(earlier, child)
+    }
+  }
+}
+
+spec fn is_inside(child: Frame, box: Frame) -> Bool {
+  box.inner_x() <= child.x
+    and box.inner_y() <= child.y
+    and child.x + child.width <= box.inner_x() + room_across(box)
+    and child.y + child.height <= box.inner_y() + room_down(box)
+}
+
+spec fn comes_before(a: Frame, b: Frame) -> Bool { a.x + a.width <= b.x or a.y + a.height <= b.y }
+
+spec fn room_across(box: Frame) -> Int { box.inner_width() + box.overflow_right() }
+spec fn room_down(box: Frame) -> Int { box.inner_height() + box.overflow_bottom() }
+
+// Content overflows by just what the caller said it needs, at the width that it's given.
+spec fn holds_content(box: Frame) -> Bool {
+  content = box.node.content else return true
+  widths = content.known_widths else return false
+  known = content.known_height else return false
+  box.overflow_right() == max(widths.min - box.inner_width(), 0)
+    and known.width == room_across(box)
+    and box.overflow_bottom() == max(known.answer.height - box.inner_height(), 0)
+}
+
+// Only a box that clips has any overflow, and then one of its children really reaches that far.
+spec fn reports_overflow(box: Frame) -> Bool {
+  count = box.node.children.size
+  is_content = box.node.content is not none
+  reaches_right = any i in 0..count {
+    box.child(i) is some(child) and child.x + child.width == box.inner_x() + room_across(box)
+  }
+
+  reaches_down = any i in 0..count {
+    box.child(i) is some(child) and child.y + child.height == box.inner_y() + room_down(box)
+  }
+
+  (box.overflow_right() == 0 or (box.node.style.width.clips and (is_content or reaches_right)))
+    and (box.overflow_bottom() == 0
+      or (box.node.style.height.clips and (is_content or reaches_down)))
+}
+
+// Each line is shared by weight, is filled exactly if it can be, and keeps its gaps.
+spec fn shares_room(box: Frame) -> Bool {
+  node = box.node
+  fit = node.fit else return false
+  downs = spans_down(node, box.height)
+  node.children.size == 0
+    or (fit_across(node.style, node.measured_from, fit.across, room_across(box))
+      and fit_down(node.style, fit.children, fit.across.lines, downs, room_down(box)))
+}
+
+// One child that can grow without limit is enough to fill a row.
+spec fn fills_row(box: Frame) -> Bool {
+  node = box.node
+  fit = node.fit else return false
+  can_fill = any child in node.fitted_from {
+    child.style.grow > 0 and child.style.width.max is none
+  }
+
+  gaps = node.style.gap * (node.children.size - 1)
+  if node.style.flow is :row and can_fill {
+    fit.across.spans.map(span => span.length).sum() + gaps == room_across(box)
+  }
+}
+
+// On each line of a row, the children that are aligned by their baselines have the same one.
+spec fn levels_text(box: Frame) -> Bool {
+  fit = box.node.fit else return false
+  box.node.style.flow is :column or every run in fit.across.lines {
+    every j in run.start..run.end {
+      every i in run.start..j {
+        if box.child(i) is some(a)
+            and box.child(j) is some(b)
+            and is_by_baseline(a, box)
+            and is_by_baseline(b, box) {
+          baseline(a) == baseline(b)
+        }
+      }
+    }
+  }
+}
+
+spec fn is_by_baseline(child: Frame, box: Frame) -> Bool {
+  (child.node.style.align_self else box.node.style.align) is :baseline
+}
+
+spec fn baseline(box: Frame) -> Int { box.y + baseline_in(box.node, box.height) }
+
+// That baseline is where the first text inside the box is really drawn, or else its bottom edge.
+pub proof fn baseline_is_first_text(nodes: Nodes, box: Frame) {
+  spec children = box.node.fitted_from
+
+  require is_sound(nodes) and box.is_in(nodes) and keeps_rules(box)
+
+  claim if box.node.content?.known_height?.answer.baseline is some(offset) {
+    baseline(box) == box.inner_y() + offset and box.node.fit?.first_text == some(:own(offset))
+  } else if any child in children { has_text(child) } {
+    has_text(box.node) and every j in 0..children.size {
+      if has_text(children[j]) and every i in 0..j { not has_text(children[i]) } {
+        box.child(j) is some(first) and baseline(box) == baseline(first)
+      }
+    }
+  } else {
+    not has_text(box.node) and baseline(box) == box.y + box.height
+  }
+}
