@@ -1,6 +1,10 @@
 // Lays out nested rows and columns of boxes, for a program that draws its own dialogs.
 
 import idmap { IdMap }
+import ./src/answers {
+  adds_no_answers, ancestor, has_all_inside, has_no_answers, has_true_heights, has_true_widths,
+  have_same_heights,
+}
 import ./src/content { Content, Height, LayoutProblem }
 import ./src/frames { Frame, show }
 import ./src/heights
@@ -40,6 +44,8 @@ pub data Layout {
 // A dialog's boxes.
 pub type Tree { nodes: Nodes, root_id: NodeId }
   claim is_sound(@nodes) and is_root(@nodes, @root_id)
+  // An edit makes up no measurement, and never gives one widget's to another.
+  claim every pub method except [widths, layout] { adds_no_answers(old @nodes, @nodes) }
 
 // Returns a tree that has only its root, which is a column with the default style.
 export fn Tree.new() -> Tree {
@@ -82,8 +88,23 @@ export fn Tree.set_style(edit self, box: BoxId, style: Style) fails Problem {
 export fn Tree.content_changed(edit self, box: BoxId) fails Problem {
   claim if fails { identical(self, old self) }
 
-  for id in subtree(@nodes, @find(box), _ => true) {
+  claim if succeeds {
+    every id: NodeId {
+      every levels: Size {
+        if ancestor(old @nodes, id, levels) is some(outer) and box.node_id() == outer {
+          has_no_answers(@nodes, id)
+        }
+      }
+    }
+  }
+
+  outer = @find(box)
+  changed = subtree(@nodes, outer, _ => true)
+  proof has_all_inside(@nodes, changed, outer)
+  for at, id in changed {
     invariant is_sound(@nodes) and are_same_dialog(old @nodes, @nodes)
+    invariant adds_no_answers(old @nodes, @nodes)
+    invariant every done in changed[..at] { has_no_answers(@nodes, done) }
 
     if @nodes.at(id).content is none { continue }
     invalidate(edit @nodes, id)
@@ -122,6 +143,8 @@ export fn Tree.remove(edit self, box: BoxId) fails Problem {
 export fn Tree.widths(edit self, measure_widths: fn(widget: u64) -> Extent) -> Extent
     fails LayoutProblem {
   claim are_same_dialog(old @nodes, @nodes) and @root_id == old @root_id
+  claim have_same_heights(old @nodes, @nodes)
+  claim if has_true_widths(old @nodes, measure_widths) { has_true_widths(@nodes, measure_widths) }
 
   widths.measure(edit @nodes, @root_id, measure_widths)
   limits = @nodes.at(@root_id).width_limits()
@@ -141,6 +164,10 @@ export fn Tree.layout(
   measure_height: fn(widget: u64, width: Int) -> Height,
 ) -> Layout fails LayoutProblem {
   claim are_same_dialog(old @nodes, @nodes) and @root_id == old @root_id
+  claim if has_true_widths(old @nodes, measure_widths) { has_true_widths(@nodes, measure_widths) }
+  claim if has_true_heights(old @nodes, measure_height) { has_true_heights(@nodes, measure_height) }
+
+  // Every box is listed, and keeps the rules.
   claim if succeeds {
     frames = @root_frame(width, height).all()
     show(result.boxes, frames)
@@ -229,6 +256,7 @@ fn Tree.is_within(self, id: NodeId, outer: NodeId) -> Bool {
 fn Tree.add(edit self, parent: BoxId, take node: Node) -> BoxId fails Problem {
   proved require node.parent is none and node.children.is_empty()
   proved require node.inner_widths is none and node.fit is none
+  proved require node.content?.known_widths is none and node.content?.known_height is none
 
   parent_id = @find_parent(parent)
   if not node.style.is_valid() { fail :bad_style }

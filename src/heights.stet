@@ -2,13 +2,15 @@
 
 part proofs/heights
 
+import ./answers { has_true_heights, have_same_widths }
 import ./arrange
 import ./child { Child }
 import ./content { Height, LayoutProblem }
 import ./line { Extent }
 import ./node { FirstText, Fit, Node, NodeId, Nodes }
 import ./sound {
-  are_same_dialog, baseline_in, have_widths, is_divided, is_fitted_to, is_root, is_sound,
+  are_same_dialog, baseline_in, have_same_answers, have_widths, is_divided, is_fitted_to, is_root,
+  is_sound,
 }
 import ./widths
 import ./wrap
@@ -17,6 +19,8 @@ pub fn measure(edit nodes: Nodes, root: NodeId, width: Int, measure_content: fn(
     fails LayoutProblem {
   proved require is_sound(nodes) and is_root(nodes, root)
   claim is_sound(nodes) and are_same_dialog(old nodes, nodes)
+  claim have_same_widths(old nodes, nodes)
+  claim if has_true_heights(old nodes, measure_content) { has_true_heights(nodes, measure_content) }
   claim if succeeds { nodes.at(root).fit?.width == width }
   claim nodes.at(root).inner_widths == (old nodes).at(root).inner_widths
 
@@ -24,6 +28,7 @@ pub fn measure(edit nodes: Nodes, root: NodeId, width: Int, measure_content: fn(
   while pending.pop() is some((id, given)) {
     invariant is_sound(nodes) and are_same_dialog(old nodes, nodes)
     invariant nodes.at(root).inner_widths == (old nodes).at(root).inner_widths
+    invariant have_same_answers(old nodes, nodes)
     invariant are_queued(nodes, root, width, pending, parents_first)
 
     if nodes.at(id).fit is some(kept) and kept.width == given { continue }
@@ -47,6 +52,11 @@ pub fn measure(edit nodes: Nodes, root: NodeId, width: Int, measure_content: fn(
   while parents_first.pop() is some((id, divided)) {
     invariant is_sound(nodes) and are_same_dialog(old nodes, nodes)
     invariant nodes.at(root).inner_widths == (old nodes).at(root).inner_widths
+    invariant have_same_widths(old nodes, nodes)
+    invariant if has_true_heights(old nodes, measure_content) {
+      has_true_heights(nodes, measure_content)
+    }
+
     invariant are_queued(nodes, root, width, [], parents_first)
 
     spec children = nodes.at(id).children.map(child => nodes.at(child))

@@ -1,5 +1,6 @@
 // The first pass, which works out how wide each box has to be and would like to be.
 
+import ./answers { has_true_widths, have_same_heights }
 import ./arrange
 import ./child { Child }
 import ./content { LayoutProblem }
@@ -11,11 +12,18 @@ pub fn measure(edit nodes: Nodes, root: NodeId, measure_content: fn(u64) -> Exte
     fails LayoutProblem {
   proved require is_sound(nodes) and is_root(nodes, root)
   claim is_sound(nodes) and are_same_dialog(old nodes, nodes)
+  claim have_same_heights(old nodes, nodes)
+  claim if has_true_widths(old nodes, measure_content) { has_true_widths(nodes, measure_content) }
   claim if succeeds { nodes.at(root).inner_widths is not none }
 
   stale = subtree(nodes, root, node => node.inner_widths is none)
   for at, id in reverse stale {
     invariant is_sound(nodes) and are_same_dialog(old nodes, nodes)
+    invariant have_same_heights(old nodes, nodes)
+    invariant if has_true_widths(old nodes, measure_content) {
+      has_true_widths(nodes, measure_content)
+    }
+
     invariant every i in 0..at { nodes.at(stale[i]).inner_widths is none }
     invariant stale[..at].has(root) or nodes.at(root).inner_widths is not none
 
