@@ -203,6 +203,10 @@ export fn Tree.layout(
   }
 }
 
+// These let proved.stet speak of a tree's private fields.
+pub spec fn Tree.all_nodes(self) -> Nodes { @nodes }
+pub spec fn Tree.root_node(self) -> NodeId { @root_id }
+
 // Returns where a root that has been fitted goes in a window.
 pub spec fn Tree.root_frame(self, width: Int?, height: Int?) -> Frame {
   node = @nodes.get(@root_id) else Node { style: Style {} }

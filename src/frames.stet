@@ -55,7 +55,7 @@ pub spec fn Frame.inside_from(self, index: Int) -> [Frame] {
   [child] + child.inside_from(0) + @inside_from(index + 1)
 }
 
-spec fn box_count(node: Node) -> Int {
+pub spec fn box_count(node: Node) -> Int {
   claim result > 0 and every child in node.fitted_from { box_count(child) < result }
 
   1 + node.fitted_from.sum(child => box_count(child))
