@@ -59,6 +59,8 @@ export fn Tree.root(self) -> BoxId { BoxId(@root_id) }
 // Adds a row or a column as the last child of `parent`. If it's left empty, it's a spacer.
 export fn Tree.add_box(edit self, parent: BoxId, style: Style) -> BoxId fails Problem {
   claim if fails { identical(self, old self) }
+  claim succeeds == ((old self).can_be_parent(parent) and style.is_valid())
+  claim if succeeds { @has_added(old self, result, parent, style, none) }
 
   @add(parent, Node { style })
 }
@@ -68,6 +70,8 @@ export fn Tree.add_box(edit self, parent: BoxId, style: Style) -> BoxId fails Pr
 export fn Tree.add_content(edit self, parent: BoxId, widget: u64, style: Style) -> BoxId
     fails Problem {
   claim if fails { identical(self, old self) }
+  claim succeeds == ((old self).can_be_parent(parent) and style.is_valid())
+  claim if succeeds { @has_added(old self, result, parent, style, widget) }
 
   @add(parent, Node { style, content: Content(widget) })
 }
@@ -76,6 +80,8 @@ export fn Tree.style(self, box: BoxId) -> Style fails Problem { @nodes.at(@find(
 
 export fn Tree.set_style(edit self, box: BoxId, style: Style) fails Problem {
   claim if fails { identical(self, old self) }
+  claim succeeds == ((old self).node_of(box) is not none and style.is_valid())
+  claim if succeeds { @node_of(box)?.style == style }
 
   id = @find(box)
   if not style.is_valid() { fail :bad_style }
@@ -87,7 +93,10 @@ export fn Tree.set_style(edit self, box: BoxId, style: Style) fails Problem {
 // content inside it, so pass the root when a font changes.
 export fn Tree.content_changed(edit self, box: BoxId) fails Problem {
   claim if fails { identical(self, old self) }
+  claim succeeds == ((old self).node_of(box) is not none)
+  claim are_same_dialog(old @nodes, @nodes)
 
+  // Nothing that's inside the box is still remembered, however deep it is.
   claim if succeeds {
     every id: NodeId {
       every levels: Size {
@@ -115,6 +124,9 @@ export fn Tree.content_changed(edit self, box: BoxId) fails Problem {
 // Makes a box a child of `parent`, with `position` of its other children before it.
 export fn Tree.move(edit self, box: BoxId, parent: BoxId, position: Int) fails Problem {
   claim if fails { identical(self, old self) }
+  claim if succeeds {
+    @node_of(parent) is some(node) and node.children.get(position) == box.node_id()
+  }
 
   id = @find(box)
   parent_id = @find_parent(parent)
@@ -131,6 +143,8 @@ export fn Tree.move(edit self, box: BoxId, parent: BoxId, position: Int) fails P
 // Removes a box and everything inside it.
 export fn Tree.remove(edit self, box: BoxId) fails Problem {
   claim if fails { identical(self, old self) }
+  claim succeeds == ((old self).node_of(box) is not none and box.node_id() != @root_id)
+  claim @node_of(box) is none or fails
 
   id = @find(box)
   if id == @root_id { fail :is_root }
@@ -145,6 +159,9 @@ export fn Tree.widths(edit self, measure_widths: fn(widget: u64) -> Extent) -> E
   claim are_same_dialog(old @nodes, @nodes) and @root_id == old @root_id
   claim have_same_heights(old @nodes, @nodes)
   claim if has_true_widths(old @nodes, measure_widths) { has_true_widths(@nodes, measure_widths) }
+  claim if succeeds {
+    result.min == @root_frame(0, none).width and result.natural == @root_frame(none, none).width
+  }
 
   widths.measure(edit @nodes, @root_id, measure_widths)
   limits = @nodes.at(@root_id).width_limits()
@@ -167,7 +184,7 @@ export fn Tree.layout(
   claim if has_true_widths(old @nodes, measure_widths) { has_true_widths(@nodes, measure_widths) }
   claim if has_true_heights(old @nodes, measure_height) { has_true_heights(@nodes, measure_height) }
 
-  // Every box is listed, and keeps the rules.
+  // The list has the root and everything inside it, and each of those boxes keeps the rules.
   claim if succeeds {
     frames = @root_frame(width, height).all()
     show(result.boxes, frames)
@@ -201,6 +218,31 @@ export fn Tree.layout(
     min_width: across.min,
     min_height: down.min,
   }
+}
+
+spec fn Tree.node_of(self, box: BoxId) -> Node? { @nodes.get(try box.node_id()) }
+
+spec fn Tree.can_be_parent(self, box: BoxId) -> Bool {
+  @node_of(box) is some(node) and node.content is none
+}
+
+// The box is new, and is the last child of `parent`.
+spec fn Tree.has_added(
+  self,
+  before: Tree,
+  box: BoxId,
+  parent: BoxId,
+  style: Style,
+  widget: u64?,
+) -> Bool {
+  id = box.node_id() else return false
+  siblings = before.node_of(parent)?.children else return false
+  before.node_of(box) is none
+    and @node_of(box) is some(node)
+    and node.style == style
+    and node.content?.widget == widget
+    and @node_of(parent) is some(outer)
+    and outer.children == siblings + [id]
 }
 
 // These let proved.stet speak of a tree's private fields.
