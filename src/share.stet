@@ -221,6 +221,8 @@ fn round(parts: [Part], rate: Rate, total: Int) -> List<Int> {
   for at, part in parts {
     invariant 0 <= carry < rate.weight and lengths.size == at
     invariant every i in 0..at { parts[i].low <= lengths[i] <= parts[i].high }
+
+    // The carry is less than a pixel both before and after a part, so its error is too.
     invariant every i in 0..at { rate.is_near(lengths[i], rate.held(parts[i])) }
     invariant lengths.sum() * rate.weight + carry
       == rate.weight / 2

@@ -77,8 +77,4 @@ spec fn natural_width(items: [Item], gap: Int) -> Int {
 pub proof fn is_on_a_line(lines: [Run], count: Int, index: Int) {
   require covers(lines, count) and 0 <= index < count
   claim any run in lines { run.start <= index < run.end }
-
-  prove every n in 1..=lines.size {
-    index >= lines[n - 1].end or any run in lines { run.start <= index < run.end }
-  }
 }

@@ -35,7 +35,6 @@ spec fn Rate.is_at_most(self, other: Rate) -> Bool {
 
 proof fn held_rises(part: Part, low: Rate, high: Rate) {
   spec low_offer = part.base * low.weight + low.spare * part.weight
-  spec high_offer = part.base * high.weight + high.spare * part.weight
   spec both = low.weight * high.weight
 
   require low.is_at_most(high)
@@ -45,11 +44,8 @@ proof fn held_rises(part: Part, low: Rate, high: Rate) {
   claim if low.is_long(part) { high.is_long(part) }
 
   prove low.spare * high.weight * part.weight <= high.spare * low.weight * part.weight
-  prove low_offer * high.weight <= high_offer * low.weight
   prove low.held(part) * high.weight
     == max(part.low * both, min(low_offer * high.weight, part.high * both))
-  prove high.held(part) * low.weight
-    == max(part.low * both, min(high_offer * low.weight, part.high * both))
 }
 
 // A higher rate gives no part less. So if it gives no more in all, it gives each part the same.
@@ -90,20 +86,10 @@ proof fn freezing_is_fair(before: [Part], after: [Part], total: Int, rate: Rate)
         prove if not is_too_high {
           exact.held(part) * rate.weight == rate.held(part) * exact.weight
         }
-
-        prove if rate.is_long(part) { rate.held(part) == part.high * rate.weight }
-        prove if not is_too_high and rate.is_long(part) {
-          exact.held(part) == part.high * exact.weight
-        }
-
-        prove if rate.is_short(part) { exact.held(part) == part.low * exact.weight }
       }
     } else {
       total_rises(before, rate, exact)
       prove not is_too_high
-      prove every i, part in before { exact.held(after[i]) == exact.held(part) } by {
-        held_rises(part, rate, exact)
-      }
     }
   }
 }
@@ -124,7 +110,6 @@ proof fn rounding_is_fair(parts: [Part], lengths: [Int], rate: Rate) {
   claim is_fair_to_parts(parts, lengths)
 
   offers_add_up(parts, rate)
-  prove rate.solves(parts, lengths.sum())
   prove every exact: Rate {
     if exact.solves(parts, lengths.sum()) {
       every i, part in parts { exact.is_near(lengths[i], exact.held(part)) }
@@ -134,10 +119,6 @@ proof fn rounding_is_fair(parts: [Part], lengths: [Int], rate: Rate) {
       total_rises(parts, exact, rate)
     } else {
       total_rises(parts, rate, exact)
-    }
-
-    prove every part in parts {
-      exact.held(part) * rate.weight == rate.held(part) * exact.weight
     }
 
     prove every i, part in parts { exact.is_near(lengths[i], exact.held(part)) } by {
@@ -179,7 +160,6 @@ proof fn fair_to_items(items: [Item], space: Int, parts: [Part], lengths: [Int])
 
     shares_move_together(items, rate)
     prove every i, item in items { same.held(parts[i]) == item.exact_share(rate) } by {
-      prove item.exact_share(rate) <= total * rate.weight
       part_stands_for_item(item, space, is_growing, rate, same)
     }
 
@@ -201,9 +181,6 @@ proof fn part_stands_for_item(item: Item, space: Int, is_growing: Bool, rate: Ra
 
   claim same.held(if is_growing { growing(item, space) } else { shrinking(item) })
     == item.exact_share(rate)
-
-  prove if rate.spare > 0 { item.grow * rate.spare >= 0 } else { item.shrink * rate.spare <= 0 }
-  prove natural == item.exact_share(Rate { spare: 0, weight: rate.weight })
 }
 
 proof fn share_moves_with_rate(item: Item, rate: Rate) {
