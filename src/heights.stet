@@ -10,7 +10,7 @@ import ./line { Extent }
 import ./node { FirstText, Fit, Node, NodeId, Nodes }
 import ./sound {
   are_same_dialog, baseline_in, have_same_answers, have_widths, is_divided, is_fitted_to, is_root,
-  is_sound,
+  is_sound, is_up_to_date, is_worked_out,
 }
 import ./widths
 import ./wrap
@@ -59,6 +59,7 @@ pub fn measure(edit nodes: Nodes, root: NodeId, width: Int, measure_content: fn(
 
     invariant are_queued(nodes, root, width, [], parents_first)
 
+    spec before = nodes
     spec children = nodes.at(id).children.map(child => nodes.at(child))
     prove have_widths(children, divided.across.spans)
 
@@ -74,6 +75,7 @@ pub fn measure(edit nodes: Nodes, root: NodeId, width: Int, measure_content: fn(
 
     nodes.at(id).fit = fit
     nodes.at(id).fitted_from = proof_only(children)
+    proof stays_sound(before, nodes, id)
   }
 }
 

@@ -60,3 +60,17 @@ spec fn will_get(
       and nodes.at(id).fit?.width == width
       and every entry in pending { entry.0 != id })
 }
+
+// Nothing relies on a box that has no fit, apart from its widths. So it can be given one.
+proof fn stays_sound(before: Nodes, after: Nodes, id: NodeId) {
+  require is_sound(before) and are_same_dialog(before, after) and before.has(id) and after.has(id)
+  require before.at(id).fit is none and after.at(id).inner_widths == before.at(id).inner_widths
+  require every other: NodeId {
+    if other != id and before.has(other) and after.has(other) {
+      identical(before.at(other), after.at(other))
+    }
+  }
+
+  require is_worked_out(after.at(id)) and is_up_to_date(after, id)
+  claim is_sound(after)
+}
