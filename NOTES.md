@@ -37,3 +37,4 @@
 - Content whose natural width is below its minimum is treated as if they were equal.
 - A content box ignores the style's fields for children.
 - Content remembers its height at one width, so going back to an earlier width asks again.
+- If a measurement is out of range, the good answers before it are kept, and aren't asked for again.

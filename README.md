@@ -89,23 +89,46 @@ A first layout of 1,000 boxes takes about 0.4 ms, and one after a change about 0
 your own measuring. A layout always lists every box. NOTES.md has the finer rules.
 
 ## What's proved and what's tested
-These are **proved** for any one line of boxes, given each box's limits and the line's size. They
-don't cover how a box that's aligned by its baseline is placed across the line.
-- No box is below its minimum or above its maximum, along the line or across it.
-- Boxes are in order, with at least the gap between them, and stay within the line if they can fit.
-- If the boxes can fill the line, their lengths and the gaps add up to it exactly. If they fit, one
-  box that can grow without limit is enough for that.
-- Sharing always comes to an end.
-- Wrapping puts every box on exactly one line, in order, and breaks only when the next won't fit.
-- The minimum that's used for a box is the larger of the one that you set, and its padding plus
-  (unless it clips) its contents' minimum.
+These are **proved** of every box in any layout that's returned, however deeply it's nested, and
+whatever calls came before. `Tree.layout` claims them, and src/rules.stet spells them out.
+- The layout lists the root and everything inside it, in drawing order.
+- No box is below its minimum or above its maximum. Its minimum is the larger of the one that you
+  set, and its padding plus (unless it clips) what its content or its children need.
+- A box's children are off each other, and inside its padding apart from its overflow.
+- Only a box that clips has overflow, and its contents reach exactly that far. The root only reaches
+  past the window when it's at its minimum, and that's reported to the pixel too.
+- If the boxes of a line can fill it, their lengths and the gaps add up to it exactly. One box that
+  can grow without limit is enough for that.
+- Along its line, each box is less than a pixel from its exact share by weight. That holds at any
+  rate that makes the exact shares add up. That such a rate always exists is only tested.
+- On each line of a row, the boxes that are aligned by baseline have their first texts level. Each
+  keeps its natural height, and stays inside the row and clear of its other lines.
 
-These are only **tested**:
-- Adding up those minimums and passing the lines' sizes through a nested tree, baselines, and the
-  overflow that's reported. Random dialogs are checked against the rules, and against a plain model.
-- Each box is less than a pixel from its exact share by weight.
-- An updated layout equals one from scratch, and the only content measured is what's new, has
-  changed or has another width. Both are checked after random edits.
+These are **proved** of edits and updates.
+- An updated layout equals one from scratch. More exactly, two trees with the same boxes, ids and
+  styles get the same layout if both calls succeed, whatever each has been through (proved.stet).
+  That takes callbacks whose answers depend only on their arguments, and trees that remember no
+  answer that has since changed. Calling `content_changed` for each change is up to you.
+- `content_changed` drops every answer inside its box. No edit makes one up, and a tree remembers
+  only what your callbacks said.
+- After every call, even a failed one, whatever a box remembers is what it would work out from those
+  answers now. A box that remembers nothing has nothing remembered in any box around it, and parents
+  and children name each other (src/sound.stet).
+- A refused edit changes nothing. Apart from `move`, an edit is refused only for the mistakes that
+  `Problem` lists.
+
+Sharing is also proved to end, and `wrap` to break a line only when the next box won't fit. Nothing
+proves that the other loops end, or that a call doesn't panic.
+
+These are only **tested**, on random dialogs against a plain model, and by examples:
+- The natural size of a row or column, where `justify` and the other alignments put a box in the
+  space that's left, how lines share a row's height, and that a row wraps at its own width.
+- The only content measured is what's new, has changed or has another width. That's checked after
+  random edits, mixed with refused ones, failed measurements and calls of `widths`. So is the
+  equality with a fresh layout, with callbacks that keep a log and a tree that has other ids.
+- An edit changes no other box, `move` refuses just what it should, and so no box is ever inside
+  itself or cut off from the root.
+- A layout is refused only for a size or a measurement that's out of range.
 - Calls from C, including trees that are 200,000 boxes wide or deep, and the largest numbers.
 
-Arithmetic overflow and the tree's own links are **checked at run time**.
+Arithmetic overflow, indexes and lookups by id are **checked at run time**.
