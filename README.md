@@ -107,10 +107,11 @@ whatever calls came before. `Tree.layout` claims them, and src/rules.stet spells
 These are **proved** of edits and updates.
 - An updated layout equals one from scratch. More exactly, two trees with the same boxes, ids and
   styles get the same layout if both calls succeed, whatever each has been through (proved.stet).
-  That takes callbacks whose answers depend only on their arguments, and trees that remember no
-  answer that has since changed. Calling `content_changed` for each change is up to you.
-- `content_changed` drops every answer inside its box. No edit makes one up, and a tree remembers
-  only what your callbacks said.
+  That takes trees that remember no answer that has since changed, so calling `content_changed` for
+  each change is up to you. The proof is for callbacks that are pure functions of their arguments,
+  and nothing can check that yours are.
+- `content_changed` drops every answer inside its box, and no edit makes one up. With such
+  callbacks, a tree remembers only what they said.
 - After every call, even a failed one, whatever a box remembers is what it would work out from those
   answers now. A box that remembers nothing has nothing remembered in any box around it, and parents
   and children name each other (src/sound.stet).

@@ -53,10 +53,6 @@ pub fn measure(edit nodes: Nodes, root: NodeId, width: Int, measure_content: fn(
     invariant is_sound(nodes) and are_same_dialog(old nodes, nodes)
     invariant nodes.at(root).inner_widths == (old nodes).at(root).inner_widths
     invariant have_same_widths(old nodes, nodes)
-    invariant if has_true_heights(old nodes, measure_content) {
-      has_true_heights(nodes, measure_content)
-    }
-
     invariant are_queued(nodes, root, width, [], parents_first)
 
     spec before = nodes

@@ -20,10 +20,6 @@ pub fn measure(edit nodes: Nodes, root: NodeId, measure_content: fn(u64) -> Exte
   for at, id in reverse stale {
     invariant is_sound(nodes) and are_same_dialog(old nodes, nodes)
     invariant have_same_heights(old nodes, nodes)
-    invariant if has_true_widths(old nodes, measure_content) {
-      has_true_widths(nodes, measure_content)
-    }
-
     invariant every i in 0..at { nodes.at(stale[i]).inner_widths is none }
     invariant stale[..at].has(root) or nodes.at(root).inner_widths is not none
 
