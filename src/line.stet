@@ -71,20 +71,28 @@ pub spec fn are_in_order(spans: [Span], gap: Int) -> Bool {
 }
 
 // The items share a line by weight. If they can grow to fill it, their lengths and the gaps add up
-// to it exactly.
+// to it exactly. Otherwise they've grown as far as they can.
 pub spec fn share_line(items: [Item], spans: [Span], space: Int, gap: Int) -> Bool {
   opaque
 
   lengths = spans.map(span => span.length)
   room = space - gap * (items.size - 1)
-  can_fill = items.any(item => item.grow > 0 and item.limits.max is none)
-    or room <= items.sum(item => if item.grow > 0 {
-      item.limits.max else 0
-    } else {
-      item.limits.natural()
-    })
+  is_fair(items, lengths) and if items.size > 0 { lengths.sum() == used_room(items, room) }
+}
 
-  is_fair(items, lengths) and if items.size > 0 and can_fill { lengths.sum() == room }
+// Returns how much of `room` the items take, if they grow as far as they may.
+spec fn used_room(items: [Item], room: Int) -> Int {
+  if items.any(item => item.grow > 0 and item.limits.max is none) { return room }
+  fully_grown =
+    items.sum(item => if item.grow > 0 { item.limits.max else 0 } else { item.limits.natural() })
+
+  min(room, fully_grown)
+}
+
+// That's the total that `share` aims for.
+proof fn used_room_is_shared(items: [Item], room: Int) {
+  require Int.min_value() <= room <= Int.max_value()
+  claim used_room(items, room) == min(room, items.sum(item => item.longest(room)))
 }
 
 // Shares `space` among the items, and puts them in order with at least `gap` between them.
@@ -128,6 +136,7 @@ pub fn lay_along(items: [Item], space: Int, gap: Size, justify: Justify) -> List
 
   for_boxes = space - gaps(items.size, gap)
   lengths = share(items, for_boxes)
+  proof used_room_is_shared(items, for_boxes)
   unused = max(for_boxes - lengths.sum(), 0)
 
   var spans = List<Span>(), packed = 0
