@@ -98,7 +98,8 @@ whatever calls came before. `Tree.layout` claims them, and src/rules.stet spells
 - Only a box that clips has overflow, and its contents reach exactly that far. The root only reaches
   past the window when it's at its minimum, and that's reported to the pixel too.
 - If the boxes of a line can fill it, their lengths and the gaps add up to it exactly. One box that
-  can grow without limit is enough for that.
+  can grow without limit is enough for that. If they can't, they've grown as far as they may.
+- A wrapping row starts a new line just when the next box won't fit at its natural width.
 - Along its line, each box is less than a pixel from its exact share by weight. That holds at any
   rate that makes the exact shares add up. That such a rate always exists is only tested.
 - On each line of a row, the boxes that are aligned by baseline have their first texts level. Each
@@ -118,12 +119,12 @@ These are **proved** of edits and updates.
 - A refused edit changes nothing. Apart from `move`, an edit is refused only for the mistakes that
   `Problem` lists.
 
-Sharing is also proved to end, and `wrap` to break a line only when the next box won't fit. Nothing
-proves that the other loops end, or that a call doesn't panic.
+Sharing is also proved to end. Nothing proves that the other loops end, or that a call doesn't
+panic.
 
 These are only **tested**, on random dialogs against a plain model, and by examples:
 - The natural size of a row or column, where `justify` and the other alignments put a box in the
-  space that's left, how lines share a row's height, and that a row wraps at its own width.
+  space that's left, and how lines share a row's height.
 - The only content measured is what's new, has changed or has another width. That's checked after
   random edits, mixed with refused ones, failed measurements and calls of `widths`. So is the
   equality with a fresh layout, with callbacks that keep a log and a tree that has other ids.

@@ -5,7 +5,7 @@ import ./child { Child, are_inside, items, reach }
 import ./line { Extent, Span, are_in_order, largest, least_along, share_line }
 import ./row
 import ./style { Style }
-import ./wrap { Run, covers }
+import ./wrap { Run, are_full_lines, covers }
 
 // Where a box's children go from left to right.
 pub data Across {
@@ -24,13 +24,15 @@ pub spec fn least_width(style: Style, children: [Child]) -> Int {
 }
 
 // The rules for where children go from left to right. If they have only the room that they need,
-// they use all of it.
+// they use all of it. A wrapping row breaks its lines at that room.
 pub spec fn fit_across(style: Style, children: [Child], across: Across, room: Int) -> Bool {
   are_inside(children, across.spans, room)
     and (room > least_width(style, children) or reach(across.spans, room))
     and (style.flow is :column
       or row.shares_lines(children.map(child => child.item), across, room, style.gap))
     and (style.flow is not :row or across.lines.size == 1)
+    and (style.flow is not :wrapping_row
+      or are_full_lines(children.map(child => child.item), across.lines, room, style.gap))
 }
 
 // Returns how wide the children are together.

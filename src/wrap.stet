@@ -33,7 +33,7 @@ pub fn wrap(items: [Item], space: Int, gap: Size) -> List<Run> {
   }
 
   claim every i in 1..result.size { result[i - 1].end == result[i].start }
-  claim every run in result { is_full_line(items, run, space, gap) }
+  claim are_full_lines(items, result, space, gap)
 
   var runs = List<Run>(), start = 0
   while start < items.size {
@@ -63,8 +63,12 @@ fn line_from(items: [Item], start: Size, space: Int, gap: Size) -> Run {
   Run { start, end }
 }
 
+pub spec fn are_full_lines(items: [Item], lines: [Run], space: Int, gap: Int) -> Bool {
+  every run in lines { is_full_line(items, run, space, gap) }
+}
+
 // The line isn't empty, it's only too wide if it has one item, and the next item wouldn't fit.
-pub spec fn is_full_line(items: [Item], run: Run, space: Int, gap: Int) -> Bool {
+spec fn is_full_line(items: [Item], run: Run, space: Int, gap: Int) -> Bool {
   run.start < run.end <= items.size
     and (run.end == run.start + 1 or natural_width(items[run.start..run.end], gap) <= space)
     and (run.end == items.size or natural_width(items[run.start..run.end + 1], gap) > space)
