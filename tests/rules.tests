@@ -3,24 +3,37 @@
 import random
 import ../src/place { Placed, Rect }
 import ../src/style { Sizing }
-import ./sketch { Sketch, random_sketch, random_window }
+import ./sketch { Sketch, extreme, random_sketch, random_window }
 
 test "random dialogs keep the rules" (seed: u64) {
   var rng = random.new(seed)
   for _ in 0..10 {
     sketch = random_sketch(edit rng, 3)
-    width = random_window(edit rng)
-    height = random_window(edit rng)
-    var dialog = sketch.build()
-    layout = dialog.layout(width, height)
-    expect check(sketch, layout.boxes) == layout.boxes.size
-
-    root = layout.boxes[0].rect
-    expect layout.overflow.right == max(root.width - (width else root.width), 0)
-    expect layout.overflow.bottom == max(root.height - (height else root.height), 0)
-    expect layout.overflow.right == 0 or root.width == layout.min_width
-    expect layout.overflow.bottom == 0 or root.height == layout.min_height
+    check_dialog(sketch, random_window(edit rng), random_window(edit rng))
   }
+}
+
+// Nothing proves that the arithmetic can't overflow, or that a call doesn't panic.
+test "random dialogs keep the rules with the largest numbers" (seed: u64) {
+  var rng = random.new(seed)
+  for _ in 0..5 {
+    sketch = random_sketch(edit rng, 3).with_extremes(edit rng)
+    width = random_window(edit rng).map(length => extreme(length, edit rng))
+    height = random_window(edit rng).map(length => extreme(length, edit rng))
+    check_dialog(sketch, width, height)
+  }
+}
+
+fn check_dialog(sketch: Sketch, width: Int?, height: Int?) {
+  var dialog = sketch.build()
+  layout = dialog.layout(width, height)
+  expect check(sketch, layout.boxes) == layout.boxes.size
+
+  root = layout.boxes[0].rect
+  expect layout.overflow.right == max(root.width - (width else root.width), 0)
+  expect layout.overflow.bottom == max(root.height - (height else root.height), 0)
+  expect layout.overflow.right == 0 or root.width == layout.min_width
+  expect layout.overflow.bottom == 0 or root.height == layout.min_height
 }
 
 // Checks the box that `boxes` starts with and all that's inside it, and returns how many that is.

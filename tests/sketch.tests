@@ -4,7 +4,7 @@ import random { Rng }
 import ../src/content { Height }
 import ../src/line { Align, Extent, Justify }
 import ../src/node { BoxId }
-import ../src/style { Edges, Flow, Sizing, Style }
+import ../src/style { Edges, Flow, Sizing, Style, max_number }
 import ./dialog { Dialog, Widget }
 
 pub data Sketch { style: Style, widget: Widget? = none, children: List<Sketch> = [] }
@@ -88,4 +88,60 @@ fn random_sizing(edit rng: Rng) -> Sizing {
 
 fn sometimes(edit rng: Rng, limit: Int) -> Int? {
   if rng.below(4) == 0 { rng.below(limit) } else { none }
+}
+
+// Returns the same dialog, with some of its numbers replaced by extreme ones.
+pub fn Sketch.with_extremes(self, edit rng: Rng) -> Sketch {
+  Edges { left, top, right, bottom } = @style.padding
+  style = Style {
+    ..@style,
+    width: extreme_sizing(@style.width, edit rng),
+    height: extreme_sizing(@style.height, edit rng),
+    padding: Edges {
+      left: extreme(left, edit rng),
+      top: extreme(top, edit rng),
+      right: extreme(right, edit rng),
+      bottom: extreme(bottom, edit rng),
+    },
+    grow: extreme(@style.grow, edit rng),
+    shrink: extreme(@style.shrink, edit rng),
+    gap: extreme(@style.gap, edit rng),
+    line_gap: extreme(@style.line_gap, edit rng),
+  }
+
+  Sketch {
+    style,
+    widget: @widget.map(widget => extreme_widget(widget, edit rng)),
+    children: @children.map(child => child.with_extremes(edit rng)),
+  }
+}
+
+// Returns the number, or else 0, the largest that's allowed, or one of any size between.
+pub fn extreme(number: Int, edit rng: Rng) -> Int {
+  match rng.below(8) {
+    0 => 0
+    1 => max_number
+    2 => max_number >> rng.below(31)
+    else => number
+  }
+}
+
+fn extreme_sizing(sizing: Sizing, edit rng: Rng) -> Sizing {
+  Sizing {
+    ..sizing,
+    min: extreme(sizing.min, edit rng),
+    preferred: sizing.preferred.map(length => extreme(length, edit rng)),
+    max: sizing.max.map(length => extreme(length, edit rng)),
+  }
+}
+
+fn extreme_widget(widget: Widget, edit rng: Rng) -> Widget {
+  match widget {
+    :text(_, _) => widget
+    :picture(width, height) => :picture(extreme(width, edit rng), extreme(height, edit rng))
+    :odd(widths, height) => :odd(
+      Extent { min: extreme(widths.min, edit rng), natural: extreme(widths.natural, edit rng) },
+      Height { ..height, baseline: height.baseline.map(offset => extreme(offset, edit rng)) },
+    )
+  }
 }
