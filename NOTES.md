@@ -1,10 +1,28 @@
 # Notes
 
 ## Open questions
+- **Should text that's scrolled out of view count as a baseline?** It does. Beside a view that's 150
+  tall, with its first text 1,000 down, a label is put 1,000 down too, and the row grows to hold it.
+  The baseline could stop at the view's bottom edge, as in CSS, but half-clipped text would then be
+  out of line.
+- **May a box that's aligned by baseline shrink in height?** No, so a scrolling view with no `max`
+  overflows the window there. If it could, its first text might move as it shrank.
+- **Which text gives a nested row its baseline?** Its first, even if that one is centered, say. The
+  row's other text may then be out of line with the text outside it. CSS prefers the first that's
+  aligned by baseline.
+- **Should a row's natural width leave room for equal shares?** It doesn't. Two buttons that prefer
+  0 and have minimums of 20 and 70 get just those, unless the row is made wider.
+- **Should more of the caller's mistakes be refused?** README.md lists those that aren't. A random
+  tag in each id would catch one from another tree, but ids would differ from run to run. A bad enum
+  could be `bad_style` if those fields were plain numbers. Catching a callback that uses its own
+  tree would take a wrapper in C.
+- **Does anyone reorder or remove tens of thousands of siblings, one by one?** Taken to be no, so
+  children are a plain list, and the time for that grows with the square of their number.
 - **What is a "filled" row?** Taken to be a row, or one line of a wrapping row, whose boxes can
   reach its width within their limits and weights. If they can't grow that far, `justify` says where
   the rest of the space goes.
-- **Which wins when a maximum is below a minimum?** The minimum, since the spec promises it.
+- **Which wins when a maximum is below a minimum?** The minimum, since the spec promises it. The box
+  is then past its maximum, and that isn't reported as overflow.
 - **Is a shortage shared by weight alone?** Yes. CSS also scales it by each box's size, but the spec
   speaks only of weights.
 - **Do columns wrap?** No. The spec wraps only rows, so a width never depends on a height.
@@ -24,7 +42,8 @@
   common rate, held within its limits. The edges between boxes are then rounded to the nearest
   pixel, with halves going up. So a box may lose a pixel as its window gains one.
 - A box's natural size is its preferred size, held within its limits. A parent's minimum counts a
-  child that can't shrink at its natural size along the line, and at its minimum across it.
+  child that can't shrink at its natural size along the line, and at its minimum across it. But a
+  row counts a child that's aligned by baseline at its natural height.
 - Across its line, a box that isn't stretched has its natural size, or less if the line is thinner.
   Weights play no part there, and stretching ignores the preferred size.
 - Centering and `space_between` round toward the start.

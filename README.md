@@ -73,20 +73,28 @@ int main(void) {
 ```
 - **Styles.** A zeroed style is a column that neither grows nor shrinks, and stretches its children
   across it. So text in a row wraps only if you give it a `shrink`. For boxes of equal width, give
-  each `.width.preferred = {true, 0}` and the same `grow`.
+  each `.width.preferred = {true, 0}` and the same `grow`. Their row has to be stretched or grown
+  until each has room for the largest minimum, since its natural width leaves each at its own.
 - **Overflow.** A box is at least as large as its contents need, even if its `max` says less. If the
-  window is too small, the layout's `overflow` says by how much. For a scrolling view, set `clips`
-  on a box's width or height, give it a `shrink` or a `max`, and read its own `overflow`.
+  window is too small, the layout's `overflow` says by how much.
+- **Scrolling.** Set `clips` on a box's width or height, give it a `shrink` or a `max`, and read its
+  own `overflow`. The boxes around it need a `shrink` too, if it's to follow the window. In a row
+  that aligns by baseline, give it another `align_self`. Otherwise it keeps its natural height, and
+  its neighbors line up with its first text, even if that's far out of view.
 - **Changes.** When a widget would measure differently, call `flex_Tree_content_changed`, and lay
   out again. Until then the library trusts your earlier answers. It notices `add_box`,
   `add_content`, `set_style`, `move` and `remove` by itself.
 - **Mistakes.** A stale id, or a number that isn't from 0 to 2^31 - 1, is returned as a failure, and
   the tree can still be used. A style's enum that has no such value aborts the process, as running
-  out of memory does, unless the call is in `flex_TRY`. Nothing detects an id from another tree, a
-  callback that uses the tree it's measuring, or two threads that use one tree at once.
+  out of memory does. `flex_TRY` saves the process, but the tree is lost.
+- **Mistakes that nothing detects.** An id from another tree may name a box in this one, which is
+  then edited. A callback that uses the tree it's measuring, even to call `content_changed`, can
+  crash or corrupt memory, and so can two threads that use one tree at once.
 
 A first layout of 1,000 boxes takes about 0.4 ms, and one after a change about 0.1 ms, apart from
-your own measuring. A layout always lists every box. NOTES.md has the finer rules.
+your own measuring. A layout always lists every box. `move` and `remove` take time for each of the
+box's siblings, so reordering 20,000 children takes 0.5 s, and 200,000 take about a minute. To empty
+a very long list, remove its parent. NOTES.md has the finer rules.
 
 ## What's proved and what's tested
 These are **proved** of every box in any layout that's returned, however deeply it's nested, and

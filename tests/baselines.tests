@@ -45,6 +45,19 @@ test "each line of a wrapping row has its own baseline" {
   expect baselines(dialog.layout(20, none)) == [16, 16, 28, 28]
 }
 
+test "a scrolling view that has another alignment fits the window, and its label stays in view" {
+  var dialog = Dialog(by_baseline)
+  _ = dialog.add(dialog.root(), :text(1, 10))
+  style = Style { height: Sizing { clips: true }, align_self: :start }
+  view = dialog.tree.add_box(dialog.root(), style)
+  _ = dialog.add(view, :picture(10, 1000))
+  _ = dialog.add(view, :text(1, 10))
+
+  layout = dialog.layout(20, 200)
+  expect layout.overflow.bottom == 0 and layout.boxes[2].overflow.bottom == 810
+  expect content_rects(layout)[0] == (0, 0, 10, 10)
+}
+
 test "in a column, baseline means start" {
   var dialog = Dialog(Style { align: :baseline, width: Sizing { min: 50 } })
   _ = dialog.add(dialog.root(), :text(1, 10))
