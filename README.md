@@ -124,21 +124,22 @@ These are **proved** of edits and updates.
 - After every call, even a failed one, whatever a box remembers is what it would work out from those
   answers now. A box that remembers nothing has nothing remembered in any box around it, and parents
   and children name each other (src/sound.stet).
-- A refused edit changes nothing. Apart from `move`, an edit is refused only for the mistakes that
-  `Problem` lists.
+- A refused edit changes nothing. Apart from `move`, an edit is refused only for a box that's
+  missing or can't be used that way, or a style that fails the check of its numbers.
 
 Sharing is also proved to end. Nothing proves that the other loops end, or that a call doesn't
 panic.
 
 These are only **tested**, on random dialogs against a plain model, and by examples:
-- The natural size of a row or column, where `justify` and the other alignments put a box in the
-  space that's left, and how lines share a row's height.
+- The natural size of a row or column, a box's size across its line (such as that `stretch` fills
+  it), where `justify` and the other alignments put a box, and how lines share a row's height.
 - The only content measured is what's new, has changed or has another width. That's checked after
   random edits, mixed with refused ones, failed measurements and calls of `widths`. So is the
   equality with a fresh layout, with callbacks that keep a log and a tree that has other ids.
 - An edit changes no other box, `move` refuses just what it should, and so no box is ever inside
   itself or cut off from the root.
-- A layout is refused only for a size or a measurement that's out of range.
+- A style, a window or a measurement is refused just when one of its numbers is out of range, a
+  layout is refused for nothing else, and each failure names the right problem.
 - Calls from C, including trees that are 200,000 boxes wide or deep, and the largest numbers.
 
 Arithmetic overflow, indexes and lookups by id are **checked at run time**.
