@@ -9,6 +9,8 @@ import ../src/style { Style }
 pub type Widget =
   // Words that are each 10 pixels wide, and wrap. The baseline is four fifths down a line.
   | text(words: Size, line_height: Size)
+  // One line of text, 40 pixels wide.
+  | label(height: Int, baseline: Int)
   | picture(width: Int, height: Int)
   // Answers that needn't make sense together, such as a baseline that's below the bottom.
   | odd(widths: Extent, height: Height)
@@ -16,6 +18,7 @@ pub type Widget =
 pub fn Widget.widths(self) -> Extent {
   match self {
     :text(words, _) => Extent { min: min(words, 1) * 10, natural: words * 10 }
+    :label(_, _) => Extent { min: 40, natural: 40 }
     :picture(width, _) => Extent { min: width, natural: width }
     :odd(widths, _) => widths
   }
@@ -27,6 +30,7 @@ pub fn Widget.height_at(self, width: Int) -> Height {
       height: words.ceil_div(max(width / 10, 1)) * line_height,
       baseline: line_height * 4 / 5,
     }
+    :label(height, baseline) => Height { height, baseline }
     :picture(_, height) => Height { height }
     :odd(_, height) => Height { ..height, height: height.height + width % 7 }
   }

@@ -137,7 +137,7 @@ fn extreme_sizing(sizing: Sizing, edit rng: Rng) -> Sizing {
 
 fn extreme_widget(widget: Widget, edit rng: Rng) -> Widget {
   match widget {
-    :text(_, _) => widget
+    :text(_, _) | :label(_, _) => widget
     :picture(width, height) => :picture(extreme(width, edit rng), extreme(height, edit rng))
     :odd(widths, height) => :odd(
       Extent { min: extreme(widths.min, edit rng), natural: extreme(widths.natural, edit rng) },
