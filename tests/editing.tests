@@ -6,13 +6,14 @@ import ../src/node { BoxId }
 import ../src/place { Placed }
 import ../src/style { Style }
 import ./dialog { Asked, Dialog, Fault }
-import ./sketch { Sketch, random_style, random_widget, random_window }
+import ./sketch { Sketch, form_style, random_style, random_widget, random_window }
 
 // The test's own record of a box.
 data Record { style: Style, widget: Int? = none, parent: BoxId? = none, children: List<BoxId> = [] }
 
 type Session {
   dialog: Dialog,
+  is_form: Bool,
   // This keeps the boxes that have been removed too.
   records: Map<BoxId, Record>,
   // The widgets whose widths have been measured since they last changed.
@@ -24,10 +25,19 @@ type Session {
 type Edit = add_box | add_content | set_style | change_content | move | remove
 
 test "an updated layout equals one from scratch, and measures only what it must" (seed: u64) {
+  edit_at_random(seed, is_form: false)
+}
+
+test "so does a form's, as edits bring its views' text into sight and out of it" (seed: u64) {
+  edit_at_random(seed, is_form: true)
+}
+
+fn edit_at_random(seed: u64, is_form: Bool) {
   var rng = random.new(seed), width: Int? = 300
   dialog = Dialog(Style {})
   var session = Session {
     dialog,
+    is_form,
     records: Map.of_pairs([(dialog.root(), Record { style: Style {} })]),
   }
 
@@ -195,7 +205,7 @@ fn Session.apply(edit self, step: Edit, edit rng: Rng) {
   box = boxes[rng.below(boxes.size)]
   parents = boxes.filter(each => @record(each).widget is none)
   parent = parents[rng.below(parents.size)]
-  style = random_style(edit rng)
+  style = if @is_form { form_style(edit rng) } else { random_style(edit rng) }
 
   match step {
     :add_box => @add(@dialog.tree.add_box(parent, style), parent, Record { style })

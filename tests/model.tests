@@ -9,26 +9,35 @@ import ./sketch { Sketch, random_sketch, random_window }
 test "the library agrees with a plain model" (seed: u64) {
   var rng = random.new(seed)
   for _ in 0..4 {
-    sketch = random_sketch(edit rng, 2)
-    width = random_window(edit rng)
-    height = random_window(edit rng)
-
-    across = width_range(sketch)
-    root_width = across.hold(width else across.preferred)
-    down = height_range(sketch, root_width)
-    expected = arrange(sketch, root_width, down.hold(height else down.preferred))
-
-    var dialog = sketch.build()
-    actual = dialog.layout(width, height).boxes.map(box => Frame {
-      x: box.rect.x,
-      y: box.rect.y,
-      width: box.rect.width,
-      height: box.rect.height,
-      baseline: box.baseline,
-    })
-
-    expect actual == expected
+    compare(random_sketch(edit rng, 2), random_window(edit rng), random_window(edit rng))
   }
+}
+
+test "the library agrees with a plain model on forms" (seed: u64) {
+  var rng = random.new(seed)
+  for _ in 0..4 {
+    sketch = random_sketch(edit rng, 2).as_form(edit rng)
+    compare(sketch, random_window(edit rng), rng.below(150))
+  }
+}
+
+fn compare(sketch: Sketch, width: Int?, height: Int?) {
+  widths = width_range(sketch)
+  root_width = widths.hold(width else widths.preferred)
+  heights = height_range(sketch, root_width)
+  expected = arrange(sketch, root_width, heights.hold(height else heights.preferred))
+
+  var dialog = sketch.build()
+  layout = dialog.layout(width, height)
+  actual = layout.boxes.map(box => Frame {
+    x: box.rect.x,
+    y: box.rect.y,
+    width: box.rect.width,
+    height: box.rect.height,
+    baseline: box.baseline,
+  })
+
+  expect actual == expected and layout.min_height == heights.least
 }
 
 const unlimited = 1_000_000
@@ -178,11 +187,12 @@ fn row_line(box: Sketch, children: [Sketch], room: Int) -> List<Cell> {
   for i, slot in along(children.map(width_range), room, box.style.gap, box.style.justify) {
     heights = height_range(children[i], slot.size)
     cells.push(Cell { child: children[i], slot, heights })
-    if align_in(box, children[i]) is :baseline {
-      frames = arrange(children[i], slot.size, heights.natural())
-      baselines.push(frames.filter_map(frame => frame.baseline).first() else heights.natural())
-    } else {
+    if align_in(box, children[i]) is not :baseline {
       baselines.push(none)
+    } else if children[i].style.height.clips {
+      baselines.push(first_text(children[i], slot.size, heights.natural()))
+    } else {
+      baselines.push(first_text(children[i], slot.size, heights.natural()) else heights.natural())
     }
   }
 
@@ -209,32 +219,63 @@ fn inner_heights(box: Sketch, width: Int, lines: [List<Cell>]) -> Range {
   }
 }
 
-// Returns the frames of a box and all that's inside it, from the box's top left corner.
-fn arrange(box: Sketch, width: Int, height: Int) -> List<Frame> {
-  padding = box.style.padding
+// Returns how far down the text that a box is aligned by is, if it has any.
+fn first_text(box: Sketch, width: Int, height: Int) -> Int? {
+  if box.style.height.clips {
+    natural = height_range(box, width).natural()
+    if (try text_inside(box, width, natural)) > natural { return none }
+  }
+
+  text_inside(box, width, height)
+}
+
+// The same, even if the box hides that text.
+fn text_inside(box: Sketch, width: Int, height: Int) -> Int? {
+  top = box.style.padding.top
   if box.widget is some(widget) {
-    baseline = widget.height_at(room_in(box, width)).baseline.map(offset => padding.top + offset)
-    return [Frame { width, height, baseline }]
+    return top + try widget.height_at(room_in(box, width)).baseline
   }
 
   lines = lines_of(box, width)
+  downs = slots_down(box, width, height, lines)
+  for i, cell in lines.flat_map(cells => cells) {
+    baseline = first_text(cell.child, cell.slot.size, downs[i].size) else continue
+    return top + downs[i].at + baseline
+  }
+
+  none
+}
+
+// Returns where each child goes from top to bottom.
+fn slots_down(box: Sketch, width: Int, height: Int, lines: [List<Cell>]) -> List<Slot> {
   room = max(height - ends(box), inner_heights(box, width, lines).least)
-  var downs = List<Slot>()
   if box.style.flow is :column {
-    downs = along(lines[0].map(cell => cell.heights), room, box.style.gap, box.style.justify)
-  } else {
-    for i, band in along(lines.map(cells => thickness(cells)), room, box.style.line_gap, :start) {
-      for cell in lines[i] {
-        slot = across(cell.heights, band.size, align_in(box, cell.child))
-        downs.push(Slot { at: band.at + (cell.drop else slot.at), size: slot.size })
-      }
+    return along(lines[0].map(cell => cell.heights), room, box.style.gap, box.style.justify)
+  }
+
+  var downs = List<Slot>()
+  for i, band in along(lines.map(cells => thickness(cells)), room, box.style.line_gap, :start) {
+    for cell in lines[i] {
+      slot = across(cell.heights, band.size, align_in(box, cell.child))
+      downs.push(Slot { at: band.at + (cell.drop else slot.at), size: slot.size })
     }
   }
 
+  downs
+}
+
+// Returns the frames of a box and all that's inside it, from the box's top left corner.
+fn arrange(box: Sketch, width: Int, height: Int) -> List<Frame> {
+  if box.widget is not none {
+    return [Frame { width, height, baseline: text_inside(box, width, height) }]
+  }
+
+  lines = lines_of(box, width)
+  downs = slots_down(box, width, height, lines)
   var frames: List<Frame> = [Frame { width, height }]
   for i, cell in lines.flat_map(cells => cells) {
-    x = padding.left + cell.slot.at
-    y = padding.top + downs[i].at
+    x = box.style.padding.left + cell.slot.at
+    y = box.style.padding.top + downs[i].at
     for frame in arrange(cell.child, cell.slot.size, downs[i].size) {
       baseline = frame.baseline.map(offset => offset + y)
       frames.push(Frame { ..frame, x: frame.x + x, y: frame.y + y, baseline })

@@ -2,7 +2,7 @@
 
 import random
 import ../src/place { Placed, Rect }
-import ../src/style { Sizing }
+import ../src/style { Sizing, Style, max_number }
 import ./sketch { Sketch, extreme, random_sketch, random_window }
 
 test "random dialogs keep the rules" (seed: u64) {
@@ -10,6 +10,16 @@ test "random dialogs keep the rules" (seed: u64) {
   for _ in 0..10 {
     sketch = random_sketch(edit rng, 3)
     check_dialog(sketch, random_window(edit rng), random_window(edit rng))
+  }
+}
+
+test "random forms keep the rules at any window height" (seed: u64) {
+  var rng = random.new(seed)
+  sketch = random_sketch(edit rng, 3).as_form(edit rng)
+  width = random_window(edit rng)
+  check_dialog(sketch, width, none)
+  for height in [0, rng.below(50), rng.below(150), rng.below(600)] {
+    check_dialog(sketch, width, height)
   }
 }
 
@@ -64,7 +74,16 @@ fn check(sketch: Sketch, boxes: [Placed]) -> Int {
 
     inside = boxes[count..count + check(child, boxes[count..])]
     if (child.style.align_self else sketch.style.align) is :baseline {
-      baselines.push(inside.filter_map(each => each.baseline).first() else bottom(rect))
+      text = first_text(child, inside)
+      if not child.style.height.clips {
+        baselines.push(text else bottom(rect))
+      } else if text is some(baseline) {
+        // Nothing lines up with text that the view cuts off.
+        expect sketch.style.flow is :column or baseline <= bottom(rect)
+        baselines.push(baseline)
+      } else {
+        expect sketch.style.flow is not :row or rect.y == room.y
+      }
     }
 
     count += inside.size
@@ -81,6 +100,43 @@ fn check(sketch: Sketch, boxes: [Placed]) -> Int {
   }
 
   count
+}
+
+// Returns the y of the text that the box at the start of `boxes` is aligned by, if it has any.
+fn first_text(sketch: Sketch, boxes: [Placed]) -> Int? {
+  if sketch.style.height.clips {
+    natural = at_natural_height(sketch, boxes[0].rect.width)
+    if (try text_inside(sketch, natural)) > bottom(natural[0].rect) { return none }
+  }
+
+  text_inside(sketch, boxes)
+}
+
+// The same, even if the box hides that text.
+fn text_inside(sketch: Sketch, boxes: [Placed]) -> Int? {
+  var at = 1
+  for child in sketch.children {
+    if first_text(child, boxes[at..]) is some(baseline) { return baseline }
+    at += box_count(child)
+  }
+
+  boxes[0].baseline
+}
+
+fn box_count(sketch: Sketch) -> Int { 1 + sketch.children.sum(child => box_count(child)) }
+
+// Lays a box out in a column of its own. No window need be that wide, so spacers hold it open.
+fn at_natural_height(sketch: Sketch, width: Int) -> List<Placed> {
+  spacers = List.filled_by(width / max_number + 1, i => Sketch {
+    style: Style { width: Sizing { min: min(width - i * max_number, max_number) } },
+  })
+
+  stretched = Sketch { ..sketch, style: Style { ..sketch.style, align_self: :stretch } }
+  ruler = Sketch { style: Style { flow: :row }, children: spacers }
+  var dialog = Sketch { style: Style {}, children: [stretched, ruler] }.build()
+  boxes = dialog.layout(0, none).boxes
+  expect boxes[1].rect.width == width
+  copy boxes[1..]
 }
 
 fn check_size(sizing: Sizing, outer: Int, inner: Int, overflow: Int) {

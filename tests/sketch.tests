@@ -90,6 +90,24 @@ fn sometimes(edit rng: Rng, limit: Int) -> Int? {
   if rng.below(4) == 0 { rng.below(limit) } else { none }
 }
 
+// Returns the same dialog, with the styles of a form.
+pub fn Sketch.as_form(self, edit rng: Rng) -> Sketch {
+  style = form_style(edit rng)
+  Sketch { style, widget: @widget, children: @children.map(child => child.as_form(edit rng)) }
+}
+
+// Forms have many views, many baselines and few weights, which random styles seldom bring together.
+pub fn form_style(edit rng: Rng) -> Style {
+  var style = random_style(edit rng)
+  style.height.clips = rng.below(2) == 0
+  if rng.below(3) == 0 { style.height.max = rng.below(40) }
+  if rng.below(2) == 0 { style.align = :baseline }
+  if rng.below(2) == 0 { style.justify = :start }
+  if rng.below(3) > 0 { style.grow = 0 }
+  if rng.below(3) > 0 { style.shrink = 0 }
+  style
+}
+
 // Returns the same dialog, with some of its numbers replaced by extreme ones.
 pub fn Sketch.with_extremes(self, edit rng: Rng) -> Sketch {
   Edges { left, top, right, bottom } = @style.padding
