@@ -1,10 +1,6 @@
 # Notes
 
 ## Open questions
-- **Should text that's scrolled out of view count as a baseline?** It does. Beside a view that's 150
-  tall, with its first text 1,000 down, a label is put 1,000 down too, and the row grows to hold it.
-  The baseline could stop at the view's bottom edge, as in CSS, but half-clipped text would then be
-  out of line.
 - **May a box that's aligned by baseline shrink in height?** No, so a scrolling view with no `max`
   overflows the window there. If it could, its first text might move as it shrank.
 - **Which text gives a nested row its baseline?** Its first, even if that one is centered, say. The
@@ -33,7 +29,8 @@
    each other.
 3. In a filled row, the widths and gaps add up to the parent's inner width exactly.
 4. Space is shared by weight: each box is less than a pixel from its exact share.
-5. Text that's aligned by baseline sits on one line, however deeply it's nested.
+5. Text that's aligned by baseline sits on one line at every window height, however deeply it's
+   nested, unless its view hides it. A *view* is any box that clips its height.
 6. An updated layout always equals one computed from scratch.
 7. I'm only asked to measure content that is new, has changed or has been given another width.
 
@@ -49,8 +46,12 @@
 - Centering and `space_between` round toward the start.
 - The lines of a wrapping row share spare height, or a shortage of it, equally.
 - Content is at the top of a box that's taller than it needs.
-- The baseline of a row or column is that of the first text inside it. A box with no text stands on
-  the baseline by its bottom edge.
+- The baseline of a row or column is that of the first text inside it.
+- A view counts as having no text if, at its natural height, its baseline is below its bottom edge.
+  Exactly on that edge still counts as text. The boxes around it pass over it when they look for
+  their own first text. Each content box still reports the baseline of its own text.
+- In a row, a view with no text is aligned to the start in place of the baseline. Any other box with
+  no text stands on the baseline by its bottom edge.
 - A box that clips lays its contents out at their minimum size, if it's smaller than that.
 - A root with a maximum may be smaller than the window, and stays at its top left.
 - Content whose natural width is below its minimum is treated as if they were equal.

@@ -6,7 +6,8 @@ import ./share { Item }
 pub data Child {
   item: Item,
   align: Align,
-  // If a row aligns the child by its baseline, how far that is below the child's top.
+  // If a row aligns the child by its baseline, how far that is below the child's top. A view
+  // with no text has none, and is aligned to the start.
   baseline: Int? = none,
 }
 

@@ -10,7 +10,7 @@ import ./line { Extent }
 import ./node { FirstText, Fit, Node, NodeId, Nodes }
 import ./sound {
   are_same_dialog, baseline_in, have_same_answers, have_widths, is_divided, is_fitted_to, is_root,
-  is_sound, is_up_to_date, is_worked_out,
+  is_sound, is_up_to_date, is_worked_out, natural_baseline,
 }
 import ./widths
 import ./wrap
@@ -94,8 +94,14 @@ fn fit_children(nodes: Nodes, node: Node, edit fit: Fit) {
   claim every id in node.children { nodes.has(id) }
   claim is_fitted_to(node.style, fit, node.children.map(id => nodes.at(id)))
 
-  with_text = node.children.find_where(id => nodes.at(id).fitted().first_text is not none)
+  with_text = node.children.find_where(id => has_text(nodes, id))
   fit.first_text = with_text.map(index => FirstText.in_child(index))
+  fit.view_baseline = if with_text is some(index) and nodes.at(node.children[index]).is_view() {
+    baseline_of(nodes, node.children[index])
+  } else {
+    none
+  }
+
   fit.children = node.children.map(id => fitted_child(nodes, node, id))
   fit.heights = arrange.heights(node.style, fit.children, fit.across.lines)
 }
@@ -106,24 +112,52 @@ fn fitted_child(nodes: Nodes, parent: Node, id: NodeId) -> Child {
 
   child = parent.view_of(nodes.at(id), nodes.at(id).height_limits())
   if parent.style.flow is :column or child.align is not :baseline { return child }
-  Child { ..child, baseline: baseline_of(nodes, id) }
+
+  // A view with no text goes to the start. Any other box stands on the line, as a picture does
+  // among words.
+  baseline = baseline_of(nodes, id)
+  if nodes.at(id).is_view() { return Child { ..child, baseline } }
+  Child { ..child, baseline: baseline else child.item.limits.natural() }
+}
+
+fn has_text(nodes: Nodes, id: NodeId) -> Bool {
+  proved require is_sound(nodes)
+  claim nodes.has(id) and result == sound.has_text(nodes.at(id))
+
+  node = nodes.at(id)
+  node.fitted().first_text is not none
+    and (not node.is_view() or baseline_of(nodes, id) is not none)
 }
 
 // Returns how far a box's first line of text is below its top, when the box has its natural height.
-// A box with no text stands on the line, as a picture does among words.
-fn baseline_of(nodes: Nodes, box: NodeId) -> Int {
-  spec baseline = baseline_in(nodes.at(box), nodes.at(box).height_limits().natural())
+// A view has no text if that's below its bottom edge.
+fn baseline_of(nodes: Nodes, id: NodeId) -> Int? {
+  proved require is_sound(nodes) and nodes.has(id)
+  claim (result is not none) == sound.has_text(nodes.at(id))
+  claim result is none or result == natural_baseline(nodes.at(id))
+
+  node = nodes.at(id)
+  if node.fitted().first_text is none { return none }
+
+  natural = node.height_limits().natural()
+  baseline = text_depth(nodes, id, natural)
+  if node.is_view() and baseline > natural { none } else { baseline }
+}
+
+// Follows a box's first text inward, and returns how far down it is if the box is `box_height`
+// tall.
+fn text_depth(nodes: Nodes, box: NodeId, box_height: Int) -> Int {
+  spec baseline = baseline_in(nodes.at(box), box_height)
 
   proved require is_sound(nodes) and nodes.has(box)
   claim result == baseline
 
-  var id = box, top = 0, height = nodes.at(box).height_limits().natural()
+  var id = box, top = 0, height = box_height
   loop {
     invariant nodes.has(id) and top + baseline_in(nodes.at(id), height) == baseline
-    invariant top == 0 or sound.has_text(nodes.at(id))
 
     node = nodes.at(id)
-    first_text = node.fitted().first_text else return height
+    first_text = node.fitted().first_text else panic("only a box with text is followed")
     match first_text {
       :own(baseline) => return top + node.style.padding.top + baseline
       :in_child(index) => {
@@ -138,8 +172,14 @@ fn baseline_of(nodes: Nodes, box: NodeId) -> Int {
 
         top += node.style.padding.top + span.start
 
-        // Stopping here keeps nested rows from each walking all the way down.
-        if node.fitted().children[index].baseline is some(known) { return top + known }
+        // Stopping here keeps nested rows and views from each walking all the way down.
+        child = node.fitted().children[index]
+        if child.baseline is some(known) { return top + known }
+        if node.fitted().view_baseline is some(known)
+            and span.length == child.item.limits.natural() {
+          return top + known
+        }
+
         id = node.children[index]
         height = span.length
       }

@@ -15,7 +15,8 @@ pub type Justify = start | center | end | space_between
 
 // Where a box goes across its line. `stretch` makes it as thick as the line, within its limits.
 // With `baseline`, a box in a row keeps its natural height, and its first line of text is level
-// with its neighbors'. In a column, that's the same as `start`.
+// with its neighbors'. In a column, that's the same as `start`. So it is for a box that clips its
+// height, if it has no text or its baseline is below its bottom edge at its natural height.
 pub type Align = stretch | start | center | end | baseline
 
 // Returns the total of the gaps between `count` boxes.

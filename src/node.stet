@@ -51,9 +51,12 @@ pub data Fit {
   // What its content or its children then need, not counting its padding.
   heights: Extent = Extent { min: 0, natural: 0 },
   first_text: FirstText? = none,
+  // If the child with that text is a view, its baseline at its natural height.
+  view_baseline: Int? = none,
 }
 
-// Where the first line of text in a box is.
+// Where the first line of text in a box is. It passes over a child that hides its text, though the
+// box may hide this one in turn.
 pub type FirstText = own(baseline: Int) | in_child(index: Size)
 
 // Drops what was worked out for a box and those around it. The caller's answers are kept.
@@ -169,6 +172,8 @@ pub fn remove_subtree(edit nodes: Nodes, id: NodeId) {
 
 pub fn Node.widths(self) -> Extent { @inner_widths else panic("widths are measured first") }
 pub fn Node.fitted(self) -> read Fit { @fit else panic("a box is fitted before it's used") }
+
+pub fn Node.is_view(self) -> Bool { @style.height.clips }
 
 pub fn Node.width_limits(self) -> Limits {
   limits(@style.width, @style.padding.horizontal(), @widths())

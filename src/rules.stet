@@ -6,7 +6,9 @@ import ./arrange { fit_across, fit_down }
 import ./frames { Frame }
 import ./line { Extent }
 import ./node { Nodes }
-import ./sound { baseline_in, children_fit, has_text, is_sound, least_length, spans_down }
+import ./sound {
+  baseline_in, children_fit, has_text, is_by_baseline, is_sound, least_length, spans_down,
+}
 import ./style { Sizing }
 
 pub spec fn keeps_rules(box: Frame) -> Bool {
@@ -116,17 +118,13 @@ spec fn levels_text(box: Frame) -> Bool {
       every i in run.start..j {
         if box.child(i) is some(a)
             and box.child(j) is some(b)
-            and is_by_baseline(a, box)
-            and is_by_baseline(b, box) {
+            and is_by_baseline(a.node, box.node.style)
+            and is_by_baseline(b.node, box.node.style) {
           baseline(a) == baseline(b)
         }
       }
     }
   }
-}
-
-spec fn is_by_baseline(child: Frame, box: Frame) -> Bool {
-  (child.node.style.align_self else box.node.style.align) is :baseline
 }
 
 spec fn baseline(box: Frame) -> Int { box.y + baseline_in(box.node, box.height) }
@@ -140,7 +138,7 @@ pub proof fn baseline_is_first_text(nodes: Nodes, box: Frame) {
   claim if box.node.content?.known_height?.answer.baseline is some(offset) {
     baseline(box) == box.inner_y() + offset and box.node.fit?.first_text == some(:own(offset))
   } else if any child in children { has_text(child) } {
-    has_text(box.node) and every j in 0..children.size {
+    box.node.fit?.first_text is not none and every j in 0..children.size {
       if has_text(children[j]) and every i in 0..j { not has_text(children[i]) } {
         box.child(j) is some(first) and baseline(box) == baseline(first)
       }

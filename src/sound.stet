@@ -126,24 +126,43 @@ pub spec fn is_fitted_to(style: Style, fit: Fit, children: [Node]) -> Bool {
       none => every child in children { not has_text(child) }
       some(:in_child(index)) => index < children.size
         and has_text(children[index])
-        and every i in 0..index { not has_text(children[i]) }
+        and (every i in 0..index { not has_text(children[i]) })
+        and if fit.view_baseline is some(known) { known == natural_baseline(children[index]) }
       some(:own(_)) => false
     }
 }
 
-pub spec fn has_text(node: Node) -> Bool { node.fit?.first_text is not none }
+// A view has no text if, at its natural height, its baseline is below its bottom edge.
+pub spec fn has_text(node: Node) -> Bool {
+  node.fit?.first_text is not none
+    and not (node.style.height.clips and natural_baseline(node) > natural_height(node))
+}
+
+pub spec fn natural_baseline(node: Node) -> Int { baseline_in(node, natural_height(node)) }
+
+pub spec fn natural_height(node: Node) -> Int {
+  inner = node.fit?.heights else return 0
+  padding = node.style.padding.top + node.style.padding.bottom
+  sizing = node.style.height
+  preferred = sizing.preferred else (padding + inner.natural)
+  max(min(preferred, sizing.max else preferred), least_length(sizing, padding, inner))
+}
+
+// A view with no text is aligned to the start instead.
+pub spec fn is_by_baseline(child: Node, parent: Style) -> Bool {
+  parent.flow is not :column
+    and (child.style.align_self else parent.align) is :baseline
+    and (has_text(child) or not child.style.height.clips)
+}
 
 pub spec fn is_seen_down(seen: Child, parent: Style, child: Node) -> Bool {
   fit = child.fit else return false
   padding = child.style.padding.top + child.style.padding.bottom
-  is_by_baseline = parent.flow is not :column and seen.align is :baseline
-
   is_seen_with_style(seen, parent, child.style)
     and are_limits(seen.item.limits, child.style.height, padding, fit.heights)
     and match seen.baseline {
-      some(baseline) =>
-        is_by_baseline and baseline == baseline_in(child, seen.item.limits.natural())
-      none => not is_by_baseline
+      some(baseline) => is_by_baseline(child, parent) and baseline == natural_baseline(child)
+      none => not is_by_baseline(child, parent)
     }
 }
 
