@@ -3,7 +3,7 @@
 import ../flex { Layout }
 import ../src/node { BoxId }
 import ../src/place { Overflow }
-import ../src/style { Sizing, Style }
+import ../src/style { Edges, Sizing, Style }
 import ./dialog { Dialog, Widget }
 
 const by_baseline = Style { flow: :row, align: :baseline }
@@ -96,4 +96,99 @@ test "a plain box whose only text is hidden stands on the baseline" {
   var dialog = form()
   _ = add_article(edit dialog, dialog.tree.add_box(dialog.root(), Style {}), 50, 1000)
   expect baselines(dialog.layout(200, none)) == [50, 1012]
+}
+
+const scrolls = Sizing { clips: true }
+
+// Adds a view with 4 of padding at the top, which holds 20 texts.
+fn add_list(edit dialog: Dialog, height: Sizing = scrolls) {
+  list = dialog.tree.add_box(dialog.root(), Style { height, padding: Edges { top: 4 } })
+  for _ in 0..20 { _ = dialog.add(list, text) }
+}
+
+test "a list beside a label shrinks with the window, and scrolls" {
+  var dialog = form()
+  add_list(edit dialog)
+
+  layout = dialog.layout(200, 100)
+  expect rect(layout, 1).1 == 4 and baselines(layout)[..2] == [16, 16]
+  expect rect(layout, 2) == (40, 0, 40, 100) and layout.boxes[2].overflow.bottom == 224
+  expect layout.overflow == Overflow {} and layout.min_height == 20
+
+  natural = dialog.layout(200, none)
+  expect rect(natural, 0).3 == 324 and rect(natural, 2).3 == 324
+  expect rect(dialog.layout(200, 500), 2).3 == 324
+
+  tiny = dialog.layout(200, 10)
+  expect rect(tiny, 0).3 == 20 and rect(tiny, 2).3 == 20 and tiny.overflow.bottom == 10
+}
+
+test "a list that's lowered to its label's baseline has that much less room" {
+  var dialog = form(:label(40, 30))
+  add_list(edit dialog)
+
+  layout = dialog.layout(200, 100)
+  expect rect(layout, 2) == (40, 14, 40, 86) and layout.boxes[2].overflow.bottom == 238
+  expect baselines(layout)[..2] == [30, 30] and layout.min_height == 40
+}
+
+test "a list stops at its minimum or its baseline, whichever leaves it taller" {
+  (least, expected) = each((0, 16), (16, 16), (50, 50))
+  var dialog = form(:label(12, 12))
+  add_list(edit dialog, Sizing { ..scrolls, min: least })
+
+  layout = dialog.layout(200, 0)
+  expect rect(layout, 2) == (40, 0, 40, expected) and layout.min_height == expected
+}
+
+test "content that clips shrinks too, whatever its style says of children" {
+  var dialog = form()
+  _ = dialog.add(dialog.root(), :label(300, 12), Style {
+    height: scrolls,
+    flow: :row,
+    justify: :end,
+  })
+
+  layout = dialog.layout(200, 100)
+  expect rect(layout, 2) == (40, 0, 40, 100) and layout.boxes[2].overflow.bottom == 200
+}
+
+test "a view whose text is centered keeps its natural height" {
+  var dialog = form()
+  style = Style { height: Sizing { ..scrolls, preferred: 60 }, justify: :center }
+  _ = dialog.add(dialog.tree.add_box(dialog.root(), style), text)
+
+  layout = dialog.layout(200, 40)
+  expect rect(layout, 2).3 == 60 and baselines(layout) == [34, 34] and layout.overflow.bottom == 20
+}
+
+// Returns how tall a view that prefers 200 is in a window of 100. It holds a picture, a text that
+// may be in a column of its own, and another picture that shrinks.
+fn squeezed_height(view: Style, picture: Style, first: Style, is_nested: Bool) -> Int {
+  var dialog = form()
+  box = dialog.tree.add_box(dialog.root(), Style {
+    ..view,
+    height: Sizing { ..scrolls, preferred: 200 },
+  })
+
+  _ = dialog.add(box, :picture(40, 10), picture)
+  _ = if is_nested {
+    dialog.add(dialog.tree.add_box(box, first), text)
+  } else {
+    dialog.add(box, text, first)
+  }
+
+  _ = dialog.add(box, :picture(40, 10), Style { shrink: 1 })
+  rect(dialog.layout(200, 100), 2).3
+}
+
+test "a view only shrinks if its first text can't move" {
+  plain = Style {}
+  weighted = each(Style { grow: 1 }, Style { shrink: 1 })
+  expect squeezed_height(plain, plain, plain, is_nested: true) == 100
+  expect squeezed_height(plain, plain, weighted, is_nested: false) == 100
+  expect squeezed_height(plain, plain, weighted, is_nested: true) == 200
+  expect squeezed_height(plain, weighted, plain, is_nested: false) == 200
+  expect squeezed_height(Style { flow: :row }, plain, plain, is_nested: false) == 200
+  expect squeezed_height(Style { justify: :space_between }, plain, plain, is_nested: false) == 200
 }
