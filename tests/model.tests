@@ -153,7 +153,8 @@ fn height_range(box: Sketch, width: Int) -> Range {
 
 fn room_in(box: Sketch, width: Int) -> Int { max(width - sides(box), inner_widths(box).least) }
 
-// A child that has its place from left to right. `drop` is set if it's aligned by its baseline.
+// A child that has its place from left to right. If it's aligned by its baseline, `drop` is how far
+// it's lowered, and `heights` has just the heights that it may then have.
 data Cell { child: Sketch, slot: Slot, heights: Range, drop: Int? = none }
 
 // A column's children count as one line.
@@ -197,14 +198,38 @@ fn row_line(box: Sketch, children: [Sketch], room: Int) -> List<Cell> {
   }
 
   lowest = largest(baselines.filter_map(baseline => baseline))
-  for i, baseline in baselines { cells[i].drop = baseline.map(own => lowest - own) }
+  for i, edit cell in cells {
+    own = baselines[i] else continue
+    natural = cell.heights.natural()
+    can_shrink = cell.child.style.height.clips and has_fixed_text(cell.child, cell.slot.size)
+    least = if can_shrink { max(cell.heights.least, own) } else { natural }
+    cell.drop = lowest - own
+    cell.heights = Range { least, preferred: natural, most: natural }
+  }
+
   cells
+}
+
+fn has_fixed_text(box: Sketch, width: Int) -> Bool {
+  if box.widget is not none { return true }
+  if box.style.flow is not :column or box.style.justify is not :start { return false }
+
+  for cell in lines_of(box, width)[0] {
+    has_weight = cell.child.style.grow + cell.child.style.shrink > 0
+    if first_text(cell.child, cell.slot.size, cell.heights.natural()) is not none {
+      return cell.child.widget is not none or not has_weight
+    }
+
+    if has_weight { break }
+  }
+
+  false
 }
 
 fn thickness(cells: [Cell]) -> Range {
   side_by_side(cells.map(cell => {
     drop = cell.drop else return cell.heights
-    Range { least: drop + cell.heights.natural(), preferred: 0 }
+    Range { least: drop + cell.heights.least, preferred: drop + cell.heights.natural() }
   }))
 }
 
@@ -256,8 +281,9 @@ fn slots_down(box: Sketch, width: Int, height: Int, lines: [List<Cell>]) -> List
   var downs = List<Slot>()
   for i, band in along(lines.map(cells => thickness(cells)), room, box.style.line_gap, :start) {
     for cell in lines[i] {
-      slot = across(cell.heights, band.size, align_in(box, cell.child))
-      downs.push(Slot { at: band.at + (cell.drop else slot.at), size: slot.size })
+      drop = cell.drop else 0
+      slot = across(cell.heights, band.size - drop, align_in(box, cell.child))
+      downs.push(Slot { at: band.at + drop + slot.at, size: slot.size })
     }
   }
 

@@ -81,6 +81,10 @@ fn check(sketch: Sketch, boxes: [Placed]) -> Int {
         // Nothing lines up with text that the view cuts off.
         expect sketch.style.flow is :column or baseline <= bottom(rect)
         baselines.push(baseline)
+
+        // It only loses height that its row has no room for.
+        natural = at_natural_height(child, rect.width)[0].rect.height
+        expect sketch.style.flow is not :row or rect.height == min(natural, bottom(room) - rect.y)
       } else {
         expect sketch.style.flow is not :row or rect.y == room.y
       }
