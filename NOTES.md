@@ -1,8 +1,6 @@
 # Notes
 
 ## Open questions
-- **May a box that's aligned by baseline shrink in height?** No, so a scrolling view with no `max`
-  overflows the window there. If it could, its first text might move as it shrank.
 - **Which text gives a nested row its baseline?** Its first, even if that one is centered, say. The
   row's other text may then be out of line with the text outside it. CSS prefers the first that's
   aligned by baseline.
@@ -40,7 +38,12 @@
   pixel, with halves going up. So a box may lose a pixel as its window gains one.
 - A box's natural size is its preferred size, held within its limits. A parent's minimum counts a
   child that can't shrink at its natural size along the line, and at its minimum across it. But a
-  row counts a child that's aligned by baseline at its natural height.
+  row counts a child that's aligned by baseline at the least height that it can have there.
+- When its line is too thin, a view that's aligned by baseline loses just enough height from the
+  bottom to fit, if its first text can't move. README.md says when that is. It stops at its minimum
+  or its baseline, whichever leaves it taller, and weights play no part. It never exceeds its natural
+  height, which the row's natural height counts. Any other box that's aligned by baseline keeps its
+  natural height.
 - Across its line, a box that isn't stretched has its natural size, or less if the line is thinner.
   Weights play no part there, and stretching ignores the preferred size.
 - Centering and `space_between` round toward the start.

@@ -78,9 +78,17 @@ int main(void) {
 - **Overflow.** A box is at least as large as its contents need, even if its `max` says less. If the
   window is too small, the layout's `overflow` says by how much.
 - **Scrolling.** Set `clips` on a box's width or height, give it a `shrink` or a `max`, and read its
-  own `overflow`. The boxes around it need a `shrink` too, if it's to follow the window. In a row
-  that aligns by baseline, give it another `align_self`. Otherwise it keeps its natural height, and
-  its neighbors line up with its first text, even if that's far out of view.
+  own `overflow`. The boxes around it need a `shrink` too, if it's to follow the window.
+- **Scrolling beside a label.** A *view* is a box that clips its height. In a row that aligns by
+  baseline, it goes to the start if it has no text, or if at its natural height its baseline is below
+  its bottom edge. Otherwise its first text is level with the label, and it loses height from the
+  bottom when its line is too thin, but **only if that text can't move**. That takes one of these:
+  - The view is content itself.
+  - It's a column that's justified to the start. No child before the one with that text has a `grow`
+    or a `shrink`, and that one is content, or has neither.
+
+  Any other box that's aligned by baseline keeps its natural height, even a plain box around such a
+  view. To have it follow the window, give it another `align_self`.
 - **Changes.** When a widget would measure differently, call `flex_Tree_content_changed`, and lay
   out again. Until then the library trusts your earlier answers. It notices `add_box`,
   `add_content`, `set_style`, `move` and `remove` by itself.

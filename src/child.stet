@@ -9,7 +9,9 @@ pub data Child {
   // If a row aligns the child by its baseline, how far that is below the child's top. A view
   // with no text has none, and is aligned to the start.
   baseline: Int? = none,
-}
+  // It's a view that's aligned by its baseline, and losing height can't move its first text.
+  can_shorten: Bool = false,
+} where not can_shorten or (baseline else 0) <= item.limits.natural()
 
 pub fn items(children: [Child]) -> List<Item> { children.map(child => child.item) }
 

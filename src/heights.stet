@@ -116,8 +116,28 @@ fn fitted_child(nodes: Nodes, parent: Node, id: NodeId) -> Child {
   // A view with no text goes to the start. Any other box stands on the line, as a picture does
   // among words.
   baseline = baseline_of(nodes, id)
-  if nodes.at(id).is_view() { return Child { ..child, baseline } }
-  Child { ..child, baseline: baseline else child.item.limits.natural() }
+  if not nodes.at(id).is_view() {
+    return Child { ..child, baseline: baseline else child.item.limits.natural() }
+  }
+
+  Child { ..child, baseline, can_shorten: baseline is not none and has_fixed_text(nodes, id) }
+}
+
+// Returns true if a box's first text is in the same place however tall the box is.
+fn has_fixed_text(nodes: Nodes, id: NodeId) -> Bool {
+  proved require is_sound(nodes) and nodes.has(id)
+  claim result == sound.has_fixed_text(nodes.at(id))
+
+  node = nodes.at(id)
+  children = node.fitted().children
+  match node.fitted().first_text {
+    none => false
+    some(:own(_)) => true
+    some(:in_child(index)) => node.style.flow is :column
+      and node.style.justify is :start
+      and children[..index].all(child => child.item.is_rigid())
+      and (nodes.at(node.children[index]).content is not none or children[index].item.is_rigid())
+  }
 }
 
 fn has_text(nodes: Nodes, id: NodeId) -> Bool {

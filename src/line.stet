@@ -4,9 +4,7 @@ import ./share { Item, Limits, is_fair, share }
 
 pub data Span { start: Int, length: Int }
 
-pub fn Span.end(self) -> Int { @start + @length }
-
-// The same for claims, where it can't overflow.
+// Returns where the span ends.
 pub spec fn Span.edge(self) -> Int { @start + @length }
 
 // Where the boxes of a line go if they can't grow enough to fill it. `space_between` widens the
@@ -14,9 +12,11 @@ pub spec fn Span.edge(self) -> Int { @start + @length }
 pub type Justify = start | center | end | space_between
 
 // Where a box goes across its line. `stretch` makes it as thick as the line, within its limits.
-// With `baseline`, a box in a row keeps its natural height, and its first line of text is level
-// with its neighbors'. In a column, that's the same as `start`. So it is for a box that clips its
-// height, if it has no text or its baseline is below its bottom edge at its natural height.
+// With `baseline`, a box in a row has its first line of text level with its neighbors'. In a
+// column, that's the same as `start`. So it is for a box that clips its height, if it has no text
+// or its baseline is below its bottom edge at its natural height. A box that's aligned by baseline
+// keeps its natural height, unless it clips that and its text can't move. README.md says when that
+// is.
 pub type Align = stretch | start | center | end | baseline
 
 // Returns the total of the gaps between `count` boxes.

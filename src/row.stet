@@ -99,8 +99,8 @@ pub fn divide_width(style: Style, items: [Item], room: Int) -> Across {
   Across { spans, lines }
 }
 
-// Returns the least height of one line. A child that's aligned by its baseline keeps its natural
-// height, and is lowered until it's level with the one whose baseline is furthest from its top.
+// Returns the least height of one line. A child that's aligned by its baseline is lowered until
+// it's level with the one whose baseline is furthest from its top.
 spec fn least_thickness(children: [Child]) -> Int {
   level = largest(children.map(child => child.baseline else 0))
   largest(children.map(child => least_depth(child, level)))
@@ -108,7 +108,17 @@ spec fn least_thickness(children: [Child]) -> Int {
 
 spec fn least_depth(child: Child, level: Int) -> Int {
   baseline = child.baseline else return child.item.limits.min
-  level - baseline + child.item.limits.natural()
+  level - baseline + least_on_baseline(child, baseline)
+}
+
+// A view stops at its minimum or its baseline, whichever leaves it taller. One whose text might
+// move keeps its natural height, as any other box does.
+spec fn least_on_baseline(child: Child, baseline: Int) -> Int {
+  if child.can_shorten { max(child.item.limits.min, baseline) } else { child.item.limits.natural() }
+}
+
+spec fn is_allowed_on_baseline(child: Child, baseline: Int, length: Int) -> Bool {
+  least_on_baseline(child, baseline) <= length <= child.item.limits.natural()
 }
 
 pub spec fn least_height(children: [Child], lines: [Run], line_gap: Int) -> Int {
@@ -119,12 +129,12 @@ spec fn on_line(children: [Child], run: Run) -> [Child] {
   if run.start <= run.end <= children.size { children[run.start..run.end] } else { [] }
 }
 
-// The children of `run` that are aligned by their baselines have their natural heights, and their
+// The children of `run` that are aligned by their baselines have heights that allow it, and their
 // baselines are level.
 pub spec fn are_level(children: [Child], spans: [Span], start: Int, end: Int) -> Bool {
   0 <= start and end <= spans.size <= children.size and every i in start..end {
     if children[i].baseline is some(own) {
-      spans[i].length == children[i].item.limits.natural() and every j in start..end {
+      is_allowed_on_baseline(children[i], own, spans[i].length) and every j in start..end {
         if children[j].baseline is some(other) { spans[i].start + own == spans[j].start + other }
       }
     }
@@ -200,7 +210,7 @@ fn lay_in_band(children: [Child], band: Span, edit spans: List<Span>) {
     invariant every i in 0..at { is_in_band(children[i], spans[first + i], band, level) }
 
     span = if child.baseline is some(baseline) {
-      on_baseline(child, baseline, level)
+      on_baseline(child, baseline, level, band.length)
     } else {
       line.lay_across(child.item.limits, band.length, child.align)
     }
@@ -215,7 +225,8 @@ spec fn is_in_band(child: Child, span: Span, band: Span, level: Int) -> Bool {
     and span.edge() >= band.start + least_depth(child, level)
     and (span.edge() <= band.edge() or least_depth(child, level) > band.length)
     and if child.baseline is some(baseline) {
-      span.start + baseline == band.start + level and span.length == child.item.limits.natural()
+      span.start + baseline == band.start + level
+        and is_allowed_on_baseline(child, baseline, span.length)
     }
 }
 
@@ -238,7 +249,9 @@ fn line_limits(children: [Child]) -> Limits {
     invariant least == largest(children[..at].map(each => least_depth(each, level)))
 
     needs = if child.baseline is some(baseline) {
-      Limits { min: on_baseline(child, baseline, level).end() }
+      drop = level - baseline
+      own = limits_on_baseline(child, baseline)
+      Limits { min: drop + own.min, preferred: drop + own.preferred }
     } else {
       child.item.limits
     }
@@ -259,7 +272,15 @@ fn line_baseline(children: [Child]) -> Int {
   level
 }
 
-// Returns where a child goes in its line, so that its baseline is `level` below the line's top.
-fn on_baseline(child: Child, baseline: Int, level: Int) -> Span {
-  Span { start: level - baseline, length: child.item.limits.natural() }
+// Returns where a child goes in a line that's `space` thick, so that its baseline is `level` below
+// the line's top.
+fn on_baseline(child: Child, baseline: Int, level: Int, space: Int) -> Span {
+  drop = level - baseline
+  Span { start: drop, length: limits_on_baseline(child, baseline).nearest(space - drop) }
+}
+
+fn limits_on_baseline(child: Child, baseline: Int) -> Limits {
+  natural = child.item.limits.natural()
+  least = if child.can_shorten { max(child.item.limits.min, baseline) } else { natural }
+  Limits { min: least, preferred: natural, max: natural }
 }

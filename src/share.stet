@@ -29,6 +29,8 @@ pub fn Limits.natural(self) -> Int {
 
 pub data Item { limits: Limits, grow: Size = 0, shrink: Size = 0 }
 
+pub fn Item.is_rigid(self) -> Bool { @grow == 0 and @shrink == 0 }
+
 // Returns the least that sharing can leave this item.
 pub fn Item.shortest(self) -> Int {
   if @shrink > 0 { @limits.min } else { @limits.natural() }

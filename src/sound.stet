@@ -51,6 +51,7 @@ spec fn is_seen_across(seen: Child, parent: Style, style: Style, inner_widths: E
     and is_seen_with_style(seen, parent, style)
     and are_limits(seen.item.limits, style.width, style.padding.left + style.padding.right, inner)
     and seen.baseline is none
+    and not seen.can_shorten
 }
 
 spec fn is_seen_with_style(seen: Child, parent: Style, style: Style) -> Bool {
@@ -164,7 +165,27 @@ pub spec fn is_seen_down(seen: Child, parent: Style, child: Node) -> Bool {
       some(baseline) => is_by_baseline(child, parent) and baseline == natural_baseline(child)
       none => not is_by_baseline(child, parent)
     }
+    and seen.can_shorten
+      == (seen.baseline is not none and child.style.height.clips and has_fixed_text(child))
 }
+
+// The box is content, or a column that's justified to the start. In that, no child before the one
+// with the first text has a grow or a shrink, and that one is content or has neither.
+pub spec fn has_fixed_text(node: Node) -> Bool {
+  children = node.fitted_from
+  match node.fit?.first_text {
+    none => false
+    some(:own(_)) => true
+    some(:in_child(index)) => node.style.flow is :column
+      and node.style.justify is :start
+      and index < children.size
+      and (every i in 0..index { has_no_weights(children[i].style) })
+      and (children[index].fit?.first_text is some(:own(_))
+        or has_no_weights(children[index].style))
+  }
+}
+
+spec fn has_no_weights(style: Style) -> Bool { style.grow == 0 and style.shrink == 0 }
 
 // Returns how far the first text in a box is below its top, however deeply that text is nested, if
 // the box is `height` tall. With no text, that's its bottom edge.
