@@ -192,3 +192,35 @@ test "a view only shrinks if its first text can't move" {
   expect squeezed_height(Style { flow: :row }, plain, plain, is_nested: false) == 200
   expect squeezed_height(Style { justify: :space_between }, plain, plain, is_nested: false) == 200
 }
+
+const centered = Style { align_self: :center }
+
+test "a nested row is aligned by its text that's aligned by baseline, and not by a badge" {
+  var dialog = form()
+  row = dialog.tree.add_box(dialog.root(), by_baseline)
+  _ = dialog.add(row, :label(8, 6), centered)
+  _ = dialog.add(row, :label(40, 30))
+
+  layout = dialog.layout(200, none)
+  expect rect(layout, 1).1 == 18 and baselines(layout) == [30, 22, 30]
+}
+
+test "a picture or a hidden text that's aligned by baseline doesn't outrank a badge" {
+  var dialog = form()
+  row = dialog.tree.add_box(dialog.root(), by_baseline)
+  _ = dialog.add(row, :label(8, 6), centered)
+  _ = dialog.add(row, :picture(10, 40))
+  _ = dialog.add(row, :label(40, 30), view_up_to(20))
+  expect baselines(dialog.layout(200, none)) == [22, 22, 30]
+}
+
+test "a wrapping row's baseline comes from its first line that has text" {
+  (width, expected) = each((40, 56), (80, 80))
+  var dialog = form()
+  style = Style { ..by_baseline, flow: :wrapping_row, width: Sizing { preferred: width } }
+  row = dialog.tree.add_box(dialog.root(), style)
+  _ = dialog.add(row, :picture(width, 50))
+  _ = dialog.add(row, :label(8, 6), centered)
+  _ = dialog.add(row, :label(40, 30))
+  expect baselines(dialog.layout(200, none))[0] == expected
+}
