@@ -263,9 +263,19 @@ fn text_inside(box: Sketch, width: Int, height: Int) -> Int? {
 
   lines = lines_of(box, width)
   downs = slots_down(box, width, height, lines)
-  for i, cell in lines.flat_map(cells => cells) {
-    baseline = first_text(cell.child, cell.slot.size, downs[i].size) else continue
-    return top + downs[i].at + baseline
+  var i = 0
+  for cells in lines {
+    var texts = List<Int>(), aligned = List<Int>()
+    for cell in cells {
+      if first_text(cell.child, cell.slot.size, downs[i].size) is some(baseline) {
+        texts.push(top + downs[i].at + baseline)
+        if cell.drop is not none { aligned.push(top + downs[i].at + baseline) }
+      }
+
+      i += 1
+    }
+
+    if texts.size > 0 { return aligned.first() else texts[0] }
   }
 
   none

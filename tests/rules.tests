@@ -73,7 +73,7 @@ fn check(sketch: Sketch, boxes: [Placed]) -> Int {
     reach = (max(reach.0, right(rect)), max(reach.1, bottom(rect)))
 
     inside = boxes[count..count + check(child, boxes[count..])]
-    if (child.style.align_self else sketch.style.align) is :baseline {
+    if is_by_baseline(child, sketch) {
       text = first_text(child, inside)
       if not child.style.height.clips {
         baselines.push(text else bottom(rect))
@@ -118,13 +118,45 @@ fn first_text(sketch: Sketch, boxes: [Placed]) -> Int? {
 
 // The same, even if the box hides that text.
 fn text_inside(sketch: Sketch, boxes: [Placed]) -> Int? {
-  var at = 1
-  for child in sketch.children {
-    if first_text(child, boxes[at..]) is some(baseline) { return baseline }
-    at += box_count(child)
+  if sketch.widget is not none { return boxes[0].baseline }
+
+  var at = 1, first: Int? = none
+  for line in lines_of(sketch, boxes[0].inner.width + boxes[0].overflow.right) {
+    for child in line {
+      text = first_text(child, boxes[at..])
+      if text is not none and is_by_baseline(child, sketch) { return text }
+      first = first else text
+      at += box_count(child)
+    }
+
+    if first is not none { break }
   }
 
-  boxes[0].baseline
+  first
+}
+
+fn is_by_baseline(child: Sketch, parent: Sketch) -> Bool {
+  (child.style.align_self else parent.style.align) is :baseline
+}
+
+// Each child of a column counts as a line.
+fn lines_of(sketch: Sketch, room: Int) -> List<List<Sketch>> {
+  if sketch.style.flow is :row { return [sketch.children] }
+
+  var lines = List<List<Sketch>>(), used = 0
+  for child in sketch.children {
+    var alone = Sketch { style: Style {}, children: [child] }.build()
+    natural = alone.widths().natural
+    used += sketch.style.gap + natural
+    if sketch.style.flow is :column or lines.is_empty() or used > room {
+      lines.push([])
+      used = natural
+    }
+
+    lines[lines.size - 1].push(child)
+  }
+
+  lines
 }
 
 fn box_count(sketch: Sketch) -> Int { 1 + sketch.children.sum(child => box_count(child)) }
