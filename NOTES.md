@@ -1,9 +1,6 @@
 # Notes
 
 ## Open questions
-- **Which text gives a nested row its baseline?** Its first, even if that one is centered, say. The
-  row's other text may then be out of line with the text outside it. CSS prefers the first that's
-  aligned by baseline.
 - **Should a row's natural width leave room for equal shares?** It doesn't. Two buttons that prefer
   0 and have minimums of 20 and 70 get just those, unless the row is made wider.
 - **Should more of the caller's mistakes be refused?** README.md lists those that aren't. A random
@@ -49,7 +46,9 @@
 - Centering and `space_between` round toward the start.
 - The lines of a wrapping row share spare height, or a shortage of it, equally.
 - Content is at the top of a box that's taller than it needs.
-- The baseline of a row or column is that of the first text inside it.
+- A column's baseline is that of its first child with text. A row's comes from its first line that
+  has text: from the first child there that has text and is aligned by baseline, or if there's none,
+  from the first that has text.
 - A view counts as having no text if, at its natural height, its baseline is below its bottom edge.
   Exactly on that edge still counts as text. The boxes around it pass over it when they look for
   their own first text. Each content box still reports the baseline of its own text.

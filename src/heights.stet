@@ -94,16 +94,34 @@ fn fit_children(nodes: Nodes, node: Node, edit fit: Fit) {
   claim every id in node.children { nodes.has(id) }
   claim is_fitted_to(node.style, fit, node.children.map(id => nodes.at(id)))
 
-  with_text = node.children.find_where(id => has_text(nodes, id))
+  fit.children = node.children.map(id => fitted_child(nodes, node, id))
+  fit.heights = arrange.heights(node.style, fit.children, fit.across.lines)
+
+  with_text = child_with_text(nodes, node, fit)
   fit.first_text = with_text.map(index => FirstText.in_child(index))
   fit.view_baseline = if with_text is some(index) and nodes.at(node.children[index]).is_view() {
     baseline_of(nodes, node.children[index])
   } else {
     none
   }
+}
 
-  fit.children = node.children.map(id => fitted_child(nodes, node, id))
-  fit.heights = arrange.heights(node.style, fit.children, fit.across.lines)
+// Returns the child that a box takes its baseline from. That's the first with text, unless a later
+// one on its line has text that's aligned by baseline, and its own isn't.
+fn child_with_text(nodes: Nodes, node: Node, fit: Fit) -> Size? {
+  proved require is_sound(nodes)
+
+  first = try node.children.find_where(id => has_text(nodes, id))
+  if node.style.flow is :column { return first }
+
+  run = fit.across.lines.first_where(run => first < run.end) else panic("it's on a line")
+  for index in first..run.end {
+    if fit.children[index].baseline is not none and has_text(nodes, node.children[index]) {
+      return index
+    }
+  }
+
+  first
 }
 
 fn fitted_child(nodes: Nodes, parent: Node, id: NodeId) -> Child {

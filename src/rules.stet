@@ -7,7 +7,8 @@ import ./frames { Frame }
 import ./line { Extent }
 import ./node { Nodes }
 import ./sound {
-  baseline_in, children_fit, has_text, is_by_baseline, is_sound, least_length, spans_down,
+  baseline_in, children_fit, has_first_text, has_text, is_by_baseline, is_sound, least_length,
+  spans_down,
 }
 import ./style { Sizing }
 
@@ -138,10 +139,10 @@ pub proof fn baseline_is_first_text(nodes: Nodes, box: Frame) {
   claim if box.node.content?.known_height?.answer.baseline is some(offset) {
     baseline(box) == box.inner_y() + offset and box.node.fit?.first_text == some(:own(offset))
   } else if any child in children { has_text(child) } {
-    box.node.fit?.first_text is not none and every j in 0..children.size {
-      if has_text(children[j]) and every i in 0..j { not has_text(children[i]) } {
-        box.child(j) is some(first) and baseline(box) == baseline(first)
-      }
+    any j in 0..children.size {
+      has_first_text(box.node.style, box.node.fit?.across.lines else [], children, j)
+        and box.child(j) is some(first)
+        and baseline(box) == baseline(first)
     }
   } else {
     not has_text(box.node) and baseline(box) == box.y + box.height

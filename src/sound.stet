@@ -6,7 +6,7 @@ import ./line { Extent, Span }
 import ./node { FirstText, Fit, Node, NodeId, Nodes }
 import ./share { Limits }
 import ./style { Sizing, Style }
-import ./wrap { Run }
+import ./wrap { Run, breaks_between }
 
 // The links agree, and whatever a box remembers is what it would work out now.
 pub spec fn is_sound(nodes: Nodes) -> Bool {
@@ -114,6 +114,7 @@ spec fn is_fitted_to_content(node: Node, fit: Fit) -> Bool {
   inner = node.inner_widths else return false
   known.width == max(fit.width - node.style.padding.left - node.style.padding.right, inner.min)
     and fit.children.size == 0
+    and fit.view_baseline is none
     and fit.heights == Extent { min: known.answer.height, natural: known.answer.height }
     and fit.first_text == known.answer.baseline.map(offset => FirstText.own(offset))
 }
@@ -124,13 +125,28 @@ pub spec fn is_fitted_to(style: Style, fit: Fit, children: [Node]) -> Bool {
     and (every i, child in children { is_seen_down(fit.children[i], style, child) })
     and fit.heights == heights_if_any(style, fit.children, fit.across.lines)
     and match fit.first_text {
-      none => every child in children { not has_text(child) }
-      some(:in_child(index)) => index < children.size
-        and has_text(children[index])
-        and (every i in 0..index { not has_text(children[i]) })
-        and if fit.view_baseline is some(known) { known == natural_baseline(children[index]) }
+      none => fit.view_baseline is none and every child in children { not has_text(child) }
+      some(:in_child(index)) => has_first_text(style, fit.across.lines, children, index)
+        and match fit.view_baseline {
+          some(known) =>
+            children[index].style.height.clips and known == natural_baseline(children[index])
+          none => not children[index].style.height.clips
+        }
       some(:own(_)) => false
     }
+}
+
+// A box takes its baseline from this child. Of two children with text, the earlier one wins, unless
+// they're on one line of a row and only the later one is aligned by baseline.
+pub spec fn has_first_text(style: Style, lines: [Run], children: [Node], index: Int) -> Bool {
+  0 <= index < children.size and has_text(children[index]) and every i, other in children {
+    is_aligned = is_by_baseline(children[index], style)
+    if i < index and has_text(other) {
+      is_aligned and not is_by_baseline(other, style) and not breaks_between(lines, i, index)
+    } else if i > index and has_text(other) {
+      is_aligned or not is_by_baseline(other, style) or breaks_between(lines, index, i)
+    }
+  }
 }
 
 // A view has no text if, at its natural height, its baseline is below its bottom edge.
