@@ -102,7 +102,9 @@ int main(void) {
 A first layout of 1,000 boxes takes about 0.4 ms, and one after a change about 0.1 ms, apart from
 your own measuring. A layout always lists every box. `move` and `remove` take time for each of the
 box's siblings, so reordering 20,000 children takes 0.5 s, and 200,000 take about a minute. To empty
-a very long list, remove its parent. NOTES.md has the finer rules.
+a very long list, remove its parent. Inside a box that's aligned by baseline, views that are nested
+and squeeze or stretch each other take time for the square of their depth, which is 1.5 ms for 100
+levels and 4 s for 5,000. NOTES.md has the finer rules.
 
 ## What's proved and what's tested
 These are **proved** of every box in any layout that's returned, however deeply it's nested, and

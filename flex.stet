@@ -184,6 +184,8 @@ export fn Tree.layout(
   claim if has_true_widths(old @nodes, measure_widths) { has_true_widths(@nodes, measure_widths) }
   claim if has_true_heights(old @nodes, measure_height) { has_true_heights(@nodes, measure_height) }
 
+  claim if succeeds { @root_frame(width, height).node.fit?.needs_text == false }
+
   // The list has the root and everything inside it, and each of those boxes keeps the rules.
   claim if succeeds {
     frames = @root_frame(width, height).all()

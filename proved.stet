@@ -75,6 +75,7 @@ proof fn widths_agree(a: Nodes, b: Nodes, id: NodeId) {
 proof fn fits_agree(a: Nodes, b: Nodes, id: NodeId) {
   require a.has(id) and b.has(id) and are_twins(a, b)
   require a.at(id).fit is not none and a.at(id).fit?.width == b.at(id).fit?.width
+  require a.at(id).fit?.needs_text == b.at(id).fit?.needs_text
   decreases box_count(a.at(id))
   claim identical(a.at(id), b.at(id))
 

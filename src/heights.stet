@@ -9,8 +9,8 @@ import ./content { Height, LayoutProblem }
 import ./line { Extent }
 import ./node { FirstText, Fit, Node, NodeId, Nodes }
 import ./sound {
-  are_same_dialog, baseline_in, have_same_answers, have_widths, is_divided, is_fitted_to, is_root,
-  is_sound, is_up_to_date, is_worked_out, natural_baseline,
+  are_same_dialog, baseline_in, have_same_answers, are_fitted_for, is_asked_for_text, is_divided,
+  is_fitted_to, is_root, is_sound, is_up_to_date, is_worked_out, natural_baseline,
 }
 import ./widths
 import ./wrap
@@ -21,29 +21,43 @@ pub fn measure(edit nodes: Nodes, root: NodeId, width: Int, measure_content: fn(
   claim is_sound(nodes) and are_same_dialog(old nodes, nodes)
   claim have_same_widths(old nodes, nodes)
   claim if has_true_heights(old nodes, measure_content) { has_true_heights(nodes, measure_content) }
-  claim if succeeds { nodes.at(root).fit?.width == width }
+  claim if succeeds {
+    nodes.at(root).fit is some(fit) and fit.width == width and not fit.needs_text
+  }
+
   claim nodes.at(root).inner_widths == (old nodes).at(root).inner_widths
 
-  var pending: List<(NodeId, Int)> = [(root, width)], parents_first = List<(NodeId, Fit)>()
-  while pending.pop() is some((id, given)) {
+  var pending: List<(NodeId, Int, Bool)> = [(root, width, false)]
+  var parents_first = List<(NodeId, Fit)>()
+  while pending.pop() is some((id, given, needs_text)) {
     invariant is_sound(nodes) and are_same_dialog(old nodes, nodes)
     invariant nodes.at(root).inner_widths == (old nodes).at(root).inner_widths
     invariant have_same_answers(old nodes, nodes)
     invariant are_queued(nodes, root, width, pending, parents_first)
 
-    if nodes.at(id).fit is some(kept) and kept.width == given { continue }
+    if nodes.at(id).fit is some(kept) and kept.width == given and kept.needs_text == needs_text {
+      continue
+    }
 
     // If a measurement fails, the old fit mustn't outlive changes to the children's.
     nodes.at(id).fit = none
-    fit = divide_width(nodes, id, given)
+    fit = divide_width(nodes, id, given, needs_text)
     spec waiting = pending
     for i, child in nodes.at(id).children {
       invariant pending.size == waiting.size + i and pending[..waiting.size] == waiting
       invariant every k in 0..i {
-        pending[waiting.size + k] == (nodes.at(id).children[k], fit.across.spans[k].length)
+        each = nodes.at(id).children[k]
+        nodes.has(each)
+          and pending[waiting.size + k]
+            == (
+              each,
+              fit.across.spans[k].length,
+              is_asked_for_text(nodes.at(each).style, nodes.at(id).style, fit),
+            )
       }
 
-      pending.push((child, fit.across.spans[i].length))
+      is_aligned = nodes.at(id).aligns_by_baseline(nodes.at(child))
+      pending.push((child, fit.across.spans[i].length, needs_text or is_aligned))
     }
 
     parents_first.push((id, fit))
@@ -57,7 +71,7 @@ pub fn measure(edit nodes: Nodes, root: NodeId, width: Int, measure_content: fn(
 
     spec before = nodes
     spec children = nodes.at(id).children.map(child => nodes.at(child))
-    prove have_widths(children, divided.across.spans)
+    prove are_fitted_for(children, nodes.at(id).style, divided)
 
     var fit = divided
     room = nodes.at(id).room_across(fit.width)
@@ -76,34 +90,35 @@ pub fn measure(edit nodes: Nodes, root: NodeId, width: Int, measure_content: fn(
 }
 
 // Starts a box's fit, with all but its heights.
-fn divide_width(nodes: Nodes, id: NodeId, width: Int) -> Fit {
+fn divide_width(nodes: Nodes, id: NodeId, width: Int, needs_text: Bool) -> Fit {
   proved require is_sound(nodes) and nodes.has(id)
-  claim result.width == width and is_divided(nodes.at(id), result) and result.children.size == 0
+  claim result.width == width and result.needs_text == needs_text
+  claim is_divided(nodes.at(id), result) and is_unfinished(result)
 
   node = nodes.at(id)
   room = node.room_across(width)
   seen = widths.children(nodes, node)
   prove seen == node.measured_from
-  Fit { width, across: arrange.divide_width(node.style, seen, room) }
+  Fit { width, needs_text, across: arrange.divide_width(node.style, seen, room) }
 }
 
 // Finishes a box's fit, once its children's are finished.
 fn fit_children(nodes: Nodes, node: Node, edit fit: Fit) {
   proved require is_sound(nodes)
-  claim fit.width == old fit.width and fit.across == old fit.across
+  proved require is_unfinished(fit)
+  claim fit.width == old fit.width and fit.needs_text == old fit.needs_text
+  claim fit.across == old fit.across
   claim every id in node.children { nodes.has(id) }
   claim is_fitted_to(node.style, fit, node.children.map(id => nodes.at(id)))
 
   fit.children = node.children.map(id => fitted_child(nodes, node, id))
   fit.heights = arrange.heights(node.style, fit.children, fit.across.lines)
 
-  with_text = child_with_text(nodes, node, fit)
-  fit.first_text = with_text.map(index => FirstText.in_child(index))
-  fit.view_baseline = if with_text is some(index) and nodes.at(node.children[index]).is_view() {
-    baseline_of(nodes, node.children[index])
-  } else {
-    none
-  }
+  if not fit.needs_text { return }
+  index = child_with_text(nodes, node, fit) else return
+  fit.first_text = FirstText.in_child(index)
+  id = node.children[index]
+  if nodes.at(id).is_view() { fit.view_baseline = baseline_of(nodes, id) }
 }
 
 // Returns the child that a box takes its baseline from. That's the first with text, unless a later
@@ -129,7 +144,7 @@ fn fitted_child(nodes: Nodes, parent: Node, id: NodeId) -> Child {
   claim nodes.has(id) and sound.is_seen_down(result, parent.style, nodes.at(id))
 
   child = parent.view_of(nodes.at(id), nodes.at(id).height_limits())
-  if parent.style.flow is :column or child.align is not :baseline { return child }
+  if not parent.aligns_by_baseline(nodes.at(id)) { return child }
 
   // A view with no text goes to the start. Any other box stands on the line, as a picture does
   // among words.

@@ -45,6 +45,9 @@ pub data Node {
 pub data Fit {
   // The box's width, with its padding.
   width: Int,
+  // A row aligns this box, or one around it, by baseline. Other rows and columns don't look for
+  // their first text, which is slow to do through nested views.
+  needs_text: Bool,
   across: Across,
   // Its children at those widths, ready to share its height.
   children: List<Child> = [],
@@ -197,6 +200,10 @@ pub fn Node.room_down(self, height: Int) -> Int {
 // Returns where each child goes from top to bottom, if the box is `height` tall.
 pub fn Node.divide_height(self, height: Int) -> List<Span> {
   arrange.divide_height(@style, @fitted().children, @fitted().across.lines, @room_down(height))
+}
+
+pub fn Node.aligns_by_baseline(self, child: Node) -> Bool {
+  @style.flow is not :column and (child.style.align_self else @style.align) is :baseline
 }
 
 // Returns a child as this box sees it, given its limits in one direction.

@@ -131,10 +131,13 @@ spec fn levels_text(box: Frame) -> Bool {
 spec fn baseline(box: Frame) -> Int { box.y + baseline_in(box.node, box.height) }
 
 // That baseline is where the first text inside the box is really drawn, or else its bottom edge.
+// `are_fitted_for` says that a box needs its text if a row aligns it, or one around it, by
+// baseline.
 pub proof fn baseline_is_first_text(nodes: Nodes, box: Frame) {
   spec children = box.node.fitted_from
 
   require is_sound(nodes) and box.is_in(nodes) and keeps_rules(box)
+  require box.node.fit?.needs_text == true
 
   claim if box.node.content?.known_height?.answer.baseline is some(offset) {
     baseline(box) == box.inner_y() + offset and box.node.fit?.first_text == some(:own(offset))

@@ -79,7 +79,7 @@ pub spec fn is_worked_out(node: Node) -> Bool {
 spec fn is_fit_worked_out(node: Node) -> Bool {
   fit = node.fit else return true
   is_divided(node, fit)
-    and have_widths(node.fitted_from, fit.across.spans)
+    and are_fitted_for(node.fitted_from, node.style, fit)
     and (node.content is none or is_fitted_to_content(node, fit))
     and (node.content is not none or is_fitted_to(node.style, fit, node.fitted_from))
 }
@@ -103,9 +103,20 @@ pub spec fn is_divided(node: Node, fit: Fit) -> Bool {
     and fit.across == across_if_any(node.style, node.measured_from, inner, fit.width)
 }
 
-// Each child has been fitted to its span.
-pub spec fn have_widths(children: [Node], spans: [Span]) -> Bool {
-  children.size == spans.size and every i, child in children { child.fit?.width == spans[i].length }
+// Each child has been fitted to its span, and has looked for its first text if that's needed.
+pub spec fn are_fitted_for(children: [Node], parent: Style, fit: Fit) -> Bool {
+  children.size == fit.across.spans.size and every i, child in children {
+    child.fit?.width == fit.across.spans[i].length
+      and child.fit?.needs_text == is_asked_for_text(child.style, parent, fit)
+  }
+}
+
+pub spec fn is_asked_for_text(child: Style, parent: Style, parent_fit: Fit) -> Bool {
+  parent_fit.needs_text or asks_for_baseline(child, parent)
+}
+
+spec fn asks_for_baseline(child: Style, parent: Style) -> Bool {
+  parent.flow is not :column and (child.align_self else parent.align) is :baseline
 }
 
 // The fit has the caller's answer for the room that the content has now.
@@ -125,8 +136,10 @@ pub spec fn is_fitted_to(style: Style, fit: Fit, children: [Node]) -> Bool {
     and (every i, child in children { is_seen_down(fit.children[i], style, child) })
     and fit.heights == heights_if_any(style, fit.children, fit.across.lines)
     and match fit.first_text {
-      none => fit.view_baseline is none and every child in children { not has_text(child) }
-      some(:in_child(index)) => has_first_text(style, fit.across.lines, children, index)
+      none => fit.view_baseline is none
+        and (not fit.needs_text or every child in children { not has_text(child) })
+      some(:in_child(index)) => fit.needs_text
+        and has_first_text(style, fit.across.lines, children, index)
         and match fit.view_baseline {
           some(known) =>
             children[index].style.height.clips and known == natural_baseline(children[index])
@@ -167,9 +180,7 @@ pub spec fn natural_height(node: Node) -> Int {
 
 // A view with no text is aligned to the start instead.
 pub spec fn is_by_baseline(child: Node, parent: Style) -> Bool {
-  parent.flow is not :column
-    and (child.style.align_self else parent.align) is :baseline
-    and (has_text(child) or not child.style.height.clips)
+  asks_for_baseline(child.style, parent) and (has_text(child) or not child.style.height.clips)
 }
 
 pub spec fn is_seen_down(seen: Child, parent: Style, child: Node) -> Bool {

@@ -4,7 +4,7 @@ import ../flex { Layout }
 import ../src/node { BoxId }
 import ../src/place { Overflow }
 import ../src/style { Edges, Sizing, Style }
-import ./dialog { Dialog, Widget }
+import ./dialog { Asked, Dialog, Widget }
 
 const by_baseline = Style { flow: :row, align: :baseline }
 const text: Widget = :label(16, 12)
@@ -223,4 +223,15 @@ test "a wrapping row's baseline comes from its first line that has text" {
   _ = dialog.add(row, :label(8, 6), centered)
   _ = dialog.add(row, :label(40, 30))
   expect baselines(dialog.layout(200, none))[0] == expected
+}
+
+test "a row that comes to align by baseline finds the text in boxes that it has laid out" {
+  var dialog = form()
+  dialog.tree.set_style(dialog.root(), Style { flow: :row })
+  column = dialog.tree.add_box(dialog.root(), Style {})
+  _ = add_article(edit dialog, column, 150, 100)
+  expect baselines(dialog.layout(200, none)) == [12, 112]
+
+  dialog.tree.set_style(dialog.root(), by_baseline)
+  expect baselines(dialog.layout(200, none)) == [112, 112] and dialog.asked == Asked {}
 }

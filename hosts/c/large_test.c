@@ -87,6 +87,30 @@ static void a_deep_nest(void) {
   flex_drop_Tree(&tree);
 }
 
+// Each view is the only child of the one before, and the last holds a text. If a row doesn't align
+// them by baseline, each is also stretched past its natural height.
+static void nested_views(bool is_by_baseline) {
+  flex_Tree tree;
+  flex_Tree_new(&tree);
+  flex_BoxId root = flex_Tree_root(&tree);
+  flex_Style row = {.flow = flex_Flow_row, .align = is_by_baseline ? flex_Align_baseline : flex_Align_start};
+  flex_BoxId parent = added(flex_Tree_add_box(&tree, &root, &row));
+  added(flex_Tree_add_content(&tree, &parent, 0, &(flex_Style){0}));
+  for (int i = 0; i < COUNT; i++) {
+    flex_Style padded = {.height = {.clips = true}, .padding = {.top = 1}, .shrink = 1};
+    flex_Style growing = {.height = {.clips = true, .min = COUNT + 12 - i}, .grow = 1, .justify = flex_Justify_end};
+    parent = added(flex_Tree_add_box(&tree, &parent, is_by_baseline ? &padded : &growing));
+  }
+  added(flex_Tree_add_content(&tree, &parent, 0, &(flex_Style){0}));
+
+  Text text = {.length = 10, .line_height = 12};
+  flex_Layout layout = timed_layout(is_by_baseline ? "views by baseline" : "growing views", &tree, &text, 100);
+  EXPECT(layout.boxes.data[2].baseline.value == (is_by_baseline ? COUNT + 12 : 12));
+  EXPECT(layout.boxes.data[layout.boxes.size - 1].baseline.value == COUNT + 12);
+  flex_drop_Layout(&layout);
+  flex_drop_Tree(&tree);
+}
+
 // One row is as wide as it can be. Another has to fill that width, and half its boxes freeze.
 static void the_largest_numbers(void) {
   flex_Tree tree;
@@ -118,5 +142,7 @@ int main(void) {
   a_long_form(200);
   a_long_form(COUNT / 5);
   a_deep_nest();
+  nested_views(true);
+  nested_views(false);
   the_largest_numbers();
 }

@@ -9,27 +9,34 @@ spec fn are_queued(
   nodes: Nodes,
   root: NodeId,
   width: Int,
-  pending: [(NodeId, Int)],
+  pending: [(NodeId, Int, Bool)],
   started: [(NodeId, Fit)],
 ) -> Bool {
   are_in_tree_order(nodes, root, pending, started)
-    and will_get(nodes, root, width, pending, started)
+    and will_get(nodes, root, width, false, pending, started)
     and every (id, fit) in started {
       nodes.has(id)
         and nodes.at(id).fit is none
         and is_divided(nodes.at(id), fit)
-        and fit.children.size == 0
+        and is_unfinished(fit)
         and fit.across.spans.size == nodes.at(id).children.size
         and every i, child in nodes.at(id).children {
-          will_get(nodes, child, fit.across.spans[i].length, pending, started)
+          nodes.has(child) and {
+            needs_text = is_asked_for_text(nodes.at(child).style, nodes.at(id).style, fit)
+            will_get(nodes, child, fit.across.spans[i].length, needs_text, pending, started)
+          }
         }
     }
+}
+
+spec fn is_unfinished(fit: Fit) -> Bool {
+  fit.children.size == 0 and fit.first_text is none and fit.view_baseline is none
 }
 
 spec fn are_in_tree_order(
   nodes: Nodes,
   root: NodeId,
-  pending: [(NodeId, Int)],
+  pending: [(NodeId, Int, Bool)],
   started: [(NodeId, Fit)],
 ) -> Bool {
   (every j in 0..started.size {
@@ -46,18 +53,22 @@ spec fn are_in_tree_order(
     }
 }
 
-// The box is waiting to be fitted at this width, or already has been and will be left alone.
+// The box is waiting to be fitted in this way, or already has been and will be left alone.
 spec fn will_get(
   nodes: Nodes,
   id: NodeId,
   width: Int,
-  pending: [(NodeId, Int)],
+  needs_text: Bool,
+  pending: [(NodeId, Int, Bool)],
   started: [(NodeId, Fit)],
 ) -> Bool {
-  (any entry in pending { entry.0 == id and entry.1 == width })
-    or (any entry in started { entry.0 == id and entry.1.width == width })
+  (any entry in pending { entry.0 == id and entry.1 == width and entry.2 == needs_text })
+    or (any entry in started {
+      entry.0 == id and entry.1.width == width and entry.1.needs_text == needs_text
+    })
     or (nodes.has(id)
       and nodes.at(id).fit?.width == width
+      and nodes.at(id).fit?.needs_text == needs_text
       and every entry in pending { entry.0 != id })
 }
 
