@@ -2,10 +2,12 @@
 // arguments.
 
 import ./child { Child, are_inside, items, reach }
-import ./line { Extent, Span, are_in_order, largest, least_along, share_line }
+import ./line {
+  Extent, Span, are_in_order, are_packed, keep_rigid_lengths, largest, least_along, share_line,
+}
 import ./row
 import ./style { Style }
-import ./wrap { Run, are_full_lines, covers }
+import ./wrap { Run, are_ascending, are_full_lines, covers }
 
 // Where a box's children go from left to right.
 pub data Across {
@@ -50,7 +52,7 @@ pub fn widths(style: Style, children: [Child]) -> Extent {
 }
 
 pub fn divide_width(style: Style, children: [Child], room: Int) -> Across {
-  claim result.spans.size == children.size
+  claim result.spans.size == children.size and are_ascending(result.lines)
   claim if room >= least_width(style, children) { fit_across(style, children, result, room) }
 
   match style.flow {
@@ -84,6 +86,8 @@ pub spec fn fit_down(
     and if style.flow is :column {
       are_in_order(spans, style.gap)
         and share_line(children.map(child => child.item), spans, room, style.gap)
+        and keep_rigid_lengths(children.map(child => child.item), spans)
+        and (style.justify is not :start or are_packed(spans, style.gap))
     } else {
       row.are_in_lines(children, lines, spans, style.line_gap)
     }

@@ -105,7 +105,7 @@ fn divide_width(nodes: Nodes, id: NodeId, width: Int, needs_text: Bool) -> Fit {
 // Finishes a box's fit, once its children's are finished.
 fn fit_children(nodes: Nodes, node: Node, edit fit: Fit) {
   proved require is_sound(nodes)
-  proved require is_unfinished(fit)
+  proved require is_unfinished(fit) and is_divided(node, fit)
   claim fit.width == old fit.width and fit.needs_text == old fit.needs_text
   claim fit.across == old fit.across
   claim every id in node.children { nodes.has(id) }
@@ -124,7 +124,19 @@ fn fit_children(nodes: Nodes, node: Node, edit fit: Fit) {
 // Returns the child that a box takes its baseline from. That's the first with text, unless a later
 // one on its line has text that's aligned by baseline, and its own isn't.
 fn child_with_text(nodes: Nodes, node: Node, fit: Fit) -> Size? {
-  proved require is_sound(nodes)
+  spec children = node.children.map(id => nodes.at(id))
+
+  proved require is_sound(nodes) and (every id in node.children { nodes.has(id) })
+  proved require fit.children.size == children.size
+  proved require every i, child in children {
+    sound.is_seen_down(fit.children[i], node.style, child)
+  }
+
+  proved require wrap.are_ascending(fit.across.lines)
+  claim match result {
+    some(index) => sound.has_first_text(node.style, fit.across.lines, children, index)
+    none => every child in children { not sound.has_text(child) }
+  }
 
   first = try node.children.find_where(id => has_text(nodes, id))
   if node.style.flow is :column { return first }
@@ -216,7 +228,9 @@ fn text_depth(nodes: Nodes, box: NodeId, box_height: Int) -> Int {
       :in_child(index) => {
         span = node.divide_height(height)[index]
         proof sound.children_fit(node, node.fitted(), node.widths(), height)
+        proof sound.text_is_in_child(node, index, height)
         prove node.fitted().children[index].baseline is none
+            or node.fitted().children[index].can_shorten
             or span.length == node.fitted().children[index].item.limits.natural() by {
           if node.style.flow is not :column {
             wrap.is_on_a_line(node.fitted().across.lines, node.children.size, index)

@@ -71,6 +71,19 @@ pub spec fn are_in_order(spans: [Span], gap: Int) -> Bool {
   }
 }
 
+// The first span is at the start, and there's just `gap` between each and the next.
+pub spec fn are_packed(spans: [Span], gap: Int) -> Bool {
+  (spans.size == 0 or spans[0].start == 0)
+    and every i in 1..spans.size { spans[i - 1].edge() + gap == spans[i].start }
+}
+
+// An item with no weights has its natural length.
+pub spec fn keep_rigid_lengths(items: [Item], spans: [Span]) -> Bool {
+  spans.size == items.size and every i, item in items {
+    if item.is_rigid() { spans[i].length == item.limits.natural() }
+  }
+}
+
 // The items share a line by weight. If they can grow to fill it, their lengths and the gaps add up
 // to it exactly. Otherwise they've grown as far as they can.
 pub spec fn share_line(items: [Item], spans: [Span], space: Int, gap: Int) -> Bool {
@@ -105,7 +118,8 @@ pub fn lay_along(items: [Item], space: Int, gap: Size, justify: Justify) -> List
   claim result.size == items.size
   claim every i, item in items { item.limits.allows(result[i].length) }
   claim every i, item in items { item.shortest() <= result[i].length }
-  claim are_in_order(result, gap)
+  claim are_in_order(result, gap) and keep_rigid_lengths(items, result)
+  claim if justify is :start { are_packed(result, gap) }
   claim if items.size > 0 {
     result[0].start >= 0 and (result[items.size - 1].edge() <= space) == fits
   }
@@ -150,7 +164,7 @@ pub fn lay_along(items: [Item], space: Int, gap: Size, justify: Justify) -> List
     }
 
     invariant are_in_order(spans, gap)
-    invariant if unused == 0 {
+    invariant if unused == 0 or justify is :start {
       every k in 1..i { spans[k - 1].edge() + gap == spans[k].start }
     }
 

@@ -5,7 +5,7 @@ import ./child { Child, are_inside, reach }
 import ./line { Extent, Span, largest, least_along, share_line }
 import ./share { Item, Limits }
 import ./style { Style }
-import ./wrap { Run, are_full_lines, breaks_between, covers, wrap }
+import ./wrap { Run, are_ascending, are_full_lines, breaks_between, covers, wrap }
 
 // The children on each line are in order with the gap between them, and share its width.
 pub spec fn shares_lines(items: [Item], across: Across, room: Int, gap: Int) -> Bool {
@@ -37,6 +37,7 @@ pub fn divide_width(style: Style, items: [Item], room: Int) -> Across {
 
   claim result.spans.size == items.size
   claim is_wrapping or result.lines.size == 1
+  claim are_ascending(result.lines)
   claim if is_wrapping { are_full_lines(items, result.lines, room, style.gap) }
   claim if fits {
     shares_lines(items, result, room, style.gap) and every i, span in result.spans {

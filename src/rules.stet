@@ -150,4 +150,9 @@ pub proof fn baseline_is_first_text(nodes: Nodes, box: Frame) {
   } else {
     not has_text(box.node) and baseline(box) == box.y + box.height
   }
+
+  if box.node.fit?.first_text is some(:in_child(index)) {
+    prove box.child(index) is not none
+    sound.text_is_in_child(box.node, index, box.height)
+  }
 }

@@ -220,6 +220,10 @@ pub spec fn baseline_in(node: Node, height: Int) -> Int {
   match node.fit?.first_text {
     none => height
     some(:own(offset)) => node.style.padding.top + offset
+    some(:in_child(index)) if has_fixed_text(node) => {
+      child = node.fitted_from[index]
+      node.style.padding.top + fixed_start(node, index) + baseline_in(child, natural_height(child))
+    }
     some(:in_child(index)) => {
       spans = spans_down(node, height)
       if index >= min(spans.size, node.fitted_from.size) { return 0 }
@@ -228,6 +232,40 @@ pub spec fn baseline_in(node: Node, height: Int) -> Int {
         + baseline_in(node.fitted_from[index], spans[index].length)
     }
   }
+}
+
+// Returns where a child of a column starts, if those before it are packed at their natural heights.
+spec fn fixed_start(node: Node, index: Int) -> Int {
+  if not 0 < index <= node.fitted_from.size { return 0 }
+  fixed_start(node, index - 1) + natural_height(node.fitted_from[index - 1]) + node.style.gap
+}
+
+// Fixed text is where the box's children put it, at any height.
+pub proof fn text_is_in_child(node: Node, index: Size, height: Int) {
+  spec spans = spans_down(node, height)
+
+  require is_worked_out(node) and node.fit?.first_text is some(:in_child(own)) and own == index
+  require spans.size > 0
+
+  claim index < spans.size and index < node.fitted_from.size
+  claim baseline_in(node, height)
+    == node.style.padding.top
+      + spans[index].start
+      + baseline_in(node.fitted_from[index], spans[index].length)
+
+  fit = node.fit else return
+  widths = node.inner_widths else return
+  children_fit(node, fit, widths, height)
+  if has_fixed_text(node) { starts_are_fixed(node, spans, index) }
+}
+
+proof fn starts_are_fixed(node: Node, spans: [Span], index: Int) {
+  require 0 <= index < spans.size and spans.size == node.fitted_from.size
+  require line.are_packed(spans, node.style.gap)
+  require every i in 0..index { spans[i].length == natural_height(node.fitted_from[i]) }
+  claim spans[index].start == fixed_start(node, index)
+
+  if index > 0 { starts_are_fixed(node, spans, index - 1) }
 }
 
 // Returns where each child goes from top to bottom, or nothing if that can't be worked out.

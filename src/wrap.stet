@@ -18,6 +18,12 @@ pub spec fn covers(lines: [Run], count: Int) -> Bool {
     }
 }
 
+pub spec fn are_ascending(lines: [Run]) -> Bool {
+  every j in 0..lines.size {
+    every i in 0..j { lines[i].end <= lines[j].end }
+  }
+}
+
 // A line ends after item `i`, and before item `j`.
 pub spec fn breaks_between(lines: [Run], i: Int, j: Int) -> Bool {
   any run in lines { i < run.end <= j }
@@ -33,11 +39,12 @@ pub fn wrap(items: [Item], space: Int, gap: Size) -> List<Run> {
   }
 
   claim every i in 1..result.size { result[i - 1].end == result[i].start }
-  claim are_full_lines(items, result, space, gap)
+  claim are_full_lines(items, result, space, gap) and are_ascending(result)
 
   var runs = List<Run>(), start = 0
   while start < items.size {
     invariant if runs.size > 0 { runs[0].start == 0 and runs[runs.size - 1].end == start }
+    invariant are_ascending(runs) and every each in runs { each.end <= start }
 
     run = line_from(items, start, space, gap)
     runs.push(run)
