@@ -184,6 +184,7 @@ export fn Tree.layout(
   claim if has_true_widths(old @nodes, measure_widths) { has_true_widths(@nodes, measure_widths) }
   claim if has_true_heights(old @nodes, measure_height) { has_true_heights(@nodes, measure_height) }
 
+  // No row aligns the root, so it's fitted in the same way each time.
   claim if succeeds { @root_frame(width, height).node.fit?.needs_text == false }
 
   // The list has the root and everything inside it, and each of those boxes keeps the rules.

@@ -11,6 +11,7 @@ import ./sound {
   spans_down,
 }
 import ./style { Sizing }
+import ./wrap
 
 pub spec fn keeps_rules(box: Frame) -> Bool {
   opaque
@@ -22,6 +23,7 @@ pub spec fn keeps_rules(box: Frame) -> Bool {
     and shares_room(box)
     and fills_row(box)
     and levels_text(box)
+    and keeps_text_in_sight(box)
 }
 
 // The box isn't below its minimum or past its maximum, and its inside was fitted to this width.
@@ -124,6 +126,17 @@ spec fn levels_text(box: Frame) -> Bool {
           baseline(a) == baseline(b)
         }
       }
+    }
+  }
+}
+
+// A row never lines anything up with a baseline that's below the bottom edge of a view in it.
+spec fn keeps_text_in_sight(box: Frame) -> Bool {
+  every i in 0..box.node.children.size {
+    if box.child(i) is some(view)
+        and view.node.style.height.clips
+        and is_by_baseline(view.node, box.node.style) {
+      baseline(view) <= view.y + view.height
     }
   }
 }

@@ -29,5 +29,17 @@ pub proof fn rules_pass_inward(nodes: Nodes, box: Frame) {
     }
   }
 
+  // A child that's aligned by baseline has its text where it would be at its natural height.
+  spec downs = spans_down(node, box.height)
+  prove every i in 0..count {
+    if fit.children[i].baseline is some(own) {
+      baseline_in(node.fitted_from[i], downs[i].length) == own
+        and (own <= downs[i].length or not node.fitted_from[i].style.height.clips)
+    }
+  } by {
+    if node.style.flow is not :column { wrap.is_on_a_line(fit.across.lines, count, i) }
+  }
+
   prove levels_text(box)
+  prove keeps_text_in_sight(box)
 }
