@@ -27,7 +27,8 @@ stet release flex.stet --lib c -o out
 cc -O2 -iquote out hosts/c/demo.c out/flex_rt.c out/libflex.a -pthread -o out/demo
 out/demo 60 36
 ```
-out/flex.h describes every function and field.
+out/flex.h describes every function and field. slow/readme.sh tests those commands and the example
+below. It can take a few minutes, so `stet test --scripts` doesn't run it.
 
 ## Using it
 Compile this in the same way as the demo.
