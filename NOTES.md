@@ -1,32 +1,22 @@
 # Notes
 
 ## Open questions
-- **Should a row's natural width leave room for equal shares?** It doesn't. Two buttons that prefer
-  0 and have minimums of 20 and 70 get just those, unless the row is made wider.
-- **Should more of the caller's mistakes be refused?** README.md lists those that aren't. A random
-  tag in each id would catch one from another tree, but ids would differ from run to run. A bad enum
-  could be `bad_style` if those fields were plain numbers. Catching a callback that uses its own
-  tree would take a wrapper in C.
-- **Does anyone reorder or remove tens of thousands of siblings, one by one?** Taken to be no, so
-  children are a plain list, and the time for that grows with the square of their number.
-- **What is a "filled" row?** Taken to be a row, or one line of a wrapping row, whose boxes can
-  reach its width within their limits and weights. If they can't grow that far, `justify` says where
-  the rest of the space goes.
-- **Which wins when a maximum is below a minimum?** The minimum, since the spec promises it. The box
-  is then past its maximum, and that isn't reported as overflow.
-- **Is a shortage shared by weight alone?** Yes. CSS also scales it by each box's size, but the spec
-  speaks only of weights.
-- **Do columns wrap?** No. The spec wraps only rows, so a width never depends on a height.
+None.
 
 ## Rules that must always hold
-1. No box is squeezed below its minimum, or stretched past its maximum.
-2. Whatever doesn't fit is reported, to the pixel. Otherwise boxes stay inside their parent and off
-   each other.
-3. In a filled row, the widths and gaps add up to the parent's inner width exactly.
-4. Space is shared by weight: each box is less than a pixel from its exact share.
+1. No box is squeezed below its minimum, or stretched past its maximum. A minimum beats a maximum
+   that's below it, and that isn't reported as overflow.
+2. Whatever doesn't fit is reported, to the pixel, and what a box clips is its own overflow.
+   Otherwise boxes stay inside their parent and off each other.
+3. In a filled row, the widths and gaps add up to the parent's inner width exactly. A row, or one
+   line of a wrapping row, is *filled* if its boxes can reach its width within their limits and
+   weights. If they can't grow that far, `justify` says where the rest of the space goes.
+4. Space is shared by weight: each box is less than a pixel from its exact share. A shortage goes by
+   weight alone, whatever each box's size.
 5. Text that's aligned by baseline sits on one line at every window height, however deeply it's
    nested, unless its view hides it. A *view* is any box that clips its height.
-6. An updated layout always equals one computed from scratch.
+6. An updated layout always equals one computed from scratch, also when a change brings a view's text
+   into sight or out of it.
 7. I'm only asked to measure content that is new, has changed or has been given another width.
 
 ## Other rules that a user would notice
@@ -41,6 +31,9 @@
   or its baseline, whichever leaves it taller, and weights play no part. It never exceeds its natural
   height, which the row's natural height counts. Any other box that's aligned by baseline keeps its
   natural height.
+- A row's natural width leaves no room for equal shares. Two buttons that prefer 0 and have minimums
+  of 20 and 70 get just those, unless the row is made wider.
+- Columns don't wrap, so a width never depends on a height.
 - Across its line, a box that isn't stretched has its natural size, or less if the line is thinner.
   Weights play no part there, and stretching ignores the preferred size.
 - Centering and `space_between` round toward the start.
@@ -60,3 +53,6 @@
 - A content box ignores the style's fields for children.
 - Content remembers its height at one width, so going back to an earlier width asks again.
 - If a measurement is out of range, the good answers before it are kept, and aren't asked for again.
+- Children are a plain list, so the time to reorder or remove siblings one by one grows with the
+  square of their number.
+- Avoiding the mistakes that README.md lists as undetected is the caller's duty.
