@@ -121,8 +121,11 @@ whatever calls came before. `Tree.layout` claims them, and src/rules.stet spells
 - A wrapping row starts a new line just when the next box won't fit at its natural width.
 - Along its line, each box is less than a pixel from its exact share by weight. That holds at any
   rate that makes the exact shares add up. That such a rate always exists is only tested.
-- On each line of a row, the boxes that are aligned by baseline have their first texts level. Each
-  keeps its natural height, and stays inside the row and clear of its other lines.
+- On each line of a row, the boxes that are aligned by baseline have their first texts level, apart
+  from a view that has no text or hides it. Each stays inside the row and clear of its other lines.
+  A box's first text is the one that NOTES.md describes.
+- Each of those keeps its natural height, unless it's a view whose text can't move. That one is no
+  taller than that, and no view among them cuts off its baseline.
 
 These are **proved** of edits and updates.
 - An updated layout equals one from scratch. More exactly, two trees with the same boxes, ids and
@@ -144,6 +147,8 @@ panic.
 These are only **tested**, on random dialogs against a plain model, and by examples:
 - The natural size of a row or column, a box's size across its line (such as that `stretch` fills
   it), where `justify` and the other alignments put a box, and how lines share a row's height.
+- A view that's aligned by baseline loses just enough height to fit, and one with no text goes to
+  the start of its line.
 - The only content measured is what's new, has changed or has another width. That's checked after
   random edits, mixed with refused ones, failed measurements and calls of `widths`. So is the
   equality with a fresh layout, with callbacks that keep a log and a tree that has other ids.
