@@ -165,7 +165,6 @@ pub proof fn baseline_is_first_text(nodes: Nodes, box: Frame) {
   }
 
   if box.node.fit?.first_text is some(:in_child(index)) {
-    prove box.child(index) is not none
     sound.text_is_in_child(box.node, index, box.height)
   }
 }

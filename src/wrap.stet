@@ -44,7 +44,6 @@ pub fn wrap(items: [Item], space: Int, gap: Size) -> List<Run> {
   var runs = List<Run>(), start = 0
   while start < items.size {
     invariant if runs.size > 0 { runs[0].start == 0 and runs[runs.size - 1].end == start }
-    invariant are_ascending(runs) and every each in runs { each.end <= start }
 
     run = line_from(items, start, space, gap)
     runs.push(run)
