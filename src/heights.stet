@@ -195,7 +195,7 @@ fn has_text(nodes: Nodes, id: NodeId) -> Bool {
 }
 
 // Returns how far a box's first line of text is below its top, when the box has its natural height.
-// A view has no text if that's below its bottom edge.
+// A view has no text if that's below its bottom edge. The box's fit has to have `needs_text`.
 fn baseline_of(nodes: Nodes, id: NodeId) -> Int? {
   proved require is_sound(nodes) and nodes.has(id)
   claim (result is not none) == sound.has_text(nodes.at(id))

@@ -155,7 +155,7 @@ pub proof fn baseline_is_first_text(nodes: Nodes, box: Frame) {
   claim if box.node.content?.known_height?.answer.baseline is some(offset) {
     baseline(box) == box.inner_y() + offset and box.node.fit?.first_text == some(:own(offset))
   } else if any child in children { has_text(child) } {
-    any j in 0..children.size {
+    box.node.fit?.first_text is not none and any j in 0..children.size {
       has_first_text(box.node.style, box.node.fit?.across.lines else [], children, j)
         and box.child(j) is some(first)
         and baseline(box) == baseline(first)

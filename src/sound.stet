@@ -215,7 +215,8 @@ pub spec fn has_fixed_text(node: Node) -> Bool {
 spec fn has_no_weights(style: Style) -> Bool { style.grow == 0 and style.shrink == 0 }
 
 // Returns how far the first text in a box is below its top, however deeply that text is nested, if
-// the box is `height` tall. With no text, that's its bottom edge.
+// the box is `height` tall. With no text, that's its bottom edge. Fixed text is found without the
+// height, and `text_is_in_child` proves that this comes to the same.
 pub spec fn baseline_in(node: Node, height: Int) -> Int {
   match node.fit?.first_text {
     none => height
