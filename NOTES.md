@@ -5,7 +5,8 @@ None.
 
 ## Rules that must always hold
 1. No box is squeezed below its minimum, or stretched past its maximum. A minimum beats a maximum
-   that's below it, and that isn't reported as overflow.
+   that's below it, also that of another member of its width group, and that isn't reported as
+   overflow.
 2. Whatever doesn't fit is reported, to the pixel, and what a box clips is its own overflow.
    Otherwise boxes stay inside their parent and off each other.
 3. In a filled row, the widths and gaps add up to the parent's inner width exactly. A row, or one
@@ -17,7 +18,10 @@ None.
    nested, unless its view hides it. A *view* is any box that clips its height.
 6. An updated layout always equals one computed from scratch, also when a change brings a view's text
    into sight or out of it.
-7. I'm only asked to measure content that is new, has changed or has been given another width.
+7. I'm only asked to measure content that is new, has changed or ends up with another width, and
+   never at a trial width.
+8. In every layout, the members of a width group have exactly the same width, and none is below its
+   own minimum. The root is never a member, and no member is inside another.
 
 ## Other rules that a user would notice
 - Along a row or column, a box's exact share is its preferred size plus or minus its weight times a
@@ -33,6 +37,20 @@ None.
   natural height.
 - A row's natural width leaves no room for equal shares. Two buttons that prefer 0 and have minimums
   of 20 and 70 get just those, unless the row is made wider.
+- A group's widths come from those that each member would have by itself, padding included. Its
+  *full* width is the largest natural width, cut down to the smallest maximum, but never below the
+  largest minimum. Its *least* width is the largest of each member's minimum if it has a shrink, and
+  otherwise its natural width, or the full width if that's less.
+- The boxes around a member treat its group's width as its minimum, preferred and maximum width.
+- Every group starts at its least width. From the lowest number up, each then gets the most whole
+  pixels, up to its full width, that keep the root's minimum within the window, and the minimum of
+  each box around a member within that box's maximum. A limit that's already passed with every group
+  at its least may be passed by that much and no more.
+- A box that clips its width doesn't narrow the groups inside it. But if it has no shrink, a row's
+  minimum counts it at its natural width, so the window or a maximum around it still can.
+- The dialog's minimum width counts every group at its least. Its natural width is what a layout
+  with no window width gives the root.
+- An edit gets `misplaced_member` only if no other failure applies.
 - Columns don't wrap, so a width never depends on a height.
 - Across its line, a box that isn't stretched has its natural size, or less if the line is thinner.
   Weights play no part there, and stretching ignores the preferred size.
