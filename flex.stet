@@ -9,6 +9,7 @@ import ./src/content { Content, Height, LayoutProblem }
 import ./src/frames { Frame, show }
 import ./src/heights
 import ./src/line { Extent }
+import ./src/members { has_member, is_in_member }
 import ./src/node { BoxId, Node, NodeId, Nodes, invalidate, remove_subtree, subtree }
 import ./src/place { Overflow, Placed, Rect, place }
 import ./src/rules { keeps_rules }
@@ -30,6 +31,8 @@ pub type Problem =
   | inside_itself
   // The position is negative, or past the end of the parent's other children.
   | bad_position
+  // The root would be a member of a width group, or one member would be inside another.
+  | misplaced_member
 
 pub data Layout {
   // Every box, in drawing order. The root is first, and each parent comes before its children.
@@ -59,7 +62,7 @@ export fn Tree.root(self) -> BoxId { BoxId(@root_id) }
 // Adds a row or a column as the last child of `parent`. If it's left empty, it's a spacer.
 export fn Tree.add_box(edit self, parent: BoxId, style: Style) -> BoxId fails Problem {
   claim if fails { identical(self, old self) }
-  claim succeeds == ((old self).can_be_parent(parent) and style.is_valid())
+  claim succeeds == ((old self).can_be_parent(parent, style) and style.is_valid())
   claim if succeeds { @has_added(old self, result, parent, style, none) }
 
   @add(parent, Node { style })
@@ -70,7 +73,7 @@ export fn Tree.add_box(edit self, parent: BoxId, style: Style) -> BoxId fails Pr
 export fn Tree.add_content(edit self, parent: BoxId, widget: u64, style: Style) -> BoxId
     fails Problem {
   claim if fails { identical(self, old self) }
-  claim succeeds == ((old self).can_be_parent(parent) and style.is_valid())
+  claim succeeds == ((old self).can_be_parent(parent, style) and style.is_valid())
   claim if succeeds { @has_added(old self, result, parent, style, widget) }
 
   @add(parent, Node { style, content: Content(widget) })
@@ -80,11 +83,16 @@ export fn Tree.style(self, box: BoxId) -> Style fails Problem { @nodes.at(@find(
 
 export fn Tree.set_style(edit self, box: BoxId, style: Style) fails Problem {
   claim if fails { identical(self, old self) }
-  claim succeeds == ((old self).node_of(box) is not none and style.is_valid())
+  claim succeeds == ((old self).can_have_style(box, style) and style.is_valid())
   claim if succeeds { @node_of(box)?.style == style }
 
   id = @find(box)
   if not style.is_valid() { fail :bad_style }
+  is_joining = style.is_member() and not @nodes.at(id).style.is_member()
+  if is_joining and (id == @root_id or is_in_member(@nodes, id) or has_member(@nodes, id)) {
+    fail :misplaced_member
+  }
+
   invalidate(edit @nodes, id)
   @nodes.at(id).style = style
 }
@@ -135,6 +143,8 @@ export fn Tree.move(edit self, box: BoxId, parent: BoxId, position: Int) fails P
   if not 0 <= position <= @nodes.at(parent_id).children.count(child => child != id) {
     fail :bad_position
   }
+
+  if is_in_member(@nodes, parent_id) and has_member(@nodes, id) { fail :misplaced_member }
 
   @detach(id)
   @attach(id, parent_id, position)
@@ -225,8 +235,19 @@ export fn Tree.layout(
 
 spec fn Tree.node_of(self, box: BoxId) -> Node? { @nodes.get(try box.node_id()) }
 
-spec fn Tree.can_be_parent(self, box: BoxId) -> Bool {
-  @node_of(box) is some(node) and node.content is none
+spec fn Tree.can_be_parent(self, box: BoxId, child: Style) -> Bool {
+  id = box.node_id() else return false
+  @node_of(box) is some(node)
+    and node.content is none
+    and not (child.width_group != 0 and members.any_around(@nodes, id))
+}
+
+spec fn Tree.can_have_style(self, box: BoxId, style: Style) -> Bool {
+  id = box.node_id() else return false
+  node = @node_of(box) else return false
+  if style.width_group != 0 and node.style.width_group == 0 {
+    id != @root_id and not members.any_around(@nodes, id) and not members.any_inside(@nodes, id)
+  }
 }
 
 // The box is new, and is the last child of `parent`.
@@ -309,6 +330,7 @@ fn Tree.add(edit self, parent: BoxId, take node: Node) -> BoxId fails Problem {
 
   parent_id = @find_parent(parent)
   if not node.style.is_valid() { fail :bad_style }
+  if node.style.is_member() and is_in_member(@nodes, parent_id) { fail :misplaced_member }
 
   id = @nodes.add(node)
   @attach(id, parent_id, @nodes.at(parent_id).children.size)

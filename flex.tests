@@ -70,6 +70,7 @@ test "a style with a number out of range is refused" {
     Style { shrink: bad },
     Style { gap: bad },
     Style { line_gap: bad },
+    Style { width_group: bad },
   ]
 
   var tree = Tree.new()

@@ -40,7 +40,7 @@ pub data Style {
   // Overrides the parent's `align` for this box.
   align_self: Align? = none,
 
-  // This and the fields after it are about the box's children.
+  // This and the next four fields are about the box's children.
   flow: Flow = :column,
   // The space between one child and the next.
   gap: Int = 0,
@@ -48,14 +48,20 @@ pub data Style {
   line_gap: Int = 0,
   justify: Justify = :start,
   align: Align = :stretch,
+
+  // Boxes with the same number here are a group's members, and share one width wherever they are in
+  // the tree. Zero means none. The root can't be a member, and no member can be inside another.
+  width_group: Int = 0,
 }
+
+pub fn Style.is_member(self) -> Bool { @width_group != 0 }
 
 // Returns true if every number is from 0 to max_number.
 pub fn Style.is_valid(self) -> Bool {
   Edges { left, top, right, bottom } = @padding
   @width.is_valid()
     and @height.is_valid()
-    and [left, top, right, bottom, @grow, @shrink, @gap, @line_gap].all(is_in_range)
+    and [left, top, right, bottom, @grow, @shrink, @gap, @line_gap, @width_group].all(is_in_range)
 }
 
 fn Sizing.is_valid(self) -> Bool { [@min, @preferred else 0, @max else 0].all(is_in_range) }

@@ -189,6 +189,9 @@ fn Session.make_mistake(edit self, edit rng: Rng) {
       expect tree.move(box, root, -1) fails :bad_position
       expect tree.move(box, root, others + 1) fails :bad_position
     }
+    :misplaced_member => {
+      expect tree.set_style(root, Style { ..style, width_group: 1 }) fails :misplaced_member
+    }
   }
 
   expect @dialog.layout(-1, none) fails :bad_size
