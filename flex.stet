@@ -7,6 +7,7 @@ import ./src/answers {
 }
 import ./src/content { Content, Height, LayoutProblem }
 import ./src/frames { Frame, show }
+import ./src/groups
 import ./src/heights
 import ./src/line { Extent }
 import ./src/members { has_member, is_in_member }
@@ -174,6 +175,7 @@ export fn Tree.widths(edit self, measure_widths: fn(widget: u64) -> Extent) -> E
   }
 
   widths.measure(edit @nodes, @root_id, measure_widths)
+  groups.settle(edit @nodes, @root_id, measure_widths)
   limits = @nodes.at(@root_id).width_limits()
   Extent { min: limits.min, natural: limits.natural() }
 }
@@ -218,6 +220,7 @@ export fn Tree.layout(
   if not (is_in_range(width else 0) and is_in_range(height else 0)) { fail :bad_size }
 
   widths.measure(edit @nodes, @root_id, measure_widths)
+  groups.settle(edit @nodes, @root_id, measure_widths)
   across = @nodes.at(@root_id).width_limits()
   root_width = across.nearest(width else across.preferred)
 

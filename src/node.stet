@@ -33,6 +33,10 @@ pub data Node {
 
   // What its content or its children need, not counting its padding.
   inner_widths: Extent? = none,
+  // Some box inside it is a member of a width group. That's found out along with `inner_widths`.
+  holds_members: Bool = false,
+  // A member's width, once its group has been given one.
+  group_width: Int? = none,
   fit: Fit? = none,
 
   // Its children as they were when `inner_widths` was worked out.
@@ -82,6 +86,7 @@ pub fn invalidate(edit nodes: Nodes, id: NodeId) {
 
     edit node = nodes.at(at)
     node.inner_widths = none
+    node.group_width = none
     node.fit = none
     next = node.parent
   }
@@ -178,8 +183,16 @@ pub fn Node.fitted(self) -> read Fit { @fit else panic("a box is fitted before i
 
 pub fn Node.is_view(self) -> Bool { @style.height.clips }
 
+// Returns true if the box's widths can depend on a group's.
+pub fn Node.follows_groups(self) -> Bool { @style.is_member() or @holds_members }
+
 pub fn Node.width_limits(self) -> Limits {
-  limits(@style.width, @style.padding.horizontal(), @widths())
+  if @group_width is some(width) { Limits.exactly(width) } else { own_limits(@style, @widths()) }
+}
+
+// Returns the limits that a box's width has by itself, whether or not it's in a group.
+pub fn own_limits(style: Style, inner: Extent) -> Limits {
+  limits(style.width, style.padding.horizontal(), inner)
 }
 
 pub fn Node.height_limits(self) -> Limits {

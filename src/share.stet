@@ -7,6 +7,10 @@ part proofs/share
 pub data Limits { min: Int = 0, preferred: Int = 0, max: Int? = none }
   where min >= 0 and min <= (max else min)
 
+pub fn Limits.exactly(length: Int) -> Limits {
+  Limits { min: length, preferred: length, max: length }
+}
+
 // Returns the allowed length that's nearest to `length`.
 pub fn Limits.nearest(self, length: Int) -> Int {
   claim @allows(result)

@@ -24,6 +24,7 @@ pub fn measure(edit nodes: Nodes, root: NodeId, measure_content: fn(u64) -> Exte
     invariant stale[..at].has(root) or nodes.at(root).inner_widths is not none
 
     seen = children(nodes, nodes.at(id))
+    holds_members = nodes.at(id).children.any(child => nodes.at(child).follows_groups())
     edit node = nodes.at(id)
     node.inner_widths = if edit node.content is some(content) {
       content.widths(measure_content)
@@ -31,6 +32,7 @@ pub fn measure(edit nodes: Nodes, root: NodeId, measure_content: fn(u64) -> Exte
       arrange.widths(node.style, seen)
     }
 
+    node.holds_members = holds_members
     node.measured_from = proof_only(seen)
   }
 }

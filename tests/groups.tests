@@ -1,8 +1,9 @@
 // Boxes that share one width.
 
+import ../flex { Layout }
 import ../src/node { BoxId }
-import ../src/style { Sizing, Style }
-import ./dialog { Asked, Dialog, Widget }
+import ../src/style { Edges, Sizing, Style }
+import ./dialog { Asked, Dialog, Widget, content_rects }
 
 const label = Style { width_group: 1, shrink: 1 }
 const form_row = Style { flow: :row, gap: 8, align: :baseline }
@@ -28,6 +29,76 @@ fn new_form() -> (Dialog, Form) {
   var dialog = Dialog(Style {})
   form = add_form(edit dialog, dialog.root())
   (dialog, form)
+}
+
+// Returns the width of each widget's box, in drawing order.
+fn widths(layout: Layout) -> List<Int> { content_rects(layout).map(rect => rect.2) }
+
+fn label_heights(layout: Layout) -> List<Int> { [0, 2, 4].map(i => content_rects(layout)[i].3) }
+
+// Every label is this wide, and every field starts a gap after it.
+fn expect_lined_up(layout: Layout, label_width: Int, field_width: Int) {
+  for i, (x, _, width, _) in content_rects(layout) {
+    expect (x, width) == if i % 2 == 0 { (0, label_width) } else { (label_width + 8, field_width) }
+  }
+}
+
+test "a form's fields line up after its widest label" {
+  var (dialog, _) = new_form()
+  expect_lined_up(dialog.layout(300, none), 90, 202)
+  expect dialog.widths().natural == 158
+}
+
+test "a group follows its members, and only what changes is measured" {
+  var (dialog, form) = new_form()
+  before = dialog.layout(300, none)
+  dialog.change(form.labels[0], 0, text(5))
+  expect dialog.layout(300, none) == before and dialog.asked == Asked { widths: [0], heights: [0] }
+
+  dialog.change(form.labels[1], 2, text(2))
+  expect_lined_up(dialog.layout(300, none), 60, 232)
+  expect dialog.asked == Asked { widths: [2], heights: [0, 1, 2, 3, 4, 5] }
+
+  dialog.tree.remove(form.rows[2])
+  expect_lined_up(dialog.layout(300, none), 50, 242)
+}
+
+test "one member's maximum holds its group, unless another's minimum beats it" {
+  var (dialog, form) = new_form()
+  dialog.tree.set_style(form.labels[0], Style { ..label, width: Sizing { max: 70 } })
+  expect_lined_up(dialog.layout(300, none), 70, 222)
+  expect label_heights(dialog.layout(300, none)) == [16, 32, 16]
+
+  dialog.tree.set_style(form.labels[2], Style { ..label, width: Sizing { min: 80 } })
+  expect_lined_up(dialog.layout(300, none), 80, 212)
+}
+
+fn buttons() -> Dialog {
+  var dialog = Dialog(Style { flow: :wrapping_row, gap: 8 })
+  button = Style { ..label, grow: 1, padding: Edges { left: 5, right: 5 } }
+  for words in [2, 7, 4] { _ = dialog.add(dialog.root(), text(words), button) }
+  dialog
+}
+
+test "members don't grow, and a row wraps by their group's width" {
+  var dialog = buttons()
+  expect dialog.widths().natural == 256
+  expect content_rects(dialog.layout(400, none))
+    == [(0, 0, 80, 16), (88, 0, 80, 16), (176, 0, 80, 16)]
+  expect content_rects(dialog.layout(200, none))
+    == [(0, 0, 80, 16), (88, 0, 80, 16), (0, 16, 80, 16)]
+}
+
+test "a member isn't stretched across, and its contents are laid out in its group's width" {
+  var dialog = Dialog(Style {})
+  _ = dialog.add(dialog.root(), text(9), label)
+  row = dialog.tree.add_box(dialog.root(), Style { ..label, flow: :row })
+  first = dialog.add(row, text(2))
+  _ = dialog.add(row, text(1), Style { grow: 1 })
+  expect widths(dialog.layout(300, none)) == [90, 20, 70]
+
+  dialog.change(first, 1, text(11))
+  expect widths(dialog.layout(300, none)) == [120, 110, 10]
 }
 
 test "the root can't be a member, and no member can be inside another" {
