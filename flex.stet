@@ -12,6 +12,7 @@ import ./src/heights
 import ./src/line { Extent }
 import ./src/members { has_member, is_in_member }
 import ./src/node { BoxId, Node, NodeId, Nodes, invalidate, remove_subtree, subtree }
+import ./src/outline
 import ./src/place { Overflow, Placed, Rect, place }
 import ./src/rules { keeps_rules }
 import ./src/sound { are_same_dialog, is_root, is_sound, least_length }
@@ -40,7 +41,8 @@ pub data Layout {
   boxes: List<Placed>,
   // How far the root reaches past the window.
   overflow: Overflow,
-  // The least that the root can be. Its height is for the width that it has now.
+  // The least that the root can be. Its width counts every group at its least, and its height is
+  // for the widths in this layout.
   min_width: Int,
   min_height: Int,
 }
@@ -164,7 +166,8 @@ export fn Tree.remove(edit self, box: BoxId) fails Problem {
   remove_subtree(edit @nodes, id)
 }
 
-// Returns the narrowest that the root can be, and its width if nothing grows or shrinks.
+// Returns the narrowest that the root can be, with every group at its least, and the width that it
+// gets from a layout with no window width.
 export fn Tree.widths(edit self, measure_widths: fn(widget: u64) -> Extent) -> Extent
     fails LayoutProblem {
   claim are_same_dialog(old @nodes, @nodes) and @root_id == old @root_id
@@ -175,9 +178,9 @@ export fn Tree.widths(edit self, measure_widths: fn(widget: u64) -> Extent) -> E
   }
 
   widths.measure(edit @nodes, @root_id, measure_widths)
-  groups.settle(edit @nodes, @root_id, measure_widths)
-  limits = @nodes.at(@root_id).width_limits()
-  Extent { min: limits.min, natural: limits.natural() }
+  parts = outline.parts_of(@nodes, @root_id)
+  min_width = groups.settle(edit @nodes, @root_id, parts, none, measure_widths)
+  Extent { min: min_width, natural: @nodes.at(@root_id).width_limits().natural() }
 }
 
 // Lays the boxes out in a window. If its width or height is none, the root takes its natural one.
@@ -220,7 +223,8 @@ export fn Tree.layout(
   if not (is_in_range(width else 0) and is_in_range(height else 0)) { fail :bad_size }
 
   widths.measure(edit @nodes, @root_id, measure_widths)
-  groups.settle(edit @nodes, @root_id, measure_widths)
+  parts = outline.parts_of(@nodes, @root_id)
+  min_width = groups.settle(edit @nodes, @root_id, parts, width, measure_widths)
   across = @nodes.at(@root_id).width_limits()
   root_width = across.nearest(width else across.preferred)
 
@@ -231,7 +235,7 @@ export fn Tree.layout(
   Layout {
     boxes: place(@nodes, @root_id, Rect { x: 0, y: 0, width: root_width, height: root_height }),
     overflow: Overflow { right: excess(root_width, width), bottom: excess(root_height, height) },
-    min_width: across.min,
+    min_width,
     min_height: down.min,
   }
 }

@@ -2,24 +2,33 @@
 
 import ./content { LayoutProblem }
 import ./line { Extent }
-import ./node { NodeId, Nodes, invalidate, subtree }
-import ./plan { Part, Plan }
+import ./node { NodeId, Nodes, invalidate }
+import ./outline { Part }
+import ./plan { Plan }
 import ./widths
 
-// The widths have to have been measured, so `measure_content` isn't asked anything.
-pub fn settle(edit nodes: Nodes, root: NodeId, measure_content: fn(u64) -> Extent)
-    fails LayoutProblem {
-  if not nodes.at(root).holds_members { return }
+// Returns the root's minimum width with every group at its least. The widths have to have been
+// measured, so `measure_content` isn't asked anything.
+pub fn settle(
+  edit nodes: Nodes,
+  root: NodeId,
+  parts: [Part],
+  window: Int?,
+  measure_content: fn(u64) -> Extent,
+) -> Int fails LayoutProblem {
+  if parts.is_empty() { return nodes.at(root).width_limits().min }
 
-  parts = outline(nodes, root)
-  give_widths(edit nodes, parts, Plan(parts))
+  chosen = Plan(parts, window)
+  give_widths(edit nodes, parts, chosen)
   widths.measure(edit nodes, root, measure_content)
-}
 
-// Returns the members and the boxes around them, each after its parent.
-fn outline(nodes: Nodes, root: NodeId) -> List<Part> {
-  subtree(nodes, root, node => node.follows_groups())
-    .map(id => Part { id, style: nodes.at(id).style, inner: nodes.at(id).widths() })
+  // A plan adds up widths in its own way, so this checks it against the tree's.
+  needed = nodes.at(root).width_limits().min
+  if not chosen.min_width <= needed <= max(window else needed, chosen.min_width) {
+    panic("groups only make the root overflow when they're at their least")
+  }
+
+  chosen.min_width
 }
 
 fn give_widths(edit nodes: Nodes, parts: [Part], chosen: Plan) {

@@ -1,6 +1,7 @@
 // Boxes that share one width.
 
 import ../flex { Layout }
+import ../src/line { Extent }
 import ../src/node { BoxId }
 import ../src/style { Edges, Sizing, Style }
 import ./dialog { Asked, Dialog, Widget, content_rects }
@@ -46,7 +47,27 @@ fn expect_lined_up(layout: Layout, label_width: Int, field_width: Int) {
 test "a form's fields line up after its widest label" {
   var (dialog, _) = new_form()
   expect_lined_up(dialog.layout(300, none), 90, 202)
-  expect dialog.widths().natural == 158
+  expect dialog.layout(300, none).min_width == 78
+  expect dialog.widths() == Extent { min: 78, natural: 158 }
+}
+
+test "labels narrow when they must, and are only measured at the width that they end up with" {
+  var (dialog, form) = new_form()
+  narrow = dialog.layout(120, none)
+  expect_lined_up(narrow, 52, 60)
+  expect label_heights(narrow) == [16, 32, 32] and narrow.overflow.right == 0
+  expect dialog.asked == Asked { widths: [0, 1, 2, 3, 4, 5], heights: [0, 1, 2, 3, 4, 5] }
+
+  expect dialog.widths() == Extent { min: 78, natural: 158 } and dialog.asked == Asked {}
+  expect dialog.layout(120, none) == narrow and dialog.asked == Asked {}
+
+  expect_lined_up(dialog.layout(50, none), 10, 60)
+  expect dialog.layout(50, none).overflow.right == 28
+
+  dialog.tree.set_style(form.labels[2], Style { ..label, shrink: 0 })
+  rigid = dialog.layout(100, none)
+  expect_lined_up(rigid, 60, 60)
+  expect rigid.min_width == 128 and rigid.overflow.right == 28
 }
 
 test "a group follows its members, and only what changes is measured" {
@@ -87,6 +108,59 @@ test "members don't grow, and a row wraps by their group's width" {
     == [(0, 0, 80, 16), (88, 0, 80, 16), (176, 0, 80, 16)]
   expect content_rects(dialog.layout(200, none))
     == [(0, 0, 80, 16), (88, 0, 80, 16), (0, 16, 80, 16)]
+  expect content_rects(dialog.layout(60, none))
+    == [(0, 0, 60, 16), (0, 16, 60, 32), (0, 48, 60, 16)]
+}
+
+test "a group with a lower number gets its width first" {
+  var dialog = Dialog(Style {})
+  for (first, second) in [(8, 3), (2, 6)] {
+    row = dialog.tree.add_box(dialog.root(), Style { flow: :row })
+    _ = dialog.add(row, text(first), label)
+    _ = dialog.add(row, text(second), Style { ..label, width_group: 2 })
+  }
+
+  _ = dialog.add(dialog.root(), text(5), Style { ..label, width_group: 3 })
+  expect widths(dialog.layout(200, none)) == [80, 60, 80, 60, 50]
+  expect widths(dialog.layout(110, none)) == [80, 30, 80, 30, 50]
+  expect widths(dialog.layout(70, none)) == [60, 10, 60, 10, 50]
+}
+
+test "members in one row leave a pixel over rather than differ" {
+  var dialog = Dialog(Style { flow: :row })
+  for words in [8, 3] { _ = dialog.add(dialog.root(), text(words), label) }
+  expect dialog.layout(101, none).boxes.map(box => box.rect.width) == [101, 50, 50]
+}
+
+test "a box's maximum narrows the groups inside it, unless it clips" {
+  var dialog = Dialog(Style {})
+  column = dialog.tree.add_box(dialog.root(), Style { width: Sizing { max: 130 } })
+  _ = add_form(edit dialog, column)
+  layout = dialog.layout(each(300, none), none)
+  expect layout.boxes[1].rect.width == 130
+  expect_lined_up(layout, 62, 60)
+  expect dialog.widths() == Extent { min: 78, natural: 130 }
+
+  dialog.tree.set_style(column, Style { width: Sizing { max: 130, clips: true } })
+  expect_lined_up(dialog.layout(300, none), 90, 60)
+  expect dialog.layout(300, none).boxes[1].overflow.right == 28
+}
+
+test "a limit that's already passed may be passed by that much and no more" {
+  (most, window): (Int?, Int) = each((50, 300), (none, 50))
+  var dialog = Dialog(Style { width: Sizing { max: most } })
+  _ = add_form(edit dialog, dialog.root())
+  _ = dialog.tree.add_box(dialog.root(), Style { width: Sizing { min: 100 } })
+  expect_lined_up(dialog.layout(window, none), 32, 60)
+}
+
+test "the window narrows a group inside a clipping box only if that box can't shrink" {
+  (shrink, label_width) = each((1, 90), (0, 52))
+  var dialog = Dialog(Style { flow: :row })
+  view = dialog.tree.add_box(dialog.root(), Style { width: Sizing { clips: true }, shrink })
+  _ = add_form(edit dialog, view)
+  expect_lined_up(dialog.layout(120, none), label_width, 60)
+  expect dialog.layout(120, none).overflow.right == 0
 }
 
 test "a member isn't stretched across, and its contents are laid out in its group's width" {
