@@ -2,7 +2,7 @@
 // It recurses, remembers nothing, and finds shares by bisection.
 
 import random
-import ../src/line { Align, Justify }
+import ../src/line { Align, Extent, Justify }
 import ../src/style { Sizing }
 import ./sketch { Sketch, random_sketch, random_window }
 
@@ -21,13 +21,26 @@ test "the library agrees with a plain model on forms" (seed: u64) {
   }
 }
 
-fn compare(sketch: Sketch, width: Int?, height: Int?) {
+test "the library agrees with a plain model on width groups" (seed: u64) {
+  var rng = random.new(seed)
+  sketch = random_sketch(edit rng, 2).with_groups(edit rng)
+  least = width_range(sketch.pinned(least_widths(sketch))).least
+  natural = width_range(sketch.pinned(group_widths(sketch, none))).natural()
+  var dialog = sketch.build()
+  expect dialog.widths() == Extent { min: least, natural }
+
+  compare(sketch, random_window(edit rng), random_window(edit rng))
+  compare(sketch, least + rng.below(40), random_window(edit rng))
+}
+
+fn compare(grouped: Sketch, width: Int?, height: Int?) {
+  sketch = grouped.pinned(group_widths(grouped, width))
   widths = width_range(sketch)
   root_width = widths.hold(width else widths.preferred)
   heights = height_range(sketch, root_width)
   expected = arrange(sketch, root_width, heights.hold(height else heights.preferred))
 
-  var dialog = sketch.build()
+  var dialog = grouped.build()
   layout = dialog.layout(width, height)
   actual = layout.boxes.map(box => Frame {
     x: box.rect.x,
@@ -38,6 +51,7 @@ fn compare(sketch: Sketch, width: Int?, height: Int?) {
   })
 
   expect actual == expected and layout.min_height == heights.least
+  expect layout.min_width == width_range(grouped.pinned(least_widths(grouped))).least
 }
 
 const unlimited = 1_000_000
@@ -146,6 +160,58 @@ fn inner_widths(box: Sketch) -> Range {
 }
 
 fn width_range(box: Sketch) -> Range { outer(box, box.style.width, sides(box), inner_widths(box)) }
+
+data Group { number: Int, least: Int, full: Int }
+
+fn groups_of(root: Sketch) -> List<Group> {
+  members = root.boxes().filter(box => box.style.width_group != 0)
+  Set.of(members.map(box => box.style.width_group)).keys().sorted().map(number => {
+    ranges = members.filter(box => box.style.width_group == number).map(width_range)
+    smallest_most = ranges.map(range => range.most).min() else unlimited
+    cut_down = min(largest(ranges.map(range => range.natural())), smallest_most)
+    full = max(cut_down, largest(ranges.map(range => range.least)))
+    Group { number, least: min(largest(ranges.map(range => range.smallest())), full), full }
+  })
+}
+
+fn least_widths(root: Sketch) -> Map<Int, Int> {
+  Map.of(groups_of(root), group => (group.number, group.least))
+}
+
+// Tries every width from the full one down, so it doesn't rely on narrower ones fitting better.
+fn group_widths(root: Sketch, window: Int?) -> Map<Int, Int> {
+  var widths = least_widths(root)
+  allowed = excesses(root, widths, window)
+  for group in groups_of(root) {
+    for width in reverse group.least..group.full + 1 {
+      widths[group.number] = width
+      passed = excesses(root, widths, window)
+      if List.filled_by(passed.size, i => passed[i] <= allowed[i]).all(is_ok => is_ok) { break }
+    }
+  }
+
+  widths
+}
+
+// Returns how far the window is passed, and then the maximum of each box around a member.
+fn excesses(root: Sketch, widths: Map<Int, Int>, window: Int?) -> List<Int> {
+  pinned = root.pinned(widths)
+  [excess(pinned, window)] + past_maximums(root, pinned)
+}
+
+fn past_maximums(box: Sketch, pinned: Sketch) -> List<Int> {
+  var passed = List<Int>()
+  for i, child in box.children { passed.append(past_maximums(child, pinned.children[i])) }
+  if passed.size > 0 or box.children.any(child => child.style.width_group != 0) {
+    passed.push(excess(pinned, box.style.width.max))
+  }
+
+  passed
+}
+
+fn excess(box: Sketch, limit: Int?) -> Int {
+  if limit is some(most) { max(width_range(box).least - most, 0) } else { 0 }
+}
 
 fn height_range(box: Sketch, width: Int) -> Range {
   outer(box, box.style.height, ends(box), inner_heights(box, width, lines_of(box, width)))

@@ -1,6 +1,7 @@
 // Checks the rules in NOTES.md on random dialogs, from the rectangles alone.
 
 import random
+import ../flex { Layout }
 import ../src/place { Placed, Rect }
 import ../src/style { Sizing, Style, max_number }
 import ./sketch { Sketch, extreme, random_sketch, random_window }
@@ -34,11 +35,52 @@ test "random dialogs keep the rules with the largest numbers" (seed: u64) {
   }
 }
 
+test "random dialogs with width groups keep the rules" (seed: u64) {
+  var rng = random.new(seed)
+  for _ in 0..5 {
+    sketch = random_sketch(edit rng, 3).with_groups(edit rng)
+    check_dialog(sketch, random_window(edit rng), random_window(edit rng))
+  }
+}
+
+// A group may then be wider than any style can say, so its members can't be pinned for `check`.
+test "members share a width with the largest numbers" (seed: u64) {
+  var rng = random.new(seed)
+  for _ in 0..5 {
+    sketch = random_sketch(edit rng, 3).with_groups(edit rng).with_extremes(edit rng)
+    width = random_window(edit rng).map(length => extreme(length, edit rng))
+    var dialog = sketch.build()
+    layout = dialog.layout(width, none)
+    _ = check_members(sketch, layout.boxes)
+    check_window(layout, width, none)
+  }
+}
+
 fn check_dialog(sketch: Sketch, width: Int?, height: Int?) {
   var dialog = sketch.build()
   layout = dialog.layout(width, height)
-  expect check(sketch, layout.boxes) == layout.boxes.size
+  group_widths = check_members(sketch, layout.boxes)
+  expect check(sketch.pinned(group_widths), layout.boxes) == layout.boxes.size
+  check_window(layout, width, height)
+}
 
+// Checks that each group has one width, which squeezes none of its members, and returns those.
+fn check_members(sketch: Sketch, boxes: [Placed]) -> Map<Int, Int> {
+  var widths = Map<Int, Int>()
+  for i, box in sketch.boxes() {
+    if box.style.width_group == 0 { continue }
+    width = boxes[i].rect.width
+    var alone = Sketch { style: Style {}, children: [box] }
+    alone.children[0].style.width_group = 0
+    var dialog = alone.build()
+    expect width >= dialog.widths().min
+    expect widths.get_or_insert(box.style.width_group, width) == width
+  }
+
+  widths
+}
+
+fn check_window(layout: Layout, width: Int?, height: Int?) {
   root = layout.boxes[0].rect
   expect layout.overflow.right == max(root.width - (width else root.width), 0)
   expect layout.overflow.bottom == max(root.height - (height else root.height), 0)

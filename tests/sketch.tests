@@ -108,6 +108,32 @@ pub fn form_style(edit rng: Rng) -> Style {
   style
 }
 
+// Returns the same dialog, with about half of its boxes in width groups, and none of those nested.
+pub fn Sketch.with_groups(self, edit rng: Rng) -> Sketch {
+  children = @children.map(child => {
+    if rng.below(2) == 0 { return child.with_groups(edit rng) }
+    Sketch { ..child, style: Style { ..child.style, width_group: random_group(edit rng) } }
+  })
+
+  Sketch { ..self, children }
+}
+
+pub fn random_group(edit rng: Rng) -> Int { [1, 2, 70, max_number][rng.below(4)] }
+
+// Returns this box and all those inside it, in drawing order.
+pub fn Sketch.boxes(self) -> List<Sketch> { [self] + @children.flat_map(child => child.boxes()) }
+
+// Returns a dialog with no groups, in which each member's width has been set by hand.
+pub fn Sketch.pinned(self, widths: Map<Int, Int>) -> Sketch {
+  var style = Style { ..@style, width_group: 0 }
+  if @style.width_group != 0 {
+    width = widths[@style.width_group]
+    style.width = Sizing { ..style.width, min: width, preferred: width, max: width }
+  }
+
+  Sketch { style, widget: @widget, children: @children.map(child => child.pinned(widths)) }
+}
+
 // Returns the same dialog, with some of its numbers replaced by extreme ones.
 pub fn Sketch.with_extremes(self, edit rng: Rng) -> Sketch {
   Edges { left, top, right, bottom } = @style.padding
