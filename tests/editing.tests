@@ -6,7 +6,7 @@ import ../src/node { BoxId }
 import ../src/place { Placed }
 import ../src/style { Style }
 import ./dialog { Asked, Dialog, Fault }
-import ./sketch { Sketch, form_style, random_style, random_widget, random_window }
+import ./sketch { Sketch, form_style, random_group, random_style, random_widget, random_window }
 
 // The test's own record of a box.
 data Record { style: Style, widget: Int? = none, parent: BoxId? = none, children: List<BoxId> = [] }
@@ -14,6 +14,7 @@ data Record { style: Style, widget: Int? = none, parent: BoxId? = none, children
 type Session {
   dialog: Dialog,
   is_form: Bool,
+  has_groups: Bool,
   // This keeps the boxes that have been removed too.
   records: Map<BoxId, Record>,
   // The widgets whose widths have been measured since they last changed.
@@ -32,12 +33,17 @@ test "so does a form's, as edits bring its views' text into sight and out of it"
   edit_at_random(seed, is_form: true)
 }
 
-fn edit_at_random(seed: u64, is_form: Bool) {
+test "so does a layout with groups, as members join, change, move and leave" (seed: u64) {
+  edit_at_random(seed, is_form: false, has_groups: true)
+}
+
+fn edit_at_random(seed: u64, is_form: Bool, has_groups: Bool = false) {
   var rng = random.new(seed), width: Int? = 300
   dialog = Dialog(Style {})
   var session = Session {
     dialog,
     is_form,
+    has_groups,
     records: Map.of_pairs([(dialog.root(), Record { style: Style {} })]),
   }
 
@@ -208,9 +214,21 @@ fn Session.apply(edit self, step: Edit, edit rng: Rng) {
   box = boxes[rng.below(boxes.size)]
   parents = boxes.filter(each => @record(each).widget is none)
   parent = parents[rng.below(parents.size)]
-  style = if @is_form { form_style(edit rng) } else { random_style(edit rng) }
+  var style = if @is_form { form_style(edit rng) } else { random_style(edit rng) }
+  is_member = @has_groups and rng.below(2) == 0
+  if is_member { style.width_group = random_group(edit rng) }
 
   match step {
+    :add_box | :add_content if is_member and @is_in_member(parent) => {
+      expect @dialog.tree.add_box(parent, style) fails :misplaced_member
+      expect @dialog.tree.add_content(parent, 0, style) fails :misplaced_member
+    }
+    :set_style if is_member and not @can_be_member(box) => {
+      expect @dialog.tree.set_style(box, style) fails :misplaced_member
+    }
+    :move if not @within(box).has(parent) and @has_member(box) and @is_in_member(parent) => {
+      expect @dialog.tree.move(box, parent, 0) fails :misplaced_member
+    }
     :add_box => @add(@dialog.tree.add_box(parent, style), parent, Record { style })
     :add_content => {
       record = Record { style, widget: @dialog.widgets.size }
@@ -258,6 +276,20 @@ fn Session.detach(edit self, box: BoxId) {
 
 fn Session.within(self, box: BoxId) -> List<BoxId> {
   [box] + @record(box).children.flat_map(child => @within(child))
+}
+
+fn Session.is_in_member(self, box: BoxId) -> Bool {
+  @record(box).style.width_group != 0
+    or (@record(box).parent is some(parent) and @is_in_member(parent))
+}
+
+fn Session.has_member(self, box: BoxId) -> Bool {
+  @within(box).any(inside => @record(inside).style.width_group != 0)
+}
+
+fn Session.can_be_member(self, box: BoxId) -> Bool {
+  parent = @record(box).parent else return false
+  not @is_in_member(parent) and not @record(box).children.any(child => @has_member(child))
 }
 
 fn Session.widgets(self) -> List<Int> {
