@@ -103,9 +103,30 @@ static void mistakes_are_refused_and_the_tree_survives(void) {
   flex_drop_Tree(&tree);
 }
 
+static void members_share_a_width(void) {
+  flex_Tree tree;
+  flex_Tree_new(&tree);
+  flex_BoxId root = flex_Tree_root(&tree);
+  flex_Style member = {.width_group = 1, .shrink = 1};
+  added(flex_Tree_add_content(&tree, &root, 0, &member));
+  added(flex_Tree_add_content(&tree, &root, 1, &member));
+
+  flex_NothingOrProblem refusal = flex_Tree_set_style(&tree, &root, &member);
+  EXPECT(refusal.kind == flex_NothingOrProblem_failed && refusal.failed == flex_Problem_misplaced_member);
+  EXPECT(flex_Problem_no_such_box == 0 && flex_Problem_bad_position == 5 && flex_Problem_misplaced_member == 6);
+
+  Widgets widgets = {.words = {2, 9}};
+  flex_Layout layout = lay_out(&tree, &widgets, 200);
+  EXPECT(is_at(layout.boxes.data[1], 0, 0, 90, 10) && is_at(layout.boxes.data[2], 0, 10, 90, 10));
+  EXPECT(layout.min_width == 10);
+  flex_drop_Layout(&layout);
+  flex_drop_Tree(&tree);
+}
+
 int main(void) {
   a_row_is_filled_or_overflows();
   only_changed_content_is_measured_again();
   mistakes_are_refused_and_the_tree_survives();
+  members_share_a_width();
   puts("api_test passed");
 }

@@ -138,6 +138,53 @@ static void the_largest_numbers(void) {
   flex_drop_Tree(&tree);
 }
 
+// Each row has three cells. The columns are three groups, or else each cell is a group by itself.
+static void a_table(int rows, bool shares_columns, int64_t length) {
+  flex_Tree tree;
+  flex_Tree_new(&tree);
+  flex_BoxId root = flex_Tree_root(&tree);
+  for (int i = 0; i < rows; i++) {
+    flex_BoxId row = added(flex_Tree_add_box(&tree, &root, &(flex_Style){.flow = flex_Flow_row}));
+    for (int k = 1; k <= 3; k++) {
+      flex_Style cell = {.shrink = 1, .width_group = shares_columns ? k : 3 * i + k};
+      added(flex_Tree_add_content(&tree, &row, 0, &cell));
+    }
+  }
+
+  Text text = {.length = length, .line_height = 1};
+  const int64_t columns[][3] = {{length / 2, 10, 10}, {length, length, length}};
+  for (int pass = 0; pass < 2; pass++) {
+    const int64_t *widths = columns[pass];
+    const char *names[][2] = {{"many groups, narrowed", "many groups"}, {"table, narrowed", "table"}};
+    clock_t start = clock();
+    flex_Layout layout = timed_layout(names[shares_columns][pass], &tree, &text, widths[0] + widths[1] + widths[2]);
+    EXPECT(rows > 10000 || clock() - start < CLOCKS_PER_SEC);
+    EXPECT(text.times_asked == (pass == 0 ? 6 : 3) * rows && layout.min_width == 30);
+    for (int i = 0; i < rows; i++) {
+      for (int k = 0; k < 3; k++) EXPECT(layout.boxes.data[2 + 4 * i + k].rect.width == widths[k]);
+    }
+    flex_drop_Layout(&layout);
+  }
+  flex_drop_Tree(&tree);
+}
+
+// Each level is a column. Its text is in a group by itself, on every `step`th level.
+static void deep_groups(int levels, int step) {
+  flex_Tree tree;
+  flex_Tree_new(&tree);
+  flex_BoxId parent = flex_Tree_root(&tree);
+  for (int i = 1; i <= levels; i++) {
+    parent = added(flex_Tree_add_box(&tree, &parent, &(flex_Style){0}));
+    if (i % step == 0) added(flex_Tree_add_content(&tree, &parent, 0, &(flex_Style){.shrink = 1, .width_group = i}));
+  }
+
+  Text text = {.length = 200, .line_height = 12};
+  flex_Layout layout = timed_layout("deep groups", &tree, &text, 100);
+  EXPECT(layout.overflow.right == 0 && layout.boxes.data[layout.boxes.size - 1].rect.width == 100);
+  flex_drop_Layout(&layout);
+  flex_drop_Tree(&tree);
+}
+
 int main(void) {
   a_long_form(200);
   a_long_form(COUNT / 5);
@@ -145,4 +192,10 @@ int main(void) {
   nested_views(true);
   nested_views(false);
   the_largest_numbers();
+  a_table(10000, true, 200);
+  a_table(10000, true, flex_max_number / 3);
+  a_table(10000, false, 200);
+  a_table(COUNT / 4, false, 200);
+  deep_groups(COUNT, COUNT / 2);
+  deep_groups(1000, 1);
 }
