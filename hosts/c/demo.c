@@ -100,9 +100,15 @@ static Widget *build(Dialog *dialog) {
   add_label(dialog, page, "Choose a name and a format for the exported drawing.", (flex_Style){0});
 
   flex_Style line = {.flow = flex_Flow_row, .gap = 1, .align = flex_Align_baseline};
+
+  // The labels share one width, so the fields after them line up.
+  flex_Style label = {.width_group = 1}, field = {.grow = 1, .shrink = 1};
   flex_BoxId name = add_box(dialog, page, line);
-  add_label(dialog, name, "Name:", (flex_Style){0});
-  add_framed(dialog, name, "harbor at dusk", (flex_Style){.grow = 1, .shrink = 1});
+  add_label(dialog, name, "Name:", label);
+  add_framed(dialog, name, "harbor at dusk", field);
+  flex_BoxId folder = add_box(dialog, page, line);
+  add_label(dialog, folder, "Folder:", label);
+  add_framed(dialog, folder, "sketches", field);
 
   flex_BoxId formats = add_box(dialog, page, (flex_Style){.flow = flex_Flow_wrapping_row, .gap = 1});
   const char *choices[] = {"PNG", "JPEG", "SVG", "PDF"};

@@ -1,9 +1,12 @@
-Width 60 took 20 measurements.
+Width 60 took 24 measurements.
 +----------------------------------------------------------+
 | Choose a name and a format for the exported drawing.     |
-|       +------------------------------------------------+ |
-| Name: | harbor at dusk                                 | |
-|       +------------------------------------------------+ |
+|         +----------------------------------------------+ |
+| Name:   | harbor at dusk                               | |
+|         +----------------------------------------------+ |
+|         +----------------------------------------------+ |
+| Folder: | sketches                                     | |
+|         +----------------------------------------------+ |
 | +-----------+ +------------+ +-----------+ +-----------+ |
 | | PNG       | | JPEG       | | SVG       | | PDF       | |
 | +-----------+ +------------+ +-----------+ +-----------+ |
@@ -11,13 +14,16 @@ Width 60 took 20 measurements.
 | Ready.                               | Cancel | | Save | |
 |                                      +--------+ +------+ |
 +----------------------------------------------------------+
-Width 20 took 7 measurements, and overflows by 10.
+Width 20 took 8 measurements, and overflows by 10.
 +----------------------------+
 | Choose a name and a format |
 | for the exported drawing.  |
-|       +------------------+ |
-| Name: | harbor at dusk   | |
-|       +------------------+ |
+|         +----------------+ |
+| Name:   | harbor at dusk | |
+|         +----------------+ |
+|         +----------------+ |
+| Folder: | sketches       | |
+|         +----------------+ |
 | +------+ +------+ +------+ |
 | | PNG  | | JPEG | | SVG  | |
 | +------+ +------+ +------+ |
@@ -28,13 +34,16 @@ Width 20 took 7 measurements, and overflows by 10.
 | Ready. | Cancel | | Save | |
 |        +--------+ +------+ |
 +----------------------------+
-Width 36 took 6 measurements.
+Width 36 took 7 measurements.
 +----------------------------------+
 | Choose a name and a format for   |
 | the exported drawing.            |
-|       +------------------------+ |
-| Name: | harbor at dusk         | |
-|       +------------------------+ |
+|         +----------------------+ |
+| Name:   | harbor at dusk       | |
+|         +----------------------+ |
+|         +----------------------+ |
+| Folder: | sketches             | |
+|         +----------------------+ |
 | +-----+ +------+ +-----+ +-----+ |
 | | PNG | | JPEG | | SVG | | PDF | |
 | +-----+ +------+ +-----+ +-----+ |
@@ -47,9 +56,12 @@ Width 36 took 2 measurements.
 +----------------------------------+
 | Choose a name and a format for   |
 | the exported drawing.            |
-|       +------------------------+ |
-| Name: | harbor at dusk         | |
-|       +------------------------+ |
+|         +----------------------+ |
+| Name:   | harbor at dusk       | |
+|         +----------------------+ |
+|         +----------------------+ |
+| Folder: | sketches             | |
+|         +----------------------+ |
 | +-----+ +------+ +-----+ +-----+ |
 | | PNG | | JPEG | | SVG | | PDF | |
 | +-----+ +------+ +-----+ +-----+ |
