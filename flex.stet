@@ -142,12 +142,15 @@ export fn Tree.move(edit self, box: BoxId, parent: BoxId, position: Int) fails P
   id = @find(box)
   parent_id = @find_parent(parent)
   if id == @root_id { fail :is_root }
-  if @is_within(parent_id, id) { fail :inside_itself }
+
+  // Unless the new parent is in the box or in a member, one walk to the root is enough.
+  is_enclosed = @is_within(parent_id, at => at == id or @nodes.at(at).style.is_member())
+  if is_enclosed and @is_within(parent_id, at => at == id) { fail :inside_itself }
   if not 0 <= position <= @nodes.at(parent_id).children.count(child => child != id) {
     fail :bad_position
   }
 
-  if is_in_member(@nodes, parent_id) and has_member(@nodes, id) { fail :misplaced_member }
+  if is_enclosed and has_member(@nodes, id) { fail :misplaced_member }
 
   @detach(id)
   @attach(id, parent_id, position)
@@ -324,9 +327,9 @@ fn Tree.find_parent(self, box: BoxId) -> NodeId fails Problem {
   id
 }
 
-fn Tree.is_within(self, id: NodeId, outer: NodeId) -> Bool {
+fn Tree.is_within(self, id: NodeId, is_outer: fn(NodeId) -> Bool) -> Bool {
   var at = id
-  while at != outer { at = @nodes.at(at).parent else return false }
+  while not is_outer(at) { at = @nodes.at(at).parent else return false }
   true
 }
 

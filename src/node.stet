@@ -224,6 +224,7 @@ pub fn Node.view_of(self, child: Node, limits: Limits) -> Child {
   Child {
     item: Item { limits, grow: child.style.grow, shrink: child.style.shrink },
     align: child.style.align_self else @style.align,
+    follows_groups: child.follows_groups(),
   }
 }
 

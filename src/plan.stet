@@ -5,7 +5,7 @@ import ./line
 import ./node { own_limits }
 import ./outline { Part }
 import ./share { Item }
-import ./trial { Trial, with_boxes_around }
+import ./trial { Trial }
 
 pub data Plan {
   // Each group's width, by its number.
@@ -27,7 +27,7 @@ pub fn Plan.new(parts: [Part], window: Int?) -> Plan {
 // Takes a group from its least width to the most that fits, and returns that. No box's minimum
 // falls as a group widens, so it's found by bisection, after a first try at the full width.
 fn widen(edit sums: Trial, parts: [Part], group: Group) -> Int {
-  affected = with_boxes_around(parts, group.members)
+  affected = sums.with_boxes_around(group.members)
   var low = group.least, high = group.full, width = high
   while low < high {
     if sums.try_width(parts, affected, width) { low = width } else { high = width - 1 }

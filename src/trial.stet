@@ -2,13 +2,15 @@
 // Groups only ever widen here, so a parent follows a child without looking at its other children.
 
 import ./line { Extent }
-import ./node { own_limits }
+import ./node { NodeId, own_limits }
 import ./outline { Part }
 import ./share { Item, Limits }
 import ./style { Flow }
 
 // Each list has an item for each part.
 pub type Trial {
+  // Its parent's position among the parts.
+  parents: List<Size?>,
   tallies: List<Tally>,
   // The most that the part's minimum width may come to.
   ceilings: List<Int?> = [],
@@ -19,7 +21,13 @@ data Tally { inner: Extent, limits: Limits = Limits {} }
 
 // Starts with every group at its least width. A limit that's passed by then may stay passed.
 pub fn Trial.new(parts: [Part], least: Map<Int, Int>, window: Int?) -> Trial {
-  var trial = Trial { tallies: parts.map(part => Tally { inner: part.inner }) }
+  var positions = Map<NodeId, Size>()
+  for at, part in parts { positions[part.id] = at }
+  var trial = Trial {
+    parents: parts.map(part => part.parent.map(id => positions[id])),
+    tallies: parts.map(part => Tally { inner: part.inner }),
+  }
+
   for at, part in reverse parts { trial.count(parts, at, least.get(part.style.width_group)) }
   for at, part in parts {
     trial.ceilings.push(if part.style.is_member() { none } else { trial.tallies[at].limits.max })
@@ -47,13 +55,13 @@ pub fn Trial.try_width(edit self, parts: [Part], affected: [Size], width: Int) -
 }
 
 // Returns the positions of some members and of the boxes around them, each before its parent.
-pub fn with_boxes_around(parts: [Part], members: [Size]) -> List<Size> {
+pub fn Trial.with_boxes_around(self, members: [Size]) -> List<Size> {
   var found = Set<Size>()
   for member in members {
     var next: Size? = member
     while next is some(at) and not found.has(at) {
       found.add(at)
-      next = parts[at].parent
+      next = @parents[at]
     }
   }
 
@@ -62,12 +70,12 @@ pub fn with_boxes_around(parts: [Part], members: [Size]) -> List<Size> {
 
 // Works out a part's limits again, and passes the change on to its parent.
 fn Trial.count(edit self, parts: [Part], at: Size, group_width: Int?) {
-  Part { parent, style, .. } = parts[at]
+  style = parts[at].style
   before = Item { limits: @tallies[at].limits, shrink: style.shrink }
   limits = group_width.map(Limits.exactly) else own_limits(style, @tallies[at].inner)
   @tallies[at].limits = limits
 
-  outer = parent else return
+  outer = @parents[at] else return
   edit inner = @tallies[outer].inner
   inner = widened(inner, parts[outer].style.flow, before, Item { ..before, limits })
 }

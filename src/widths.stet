@@ -24,7 +24,9 @@ pub fn measure(edit nodes: Nodes, root: NodeId, measure_content: fn(u64) -> Exte
     invariant stale[..at].has(root) or nodes.at(root).inner_widths is not none
 
     seen = children(nodes, nodes.at(id))
-    holds_members = nodes.at(id).children.any(child => nodes.at(child).follows_groups())
+    holds_members = seen.any(child => child.follows_groups)
+    if holds_members and nodes.at(id).style.is_member() { panic("no member is inside another") }
+
     edit node = nodes.at(id)
     node.inner_widths = if edit node.content is some(content) {
       content.widths(measure_content)
