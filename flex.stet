@@ -12,9 +12,9 @@ import ./src/heights
 import ./src/line { Extent }
 import ./src/members { has_member, is_in_member }
 import ./src/node { BoxId, Node, NodeId, Nodes, invalidate, remove_subtree, subtree }
-import ./src/outline
+import ./src/outline { Part, is_outline }
 import ./src/place { Overflow, Placed, Rect, place }
-import ./src/rules { keeps_rules }
+import ./src/rules { keep_groups, keeps_rules }
 import ./src/sound { are_same_dialog, is_root, is_sound, least_length }
 import ./src/style { Sizing, Style, is_in_range }
 import ./src/widths
@@ -48,8 +48,13 @@ pub data Layout {
 }
 
 // A dialog's boxes.
-pub type Tree { nodes: Nodes, root_id: NodeId }
-  claim is_sound(@nodes) and is_root(@nodes, @root_id)
+pub type Tree {
+  nodes: Nodes,
+  root_id: NodeId,
+  // What the last layout chose its groups' widths from.
+  planned_from: ProofOnly<List<Part>> = proof_only([]),
+}
+  claim is_sound(@nodes) and is_root(@nodes, @root_id) and not @nodes.at(@root_id).style.is_member()
   // An edit makes up no measurement, and never gives one widget's to another.
   claim every pub method except [widths, layout] { adds_no_answers(old @nodes, @nodes) }
 
@@ -177,7 +182,7 @@ export fn Tree.widths(edit self, measure_widths: fn(widget: u64) -> Extent) -> E
   claim have_same_heights(old @nodes, @nodes)
   claim if has_true_widths(old @nodes, measure_widths) { has_true_widths(@nodes, measure_widths) }
   claim if succeeds {
-    result.min == @root_frame(0, none).width and result.natural == @root_frame(none, none).width
+    @is_min_width(result.min) and result.natural == @root_frame(none, none).width
   }
 
   widths.measure(edit @nodes, @root_id, measure_widths)
@@ -212,10 +217,15 @@ export fn Tree.layout(
       and every frame in frames { frame.is_in(@nodes) and keeps_rules(frame) }
   }
 
+  claim if succeeds { keep_groups(@nodes, @root_frame(width, height).all()) }
+
+  // The groups' widths come from the dialog as it is now, and not from any that they had before.
+  claim if succeeds { @is_planned(width, result.min_width) }
+
   // The root only reaches past the window if it's as small as it can be, and that's reported.
   claim if succeeds {
     root = @root_frame(width, height)
-    result.min_width == @root_frame(0, 0).width
+    @is_min_width(result.min_width)
       and result.min_height == @root_frame(0, 0).height
       and result.overflow.right == max(root.width - (width else root.width), 0)
       and result.overflow.bottom == max(root.height - (height else root.height), 0)
@@ -226,8 +236,11 @@ export fn Tree.layout(
   if not (is_in_range(width else 0) and is_in_range(height else 0)) { fail :bad_size }
 
   widths.measure(edit @nodes, @root_id, measure_widths)
+  spec measured = @nodes
   parts = outline.parts_of(@nodes, @root_id)
   min_width = groups.settle(edit @nodes, @root_id, parts, width, measure_widths)
+  spec settled = @nodes
+  @planned_from = proof_only(parts)
   across = @nodes.at(@root_id).width_limits()
   root_width = across.nearest(width else across.preferred)
 
@@ -235,8 +248,16 @@ export fn Tree.layout(
   down = @nodes.at(@root_id).height_limits()
   root_height = down.nearest(height else down.preferred)
 
+  boxes = place(@nodes, @root_id, Rect { x: 0, y: 0, width: root_width, height: root_height })
+  proof {
+    outline.twins_share_an_outline(@nodes, measured, @root_id, parts)
+    outline.outline_starts_at_root(@nodes, @root_id, parts)
+    groups.stays_settled(settled, @nodes, parts, width, min_width)
+    groups.members_share_widths(@nodes, parts, width, min_width, @root_frame(width, height))
+  }
+
   Layout {
-    boxes: place(@nodes, @root_id, Rect { x: 0, y: 0, width: root_width, height: root_height }),
+    boxes,
     overflow: Overflow { right: excess(root_width, width), bottom: excess(root_height, height) },
     min_width,
     min_height: down.min,
@@ -279,9 +300,21 @@ spec fn Tree.has_added(
     and outer.children == siblings + [id]
 }
 
+// That's the root's minimum now, or it may be less if there are groups, which can be narrower.
+spec fn Tree.is_min_width(self, width: Int) -> Bool {
+  root = @root_frame(0, 0)
+  width == root.width or (root.node.holds_members and width < root.width)
+}
+
+spec fn Tree.is_planned(self, window: Int?, min_width: Int) -> Bool {
+  is_outline(@nodes, @root_id, @planned_from)
+    and groups.is_settled(@nodes, @planned_from, window, min_width)
+}
+
 // These let proved.stet speak of a tree's private fields.
 pub spec fn Tree.all_nodes(self) -> Nodes { @nodes }
 pub spec fn Tree.root_node(self) -> NodeId { @root_id }
+pub spec fn Tree.parts(self) -> [Part] { @planned_from }
 
 // Returns where a root that has been fitted goes in a window.
 pub spec fn Tree.root_frame(self, width: Int?, height: Int?) -> Frame {
@@ -335,7 +368,7 @@ fn Tree.is_within(self, id: NodeId, is_outer: fn(NodeId) -> Bool) -> Bool {
 
 fn Tree.add(edit self, parent: BoxId, take node: Node) -> BoxId fails Problem {
   proved require node.parent is none and node.children.is_empty()
-  proved require node.inner_widths is none and node.fit is none
+  proved require node.inner_widths is none and node.group_width is none and node.fit is none
   proved require node.content?.known_widths is none and node.content?.known_height is none
 
   parent_id = @find_parent(parent)

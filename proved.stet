@@ -6,6 +6,7 @@ import ./src/content { Height }
 import ./src/frames { box_count }
 import ./src/line { Extent }
 import ./src/node { NodeId, Nodes }
+import ./src/outline { Part, is_listed, is_outline }
 import ./src/sound { are_same_dialog, is_sound }
 
 // Two trees that have the same boxes get the same layout, whatever edits, layouts and failures each
@@ -32,8 +33,16 @@ pub fn lay_out_both(
   second = fresh.layout(width, height, measure_widths, measure_height)
   proof {
     if are_alike {
-      widths_agree(updated.all_nodes(), fresh.all_nodes(), updated.root_node())
-      fits_agree(updated.all_nodes(), fresh.all_nodes(), updated.root_node())
+      a = updated.all_nodes()
+      b = fresh.all_nodes()
+      root = updated.root_node()
+      prove are_twins(a, b)
+      outline.twins_share_an_outline(a, b, root, fresh.parts())
+      outline.outline_is_unique(a, root, updated.parts(), fresh.parts())
+      outline.outline_starts_at_root(a, root, updated.parts())
+      widths_agree(a, b, root, updated.parts(), root)
+      fits_agree(a, b, root, updated.parts(), root)
+      prove first.min_width == second.min_width
       prove identical(updated.root_frame(width, height), fresh.root_frame(width, height))
       prove first.boxes == second.boxes
     }
@@ -58,21 +67,37 @@ spec fn are_twins(a: Nodes, b: Nodes) -> Bool {
   }
 }
 
-proof fn widths_agree(a: Nodes, b: Nodes, id: NodeId) {
+// The members in this outline have the same widths in both trees.
+spec fn groups_agree(a: Nodes, b: Nodes, root: NodeId, parts: [Part]) -> Bool {
+  is_outline(a, root, parts) and every part in parts {
+    if a.has(part.id) and b.has(part.id) and a.at(part.id).style.is_member() {
+      a.at(part.id).group_width == b.at(part.id).group_width
+    }
+  }
+}
+
+proof fn widths_agree(a: Nodes, b: Nodes, root: NodeId, parts: [Part], id: NodeId) {
+  require groups_agree(a, b, root, parts) and is_listed(a, parts, id)
   require a.has(id) and b.has(id) and are_twins(a, b)
   require a.at(id).fit is not none and b.at(id).fit is not none
   decreases box_count(a.at(id))
   claim a.at(id).inner_widths == b.at(id).inner_widths
   claim a.at(id).measured_from == b.at(id).measured_from
+  claim a.at(id).holds_members == b.at(id).holds_members
+  claim a.at(id).group_width == b.at(id).group_width
 
   prove every i, child in a.at(id).children {
     a.at(id).measured_from[i] == b.at(id).measured_from[i]
   } by {
-    widths_agree(a, b, child)
+    outline.child_is_listed(a, root, parts, id, child)
+    widths_agree(a, b, root, parts, child)
   }
+
+  prove a.at(id).measured_from == b.at(id).measured_from
 }
 
-proof fn fits_agree(a: Nodes, b: Nodes, id: NodeId) {
+proof fn fits_agree(a: Nodes, b: Nodes, root: NodeId, parts: [Part], id: NodeId) {
+  require groups_agree(a, b, root, parts) and is_listed(a, parts, id)
   require a.has(id) and b.has(id) and are_twins(a, b)
   require a.at(id).fit is not none and a.at(id).fit?.width == b.at(id).fit?.width
   require a.at(id).fit?.needs_text == b.at(id).fit?.needs_text
@@ -81,12 +106,13 @@ proof fn fits_agree(a: Nodes, b: Nodes, id: NodeId) {
 
   ours = a.at(id).fit else return
   theirs = b.at(id).fit else return
-  widths_agree(a, b, id)
+  widths_agree(a, b, root, parts, id)
   prove ours.across == theirs.across
   prove every i, child in a.at(id).children {
     identical(a.at(id).fitted_from[i], b.at(id).fitted_from[i])
   } by {
-    fits_agree(a, b, child)
+    outline.child_is_listed(a, root, parts, id, child)
+    fits_agree(a, b, root, parts, child)
   }
 
   prove identical(a.at(id).fitted_from, b.at(id).fitted_from)

@@ -34,6 +34,14 @@ pub spec fn have_same_widths(a: Nodes, b: Nodes) -> Bool {
   }
 }
 
+pub spec fn keeps_known_widths(before: Nodes, after: Nodes) -> Bool {
+  every id: NodeId {
+    if before.has(id) and after.has(id) and before.at(id).content?.known_widths is some(known) {
+      after.at(id).content?.known_widths == known
+    }
+  }
+}
+
 pub spec fn have_same_heights(a: Nodes, b: Nodes) -> Bool {
   every id: NodeId {
     if a.has(id) and b.has(id) {
@@ -65,6 +73,41 @@ pub spec fn ancestor(nodes: Nodes, id: NodeId, levels: Int) -> NodeId? {
   if levels <= 0 { id } else { ancestor(nodes, try nodes.at(id).parent, levels - 1) }
 }
 
+spec data Levels { count: Int }
+
+// The box is `outer`, or is inside it at any depth.
+pub spec fn is_within(nodes: Nodes, id: NodeId, outer: NodeId) -> Bool {
+  opaque
+
+  any levels: Levels { ancestor(nodes, id, levels.count) == outer }
+}
+
+proof fn is_within_ancestor(nodes: Nodes, id: NodeId, outer: NodeId, levels: Levels) {
+  claim if ancestor(nodes, id, levels.count) == outer { is_within(nodes, id, outer) }
+}
+
+pub proof fn step_out(nodes: Nodes, id: NodeId, outer: NodeId) {
+  claim is_within(nodes, id, outer)
+    == (nodes.has(id)
+      and (id == outer
+        or (nodes.at(id).parent is some(parent) and is_within(nodes, parent, outer))))
+
+  is_within_ancestor(nodes, id, outer, Levels { count: 0 })
+  if nodes.has(id) and id != outer and nodes.at(id).parent is some(parent) {
+    prove every levels: Levels {
+      if ancestor(nodes, id, levels.count) == outer { is_within(nodes, parent, outer) }
+    } by {
+      is_within_ancestor(nodes, parent, outer, Levels { count: levels.count - 1 })
+    }
+
+    prove every levels: Levels {
+      if ancestor(nodes, parent, levels.count) == outer { is_within(nodes, id, outer) }
+    } by {
+      is_within_ancestor(nodes, id, outer, Levels { count: max(levels.count, 0) + 1 })
+    }
+  }
+}
+
 // A list that has a box, and the children of each box in it, has everything inside that box.
 pub proof fn has_all_inside(nodes: Nodes, ids: [NodeId], outer: NodeId) {
   require sound.are_linked(nodes) and ids.has(outer) and has_children(nodes, ids)
@@ -74,6 +117,16 @@ pub proof fn has_all_inside(nodes: Nodes, ids: [NodeId], outer: NodeId) {
     }
   } by {
     has_descendant(nodes, ids, outer, id, levels)
+  }
+
+  claim every id: NodeId {
+    if is_within(nodes, id, outer) { ids.has(id) }
+  } by {
+    prove every levels: Levels {
+      if ancestor(nodes, id, levels.count) == outer { ids.has(id) }
+    } by {
+      has_descendant(nodes, ids, outer, id, levels.count)
+    }
   }
 }
 

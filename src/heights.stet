@@ -10,7 +10,7 @@ import ./line { Extent }
 import ./node { FirstText, Fit, Node, NodeId, Nodes }
 import ./sound {
   are_same_dialog, baseline_in, have_same_answers, are_fitted_for, is_asked_for_text, is_divided,
-  is_fitted_to, is_root, is_sound, is_up_to_date, is_worked_out, natural_baseline,
+  is_fitted_to, is_root, is_sound, is_up_to_date, is_worked_out, keeps_members, natural_baseline,
 }
 import ./widths
 import ./wrap
@@ -19,7 +19,7 @@ pub fn measure(edit nodes: Nodes, root: NodeId, width: Int, measure_content: fn(
     fails LayoutProblem {
   proved require is_sound(nodes) and is_root(nodes, root)
   claim is_sound(nodes) and are_same_dialog(old nodes, nodes)
-  claim have_same_widths(old nodes, nodes)
+  claim have_same_widths(old nodes, nodes) and keeps_members(old nodes, nodes)
   claim if has_true_heights(old nodes, measure_content) { has_true_heights(nodes, measure_content) }
   claim if succeeds {
     nodes.at(root).fit is some(fit) and fit.width == width and not fit.needs_text
@@ -32,7 +32,7 @@ pub fn measure(edit nodes: Nodes, root: NodeId, width: Int, measure_content: fn(
   while pending.pop() is some((id, given, needs_text)) {
     invariant is_sound(nodes) and are_same_dialog(old nodes, nodes)
     invariant nodes.at(root).inner_widths == (old nodes).at(root).inner_widths
-    invariant have_same_answers(old nodes, nodes)
+    invariant have_same_answers(old nodes, nodes) and keeps_members(old nodes, nodes)
     invariant are_queued(nodes, root, width, pending, parents_first)
 
     if nodes.at(id).fit is some(kept) and kept.width == given and kept.needs_text == needs_text {
@@ -66,7 +66,7 @@ pub fn measure(edit nodes: Nodes, root: NodeId, width: Int, measure_content: fn(
   while parents_first.pop() is some((id, divided)) {
     invariant is_sound(nodes) and are_same_dialog(old nodes, nodes)
     invariant nodes.at(root).inner_widths == (old nodes).at(root).inner_widths
-    invariant have_same_widths(old nodes, nodes)
+    invariant have_same_widths(old nodes, nodes) and keeps_members(old nodes, nodes)
     invariant are_queued(nodes, root, width, [], parents_first)
 
     spec before = nodes

@@ -1,6 +1,7 @@
 // A box as the tree stores it.
 
 import idmap { Id, IdMap }
+import ./answers { is_within, step_out }
 import ./arrange { Across }
 import ./child { Child }
 import ./content { Content }
@@ -8,7 +9,7 @@ import ./line { Extent, Span }
 import ./share { Item, Limits }
 import ./sound {
   are_distinct, are_linked, are_same_dialog, have_same_answers, is_root, is_sound, is_up_to_date,
-  is_worked_out,
+  is_worked_out, keeps_members,
 }
 import ./style { Sizing, Style }
 
@@ -68,14 +69,25 @@ pub type FirstText = own(baseline: Int) | in_child(index: Size)
 
 // Drops what was worked out for a box and those around it. The caller's answers are kept.
 pub fn invalidate(edit nodes: Nodes, id: NodeId) {
+  spec is_around_members =
+    (old nodes).at(id).inner_widths is none or (old nodes).at(id).holds_members
+
   proved require is_sound(nodes) and nodes.has(id)
   claim is_sound(nodes) and nodes.has(id) and nodes.at(id).inner_widths is none
   claim are_same_dialog(old nodes, nodes) and have_same_answers(old nodes, nodes)
+  claim if is_around_members { keeps_members(old nodes, nodes) }
 
   var next: NodeId? = id
   while next is some(at) and nodes.at(at).inner_widths is not none {
     invariant are_same_dialog(old nodes, nodes) and have_same_answers(old nodes, nodes)
     invariant nodes.has(id) and (next == id or nodes.at(id).inner_widths is none)
+    invariant if is_around_members {
+      keeps_members(old nodes, nodes)
+        and if next is some(outer) {
+          nodes.has(outer)
+            and (nodes.at(outer).inner_widths is none or nodes.at(outer).holds_members)
+        }
+    }
 
     // Only the next box can still remember something about a child that has forgotten it.
     invariant every each: NodeId {
@@ -84,6 +96,7 @@ pub fn invalidate(edit nodes: Nodes, id: NodeId) {
       }
     }
 
+    proof sound.parent_holds_members(nodes, at)
     edit node = nodes.at(at)
     node.inner_widths = none
     node.group_width = none
@@ -109,7 +122,11 @@ pub fn subtree(nodes: Nodes, root: NodeId, is_wanted: fn(Node) -> Bool) -> List<
   }
 
   claim if are_linked(nodes) and is_root(nodes, root) { are_distinct(result) }
+  claim if are_linked(nodes) {
+    every id in result { is_within(nodes, id, root) }
+  }
 
+  proof step_out(nodes, root, root)
   var pending: List<NodeId> = [root], found = List<NodeId>()
   while pending.pop() is some(id) {
     invariant every each in found { nodes.has(each) and is_wanted(nodes.at(each)) }
@@ -136,7 +153,18 @@ pub fn subtree(nodes: Nodes, root: NodeId, is_wanted: fn(Node) -> Bool) -> List<
         and every each in pending { not found.has(each) }
     }
 
+    invariant if are_linked(nodes) and nodes.has(root) {
+      (every each in found { is_within(nodes, each, root) })
+        and every each in pending { is_within(nodes, each, root) }
+    }
+
     node = nodes.at(id)
+    prove every child in node.children {
+      if are_linked(nodes) and nodes.has(root) { is_within(nodes, child, root) }
+    } by {
+      step_out(nodes, child, root)
+    }
+
     if not is_wanted(node) { continue }
     found.push(id)
     pending.extend(node.children)
@@ -187,7 +215,8 @@ pub fn Node.is_view(self) -> Bool { @style.height.clips }
 pub fn Node.follows_groups(self) -> Bool { @style.is_member() or @holds_members }
 
 pub fn Node.width_limits(self) -> Limits {
-  if @group_width is some(width) { Limits.exactly(width) } else { own_limits(@style, @widths()) }
+  own = own_limits(@style, @widths())
+  if @group_width is some(width) { Limits.exactly(width) } else { own }
 }
 
 // Returns the limits that a box's width has by itself, whether or not it's in a group.

@@ -1,10 +1,14 @@
 // Copies out of a measured tree all that its groups' widths depend on.
 
+part proofs/outline
+
 import ./arrange
 import ./child { Child }
+import ./frames { Frame, box_count }
 import ./line { Extent }
-import ./node { NodeId, Nodes }
+import ./node { Node, NodeId, Nodes }
 import ./share { Item, Limits }
+import ./sound { are_same_dialog, is_sound, is_up_to_date, is_worked_out }
 import ./style { Style }
 import ./widths
 
@@ -19,24 +23,41 @@ pub data Part {
 
 // Returns the members and the boxes around them, each after its parent.
 pub fn parts_of(nodes: Nodes, root: NodeId) -> List<Part> {
+  proved require is_sound(nodes)
+  claim is_outline(nodes, root, result)
+
   if not nodes.at(root).holds_members { return [] }
 
   var found: List<NodeId> = [root], parts = List<Part>()
   while parts.size < found.size {
+    invariant found == walk(nodes, root, parts.size) and parts.size <= found.size
+    invariant every i, part in parts { part.id == found[i] and is_part(nodes, part) }
+
     id = found[parts.size]
-    found.append(nodes.at(id).children.filter(child => nodes.at(child).follows_groups()))
+    found.append(parts_inside(nodes, id))
     parts.push(Part(nodes, id))
   }
 
   parts
 }
 
+fn parts_inside(nodes: Nodes, id: NodeId) -> List<NodeId> {
+  proved require is_sound(nodes)
+  claim result == followers(nodes, id)
+
+  nodes.at(id).children.filter(child => nodes.at(child).follows_groups())
+}
+
 fn Part.new(nodes: Nodes, id: NodeId) -> Part {
+  proved require is_sound(nodes)
+  claim result.id == id and is_part(nodes, result)
+
   node = nodes.at(id)
-  inner = if node.holds_members {
-    arrange.widths(node.style, widths.children(nodes, node).map(emptied_if_part))
-  } else {
-    node.widths()
+  var inner = node.widths()
+  if node.holds_members {
+    seen = widths.children(nodes, node)
+    prove seen == node.measured_from
+    inner = arrange.widths(node.style, seen.map(emptied_if_part))
   }
 
   Part { id, parent: node.parent, style: node.style, inner }
@@ -48,5 +69,64 @@ fn emptied_if_part(child: Child) -> Child {
     Child { item: Item { limits: Limits {} }, align: :start }
   } else {
     child
+  }
+}
+
+// These are the parts of a measured tree, level by level.
+pub spec fn is_outline(nodes: Nodes, root: NodeId, parts: [Part]) -> Bool {
+  opaque
+
+  ids = walk(nodes, root, parts.size)
+  nodes.has(root)
+    and if nodes.at(root).holds_members {
+      ids.size == parts.size
+        and every i, part in parts { part.id == ids[i] and is_part(nodes, part) }
+    } else {
+      parts.size == 0
+    }
+}
+
+pub spec fn is_part(nodes: Nodes, part: Part) -> Bool {
+  nodes.has(part.id) and describes(part, nodes.at(part.id))
+}
+
+spec fn describes(part: Part, node: Node) -> Bool {
+  node.inner_widths is not none
+    and part.parent == node.parent
+    and part.style == node.style
+    and part.inner == inner_of(node)
+}
+
+spec fn inner_of(node: Node) -> Extent? {
+  if not node.holds_members { return node.inner_widths }
+  if node.measured_from.size != node.children.size { return none }
+  sound.widths_if_any(node.style, node.measured_from.map(emptied_if_part))
+}
+
+// Returns the boxes that have been found, after looking inside the first `steps` of them.
+spec fn walk(nodes: Nodes, root: NodeId, steps: Int) -> [NodeId] {
+  claim result.size > 0 and result[0] == root
+
+  if steps <= 0 { return [root] }
+  found = walk(nodes, root, steps - 1)
+  if steps <= found.size { found + followers(nodes, found[steps - 1]) } else { found }
+}
+
+spec fn followers(nodes: Nodes, id: NodeId) -> [NodeId] {
+  if nodes.has(id) { only_parts(nodes, nodes.at(id).children) } else { [] }
+}
+
+spec fn only_parts(nodes: Nodes, ids: [NodeId]) -> [NodeId] {
+  ids.filter(id => follows_groups(nodes, id))
+}
+
+spec fn follows_groups(nodes: Nodes, id: NodeId) -> Bool {
+  nodes.has(id) and nodes.at(id).follows_groups()
+}
+
+// If the box is a member or is around one, it's among the parts.
+pub spec fn is_listed(nodes: Nodes, parts: [Part], id: NodeId) -> Bool {
+  if follows_groups(nodes, id) {
+    any part in parts { part.id == id }
   }
 }

@@ -5,6 +5,7 @@ import ./line
 import ./node { own_limits }
 import ./outline { Part }
 import ./share { Item }
+import ./sound { own_minimum }
 import ./trial { Trial }
 
 pub data Plan {
@@ -15,21 +16,35 @@ pub data Plan {
 }
 
 pub fn Plan.new(parts: [Part], window: Int?) -> Plan {
+  claim every number, width in result.widths { suits(parts, number, width) }
+
   groups = groups_in(parts)
   var sums = Trial(parts, Map.of(groups, group => (group.number, group.least)), window)
   min_width = sums.root_min()
 
   var widths = Map<Int, Int>()
-  for group in groups { widths[group.number] = widen(edit sums, parts, group) }
+  for group in groups {
+    invariant every number, width in widths { suits(parts, number, width) }
+
+    width = widen(edit sums, parts, group)
+    proof suits_between(parts, group, width)
+    widths[group.number] = width
+  }
+
   Plan { widths, min_width }
 }
 
 // Takes a group from its least width to the most that fits, and returns that. No box's minimum
 // falls as a group widens, so it's found by bisection, after a first try at the full width.
 fn widen(edit sums: Trial, parts: [Part], group: Group) -> Int {
+  claim group.least <= result <= max(group.least, group.full)
+
   affected = sums.with_boxes_around(group.members)
   var low = group.least, high = group.full, width = high
   while low < high {
+    invariant group.least <= low <= max(group.least, group.full) and high <= group.full
+    invariant if low < high { low < width <= high }
+
     if sums.try_width(parts, affected, width) { low = width } else { high = width - 1 }
     width = high - (high - low) / 2
   }
@@ -42,8 +57,22 @@ data Group { number: Int, members: List<Size>, least: Int, full: Int }
 
 // Returns the groups from the lowest number up.
 fn groups_in(parts: [Part]) -> List<Group> {
+  claim every group in result { is_suited(parts, group) }
+
   var members = Map<Int, List<Size>>()
   for at, part in parts {
+    invariant every number, positions in members {
+      every i in positions { i < at and parts[i].style.width_group == number }
+    }
+
+    invariant every i in 0..at {
+      if parts[i].style.is_member() {
+        members.get(parts[i].style.width_group) is some(positions) and positions.has(i)
+      }
+    }
+
+    invariant not members.has(0)
+
     if part.style.is_member() { members.get_or_insert(part.style.width_group, []).push(at) }
   }
 
@@ -51,6 +80,13 @@ fn groups_in(parts: [Part]) -> List<Group> {
 }
 
 fn Group.new(parts: [Part], number: Int, members: [Size]) -> Group {
+  proved require every i in members { i < parts.size and parts[i].style.width_group == number }
+  proved require every i, part in parts {
+    if part.style.width_group == number { members.has(i) }
+  }
+
+  claim is_suited(parts, result)
+
   items = members.map(at => by_itself(parts[at]))
   full = full_width(items)
   shortest = items.map(item => item.shortest()).max() else panic("a group has a member")
@@ -62,8 +98,39 @@ fn by_itself(part: Part) -> Item {
 }
 
 fn full_width(members: [Item]) -> Int {
+  claim every member in members { member.limits.min <= result }
+  claim (every member in members { member.limits.allows(result) })
+    or any member in members { member.limits.min == result }
+
   largest = line.extent_across(members)
   var width = largest.natural
   for member in members { width = min(width, member.limits.max else width) }
   max(width, largest.min)
+}
+
+// The width is below no member's minimum, and is only past one's maximum if it's one's minimum.
+pub spec fn suits(parts: [Part], number: Int, width: Int) -> Bool {
+  opaque
+
+  is_a_minimum = any part in parts {
+    part.style.width_group == number and own_minimum(part.style, part.inner) == width
+  }
+
+  every part in parts {
+    if part.style.width_group == number {
+      own_minimum(part.style, part.inner) <= width
+        and (width <= (part.style.width.max else width) or is_a_minimum)
+    }
+  }
+}
+
+spec fn is_suited(parts: [Part], group: Group) -> Bool {
+  group.least <= group.full
+    and suits(parts, group.number, group.least)
+    and suits(parts, group.number, group.full)
+}
+
+proof fn suits_between(parts: [Part], group: Group, width: Int) {
+  require is_suited(parts, group) and group.least <= width <= group.full
+  claim suits(parts, group.number, width)
 }

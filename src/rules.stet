@@ -5,7 +5,7 @@ part proofs/rules
 import ./arrange { fit_across, fit_down }
 import ./frames { Frame }
 import ./line { Extent }
-import ./node { Nodes }
+import ./node { NodeId, Nodes }
 import ./sound {
   baseline_in, children_fit, has_first_text, has_text, is_by_baseline, is_sound, least_length,
   spans_down,
@@ -27,18 +27,49 @@ pub spec fn keeps_rules(box: Frame) -> Bool {
 }
 
 // The box isn't below its minimum or past its maximum, and its inside was fitted to this width.
+// A member has its group's width, and `keep_groups` says when that may be past its maximum.
 pub spec fn keeps_limits(box: Frame) -> Bool {
   style = box.node.style
   widths = box.node.inner_widths else return false
   fit = box.node.fit else return false
   fit.width == box.width
-    and is_allowed(box.width, style.width, style.padding.left + style.padding.right, widths)
+    and match box.node.group_width {
+      some(width) =>
+        style.width_group != 0 and box.width == width and width >= sound.own_minimum(style, widths)
+      none => is_allowed(box.width, style.width, style.padding.left + style.padding.right, widths)
+    }
     and is_allowed(box.height, style.height, style.padding.top + style.padding.bottom, fit.heights)
 }
 
 spec fn is_allowed(length: Int, sizing: Sizing, padding: Int, inner: Extent) -> Bool {
   least = least_length(sizing, padding, inner)
   least <= length <= max(least, sizing.max else length)
+}
+
+// The members of a group have the same width. That's only past one's maximum if it's the minimum of
+// one of them.
+pub spec fn keep_groups(nodes: Nodes, boxes: [Frame]) -> Bool {
+  opaque
+
+  every box in boxes {
+    group = box.node.style.width_group
+    if group != 0 {
+      (every other in boxes {
+        if other.node.style.width_group == group { other.width == box.width }
+      })
+        and (box.width <= (box.node.style.width.max else box.width)
+          or is_a_minimum(nodes, group, box.width))
+    }
+  }
+}
+
+pub spec fn is_a_minimum(nodes: Nodes, group: Int, width: Int) -> Bool {
+  any id: NodeId {
+    nodes.has(id)
+      and nodes.at(id).style.width_group == group
+      and nodes.at(id).inner_widths is some(inner)
+      and sound.own_minimum(nodes.at(id).style, inner) == width
+  }
 }
 
 // Every child is inside the box's padding, apart from the overflow, and off all the others.
@@ -99,12 +130,12 @@ spec fn shares_room(box: Frame) -> Bool {
       and fit_down(node.style, fit.children, fit.across.lines, downs, room_down(box)))
 }
 
-// One child that can grow without limit is enough to fill a row.
+// One child that can grow without limit is enough to fill a row. A member can't grow.
 spec fn fills_row(box: Frame) -> Bool {
   node = box.node
   fit = node.fit else return false
   can_fill = any child in node.fitted_from {
-    child.style.grow > 0 and child.style.width.max is none
+    child.style.grow > 0 and child.style.width.max is none and child.style.width_group == 0
   }
 
   gaps = node.style.gap * (node.children.size - 1)

@@ -25,6 +25,16 @@ pub proof fn forgetting_reaches_the_root(nodes: Nodes, id: NodeId, parent: NodeI
   claim if nodes.at(id).fit is none { nodes.at(parent).fit is none }
 }
 
+pub proof fn parent_holds_members(nodes: Nodes, id: NodeId) {
+  require are_linked(nodes) and nodes.has(id)
+  claim if nodes.at(id).follows_groups()
+      and nodes.at(id).parent is some(parent)
+      and is_up_to_date(nodes, parent)
+      and is_worked_out(nodes.at(parent)) {
+    nodes.at(parent).inner_widths is none or nodes.at(parent).holds_members
+  }
+}
+
 // What a box remembers was worked out from its children as they are now.
 pub spec fn is_up_to_date(nodes: Nodes, id: NodeId) -> Bool {
   nodes.has(id) and {
@@ -41,15 +51,28 @@ pub spec fn are_children(nodes: Nodes, parent: Node, children: [Node]) -> Bool {
 
 pub spec fn are_seen_across(nodes: Nodes, parent: Node, seen: [Child]) -> Bool {
   seen.size == parent.children.size and every i, id in parent.children {
-    nodes.has(id)
-      and is_seen_across(seen[i], parent.style, nodes.at(id).style, nodes.at(id).inner_widths)
+    nodes.has(id) and {
+      child = nodes.at(id)
+      is_seen_across(seen[i], parent.style, child.style, child.inner_widths, child.group_width)
+        and seen[i].follows_groups == child.follows_groups()
+    }
   }
 }
 
-spec fn is_seen_across(seen: Child, parent: Style, style: Style, inner_widths: Extent?) -> Bool {
+spec fn is_seen_across(
+  seen: Child,
+  parent: Style,
+  style: Style,
+  inner_widths: Extent?,
+  group_width: Int?,
+) -> Bool {
+  limits = seen.item.limits
   inner_widths is some(inner)
     and is_seen_with_style(seen, parent, style)
-    and are_limits(seen.item.limits, style.width, style.padding.left + style.padding.right, inner)
+    and match group_width {
+      some(width) => limits.min == width and limits.preferred == width and limits.max == width
+      none => are_limits(limits, style.width, style.padding.left + style.padding.right, inner)
+    }
     and seen.baseline is none
     and not seen.can_shorten
 }
@@ -63,6 +86,11 @@ spec fn is_seen_with_style(seen: Child, parent: Style, style: Style) -> Bool {
 // A box's minimum covers its padding and, unless it clips, what's inside it.
 pub spec fn least_length(sizing: Sizing, padding: Int, inner: Extent) -> Int {
   max(sizing.min, padding + if sizing.clips { 0 } else { inner.min })
+}
+
+// Returns the minimum width that a box has by itself, whether or not it's in a group.
+pub spec fn own_minimum(style: Style, inner: Extent) -> Int {
+  least_length(style.width, style.padding.left + style.padding.right, inner)
 }
 
 pub spec fn are_limits(limits: Limits, sizing: Sizing, padding: Int, inner: Extent) -> Bool {
@@ -86,13 +114,24 @@ spec fn is_fit_worked_out(node: Node) -> Bool {
 
 spec fn are_widths_worked_out(node: Node) -> Bool {
   match node.inner_widths {
-    none => node.fit is none
+    none => node.fit is none and node.group_width is none
     some(inner) => node.measured_from.size == node.children.size
+      and node.holds_members == any_follow_groups(node.measured_from)
+      and not (node.holds_members and node.style.is_member())
+      and (if node.group_width is some(width) {
+        node.style.is_member() and width >= own_minimum(node.style, inner)
+      })
       and inner == match node.content {
         some(content) => content.known_widths
         none => widths_if_any(node.style, node.measured_from)
       }
   }
+}
+
+pub spec fn any_follow_groups(children: [Child]) -> Bool {
+  opaque
+
+  any child in children { child.follows_groups }
 }
 
 // The fit divides the box's width among its children.
@@ -187,6 +226,7 @@ pub spec fn is_seen_down(seen: Child, parent: Style, child: Node) -> Bool {
   fit = child.fit else return false
   padding = child.style.padding.top + child.style.padding.bottom
   is_seen_with_style(seen, parent, child.style)
+    and seen.follows_groups == child.follows_groups()
     and are_limits(seen.item.limits, child.style.height, padding, fit.heights)
     and match seen.baseline {
       some(baseline) => is_by_baseline(child, parent) and baseline == natural_baseline(child)
@@ -306,7 +346,7 @@ fn across_if_any(style: Style, children: [Child], inner: Extent, width: Int) -> 
   arrange.divide_width(style, children, max(width - style.padding.horizontal(), inner.min))
 }
 
-fn widths_if_any(style: Style, children: [Child]) -> Extent? { arrange.widths(style, children) }
+pub fn widths_if_any(style: Style, children: [Child]) -> Extent? { arrange.widths(style, children) }
 
 pub spec fn are_distinct(ids: [NodeId]) -> Bool {
   every j in 0..ids.size {
@@ -354,5 +394,24 @@ spec fn are_same_box(a: Node, b: Node) -> Bool {
 pub spec fn have_same_answers(a: Nodes, b: Nodes) -> Bool {
   every id: NodeId {
     if a.has(id) and b.has(id) { identical(a.at(id).content, b.at(id).content) }
+  }
+}
+
+// Each member that had been measured still has the same widths, its own and its group's.
+pub spec fn keeps_members(before: Nodes, after: Nodes) -> Bool {
+  every id: NodeId {
+    if before.has(id)
+        and after.has(id)
+        and before.at(id).style.is_member()
+        and before.at(id).inner_widths is not none {
+      after.at(id).inner_widths == before.at(id).inner_widths
+        and after.at(id).group_width == before.at(id).group_width
+    }
+  }
+}
+
+pub spec fn differ_only_at(a: Nodes, b: Nodes, id: NodeId) -> Bool {
+  a.has(id) and b.has(id) and every other: NodeId {
+    if other != id and a.has(other) and b.has(other) { identical(a.at(other), b.at(other)) }
   }
 }

@@ -1,30 +1,34 @@
 // The first pass, which works out how wide each box has to be and would like to be.
 
-import ./answers { has_true_widths, have_same_heights }
+import ./answers { has_true_widths, have_same_heights, keeps_known_widths }
 import ./arrange
 import ./child { Child }
 import ./content { LayoutProblem }
 import ./line { Extent }
 import ./node { Node, NodeId, Nodes, subtree }
-import ./sound { are_same_dialog, are_seen_across, is_root, is_sound }
+import ./sound { are_same_dialog, are_seen_across, is_root, is_sound, is_worked_out, keeps_members }
 
 pub fn measure(edit nodes: Nodes, root: NodeId, measure_content: fn(u64) -> Extent)
     fails LayoutProblem {
   proved require is_sound(nodes) and is_root(nodes, root)
   claim is_sound(nodes) and are_same_dialog(old nodes, nodes)
-  claim have_same_heights(old nodes, nodes)
+  claim have_same_heights(old nodes, nodes) and keeps_members(old nodes, nodes)
+  claim keeps_known_widths(old nodes, nodes)
   claim if has_true_widths(old nodes, measure_content) { has_true_widths(nodes, measure_content) }
   claim if succeeds { nodes.at(root).inner_widths is not none }
 
   stale = subtree(nodes, root, node => node.inner_widths is none)
   for at, id in reverse stale {
     invariant is_sound(nodes) and are_same_dialog(old nodes, nodes)
-    invariant have_same_heights(old nodes, nodes)
+    invariant have_same_heights(old nodes, nodes) and keeps_members(old nodes, nodes)
+    invariant keeps_known_widths(old nodes, nodes)
     invariant every i in 0..at { nodes.at(stale[i]).inner_widths is none }
     invariant stale[..at].has(root) or nodes.at(root).inner_widths is not none
 
+    spec before = nodes
     seen = children(nodes, nodes.at(id))
     holds_members = seen.any(child => child.follows_groups)
+    prove holds_members == sound.any_follow_groups(seen)
     if holds_members and nodes.at(id).style.is_member() { panic("no member is inside another") }
 
     edit node = nodes.at(id)
@@ -36,6 +40,7 @@ pub fn measure(edit nodes: Nodes, root: NodeId, measure_content: fn(u64) -> Exte
 
     node.holds_members = holds_members
     node.measured_from = proof_only(seen)
+    proof stays_sound(before, nodes, id)
   }
 }
 
@@ -44,4 +49,23 @@ pub fn children(nodes: Nodes, node: Node) -> List<Child> {
   claim are_seen_across(nodes, node, result)
 
   node.children.map(id => node.view_of(nodes.at(id), nodes.at(id).width_limits()))
+}
+
+// Nothing relies on a box that hasn't been measured. So it can be given its widths.
+proof fn stays_sound(before: Nodes, after: Nodes, id: NodeId) {
+  require is_sound(before)
+    and are_same_dialog(before, after)
+    and sound.differ_only_at(before, after, id)
+  require before.at(id).inner_widths is none and after.at(id).fit is none
+  require is_worked_out(after.at(id))
+    and are_seen_across(before, before.at(id), after.at(id).measured_from)
+  claim is_sound(after)
+
+  prove sound.are_linked(after)
+  prove sound.is_up_to_date(after, id)
+  prove every other: NodeId {
+    if other != id and after.has(other) { sound.is_up_to_date(after, other) }
+  } by {
+    prove sound.is_up_to_date(before, other) and is_worked_out(before.at(other))
+  }
 }

@@ -76,12 +76,9 @@ spec fn will_get(
 proof fn stays_sound(before: Nodes, after: Nodes, id: NodeId) {
   require is_sound(before) and are_same_dialog(before, after) and before.has(id) and after.has(id)
   require before.at(id).fit is none and after.at(id).inner_widths == before.at(id).inner_widths
-  require every other: NodeId {
-    if other != id and before.has(other) and after.has(other) {
-      identical(before.at(other), after.at(other))
-    }
-  }
-
+  require after.at(id).holds_members == before.at(id).holds_members
+  require after.at(id).group_width == before.at(id).group_width
+  require sound.differ_only_at(before, after, id)
   require is_worked_out(after.at(id)) and is_up_to_date(after, id)
   claim is_sound(after)
 }
