@@ -2,15 +2,19 @@
 
 A library for C programs that draw their own dialogs. You describe nested rows and columns, and it
 returns a pixel rectangle for each box. Boxes grow and shrink by weight, stop at their limits, wrap
-into lines and line up by their baselines. You keep the widgets, and it asks you to measure them.
+into lines, line up by their baselines and share widths across rows. You keep the widgets, and it
+asks you to measure them.
 
 ```
 +----------------------------------+
 | Choose a name and a format for   |
 | the exported drawing.            |
-|       +------------------------+ |
-| Name: | harbor at dusk         | |
-|       +------------------------+ |
+|         +----------------------+ |
+| Name:   | harbor at dusk       | |
+|         +----------------------+ |
+|         +----------------------+ |
+| Folder: | sketches             | |
+|         +----------------------+ |
 | +-----+ +------+ +-----+ +-----+ |
 | | PNG | | JPEG | | SVG | | PDF | |
 | +-----+ +------+ +-----+ +-----+ |
@@ -27,8 +31,8 @@ stet release flex.stet --lib c -o out
 cc -O2 -iquote out hosts/c/demo.c out/flex_rt.c out/libflex.a -pthread -o out/demo
 out/demo 60 36
 ```
-out/flex.h describes every function and field. slow/readme.sh tests those commands and the example
-below. It can take a few minutes, so `stet test --scripts` doesn't run it.
+out/flex.h describes every function and field. slow/readme.sh tests those commands and the whole
+program below. It can take a few minutes, so `stet test --scripts` doesn't run it.
 
 ## Using it
 Compile this in the same way as the demo.
@@ -73,9 +77,10 @@ int main(void) {
 }
 ```
 - **Styles.** A zeroed style is a column that neither grows nor shrinks, and stretches its children
-  across it. So text in a row wraps only if you give it a `shrink`. For boxes of equal width, give
-  each `.width.preferred = {true, 0}` and the same `grow`. Their row has to be stretched or grown
-  until each has room for the largest minimum, since its natural width leaves each at its own.
+  across it. So text in a row wraps only if you give it a `shrink`. For boxes of equal width, use a
+  width group. To have them fill a row instead, give each `.width.preferred = {true, 0}` and the same
+  `grow`. That row has to be stretched or grown until each has room for the largest minimum, since
+  its natural width leaves each at its own.
 - **Overflow.** A box is at least as large as its contents need, even if its `max` says less. If the
   window is too small, the layout's `overflow` says by how much.
 - **Scrolling.** Set `clips` on a box's width or height, give it a `shrink` or a `max`, and read its
@@ -107,17 +112,55 @@ a very long list, remove its parent. Inside a box that's aligned by baseline, vi
 and squeeze or stretch each other take time for the square of their depth, which is 1.5 ms for 100
 levels and 4 s for 5,000. NOTES.md has the finer rules.
 
+## Lining up a form
+Boxes with the same `width_group`, other than 0, are that group's *members*. They get one width,
+wherever they are in the tree, and it follows your edits. Equal buttons and table columns work in
+the same way as these labels.
+```
+flex_Style row = {.flow = flex_Flow_row, .gap = 8, .align = flex_Align_baseline};
+flex_Style label = {.width_group = 1, .shrink = 1};
+flex_Style field = {.width.min = 60, .grow = 1, .shrink = 1};
+for (int i = 0; i < 3; i++) {
+  flex_BoxIdOrProblem line = flex_Tree_add_box(&tree, &root, &row);
+  if (line.kind != flex_BoxIdOrProblem_ok ||
+      flex_Tree_add_content(&tree, &line.ok, 2 * i, &label).kind != flex_BoxIdOrProblem_ok ||
+      flex_Tree_add_content(&tree, &line.ok, 2 * i + 1, &field).kind != flex_BoxIdOrProblem_ok) return 1;
+}
+```
+If the root is a column and the labels' texts are 40, 90 and 60 wide, then in a window of 300 every
+label is 90 wide, and every field starts at x = 98. At 120, the labels narrow to 52, and wrap.
+- **Its width.** A group takes its members' largest natural width, cut down to their smallest
+  maximum, but never below their largest minimum. A member doesn't grow, shrink or stretch across by
+  itself.
+- **Narrowing.** A group narrows only when the window, or the maximum of a box around a member,
+  leaves no other way. It stops at any member's minimum, or at the natural width of one with no
+  `shrink`. Lower numbers get their widths first. A box that clips its width overflows instead,
+  though in a row it needs a `shrink` for that. NOTES.md has the exact rule.
+- **Refusals.** The root can't be a member, and no member can be inside another, of any group. An
+  edit that would cause either fails with `misplaced_member`.
+- **Cost.** A table of 10,000 rows in three groups lays out in about 0.1 s, also where they narrow.
+  Every `layout` or `widths` works out all the groups again. Each takes time for its members and the
+  boxes around them, and about 30 times that at worst if it narrows. So very many groups are cheap
+  in a shallow tree, where 30,000 take 0.1 s and 150,000 take 0.5 s. In a deep one they cost their
+  number times the depth: with a group on every level, 1,000 levels take 0.15 s and 10,000 take
+  15 s. Adding a member takes time for each box around it. Making a box a member, or moving it into
+  one, also takes time for each box inside it.
+
 ## What's proved and what's tested
 These are **proved** of every box in any layout that's returned, however deeply it's nested, and
 whatever calls came before. `Tree.layout` claims them, and src/rules.stet spells them out.
 - The layout lists the root and everything inside it, in drawing order.
 - No box is below its minimum or above its maximum. Its minimum is the larger of the one that you
-  set, and its padding plus (unless it clips) what its content or its children need.
+  set, and its padding plus (unless it clips) what its content or its children need. The one
+  exception is that a member may be above its maximum if its width is another member's minimum.
+- The members of a group have exactly the same width.
 - A box's children are off each other, and inside its padding apart from its overflow.
 - Only a box that clips has overflow, and its contents reach exactly that far. The root only reaches
-  past the window when it's at its minimum, and that's reported to the pixel too.
+  past the window when it's at its minimum, and that's reported to the pixel too. With groups, that
+  this is the dialog's reported minimum is checked on every call.
 - If the boxes of a line can fill it, their lengths and the gaps add up to it exactly. One box that
-  can grow without limit is enough for that. If they can't, they've grown as far as they may.
+  can grow without limit, which a member can't, is enough for that. If they can't fill it, they've
+  grown as far as they may. Here and in the next two rules, a member is fixed at its group's width.
 - A wrapping row starts a new line just when the next box won't fit at its natural width.
 - Along its line, each box is less than a pixel from its exact share by weight. That holds at any
   rate that makes the exact shares add up. That such a rate always exists is only tested.
@@ -136,10 +179,13 @@ These are **proved** of edits and updates.
 - `content_changed` drops every answer inside its box, and no edit makes one up. With such
   callbacks, a tree remembers only what they said.
 - After every call, even a failed one, whatever a box remembers is what it would work out from those
-  answers now. A box that remembers nothing has nothing remembered in any box around it, and parents
-  and children name each other (src/sound.stet).
+  answers now, and from the widths that members were last given. A box that remembers nothing has
+  nothing remembered in any box around it, and parents and children name each other
+  (src/sound.stet).
 - A refused edit changes nothing. Apart from `move`, an edit is refused only for a box that's
   missing or can't be used that way, or a style that fails the check of its numbers.
+- The root is never a member. Adding a member, or making a box one, is refused if there's a member
+  around it or inside it, at any depth.
 
 Sharing is also proved to end. Nothing proves that the other loops end, or that a call doesn't
 panic.
@@ -147,6 +193,8 @@ panic.
 These are only **tested**, on random dialogs against a plain model, and by examples:
 - The natural size of a row or column, a box's size across its line (such as that `stretch` fills
   it), where `justify` and the other alignments put a box, and how lines share a row's height.
+- Which width a group gets: its full and least widths, how far it narrows and in what order. So is
+  the minimum width of a dialog with groups, and that `widths` agrees with a layout of it.
 - A view that's aligned by baseline loses just enough height to fit, and one with no text goes to
   the start of its line.
 - The only content measured is what's new, has changed or has another width. That's checked after
@@ -158,4 +206,5 @@ These are only **tested**, on random dialogs against a plain model, and by examp
   layout is refused for nothing else, and each failure names the right problem.
 - Calls from C, including trees that are 200,000 boxes wide or deep, and the largest numbers.
 
-Arithmetic overflow, indexes and lookups by id are **checked at run time**.
+Arithmetic overflow, indexes and lookups by id are **checked at run time**. So is the rule that no
+member is inside another, whenever a box is measured.
