@@ -1,7 +1,10 @@
 # Notes
 
 ## Open questions
-None.
+- Should the window narrow a group inside a box that clips its width, has no shrink and is in a row?
+  The ticket says that such a box doesn't narrow groups, but also that the root's minimum has to fit,
+  and that counts this box at its natural width. For now the group narrows. Otherwise a dialog would
+  overflow a window that's wider than its reported minimum.
 
 ## Rules that must always hold
 1. No box is squeezed below its minimum, or stretched past its maximum. A minimum beats a maximum
