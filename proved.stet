@@ -92,8 +92,6 @@ proof fn widths_agree(a: Nodes, b: Nodes, root: NodeId, parts: [Part], id: NodeI
     outline.child_is_listed(a, root, parts, id, child)
     widths_agree(a, b, root, parts, child)
   }
-
-  prove a.at(id).measured_from == b.at(id).measured_from
 }
 
 proof fn fits_agree(a: Nodes, b: Nodes, root: NodeId, parts: [Part], id: NodeId) {

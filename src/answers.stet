@@ -121,12 +121,6 @@ pub proof fn has_all_inside(nodes: Nodes, ids: [NodeId], outer: NodeId) {
 
   claim every id: NodeId {
     if is_within(nodes, id, outer) { ids.has(id) }
-  } by {
-    prove every levels: Levels {
-      if ancestor(nodes, id, levels.count) == outer { ids.has(id) }
-    } by {
-      has_descendant(nodes, ids, outer, id, levels.count)
-    }
   }
 }
 

@@ -10,13 +10,10 @@ pub fn is_in_member(nodes: Nodes, id: NodeId) -> Bool {
 
   var at = id
   while not nodes.at(at).style.is_member() {
-    invariant any_around(nodes, at) == any_around(nodes, id)
-
     proof look_outward(nodes, at)
     at = nodes.at(at).parent else return false
   }
 
-  proof look_outward(nodes, at)
   true
 }
 
@@ -57,6 +54,4 @@ proof fn look_outward(nodes: Nodes, id: NodeId) {
   } by {
     step_out(nodes, id, outer)
   }
-
-  prove is_within(nodes, id, id)
 }

@@ -31,7 +31,6 @@ pub fn parts_of(nodes: Nodes, root: NodeId) -> List<Part> {
   var found: List<NodeId> = [root], parts = List<Part>()
   while parts.size < found.size {
     invariant found == walk(nodes, root, parts.size) and parts.size <= found.size
-    invariant every i, part in parts { part.id == found[i] and is_part(nodes, part) }
 
     id = found[parts.size]
     found.append(parts_inside(nodes, id))

@@ -24,8 +24,6 @@ pub fn Plan.new(parts: [Part], window: Int?) -> Plan {
 
   var widths = Map<Int, Int>()
   for group in groups {
-    invariant every number, width in widths { suits(parts, number, width) }
-
     width = widen(edit sums, parts, group)
     proof suits_between(parts, group, width)
     widths[group.number] = width
@@ -42,7 +40,6 @@ fn widen(edit sums: Trial, parts: [Part], group: Group) -> Int {
   affected = sums.with_boxes_around(group.members)
   var low = group.least, high = group.full, width = high
   while low < high {
-    invariant group.least <= low <= max(group.least, group.full) and high <= group.full
     invariant if low < high { low < width <= high }
 
     if sums.try_width(parts, affected, width) { low = width } else { high = width - 1 }

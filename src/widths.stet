@@ -61,11 +61,8 @@ proof fn stays_sound(before: Nodes, after: Nodes, id: NodeId) {
     and are_seen_across(before, before.at(id), after.at(id).measured_from)
   claim is_sound(after)
 
-  prove sound.are_linked(after)
   prove sound.is_up_to_date(after, id)
   prove every other: NodeId {
     if other != id and after.has(other) { sound.is_up_to_date(after, other) }
-  } by {
-    prove sound.is_up_to_date(before, other) and is_worked_out(before.at(other))
   }
 }

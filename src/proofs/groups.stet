@@ -21,12 +21,8 @@ proof fn stays_sound(before: Nodes, after: Nodes, id: NodeId, width: Int) {
   claim is_sound(after)
 
   prove sound.are_linked(after)
-  prove sound.is_worked_out(member) and sound.is_worked_out(after.at(id))
   prove every other: NodeId {
     if after.has(other) { sound.is_up_to_date(after, other) }
-  } by {
-    prove sound.is_up_to_date(before, other) and sound.is_worked_out(before.at(other))
-    prove before.at(other).inner_widths is none or not before.at(other).children.has(id)
   }
 }
 
@@ -40,12 +36,6 @@ pub proof fn stays_settled(
   require is_sound(before) and are_same_dialog(before, after) and keeps_members(before, after)
   require is_settled(before, parts, window, min_width)
   claim is_settled(after, parts, window, min_width)
-
-  prove every id: NodeId {
-    if before.has(id) and before.at(id).group_width is some(width) {
-      after.at(id).group_width == width
-    }
-  }
 }
 
 pub proof fn members_share_widths(
@@ -60,9 +50,7 @@ pub proof fn members_share_widths(
   require every box in root.all() { box.is_in(nodes) and keeps_rules(box) }
   claim keep_groups(nodes, root.all())
 
-  outline.outline_starts_at_root(nodes, root.id, parts)
   outline.frames_are_listed(nodes, root.id, parts, root, 0)
-  prove every box in root.all() { is_listed(nodes, parts, box.id) and rules.keeps_limits(box) }
   if parts.size == 0 { return }
   chosen = plan_if_any(parts, window) else return
   prove every box in root.all() {
@@ -87,9 +75,8 @@ proof fn member_is_as_planned(nodes: Nodes, parts: [Part], chosen: Plan, box: Fr
   require every part in parts { is_part(nodes, part) and has_width(nodes, part, chosen) }
   claim is_as_planned(nodes, chosen, box)
 
+  // No member is inside another, so the outline has each one's real widths.
   prove every part in parts {
     if part.style.is_member() { nodes.at(part.id).inner_widths == part.inner }
   }
-
-  prove suits(parts, box.node.style.width_group, box.width)
 }

@@ -22,8 +22,6 @@ spec fn is_known(a: Nodes, b: Nodes, id: NodeId) -> Bool {
 proof fn children_are_known(a: Nodes, b: Nodes, id: NodeId) {
   require are_twins_across(a, b) and is_known(a, b, id)
   claim every child in a.at(id).children { is_known(a, b, child) }
-
-  prove is_up_to_date(a, id) and is_up_to_date(b, id) and is_worked_out(a.at(id))
 }
 
 // The widths that the groups have now play no part.
@@ -35,7 +33,6 @@ proof fn parts_agree(a: Nodes, b: Nodes, id: NodeId) {
 
   ours = a.at(id).measured_from
   theirs = b.at(id).measured_from
-  children_are_known(a, b, id)
   prove is_up_to_date(a, id) and is_up_to_date(b, id)
   prove is_worked_out(a.at(id)) and is_worked_out(b.at(id))
   prove every i, child in a.at(id).children {
@@ -43,10 +40,8 @@ proof fn parts_agree(a: Nodes, b: Nodes, id: NodeId) {
       and (ours[i].follows_groups or ours[i] == theirs[i])
   } by {
     parts_agree(a, b, child)
-    prove is_worked_out(a.at(child)) and is_worked_out(b.at(child))
   }
 
-  prove sound.any_follow_groups(ours) == sound.any_follow_groups(theirs)
   prove ours.map(emptied_if_part) == theirs.map(emptied_if_part)
   prove sound.any_follow_groups(ours) or ours == theirs
 }
@@ -89,7 +84,6 @@ pub proof fn twins_share_an_outline(a: Nodes, b: Nodes, root: NodeId, parts: [Pa
 
   parts_agree(a, b, root)
   walks_agree(a, b, root, parts.size)
-  prove every part in parts { is_known(a, b, part.id) and is_part(b, part) }
   prove every part in parts { is_part(a, part) } by { parts_agree(a, b, part.id) }
 }
 
@@ -106,8 +100,6 @@ pub proof fn outline_is_unique(nodes: Nodes, root: NodeId, a: [Part], b: [Part])
 
   if nodes.at(root).holds_members {
     walk_stays_done(nodes, root, min(a.size, b.size), max(a.size, b.size))
-    prove a.size == b.size
-    prove every i, part in a { identical(part, b[i]) }
   }
 }
 
@@ -125,8 +117,6 @@ pub proof fn outline_starts_at_root(nodes: Nodes, root: NodeId, parts: [Part]) {
   require is_outline(nodes, root, parts) and not nodes.at(root).style.is_member()
   claim is_listed(nodes, parts, root) and nodes.at(root).holds_members == (parts.size > 0)
   claim every part in parts { is_part(nodes, part) }
-
-  prove if nodes.at(root).holds_members { parts.size > 0 and parts[0].id == root }
 }
 
 // A root that has parts has a member inside it, so measuring it again finds one too.
@@ -136,8 +126,6 @@ pub proof fn root_still_holds_members(before: Nodes, after: Nodes, root: NodeId,
   claim if parts.size > 0 and after.at(root).inner_widths is not none {
     follows_groups(after, root)
   }
-
-  prove if parts.size > 0 { parts[0].id == root and is_part(before, parts[0]) }
 
   if has_lost_members(before, after, root) { walk_never_ends(before, after, root, parts.size) }
 }
@@ -167,10 +155,8 @@ proof fn followers_lost_members(before: Nodes, after: Nodes, id: NodeId) {
   claim followers(before, id).size > 0
   claim every child in followers(before, id) { has_lost_members(before, after, child) }
 
-  prove is_up_to_date(before, id) and is_up_to_date(after, id)
   prove sound.any_follow_groups(before.at(id).measured_from)
   prove not sound.any_follow_groups(after.at(id).measured_from)
-  prove any child in before.at(id).children { follows_groups(before, child) }
   prove every child in before.at(id).children { not follows_groups(after, child) }
 }
 
@@ -182,11 +168,8 @@ pub proof fn child_is_listed(nodes: Nodes, root: NodeId, parts: [Part], id: Node
   claim is_listed(nodes, parts, child)
 
   if not follows_groups(nodes, child) { return }
-  sound.parent_holds_members(nodes, child)
-  prove follows_groups(nodes, id)
   if parts.find_where(part => part.id == id) is some(i) {
     walk_has_followers(nodes, root, parts.size, i, child)
-    if walk(nodes, root, parts.size).find(child) is some(j) { prove parts[j].id == child }
   }
 }
 
