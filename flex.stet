@@ -27,7 +27,7 @@ pub type Problem =
   | bad_style
   // The parent shows content, and so can't have children.
   | is_content
-  // The root can't be moved or removed.
+  // The root can't be moved, removed or hidden.
   | is_root
   // The new parent is the box itself, or is inside it.
   | inside_itself
@@ -37,7 +37,8 @@ pub type Problem =
   | misplaced_member
 
 pub data Layout {
-  // Every box, in drawing order. The root is first, and each parent comes before its children.
+  // Every box that isn't hidden, in drawing order. The root is first, and each parent comes before
+  // its children.
   boxes: List<Placed>,
   // How far the root reaches past the window.
   overflow: Overflow,
@@ -96,9 +97,14 @@ export fn Tree.set_style(edit self, box: BoxId, style: Style) fails Problem {
 
   id = @find(box)
   if not style.is_valid() { fail :bad_style }
+  if style.hidden and id == @root_id { fail :is_root }
   is_joining = style.is_member() and not @nodes.at(id).style.is_member()
   if is_joining and (id == @root_id or is_in_member(@nodes, id) or has_member(@nodes, id)) {
     fail :misplaced_member
+  }
+
+  if style.hidden != @nodes.at(id).style.hidden and @nodes.at(id).parent is some(parent) {
+    invalidate(edit @nodes, parent)
   }
 
   invalidate(edit @nodes, id)
@@ -137,7 +143,8 @@ export fn Tree.content_changed(edit self, box: BoxId) fails Problem {
   }
 }
 
-// Makes a box a child of `parent`, with `position` of its other children before it.
+// Makes a box a child of `parent`, with `position` of its other children before it. That counts
+// hidden ones too.
 export fn Tree.move(edit self, box: BoxId, parent: BoxId, position: Int) fails Problem {
   claim if fails { identical(self, old self) }
   claim if succeeds {
@@ -276,6 +283,7 @@ spec fn Tree.can_be_parent(self, box: BoxId, child: Style) -> Bool {
 spec fn Tree.can_have_style(self, box: BoxId, style: Style) -> Bool {
   id = box.node_id() else return false
   node = @node_of(box) else return false
+  if style.hidden and id == @root_id { return false }
   if style.width_group != 0 and node.style.width_group == 0 {
     id != @root_id and not members.any_around(@nodes, id) and not members.any_inside(@nodes, id)
   }

@@ -34,7 +34,11 @@ pub data Node {
 
   // What its content or its children need, not counting its padding.
   inner_widths: Extent? = none,
-  // Some box inside it is a member of a width group. That's found out along with `inner_widths`.
+  // The children that it lays out, which are those that don't have `hidden` in their styles.
+  // They're found along with `inner_widths`, and are the only children that the fields below speak
+  // of.
+  shown: List<NodeId> = [],
+  // Some box that it lays out, at any depth, is a member of a width group.
   holds_members: Bool = false,
   // A member's width, once its group has been given one.
   group_width: Int? = none,
@@ -68,6 +72,7 @@ pub data Fit {
 pub type FirstText = own(baseline: Int) | in_child(index: Size)
 
 // Drops what was worked out for a box and those around it. The caller's answers are kept.
+// It stops at a hidden box, whose parent relies on nothing but its being hidden.
 pub fn invalidate(edit nodes: Nodes, id: NodeId) {
   spec is_around_members =
     (old nodes).at(id).inner_widths is none or (old nodes).at(id).holds_members
@@ -101,7 +106,7 @@ pub fn invalidate(edit nodes: Nodes, id: NodeId) {
     node.inner_widths = none
     node.group_width = none
     node.fit = none
-    next = node.parent
+    next = if node.style.hidden { none } else { node.parent }
   }
 }
 

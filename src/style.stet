@@ -52,6 +52,8 @@ pub data Style {
   // Boxes with the same number here are a group's members, and share one width wherever they are in
   // the tree. Zero means none. The root can't be a member, and no member can be inside another.
   width_group: Int = 0,
+  // Leaves the box and everything inside it out of the layout. The root can't be hidden.
+  hidden: Bool = false,
 }
 
 pub fn Style.is_member(self) -> Bool { @width_group != 0 }

@@ -17,7 +17,7 @@ pub fn measure(edit nodes: Nodes, root: NodeId, measure_content: fn(u64) -> Exte
   claim if has_true_widths(old nodes, measure_content) { has_true_widths(nodes, measure_content) }
   claim if succeeds { nodes.at(root).inner_widths is not none }
 
-  stale = subtree(nodes, root, node => node.inner_widths is none)
+  stale = subtree(nodes, root, node => node.inner_widths is none and not node.style.hidden)
   for at, id in reverse stale {
     invariant is_sound(nodes) and are_same_dialog(old nodes, nodes)
     invariant have_same_heights(old nodes, nodes) and keeps_members(old nodes, nodes)
@@ -26,6 +26,7 @@ pub fn measure(edit nodes: Nodes, root: NodeId, measure_content: fn(u64) -> Exte
     invariant stale[..at].has(root) or nodes.at(root).inner_widths is not none
 
     spec before = nodes
+    nodes.at(id).shown = nodes.at(id).children.filter(child => not nodes.at(child).style.hidden)
     seen = children(nodes, nodes.at(id))
     holds_members = seen.any(child => child.follows_groups)
     prove holds_members == sound.any_follow_groups(seen)
@@ -44,11 +45,11 @@ pub fn measure(edit nodes: Nodes, root: NodeId, measure_content: fn(u64) -> Exte
   }
 }
 
-// Returns a box's children, ready to share its width.
+// Returns a box's shown children, ready to share its width.
 pub fn children(nodes: Nodes, node: Node) -> List<Child> {
   claim are_seen_across(nodes, node, result)
 
-  node.children.map(id => node.view_of(nodes.at(id), nodes.at(id).width_limits()))
+  node.shown.map(id => node.view_of(nodes.at(id), nodes.at(id).width_limits()))
 }
 
 // Nothing relies on a box that hasn't been measured. So it can be given its widths.

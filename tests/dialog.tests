@@ -73,6 +73,14 @@ pub fn Dialog.change(edit self, box: BoxId, number: Int, widget: Widget) {
   @tree.content_changed(box)
 }
 
+pub fn Dialog.hide(edit self, box: BoxId) {
+  @tree.set_style(box, Style { ..@tree.style(box), hidden: true })
+}
+
+pub fn Dialog.show(edit self, box: BoxId) {
+  @tree.set_style(box, Style { ..@tree.style(box), hidden: false })
+}
+
 pub fn Dialog.layout(edit self, width: Int?, height: Int?) -> Layout {
   @asked = Asked {}
   @tree.layout(
