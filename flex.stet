@@ -9,6 +9,7 @@ import ./src/content { Content, Height, LayoutProblem }
 import ./src/frames { Frame, show }
 import ./src/groups
 import ./src/heights
+import ./src/hidden
 import ./src/line { Extent }
 import ./src/members { has_member, is_in_member }
 import ./src/node { BoxId, Node, NodeId, Nodes, invalidate, remove_subtree, subtree }
@@ -54,6 +55,7 @@ pub type Tree {
   root_id: NodeId,
   // What the last layout chose its groups' widths from.
   planned_from: ProofOnly<List<Part>> = proof_only([]),
+  planned_hidden: ProofOnly<List<Part>> = proof_only([]),
 }
   claim is_sound(@nodes) and is_root(@nodes, @root_id) and not @nodes.at(@root_id).style.is_member()
   // An edit makes up no measurement, and never gives one widget's to another.
@@ -130,7 +132,7 @@ export fn Tree.content_changed(edit self, box: BoxId) fails Problem {
   }
 
   outer = @find(box)
-  changed = subtree(@nodes, outer, _ => true)
+  changed = subtree(@nodes, outer, (_, _) => true)
   proof has_all_inside(@nodes, changed, outer)
   for at, id in changed {
     invariant is_sound(@nodes) and are_same_dialog(old @nodes, @nodes)
@@ -194,7 +196,8 @@ export fn Tree.widths(edit self, measure_widths: fn(widget: u64) -> Extent) -> E
 
   widths.measure(edit @nodes, @root_id, measure_widths)
   parts = outline.parts_of(@nodes, @root_id)
-  min_width = groups.settle(edit @nodes, @root_id, parts, none, measure_widths)
+  hidden_members = hidden.measure_members(edit @nodes, @root_id, parts, measure_widths)
+  min_width = groups.settle(edit @nodes, @root_id, parts, hidden_members, none, measure_widths)
   Extent { min: min_width, natural: @nodes.at(@root_id).width_limits().natural() }
 }
 
@@ -203,6 +206,9 @@ export fn Tree.widths(edit self, measure_widths: fn(widget: u64) -> Extent) -> E
 // `measure_widths` says how narrow a widget's content can be, and how wide it would like to be.
 // `measure_height` says how tall it is at a width, which is never below that minimum. Neither may
 // use this tree. Their answers are kept until you call content_changed.
+//
+// Hidden content isn't measured, apart from the widths of a hidden member whose group has a member
+// that's shown.
 export fn Tree.layout(
   edit self,
   width: Int?,
@@ -245,9 +251,11 @@ export fn Tree.layout(
   widths.measure(edit @nodes, @root_id, measure_widths)
   spec measured = @nodes
   parts = outline.parts_of(@nodes, @root_id)
-  min_width = groups.settle(edit @nodes, @root_id, parts, width, measure_widths)
+  hidden_members = hidden.measure_members(edit @nodes, @root_id, parts, measure_widths)
+  min_width = groups.settle(edit @nodes, @root_id, parts, hidden_members, width, measure_widths)
   spec settled = @nodes
   @planned_from = proof_only(parts)
+  @planned_hidden = proof_only(hidden_members)
   across = @nodes.at(@root_id).width_limits()
   root_width = across.nearest(width else across.preferred)
 
@@ -259,8 +267,15 @@ export fn Tree.layout(
   proof {
     outline.twins_share_an_outline(@nodes, measured, @root_id, parts)
     outline.outline_starts_at_root(@nodes, @root_id, parts)
-    groups.stays_settled(settled, @nodes, parts, width, min_width)
-    groups.members_share_widths(@nodes, parts, width, min_width, @root_frame(width, height))
+    groups.stays_settled(settled, @nodes, parts, hidden_members, width, min_width)
+    groups.members_share_widths(
+      @nodes,
+      parts,
+      hidden_members,
+      width,
+      min_width,
+      @root_frame(width, height),
+    )
   }
 
   Layout {
@@ -316,7 +331,7 @@ spec fn Tree.is_min_width(self, width: Int) -> Bool {
 
 spec fn Tree.is_planned(self, window: Int?, min_width: Int) -> Bool {
   is_outline(@nodes, @root_id, @planned_from)
-    and groups.is_settled(@nodes, @planned_from, window, min_width)
+    and groups.is_settled(@nodes, @planned_from, @planned_hidden, window, min_width)
 }
 
 // These let proved.stet speak of a tree's private fields.

@@ -11,8 +11,10 @@ pub data Child {
   baseline: Int? = none,
   // It's a view that's aligned by its baseline, and losing height can't move its first text.
   can_shorten: Bool = false,
-  // It's a member of a width group, or has one inside it.
+  // It's a member of a width group, or shows one inside it.
   follows_groups: Bool = false,
+  // It has a hidden box inside it.
+  holds_hidden: Bool = false,
 } where not can_shorten or (baseline else 0) <= item.limits.natural()
 
 pub fn items(children: [Child]) -> List<Item> { children.map(child => child.item) }

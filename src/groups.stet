@@ -19,6 +19,7 @@ pub fn settle(
   edit nodes: Nodes,
   root: NodeId,
   parts: [Part],
+  hidden: [Part],
   window: Int?,
   measure_content: fn(u64) -> Extent,
 ) -> Int fails LayoutProblem {
@@ -27,7 +28,7 @@ pub fn settle(
   claim is_sound(nodes) and are_same_dialog(old nodes, nodes)
   claim have_same_heights(old nodes, nodes) and keeps_known_widths(old nodes, nodes)
   claim if has_true_widths(old nodes, measure_content) { has_true_widths(nodes, measure_content) }
-  claim if succeeds { is_settled(nodes, parts, window, result) }
+  claim if succeeds { is_settled(nodes, parts, hidden, window, result) }
   claim if succeeds {
     nodes.at(root).inner_widths is some(inner) and {
       now = own_minimum(nodes.at(root).style, inner)
@@ -39,7 +40,7 @@ pub fn settle(
   if parts.is_empty() { return nodes.at(root).width_limits().min }
 
   spec before = nodes
-  chosen = Plan(parts, window)
+  chosen = Plan(parts, hidden, window)
   give_widths(edit nodes, parts, chosen)
   widths.measure(edit nodes, root, measure_content)
   proof outline.root_still_holds_members(before, nodes, root, parts)
@@ -107,15 +108,22 @@ fn give_width(edit nodes: Nodes, id: NodeId, width: Int) {
 }
 
 // The members have the widths that are planned for this window, and `min_width` is that plan's.
-pub spec fn is_settled(nodes: Nodes, parts: [Part], window: Int?, min_width: Int) -> Bool {
+pub spec fn is_settled(
+  nodes: Nodes,
+  parts: [Part],
+  hidden: [Part],
+  window: Int?,
+  min_width: Int,
+) -> Bool {
   if parts.size == 0 { return true }
-  if parts.size > 1 << 48 or not Int.min_value() <= (window else 0) <= Int.max_value() {
+  if max(parts.size, hidden.size) > 1 << 48
+      or not Int.min_value() <= (window else 0) <= Int.max_value() {
     return false
   }
 
-  chosen = plan_if_any(parts, window) else return false
+  chosen = plan_if_any(parts, hidden, window) else return false
   chosen.min_width == min_width
-    and (every number, width in chosen.widths { suits(parts, number, width) })
+    and (every number, width in chosen.widths { suits(parts + hidden, number, width) })
     and every part in parts { has_width(nodes, part, chosen) }
 }
 
@@ -128,4 +136,4 @@ spec fn has_width(nodes: Nodes, part: Part, chosen: Plan) -> Bool {
 }
 
 // To a proof, this is none if its call wouldn't return.
-fn plan_if_any(parts: [Part], window: Int?) -> Plan? { Plan(parts, window) }
+fn plan_if_any(parts: [Part], hidden: [Part], window: Int?) -> Plan? { Plan(parts, hidden, window) }

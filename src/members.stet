@@ -22,7 +22,7 @@ pub fn has_member(nodes: Nodes, id: NodeId) -> Bool {
   proved require are_linked(nodes)
   claim result == any_inside(nodes, id)
 
-  boxes = subtree(nodes, id, _ => true)
+  boxes = subtree(nodes, id, (_, _) => true)
   proof has_all_inside(nodes, boxes, id)
   boxes.any(inside => nodes.at(inside).style.is_member())
 }

@@ -40,6 +40,8 @@ pub data Node {
   shown: List<NodeId> = [],
   // Some box that it lays out, at any depth, is a member of a width group.
   holds_members: Bool = false,
+  // It leaves out a child, or some box inside it does.
+  holds_hidden: Bool = false,
   // A member's width, once its group has been given one.
   group_width: Int? = none,
   fit: Fit? = none,
@@ -113,12 +115,12 @@ pub fn invalidate(edit nodes: Nodes, id: NodeId) {
 // Returns a box and those inside it, each before its children. It leaves out any that isn't
 // wanted, and all that's inside that one. Nothing here recurses, so no tree is too deep for the
 // caller's stack.
-pub fn subtree(nodes: Nodes, root: NodeId, is_wanted: fn(Node) -> Bool) -> List<NodeId> {
-  claim every id in result { nodes.has(id) and is_wanted(nodes.at(id)) }
-  claim nodes.has(root) and (result.has(root) or not is_wanted(nodes.at(root)))
+pub fn subtree(nodes: Nodes, root: NodeId, is_wanted: fn(NodeId, Node) -> Bool) -> List<NodeId> {
+  claim every id in result { nodes.has(id) and is_wanted(id, nodes.at(id)) }
+  claim nodes.has(root) and (result.has(root) or not is_wanted(root, nodes.at(root)))
   claim every id in result {
     every child in nodes.at(id).children {
-      nodes.has(child) and (result.has(child) or not is_wanted(nodes.at(child)))
+      nodes.has(child) and (result.has(child) or not is_wanted(child, nodes.at(child)))
     }
   }
 
@@ -134,13 +136,13 @@ pub fn subtree(nodes: Nodes, root: NodeId, is_wanted: fn(Node) -> Bool) -> List<
   proof step_out(nodes, root, root)
   var pending: List<NodeId> = [root], found = List<NodeId>()
   while pending.pop() is some(id) {
-    invariant every each in found { nodes.has(each) and is_wanted(nodes.at(each)) }
+    invariant every each in found { nodes.has(each) and is_wanted(each, nodes.at(each)) }
     invariant pending.has(root)
-      or (nodes.has(root) and (found.has(root) or not is_wanted(nodes.at(root))))
+      or (nodes.has(root) and (found.has(root) or not is_wanted(root, nodes.at(root))))
     invariant every each in found {
       every child in nodes.at(each).children {
         pending.has(child)
-          or (nodes.has(child) and (found.has(child) or not is_wanted(nodes.at(child))))
+          or (nodes.has(child) and (found.has(child) or not is_wanted(child, nodes.at(child))))
       }
     }
 
@@ -170,7 +172,7 @@ pub fn subtree(nodes: Nodes, root: NodeId, is_wanted: fn(Node) -> Bool) -> List<
       step_out(nodes, child, root)
     }
 
-    if not is_wanted(node) { continue }
+    if not is_wanted(id, node) { continue }
     found.push(id)
     pending.extend(node.children)
   }
@@ -192,7 +194,7 @@ pub fn remove_subtree(edit nodes: Nodes, id: NodeId) {
     }
   }
 
-  doomed = subtree(nodes, id, _ => true)
+  doomed = subtree(nodes, id, (_, _) => true)
   prove every each in doomed {
     each == id or (nodes.at(each).parent is some(outer) and doomed.has(outer))
   }
@@ -259,6 +261,7 @@ pub fn Node.view_of(self, child: Node, limits: Limits) -> Child {
     item: Item { limits, grow: child.style.grow, shrink: child.style.shrink },
     align: child.style.align_self else @style.align,
     follows_groups: child.follows_groups(),
+    holds_hidden: child.holds_hidden,
   }
 }
 

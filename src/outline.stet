@@ -1,4 +1,4 @@
-// Copies out of a measured tree all that its groups' widths depend on.
+// Copies out of a measured tree the shown boxes that its groups' widths depend on.
 
 part proofs/outline
 
@@ -21,7 +21,7 @@ pub data Part {
   inner: Extent,
 }
 
-// Returns the members and the boxes around them, each after its parent.
+// Returns the shown members and the boxes around them, each after its parent.
 pub fn parts_of(nodes: Nodes, root: NodeId) -> List<Part> {
   proved require is_sound(nodes)
   claim is_outline(nodes, root, result)
@@ -47,7 +47,7 @@ fn parts_inside(nodes: Nodes, id: NodeId) -> List<NodeId> {
   nodes.at(id).shown.filter(child => nodes.at(child).follows_groups())
 }
 
-fn Part.new(nodes: Nodes, id: NodeId) -> Part {
+pub fn Part.new(nodes: Nodes, id: NodeId) -> Part {
   proved require is_sound(nodes)
   claim result.id == id and is_part(nodes, result)
 

@@ -15,17 +15,18 @@ pub data Plan {
   min_width: Int,
 }
 
-pub fn Plan.new(parts: [Part], window: Int?) -> Plan {
-  claim every number, width in result.widths { suits(parts, number, width) }
+// `hidden` has the hidden members, which count toward their groups' widths but take no room.
+pub fn Plan.new(parts: [Part], hidden: [Part], window: Int?) -> Plan {
+  claim every number, width in result.widths { suits(parts + hidden, number, width) }
 
-  groups = groups_in(parts)
+  groups = groups_in(parts, hidden)
   var sums = Trial(parts, Map.of(groups, group => (group.number, group.least)), window)
   min_width = sums.root_min()
 
   var widths = Map<Int, Int>()
   for group in groups {
     width = widen(edit sums, parts, group)
-    proof suits_between(parts, group, width)
+    proof suits_between(parts + hidden, group, width)
     widths[group.number] = width
   }
 
@@ -49,13 +50,22 @@ fn widen(edit sums: Trial, parts: [Part], group: Group) -> Int {
   low
 }
 
-// `members` has their positions among the parts.
+// `members` has the positions of its shown members among the parts.
 data Group { number: Int, members: List<Size>, least: Int, full: Int }
 
 // Returns the groups from the lowest number up.
-fn groups_in(parts: [Part]) -> List<Group> {
-  claim every group in result { is_suited(parts, group) }
+fn groups_in(parts: [Part], hidden: [Part]) -> List<Group> {
+  claim every group in result { is_suited(parts + hidden, group) }
 
+  shown = members_by_group(parts)
+  others = members_by_group(hidden)
+  shown.keys().sorted().map(number => {
+    Group(number, parts, shown[number], hidden, others.get(number) else [])
+  })
+}
+
+// Returns the positions of each group's members, by its number.
+fn members_by_group(parts: [Part]) -> Map<Int, List<Size>> {
   var members = Map<Int, List<Size>>()
   for at, part in parts {
     invariant every number, positions in members {
@@ -73,18 +83,18 @@ fn groups_in(parts: [Part]) -> List<Group> {
     if part.style.is_member() { members.get_or_insert(part.style.width_group, []).push(at) }
   }
 
-  members.keys().sorted().map(number => Group(parts, number, members[number]))
+  members
 }
 
-fn Group.new(parts: [Part], number: Int, members: [Size]) -> Group {
+fn Group.new(number: Int, parts: [Part], members: [Size], hidden: [Part], others: [Size]) -> Group {
   proved require every i in members { i < parts.size and parts[i].style.width_group == number }
   proved require every i, part in parts {
     if part.style.width_group == number { members.has(i) }
   }
 
-  claim is_suited(parts, result)
+  claim is_suited(parts + hidden, result)
 
-  items = members.map(at => by_itself(parts[at]))
+  items = members.map(at => by_itself(parts[at])) + others.map(at => by_itself(hidden[at]))
   full = full_width(items)
   shortest = items.map(item => item.shortest()).max() else panic("a group has a member")
   Group { number, members, least: min(shortest, full), full }

@@ -8,6 +8,7 @@ import ./line { Extent }
 import ./node { Node, NodeId, Nodes, subtree }
 import ./sound { are_same_dialog, are_seen_across, is_root, is_sound, is_worked_out, keeps_members }
 
+// Measures `root` and all that it shows, whether or not it's hidden itself.
 pub fn measure(edit nodes: Nodes, root: NodeId, measure_content: fn(u64) -> Extent)
     fails LayoutProblem {
   proved require is_sound(nodes) and is_root(nodes, root)
@@ -17,7 +18,11 @@ pub fn measure(edit nodes: Nodes, root: NodeId, measure_content: fn(u64) -> Exte
   claim if has_true_widths(old nodes, measure_content) { has_true_widths(nodes, measure_content) }
   claim if succeeds { nodes.at(root).inner_widths is not none }
 
-  stale = subtree(nodes, root, node => node.inner_widths is none and not node.style.hidden)
+  stale = subtree(
+    nodes,
+    root,
+    (id, node) => node.inner_widths is none and (id == root or not node.style.hidden),
+  )
   for at, id in reverse stale {
     invariant is_sound(nodes) and are_same_dialog(old nodes, nodes)
     invariant have_same_heights(old nodes, nodes) and keeps_members(old nodes, nodes)
@@ -40,6 +45,8 @@ pub fn measure(edit nodes: Nodes, root: NodeId, measure_content: fn(u64) -> Exte
     }
 
     node.holds_members = holds_members
+    node.holds_hidden =
+      node.shown.size < node.children.size or seen.any(child => child.holds_hidden)
     node.measured_from = proof_only(seen)
     proof stays_sound(before, nodes, id)
   }

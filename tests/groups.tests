@@ -175,6 +175,72 @@ test "a member isn't stretched across, and its contents are laid out in its grou
   expect widths(dialog.layout(300, none)) == [120, 110, 10]
 }
 
+test "a hidden member still counts toward its group's widths, until it's removed" {
+  var (dialog, form) = new_form()
+  _ = dialog.layout(300, none)
+  dialog.hide(form.rows[1])
+  layout = dialog.layout(300, none)
+  expect_lined_up(layout, 90, 202)
+  expect layout.boxes.size == 7 and layout.boxes[4].rect.y == 16 and dialog.asked == Asked {}
+
+  dialog.tree.set_style(form.labels[1], Style { ..label, shrink: 0 })
+  expect dialog.widths() == Extent { min: 158, natural: 158 } and dialog.asked == Asked {}
+
+  dialog.tree.remove(form.rows[1])
+  expect_lined_up(dialog.layout(300, none), 60, 232)
+}
+
+test "the maximum of a hidden box around a member narrows nothing, but the member's own does" {
+  var (dialog, form) = new_form()
+  dialog.tree.set_style(form.rows[1], Style { ..form_row, width: Sizing { max: 130 } })
+  expect widths(dialog.layout(300, none)) == [62, 230, 62, 60, 62, 230]
+
+  dialog.hide(form.rows[1])
+  expect widths(dialog.layout(300, none)) == [90, 202, 90, 202]
+
+  dialog.tree.set_style(form.labels[1], Style { ..label, width: Sizing { max: 50 } })
+  expect_lined_up(dialog.layout(300, none), 50, 242)
+}
+
+test "a member that's added or changed while it's hidden is asked for its widths alone" {
+  var (dialog, form) = new_form()
+  var updated = copy dialog
+  _ = updated.layout(300, none)
+  updated.hide(form.rows[1])
+  dialog.hide(form.rows[1])
+  expect dialog.layout(300, none) == updated.layout(300, none)
+  expect dialog.asked == Asked { widths: [0, 1, 2, 4, 5], heights: [0, 1, 4, 5] }
+
+  dialog.change(form.labels[1], 2, text(7))
+  expect_lined_up(dialog.layout(300, none), 70, 222)
+  expect dialog.asked == Asked { widths: [2], heights: [0, 1, 4, 5] }
+}
+
+test "a group isn't measured until one of its members is shown" {
+  var dialog = Dialog(Style {})
+  _ = add_form(edit dialog, dialog.tree.add_box(dialog.root(), Style { hidden: true }))
+  other = dialog.add(dialog.root(), text(2), Style { width_group: 2 })
+  expect widths(dialog.layout(300, none)) == [20]
+  expect dialog.asked == Asked { widths: [6], heights: [6] }
+
+  dialog.tree.set_style(other, label)
+  expect widths(dialog.layout(300, none)) == [90]
+  expect dialog.asked == Asked { widths: [0, 2, 4], heights: [6] }
+}
+
+test "a box that's hidden inside a member adds nothing to it, whether or not that's shown" {
+  var dialog = Dialog(Style {})
+  _ = dialog.add(dialog.root(), text(2), label)
+  row = dialog.tree.add_box(dialog.root(), Style { ..form_row, width_group: 1 })
+  _ = dialog.add(row, text(3))
+  extra = dialog.add(row, text(4), Style { hidden: true })
+  if each(false, true) { dialog.hide(row) }
+  expect widths(dialog.layout(300, none))[0] == 30 and dialog.asked.widths == [0, 1]
+
+  dialog.show(extra)
+  expect widths(dialog.layout(300, none))[0] == 78 and dialog.asked.widths == [2]
+}
+
 test "the root can't be a member, and no member can be inside another" {
   var (dialog, form) = new_form()
   root = dialog.root()

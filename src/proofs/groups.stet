@@ -30,29 +30,31 @@ pub proof fn stays_settled(
   before: Nodes,
   after: Nodes,
   parts: [Part],
+  hidden: [Part],
   window: Int?,
   min_width: Int,
 ) {
   require is_sound(before) and are_same_dialog(before, after) and keeps_members(before, after)
-  require is_settled(before, parts, window, min_width)
-  claim is_settled(after, parts, window, min_width)
+  require is_settled(before, parts, hidden, window, min_width)
+  claim is_settled(after, parts, hidden, window, min_width)
 }
 
 pub proof fn members_share_widths(
   nodes: Nodes,
   parts: [Part],
+  hidden: [Part],
   window: Int?,
   min_width: Int,
   root: Frame,
 ) {
   require is_sound(nodes) and root.is_in(nodes) and not root.node.style.is_member()
-  require is_outline(nodes, root.id, parts) and is_settled(nodes, parts, window, min_width)
+  require is_outline(nodes, root.id, parts) and is_settled(nodes, parts, hidden, window, min_width)
   require every box in root.all() { box.is_in(nodes) and keeps_rules(box) }
   claim keep_groups(nodes, root.all())
 
   outline.frames_are_listed(nodes, root.id, parts, root, 0)
   if parts.size == 0 { return }
-  chosen = plan_if_any(parts, window) else return
+  chosen = plan_if_any(parts, hidden, window) else return
   prove every box in root.all() {
     if box.node.style.is_member() { is_as_planned(nodes, chosen, box) }
   } by {
