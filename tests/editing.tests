@@ -15,6 +15,7 @@ type Session {
   dialog: Dialog,
   is_form: Bool,
   has_groups: Bool,
+  has_hidden: Bool,
   // This keeps the boxes that have been removed too.
   records: Map<BoxId, Record>,
   // The widgets whose widths have been measured since they last changed.
@@ -37,13 +38,18 @@ test "so does a layout with groups, as members join, change, move and leave" (se
   edit_at_random(seed, is_form: false, has_groups: true)
 }
 
-fn edit_at_random(seed: u64, is_form: Bool, has_groups: Bool = false) {
+test "so does one whose boxes are hidden, edited meanwhile and shown again" (seed: u64) {
+  edit_at_random(seed, is_form: seed % 2 == 0, has_groups: seed % 3 > 0, has_hidden: true)
+}
+
+fn edit_at_random(seed: u64, is_form: Bool, has_groups: Bool = false, has_hidden: Bool = false) {
   var rng = random.new(seed), width: Int? = 300
   dialog = Dialog(Style {})
   var session = Session {
     dialog,
     is_form,
     has_groups,
+    has_hidden,
     records: Map.of_pairs([(dialog.root(), Record { style: Style {} })]),
   }
 
@@ -57,7 +63,21 @@ fn edit_at_random(seed: u64, is_form: Bool, has_groups: Bool = false) {
     if rng.below(4) == 0 { width = random_window(edit rng) }
     if rng.below(8) == 0 { session.lay_out(random_window(edit rng), none) }
     session.lay_out(width, random_window(edit rng))
+    if has_hidden { session.flip_and_restore(width, edit rng) }
   }
+}
+
+// Hides a box and shows it again, or the other way around, which has to give back the same layout.
+fn Session.flip_and_restore(edit self, width: Int?, edit rng: Rng) {
+  box = rng.choice(@within(@dialog.root())[1..]) else return
+  before = @dialog.layout(width, none)
+  for _ in 0..2 {
+    @record(box).style.hidden = not @record(box).style.hidden
+    @dialog.tree.set_style(box, @record(box).style)
+    @lay_out(width, none)
+  }
+
+  expect @dialog.layout(width, none) == before
 }
 
 // Does something that mustn't show in the next layout, and sometimes edits the tree after it.
@@ -83,7 +103,7 @@ fn Session.with_fault(edit self, fault: Fault, call: fn(edit Session)) {
 
 fn Session.ask_widths(edit self) {
   var fresh = @sketch(@dialog.root()).build()
-  needed = Asked { widths: @widgets().filter(widget => not @has_widths.has(widget)).sorted() }
+  needed = Asked { widths: @missing_widths() }
   if @failing_widget(needed) is some(widget) {
     expect @dialog.widths() fails :bad_measurement(named) and named == widget
   } else {
@@ -96,13 +116,12 @@ fn Session.ask_widths(edit self) {
 fn Session.lay_out(edit self, width: Int?, height: Int?) {
   var fresh = @sketch(@dialog.root()).build()
   expected = fresh.layout(width, height)
-  boxes = @within(@dialog.root())
+  boxes = @shown_in(@dialog.root())
 
-  var needed = Asked {}, rooms = Map<Int, Int>()
+  var needed = Asked { widths: @missing_widths() }, rooms = Map<Int, Int>()
   for i, placed in expected.boxes {
     widget = @record(boxes[i]).widget else continue
     rooms[widget] = placed.inner.width + placed.overflow.right
-    if not @has_widths.has(widget) { needed.widths.push(widget) }
     if @measured_at.get(widget) != rooms[widget] { needed.heights.push(widget) }
   }
 
@@ -115,10 +134,7 @@ fn Session.lay_out(edit self, width: Int?, height: Int?) {
     expect layout.boxes.all(placed => placed.widget.map(Int) == @record(placed.box).widget)
   }
 
-  @check_questions(
-    Asked { widths: needed.widths.sorted(), heights: needed.heights.sorted() },
-    rooms,
-  )
+  @check_questions(Asked { ..needed, heights: needed.heights.sorted() }, rooms)
 }
 
 // Returns the widget whose bad answer a call will get, if it has to ask these questions.
@@ -182,6 +198,7 @@ fn Session.make_mistake(edit self, edit rng: Rng) {
     :is_root => {
       expect tree.move(root, root, 0) fails :is_root
       expect tree.remove(root) fails :is_root
+      expect tree.set_style(root, Style { ..style, hidden: true }) fails :is_root
     }
     :inside_itself => {
       var outer = box
@@ -217,11 +234,15 @@ fn Session.apply(edit self, step: Edit, edit rng: Rng) {
   var style = if @is_form { form_style(edit rng) } else { random_style(edit rng) }
   is_member = @has_groups and rng.below(2) == 0
   if is_member { style.width_group = random_group(edit rng) }
+  style.hidden = @has_hidden and rng.below(3) == 0
 
   match step {
     :add_box | :add_content if is_member and @is_in_member(parent) => {
       expect @dialog.tree.add_box(parent, style) fails :misplaced_member
       expect @dialog.tree.add_content(parent, 0, style) fails :misplaced_member
+    }
+    :set_style if style.hidden and box == @dialog.root() => {
+      expect @dialog.tree.set_style(box, style) fails :is_root
     }
     :set_style if is_member and not @can_be_member(box) => {
       expect @dialog.tree.set_style(box, style) fails :misplaced_member
@@ -292,8 +313,26 @@ fn Session.can_be_member(self, box: BoxId) -> Bool {
   not @is_in_member(parent) and not @record(box).children.any(child => @has_member(child))
 }
 
-fn Session.widgets(self) -> List<Int> {
-  @within(@dialog.root()).filter_map(box => @record(box).widget)
+// Returns a box, and those inside it that are shown when it is.
+fn Session.shown_in(self, box: BoxId) -> List<BoxId> {
+  children = @record(box).children.filter(child => not @record(child).style.hidden)
+  [box] + children.flat_map(child => @shown_in(child))
+}
+
+// Returns the widgets whose widths the layout depends on, and that haven't been measured yet.
+fn Session.missing_widths(self) -> List<Int> {
+  var boxes = @shown_in(@dialog.root())
+  groups = boxes.map(box => @record(box).style.width_group).filter(group => group != 0)
+  for box in @within(@dialog.root()) {
+    if groups.has(@record(box).style.width_group) and not boxes.has(box) {
+      boxes.append(@shown_in(box))
+    }
+  }
+
+  boxes
+    .filter_map(box => @record(box).widget)
+    .filter(widget => not @has_widths.has(widget))
+    .sorted()
 }
 
 fn Session.sketch(self, box: BoxId) -> Sketch {

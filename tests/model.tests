@@ -23,9 +23,21 @@ test "the library agrees with a plain model on forms" (seed: u64) {
 
 test "the library agrees with a plain model on width groups" (seed: u64) {
   var rng = random.new(seed)
-  sketch = random_sketch(edit rng, 2).with_groups(edit rng)
-  least = width_range(sketch.pinned(least_widths(sketch))).least
-  natural = width_range(sketch.pinned(group_widths(sketch, none))).natural()
+  compare_groups(random_sketch(edit rng, 2).with_groups(edit rng), edit rng)
+}
+
+test "the library agrees with a plain model on hidden boxes and members" (seed: u64) {
+  var rng = random.new(seed)
+  compare_groups(random_sketch(edit rng, 2).with_groups(edit rng).with_hidden(edit rng), edit rng)
+
+  form = random_sketch(edit rng, 2).as_form(edit rng).with_hidden(edit rng)
+  compare(form, random_window(edit rng), rng.below(150))
+}
+
+fn compare_groups(sketch: Sketch, edit rng: random.Rng) {
+  shown = sketch.without_hidden()
+  least = width_range(shown.pinned(least_widths(sketch))).least
+  natural = width_range(shown.pinned(group_widths(sketch, none))).natural()
   var dialog = sketch.build()
   expect dialog.widths() == Extent { min: least, natural }
 
@@ -34,7 +46,8 @@ test "the library agrees with a plain model on width groups" (seed: u64) {
 }
 
 fn compare(grouped: Sketch, width: Int?, height: Int?) {
-  sketch = grouped.pinned(group_widths(grouped, width))
+  shown = grouped.without_hidden()
+  sketch = shown.pinned(group_widths(grouped, width))
   widths = width_range(sketch)
   root_width = widths.hold(width else widths.preferred)
   heights = height_range(sketch, root_width)
@@ -51,7 +64,7 @@ fn compare(grouped: Sketch, width: Int?, height: Int?) {
   })
 
   expect actual == expected and layout.min_height == heights.least
-  expect layout.min_width == width_range(grouped.pinned(least_widths(grouped))).least
+  expect layout.min_width == width_range(shown.pinned(least_widths(grouped))).least
 }
 
 const unlimited = 1_000_000
@@ -163,8 +176,9 @@ fn width_range(box: Sketch) -> Range { outer(box, box.style.width, sides(box), i
 
 data Group { number: Int, least: Int, full: Int }
 
+// Hidden members count too.
 fn groups_of(root: Sketch) -> List<Group> {
-  members = root.boxes().filter(box => box.style.width_group != 0)
+  members = root.boxes().filter(box => box.style.width_group != 0).map(box => box.without_hidden())
   Set.of(members.map(box => box.style.width_group)).keys().sorted().map(number => {
     ranges = members.filter(box => box.style.width_group == number).map(width_range)
     smallest_most = ranges.map(range => range.most).min() else unlimited
@@ -181,11 +195,12 @@ fn least_widths(root: Sketch) -> Map<Int, Int> {
 // Tries every width from the full one down, so it doesn't rely on narrower ones fitting better.
 fn group_widths(root: Sketch, window: Int?) -> Map<Int, Int> {
   var widths = least_widths(root)
-  allowed = excesses(root, widths, window)
+  shown = root.without_hidden()
+  allowed = excesses(shown, widths, window)
   for group in groups_of(root) {
     for width in reverse group.least..group.full + 1 {
       widths[group.number] = width
-      passed = excesses(root, widths, window)
+      passed = excesses(shown, widths, window)
       if List.filled_by(passed.size, i => passed[i] <= allowed[i]).all(is_ok => is_ok) { break }
     }
   }

@@ -120,6 +120,19 @@ pub fn Sketch.with_groups(self, edit rng: Rng) -> Sketch {
 
 pub fn random_group(edit rng: Rng) -> Int { [1, 2, 70, max_number][rng.below(4)] }
 
+// Returns the same dialog, with the hidden flag on in about a quarter of its boxes.
+pub fn Sketch.with_hidden(self, edit rng: Rng) -> Sketch {
+  var children = @children.map(child => child.with_hidden(edit rng))
+  for edit child in children { child.style.hidden = rng.below(4) == 0 }
+  Sketch { ..self, children }
+}
+
+// Returns the same box, with the hidden ones inside it removed.
+pub fn Sketch.without_hidden(self) -> Sketch {
+  shown = @children.filter(child => not child.style.hidden)
+  Sketch { style: @style, widget: @widget, children: shown.map(child => child.without_hidden()) }
+}
+
 // Returns this box and all those inside it, in drawing order.
 pub fn Sketch.boxes(self) -> List<Sketch> { [self] + @children.flat_map(child => child.boxes()) }
 
