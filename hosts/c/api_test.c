@@ -123,10 +123,30 @@ static void members_share_a_width(void) {
   flex_drop_Tree(&tree);
 }
 
+static void a_box_is_hidden_and_shown_again(void) {
+  flex_Tree tree;
+  flex_BoxId second = build_row(&tree), root = flex_Tree_root(&tree);
+  flex_NothingOrProblem refusal = flex_Tree_set_style(&tree, &root, &(flex_Style){.hidden = true});
+  EXPECT(refusal.kind == flex_NothingOrProblem_failed && refusal.failed == flex_Problem_is_root);
+
+  Widgets widgets = {.words = {2, 9}};
+  set_hidden(&tree, second, true);
+  flex_Layout layout = lay_out(&tree, &widgets, 60);
+  EXPECT(layout.boxes.size == 3 && layout.min_width == 20 && widgets.times_asked[1] == 0);
+  flex_drop_Layout(&layout);
+
+  set_hidden(&tree, second, false);
+  layout = lay_out(&tree, &widgets, 60);
+  EXPECT(layout.boxes.size == 4 && is_at(layout.boxes.data[3], 25, 0, 35, 30));
+  flex_drop_Layout(&layout);
+  flex_drop_Tree(&tree);
+}
+
 int main(void) {
   a_row_is_filled_or_overflows();
   only_changed_content_is_measured_again();
   mistakes_are_refused_and_the_tree_survives();
   members_share_a_width();
+  a_box_is_hidden_and_shown_again();
   puts("api_test passed");
 }

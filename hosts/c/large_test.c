@@ -185,6 +185,48 @@ static void deep_groups(int levels, int step) {
   flex_drop_Tree(&tree);
 }
 
+// Each row's text is a member of one group, and needs a pixel more than the one before.
+static void hidden_rows(void) {
+  static flex_BoxId rows[COUNT / 2];
+  flex_Tree tree;
+  flex_Tree_new(&tree);
+  flex_BoxId root = flex_Tree_root(&tree);
+  for (int i = 0; i < COUNT / 2; i++) {
+    rows[i] = added(flex_Tree_add_box(&tree, &root, &(flex_Style){.flow = flex_Flow_row, .hidden = i > 0}));
+    added(flex_Tree_add_content(&tree, &rows[i], 0, &(flex_Style){.width.min = i + 1, .width_group = 1}));
+  }
+
+  Text text = {.length = 10, .line_height = 12};
+  const char *names[] = {"hidden rows", "hidden rows, shown", "hidden rows, again"};
+  const long asked[] = {COUNT / 2 + 1, COUNT / 2 - 1, 0};
+  for (int pass = 0; pass < 3; pass++) {
+    flex_Layout layout = timed_layout(names[pass], &tree, &text, COUNT);
+    EXPECT(layout.boxes.size == (pass == 1 ? COUNT + 1 : 3) && text.times_asked == asked[pass]);
+    EXPECT(layout.boxes.data[2].rect.width == COUNT / 2);
+    flex_drop_Layout(&layout);
+    for (int i = 1; i < COUNT / 2; i++) set_hidden(&tree, rows[i], pass == 1);
+  }
+  flex_drop_Tree(&tree);
+}
+
+// The outermost level is hidden, the middle one is a member, and the last holds that member's text.
+static void a_deep_hidden_member(void) {
+  flex_Tree tree;
+  flex_Tree_new(&tree);
+  flex_BoxId parent = flex_Tree_root(&tree);
+  added(flex_Tree_add_box(&tree, &parent, &(flex_Style){.width_group = 1}));
+  for (int i = 0; i < COUNT; i++) {
+    parent = added(flex_Tree_add_box(&tree, &parent, &(flex_Style){.hidden = i == 0, .width_group = i == COUNT / 2}));
+  }
+  added(flex_Tree_add_content(&tree, &parent, 0, &(flex_Style){0}));
+
+  Text text = {.length = 200, .line_height = 12};
+  flex_Layout layout = timed_layout("deep hidden member", &tree, &text, 300);
+  EXPECT(layout.boxes.size == 2 && layout.boxes.data[1].rect.width == 200 && text.times_asked == 1);
+  flex_drop_Layout(&layout);
+  flex_drop_Tree(&tree);
+}
+
 int main(void) {
   a_long_form(200);
   a_long_form(COUNT / 5);
@@ -198,4 +240,6 @@ int main(void) {
   a_table(COUNT / 4, false, 200);
   deep_groups(COUNT, COUNT / 2);
   deep_groups(1000, 1);
+  hidden_rows();
+  a_deep_hidden_member();
 }
