@@ -86,7 +86,7 @@ proof fn widths_agree(a: Nodes, b: Nodes, root: NodeId, parts: [Part], id: NodeI
   claim a.at(id).holds_members == b.at(id).holds_members
   claim a.at(id).group_width == b.at(id).group_width
 
-  prove every i, child in a.at(id).shown {
+  prove every i, child in a.at(id).shown() {
     a.at(id).measured_from[i] == b.at(id).measured_from[i]
   } by {
     outline.child_is_listed(a, root, parts, id, child)
@@ -106,7 +106,7 @@ proof fn fits_agree(a: Nodes, b: Nodes, root: NodeId, parts: [Part], id: NodeId)
   theirs = b.at(id).fit else return
   widths_agree(a, b, root, parts, id)
   prove ours.across == theirs.across
-  prove every i, child in a.at(id).shown {
+  prove every i, child in a.at(id).shown() {
     identical(a.at(id).fitted_from[i], b.at(id).fitted_from[i])
   } by {
     outline.child_is_listed(a, root, parts, id, child)

@@ -36,7 +36,7 @@ pub spec fn Frame.child(self, index: Int) -> Frame? {
   across = try (try @node.fit).across.spans.get(index)
   down = try spans_down(@node, @height).get(index)
   Frame {
-    id: try @node.shown.get(index),
+    id: try @node.shown().get(index),
     node: try @node.fitted_from.get(index),
     x: @inner_x() + across.start,
     y: @inner_y() + down.start,
@@ -49,7 +49,7 @@ pub spec fn Frame.child(self, index: Int) -> Frame? {
 pub spec fn Frame.all(self) -> [Frame] { [self] + @inside_from(0) }
 
 pub spec fn Frame.inside_from(self, index: Int) -> [Frame] {
-  decreases (box_count(@node), @node.shown.size - index)
+  decreases (box_count(@node), @node.shown().size - index)
 
   child = @child(index) else return []
   [child] + child.inside_from(0) + @inside_from(index + 1)

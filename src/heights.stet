@@ -43,10 +43,10 @@ pub fn measure(edit nodes: Nodes, root: NodeId, width: Int, measure_content: fn(
     nodes.at(id).fit = none
     fit = divide_width(nodes, id, given, needs_text)
     spec waiting = pending
-    for i, child in nodes.at(id).shown {
+    for i, child in nodes.at(id).shown() {
       invariant pending.size == waiting.size + i and pending[..waiting.size] == waiting
       invariant every k in 0..i {
-        each = nodes.at(id).shown[k]
+        each = nodes.at(id).shown()[k]
         nodes.has(each)
           and pending[waiting.size + k]
             == (
@@ -70,7 +70,7 @@ pub fn measure(edit nodes: Nodes, root: NodeId, width: Int, measure_content: fn(
     invariant are_queued(nodes, root, width, [], parents_first)
 
     spec before = nodes
-    spec children = nodes.at(id).shown.map(child => nodes.at(child))
+    spec children = nodes.at(id).shown().map(child => nodes.at(child))
     prove are_fitted_for(children, nodes.at(id).style, divided)
 
     var fit = divided
@@ -108,25 +108,25 @@ fn fit_children(nodes: Nodes, node: Node, edit fit: Fit) {
   proved require is_unfinished(fit) and is_divided(node, fit)
   claim fit.width == old fit.width and fit.needs_text == old fit.needs_text
   claim fit.across == old fit.across
-  claim every id in node.shown { nodes.has(id) }
-  claim is_fitted_to(node.style, fit, node.shown.map(id => nodes.at(id)))
+  claim every id in node.shown() { nodes.has(id) }
+  claim is_fitted_to(node.style, fit, node.shown().map(id => nodes.at(id)))
 
-  fit.children = node.shown.map(id => fitted_child(nodes, node, id))
+  fit.children = node.shown().map(id => fitted_child(nodes, node, id))
   fit.heights = arrange.heights(node.style, fit.children, fit.across.lines)
 
   if not fit.needs_text { return }
   index = child_with_text(nodes, node, fit) else return
   fit.first_text = FirstText.in_child(index)
-  id = node.shown[index]
+  id = node.shown()[index]
   if nodes.at(id).is_view() { fit.view_baseline = baseline_of(nodes, id) }
 }
 
 // Returns the child that a box takes its baseline from. That's the first with text, unless a later
 // one on its line has text that's aligned by baseline, and its own isn't.
 fn child_with_text(nodes: Nodes, node: Node, fit: Fit) -> Size? {
-  spec children = node.shown.map(id => nodes.at(id))
+  spec children = node.shown().map(id => nodes.at(id))
 
-  proved require is_sound(nodes) and (every id in node.shown { nodes.has(id) })
+  proved require is_sound(nodes) and (every id in node.shown() { nodes.has(id) })
   proved require fit.children.size == children.size
   proved require every i, child in children {
     sound.is_seen_down(fit.children[i], node.style, child)
@@ -138,12 +138,12 @@ fn child_with_text(nodes: Nodes, node: Node, fit: Fit) -> Size? {
     none => every child in children { not sound.has_text(child) }
   }
 
-  first = try node.shown.find_where(id => has_text(nodes, id))
+  first = try node.shown().find_where(id => has_text(nodes, id))
   if node.style.flow is :column { return first }
 
   run = fit.across.lines.first_where(run => first < run.end) else panic("it's on a line")
   for index in first..run.end {
-    if fit.children[index].baseline is not none and has_text(nodes, node.shown[index]) {
+    if fit.children[index].baseline is not none and has_text(nodes, node.shown()[index]) {
       return index
     }
   }
@@ -181,7 +181,7 @@ fn has_fixed_text(nodes: Nodes, id: NodeId) -> Bool {
     some(:in_child(index)) => node.style.flow is :column
       and node.style.justify is :start
       and children[..index].all(child => child.item.is_rigid())
-      and (nodes.at(node.shown[index]).content is not none or children[index].item.is_rigid())
+      and (nodes.at(node.shown()[index]).content is not none or children[index].item.is_rigid())
   }
 }
 
@@ -233,7 +233,7 @@ fn text_depth(nodes: Nodes, box: NodeId, box_height: Int) -> Int {
             or node.fitted().children[index].can_shorten
             or span.length == node.fitted().children[index].item.limits.natural() by {
           if node.style.flow is not :column {
-            wrap.is_on_a_line(node.fitted().across.lines, node.shown.size, index)
+            wrap.is_on_a_line(node.fitted().across.lines, node.shown().size, index)
           }
         }
 
@@ -247,7 +247,7 @@ fn text_depth(nodes: Nodes, box: NodeId, box_height: Int) -> Int {
           return top + known
         }
 
-        id = node.shown[index]
+        id = node.shown()[index]
         height = span.length
       }
     }

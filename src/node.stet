@@ -34,10 +34,9 @@ pub data Node {
 
   // What its content or its children need, not counting its padding.
   inner_widths: Extent? = none,
-  // The children that it lays out, which are those that don't have `hidden` in their styles.
-  // They're found along with `inner_widths`, and are the only children that the fields below speak
-  // of.
-  shown: List<NodeId> = [],
+  // If any of its children is hidden, these are the others. They're found along with
+  // `inner_widths`, and the fields below speak only of the children that are shown.
+  unhidden: List<NodeId>? = none,
   // Some box that it lays out, at any depth, is a member of a width group.
   holds_members: Bool = false,
   // It leaves out a child, or some box inside it does.
@@ -215,6 +214,11 @@ pub fn remove_subtree(edit nodes: Nodes, id: NodeId) {
 
 pub fn Node.widths(self) -> Extent { @inner_widths else panic("widths are measured first") }
 pub fn Node.fitted(self) -> read Fit { @fit else panic("a box is fitted before it's used") }
+
+// Returns the children that a measured box lays out.
+pub fn Node.shown(self) -> [NodeId] {
+  if @unhidden is some(ids) { ids } else { @children }
+}
 
 pub fn Node.is_view(self) -> Bool { @style.height.clips }
 

@@ -44,7 +44,7 @@ fn parts_inside(nodes: Nodes, id: NodeId) -> List<NodeId> {
   proved require is_sound(nodes)
   claim result == followers(nodes, id)
 
-  nodes.at(id).shown.filter(child => nodes.at(child).follows_groups())
+  nodes.at(id).shown().filter(child => nodes.at(child).follows_groups())
 }
 
 pub fn Part.new(nodes: Nodes, id: NodeId) -> Part {
@@ -98,7 +98,7 @@ spec fn describes(part: Part, node: Node) -> Bool {
 
 spec fn inner_of(node: Node) -> Extent? {
   if not node.holds_members { return node.inner_widths }
-  if node.measured_from.size != node.shown.size { return none }
+  if node.measured_from.size != node.shown().size { return none }
   sound.widths_if_any(node.style, node.measured_from.map(emptied_if_part))
 }
 
@@ -112,7 +112,7 @@ spec fn walk(nodes: Nodes, root: NodeId, steps: Int) -> [NodeId] {
 }
 
 spec fn followers(nodes: Nodes, id: NodeId) -> [NodeId] {
-  if nodes.has(id) { only_parts(nodes, nodes.at(id).shown) } else { [] }
+  if nodes.has(id) { only_parts(nodes, nodes.at(id).shown()) } else { [] }
 }
 
 spec fn only_parts(nodes: Nodes, ids: [NodeId]) -> [NodeId] {

@@ -50,7 +50,7 @@ pub fn place(nodes: Nodes, root: NodeId, root_rect: Rect) -> List<Placed> {
     node = nodes.at(id)
     placed = describe(id, node, rect)
     boxes.push(placed)
-    if node.shown.is_empty() {
+    if node.shown().is_empty() {
       proof rules_pass_inward(nodes, frame)
       continue
     }
@@ -58,7 +58,7 @@ pub fn place(nodes: Nodes, root: NodeId, root_rect: Rect) -> List<Placed> {
     downs = node.divide_height(rect.height)
     prove downs == spans_down(node, rect.height)
     proof rules_pass_inward(nodes, frame)
-    for i, child in reverse node.shown {
+    for i, child in reverse node.shown() {
       invariant identical(frames_left(nodes, pending), frame.inside_from(i) + later)
       invariant are_ready(nodes, pending)
 

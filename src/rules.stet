@@ -74,7 +74,7 @@ pub spec fn is_a_minimum(nodes: Nodes, group: Int, width: Int) -> Bool {
 
 // Every child is inside the box's padding, apart from the overflow, and off all the others.
 spec fn holds_children(box: Frame) -> Bool {
-  every j in 0..box.node.shown.size {
+  every j in 0..box.node.shown().size {
     box.child(j) is some(child) and is_inside(child, box) and every i in 0..j {
       box.child(i) is some(earlier) and comes_before(earlier, child)
     }
@@ -105,7 +105,7 @@ spec fn holds_content(box: Frame) -> Bool {
 
 // Only a box that clips has any overflow, and then one of its children really reaches that far.
 spec fn reports_overflow(box: Frame) -> Bool {
-  count = box.node.shown.size
+  count = box.node.shown().size
   is_content = box.node.content is not none
   reaches_right = any i in 0..count {
     box.child(i) is some(child) and child.x + child.width == box.inner_x() + room_across(box)
@@ -125,7 +125,7 @@ spec fn shares_room(box: Frame) -> Bool {
   node = box.node
   fit = node.fit else return false
   downs = spans_down(node, box.height)
-  node.shown.size == 0
+  node.shown().size == 0
     or (fit_across(node.style, node.measured_from, fit.across, room_across(box))
       and fit_down(node.style, fit.children, fit.across.lines, downs, room_down(box)))
 }
@@ -138,7 +138,7 @@ spec fn fills_row(box: Frame) -> Bool {
     child.style.grow > 0 and child.style.width.max is none and child.style.width_group == 0
   }
 
-  gaps = node.style.gap * (node.shown.size - 1)
+  gaps = node.style.gap * (node.shown().size - 1)
   if node.style.flow is :row and can_fill {
     fit.across.spans.map(span => span.length).sum() + gaps == room_across(box)
   }
@@ -163,7 +163,7 @@ spec fn levels_text(box: Frame) -> Bool {
 
 // A row never lines anything up with a baseline that's below the bottom edge of a view in it.
 spec fn keeps_text_in_sight(box: Frame) -> Bool {
-  every i in 0..box.node.shown.size {
+  every i in 0..box.node.shown().size {
     if box.child(i) is some(view)
         and view.node.style.height.clips
         and is_by_baseline(view.node, box.node.style) {

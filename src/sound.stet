@@ -45,12 +45,12 @@ pub spec fn is_up_to_date(nodes: Nodes, id: NodeId) -> Bool {
 }
 
 pub spec fn are_children(nodes: Nodes, parent: Node, children: [Node]) -> Bool {
-  children.size == parent.shown.size
-    and every i, id in parent.shown { nodes.has(id) and identical(nodes.at(id), children[i]) }
+  children.size == parent.shown().size
+    and every i, id in parent.shown() { nodes.has(id) and identical(nodes.at(id), children[i]) }
 }
 
 pub spec fn are_seen_across(nodes: Nodes, parent: Node, seen: [Child]) -> Bool {
-  seen.size == parent.shown.size and every i, id in parent.shown {
+  seen.size == parent.shown().size and every i, id in parent.shown() {
     nodes.has(id) and {
       child = nodes.at(id)
       is_seen_across(seen[i], parent.style, child.style, child.inner_widths, child.group_width)
@@ -115,7 +115,7 @@ spec fn is_fit_worked_out(node: Node) -> Bool {
 spec fn are_widths_worked_out(node: Node) -> Bool {
   match node.inner_widths {
     none => node.fit is none and node.group_width is none
-    some(inner) => node.measured_from.size == node.shown.size
+    some(inner) => node.measured_from.size == node.shown().size
       and node.holds_members == any_follow_groups(node.measured_from)
       and not (node.holds_members and node.style.is_member())
       and (if node.group_width is some(width) {
@@ -137,8 +137,8 @@ pub spec fn any_follow_groups(children: [Child]) -> Bool {
 // The fit divides the box's width among its children.
 pub spec fn is_divided(node: Node, fit: Fit) -> Bool {
   node.inner_widths is some(inner)
-    and node.measured_from.size == node.shown.size
-    and fit.across.spans.size == node.shown.size
+    and node.measured_from.size == node.shown().size
+    and fit.across.spans.size == node.shown().size
     and fit.across == across_if_any(node.style, node.measured_from, inner, fit.width)
 }
 

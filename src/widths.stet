@@ -31,7 +31,7 @@ pub fn measure(edit nodes: Nodes, root: NodeId, measure_content: fn(u64) -> Exte
     invariant stale[..at].has(root) or nodes.at(root).inner_widths is not none
 
     spec before = nodes
-    nodes.at(id).shown = nodes.at(id).children.filter(child => not nodes.at(child).style.hidden)
+    nodes.at(id).unhidden = unhidden(nodes, nodes.at(id).children)
     seen = children(nodes, nodes.at(id))
     holds_members = seen.any(child => child.follows_groups)
     prove holds_members == sound.any_follow_groups(seen)
@@ -45,18 +45,23 @@ pub fn measure(edit nodes: Nodes, root: NodeId, measure_content: fn(u64) -> Exte
     }
 
     node.holds_members = holds_members
-    node.holds_hidden =
-      node.shown.size < node.children.size or seen.any(child => child.holds_hidden)
+    node.holds_hidden = node.unhidden is not none or seen.any(child => child.holds_hidden)
     node.measured_from = proof_only(seen)
     proof stays_sound(before, nodes, id)
   }
+}
+
+// Returns none if they're all shown, which spares most boxes a second list.
+fn unhidden(nodes: Nodes, ids: [NodeId]) -> List<NodeId>? {
+  if not ids.any(id => nodes.at(id).style.hidden) { return none }
+  ids.filter(id => not nodes.at(id).style.hidden)
 }
 
 // Returns a box's shown children, ready to share its width.
 pub fn children(nodes: Nodes, node: Node) -> List<Child> {
   claim are_seen_across(nodes, node, result)
 
-  node.shown.map(id => node.view_of(nodes.at(id), nodes.at(id).width_limits()))
+  node.shown().map(id => node.view_of(nodes.at(id), nodes.at(id).width_limits()))
 }
 
 // Nothing relies on a box that hasn't been measured. So it can be given its widths.

@@ -19,8 +19,8 @@ spec fn are_queued(
         and nodes.at(id).fit is none
         and is_divided(nodes.at(id), fit)
         and is_unfinished(fit)
-        and fit.across.spans.size == nodes.at(id).shown.size
-        and every i, child in nodes.at(id).shown {
+        and fit.across.spans.size == nodes.at(id).shown().size
+        and every i, child in nodes.at(id).shown() {
           nodes.has(child) and {
             needs_text = is_asked_for_text(nodes.at(child).style, nodes.at(id).style, fit)
             will_get(nodes, child, fit.across.spans[i].length, needs_text, pending, started)

@@ -21,7 +21,7 @@ spec fn is_known(a: Nodes, b: Nodes, id: NodeId) -> Bool {
 
 proof fn children_are_known(a: Nodes, b: Nodes, id: NodeId) {
   require are_twins_across(a, b) and is_known(a, b, id)
-  claim every child in a.at(id).shown { is_known(a, b, child) }
+  claim every child in a.at(id).shown() { is_known(a, b, child) }
 }
 
 // The widths that the groups have now play no part.
@@ -35,7 +35,7 @@ proof fn parts_agree(a: Nodes, b: Nodes, id: NodeId) {
   theirs = b.at(id).measured_from
   prove is_up_to_date(a, id) and is_up_to_date(b, id)
   prove is_worked_out(a.at(id)) and is_worked_out(b.at(id))
-  prove every i, child in a.at(id).shown {
+  prove every i, child in a.at(id).shown() {
     ours[i].follows_groups == theirs[i].follows_groups
       and (ours[i].follows_groups or ours[i] == theirs[i])
   } by {
@@ -52,11 +52,13 @@ proof fn followers_agree(a: Nodes, b: Nodes, id: NodeId) {
   claim every child in followers(a, id) { is_known(a, b, child) }
 
   children_are_known(a, b, id)
-  prove every child in a.at(id).shown { follows_groups(a, child) == follows_groups(b, child) } by {
+  prove every child in a.at(id).shown() {
+    follows_groups(a, child) == follows_groups(b, child)
+  } by {
     parts_agree(a, b, child)
   }
 
-  filters_agree(a, b, a.at(id).shown)
+  filters_agree(a, b, a.at(id).shown())
 }
 
 proof fn filters_agree(a: Nodes, b: Nodes, ids: [NodeId]) {
@@ -155,12 +157,14 @@ proof fn followers_lost_members(before: Nodes, after: Nodes, id: NodeId) {
 
   prove sound.any_follow_groups(before.at(id).measured_from)
   prove not sound.any_follow_groups(after.at(id).measured_from)
-  prove every child in before.at(id).shown { not follows_groups(after, child) }
+  prove every child in before.at(id).shown() { not follows_groups(after, child) }
 }
 
 pub proof fn child_is_listed(nodes: Nodes, root: NodeId, parts: [Part], id: NodeId, child: NodeId) {
   require is_sound(nodes) and is_outline(nodes, root, parts) and is_listed(nodes, parts, id)
-  require nodes.has(id) and nodes.at(id).inner_widths is not none and nodes.at(id).shown.has(child)
+  require nodes.has(id)
+    and nodes.at(id).inner_widths is not none
+    and nodes.at(id).shown().has(child)
   claim is_listed(nodes, parts, child)
 
   if not follows_groups(nodes, child) { return }
@@ -172,7 +176,7 @@ pub proof fn child_is_listed(nodes: Nodes, root: NodeId, parts: [Part], id: Node
 pub proof fn frames_are_listed(nodes: Nodes, root: NodeId, parts: [Part], box: Frame, index: Int) {
   require is_sound(nodes) and is_outline(nodes, root, parts)
   require box.is_in(nodes) and is_listed(nodes, parts, box.id)
-  decreases (box_count(box.node), box.node.shown.size - index)
+  decreases (box_count(box.node), box.node.shown().size - index)
   claim every frame in box.inside_from(index) { is_listed(nodes, parts, frame.id) }
 
   child = box.child(index) else return

@@ -4,7 +4,7 @@ part of rules
 
 pub proof fn rules_pass_inward(nodes: Nodes, box: Frame) {
   spec node = box.node
-  spec count = node.shown.size
+  spec count = node.shown().size
 
   require is_sound(nodes) and box.is_in(nodes) and keeps_limits(box)
   require count == 0 or spans_down(node, box.height).size > 0
