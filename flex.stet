@@ -15,7 +15,7 @@ import ./src/members { has_member, is_in_member }
 import ./src/node { BoxId, Node, NodeId, Nodes, invalidate, remove_subtree, subtree }
 import ./src/outline { Part, is_outline }
 import ./src/place { Overflow, Placed, Rect, place }
-import ./src/rules { keep_groups, keeps_rules }
+import ./src/rules { keep_groups, keeps_hiding, keeps_rules }
 import ./src/sound { are_same_dialog, is_root, is_sound, least_length }
 import ./src/style { Sizing, Style, is_in_range }
 import ./src/widths
@@ -58,6 +58,7 @@ pub type Tree {
   planned_hidden: ProofOnly<List<Part>> = proof_only([]),
 }
   claim is_sound(@nodes) and is_root(@nodes, @root_id) and not @nodes.at(@root_id).style.is_member()
+  claim not @nodes.at(@root_id).style.hidden
   // An edit makes up no measurement, and never gives one widget's to another.
   claim every pub method except [widths, layout] { adds_no_answers(old @nodes, @nodes) }
 
@@ -96,6 +97,7 @@ export fn Tree.set_style(edit self, box: BoxId, style: Style) fails Problem {
   claim if fails { identical(self, old self) }
   claim succeeds == ((old self).can_have_style(box, style) and style.is_valid())
   claim if succeeds { @node_of(box)?.style == style }
+  claim @root_id == old @root_id and sound.are_same_but_for_style(old @nodes, @nodes, box.node_id())
 
   id = @find(box)
   if not style.is_valid() { fail :bad_style }
@@ -223,7 +225,7 @@ export fn Tree.layout(
   // No row aligns the root, so it's fitted in the same way each time.
   claim if succeeds { @root_frame(width, height).node.fit?.needs_text == false }
 
-  // The list has the root and everything inside it, and each of those boxes keeps the rules.
+  // The list has the root and everything that it shows, and each of those boxes keeps the rules.
   claim if succeeds {
     frames = @root_frame(width, height).all()
     show(result.boxes, frames)
@@ -231,6 +233,11 @@ export fn Tree.layout(
   }
 
   claim if succeeds { keep_groups(@nodes, @root_frame(width, height).all()) }
+
+  // It has no hidden box, and leaves out no other.
+  claim if succeeds {
+    every frame in @root_frame(width, height).all() { keeps_hiding(@nodes, frame) }
+  }
 
   // The groups' widths come from the dialog as it is now, and not from any that they had before.
   claim if succeeds { @is_planned(width, result.min_width) }
@@ -249,9 +256,9 @@ export fn Tree.layout(
   if not (is_in_range(width else 0) and is_in_range(height else 0)) { fail :bad_size }
 
   widths.measure(edit @nodes, @root_id, measure_widths)
-  spec measured = @nodes
   parts = outline.parts_of(@nodes, @root_id)
   hidden_members = hidden.measure_members(edit @nodes, @root_id, parts, measure_widths)
+  spec measured = @nodes
   min_width = groups.settle(edit @nodes, @root_id, parts, hidden_members, width, measure_widths)
   spec settled = @nodes
   @planned_from = proof_only(parts)
@@ -266,7 +273,9 @@ export fn Tree.layout(
   boxes = place(@nodes, @root_id, Rect { x: 0, y: 0, width: root_width, height: root_height })
   proof {
     outline.twins_share_an_outline(@nodes, measured, @root_id, parts)
+    hidden.twins_share_members(@nodes, measured, @root_id, parts, hidden_members)
     outline.outline_starts_at_root(@nodes, @root_id, parts)
+    rules.nothing_hidden_is_listed(@nodes, @root_frame(width, height))
     groups.stays_settled(settled, @nodes, parts, hidden_members, width, min_width)
     groups.members_share_widths(
       @nodes,
@@ -331,6 +340,7 @@ spec fn Tree.is_min_width(self, width: Int) -> Bool {
 
 spec fn Tree.is_planned(self, window: Int?, min_width: Int) -> Bool {
   is_outline(@nodes, @root_id, @planned_from)
+    and hidden.are_members(@nodes, @root_id, @planned_from, @planned_hidden)
     and groups.is_settled(@nodes, @planned_from, @planned_hidden, window, min_width)
 }
 
@@ -338,6 +348,7 @@ spec fn Tree.is_planned(self, window: Int?, min_width: Int) -> Bool {
 pub spec fn Tree.all_nodes(self) -> Nodes { @nodes }
 pub spec fn Tree.root_node(self) -> NodeId { @root_id }
 pub spec fn Tree.parts(self) -> [Part] { @planned_from }
+pub spec fn Tree.hidden_members(self) -> [Part] { @planned_hidden }
 
 // Returns where a root that has been fitted goes in a window.
 pub spec fn Tree.root_frame(self, width: Int?, height: Int?) -> Frame {

@@ -4,10 +4,12 @@ import ./flex { Layout, Tree }
 import ./src/answers { has_true_heights, has_true_widths }
 import ./src/content { Height }
 import ./src/frames { box_count }
+import ./src/hidden
 import ./src/line { Extent }
-import ./src/node { NodeId, Nodes }
+import ./src/node { BoxId, NodeId, Nodes }
 import ./src/outline { Part, is_listed, is_outline }
 import ./src/sound { are_same_dialog, is_sound }
+import ./src/style { Style }
 
 // Two trees that have the same boxes get the same layout, whatever edits, layouts and failures each
 // has been through. All that it takes is that neither remembers an answer that the caller would no
@@ -39,6 +41,14 @@ pub fn lay_out_both(
       prove are_twins(a, b)
       outline.twins_share_an_outline(a, b, root, fresh.parts())
       outline.outline_is_unique(a, root, updated.parts(), fresh.parts())
+      hidden.members_agree(
+        a,
+        b,
+        root,
+        updated.parts(),
+        updated.hidden_members(),
+        fresh.hidden_members(),
+      )
       outline.outline_starts_at_root(a, root, updated.parts())
       widths_agree(a, b, root, updated.parts(), root)
       fits_agree(a, b, root, updated.parts(), root)
@@ -49,6 +59,29 @@ pub fn lay_out_both(
   }
 
   (first, second)
+}
+
+// Hiding a box and showing it again gives back the same layout, whatever window the tree is laid
+// out in meanwhile. The first layout here is of a copy in which that didn't happen.
+pub fn hide_and_show(
+  edit tree: Tree,
+  box: BoxId,
+  window: (Int?, Int?),
+  meanwhile: (Int?, Int?),
+  measure_widths: pure fn(u64) -> Extent,
+  measure_height: pure fn(u64, Int) -> Height,
+) -> (Layout, Layout) {
+  spec has_true_answers = has_true_widths((old tree).all_nodes(), measure_widths)
+    and has_true_heights((old tree).all_nodes(), measure_height)
+
+  claim if succeeds and has_true_answers { result.0 == result.1 }
+
+  var untouched = copy tree
+  style = tree.style(box)
+  tree.set_style(box, Style { ..style, hidden: true })
+  _ = tree.layout(meanwhile.0, meanwhile.1, measure_widths, measure_height)
+  tree.set_style(box, style)
+  lay_out_both(edit untouched, edit tree, window.0, window.1, measure_widths, measure_height)
 }
 
 // The trees are sound, have the same boxes, and have had the same answer to each question.
@@ -85,7 +118,9 @@ proof fn widths_agree(a: Nodes, b: Nodes, root: NodeId, parts: [Part], id: NodeI
   claim a.at(id).measured_from == b.at(id).measured_from
   claim a.at(id).holds_members == b.at(id).holds_members
   claim a.at(id).group_width == b.at(id).group_width
+  claim a.at(id).holds_hidden == b.at(id).holds_hidden and a.at(id).unhidden == b.at(id).unhidden
 
+  outline.shown_agree(a, b, id)
   prove every i, child in a.at(id).shown() {
     a.at(id).measured_from[i] == b.at(id).measured_from[i]
   } by {

@@ -73,7 +73,7 @@ pub spec fn ancestor(nodes: Nodes, id: NodeId, levels: Int) -> NodeId? {
   if levels <= 0 { id } else { ancestor(nodes, try nodes.at(id).parent, levels - 1) }
 }
 
-spec data Levels { count: Int }
+pub spec data Levels { count: Int }
 
 // The box is `outer`, or is inside it at any depth.
 pub spec fn is_within(nodes: Nodes, id: NodeId, outer: NodeId) -> Bool {

@@ -10,7 +10,10 @@ import ./node { Node, NodeId, Nodes, invalidate }
 import ./outline { Part, is_listed, is_outline, is_part }
 import ./plan { Plan, suits }
 import ./rules { keep_groups, keeps_rules }
-import ./sound { are_same_dialog, have_same_answers, is_root, is_sound, keeps_members, own_minimum }
+import ./sound {
+  are_same_dialog, have_same_answers, is_root, is_sound, keeps_members, keeps_own_widths,
+  own_minimum,
+}
 import ./widths
 
 // Returns the root's minimum width with every group at its least. The widths have to have been
@@ -25,7 +28,7 @@ pub fn settle(
 ) -> Int fails LayoutProblem {
   proved require is_sound(nodes) and is_root(nodes, root) and not nodes.at(root).style.is_member()
   proved require is_outline(nodes, root, parts)
-  claim is_sound(nodes) and are_same_dialog(old nodes, nodes)
+  claim is_sound(nodes) and are_same_dialog(old nodes, nodes) and keeps_own_widths(old nodes, nodes)
   claim have_same_heights(old nodes, nodes) and keeps_known_widths(old nodes, nodes)
   claim if has_true_widths(old nodes, measure_content) { has_true_widths(nodes, measure_content) }
   claim if succeeds { is_settled(nodes, parts, hidden, window, result) }
@@ -41,6 +44,7 @@ pub fn settle(
 
   spec before = nodes
   chosen = Plan(parts, hidden, window)
+  proof outline.walk_is_shown(nodes, root, parts.size)
   give_widths(edit nodes, parts, chosen)
   widths.measure(edit nodes, root, measure_content)
   proof outline.root_still_holds_members(before, nodes, root, parts)
@@ -56,7 +60,14 @@ pub fn settle(
 
 fn give_widths(edit nodes: Nodes, parts: [Part], chosen: Plan) {
   proved require is_sound(nodes) and every part in parts { is_part(nodes, part) }
-  proved require every number, width in chosen.widths { suits(parts, number, width) }
+  proved require every part in parts { not (part.style.is_member() and part.style.hidden) }
+  proved require every part in parts {
+    if chosen.widths.get(part.style.width_group) is some(width) {
+      width >= own_minimum(part.style, part.inner)
+    }
+  }
+
+  claim keeps_own_widths(old nodes, nodes)
   claim is_sound(nodes)
     and are_same_dialog(old nodes, nodes)
     and have_same_answers(old nodes, nodes)
@@ -66,6 +77,7 @@ fn give_widths(edit nodes: Nodes, parts: [Part], chosen: Plan) {
     invariant is_sound(nodes)
       and are_same_dialog(old nodes, nodes)
       and have_same_answers(old nodes, nodes)
+    invariant keeps_own_widths(old nodes, nodes)
     invariant every each in parts {
       nodes.has(each.id)
         and nodes.at(each.id).style == each.style
@@ -83,6 +95,7 @@ fn give_widths(edit nodes: Nodes, parts: [Part], chosen: Plan) {
 // What's inside the member stays as it was, so only the boxes around it have anything to forget.
 fn give_width(edit nodes: Nodes, id: NodeId, width: Int) {
   proved require is_sound(nodes) and nodes.has(id) and nodes.at(id).style.is_member()
+  proved require not nodes.at(id).style.hidden
   proved require nodes.at(id).inner_widths is some(inner)
     and width >= own_minimum(nodes.at(id).style, inner)
   claim is_sound(nodes)

@@ -39,27 +39,20 @@ pub fn measure(edit nodes: Nodes, root: NodeId, width: Int, measure_content: fn(
       continue
     }
 
+    spec before = nodes
+
     // If a measurement fails, the old fit mustn't outlive changes to the children's.
     nodes.at(id).fit = none
     fit = divide_width(nodes, id, given, needs_text)
     spec waiting = pending
     for i, child in nodes.at(id).shown() {
-      invariant pending.size == waiting.size + i and pending[..waiting.size] == waiting
-      invariant every k in 0..i {
-        each = nodes.at(id).shown()[k]
-        nodes.has(each)
-          and pending[waiting.size + k]
-            == (
-              each,
-              fit.across.spans[k].length,
-              is_asked_for_text(nodes.at(each).style, nodes.at(id).style, fit),
-            )
-      }
+      invariant has_queued_children(nodes, id, fit, i, waiting, pending)
 
       is_aligned = nodes.at(id).aligns_by_baseline(nodes.at(child))
       pending.push((child, fit.across.spans[i].length, needs_text or is_aligned))
     }
 
+    proof stays_queued(before, nodes, root, width, waiting, pending, parents_first, id, fit)
     parents_first.push((id, fit))
   }
 
@@ -71,7 +64,7 @@ pub fn measure(edit nodes: Nodes, root: NodeId, width: Int, measure_content: fn(
 
     spec before = nodes
     spec children = nodes.at(id).shown().map(child => nodes.at(child))
-    prove are_fitted_for(children, nodes.at(id).style, divided)
+    proof children_are_fitted(nodes, root, width, parents_first, id, divided)
 
     var fit = divided
     room = nodes.at(id).room_across(fit.width)

@@ -6,10 +6,11 @@ import ./arrange { Across }
 import ./child { Child }
 import ./content { Content }
 import ./line { Extent, Span }
+import ./nesting { is_inside_itself }
 import ./share { Item, Limits }
 import ./sound {
-  are_distinct, are_linked, are_same_dialog, have_same_answers, is_root, is_sound, is_up_to_date,
-  is_worked_out, keeps_members,
+  are_distinct, are_linked, are_same_dialog, have_same_answers, is_sound, is_up_to_date,
+  is_worked_out, keeps_members, stay_measured,
 }
 import ./style { Sizing, Style }
 
@@ -81,12 +82,14 @@ pub fn invalidate(edit nodes: Nodes, id: NodeId) {
   proved require is_sound(nodes) and nodes.has(id)
   claim is_sound(nodes) and nodes.has(id) and nodes.at(id).inner_widths is none
   claim are_same_dialog(old nodes, nodes) and have_same_answers(old nodes, nodes)
+  claim stay_measured(nodes, old nodes)
   claim if is_around_members { keeps_members(old nodes, nodes) }
 
   var next: NodeId? = id
   while next is some(at) and nodes.at(at).inner_widths is not none {
     invariant are_same_dialog(old nodes, nodes) and have_same_answers(old nodes, nodes)
     invariant nodes.has(id) and (next == id or nodes.at(id).inner_widths is none)
+    invariant stay_measured(nodes, old nodes)
     invariant if is_around_members {
       keeps_members(old nodes, nodes)
         and if next is some(outer) {
@@ -127,7 +130,7 @@ pub fn subtree(nodes: Nodes, root: NodeId, is_wanted: fn(NodeId, Node) -> Bool) 
     id == root or any outer in result { nodes.at(outer).children.has(id) }
   }
 
-  claim if are_linked(nodes) and is_root(nodes, root) { are_distinct(result) }
+  claim if are_linked(nodes) and not is_inside_itself(nodes, root) { are_distinct(result) }
   claim if are_linked(nodes) {
     every id in result { is_within(nodes, id, root) }
   }
@@ -153,7 +156,7 @@ pub fn subtree(nodes: Nodes, root: NodeId, is_wanted: fn(NodeId, Node) -> Bool) 
       each == root or any outer in found { nodes.at(outer).children.has(each) }
     }
 
-    invariant if are_linked(nodes) and is_root(nodes, root) {
+    invariant if are_linked(nodes) and not is_inside_itself(nodes, root) {
       are_distinct(found)
         and are_distinct(pending)
         and every each in pending { not found.has(each) }

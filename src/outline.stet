@@ -6,6 +6,7 @@ import ./arrange
 import ./child { Child }
 import ./frames { Frame, box_count }
 import ./line { Extent }
+import ./nesting { count_within, is_inside_itself }
 import ./node { Node, NodeId, Nodes }
 import ./share { Item, Limits }
 import ./sound { are_same_dialog, is_sound, is_up_to_date, is_worked_out }

@@ -66,6 +66,11 @@ fn groups_in(parts: [Part], hidden: [Part]) -> List<Group> {
 
 // Returns the positions of each group's members, by its number.
 fn members_by_group(parts: [Part]) -> Map<Int, List<Size>> {
+  claim not result.has(0)
+  claim every number: Int {
+    if number != 0 { are_members(parts, number, result.get(number) else []) }
+  }
+
   var members = Map<Int, List<Size>>()
   for at, part in parts {
     invariant every number, positions in members {
@@ -87,17 +92,21 @@ fn members_by_group(parts: [Part]) -> Map<Int, List<Size>> {
 }
 
 fn Group.new(number: Int, parts: [Part], members: [Size], hidden: [Part], others: [Size]) -> Group {
-  proved require every i in members { i < parts.size and parts[i].style.width_group == number }
-  proved require every i, part in parts {
-    if part.style.width_group == number { members.has(i) }
-  }
-
+  proved require are_members(parts, number, members) and are_members(hidden, number, others)
   claim is_suited(parts + hidden, result)
 
   items = members.map(at => by_itself(parts[at])) + others.map(at => by_itself(hidden[at]))
   full = full_width(items)
   shortest = items.map(item => item.shortest()).max() else panic("a group has a member")
   Group { number, members, least: min(shortest, full), full }
+}
+
+// These are the positions of all of a group's members among the parts.
+spec fn are_members(parts: [Part], number: Int, positions: [Size]) -> Bool {
+  (every i in positions { i < parts.size and parts[i].style.width_group == number })
+    and every i, part in parts {
+      if part.style.width_group == number { positions.has(i) }
+    }
 }
 
 fn by_itself(part: Part) -> Item {

@@ -2,8 +2,9 @@
 
 part proofs/rules
 
+import ./answers { is_within, step_out }
 import ./arrange { fit_across, fit_down }
-import ./frames { Frame }
+import ./frames { Frame, box_count }
 import ./line { Extent }
 import ./node { NodeId, Nodes }
 import ./sound {
@@ -44,6 +45,24 @@ pub spec fn keeps_limits(box: Frame) -> Bool {
 spec fn is_allowed(length: Int, sizing: Sizing, padding: Int, inner: Extent) -> Bool {
   least = least_length(sizing, padding, inner)
   least <= length <= max(least, sizing.max else length)
+}
+
+// Neither the box nor any around it is hidden. It shows all of its children that aren't, in order,
+// and those are the only ones that `keeps_rules` gives room or a gap.
+pub spec fn keeps_hiding(nodes: Nodes, box: Frame) -> Bool {
+  opaque
+
+  is_shown(nodes, box.id)
+    and sound.shows_children(box.node)
+    and sound.shows_unhidden(nodes, box.node)
+}
+
+spec fn is_shown(nodes: Nodes, id: NodeId) -> Bool {
+  opaque
+
+  every outer: NodeId {
+    if nodes.has(outer) and is_within(nodes, id, outer) { not nodes.at(outer).style.hidden }
+  }
 }
 
 // The members of a group have the same width. That's only past one's maximum if it's the minimum of

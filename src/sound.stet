@@ -15,9 +15,11 @@ pub spec fn is_sound(nodes: Nodes) -> Bool {
   }
 }
 
-// So an edit can stop forgetting as soon as it comes to a box that remembers nothing.
+// So an edit can stop forgetting as soon as it comes to a box that remembers nothing. A hidden
+// box is left out, since its parent is measured without it.
 pub proof fn forgetting_reaches_the_root(nodes: Nodes, id: NodeId, parent: NodeId) {
   require is_sound(nodes) and nodes.has(id) and nodes.at(id).parent == parent
+  require not nodes.at(id).style.hidden
   claim if nodes.at(id).inner_widths is none {
     nodes.at(parent).inner_widths is none and nodes.at(parent).fit is none
   }
@@ -28,6 +30,7 @@ pub proof fn forgetting_reaches_the_root(nodes: Nodes, id: NodeId, parent: NodeI
 pub proof fn parent_holds_members(nodes: Nodes, id: NodeId) {
   require are_linked(nodes) and nodes.has(id)
   claim if nodes.at(id).follows_groups()
+      and not nodes.at(id).style.hidden
       and nodes.at(id).parent is some(parent)
       and is_up_to_date(nodes, parent)
       and is_worked_out(nodes.at(parent)) {
@@ -39,9 +42,24 @@ pub proof fn parent_holds_members(nodes: Nodes, id: NodeId) {
 pub spec fn is_up_to_date(nodes: Nodes, id: NodeId) -> Bool {
   nodes.has(id) and {
     node = nodes.at(id)
-    (node.inner_widths is none or are_seen_across(nodes, node, node.measured_from))
+    (node.inner_widths is none
+        or (shows_unhidden(nodes, node) and are_seen_across(nodes, node, node.measured_from)))
       and (node.fit is none or are_children(nodes, node, node.fitted_from))
   }
+}
+
+// The box shows just those of its children that aren't hidden.
+pub spec fn shows_unhidden(nodes: Nodes, parent: Node) -> Bool {
+  every id in parent.children {
+    nodes.has(id) and parent.shown().has(id) == not nodes.at(id).style.hidden
+  }
+}
+
+// These are some of the children, but not all, and are in the same order.
+pub spec fn are_some_of(ids: [NodeId], children: [NodeId]) -> Bool {
+  opaque
+
+  ids != children and ids == children.filter(id => ids.has(id))
 }
 
 pub spec fn are_children(nodes: Nodes, parent: Node, children: [Node]) -> Bool {
@@ -55,6 +73,7 @@ pub spec fn are_seen_across(nodes: Nodes, parent: Node, seen: [Child]) -> Bool {
       child = nodes.at(id)
       is_seen_across(seen[i], parent.style, child.style, child.inner_widths, child.group_width)
         and seen[i].follows_groups == child.follows_groups()
+        and seen[i].holds_hidden == child.holds_hidden
     }
   }
 }
@@ -116,6 +135,8 @@ spec fn are_widths_worked_out(node: Node) -> Bool {
   match node.inner_widths {
     none => node.fit is none and node.group_width is none
     some(inner) => node.measured_from.size == node.shown().size
+      and shows_children(node)
+      and node.holds_hidden == (node.unhidden is not none or any_hold_hidden(node.measured_from))
       and node.holds_members == any_follow_groups(node.measured_from)
       and not (node.holds_members and node.style.is_member())
       and (if node.group_width is some(width) {
@@ -126,6 +147,19 @@ spec fn are_widths_worked_out(node: Node) -> Bool {
         none => widths_if_any(node.style, node.measured_from)
       }
   }
+}
+
+// The box shows only its own children, each once and in order.
+pub spec fn shows_children(node: Node) -> Bool {
+  (every id in node.shown() { node.children.has(id) })
+    and are_distinct(node.shown())
+    and if node.unhidden is some(ids) { are_some_of(ids, node.children) }
+}
+
+pub spec fn any_hold_hidden(children: [Child]) -> Bool {
+  opaque
+
+  any child in children { child.holds_hidden }
 }
 
 pub spec fn any_follow_groups(children: [Child]) -> Bool {
@@ -227,6 +261,7 @@ pub spec fn is_seen_down(seen: Child, parent: Style, child: Node) -> Bool {
   padding = child.style.padding.top + child.style.padding.bottom
   is_seen_with_style(seen, parent, child.style)
     and seen.follows_groups == child.follows_groups()
+    and seen.holds_hidden == child.holds_hidden
     and are_limits(seen.item.limits, child.style.height, padding, fit.heights)
     and match seen.baseline {
       some(baseline) => is_by_baseline(child, parent) and baseline == natural_baseline(child)
@@ -383,11 +418,23 @@ pub spec fn are_same_dialog(a: Nodes, b: Nodes) -> Bool {
   }
 }
 
+// The same, though one box may have another style.
+pub spec fn are_same_but_for_style(a: Nodes, b: Nodes, restyled: NodeId?) -> Bool {
+  every id: NodeId {
+    a.has(id) == b.has(id)
+      and if a.has(id) {
+        (restyled == id or a.at(id).style == b.at(id).style)
+          and have_same_links_and_widget(a.at(id), b.at(id))
+      }
+  }
+}
+
 spec fn are_same_box(a: Node, b: Node) -> Bool {
-  a.style == b.style
-    and a.parent == b.parent
-    and a.children == b.children
-    and a.content?.widget == b.content?.widget
+  a.style == b.style and have_same_links_and_widget(a, b)
+}
+
+spec fn have_same_links_and_widget(a: Node, b: Node) -> Bool {
+  a.parent == b.parent and a.children == b.children and a.content?.widget == b.content?.widget
 }
 
 // Both remember the same of what the caller has said about each widget.
@@ -406,6 +453,27 @@ pub spec fn keeps_members(before: Nodes, after: Nodes) -> Bool {
         and before.at(id).inner_widths is not none {
       after.at(id).inner_widths == before.at(id).inner_widths
         and after.at(id).group_width == before.at(id).group_width
+    }
+  }
+}
+
+// Each member that had been measured still has the same widths of its own.
+pub spec fn keeps_own_widths(before: Nodes, after: Nodes) -> Bool {
+  every id: NodeId {
+    if before.has(id)
+        and after.has(id)
+        and before.at(id).style.is_member()
+        and before.at(id).inner_widths is not none {
+      after.at(id).inner_widths == before.at(id).inner_widths
+    }
+  }
+}
+
+// Each box that's measured in `a` is measured in `b`.
+pub spec fn stay_measured(a: Nodes, b: Nodes) -> Bool {
+  every id: NodeId {
+    if a.has(id) and b.has(id) and a.at(id).inner_widths is not none {
+      b.at(id).inner_widths is not none
     }
   }
 }

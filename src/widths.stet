@@ -5,16 +5,20 @@ import ./arrange
 import ./child { Child }
 import ./content { LayoutProblem }
 import ./line { Extent }
+import ./nesting { is_inside_itself }
 import ./node { Node, NodeId, Nodes, subtree }
-import ./sound { are_same_dialog, are_seen_across, is_root, is_sound, is_worked_out, keeps_members }
+import ./sound {
+  are_same_dialog, are_seen_across, is_sound, is_worked_out, keeps_members, shows_unhidden,
+  stay_measured,
+}
 
 // Measures `root` and all that it shows, whether or not it's hidden itself.
 pub fn measure(edit nodes: Nodes, root: NodeId, measure_content: fn(u64) -> Extent)
     fails LayoutProblem {
-  proved require is_sound(nodes) and is_root(nodes, root)
+  proved require is_sound(nodes) and nodes.has(root) and not is_inside_itself(nodes, root)
   claim is_sound(nodes) and are_same_dialog(old nodes, nodes)
   claim have_same_heights(old nodes, nodes) and keeps_members(old nodes, nodes)
-  claim keeps_known_widths(old nodes, nodes)
+  claim keeps_known_widths(old nodes, nodes) and stay_measured(old nodes, nodes)
   claim if has_true_widths(old nodes, measure_content) { has_true_widths(nodes, measure_content) }
   claim if succeeds { nodes.at(root).inner_widths is not none }
 
@@ -26,7 +30,7 @@ pub fn measure(edit nodes: Nodes, root: NodeId, measure_content: fn(u64) -> Exte
   for at, id in reverse stale {
     invariant is_sound(nodes) and are_same_dialog(old nodes, nodes)
     invariant have_same_heights(old nodes, nodes) and keeps_members(old nodes, nodes)
-    invariant keeps_known_widths(old nodes, nodes)
+    invariant keeps_known_widths(old nodes, nodes) and stay_measured(old nodes, nodes)
     invariant every i in 0..at { nodes.at(stale[i]).inner_widths is none }
     invariant stale[..at].has(root) or nodes.at(root).inner_widths is not none
 
@@ -53,6 +57,16 @@ pub fn measure(edit nodes: Nodes, root: NodeId, measure_content: fn(u64) -> Exte
 
 // Returns none if they're all shown, which spares most boxes a second list.
 fn unhidden(nodes: Nodes, ids: [NodeId]) -> List<NodeId>? {
+  proved require sound.are_distinct(ids) and every id in ids { nodes.has(id) }
+  claim match result {
+    none => every id in ids { not nodes.at(id).style.hidden }
+    some(shown) => sound.are_some_of(shown, ids)
+      and sound.are_distinct(shown)
+      and every id: NodeId {
+        shown.has(id) == (ids.has(id) and not nodes.at(id).style.hidden)
+      }
+  }
+
   if not ids.any(id => nodes.at(id).style.hidden) { return none }
   ids.filter(id => not nodes.at(id).style.hidden)
 }
@@ -71,7 +85,8 @@ proof fn stays_sound(before: Nodes, after: Nodes, id: NodeId) {
     and sound.differ_only_at(before, after, id)
   require before.at(id).inner_widths is none and after.at(id).fit is none
   require is_worked_out(after.at(id))
-    and are_seen_across(before, before.at(id), after.at(id).measured_from)
+    and shows_unhidden(before, after.at(id))
+    and are_seen_across(before, after.at(id), after.at(id).measured_from)
   claim is_sound(after)
 
   prove sound.is_up_to_date(after, id)

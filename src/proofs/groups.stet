@@ -49,6 +49,7 @@ pub proof fn members_share_widths(
 ) {
   require is_sound(nodes) and root.is_in(nodes) and not root.node.style.is_member()
   require is_outline(nodes, root.id, parts) and is_settled(nodes, parts, hidden, window, min_width)
+  require every part in hidden { is_part(nodes, part) }
   require every box in root.all() { box.is_in(nodes) and keeps_rules(box) }
   claim keep_groups(nodes, root.all())
 
@@ -58,7 +59,7 @@ pub proof fn members_share_widths(
   prove every box in root.all() {
     if box.node.style.is_member() { is_as_planned(nodes, chosen, box) }
   } by {
-    member_is_as_planned(nodes, parts, chosen, box)
+    member_is_as_planned(nodes, parts, hidden, chosen, box)
   }
 }
 
@@ -70,15 +71,23 @@ spec fn is_as_planned(nodes: Nodes, chosen: Plan, box: Frame) -> Bool {
       or rules.is_a_minimum(nodes, style.width_group, width))
 }
 
-proof fn member_is_as_planned(nodes: Nodes, parts: [Part], chosen: Plan, box: Frame) {
+proof fn member_is_as_planned(
+  nodes: Nodes,
+  parts: [Part],
+  hidden: [Part],
+  chosen: Plan,
+  box: Frame,
+) {
   require is_sound(nodes) and box.is_in(nodes) and box.node.style.is_member()
   require is_listed(nodes, parts, box.id) and rules.keeps_limits(box)
-  require every number, width in chosen.widths { suits(parts, number, width) }
+  require every number, width in chosen.widths { suits(parts + hidden, number, width) }
+  require every part in hidden { is_part(nodes, part) }
   require every part in parts { is_part(nodes, part) and has_width(nodes, part, chosen) }
   claim is_as_planned(nodes, chosen, box)
 
   // No member is inside another, so the outline has each one's real widths.
-  prove every part in parts {
-    if part.style.is_member() { nodes.at(part.id).inner_widths == part.inner }
+  prove every part in parts + hidden {
+    is_part(nodes, part)
+      and if part.style.is_member() { nodes.at(part.id).inner_widths == part.inner }
   }
 }

@@ -14,18 +14,26 @@ spec fn are_queued(
 ) -> Bool {
   are_in_tree_order(nodes, root, pending, started)
     and will_get(nodes, root, width, false, pending, started)
-    and every (id, fit) in started {
-      nodes.has(id)
-        and nodes.at(id).fit is none
-        and is_divided(nodes.at(id), fit)
-        and is_unfinished(fit)
-        and fit.across.spans.size == nodes.at(id).shown().size
-        and every i, child in nodes.at(id).shown() {
-          nodes.has(child) and {
-            needs_text = is_asked_for_text(nodes.at(child).style, nodes.at(id).style, fit)
-            will_get(nodes, child, fit.across.spans[i].length, needs_text, pending, started)
-          }
-        }
+    and every (id, fit) in started { is_started(nodes, id, fit, pending, started) }
+}
+
+spec fn is_started(
+  nodes: Nodes,
+  id: NodeId,
+  fit: Fit,
+  pending: [(NodeId, Int, Bool)],
+  started: [(NodeId, Fit)],
+) -> Bool {
+  nodes.has(id)
+    and nodes.at(id).fit is none
+    and is_divided(nodes.at(id), fit)
+    and is_unfinished(fit)
+    and fit.across.spans.size == nodes.at(id).shown().size
+    and every i, child in nodes.at(id).shown() {
+      nodes.has(child) and nodes.at(child).parent == id and {
+        needs_text = is_asked_for_text(nodes.at(child).style, nodes.at(id).style, fit)
+        will_get(nodes, child, fit.across.spans[i].length, needs_text, pending, started)
+      }
     }
 }
 
@@ -72,11 +80,98 @@ spec fn will_get(
       and every entry in pending { entry.0 != id })
 }
 
+// `pending` is `waiting`, and then the first `count` of the children that a box shows.
+spec fn has_queued_children(
+  nodes: Nodes,
+  id: NodeId,
+  fit: Fit,
+  count: Int,
+  waiting: [(NodeId, Int, Bool)],
+  pending: [(NodeId, Int, Bool)],
+) -> Bool {
+  nodes.has(id)
+    and 0 <= count <= nodes.at(id).shown().size == fit.across.spans.size
+    and pending.size == waiting.size + count
+    and pending[..waiting.size] == waiting
+    and every k in 0..count {
+      child = nodes.at(id).shown()[k]
+      nodes.has(child) and {
+        needs_text = is_asked_for_text(nodes.at(child).style, nodes.at(id).style, fit)
+        pending[waiting.size + k] == (child, fit.across.spans[k].length, needs_text)
+      }
+    }
+}
+
+// The last pending box can be started, if the children that it shows take its place.
+proof fn stays_queued(
+  before: Nodes,
+  after: Nodes,
+  root: NodeId,
+  width: Int,
+  waiting: [(NodeId, Int, Bool)],
+  pending: [(NodeId, Int, Bool)],
+  started: [(NodeId, Fit)],
+  id: NodeId,
+  fit: Fit,
+) {
+  spec was_pending = waiting + [(id, fit.width, fit.needs_text)]
+  spec now_started = started + [(id, fit)]
+
+  require are_same_dialog(before, after) and sound.differ_only_at(before, after, id)
+  require identical(after.at(id), Node { ..before.at(id), fit: none })
+  require sound.are_linked(after) and is_root(after, root) and sound.shows_children(after.at(id))
+  require are_queued(before, root, width, was_pending, started)
+  require is_divided(after.at(id), fit) and is_unfinished(fit)
+  require has_queued_children(after, id, fit, after.at(id).shown().size, waiting, pending)
+
+  claim are_queued(after, root, width, pending, now_started)
+
+  prove every j in waiting.size..pending.size {
+    pending[j].0 == after.at(id).shown()[j - waiting.size]
+      and after.has(pending[j].0)
+      and after.at(pending[j].0).parent == id
+  }
+
+  prove every entry in was_pending { after.has(entry.0) and after.at(entry.0).parent != id }
+  prove every entry in started {
+    entry.0 != id and after.has(entry.0) and after.at(entry.0).parent != id
+  }
+
+  prove are_in_tree_order(after, root, pending, now_started)
+  prove will_get(after, root, width, false, pending, now_started)
+  prove is_started(after, id, fit, pending, now_started)
+  prove every entry in started { is_started(after, entry.0, entry.1, pending, now_started) } by {
+    prove is_started(before, entry.0, entry.1, was_pending, started)
+    prove identical(before.at(entry.0), after.at(entry.0))
+  }
+}
+
+// The last box that was started has no child left to fit.
+proof fn children_are_fitted(
+  nodes: Nodes,
+  root: NodeId,
+  width: Int,
+  earlier: [(NodeId, Fit)],
+  id: NodeId,
+  fit: Fit,
+) {
+  require is_root(nodes, root) and are_queued(nodes, root, width, [], earlier + [(id, fit)])
+  claim nodes.has(id) and every child in nodes.at(id).shown() { nodes.has(child) }
+  claim are_fitted_for(nodes.at(id).shown().map(child => nodes.at(child)), nodes.at(id).style, fit)
+
+  prove is_started(nodes, id, fit, [], earlier + [(id, fit)])
+  prove every entry in earlier + [(id, fit)] {
+    nodes.has(entry.0) and nodes.at(entry.0).parent != id
+  }
+}
+
 // Nothing relies on a box that has no fit, apart from its widths. So it can be given one.
 proof fn stays_sound(before: Nodes, after: Nodes, id: NodeId) {
   require is_sound(before) and are_same_dialog(before, after) and before.has(id) and after.has(id)
   require before.at(id).fit is none and after.at(id).inner_widths == before.at(id).inner_widths
   require after.at(id).holds_members == before.at(id).holds_members
+  require after.at(id).holds_hidden == before.at(id).holds_hidden
+  require after.at(id).unhidden == before.at(id).unhidden
   require after.at(id).group_width == before.at(id).group_width
   require sound.differ_only_at(before, after, id)
   require is_worked_out(after.at(id)) and is_up_to_date(after, id)

@@ -14,29 +14,61 @@ pub spec fn are_twins_across(a: Nodes, b: Nodes) -> Bool {
   }
 }
 
-// The box is fitted in one tree, which bounds its depth, and measured in the other.
+// The box is measured in both trees. It isn't inside itself, which bounds its depth.
 spec fn is_known(a: Nodes, b: Nodes, id: NodeId) -> Bool {
-  a.has(id) and b.has(id) and a.at(id).fit is not none and b.at(id).inner_widths is not none
+  a.has(id)
+    and b.has(id)
+    and a.at(id).inner_widths is not none
+    and b.at(id).inner_widths is not none
+    and not is_inside_itself(a, id)
+}
+
+pub proof fn shown_agree(a: Nodes, b: Nodes, id: NodeId) {
+  require is_sound(a) and is_sound(b) and are_same_dialog(a, b) and a.has(id) and b.has(id)
+  require a.at(id).inner_widths is not none and b.at(id).inner_widths is not none
+  claim a.at(id).unhidden == b.at(id).unhidden and a.at(id).shown() == b.at(id).shown()
+
+  children = a.at(id).children
+  prove every child in children { a.at(id).shown().has(child) == b.at(id).shown().has(child) }
+  selections_agree(a.at(id).shown(), b.at(id).shown(), children)
+  prove children.filter(child => children.has(child)) == children
+}
+
+proof fn selections_agree(a: [NodeId], b: [NodeId], ids: [NodeId]) {
+  require every id in ids { a.has(id) == b.has(id) }
+  claim ids.filter(id => a.has(id)) == ids.filter(id => b.has(id))
+
+  if ids.size > 0 { selections_agree(a, b, ids[..ids.size - 1]) }
 }
 
 proof fn children_are_known(a: Nodes, b: Nodes, id: NodeId) {
   require are_twins_across(a, b) and is_known(a, b, id)
-  claim every child in a.at(id).shown() { is_known(a, b, child) }
+  claim a.at(id).unhidden == b.at(id).unhidden and a.at(id).shown() == b.at(id).shown()
+  claim every child in a.at(id).shown() {
+    is_known(a, b, child) and count_within(a, child) < count_within(a, id)
+  } by {
+    nesting.child_is_smaller(a, id, child)
+  }
+
+  shown_agree(a, b, id)
 }
 
 // The widths that the groups have now play no part.
 proof fn parts_agree(a: Nodes, b: Nodes, id: NodeId) {
   require are_twins_across(a, b) and is_known(a, b, id)
-  decreases box_count(a.at(id))
+  decreases count_within(a, id)
+  claim a.at(id).holds_hidden == b.at(id).holds_hidden
   claim a.at(id).holds_members == b.at(id).holds_members
   claim inner_of(a.at(id)) == inner_of(b.at(id))
 
+  children_are_known(a, b, id)
   ours = a.at(id).measured_from
   theirs = b.at(id).measured_from
   prove is_up_to_date(a, id) and is_up_to_date(b, id)
   prove is_worked_out(a.at(id)) and is_worked_out(b.at(id))
   prove every i, child in a.at(id).shown() {
     ours[i].follows_groups == theirs[i].follows_groups
+      and ours[i].holds_hidden == theirs[i].holds_hidden
       and (ours[i].follows_groups or ours[i] == theirs[i])
   } by {
     parts_agree(a, b, child)
@@ -80,11 +112,18 @@ proof fn walks_agree(a: Nodes, b: Nodes, root: NodeId, steps: Int) {
 
 pub proof fn twins_share_an_outline(a: Nodes, b: Nodes, root: NodeId, parts: [Part]) {
   require are_twins_across(a, b) and is_known(a, b, root) and is_outline(b, root, parts)
-  claim is_outline(a, root, parts)
+  claim is_outline(a, root, parts) and a.at(root).holds_hidden == b.at(root).holds_hidden
 
   parts_agree(a, b, root)
   walks_agree(a, b, root, parts.size)
   prove every part in parts { is_part(a, part) } by { parts_agree(a, b, part.id) }
+}
+
+pub proof fn twins_share_a_part(a: Nodes, b: Nodes, part: Part) {
+  require are_twins_across(a, b) and is_known(a, b, part.id) and is_part(b, part)
+  claim is_part(a, part)
+
+  parts_agree(a, b, part.id)
 }
 
 proof fn walk_stays_done(nodes: Nodes, root: NodeId, done: Int, steps: Int) {
@@ -111,6 +150,17 @@ proof fn walk_has_followers(nodes: Nodes, root: NodeId, steps: Int, i: Int, chil
   claim found.has(child)
 
   if i < steps - 1 { walk_has_followers(nodes, root, steps - 1, i, child) }
+}
+
+pub proof fn walk_is_shown(nodes: Nodes, root: NodeId, steps: Int) {
+  require is_sound(nodes) and nodes.has(root) and nodes.at(root).inner_widths is not none
+  claim every id in walk(nodes, root, steps) {
+    nodes.has(id)
+      and nodes.at(id).inner_widths is not none
+      and (id == root or not nodes.at(id).style.hidden)
+  }
+
+  if steps > 0 { walk_is_shown(nodes, root, steps - 1) }
 }
 
 pub proof fn outline_starts_at_root(nodes: Nodes, root: NodeId, parts: [Part]) {
@@ -155,6 +205,7 @@ proof fn followers_lost_members(before: Nodes, after: Nodes, id: NodeId) {
   claim followers(before, id).size > 0
   claim every child in followers(before, id) { has_lost_members(before, after, child) }
 
+  shown_agree(before, after, id)
   prove sound.any_follow_groups(before.at(id).measured_from)
   prove not sound.any_follow_groups(after.at(id).measured_from)
   prove every child in before.at(id).shown() { not follows_groups(after, child) }

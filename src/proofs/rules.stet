@@ -43,3 +43,36 @@ pub proof fn rules_pass_inward(nodes: Nodes, box: Frame) {
   prove levels_text(box)
   prove keeps_text_in_sight(box)
 }
+
+pub proof fn nothing_hidden_is_listed(nodes: Nodes, root: Frame) {
+  require is_sound(nodes) and root.is_in(nodes) and root.node.inner_widths is not none
+  require root.node.parent is none and not root.node.style.hidden
+  claim every frame in root.all() { keeps_hiding(nodes, frame) }
+
+  is_shown_if_parent_is(nodes, root.id)
+  hiding_passes_inward(nodes, root, 0)
+}
+
+proof fn hiding_passes_inward(nodes: Nodes, box: Frame, index: Int) {
+  require is_sound(nodes) and box.is_in(nodes) and is_shown(nodes, box.id)
+  decreases (box_count(box.node), box.node.shown().size - index)
+  claim every frame in box.inside_from(index) { keeps_hiding(nodes, frame) }
+
+  child = box.child(index) else return
+  is_shown_if_parent_is(nodes, child.id)
+  prove keeps_hiding(nodes, child)
+  hiding_passes_inward(nodes, child, 0)
+  hiding_passes_inward(nodes, box, index + 1)
+}
+
+proof fn is_shown_if_parent_is(nodes: Nodes, id: NodeId) {
+  require nodes.has(id) and not nodes.at(id).style.hidden
+  require if nodes.at(id).parent is some(parent) { is_shown(nodes, parent) }
+  claim is_shown(nodes, id)
+
+  prove every outer: NodeId {
+    if nodes.has(outer) and is_within(nodes, id, outer) { not nodes.at(outer).style.hidden }
+  } by {
+    step_out(nodes, id, outer)
+  }
+}
