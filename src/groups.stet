@@ -78,12 +78,6 @@ fn give_widths(edit nodes: Nodes, parts: [Part], chosen: Plan) {
       and are_same_dialog(old nodes, nodes)
       and have_same_answers(old nodes, nodes)
     invariant keeps_own_widths(old nodes, nodes)
-    invariant every each in parts {
-      nodes.has(each.id)
-        and nodes.at(each.id).style == each.style
-        and if each.style.is_member() { nodes.at(each.id).inner_widths == each.inner }
-    }
-
     invariant every i in 0..at { has_width(nodes, parts[i], chosen) }
 
     if part.style.is_member() {

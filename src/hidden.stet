@@ -35,13 +35,9 @@ pub fn measure_members(
   }
 
   ids = find_members(nodes, root, parts)
-  for at, id in ids {
+  for id in ids {
     invariant is_sound(nodes) and are_same_dialog(old nodes, nodes)
     invariant have_same_heights(old nodes, nodes) and keeps_known_widths(old nodes, nodes)
-    invariant stay_measured(old nodes, nodes)
-    invariant every i in 0..at {
-      nodes.has(ids[i]) and nodes.at(ids[i]).inner_widths is not none
-    }
 
     proof nesting.stays_under_root(old nodes, nodes, id, root)
     widths.measure(edit nodes, id, measure_content)

@@ -14,11 +14,7 @@ pub spec fn count_within(nodes: Nodes, outer: NodeId) -> Int {
 
   claim result >= 0
 
-  count_among(nodes, nodes.ids(), outer)
-}
-
-spec fn count_among(nodes: Nodes, ids: [NodeId], outer: NodeId) -> Int {
-  ids.count(id => is_within(nodes, id, outer))
+  nodes.ids().count(id => is_within(nodes, id, outer))
 }
 
 pub proof fn child_is_smaller(nodes: Nodes, parent: NodeId, child: NodeId) {
@@ -32,27 +28,13 @@ pub proof fn child_is_smaller(nodes: Nodes, parent: NodeId, child: NodeId) {
     is_within_parent(nodes, parent, child, id)
   }
 
-  step_out(nodes, parent, child)
+  // The parent counts itself, and its child doesn't count it.
   step_out(nodes, parent, parent)
-  counts_fewer(nodes, nodes.ids(), parent, child)
+  step_out(nodes, parent, child)
 }
 
 spec fn is_child(nodes: Nodes, parent: NodeId, child: NodeId) -> Bool {
   nodes.has(parent) and nodes.has(child) and nodes.at(child).parent == parent
-}
-
-proof fn counts_fewer(nodes: Nodes, ids: [NodeId], parent: NodeId, child: NodeId) {
-  require is_within(nodes, parent, parent) and not is_within(nodes, parent, child)
-  require every id: NodeId {
-    if is_within(nodes, id, child) { is_within(nodes, id, parent) }
-  }
-
-  claim count_among(nodes, ids, child) <= count_among(nodes, ids, parent)
-  claim if ids.has(parent) {
-    count_among(nodes, ids, child) < count_among(nodes, ids, parent)
-  }
-
-  if ids.size > 0 { counts_fewer(nodes, ids[..ids.size - 1], parent, child) }
 }
 
 proof fn is_within_parent(nodes: Nodes, parent: NodeId, child: NodeId, id: NodeId) {
@@ -71,7 +53,6 @@ proof fn climb_to_parent(nodes: Nodes, parent: NodeId, child: NodeId, id: NodeId
   claim is_within(nodes, id, parent)
 
   step_out(nodes, id, parent)
-  step_out(nodes, parent, parent)
   if levels > 0 and nodes.at(id).parent is some(outer) {
     climb_to_parent(nodes, parent, child, outer, levels - 1)
   }

@@ -73,10 +73,6 @@ fn members_by_group(parts: [Part]) -> Map<Int, List<Size>> {
 
   var members = Map<Int, List<Size>>()
   for at, part in parts {
-    invariant every number, positions in members {
-      every i in positions { i < at and parts[i].style.width_group == number }
-    }
-
     invariant every i in 0..at {
       if parts[i].style.is_member() {
         members.get(parts[i].style.width_group) is some(positions) and positions.has(i)

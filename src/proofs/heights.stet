@@ -138,7 +138,6 @@ proof fn stays_queued(
   }
 
   prove are_in_tree_order(after, root, pending, now_started)
-  prove will_get(after, root, width, false, pending, now_started)
   prove is_started(after, id, fit, pending, now_started)
   prove every entry in started { is_started(after, entry.0, entry.1, pending, now_started) } by {
     prove is_started(before, entry.0, entry.1, was_pending, started)
@@ -160,9 +159,6 @@ proof fn children_are_fitted(
   claim are_fitted_for(nodes.at(id).shown().map(child => nodes.at(child)), nodes.at(id).style, fit)
 
   prove is_started(nodes, id, fit, [], earlier + [(id, fit)])
-  prove every entry in earlier + [(id, fit)] {
-    nodes.has(entry.0) and nodes.at(entry.0).parent != id
-  }
 }
 
 // Nothing relies on a box that has no fit, apart from its widths. So it can be given one.

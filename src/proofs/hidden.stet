@@ -14,7 +14,6 @@ proof fn twins_share_ids(a: Nodes, b: Nodes, root: NodeId, parts: [Part], ids: [
   claim are_member_ids(a, root, parts, ids)
 
   prove every id: NodeId { is_within(a, id, root) == is_within(b, id, root) } by {
-    nesting.stays_under_root(a, b, id, root)
     nesting.stays_under_root(b, a, id, root)
   }
 }
@@ -29,7 +28,6 @@ pub proof fn twins_share_members(a: Nodes, b: Nodes, root: NodeId, parts: [Part]
 
   twins_share_ids(a, b, root, parts, ids_of(members))
   prove every member in members { is_part(a, member) } by {
-    prove ids_of(members).has(member.id)
     nesting.stays_under_root(b, a, member.id, root)
     outline.twins_share_a_part(a, b, member)
   }
@@ -49,7 +47,5 @@ pub proof fn members_agree(
 
   twins_share_ids(a, b, root, parts, ids_of(theirs))
   same_members_sorted(ids_of(ours), ids_of(theirs), comes_before)
-  prove ours.size == theirs.size and every i, member in theirs { ours[i].id == member.id }
   twins_share_members(a, b, root, parts, theirs)
-  prove every i, member in theirs { identical(ours[i], member) }
 }

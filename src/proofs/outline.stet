@@ -29,7 +29,6 @@ pub proof fn shown_agree(a: Nodes, b: Nodes, id: NodeId) {
   claim a.at(id).unhidden == b.at(id).unhidden and a.at(id).shown() == b.at(id).shown()
 
   children = a.at(id).children
-  prove every child in children { a.at(id).shown().has(child) == b.at(id).shown().has(child) }
   selections_agree(a.at(id).shown(), b.at(id).shown(), children)
   prove children.filter(child => children.has(child)) == children
 }
@@ -75,7 +74,6 @@ proof fn parts_agree(a: Nodes, b: Nodes, id: NodeId) {
   }
 
   prove ours.map(emptied_if_part) == theirs.map(emptied_if_part)
-  prove sound.any_follow_groups(ours) or ours == theirs
 }
 
 proof fn followers_agree(a: Nodes, b: Nodes, id: NodeId) {
@@ -207,8 +205,6 @@ proof fn followers_lost_members(before: Nodes, after: Nodes, id: NodeId) {
 
   shown_agree(before, after, id)
   prove sound.any_follow_groups(before.at(id).measured_from)
-  prove not sound.any_follow_groups(after.at(id).measured_from)
-  prove every child in before.at(id).shown() { not follows_groups(after, child) }
 }
 
 pub proof fn child_is_listed(nodes: Nodes, root: NodeId, parts: [Part], id: NodeId, child: NodeId) {

@@ -49,7 +49,6 @@ pub proof fn nothing_hidden_is_listed(nodes: Nodes, root: Frame) {
   require root.node.parent is none and not root.node.style.hidden
   claim every frame in root.all() { keeps_hiding(nodes, frame) }
 
-  is_shown_if_parent_is(nodes, root.id)
   hiding_passes_inward(nodes, root, 0)
 }
 
@@ -69,10 +68,4 @@ proof fn is_shown_if_parent_is(nodes: Nodes, id: NodeId) {
   require nodes.has(id) and not nodes.at(id).style.hidden
   require if nodes.at(id).parent is some(parent) { is_shown(nodes, parent) }
   claim is_shown(nodes, id)
-
-  prove every outer: NodeId {
-    if nodes.has(outer) and is_within(nodes, id, outer) { not nodes.at(outer).style.hidden }
-  } by {
-    step_out(nodes, id, outer)
-  }
 }
