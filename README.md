@@ -106,11 +106,11 @@ int main(void) {
   crash or corrupt memory, and so can two threads that use one tree at once.
 
 A first layout of 1,000 boxes takes about 0.4 ms, and one after a change about 0.1 ms, apart from
-your own measuring. A layout always lists every box. `move` and `remove` take time for each of the
-box's siblings, so reordering 20,000 children takes 0.5 s, and 200,000 take about a minute. To empty
-a very long list, remove its parent. Inside a box that's aligned by baseline, views that are nested
-and squeeze or stretch each other take time for the square of their depth, which is 1.5 ms for 100
-levels and 4 s for 5,000. NOTES.md has the finer rules.
+your own measuring. A layout always lists every box that's shown. `move` and `remove` take time for
+each of the box's siblings, so reordering 20,000 children takes 0.5 s, and 200,000 take about a
+minute. To empty a very long list, remove its parent. Inside a box that's aligned by baseline, views
+that are nested and squeeze or stretch each other take time for the square of their depth, which is
+1.5 ms for 100 levels and 4 s for 5,000. NOTES.md has the finer rules.
 
 ## Lining up a form
 Boxes with the same `width_group`, other than 0, are that group's *members*. They get one width,
@@ -146,13 +146,38 @@ label is 90 wide, and every field starts at x = 98. At 120, the labels narrow to
   15 s. Adding a member takes time for each box around it. Making a box a member, or moving it into
   one, also takes time for each box inside it.
 
+## Hiding a box
+Turn on `hidden` in a box's style to hide it and everything inside it. You can also add it that way.
+```
+flex_StyleOrProblem style = flex_Tree_style(&tree, &box);
+if (style.kind != flex_StyleOrProblem_ok) return 1;
+style.ok.hidden = true;  // Set it to false to show the box again.
+if (flex_Tree_set_style(&tree, &box, &style.ok).kind != flex_NothingOrProblem_ok) return 1;
+```
+Showing it again shows what's inside it too, apart from any box that another flag still hides.
+- **Room.** A layout doesn't list hidden boxes, so find a box there by its id or its widget, and not
+  by its position. The others are laid out as if those had been removed, and `widths` agrees.
+- **Groups** are the exception. A hidden member still counts toward its group's width, so a form's
+  fields stay put when you hide a row. The maximum of a hidden box around it narrows nothing.
+- **Measuring.** Hidden content that's new or has changed is measured when it's shown. Your earlier
+  answers are kept, so content that comes back unchanged at the same width isn't measured. But **a
+  hidden member's new or changed content is asked for its widths** if its group has a member that's
+  shown. Otherwise an updated layout wouldn't equal one from scratch.
+- **Edits** work on hidden boxes as on any other, and a move's position counts hidden children.
+  Hiding the root fails with `is_root`.
+- **Cost.** If a dialog shows a member and hides any box, each `layout` or `widths` looks through
+  all its boxes for hidden members. With 100,000 hidden rows of a form, that takes about 60 ms.
+
 ## What's proved and what's tested
 These are **proved** of every box in any layout that's returned, however deeply it's nested, and
 whatever calls came before. `Tree.layout` claims them, and src/rules.stet spells them out.
-- The layout lists the root and everything inside it, in drawing order.
+- The layout lists the root and everything inside it that isn't hidden, in drawing order. It never
+  lists a box that's hidden or is inside one. The rules below count only the children that are
+  listed, so a hidden one adds no size or gap to its parent's minimum, and takes none from a line.
 - No box is below its minimum or above its maximum. Its minimum is the larger of the one that you
   set, and its padding plus (unless it clips) what its content or its children need. The one
-  exception is that a member may be above its maximum if its width is another member's minimum.
+  exception is that a member may be above its maximum if its width is another member's minimum, even
+  a hidden one's.
 - The members of a group have exactly the same width.
 - A box's children are off each other, and inside its padding apart from its overflow.
 - Only a box that clips has overflow, and its contents reach exactly that far. The root only reaches
@@ -176,16 +201,18 @@ These are **proved** of edits and updates.
   That takes trees that remember no answer that has since changed, so calling `content_changed` for
   each change is up to you. The proof is for callbacks that are pure functions of their arguments,
   and nothing can check that yours are.
+- On the same terms, hiding a box and showing it again gives back the same layout, though the tree
+  was laid out in between.
 - `content_changed` drops every answer inside its box, and no edit makes one up. With such
   callbacks, a tree remembers only what they said.
 - After every call, even a failed one, whatever a box remembers is what it would work out from those
   answers now, and from the widths that members were last given. A box that remembers nothing has
-  nothing remembered in any box around it, and parents and children name each other
+  nothing remembered in any box that lays it out, and parents and children name each other
   (src/sound.stet).
 - A refused edit changes nothing. Apart from `move`, an edit is refused only for a box that's
   missing or can't be used that way, or a style that fails the check of its numbers.
-- The root is never a member. Adding a member, or making a box one, is refused if there's a member
-  around it or inside it, at any depth.
+- The root is never hidden or a member. Adding a member, or making a box one, is refused if there's a
+  member around it or inside it, at any depth.
 
 Sharing is also proved to end. Nothing proves that the other loops end, or that a call doesn't
 panic.
@@ -193,13 +220,16 @@ panic.
 These are only **tested**, on random dialogs against a plain model, and by examples:
 - The natural size of a row or column, a box's size across its line (such as that `stretch` fills
   it), where `justify` and the other alignments put a box, and how lines share a row's height.
-- Which width a group gets: its full and least widths, how far it narrows and in what order. So is
-  the minimum width of a dialog with groups, and that `widths` agrees with a layout of it.
+- Which width a group gets: its full and least widths, that hidden members count toward them, how
+  far it narrows and in what order. So is the minimum width of a dialog with groups, and that
+  `widths` agrees with a layout of it.
+- Apart from groups' widths, a layout is just what it would be with the hidden boxes removed.
 - A view that's aligned by baseline loses just enough height to fit, and one with no text goes to
   the start of its line.
-- The only content measured is what's new, has changed or has another width. That's checked after
-  random edits, mixed with refused ones, failed measurements and calls of `widths`. So is the
-  equality with a fresh layout, with callbacks that keep a log and a tree that has other ids.
+- The only content measured is what's new, has changed or has another width, and nothing hidden is
+  measured but the widths that a group needs. That's checked after random edits, mixed with refused
+  ones, failed measurements and calls of `widths`. So is the equality with a fresh layout, with
+  callbacks that keep a log and a tree that has other ids.
 - An edit changes no other box, `move` refuses just what it should, and so no box is ever inside
   itself or cut off from the root.
 - A style, a window or a measurement is refused just when one of its numbers is out of range, a
@@ -207,4 +237,4 @@ These are only **tested**, on random dialogs against a plain model, and by examp
 - Calls from C, including trees that are 200,000 boxes wide or deep, and the largest numbers.
 
 Arithmetic overflow, indexes and lookups by id are **checked at run time**. So is the rule that no
-member is inside another, whenever a box is measured.
+member shows another inside it, whenever a box is measured.
