@@ -4,9 +4,9 @@
 - May a hidden member's content be asked for its widths? The ticket says never to measure hidden
   content, and to count a hidden member by its last measurements. That clashes with rule 6 when the
   content is new or has changed: the form of the ticket's case 5 would have labels of 90 if its row
-  was hidden after a layout, and of 60 if it was built that way. Rule 6 wins, so such content is asked
-  for its widths, but only while its group has a member that's shown, and never for its height. To
-  have it never asked, rule 6 and SPEC.md would need an exception.
+  was hidden after a layout, and of 60 if it was built that way. Rule 6 wins, so such content is
+  asked for its widths, but only while its group has a member that's shown, and never for its
+  height. To have it never asked, rule 6 and SPEC.md would need an exception.
 
 ## Rules that must always hold
 1. No box is squeezed below its minimum, or stretched past its maximum. A minimum beats a maximum
@@ -28,8 +28,9 @@
    that a hidden member needs in order to count toward a group with a shown member.
 8. In every layout, the members of a width group have exactly the same width, and none is below its
    own minimum. The root is never a member, and no member is inside another.
-9. A hidden box is never listed, and leaves no gap behind. A box is *hidden* if its own flag is on, or
-   that of a box around it. Apart from groups' widths, the rest are laid out as if it had been removed.
+9. A hidden box is never listed, and leaves no gap behind. A box is *hidden* if its own flag is on,
+   or that of a box around it. Apart from groups' widths, the rest are laid out as if it had been
+   removed.
 10. Hiding a box and showing it again, with nothing else changed, gives back the same layout.
 
 ## Other rules that a user would notice
@@ -55,10 +56,12 @@
   pixels, up to its full width, that keep the root's minimum within the window, and the minimum of
   each box around a member within that box's maximum. A limit that's already passed with every group
   at its least may be passed by that much and no more.
-- A box that clips its width doesn't narrow the groups inside it. But if it has no shrink and is in a
-  row, that row's minimum counts it at its natural width, so the window or a maximum around it may.
+- A box that clips its width doesn't narrow the groups inside it. But if it has no shrink and is in
+  a row, that row's minimum counts it at its natural width, so the window or a maximum around it
+  may.
 - A hidden member counts toward its group's full and least widths just as it would if it were shown,
-  its own maximum included. It takes no room, so no limit around it narrows the group on its account.
+  its own maximum included. It takes no room, so no limit around it narrows the group on its
+  account.
 - A box with its own flag on adds nothing to the member around it, whether or not that's shown. So
   hiding a part of a member can narrow its group.
 - The dialog's minimum width counts every group at its least. Its natural width is what a layout

@@ -211,8 +211,8 @@ These are **proved** of edits and updates.
   (src/sound.stet).
 - A refused edit changes nothing. Apart from `move`, an edit is refused only for a box that's
   missing or can't be used that way, or a style that fails the check of its numbers.
-- The root is never hidden or a member. Adding a member, or making a box one, is refused if there's a
-  member around it or inside it, at any depth.
+- The root is never hidden or a member. Adding a member, or making a box one, is refused if there's
+  a member around it or inside it, at any depth.
 
 Sharing is also proved to end. Nothing proves that the other loops end, or that a call doesn't
 panic.
