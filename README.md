@@ -170,52 +170,51 @@ Showing it again shows what's inside it too, apart from any box that another fla
 
 ## What's proved and what's tested
 These are **proved** of every box in any layout that's returned, however deeply it's nested, and
-whatever calls came before. `Tree.layout` claims them, and src/rules.stet spells them out.
-- The layout lists the root and everything inside it that isn't hidden, in drawing order. It never
-  lists a box that's hidden or is inside one. The rules below count only the children that are
-  listed, so a hidden one adds no size or gap to its parent's minimum, and takes none from a line.
-- No box is below its minimum or above its maximum. Its minimum is the larger of the one that you
-  set, and its padding plus (unless it clips) what its content or its children need. The one
-  exception is that a member may be above its maximum if its width is another member's minimum, even
-  a hidden one's.
+whatever calls came before. `Tree.layout` claims them, and src/rules.stet spells them out. They take
+two things as given, which are only tested: the natural size of a row or column, and which width a
+group gets. A member counts as fixed at that width.
+- The layout lists every box that's shown, in drawing order, and none that's hidden or inside a
+  hidden one. The rules below count only the boxes that are listed. So a hidden box gets no room or
+  gap, though a hidden member still counts toward its group's width.
+- No box is below its minimum. That's the larger of the one that you set, and its padding plus
+  (unless it clips) what its content or its children need.
+- A box is only above its maximum if it's at its minimum, or is a member whose width is another
+  member's minimum, even a hidden one's.
 - The members of a group have exactly the same width.
-- A box's children are off each other, and inside its padding apart from its overflow.
-- Only a box that clips has overflow, and its contents reach exactly that far. The root only reaches
-  past the window when it's at its minimum, and that's reported to the pixel too. With groups, that
-  this is the dialog's reported minimum is checked on every call.
+- A box's children don't overlap, and are inside its padding apart from its overflow.
+- Only a box that clips has overflow, and its contents reach exactly that far.
+- If the root reaches past the window, that's reported to the pixel, and the root is at its minimum.
+  With groups, it's checked on every call that this is the minimum width that the layout reports.
 - If the boxes of a line can fill it, their lengths and the gaps add up to it exactly. One box that
-  can grow without limit, which a member can't, is enough for that. If they can't fill it, they've
-  grown as far as they may. Here and in the next two rules, a member is fixed at its group's width.
+  can grow without limit is enough for that. If they can't fill it, they've grown as far as they may.
 - A wrapping row starts a new line just when the next box won't fit at its natural width.
-- Along its line, each box is less than a pixel from its exact share by weight. That holds at any
-  rate that makes the exact shares add up. That such a rate always exists is only tested.
+- Along its line, each box is less than a pixel from its exact share by weight. That there's always
+  an exact sharing to compare it with is only tested.
 - On each line of a row, the boxes that are aligned by baseline have their first texts level, apart
   from a view that has no text or hides it. Each stays inside the row and clear of its other lines.
-  A box's first text is the one that NOTES.md describes.
-- Each of those keeps its natural height, unless it's a view whose text can't move. That one is no
-  taller than that, and no view among them cuts off its baseline.
+  NOTES.md says which text is a box's first.
+- Each of those boxes keeps its natural height, except that a view whose text can't move may be
+  shorter. A view's bottom edge is never above the baseline that it's aligned by. That doesn't mean
+  that the text can be seen: it may be in the view's bottom padding, or cut off by a view further in.
 
 These are **proved** of edits and updates.
-- An updated layout equals one from scratch. More exactly, two trees with the same boxes, ids and
-  styles get the same layout if both calls succeed, whatever each has been through (proved.stet).
-  That takes trees that remember no answer that has since changed, so calling `content_changed` for
-  each change is up to you. The proof is for callbacks that are pure functions of their arguments,
-  and nothing can check that yours are.
-- On the same terms, hiding a box and showing it again gives back the same layout, though the tree
-  was laid out in between.
-- `content_changed` drops every answer inside its box, and no edit makes one up. With such
-  callbacks, a tree remembers only what they said.
-- After every call, even a failed one, whatever a box remembers is what it would work out from those
-  answers now, and from the widths that members were last given. A box that remembers nothing has
-  nothing remembered in any box that lays it out, and parents and children name each other
-  (src/sound.stet).
+- An updated layout equals one from scratch. Two trees with the same boxes, ids and styles get the
+  same layout if both calls succeed, whatever each has been through (proved.stet). Two things are up
+  to you: call `content_changed` for each change, and otherwise have your callbacks always give the
+  same answer to the same question.
+- On the same terms, hiding a box and showing it again gives back the same layout, even with a layout
+  in between.
+- A tree remembers only measurements that you gave it, and `content_changed` drops all of those
+  inside its box.
+- No call, even a failed one, leaves the tree with a stale result of its own, or with a parent and a
+  child that disagree about their link (src/sound.stet).
 - A refused edit changes nothing. Apart from `move`, an edit is refused only for a box that's
   missing or can't be used that way, or a style that fails the check of its numbers.
 - The root is never hidden or a member. Adding a member, or making a box one, is refused if there's
   a member around it or inside it, at any depth.
 
-Sharing is also proved to end. Nothing proves that the other loops end, or that a call doesn't
-panic.
+Sharing out a line's space is also proved to end. Nothing proves that the other loops end, or that a
+call doesn't panic.
 
 These are only **tested**, on random dialogs against a plain model, and by examples:
 - The natural size of a row or column, a box's size across its line (such as that `stretch` fills
