@@ -49,3 +49,52 @@ wide, in group 1.
    it's measuring crashed the process, and a `flow` of 7 aborted it. `remove` with an id from another
    tree removed a box from this one. Reversing 200,000 siblings took 77 s. A layout took 8 s with a
    group on each of 10,000 levels, and 4 s with 5,000 nested views beside a baseline.
+
+## 2027-01-07, a second review, of 0b033d6
+**No bug found.** The code is as it was for the review above, so I looked where that one didn't.
+
+### What I tried
+All of it was on the release build, with C callers that aren't committed.
+- Changing one thing and comparing, on 500,000 random dialogs. The layout stayed the same with all
+  weights scaled up, groups renumbered in order, or hidden boxes added, and after a failed
+  measurement. Swapping rows for columns turned it on its side, in the quarter that had only plain
+  boxes. The reported minimums fitted, and a pixel less in width overflowed by one. Absent values
+  and struct padding held junk throughout. 3,000 of those dialogs, with edits, ran under valgrind.
+- `flex_TRY`, which no test uses: each allocation of a short session failing in turn, with a heap and
+  without, and a bad value in each of a style's enums. The process always survived, and with a heap
+  nothing leaked.
+- Ids: over 2^32 boxes added and removed in turn, which never brought the first one's id back, and
+  made-up ids.
+- A tree that's copied to a new address and passed from thread to thread, and a layout that outlives
+  its tree. The header as C99, C11, C2x and C++, linking into a shared object, and the README's two
+  fragments, which no script compiles.
+- Time: a log of 5,000 lines that turns over a million times, a million hidden boxes, filtering
+  200,000 rows by hiding them, 100,000 groups in one row, group numbers with many low zero bits,
+  weights of every power of two against minimums and maximums, and 20,000 levels of mixed views and
+  rows. The slowest layout was the first of the 200,000 rows, at 1.1 s.
+
+### For the owner to decide
+These are new, and worst first. The first three follow rules that are written down, but could hurt a
+user. A *text* and the *form* are as above.
+
+1. **A view can squash its contents to nothing in place of scrolling, and report no overflow.** The
+   root is a column, in a window of 150 by 100. It holds a wrapping row that clips its height and has
+   a shrink, as the README's "Scrolling" says. That holds 12 empty tiles that prefer 50 by 50 and
+   have no shrink. They come out 25 tall, and the overflow is 0. In a window 3 tall, one line of them
+   is 0 tall. Make the view a column around the wrapping row, and they're 50 tall with an overflow
+   of 100. In the same way, a list with a shrink inside a scrolling page is 0 tall before the page
+   starts to scroll. The rule is that a box that clips lays its contents out at their *minimum*.
+   Should it use their natural height, or should the README warn of this?
+2. **A label still jumps when a list gets its first item, if the list has a frame.** The root is a
+   row that aligns by baseline, in a window of 200 by 200. It holds a text, and a plain column around
+   an empty view that prefers a height of 150. The label is at y = 138. Add a text to the view, and
+   it's at y = 0. The ticket on baselines complains of just that, but its rule sends only the view
+   itself to the start, and the column stands on the baseline.
+3. **A preferred width doesn't narrow a group, so a fixed sidebar gets wider.** The root is a row. It
+   holds the form, which prefers a width of 120 and has no grow or shrink, and then a text of 30
+   words that has both. The form is 158 wide, though it fits in 120 with labels of 52. In a window
+   170 wide, that leaves the text 12 wide and 480 tall. Only a maximum or the window narrows a group.
+4. **A null callback aborts the process,** even if the tree has no content to measure. All that's
+   printed is "flex: Host". The README's list of mistakes doesn't have this one.
+5. **A layout takes memory for hidden boxes.** With 100,000 hidden texts, a layout that lists two
+   boxes allocates 12 MB. The tree's own 66 MB stays allocated after those texts are removed.
