@@ -23,6 +23,7 @@ pub spec fn keeps_rules(box: Frame) -> Bool {
     and reports_overflow(box)
     and shares_room(box)
     and fills_row(box)
+    and keeps_lines_whole(box)
     and levels_text(box)
     and keeps_text_in_sight(box)
 }
@@ -160,6 +161,15 @@ spec fn fills_row(box: Frame) -> Bool {
   gaps = node.style.gap * (node.shown().size - 1)
   if node.style.flow is :row and can_fill {
     fit.across.spans.map(span => span.length).sum() + gaps == room_across(box)
+  }
+}
+
+// A wrapping row that's a view squashes nothing. `reports_overflow` covers what it then cuts off.
+spec fn keeps_lines_whole(box: Frame) -> Bool {
+  if box.node.style.flow is :wrapping_row and box.node.style.height.clips {
+    every i in 0..box.node.shown().size {
+      box.child(i) is some(child) and child.height >= sound.natural_height(child.node)
+    }
   }
 }
 

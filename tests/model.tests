@@ -314,6 +314,15 @@ fn thickness(cells: [Cell]) -> Range {
   }))
 }
 
+// In a wrapping row that's a view, no line is shorter than its natural height.
+fn line_ranges(box: Sketch, lines: [List<Cell>]) -> List<Range> {
+  is_gallery = box.style.flow is :wrapping_row and box.style.height.clips
+  lines.map(cells => {
+    range = thickness(cells)
+    if is_gallery { Range { ..range, least: range.natural() } } else { range }
+  })
+}
+
 fn inner_heights(box: Sketch, width: Int, lines: [List<Cell>]) -> Range {
   if box.widget is some(widget) {
     height = widget.height_at(room_in(box, width)).height
@@ -321,7 +330,7 @@ fn inner_heights(box: Sketch, width: Int, lines: [List<Cell>]) -> Range {
   } else if box.style.flow is :column {
     end_to_end(lines[0].map(cell => cell.heights), box.style.gap)
   } else {
-    end_to_end(lines.map(cells => thickness(cells)), box.style.line_gap)
+    end_to_end(line_ranges(box, lines), box.style.line_gap)
   }
 }
 
@@ -370,7 +379,7 @@ fn slots_down(box: Sketch, width: Int, height: Int, lines: [List<Cell>]) -> List
   }
 
   var downs = List<Slot>()
-  for i, band in along(lines.map(cells => thickness(cells)), room, box.style.line_gap, :start) {
+  for i, band in along(line_ranges(box, lines), room, box.style.line_gap, :start) {
     for cell in lines[i] {
       drop = cell.drop else 0
       slot = across(cell.heights, band.size - drop, align_in(box, cell.child))

@@ -114,6 +114,11 @@ fn check(sketch: Sketch, boxes: [Placed]) -> Int {
     children.push(rect)
     reach = (max(reach.0, right(rect)), max(reach.1, bottom(rect)))
 
+    // A wrapping row that's a view squashes nothing.
+    if sketch.style.flow is :wrapping_row and sketch.style.height.clips {
+      expect rect.height >= at_natural_height(child, rect.width)[0].rect.height
+    }
+
     inside = boxes[count..count + check(child, boxes[count..])]
     if is_by_baseline(child, sketch) {
       text = first_text(child, inside)
