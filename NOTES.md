@@ -32,6 +32,8 @@
    or that of a box around it. Apart from groups' widths, the rest are laid out as if it had been
    removed.
 10. Hiding a box and showing it again, with nothing else changed, gives back the same layout.
+11. A wrapping row that's a view never squashes a line, and what it cuts off is its own overflow, to
+    the pixel.
 
 ## Other rules that a user would notice
 - Along a row or column, a box's exact share is its preferred size plus or minus its weight times a
@@ -72,7 +74,7 @@
 - Across its line, a box that isn't stretched has its natural size, or less if the line is thinner.
   Weights play no part there, and stretching ignores the preferred size.
 - Centering and `space_between` round toward the start.
-- The lines of a wrapping row share spare height, or a shortage of it, equally.
+- The lines of a wrapping row share spare height equally, and a shortage too unless it's a view.
 - Content is at the top of a box that's taller than it needs.
 - A column's baseline is that of its first child with text. A row's comes from its first line that
   has text: from the first child there that has text and is aligned by baseline, or if there's none,
@@ -82,7 +84,8 @@
   their own first text. Each content box still reports the baseline of its own text.
 - In a row, a view with no text is aligned to the start in place of the baseline. Any other box with
   no text stands on the baseline by its bottom edge.
-- A box that clips lays its contents out at their minimum size, if it's smaller than that.
+- A box that clips lays its contents out at their minimum size, if it's smaller than that. For a
+  wrapping row that's a view, that counts each line at its natural height, even if there's only one.
 - A root with a maximum may be smaller than the window, and stays at its top left.
 - Content whose natural width is below its minimum is treated as if they were equal.
 - A content box ignores the style's fields for children.

@@ -84,11 +84,16 @@ int main(void) {
 - **Overflow.** A box is at least as large as its contents need, even if its `max` says less. If the
   window is too small, the layout's `overflow` says by how much.
 - **Scrolling.** Set `clips` on a box's width or height, give it a `shrink` or a `max`, and read its
-  own `overflow`. The boxes around it need a `shrink` too, if it's to follow the window.
-- **Scrolling beside a label.** A *view* is a box that clips its height. In a row that aligns by
-  baseline, it goes to the start if it has no text, or if at its natural height its baseline is below
-  its bottom edge. Otherwise its first text is level with the label, and it loses height from the
-  bottom when its line is too thin, but **only if that text can't move**. That takes one of these:
+  own `overflow`. The boxes around it need a `shrink` too, if it's to follow the window. A *view* is
+  a box that clips its height. If it's a wrapping row, its lines keep their natural heights, and it
+  scrolls. **In any other view, boxes give way as far as they can before it scrolls,** even to
+  nothing. In a column, that's each child with a `shrink`. In a row, it's each child, whatever its
+  `shrink`, unless a baseline holds it. To prevent that, give them a `min` height, or make the view
+  a column and put them in one row or column inside it that has no `shrink`.
+- **Scrolling beside a label.** In a row that aligns by baseline, a view goes to the start if it has
+  no text, or if at its natural height its baseline is below its bottom edge. Otherwise its first
+  text is level with the label, and it loses height from the bottom when its line is too thin, but
+  **only if that text can't move**. That takes one of these:
   - The view is content itself.
   - It's a column that's justified to the start. No child before the one with that text has a `grow`
     or a `shrink`, and that one is content, or has neither.

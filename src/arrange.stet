@@ -67,6 +67,8 @@ pub fn divide_width(style: Style, children: [Child], room: Int) -> Across {
 pub spec fn least_height(style: Style, children: [Child], lines: [Run]) -> Int {
   if style.flow is :column {
     least_along(children.map(child => child.item), style.gap)
+  } else if style.scrolls_lines() {
+    row.natural_height(children, lines, style.line_gap)
   } else {
     row.least_height(children, lines, style.line_gap)
   }
@@ -97,10 +99,10 @@ pub spec fn fit_down(
 pub fn heights(style: Style, children: [Child], lines: [Run]) -> Extent {
   claim result.min == least_height(style, children, lines)
 
-  match style.flow {
-    :column => line.extent_along(items(children), style.gap)
-    :row | :wrapping_row => row.heights(children, lines, style.line_gap)
-  }
+  if style.flow is :column { return line.extent_along(items(children), style.gap) }
+
+  heights = row.heights(children, lines, style.line_gap)
+  if style.scrolls_lines() { Extent { ..heights, min: heights.natural } } else { heights }
 }
 
 // Returns where each child goes from top to bottom.

@@ -126,6 +126,19 @@ pub spec fn least_height(children: [Child], lines: [Run], line_gap: Int) -> Int 
   lines.sum(run => least_thickness(on_line(children, run))) + max(lines.size - 1, 0) * line_gap
 }
 
+spec fn natural_thickness(children: [Child]) -> Int {
+  level = largest(children.map(child => child.baseline else 0))
+  largest(children.map(child => natural_depth(child, level)))
+}
+
+spec fn natural_depth(child: Child, level: Int) -> Int {
+  level - (child.baseline else level) + child.item.limits.natural()
+}
+
+pub spec fn natural_height(children: [Child], lines: [Run], line_gap: Int) -> Int {
+  lines.sum(run => natural_thickness(on_line(children, run))) + max(lines.size - 1, 0) * line_gap
+}
+
 spec fn on_line(children: [Child], run: Run) -> [Child] {
   if run.start <= run.end <= children.size { children[run.start..run.end] } else { [] }
 }

@@ -20,7 +20,8 @@ pub data Sizing {
   // The box is never larger than this, unless its minimum is.
   max: Int? = none,
   // Lets the box be smaller than its contents need, as a scrolling view is. The difference is
-  // reported as its overflow.
+  // reported as its overflow. They first give way as far as they can, except that a wrapping row
+  // that clips its height keeps its lines at their natural heights.
   clips: Bool = false,
 }
 
@@ -57,6 +58,9 @@ pub data Style {
 }
 
 pub fn Style.is_member(self) -> Bool { @width_group != 0 }
+
+// A wrapping row that clips its height needs all of its lines' natural heights.
+pub fn Style.scrolls_lines(self) -> Bool { @flow is :wrapping_row and @height.clips }
 
 // Returns true if every number is from 0 to max_number.
 pub fn Style.is_valid(self) -> Bool {

@@ -64,3 +64,22 @@ test "a row that doesn't wrap, or doesn't clip, squashes its tiles" {
   var unclipped = gallery(Style { ..scrolling_row, height: Sizing {} })
   expect_lines(unclipped.layout(150, 100), [0, 25, 50, 75], 25)
 }
+
+test "a column squashes the children that have a shrink before it scrolls" {
+  (shrink, least, height) = each((1, 0, 20), (1, 50, 50), (0, 0, 50))
+  var dialog = Dialog(Style { height: Sizing { clips: true } })
+  style = Style { shrink, height: Sizing { ..tile.height, min: least } }
+  _ = dialog.tree.add_box(dialog.root(), style)
+
+  layout = dialog.layout(150, 20)
+  expect layout.boxes[1].rect.height == height and layout.boxes[0].overflow.bottom == height - 20
+}
+
+test "a row with no shrink keeps its tiles' height inside a scrolling column" {
+  var dialog = Dialog(Style { height: Sizing { clips: true } })
+  add_tiles(edit dialog, dialog.tree.add_box(dialog.root(), Style { flow: :row }), 3)
+
+  layout = dialog.layout(150, 25)
+  expect_lines(layout, [0], 50)
+  expect layout.boxes[0].overflow.bottom == 25
+}
