@@ -1,4 +1,5 @@
-// A label beside a view or a nested row. A view is any box that clips its height.
+// A label beside a view, a frame or a nested row. A view is any box that clips its height, and a
+// frame is any other box that shows one inside it.
 
 import ../flex { Layout }
 import ../src/node { BoxId }
@@ -234,4 +235,48 @@ test "a row that comes to align by baseline finds the text in boxes that it has 
 
   dialog.tree.set_style(dialog.root(), by_baseline)
   expect baselines(dialog.layout(200, none)) == [112, 112] and dialog.asked == Asked {}
+}
+
+fn empty_list(height: Int) -> Style {
+  Style { width: Sizing { min: 40 }, height: Sizing { ..scrolls, preferred: height } }
+}
+
+test "a label beside a framed list is at the top, and stays there when an item arrives" {
+  var dialog = form(), frame = dialog.root()
+  for _ in 0..each(1, 2) { frame = dialog.tree.add_box(frame, Style {}) }
+  list = dialog.tree.add_box(frame, empty_list(150))
+
+  empty = dialog.layout(200, 200)
+  expect rect(empty, 1).1 == 0 and rect(empty, 2) == (40, 0, 40, 150)
+
+  _ = dialog.add(list, text)
+  filled = dialog.layout(200, 200)
+  expect rect(filled, 1).1 == 0 and rect(filled, 2) == (40, 0, 40, 150)
+}
+
+test "a column is only a frame while its view is shown" {
+  var dialog = form()
+  column = dialog.tree.add_box(dialog.root(), Style {})
+  _ = dialog.add(column, :picture(40, 30))
+  list = dialog.tree.add_box(column, empty_list(20))
+  first = dialog.layout(200, none)
+  expect rect(first, 1).1 == 0 and rect(first, 0).3 == 50
+
+  dialog.hide(list)
+  plain = dialog.layout(200, none)
+  expect rect(plain, 1).1 == 18 and rect(plain, 0).3 == 34
+
+  dialog.show(list)
+  expect dialog.layout(200, none) == first
+}
+
+test "a frame follows the window while it has no text, and keeps its natural height with some" {
+  var dialog = form()
+  frame = dialog.tree.add_box(dialog.root(), Style {})
+  list = dialog.tree.add_box(frame, Style { ..empty_list(150), shrink: 1 })
+  expect rect(dialog.layout(200, 100), 2) == (40, 0, 40, 100)
+
+  _ = dialog.add(list, text)
+  filled = dialog.layout(200, 100)
+  expect rect(filled, 2) == (40, 0, 40, 150) and filled.overflow.bottom == 50
 }
