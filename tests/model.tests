@@ -271,7 +271,7 @@ fn row_line(box: Sketch, children: [Sketch], room: Int) -> List<Cell> {
     cells.push(Cell { child: children[i], slot, heights })
     if align_in(box, children[i]) is not :baseline {
       baselines.push(none)
-    } else if children[i].style.height.clips {
+    } else if children[i].is_view_or_frame() {
       baselines.push(first_text(children[i], slot.size, heights.natural()))
     } else {
       baselines.push(first_text(children[i], slot.size, heights.natural()) else heights.natural())

@@ -122,18 +122,19 @@ fn check(sketch: Sketch, boxes: [Placed]) -> Int {
     inside = boxes[count..count + check(child, boxes[count..])]
     if is_by_baseline(child, sketch) {
       text = first_text(child, inside)
-      if not child.style.height.clips {
+      if text is none and child.is_view_or_frame() {
+        expect sketch.style.flow is not :row or rect.y == room.y
+      } else {
         baselines.push(text else bottom(rect))
-      } else if text is some(baseline) {
+      }
+
+      if text is some(baseline) and child.style.height.clips {
         // Nothing lines up with text that the view cuts off.
         expect sketch.style.flow is :column or baseline <= bottom(rect)
-        baselines.push(baseline)
 
         // It only loses height that its row has no room for.
         natural = at_natural_height(child, rect.width)[0].rect.height
         expect sketch.style.flow is not :row or rect.height == min(natural, bottom(room) - rect.y)
-      } else {
-        expect sketch.style.flow is not :row or rect.y == room.y
       }
     }
 

@@ -136,6 +136,10 @@ pub fn Sketch.without_hidden(self) -> Sketch {
 // Returns this box and all those inside it, in drawing order.
 pub fn Sketch.boxes(self) -> List<Sketch> { [self] + @children.flat_map(child => child.boxes()) }
 
+pub fn Sketch.is_view_or_frame(self) -> Bool {
+  @style.height.clips or @children.any(child => not child.style.hidden and child.is_view_or_frame())
+}
+
 // Returns a dialog with no groups, in which each member's width has been set by hand.
 pub fn Sketch.pinned(self, widths: Map<Int, Int>) -> Sketch {
   var style = Style { ..@style, width_group: 0 }
