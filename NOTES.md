@@ -20,9 +20,10 @@
 4. Space is shared by weight: each box is less than a pixel from its exact share. A shortage goes by
    weight alone, whatever each box's size.
 5. Text that's aligned by baseline sits on one line at every window height, however deeply it's
-   nested, unless its view hides it. A *view* is any box that clips its height.
+   nested, unless its view hides it. A *view* is any box that clips its height. A *frame* is a row or
+   column that isn't a view, but has one inside it at any depth. A hidden view doesn't count.
 6. An updated layout always equals one computed from scratch, also when a change brings a view's text
-   into sight or out of it.
+   into sight or out of it, or makes a box a frame or stops it being one.
 7. I'm only asked to measure content that is new, has changed or ends up with another width, and
    never at a trial width. Hidden content isn't measured until it's shown, apart from the widths
    that a hidden member needs in order to count toward a group with a shown member.
@@ -82,8 +83,8 @@
 - A view counts as having no text if, at its natural height, its baseline is below its bottom edge.
   Exactly on that edge still counts as text. The boxes around it pass over it when they look for
   their own first text. Each content box still reports the baseline of its own text.
-- In a row, a view with no text is aligned to the start in place of the baseline. Any other box with
-  no text stands on the baseline by its bottom edge.
+- In a row, a view or a frame with no text is aligned to the start in place of the baseline. Any
+  other box with no text stands on the baseline by its bottom edge.
 - A box that clips lays its contents out at their minimum size, if it's smaller than that. For a
   wrapping row that's a view, that counts each line at its natural height, even if there's only one.
 - A root with a maximum may be smaller than the window, and stays at its top left.

@@ -6,8 +6,8 @@ import ./share { Item }
 pub data Child {
   item: Item,
   align: Align,
-  // If a row aligns the child by its baseline, how far that is below the child's top. A view
-  // with no text has none, and is aligned to the start.
+  // If a row aligns the child by its baseline, how far that is below the child's top. A view or
+  // a frame with no text has none, and is aligned to the start.
   baseline: Int? = none,
   // It's a view that's aligned by its baseline, and losing height can't move its first text.
   can_shorten: Bool = false,

@@ -1,4 +1,5 @@
-// Says what a layout's list of boxes is. A frame is a fitted box with its place in the window.
+// Says what a layout's list of boxes is. A `Frame` is any fitted box with its place in the window,
+// and has nothing to do with the frame around a view that NOTES.md speaks of.
 
 import ./node { Node, NodeId, Nodes }
 import ./place { Placed }

@@ -106,6 +106,7 @@ fn fit_children(nodes: Nodes, node: Node, edit fit: Fit) {
 
   fit.children = node.shown().map(id => fitted_child(nodes, node, id))
   fit.heights = arrange.heights(node.style, fit.children, fit.across.lines)
+  fit.holds_view = node.shown().any(id => nodes.at(id).is_view_or_frame())
 
   if not fit.needs_text { return }
   index = child_with_text(nodes, node, fit) else return
@@ -151,14 +152,16 @@ fn fitted_child(nodes: Nodes, parent: Node, id: NodeId) -> Child {
   child = parent.view_of(nodes.at(id), nodes.at(id).height_limits())
   if not parent.aligns_by_baseline(nodes.at(id)) { return child }
 
-  // A view with no text goes to the start. Any other box stands on the line, as a picture does
-  // among words.
-  baseline = baseline_of(nodes, id)
-  if not nodes.at(id).is_view() {
-    return Child { ..child, baseline: baseline else child.item.limits.natural() }
+  // A view or a frame with no text goes to the start. Any other box stands on the line, as a
+  // picture does among words.
+  node = nodes.at(id)
+  if baseline_of(nodes, id) is some(baseline) {
+    Child { ..child, baseline, can_shorten: node.is_view() and has_fixed_text(nodes, id) }
+  } else if node.is_view_or_frame() {
+    child
+  } else {
+    Child { ..child, baseline: child.item.limits.natural() }
   }
-
-  Child { ..child, baseline, can_shorten: baseline is not none and has_fixed_text(nodes, id) }
 }
 
 // Returns true if a box's first text is in the same place however tall the box is.

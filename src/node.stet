@@ -64,6 +64,8 @@ pub data Fit {
   children: List<Child> = [],
   // What its content or its children then need, not counting its padding.
   heights: Extent = Extent { min: 0, natural: 0 },
+  // It shows a view inside it, at any depth. That makes it a *frame*, unless it's a view itself.
+  holds_view: Bool = false,
   first_text: FirstText? = none,
   // If the child with that text is a view, its baseline at its natural height.
   view_baseline: Int? = none,
@@ -224,6 +226,7 @@ pub fn Node.shown(self) -> [NodeId] {
 }
 
 pub fn Node.is_view(self) -> Bool { @style.height.clips }
+pub fn Node.is_view_or_frame(self) -> Bool { @is_view() or @fitted().holds_view }
 
 // Returns true if the box's widths can depend on a group's.
 pub fn Node.follows_groups(self) -> Bool { @style.is_member() or @holds_members }

@@ -198,6 +198,7 @@ spec fn is_fitted_to_content(node: Node, fit: Fit) -> Bool {
   inner = node.inner_widths else return false
   known.width == max(fit.width - node.style.padding.left - node.style.padding.right, inner.min)
     and fit.children.size == 0
+    and not fit.holds_view
     and fit.view_baseline is none
     and fit.heights == Extent { min: known.answer.height, natural: known.answer.height }
     and fit.first_text == known.answer.baseline.map(offset => FirstText.own(offset))
@@ -208,6 +209,7 @@ pub spec fn is_fitted_to(style: Style, fit: Fit, children: [Node]) -> Bool {
   fit.children.size == children.size
     and (every i, child in children { is_seen_down(fit.children[i], style, child) })
     and fit.heights == heights_if_any(style, fit.children, fit.across.lines)
+    and fit.holds_view == any_view_in(children)
     and match fit.first_text {
       none => fit.view_baseline is none
         and (not fit.needs_text or every child in children { not has_text(child) })
@@ -235,6 +237,17 @@ pub spec fn has_first_text(style: Style, lines: [Run], children: [Node], index: 
   }
 }
 
+// The box clips its height, or shows one that does inside it, at any depth.
+pub spec fn is_view_or_frame(node: Node) -> Bool {
+  node.style.height.clips or any_view_in(node.fitted_from)
+}
+
+pub spec fn any_view_in(boxes: [Node]) -> Bool {
+  opaque
+
+  any box in boxes { box.style.height.clips or any_view_in(box.fitted_from) }
+}
+
 // A view has no text if, at its natural height, its baseline is below its bottom edge.
 pub spec fn has_text(node: Node) -> Bool {
   node.fit?.first_text is not none
@@ -251,9 +264,9 @@ pub spec fn natural_height(node: Node) -> Int {
   max(min(preferred, sizing.max else preferred), least_length(sizing, padding, inner))
 }
 
-// A view with no text is aligned to the start instead.
+// A view or a frame with no text is aligned to the start instead.
 pub spec fn is_by_baseline(child: Node, parent: Style) -> Bool {
-  asks_for_baseline(child.style, parent) and (has_text(child) or not child.style.height.clips)
+  asks_for_baseline(child.style, parent) and (has_text(child) or not is_view_or_frame(child))
 }
 
 pub spec fn is_seen_down(seen: Child, parent: Style, child: Node) -> Bool {

@@ -93,10 +93,10 @@ test "content that hides its own text goes to the start, and still reports its b
   expect baselines(layout) == [12, 30]
 }
 
-test "a plain box whose only text is hidden stands on the baseline" {
+test "a frame whose only text is hidden goes to the start" {
   var dialog = form()
   _ = add_article(edit dialog, dialog.tree.add_box(dialog.root(), Style {}), 50, 1000)
-  expect baselines(dialog.layout(200, none)) == [50, 1012]
+  expect baselines(dialog.layout(200, none)) == [12, 1012]
 }
 
 const scrolls = Sizing { clips: true }

@@ -38,7 +38,10 @@ spec fn is_started(
 }
 
 spec fn is_unfinished(fit: Fit) -> Bool {
-  fit.children.size == 0 and fit.first_text is none and fit.view_baseline is none
+  fit.children.size == 0
+    and not fit.holds_view
+    and fit.first_text is none
+    and fit.view_baseline is none
 }
 
 spec fn are_in_tree_order(
