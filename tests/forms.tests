@@ -280,3 +280,76 @@ test "a frame follows the window while it has no text, and keeps its natural hei
   filled = dialog.layout(200, 100)
   expect rect(filled, 2) == (40, 0, 40, 150) and filled.overflow.bottom == 50
 }
+
+const up_to_50 = Sizing { max: 50 }
+
+// Adds a frame around a view that holds a picture and then a text, and returns the picture.
+fn add_framed_article(
+  edit dialog: Dialog,
+  parent: BoxId,
+  height: Sizing,
+  picture_height: Int,
+) -> BoxId {
+  frame = dialog.tree.add_box(parent, Style { height })
+  view = dialog.tree.add_box(frame, Style { height: scrolls, shrink: 1 })
+  picture = dialog.add(view, :picture(40, picture_height))
+  _ = dialog.add(view, text)
+  picture
+}
+
+test "a label doesn't follow text that's below a frame" {
+  var dialog = form()
+  _ = add_framed_article(edit dialog, dialog.root(), each(up_to_50, Sizing { preferred: 50 }), 1000)
+
+  layout = dialog.layout(200, 200)
+  expect rect(layout, 1) == (0, 0, 40, 16) and layout.boxes[3].overflow.bottom == 966
+  expect rect(layout, 2) == (40, 0, 40, 50) and rect(layout, 3) == (40, 0, 40, 50)
+  expect layout.overflow == Overflow {} and layout.min_height == 16
+}
+
+test "a baseline on a frame's bottom edge counts, until a change takes it below" {
+  var dialog = form()
+  picture = add_framed_article(edit dialog, dialog.root(), up_to_50, 38)
+  on_edge = dialog.layout(200, none)
+  expect rect(on_edge, 1).1 == 38 and baselines(on_edge) == [50, 50] and rect(on_edge, 0).3 == 54
+
+  dialog.change(picture, 1, :picture(40, 39))
+  below = dialog.layout(200, none)
+  expect rect(below, 1).1 == 0 and rect(below, 0).3 == 50
+}
+
+test "a column passes over a frame whose text is below it" {
+  var dialog = form()
+  column = dialog.tree.add_box(dialog.root(), Style {})
+  _ = add_framed_article(edit dialog, column, up_to_50, 1000)
+  _ = dialog.add(column, text)
+
+  layout = dialog.layout(200, none)
+  expect rect(layout, 1).1 == 50 and baselines(layout) == [62, 1012, 62]
+  expect rect(layout, 0).3 == 66
+}
+
+test "a frame doesn't look for a later text, or ask whether its view covers the first" {
+  (picture_height, label_y) = each((1000, 0), (38, 38))
+  var dialog = form()
+  _ = add_framed_article(edit dialog, dialog.root(), up_to_50, picture_height)
+  _ = dialog.add(dialog.layout(200, none).boxes[2].box, text)
+
+  layout = dialog.layout(200, none)
+  expect rect(layout, 1).1 == label_y and rect(layout, 3).3 == 34
+}
+
+test "a box whose text is below it has none just while it's a frame" {
+  var dialog = form()
+  column = dialog.tree.add_box(dialog.root(), Style {})
+  _ = dialog.add(column, :label(16, 30))
+  inner = dialog.tree.add_box(dialog.tree.add_box(column, Style {}), Style {})
+  plain = dialog.layout(200, none)
+  expect baselines(plain) == [30, 30]
+
+  dialog.tree.set_style(inner, Style { height: scrolls })
+  expect baselines(dialog.layout(200, none)) == [12, 30]
+
+  dialog.tree.set_style(inner, Style {})
+  expect dialog.layout(200, none) == plain
+}
