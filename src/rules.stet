@@ -190,13 +190,14 @@ spec fn levels_text(box: Frame) -> Bool {
   }
 }
 
-// A row never lines anything up with a baseline that's below the bottom edge of a view in it.
+// A row never lines anything up with a baseline that's below the bottom edge of a view or a frame
+// in it.
 spec fn keeps_text_in_sight(box: Frame) -> Bool {
   every i in 0..box.node.shown().size {
-    if box.child(i) is some(view)
-        and view.node.style.height.clips
-        and is_by_baseline(view.node, box.node.style) {
-      baseline(view) <= view.y + view.height
+    if box.child(i) is some(child)
+        and sound.is_view_or_frame(child.node)
+        and is_by_baseline(child.node, box.node.style) {
+      baseline(child) <= child.y + child.height
     }
   }
 }

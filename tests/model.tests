@@ -4,7 +4,7 @@
 import random
 import ../src/line { Align, Extent, Justify }
 import ../src/style { Sizing }
-import ./sketch { Sketch, random_sketch, random_window }
+import ./sketch { Sketch, random_nest, random_sketch, random_window }
 
 test "the library agrees with a plain model" (seed: u64) {
   var rng = random.new(seed)
@@ -18,6 +18,13 @@ test "the library agrees with a plain model on forms" (seed: u64) {
   for _ in 0..4 {
     sketch = random_sketch(edit rng, 2).as_form(edit rng)
     compare(sketch, random_window(edit rng), rng.below(150))
+  }
+}
+
+test "the library agrees with a plain model on nested frames" (seed: u64) {
+  var rng = random.new(seed)
+  for _ in 0..4 {
+    compare(random_nest(edit rng), random_window(edit rng), rng.below(150))
   }
 }
 
@@ -336,7 +343,7 @@ fn inner_heights(box: Sketch, width: Int, lines: [List<Cell>]) -> Range {
 
 // Returns how far down the text that a box is aligned by is, if it has any.
 fn first_text(box: Sketch, width: Int, height: Int) -> Int? {
-  if box.style.height.clips {
+  if box.is_view_or_frame() {
     natural = height_range(box, width).natural()
     if (try text_inside(box, width, natural)) > natural { return none }
   }

@@ -4,7 +4,7 @@ import random
 import ../flex { Layout }
 import ../src/place { Placed, Rect }
 import ../src/style { Sizing, Style, max_number }
-import ./sketch { Sketch, extreme, random_sketch, random_window }
+import ./sketch { Sketch, extreme, random_nest, random_sketch, random_window }
 
 test "random dialogs keep the rules" (seed: u64) {
   var rng = random.new(seed)
@@ -21,6 +21,13 @@ test "random forms keep the rules at any window height" (seed: u64) {
   check_dialog(sketch, width, none)
   for height in [0, rng.below(50), rng.below(150), rng.below(600)] {
     check_dialog(sketch, width, height)
+  }
+}
+
+test "nested frames keep the rules" (seed: u64) {
+  var rng = random.new(seed)
+  for _ in 0..10 {
+    check_dialog(random_nest(edit rng), random_window(edit rng), rng.below(150))
   }
 }
 
@@ -106,7 +113,7 @@ fn check(sketch: Sketch, boxes: [Placed]) -> Int {
     reach = (room.x + widget.widths().min, room.y + widget.height_at(room.width).height)
   }
 
-  var count = 1, children = List<Rect>(), baselines = List<Int>()
+  var count = 1, children = List<Rect>(), baselines = List<Int>(), tops = List<Int>()
   for child in sketch.children {
     rect = boxes[count].rect
     expect room.x <= rect.x and room.y <= rect.y
@@ -126,15 +133,17 @@ fn check(sketch: Sketch, boxes: [Placed]) -> Int {
         expect sketch.style.flow is not :row or rect.y == room.y
       } else {
         baselines.push(text else bottom(rect))
+        tops.push(rect.y)
       }
 
-      if text is some(baseline) and child.style.height.clips {
-        // Nothing lines up with text that the view cuts off.
+      if text is some(baseline) and child.is_view_or_frame() {
+        // Nothing lines up with text that's below a view or a frame.
         expect sketch.style.flow is :column or baseline <= bottom(rect)
 
-        // It only loses height that its row has no room for.
+        // A view only loses height that its row has no room for, and a frame loses none.
         natural = at_natural_height(child, rect.width)[0].rect.height
         expect sketch.style.flow is not :row or rect.height == min(natural, bottom(room) - rect.y)
+        expect sketch.style.flow is :column or child.style.height.clips or rect.height == natural
       }
     }
 
@@ -146,6 +155,9 @@ fn check(sketch: Sketch, boxes: [Placed]) -> Int {
   expect box.overflow.bottom == max(reach.1 - bottom(box.inner), 0)
   expect sketch.style.flow is not :row or baselines.all(baseline => baseline == baselines[0])
 
+  // Only a box that's on the baseline lowers the others.
+  expect sketch.style.flow is not :row or tops.is_empty() or tops.has(room.y)
+
   can_fill = sketch.children.any(child => child.style.grow > 0 and child.style.width.max is none)
   if sketch.style.flow is :row and can_fill {
     expect children.sum(rect => rect.width) + (children.size - 1) * sketch.style.gap == room.width
@@ -156,7 +168,7 @@ fn check(sketch: Sketch, boxes: [Placed]) -> Int {
 
 // Returns the y of the text that the box at the start of `boxes` is aligned by, if it has any.
 fn first_text(sketch: Sketch, boxes: [Placed]) -> Int? {
-  if sketch.style.height.clips {
+  if sketch.is_view_or_frame() {
     natural = at_natural_height(sketch, boxes[0].rect.width)
     if (try text_inside(sketch, natural)) > bottom(natural[0].rect) { return none }
   }

@@ -108,6 +108,33 @@ pub fn form_style(edit rng: Rng) -> Style {
   style
 }
 
+// A label beside some boxes that are nested around a text, and squeeze or stretch each other. Few
+// of them are views, so most of the rest are frames.
+pub fn random_nest(edit rng: Rng) -> Sketch {
+  var nest = Sketch { style: nest_style(edit rng), widget: random_widget(edit rng) }
+  for _ in 0..1 + rng.below(4) {
+    var children: List<Sketch> = [nest]
+    for _ in 0..rng.below(3) {
+      spacer = Sketch { style: nest_style(edit rng) }
+      children.insert(rng.below(children.size + 1), spacer)
+    }
+
+    nest = Sketch { style: nest_style(edit rng), children }
+  }
+
+  nest.style.align_self = none
+  label = Sketch { style: Style {}, widget: :label(16, 12) }
+  Sketch { style: Style { flow: :row, align: :baseline }, children: [label, nest] }
+}
+
+fn nest_style(edit rng: Rng) -> Style {
+  var style = random_style(edit rng)
+  style.height.clips = rng.below(4) == 0
+  if rng.below(2) == 0 { style.height.preferred = rng.below(60) }
+  if rng.below(2) == 0 { style.flow = :column }
+  style
+}
+
 // Returns the same dialog, with about half of its boxes in width groups, and none of those nested.
 pub fn Sketch.with_groups(self, edit rng: Rng) -> Sketch {
   children = @children.map(child => {
