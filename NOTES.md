@@ -20,8 +20,9 @@
 4. Space is shared by weight: each box is less than a pixel from its exact share. A shortage goes by
    weight alone, whatever each box's size.
 5. Text that's aligned by baseline sits on one line at every window height, however deeply it's
-   nested, unless its view hides it. A *view* is any box that clips its height. A *frame* is a row or
-   column that isn't a view, but has one inside it at any depth. A hidden view doesn't count.
+   nested, unless a view or a frame around it counts as having no text. A *view* is any box that
+   clips its height. A *frame* is a row or column that isn't a view, but has one inside it at any
+   depth. A hidden view doesn't count.
 6. An updated layout always equals one computed from scratch, also when a change brings a view's text
    into sight or out of it, or makes a box a frame or stops it being one.
 7. I'm only asked to measure content that is new, has changed or ends up with another width, and
@@ -35,6 +36,7 @@
 10. Hiding a box and showing it again, with nothing else changed, gives back the same layout.
 11. A wrapping row that's a view never squashes a line, and what it cuts off is its own overflow, to
     the pixel.
+12. No label is aligned with a baseline that's below the bottom edge of the view or frame beside it.
 
 ## Other rules that a user would notice
 - Along a row or column, a box's exact share is its preferred size plus or minus its weight times a
@@ -80,9 +82,10 @@
 - A column's baseline is that of its first child with text. A row's comes from its first line that
   has text: from the first child there that has text and is aligned by baseline, or if there's none,
   from the first that has text.
-- A view counts as having no text if, at its natural height, its baseline is below its bottom edge.
-  Exactly on that edge still counts as text. The boxes around it pass over it when they look for
-  their own first text. Each content box still reports the baseline of its own text.
+- A view or a frame counts as having no text if, at its natural height, its baseline is below its
+  bottom edge. Exactly on that edge still counts as text. It doesn't look for a later text of its
+  own, and the boxes around it pass over it when they look for theirs. Each content box still
+  reports the baseline of its own text.
 - In a row, a view or a frame with no text is aligned to the start in place of the baseline. Any
   other box with no text stands on the baseline by its bottom edge.
 - A box that clips lays its contents out at their minimum size, if it's smaller than that. For a

@@ -98,8 +98,15 @@ int main(void) {
   - It's a column that's justified to the start. No child before the one with that text has a `grow`
     or a `shrink`, and that one is content, or has neither.
 
-  Any other box that's aligned by baseline keeps its natural height, even a plain box around such a
-  view. To have it follow the window, give it another `align_self`.
+  Any other box that's aligned by baseline keeps its natural height. To have it follow the window,
+  give it another `align_self`.
+- **Frames.** A *frame* is a row or column that isn't a view, but shows one inside it at any depth.
+  It goes to the start just when a view would, and the boxes around it then pass over its text.
+  Otherwise it keeps its natural height, so a framed list may stop following the window when it gets
+  its first item. **A frame only compares its first text with its own bottom edge.** It doesn't look
+  for a later text, or ask whether a view covers one that's above that edge. So if a frame squeezes
+  its view, and has a footer or padding below it, a label can still line up with text that's cut
+  off. To prevent that, put the `max` on the view itself.
 - **Changes.** When a widget would measure differently, call `flex_Tree_content_changed`, and lay
   out again. Until then the library trusts your earlier answers. It notices `add_box`,
   `add_content`, `set_style`, `move` and `remove` by itself.

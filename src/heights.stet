@@ -187,11 +187,12 @@ fn has_text(nodes: Nodes, id: NodeId) -> Bool {
 
   node = nodes.at(id)
   node.fitted().first_text is not none
-    and (not node.is_view() or baseline_of(nodes, id) is not none)
+    and (not node.is_view_or_frame() or baseline_of(nodes, id) is not none)
 }
 
 // Returns how far a box's first line of text is below its top, when the box has its natural height.
-// A view has no text if that's below its bottom edge. The box's fit has to have `needs_text`.
+// A view or a frame has no text if that's below its bottom edge. The box's fit has to have
+// `needs_text`.
 fn baseline_of(nodes: Nodes, id: NodeId) -> Int? {
   proved require is_sound(nodes) and nodes.has(id)
   claim (result is not none) == sound.has_text(nodes.at(id))
@@ -202,7 +203,7 @@ fn baseline_of(nodes: Nodes, id: NodeId) -> Int? {
 
   natural = node.height_limits().natural()
   baseline = text_depth(nodes, id, natural)
-  if node.is_view() and baseline > natural { none } else { baseline }
+  if node.is_view_or_frame() and baseline > natural { none } else { baseline }
 }
 
 // Follows a box's first text inward, and returns how far down it is if the box is `box_height`

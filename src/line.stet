@@ -13,10 +13,10 @@ pub type Justify = start | center | end | space_between
 
 // Where a box goes across its line. `stretch` makes it as thick as the line, within its limits.
 // With `baseline`, a box in a row has its first line of text level with its neighbors'. In a
-// column, that's the same as `start`. So it is for a box that clips its height, if it has no text
-// or its baseline is below its bottom edge at its natural height. A box that's aligned by baseline
-// keeps its natural height, unless it clips that and its text can't move. README.md says when that
-// is.
+// column, that's the same as `start`. So it is for a box that clips its height, or shows one that
+// does inside it, if it has no text or its baseline is below its bottom edge at its natural height.
+// A box that's aligned by baseline keeps its natural height, unless it clips that and its text
+// can't move. README.md says when that is.
 pub type Align = stretch | start | center | end | baseline
 
 // Returns the total of the gaps between `count` boxes.

@@ -248,10 +248,10 @@ pub spec fn any_view_in(boxes: [Node]) -> Bool {
   any box in boxes { box.style.height.clips or any_view_in(box.fitted_from) }
 }
 
-// A view has no text if, at its natural height, its baseline is below its bottom edge.
+// A view or a frame has no text if, at its natural height, its baseline is below its bottom edge.
 pub spec fn has_text(node: Node) -> Bool {
   node.fit?.first_text is not none
-    and not (node.style.height.clips and natural_baseline(node) > natural_height(node))
+    and not (is_view_or_frame(node) and natural_baseline(node) > natural_height(node))
 }
 
 pub spec fn natural_baseline(node: Node) -> Int { baseline_in(node, natural_height(node)) }
