@@ -122,7 +122,9 @@ your own measuring. A layout always lists every box that's shown. `move` and `re
 each of the box's siblings, so reordering 20,000 children takes 0.5 s, and 200,000 take about a
 minute. To empty a very long list, remove its parent. Inside a box that's aligned by baseline, views
 that are nested and squeeze or stretch each other take time for the square of their depth, which is
-1.5 ms for 100 levels and 4 s for 5,000. NOTES.md has the finer rules.
+1.5 ms for 100 levels and 4 s for 5,000. Frames that do so can take as long, if the text is in a
+view where it can move, or if they're too short for it without squeezing what's above it. Otherwise
+200,000 nested frames take 0.3 s. NOTES.md has the finer rules.
 
 ## Lining up a form
 Boxes with the same `width_group`, other than 0, are that group's *members*. They get one width,

@@ -105,6 +105,13 @@ pub fn heights(style: Style, children: [Child], lines: [Run]) -> Extent {
   if style.scrolls_lines() { Extent { ..heights, min: heights.natural } } else { heights }
 }
 
+// Returns how much height a child would like to have from its top down. In a column, that includes
+// the children after it.
+pub fn natural_height_from(style: Style, children: [Child], index: Size) -> Int {
+  if style.flow is not :column { return children[index].item.limits.natural() }
+  line.extent_along(items(children[index..]), style.gap).natural
+}
+
 // Returns where each child goes from top to bottom.
 pub fn divide_height(style: Style, children: [Child], lines: [Run], room: Int) -> List<Span> {
   claim if room >= least_height(style, children, lines)

@@ -8,6 +8,7 @@ import ./child { Child }
 import ./content { Height, LayoutProblem }
 import ./line { Extent }
 import ./node { FirstText, Fit, Node, NodeId, Nodes }
+import ./sight
 import ./sound {
   are_same_dialog, baseline_in, have_same_answers, are_fitted_for, is_asked_for_text, is_divided,
   is_fitted_to, is_root, is_sound, is_up_to_date, is_worked_out, keeps_members, natural_baseline,
@@ -72,6 +73,7 @@ pub fn measure(edit nodes: Nodes, root: NodeId, width: Int, measure_content: fn(
       Height { height, baseline } = content.height_at(room, measure_content)
       fit.heights = Extent { min: height, natural: height }
       fit.first_text = baseline.map(offset => FirstText.own(offset))
+      fit.safe_height = baseline.map(offset => nodes.at(id).style.padding.top + offset)
     } else {
       fit_children(nodes, nodes.at(id), edit fit)
     }
@@ -112,7 +114,13 @@ fn fit_children(nodes: Nodes, node: Node, edit fit: Fit) {
   index = child_with_text(nodes, node, fit) else return
   fit.first_text = FirstText.in_child(index)
   id = node.shown()[index]
-  if nodes.at(id).is_view() { fit.view_baseline = baseline_of(nodes, id) }
+  var safe = nodes.at(id).fitted().safe_height
+  if nodes.at(id).is_view() {
+    fit.view_baseline = baseline_of(nodes, id)
+    if has_fixed_text(nodes, id) { safe = fit.view_baseline }
+  }
+
+  fit.safe_height = sight.safe_height(node.style, fit.children, fit.heights, index, safe)
 }
 
 // Returns the child that a box takes its baseline from. That's the first with text, unless a later
@@ -187,7 +195,9 @@ fn has_text(nodes: Nodes, id: NodeId) -> Bool {
 
   node = nodes.at(id)
   node.fitted().first_text is not none
-    and (not node.is_view_or_frame() or baseline_of(nodes, id) is not none)
+    and (not node.is_view_or_frame()
+      or sight.surely_shows_text(nodes, node)
+      or baseline_of(nodes, id) is not none)
 }
 
 // Returns how far a box's first line of text is below its top, when the box has its natural height.

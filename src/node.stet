@@ -69,6 +69,8 @@ pub data Fit {
   first_text: FirstText? = none,
   // If the child with that text is a view, its baseline at its natural height.
   view_baseline: Int? = none,
+  // At this height or more, its first text isn't below its bottom edge (sight.stet).
+  safe_height: Int? = none,
 }
 
 // Where the first line of text in a box is. It passes over a child that hides its text, though the

@@ -5,6 +5,7 @@ import ./child { Child }
 import ./line { Extent, Span }
 import ./node { FirstText, Fit, Node, NodeId, Nodes }
 import ./share { Limits }
+import ./sight
 import ./style { Sizing, Style }
 import ./wrap { Run, breaks_between }
 
@@ -202,6 +203,7 @@ spec fn is_fitted_to_content(node: Node, fit: Fit) -> Bool {
     and fit.view_baseline is none
     and fit.heights == Extent { min: known.answer.height, natural: known.answer.height }
     and fit.first_text == known.answer.baseline.map(offset => FirstText.own(offset))
+    and fit.safe_height == known.answer.baseline.map(offset => node.style.padding.top + offset)
 }
 
 // The fit's heights and first text are those of these children.
@@ -212,6 +214,7 @@ pub spec fn is_fitted_to(style: Style, fit: Fit, children: [Node]) -> Bool {
     and fit.holds_view == any_view_in(children)
     and match fit.first_text {
       none => fit.view_baseline is none
+        and fit.safe_height is none
         and (not fit.needs_text or every child in children { not has_text(child) })
       some(:in_child(index)) => fit.needs_text
         and has_first_text(style, fit.across.lines, children, index)
@@ -220,8 +223,21 @@ pub spec fn is_fitted_to(style: Style, fit: Fit, children: [Node]) -> Bool {
             children[index].style.height.clips and known == natural_baseline(children[index])
           none => not children[index].style.height.clips
         }
+        and fit.safe_height == sight.safe_height(
+          style,
+          fit.children,
+          fit.heights,
+          index,
+          safe_height_of(children[index], fit),
+        )
       some(:own(_)) => false
     }
+}
+
+// Returns the safe height of the child that has a box's first text.
+pub spec fn safe_height_of(child: Node, parent_fit: Fit) -> Int? {
+  if child.style.height.clips and has_fixed_text(child) { return parent_fit.view_baseline }
+  child.fit?.safe_height
 }
 
 // A box takes its baseline from this child. Of two children with text, the earlier one wins, unless

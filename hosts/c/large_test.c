@@ -111,6 +111,44 @@ static void nested_views(bool is_by_baseline) {
   flex_drop_Tree(&tree);
 }
 
+typedef enum { PLAIN, SQUEEZING, STRETCHING } Nesting;
+
+// A label is beside frames that are each the only child of the one before. The last holds a view,
+// which has a text and then a tall spacer. Among plain frames it's a row, so its text might move.
+static void nested_frames(Nesting nesting) {
+  flex_Tree tree;
+  flex_Tree_new(&tree);
+  flex_BoxId root = flex_Tree_root(&tree);
+  flex_Style row = {.flow = flex_Flow_row, .align = flex_Align_baseline};
+  flex_BoxId parent = added(flex_Tree_add_box(&tree, &root, &row));
+  added(flex_Tree_add_content(&tree, &parent, 0, &(flex_Style){0}));
+  for (int i = 0; i < COUNT; i++) {
+    const flex_Style frames[] = {
+        [PLAIN] = {.flow = i % 2 ? flex_Flow_row : flex_Flow_column},
+        [SQUEEZING] = {.height.max = {true, 12 + i}, .shrink = 1, .flow = i % 2 ? flex_Flow_row : flex_Flow_column},
+        [STRETCHING] = {.height.min = 2 * COUNT - i, .grow = 1, .justify = flex_Justify_end},
+    };
+    parent = added(flex_Tree_add_box(&tree, &parent, &frames[nesting]));
+  }
+
+  flex_Style view = {.height = {.clips = true, .max = {true, COUNT}}, .shrink = 1};
+  if (nesting == PLAIN) view.flow = flex_Flow_row;
+  parent = added(flex_Tree_add_box(&tree, &parent, &view));
+  added(flex_Tree_add_content(&tree, &parent, 0, &(flex_Style){0}));
+  added(flex_Tree_add_box(&tree, &parent, &(flex_Style){.height.min = 3 * COUNT}));
+
+  Text text = {.length = 10, .line_height = 12};
+  const char *names[] = {"plain frames", "squeezing frames", "stretching frames"};
+  clock_t start = clock();
+  flex_Layout layout = timed_layout(names[nesting], &tree, &text, 100);
+  EXPECT(clock() - start < 10 * CLOCKS_PER_SEC);
+  int64_t baseline = nesting == STRETCHING ? COUNT + 12 : 12;
+  EXPECT(layout.boxes.data[2].baseline.value == baseline);
+  EXPECT(layout.boxes.data[layout.boxes.size - 2].baseline.value == baseline);
+  flex_drop_Layout(&layout);
+  flex_drop_Tree(&tree);
+}
+
 // One row is as wide as it can be. Another has to fill that width, and half its boxes freeze.
 static void the_largest_numbers(void) {
   flex_Tree tree;
@@ -233,6 +271,9 @@ int main(void) {
   a_deep_nest();
   nested_views(true);
   nested_views(false);
+  nested_frames(PLAIN);
+  nested_frames(SQUEEZING);
+  nested_frames(STRETCHING);
   the_largest_numbers();
   a_table(10000, true, 200);
   a_table(10000, true, flex_max_number / 3);

@@ -42,6 +42,7 @@ spec fn is_unfinished(fit: Fit) -> Bool {
     and not fit.holds_view
     and fit.first_text is none
     and fit.view_baseline is none
+    and fit.safe_height is none
 }
 
 spec fn are_in_tree_order(
