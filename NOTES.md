@@ -61,9 +61,10 @@
   pixels, up to its full width, that keep the root's minimum within the window, and the minimum of
   each box around a member within that box's maximum. A limit that's already passed with every group
   at its least may be passed by that much and no more.
-- A box that clips its width doesn't narrow the groups inside it. But if it has no shrink and is in
-  a row, that row's minimum counts it at its natural width, so the window or a maximum around it
-  may.
+- A box that clips its width doesn't narrow the groups inside it, but they count toward its natural
+  width unless it has a preferred one. If it, or any box around it, has no shrink and is in a row or
+  a wrapping row, that row's minimum counts that box at its natural width. So the window, or a
+  maximum on that row or around it, may narrow them.
 - A hidden member counts toward its group's full and least widths just as it would if it were shown,
   its own maximum included. It takes no room, so no limit around it narrows the group on its
   account.

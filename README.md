@@ -148,8 +148,12 @@ label is 90 wide, and every field starts at x = 98. At 120, the labels narrow to
   itself.
 - **Narrowing.** A group narrows only when the window, or the maximum of a box around a member,
   leaves no other way. It stops at any member's minimum, or at the natural width of one with no
-  `shrink`. Lower numbers get their widths first. A box that clips its width overflows instead,
-  though in a row it needs a `shrink` for that. NOTES.md has the exact rule.
+  `shrink`. Lower numbers get their widths first. NOTES.md has the exact rule.
+- **Clipping.** The maximum of a box that clips its width never narrows the groups inside it. But a
+  row, wrapping or not, needs the natural width of any child that has no `shrink`. So if the
+  clipping box **or any box around it** is such a child, the window or a maximum further out can
+  still narrow them. To have it overflow instead, give each of those a `shrink`, or give it a
+  preferred width. Members that are outside it can narrow their group in any case.
 - **Refusals.** The root can't be a member, and no member can be inside another, of any group. An
   edit that would cause either fails with `misplaced_member`.
 - **Cost.** A table of 10,000 rows in three groups lays out in about 0.1 s, also where they narrow.
@@ -171,8 +175,15 @@ if (flex_Tree_set_style(&tree, &box, &style.ok).kind != flex_NothingOrProblem_ok
 Showing it again shows what's inside it too, apart from any box that another flag still hides.
 - **Room.** A layout doesn't list hidden boxes, so find a box there by its id or its widget, and not
   by its position. The others are laid out as if those had been removed, and `widths` agrees.
-- **Groups** are the exception. A hidden member still counts toward its group's width, so a form's
-  fields stay put when you hide a row. The maximum of a hidden box around it narrows nothing.
+- **Groups** are the exception. A hidden member still counts toward its group's width. So when you
+  hide a whole row of a form, the other labels keep their width, **if their group isn't narrowed
+  before or after**. A field that starts right after its label then keeps its x, unless that label
+  moves too, as it may in a form that's centered. In other cases, fields can move sideways:
+  - Narrowing only counts the boxes that are shown, and their maximums. If a wide field had narrowed
+    the labels, hiding its row lets them widen. If a row had made the dialog overflow, hiding it can
+    narrow them.
+  - A box that's hidden inside a member adds nothing to it. So hiding a part of a member, such as an
+    error line under a label, can narrow its whole group.
 - **Measuring.** Hidden content that's new or has changed is measured when it's shown. Your earlier
   answers are kept, so content that comes back unchanged at the same width isn't measured. But **a
   hidden member's new or changed content is asked for its widths** if its group has a member that's

@@ -163,6 +163,16 @@ test "the window narrows a group inside a clipping box only if that box can't sh
   expect dialog.layout(120, none).overflow.right == 0
 }
 
+test "a box with no shrink in a row lets the window narrow a group, even around one that clips" {
+  (shrink, preferred, label_width): (Int, Int?, Int) =
+    each((0, none, 52), (1, none, 90), (0, 100, 90))
+  var dialog = Dialog(Style { flow: :row })
+  column = dialog.tree.add_box(dialog.root(), Style { shrink })
+  view = dialog.tree.add_box(column, Style { width: Sizing { clips: true, preferred }, shrink: 1 })
+  _ = add_form(edit dialog, view)
+  expect_lined_up(dialog.layout(120, none), label_width, 60)
+}
+
 test "a member isn't stretched across, and its contents are laid out in its group's width" {
   var dialog = Dialog(Style {})
   _ = dialog.add(dialog.root(), text(9), label)
@@ -188,6 +198,38 @@ test "a hidden member still counts toward its group's widths, until it's removed
 
   dialog.tree.remove(form.rows[1])
   expect_lined_up(dialog.layout(300, none), 60, 232)
+}
+
+test "fields move right when the row that narrowed their labels is hidden" {
+  var (dialog, form) = new_form()
+  field = dialog.layout(300, none).boxes[6].box
+  dialog.tree.set_style(field, Style { ..dialog.tree.style(field), width: Sizing { min: 230 } })
+  expect_lined_up(dialog.layout(300, none), 62, 230)
+
+  dialog.hide(form.rows[1])
+  expect_lined_up(dialog.layout(300, none), 90, 202)
+}
+
+test "fields move left when the row that held the window open is hidden" {
+  var (dialog, _) = new_form()
+  wide = dialog.tree.add_box(dialog.root(), Style { width: Sizing { min: 300 } })
+  expect_lined_up(dialog.layout(120, none), 90, 202)
+
+  dialog.hide(wide)
+  expect_lined_up(dialog.layout(120, none), 52, 60)
+}
+
+test "fields move when a part of a member is hidden" {
+  var (dialog, form) = new_form()
+  column = dialog.tree.add_box(form.rows[0], label)
+  dialog.tree.move(column, form.rows[0], 0)
+  dialog.tree.remove(form.labels[0])
+  _ = dialog.add(column, text(4))
+  error_line = dialog.add(column, text(15))
+  expect content_rects(dialog.layout(300, none))[2].0 == 158
+
+  dialog.hide(error_line)
+  expect content_rects(dialog.layout(300, none))[1].0 == 98
 }
 
 test "the maximum of a hidden box around a member narrows nothing, but the member's own does" {
