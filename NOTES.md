@@ -1,12 +1,7 @@
 # Notes
 
 ## Open questions
-- May a hidden member's content be asked for its widths? The ticket says never to measure hidden
-  content, and to count a hidden member by its last measurements. That clashes with rule 6 when the
-  content is new or has changed: the form of the ticket's case 5 would have labels of 90 if its row
-  was hidden after a layout, and of 60 if it was built that way. Rule 6 wins, so such content is
-  asked for its widths, but only while its group has a member that's shown, and never for its
-  height. To have it never asked, rule 6 and SPEC.md would need an exception.
+None.
 
 ## Rules that must always hold
 1. No box is squeezed below its minimum, or stretched past its maximum. A minimum beats a maximum
@@ -26,8 +21,9 @@
 6. An updated layout always equals one computed from scratch, also when a change brings a view's text
    into sight or out of it, or makes a box a frame or stops it being one.
 7. I'm only asked to measure content that is new, has changed or ends up with another width, and
-   never at a trial width. Hidden content isn't measured until it's shown, apart from the widths
-   that a hidden member needs in order to count toward a group with a shown member.
+   never at a trial width. Hidden content isn't measured until it's shown, with one exception. A
+   hidden member's new or changed content is asked for its widths while its group has a member
+   that's shown, and never for its height.
 8. In every layout, the members of a width group have exactly the same width, and none is below its
    own minimum. The root is never a member, and no member is inside another.
 9. A hidden box is never listed, and leaves no gap behind. A box is *hidden* if its own flag is on,
