@@ -74,6 +74,31 @@ pub spec fn least_height(style: Style, children: [Child], lines: [Run]) -> Int {
   }
 }
 
+pub spec fn natural_height(style: Style, children: [Child], lines: [Run]) -> Int {
+  if style.flow is :column {
+    line.natural_along(children.map(child => child.item), style.gap)
+  } else {
+    row.natural_height(children, lines, style.line_gap)
+  }
+}
+
+// How the children give way when they have less than their natural height, and not otherwise.
+pub spec fn follow_room(
+  style: Style,
+  children: [Child],
+  lines: [Run],
+  spans: [Span],
+  room: Int,
+) -> Bool {
+  opaque
+
+  if style.flow is :column {
+    line.follow_space(children.map(child => child.item), spans, room, style.gap)
+  } else {
+    row.follow_room(children, spans, room, row.natural_height(children, lines, style.line_gap))
+  }
+}
+
 // The rules for where children go from top to bottom. If they have only the room that they need,
 // they use all of it.
 pub spec fn fit_down(
@@ -98,6 +123,7 @@ pub spec fn fit_down(
 // Returns how tall the children are together.
 pub fn heights(style: Style, children: [Child], lines: [Run]) -> Extent {
   claim result.min == least_height(style, children, lines)
+  claim result.natural == natural_height(style, children, lines)
 
   if style.flow is :column { return line.extent_along(items(children), style.gap) }
 
@@ -108,6 +134,13 @@ pub fn heights(style: Style, children: [Child], lines: [Run]) -> Extent {
 // Returns how much height a child would like to have from its top down. In a column, that includes
 // the children after it.
 pub fn natural_height_from(style: Style, children: [Child], index: Size) -> Int {
+  claim result
+    == if style.flow is :column {
+      line.natural_along(children.map(child => child.item)[index..], style.gap)
+    } else {
+      children[index].item.limits.natural()
+    }
+
   if style.flow is not :column { return children[index].item.limits.natural() }
   line.extent_along(items(children[index..]), style.gap).natural
 }
@@ -117,6 +150,7 @@ pub fn divide_height(style: Style, children: [Child], lines: [Run], room: Int) -
   claim if room >= least_height(style, children, lines)
       and (style.flow is :column or covers(lines, children.size)) {
     fit_down(style, children, lines, result, room)
+      and follow_room(style, children, lines, result, room)
   }
 
   match style.flow {

@@ -196,7 +196,7 @@ fn has_text(nodes: Nodes, id: NodeId) -> Bool {
   node = nodes.at(id)
   node.fitted().first_text is not none
     and (not node.is_view_or_frame()
-      or sight.surely_shows_text(nodes, node)
+      or sight.surely_shows_text(nodes, id)
       or baseline_of(nodes, id) is not none)
 }
 

@@ -1,5 +1,7 @@
 // Positions boxes along one line and across it. The line may be a row or a column.
 
+part proofs/line
+
 import ./share { Item, Limits, is_fair, share }
 
 pub data Span { start: Int, length: Int }
@@ -31,6 +33,11 @@ pub spec fn least_along(items: [Item], gap: Int) -> Int {
   items.sum(item => item.shortest()) + max(items.size - 1, 0) * gap
 }
 
+// Returns the space that they take if none grows or shrinks.
+pub spec fn natural_along(items: [Item], gap: Int) -> Int {
+  items.sum(item => item.limits.natural()) + max(items.size - 1, 0) * gap
+}
+
 // Returns the largest of some lengths, or 0 if there are none.
 pub spec fn largest(lengths: [Int]) -> Int {
   claim result >= 0 and every length in lengths { length <= result }
@@ -42,7 +49,7 @@ pub spec fn largest(lengths: [Int]) -> Int {
 
 // Returns how long a line of these items is.
 pub fn extent_along(items: [Item], gap: Size) -> Extent {
-  claim result.min == least_along(items, gap)
+  claim result.min == least_along(items, gap) and result.natural == natural_along(items, gap)
 
   Extent {
     min: items.sum(item => item.shortest()) + gaps(items.size, gap),
@@ -84,6 +91,19 @@ pub spec fn keep_rigid_lengths(items: [Item], spans: [Span]) -> Bool {
   }
 }
 
+// No item grows while another shrinks. Each starts soon enough for it and those after it to have
+// their natural lengths, in the space or else in the line's natural length.
+pub spec fn follow_space(items: [Item], spans: [Span], space: Int, gap: Int) -> Bool {
+  opaque
+
+  natural = natural_along(items, gap)
+  spans.size == items.size and every i, item in items {
+    (space < natural or spans[i].length >= item.limits.natural())
+      and (space > natural or spans[i].length <= item.limits.natural())
+      and spans[i].start + natural_along(items[i..], gap) <= max(space, natural)
+  }
+}
+
 // The items share a line by weight. If they can grow to fill it, their lengths and the gaps add up
 // to it exactly. Otherwise they've grown as far as they can.
 pub spec fn share_line(items: [Item], spans: [Span], space: Int, gap: Int) -> Bool {
@@ -120,6 +140,7 @@ pub fn lay_along(items: [Item], space: Int, gap: Size, justify: Justify) -> List
   claim every i, item in items { item.shortest() <= result[i].length }
   claim are_in_order(result, gap) and keep_rigid_lengths(items, result)
   claim if justify is :start { are_packed(result, gap) }
+  claim follow_space(items, result, space, gap)
   claim if items.size > 0 {
     result[0].start >= 0 and (result[items.size - 1].edge() <= space) == fits
   }
@@ -163,6 +184,7 @@ pub fn lay_along(items: [Item], space: Int, gap: Size, justify: Justify) -> List
         and spans[i - 1].edge() + gap == packed + unused_before(i - 1, items.size, unused, justify)
     }
 
+    invariant every k in 0..i { spans[k].start <= lengths[..k].sum() + k * gap + unused }
     invariant are_in_order(spans, gap)
     invariant if unused == 0 or justify is :start {
       every k in 1..i { spans[k - 1].edge() + gap == spans[k].start }
@@ -173,6 +195,7 @@ pub fn lay_along(items: [Item], space: Int, gap: Size, justify: Justify) -> List
   }
 
   prove spans.map(span => span.length) == lengths
+  proof lengths_follow_space(items, lengths, spans, space, gap)
   spans
 }
 

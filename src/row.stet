@@ -1,5 +1,7 @@
 // Arranges a row's children in lines. A row that doesn't wrap is the same, with a single line.
 
+part proofs/row
+
 import ./arrange { Across }
 import ./child { Child, are_inside, reach }
 import ./line { Extent, Span, largest, least_along, share_line }
@@ -127,6 +129,8 @@ pub spec fn least_height(children: [Child], lines: [Run], line_gap: Int) -> Int 
 }
 
 spec fn natural_thickness(children: [Child]) -> Int {
+  claim result >= least_thickness(children)
+
   level = largest(children.map(child => child.baseline else 0))
   largest(children.map(child => natural_depth(child, level)))
 }
@@ -136,6 +140,8 @@ spec fn natural_depth(child: Child, level: Int) -> Int {
 }
 
 pub spec fn natural_height(children: [Child], lines: [Run], line_gap: Int) -> Int {
+  claim result >= least_height(children, lines, line_gap)
+
   lines.sum(run => natural_thickness(on_line(children, run))) + max(lines.size - 1, 0) * line_gap
 }
 
@@ -164,9 +170,19 @@ pub spec fn are_in_lines(children: [Child], lines: [Run], spans: [Span], line_ga
   }
 }
 
+// No child is squashed in the row's natural height or more. In less, none starts too late to have
+// its natural height in that.
+pub spec fn follow_room(children: [Child], spans: [Span], room: Int, natural: Int) -> Bool {
+  spans.size == children.size and every i, child in children {
+    wanted = child.item.limits.natural()
+    (room < natural or spans[i].length >= wanted) and spans[i].start + wanted <= max(room, natural)
+  }
+}
+
 // Returns how tall the lines are together.
 pub fn heights(children: [Child], lines: [Run], line_gap: Size) -> Extent {
   claim result.min == least_height(children, lines, line_gap)
+  claim result.natural == natural_height(children, lines, line_gap)
 
   line.extent_along(line_items(children, lines), line_gap)
 }
@@ -174,15 +190,21 @@ pub fn heights(children: [Child], lines: [Run], line_gap: Size) -> Extent {
 // Shares `room` among the lines, and returns where each child goes from top to bottom.
 pub fn divide_height(children: [Child], lines: [Run], room: Int, line_gap: Size) -> List<Span> {
   spec least = least_height(children, lines, line_gap)
+  spec natural = natural_height(children, lines, line_gap)
   spec fits = room >= least and covers(lines, children.size)
 
   claim if fits {
     are_inside(children, result, room) and are_in_lines(children, lines, result, line_gap)
   }
 
-  claim if fits and room == least { reach(result, room) }
+  claim if fits and (room == least or room == natural) { reach(result, room) }
+  claim if fits { follow_room(children, result, room, natural) }
 
-  bands = line.lay_along(line_items(children, lines), room, line_gap, :start)
+  items = line_items(children, lines)
+  bands = line.lay_along(items, room, line_gap, :start)
+  proof bands_follow_room(items, bands, room, line_gap)
+  prove line.natural_along(items, line_gap) == natural
+  prove if fits and lines.size > 0 { items[0].grow > 0 and bands[lines.size - 1].edge() == room }
 
   var spans = List<Span>()
   for number, run in lines {
@@ -196,9 +218,20 @@ pub fn divide_height(children: [Child], lines: [Run], room: Int, line_gap: Size)
     }
 
     invariant if fits { are_in_lines(children, lines[..number], spans, line_gap) }
-    invariant if fits and room == least and number > 0 { reach(spans, bands[number - 1].edge()) }
+    invariant if fits { follow_room(children[..spans.size], spans, room, natural) }
+    invariant if fits and (room == least or room == natural) and number > 0 {
+      reach(spans, bands[number - 1].edge())
+    }
 
+    spec before = spans
     lay_in_band(children[run.start..run.end], bands[number], edit spans)
+    proof {
+      if fits {
+        thickness = natural_thickness(children[run.start..run.end])
+        prove items[number].limits.natural() == thickness
+        line_follows_room(children, run, before, spans, bands[number], thickness, room, natural)
+      }
+    }
   }
 
   spans
@@ -217,6 +250,8 @@ fn lay_in_band(children: [Child], band: Span, edit spans: List<Span>) {
   }
 
   claim if band.length == least_thickness(children) { reach(spans[first..], band.edge()) }
+  claim if band.length == natural_thickness(children) { reach(spans[first..], band.edge()) }
+  claim follow_room(children, spans[first..], band.edge(), band.start + natural_thickness(children))
 
   level = line_baseline(children)
   for at, child in children {
@@ -234,10 +269,14 @@ fn lay_in_band(children: [Child], band: Span, edit spans: List<Span>) {
 }
 
 spec fn is_in_band(child: Child, span: Span, band: Span, level: Int) -> Bool {
+  natural = child.item.limits.natural()
   child.item.limits.allows(span.length)
     and span.start >= band.start
     and span.edge() >= band.start + least_depth(child, level)
     and (span.edge() <= band.edge() or least_depth(child, level) > band.length)
+    and span.start + natural <= band.start + max(band.length, natural_depth(child, level))
+    and (natural_depth(child, level) > band.length
+      or (span.length >= natural and span.edge() >= band.start + natural_depth(child, level)))
     and if child.baseline is some(baseline) {
       span.start + baseline == band.start + level
         and is_allowed_on_baseline(child, baseline, span.length)
@@ -247,20 +286,24 @@ spec fn is_in_band(child: Child, span: Span, band: Span, level: Int) -> Bool {
 // Every line has the same weight, so a single one takes the row's whole height.
 fn line_items(children: [Child], lines: [Run]) -> List<Item> {
   claim result.size == lines.size
+  claim every item in result { item.grow > 0 and item.limits.max is none }
   claim every i, run in lines {
     result[i].shortest() == least_thickness(on_line(children, run))
+      and result[i].limits.natural() == natural_thickness(on_line(children, run))
   }
 
   lines.map(run => Item { limits: line_limits(children[run.start..run.end]), grow: 1, shrink: 1 })
 }
 
 fn line_limits(children: [Child]) -> Limits {
-  claim result.min == least_thickness(children)
+  claim result.min == least_thickness(children) and result.natural() == natural_thickness(children)
+  claim result.max is none
 
   level = line_baseline(children)
   var least = 0, preferred = 0
   for at, child in children {
     invariant least == largest(children[..at].map(each => least_depth(each, level)))
+    invariant preferred == largest(children[..at].map(each => natural_depth(each, level))) >= least
 
     needs = if child.baseline is some(baseline) {
       drop = level - baseline

@@ -4,14 +4,15 @@ part proofs/rules
 
 import ./answers { is_within, step_out }
 import ./arrange { fit_across, fit_down }
+import ./child { Child }
 import ./frames { Frame, box_count }
 import ./line { Extent }
-import ./node { NodeId, Nodes }
+import ./node { Node, NodeId, Nodes }
 import ./sound {
   baseline_in, children_fit, has_first_text, has_text, is_by_baseline, is_sound, least_length,
   spans_down,
 }
-import ./style { Sizing }
+import ./style { Sizing, Style }
 import ./wrap
 
 pub spec fn keeps_rules(box: Frame) -> Bool {

@@ -86,6 +86,13 @@ pub fn share(items: [Item], space: Int) -> List<Int> {
     == max(items.sum(item => item.shortest()), min(space, items.sum(item => item.longest(space))))
   claim is_fair(items, result)
 
+  // No item grows while another shrinks.
+  spec natural = items.sum(item => item.limits.natural())
+  claim every i, item in items {
+    (space < natural or result[i] >= item.limits.natural())
+      and (space > natural or result[i] <= item.limits.natural())
+  }
+
   is_growing = items.sum(item => item.limits.natural()) < space
   parts = items.map(item => if is_growing { growing(item, space) } else { shrinking(item) })
 

@@ -4,23 +4,36 @@
 // However tall a box is, its first text is never below both its bottom edge and its *safe height*.
 // So it shows that text at that height or more. It may at less too, or have no safe height at all.
 
+part proofs/sight
+
 import ./arrange
 import ./child { Child }
-import ./line { Extent }
-import ./node { Node, Nodes }
+import ./frames { box_count }
+import ./line { Extent, least_along, natural_along }
+import ./node { Fit, Node, NodeId, Nodes }
+import ./share { Item }
+import ./sound { baseline_in, has_fixed_text, is_sound, is_worked_out, natural_height, spans_down }
 import ./style { Style }
 
 // Returns false if it takes a closer look to tell.
-pub fn surely_shows_text(nodes: Nodes, node: Node) -> Bool {
+pub fn surely_shows_text(nodes: Nodes, id: NodeId) -> Bool {
+  proved require is_sound(nodes) and nodes.has(id)
+  claim if result { sound.has_text(nodes.at(id)) }
+
+  node = nodes.at(id)
   natural = node.height_limits().natural()
-  if node.fitted().safe_height is some(safe) and safe <= natural { return true }
+  if node.fitted().safe_height is some(safe) and safe <= natural {
+    proof height_is_safe(nodes, id, natural)
+    return true
+  }
 
   // A view or a frame that has text shows it at its own natural height.
-  not node.is_view()
-    and node.fitted().first_text is some(:in_child(index))
-    and nodes.at(node.shown()[index]).is_view_or_frame()
-    and node.divide_height(natural)[index].length
-      == node.fitted().children[index].item.limits.natural()
+  some(:in_child(index)) = node.fitted().first_text else return false
+  if node.is_view() or not nodes.at(node.shown()[index]).is_view_or_frame() { return false }
+  span = node.divide_height(natural)[index]
+  proof sound.children_fit(node, node.fitted(), node.widths(), natural)
+  proof sound.text_is_in_child(node, index, natural)
+  span.length == node.fitted().children[index].item.limits.natural()
 }
 
 // Returns a row's or a column's safe height, given that of the child with its first text.

@@ -203,7 +203,10 @@ spec fn is_fitted_to_content(node: Node, fit: Fit) -> Bool {
     and fit.view_baseline is none
     and fit.heights == Extent { min: known.answer.height, natural: known.answer.height }
     and fit.first_text == known.answer.baseline.map(offset => FirstText.own(offset))
-    and fit.safe_height == known.answer.baseline.map(offset => node.style.padding.top + offset)
+    and match known.answer.baseline {
+      some(offset) => fit.safe_height is some(safe) and safe == node.style.padding.top + offset
+      none => fit.safe_height is none
+    }
 }
 
 // The fit's heights and first text are those of these children.
@@ -340,7 +343,7 @@ pub spec fn baseline_in(node: Node, height: Int) -> Int {
 }
 
 // Returns where a child of a column starts, if those before it are packed at their natural heights.
-spec fn fixed_start(node: Node, index: Int) -> Int {
+pub spec fn fixed_start(node: Node, index: Int) -> Int {
   if not 0 < index <= node.fitted_from.size { return 0 }
   fixed_start(node, index - 1) + natural_height(node.fitted_from[index - 1]) + node.style.gap
 }
@@ -384,6 +387,7 @@ pub proof fn children_fit(node: Node, fit: Fit, inner: Extent, height: Int) {
   spec style = node.style
   spec room_across = max(fit.width - style.padding.left - style.padding.right, inner.min)
   spec room_down = max(height - style.padding.top - style.padding.bottom, fit.heights.min)
+  spec spans = spans_down(node, height)
 
   require is_worked_out(node)
     and node.content is none
@@ -393,8 +397,10 @@ pub proof fn children_fit(node: Node, fit: Fit, inner: Extent, height: Int) {
   claim inner.min == arrange.least_width(style, node.measured_from)
   claim arrange.fit_across(style, node.measured_from, fit.across, room_across)
   claim fit.heights.min == arrange.least_height(style, fit.children, fit.across.lines)
-  claim if spans_down(node, height).size > 0 {
-    arrange.fit_down(style, fit.children, fit.across.lines, spans_down(node, height), room_down)
+  claim fit.heights.natural == arrange.natural_height(style, fit.children, fit.across.lines)
+  claim if spans.size > 0 {
+    arrange.fit_down(style, fit.children, fit.across.lines, spans, room_down)
+      and arrange.follow_room(style, fit.children, fit.across.lines, spans, room_down)
   }
 }
 

@@ -29,19 +29,34 @@ pub proof fn rules_pass_inward(nodes: Nodes, box: Frame) {
     }
   }
 
-  // A child that's aligned by baseline has its text where it would be at its natural height.
+  prove keeps_lines_whole(box)
+
   spec downs = spans_down(node, box.height)
   prove every i in 0..count {
-    if fit.children[i].baseline is some(own) {
-      baseline_in(node.fitted_from[i], downs[i].length) == own
-        and (own <= downs[i].length or not node.fitted_from[i].style.height.clips)
-    }
+    keeps_baseline(fit.children[i], node.fitted_from[i], downs[i].length)
   } by {
     if node.style.flow is not :column { wrap.is_on_a_line(fit.across.lines, count, i) }
+    baseline_stays(fit.children[i], node.style, node.fitted_from[i], downs[i].length)
   }
 
   prove levels_text(box)
   prove keeps_text_in_sight(box)
+}
+
+spec fn keeps_baseline(seen: Child, node: Node, height: Int) -> Bool {
+  if seen.baseline is some(own) {
+    baseline_in(node, height) == own and (own <= height or not sound.is_view_or_frame(node))
+  }
+}
+
+// A child that's aligned by baseline has its text where it would be at its natural height.
+proof fn baseline_stays(seen: Child, parent: Style, node: Node, height: Int) {
+  require sound.is_seen_down(seen, parent, node)
+  require if seen.baseline is some(own) {
+    height == seen.item.limits.natural() or (seen.can_shorten and own <= height)
+  }
+
+  claim keeps_baseline(seen, node, height)
 }
 
 pub proof fn nothing_hidden_is_listed(nodes: Nodes, root: Frame) {
