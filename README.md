@@ -213,14 +213,16 @@ group gets. A member counts as fixed at that width.
 - If the boxes of a line can fill it, their lengths and the gaps add up to it exactly. One box that
   can grow without limit is enough for that. If they can't fill it, they've grown as far as they may.
 - A wrapping row starts a new line just when the next box won't fit at its natural width.
+- In a wrapping row that's a view, no child is below its natural height.
 - Along its line, each box is less than a pixel from its exact share by weight. That there's always
   an exact sharing to compare it with is only tested.
 - On each line of a row, the boxes that are aligned by baseline have their first texts level, apart
-  from a view that has no text or hides it. Each stays inside the row and clear of its other lines.
-  NOTES.md says which text is a box's first.
+  from a view or a frame that counts as having no text. Each stays inside the row and clear of its
+  other lines. NOTES.md says which text is a box's first.
 - Each of those boxes keeps its natural height, except that a view whose text can't move may be
-  shorter. A view's bottom edge is never above the baseline that it's aligned by. That doesn't mean
-  that the text can be seen: it may be in the view's bottom padding, or cut off by a view further in.
+  shorter. The bottom edge of a view or a frame is never above the baseline that it's aligned by.
+  That doesn't mean that the text can be seen: it may be in that box's bottom padding, or cut off by
+  a view further in.
 
 These are **proved** of edits and updates.
 - An updated layout equals one from scratch. Two trees with the same boxes, ids and styles get the
@@ -248,8 +250,8 @@ These are only **tested**, on random dialogs against a plain model, and by examp
   far it narrows and in what order. So is the minimum width of a dialog with groups, and that
   `widths` agrees with a layout of it.
 - Apart from groups' widths, a layout is just what it would be with the hidden boxes removed.
-- A view that's aligned by baseline loses just enough height to fit, and one with no text goes to
-  the start of its line.
+- A view that's aligned by baseline loses just enough height to fit, and a view or a frame with no
+  text goes to the start of its line.
 - The only content measured is what's new, has changed or has another width, and nothing hidden is
   measured but the widths that a group needs. That's checked after random edits, mixed with refused
   ones, failed measurements and calls of `widths`. So is the equality with a fresh layout, with
