@@ -25,10 +25,7 @@ proof fn lengths_follow_space(items: [Item], lengths: [Int], spans: [Span], spac
   } by {
     prove natural_along(items, gap)
       == items[..i].sum(item => item.limits.natural()) + i * gap + natural_along(items[i..], gap)
-    prove lengths.sum() == lengths[..i].sum() + lengths[i..].sum()
-    if room > natural {
-      prove lengths[i..].sum() >= items[i..].sum(item => item.limits.natural())
-    } else {
+    if room <= natural {
       prove lengths[..i].sum() <= items[..i].sum(item => item.limits.natural())
     }
   }

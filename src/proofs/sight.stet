@@ -25,7 +25,6 @@ proof fn height_is_safe(nodes: Nodes, id: NodeId, height: Int) {
   spans = spans_down(node, height)
   if has_fixed_text(node) {
     height_is_safe(nodes, node.shown()[index], natural_height(child))
-    prove is_safe(child, natural_height(child), inner)
     fixed_text_is_safe(node, fit, index, height, inner, safe)
   } else if spans.size > 0 {
     sound.children_fit(node, fit, node.widths(), height)
