@@ -101,12 +101,13 @@ int main(void) {
   Any other box that's aligned by baseline keeps its natural height. To have it follow the window,
   give it another `align_self`.
 - **Frames.** A *frame* is a row or column that isn't a view, but shows one inside it at any depth.
-  It goes to the start just when a view would, and the boxes around it then pass over its text.
+  Like a view, it goes to the start if it has no text, or if at its natural height its baseline is
+  below its bottom edge. The boxes around it then pass over it when they look for their first text.
   Otherwise it keeps its natural height, so a framed list may stop following the window when it gets
   its first item. **A frame only compares its first text with its own bottom edge.** It doesn't look
   for a later text, or ask whether a view covers one that's above that edge. So if a frame squeezes
   its view, and has a footer or padding below it, a label can still line up with text that's cut
-  off. To prevent that, put the `max` on the view itself.
+  off. To prevent that, put the limit on the view itself.
 - **Changes.** When a widget would measure differently, call `flex_Tree_content_changed`, and lay
   out again. Until then the library trusts your earlier answers. It notices `add_box`,
   `add_content`, `set_style`, `move` and `remove` by itself.
