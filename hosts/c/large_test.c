@@ -176,6 +176,23 @@ static void the_largest_numbers(void) {
   flex_drop_Tree(&tree);
 }
 
+// A wrapping view has two tiles on each line. They're as tall as can be, and it has no height.
+static void a_tall_gallery(void) {
+  flex_Tree tree;
+  flex_Tree_new(&tree);
+  flex_BoxId root = flex_Tree_root(&tree);
+  flex_Style view = {.flow = flex_Flow_wrapping_row, .height = {.clips = true, .max = {true, 0}}};
+  flex_BoxId gallery = added(flex_Tree_add_box(&tree, &root, &view));
+  flex_Style tile = {.width.preferred = {true, 50}, .height.preferred = {true, flex_max_number}};
+  for (int i = 0; i < COUNT; i++) added(flex_Tree_add_box(&tree, &gallery, &tile));
+
+  flex_Layout layout = timed_layout("tall gallery", &tree, &(Text){0}, 100);
+  EXPECT(layout.boxes.data[1].overflow.bottom == (int64_t)flex_max_number * (COUNT / 2));
+  for (int i = 0; i < COUNT; i++) EXPECT(layout.boxes.data[2 + i].rect.height == flex_max_number);
+  flex_drop_Layout(&layout);
+  flex_drop_Tree(&tree);
+}
+
 // Each row has three cells. The columns are three groups, or else each cell is a group by itself.
 static void a_table(int rows, bool shares_columns, int64_t length) {
   flex_Tree tree;
@@ -275,6 +292,7 @@ int main(void) {
   nested_frames(SQUEEZING);
   nested_frames(STRETCHING);
   the_largest_numbers();
+  a_tall_gallery();
   a_table(10000, true, 200);
   a_table(10000, true, flex_max_number / 3);
   a_table(10000, false, 200);
