@@ -1,12 +1,7 @@
-import ../flex { Layout }
 import ../src/content { Height }
 import ../src/line { Extent, Justify }
 import ../src/style { Edges, Sizing, Style }
-import ./dialog { Dialog, content_rects }
-
-const by_baseline = Style { flow: :row, align: :baseline }
-
-fn baselines(layout: Layout) -> List<Int> { layout.boxes.filter_map(box => box.baseline) }
+import ./dialog { Dialog, baselines, by_baseline, content_rects }
 
 test "text of different sizes sits on one line, and the row makes room above and below" {
   var dialog = Dialog(by_baseline)

@@ -1,9 +1,11 @@
-// A stand-in for the caller, which keeps the widgets and measures them.
+// What the tests share: a stand-in for the caller, which keeps the widgets and measures them, and
+// some ways to read a layout.
 
 import ../flex { Layout, Tree }
 import ../src/content { Height }
 import ../src/line { Extent }
 import ../src/node { BoxId }
+import ../src/place { Rect }
 import ../src/style { Style }
 
 pub type Widget =
@@ -14,6 +16,11 @@ pub type Widget =
   | picture(width: Int, height: Int)
   // Answers that needn't make sense together, such as a baseline that's below the bottom.
   | odd(widths: Extent, height: Height)
+
+// Words that wrap on lines that are 16 tall, with a baseline of 12.
+pub fn text(words: Size) -> Widget { :text(words, 16) }
+
+pub const by_baseline = Style { flow: :row, align: :baseline }
 
 pub fn Widget.widths(self) -> Extent {
   match self {
@@ -112,9 +119,16 @@ fn answer_height(
   widgets[number].height_at(room)
 }
 
-// Returns the x, y, width and height of each box that has content.
-pub fn content_rects(layout: Layout) -> List<(Int, Int, Int, Int)> {
-  layout.boxes
-    .filter(box => box.widget is not none)
-    .map(box => (box.rect.x, box.rect.y, box.rect.width, box.rect.height))
+// Returns the x, y, width and height of the box at `index` in drawing order.
+pub fn rect(layout: Layout, index: Int) -> (Int, Int, Int, Int) {
+  numbers(layout.boxes[index].rect)
 }
+
+// The same for each box that has content.
+pub fn content_rects(layout: Layout) -> List<(Int, Int, Int, Int)> {
+  layout.boxes.filter(box => box.widget is not none).map(box => numbers(box.rect))
+}
+
+fn numbers(box: Rect) -> (Int, Int, Int, Int) { (box.x, box.y, box.width, box.height) }
+
+pub fn baselines(layout: Layout) -> List<Int> { layout.boxes.filter_map(box => box.baseline) }

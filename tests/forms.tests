@@ -1,43 +1,37 @@
 // A label beside a view, a frame or a nested row. A view is any box that clips its height, and a
 // frame is any other box that shows one inside it.
 
-import ../flex { Layout }
 import ../src/node { BoxId }
 import ../src/place { Overflow }
 import ../src/style { Edges, Sizing, Style }
-import ./dialog { Asked, Dialog, Widget }
+import ./dialog { Asked, Dialog, Widget, baselines, by_baseline, rect }
 
-const by_baseline = Style { flow: :row, align: :baseline }
-const text: Widget = :label(16, 12)
+const one_line: Widget = :label(16, 12)
 
 // A row that aligns by baseline, and starts with a label. So the label is box 1 of a layout, and
 // its neighbor is box 2.
-fn form(label: Widget = text) -> Dialog {
+fn form(label: Widget = one_line) -> Dialog {
   var dialog = Dialog(by_baseline)
   _ = dialog.add(dialog.root(), label)
   dialog
 }
 
-fn view_up_to(most: Int) -> Style { Style { height: Sizing { clips: true, max: most } } }
+const scrolls = Sizing { clips: true }
+const shrinking_view = Style { height: scrolls, shrink: 1 }
 
-// Adds a view that holds a picture and then a text, and returns the picture.
-fn add_article(edit dialog: Dialog, parent: BoxId, most: Int, picture_height: Int) -> BoxId {
-  view = dialog.tree.add_box(parent, view_up_to(most))
+fn view_up_to(most: Int) -> Style { Style { height: Sizing { ..scrolls, max: most } } }
+
+// Adds a view that holds a picture and then a line of text, and returns the picture.
+fn add_article(edit dialog: Dialog, parent: BoxId, style: Style, picture_height: Int) -> BoxId {
+  view = dialog.tree.add_box(parent, style)
   picture = dialog.add(view, :picture(40, picture_height))
-  _ = dialog.add(view, text)
+  _ = dialog.add(view, one_line)
   picture
 }
 
-fn rect(layout: Layout, index: Int) -> (Int, Int, Int, Int) {
-  box = layout.boxes[index].rect
-  (box.x, box.y, box.width, box.height)
-}
-
-fn baselines(layout: Layout) -> List<Int> { layout.boxes.filter_map(box => box.baseline) }
-
 test "a label doesn't follow text that a view hides" {
   var dialog = form()
-  _ = add_article(edit dialog, dialog.root(), 150, 1000)
+  _ = add_article(edit dialog, dialog.root(), view_up_to(150), 1000)
 
   layout = dialog.layout(200, 200)
   expect rect(layout, 1) == (0, 0, 40, 16) and rect(layout, 2) == (40, 0, 40, 150)
@@ -47,7 +41,7 @@ test "a label doesn't follow text that a view hides" {
 
 test "a baseline on a view's bottom edge counts, until a change takes it out of sight" {
   var dialog = form()
-  picture = add_article(edit dialog, dialog.root(), 150, 138)
+  picture = add_article(edit dialog, dialog.root(), view_up_to(150), 138)
   on_edge = dialog.layout(200, none)
   expect rect(on_edge, 1).1 == 138 and baselines(on_edge) == [150, 150]
   expect rect(on_edge, 0).3 == 154
@@ -69,15 +63,15 @@ test "a label beside an empty list is at the top, and stays there when an item a
   expect rect(layout, 1).1 == 0 and rect(layout, 2) == (40, 0, 40, 100)
   expect layout.overflow == Overflow {} and layout.boxes.all(box => box.overflow == Overflow {})
 
-  _ = dialog.add(list, text)
+  _ = dialog.add(list, one_line)
   expect rect(dialog.layout(200, 100), 1).1 == 0
 }
 
 test "a column passes over a view that hides its text" {
   var dialog = form()
   column = dialog.tree.add_box(dialog.root(), Style {})
-  _ = add_article(edit dialog, column, 50, 1000)
-  _ = dialog.add(column, text)
+  _ = add_article(edit dialog, column, view_up_to(50), 1000)
+  _ = dialog.add(column, one_line)
 
   layout = dialog.layout(200, none)
   expect rect(layout, 1).1 == 50 and baselines(layout) == [62, 1012, 62]
@@ -95,16 +89,15 @@ test "content that hides its own text goes to the start, and still reports its b
 
 test "a frame whose only text is hidden goes to the start" {
   var dialog = form()
-  _ = add_article(edit dialog, dialog.tree.add_box(dialog.root(), Style {}), 50, 1000)
+  frame = dialog.tree.add_box(dialog.root(), Style {})
+  _ = add_article(edit dialog, frame, view_up_to(50), 1000)
   expect baselines(dialog.layout(200, none)) == [12, 1012]
 }
-
-const scrolls = Sizing { clips: true }
 
 // Adds a view with 4 of padding at the top, which holds 20 texts.
 fn add_list(edit dialog: Dialog, height: Sizing = scrolls) {
   list = dialog.tree.add_box(dialog.root(), Style { height, padding: Edges { top: 4 } })
-  for _ in 0..20 { _ = dialog.add(list, text) }
+  for _ in 0..20 { _ = dialog.add(list, one_line) }
 }
 
 test "a list beside a label shrinks with the window, and scrolls" {
@@ -157,7 +150,7 @@ test "content that clips shrinks too, whatever its style says of children" {
 test "a view whose text is centered keeps its natural height" {
   var dialog = form()
   style = Style { height: Sizing { ..scrolls, preferred: 60 }, justify: :center }
-  _ = dialog.add(dialog.tree.add_box(dialog.root(), style), text)
+  _ = dialog.add(dialog.tree.add_box(dialog.root(), style), one_line)
 
   layout = dialog.layout(200, 40)
   expect rect(layout, 2).3 == 60 and baselines(layout) == [34, 34] and layout.overflow.bottom == 20
@@ -174,9 +167,9 @@ fn squeezed_height(view: Style, picture: Style, first: Style, is_nested: Bool) -
 
   _ = dialog.add(box, :picture(40, 10), picture)
   _ = if is_nested {
-    dialog.add(dialog.tree.add_box(box, first), text)
+    dialog.add(dialog.tree.add_box(box, first), one_line)
   } else {
-    dialog.add(box, text, first)
+    dialog.add(box, one_line, first)
   }
 
   _ = dialog.add(box, :picture(40, 10), Style { shrink: 1 })
@@ -230,7 +223,7 @@ test "a row that comes to align by baseline finds the text in boxes that it has 
   var dialog = form()
   dialog.tree.set_style(dialog.root(), Style { flow: :row })
   column = dialog.tree.add_box(dialog.root(), Style {})
-  _ = add_article(edit dialog, column, 150, 100)
+  _ = add_article(edit dialog, column, view_up_to(150), 100)
   expect baselines(dialog.layout(200, none)) == [12, 112]
 
   dialog.tree.set_style(dialog.root(), by_baseline)
@@ -249,7 +242,7 @@ test "a label beside a framed list is at the top, and stays there when an item a
   empty = dialog.layout(200, 200)
   expect rect(empty, 1).1 == 0 and rect(empty, 2) == (40, 0, 40, 150)
 
-  _ = dialog.add(list, text)
+  _ = dialog.add(list, one_line)
   filled = dialog.layout(200, 200)
   expect rect(filled, 1).1 == 0 and rect(filled, 2) == (40, 0, 40, 150)
 }
@@ -276,30 +269,18 @@ test "a frame follows the window while it has no text, and keeps its natural hei
   list = dialog.tree.add_box(frame, Style { ..empty_list(150), shrink: 1 })
   expect rect(dialog.layout(200, 100), 2) == (40, 0, 40, 100)
 
-  _ = dialog.add(list, text)
+  _ = dialog.add(list, one_line)
   filled = dialog.layout(200, 100)
   expect rect(filled, 2) == (40, 0, 40, 150) and filled.overflow.bottom == 50
 }
 
 const up_to_50 = Sizing { max: 50 }
 
-// Adds a frame around a view that holds a picture and then a text, and returns the picture.
-fn add_framed_article(
-  edit dialog: Dialog,
-  parent: BoxId,
-  height: Sizing,
-  picture_height: Int,
-) -> BoxId {
-  frame = dialog.tree.add_box(parent, Style { height })
-  view = dialog.tree.add_box(frame, Style { height: scrolls, shrink: 1 })
-  picture = dialog.add(view, :picture(40, picture_height))
-  _ = dialog.add(view, text)
-  picture
-}
-
 test "a label doesn't follow text that's below a frame" {
   var dialog = form()
-  _ = add_framed_article(edit dialog, dialog.root(), each(up_to_50, Sizing { preferred: 50 }), 1000)
+  height = each(up_to_50, Sizing { preferred: 50 })
+  frame = dialog.tree.add_box(dialog.root(), Style { height })
+  _ = add_article(edit dialog, frame, shrinking_view, 1000)
 
   layout = dialog.layout(200, 200)
   expect rect(layout, 1) == (0, 0, 40, 16) and layout.boxes[3].overflow.bottom == 966
@@ -309,7 +290,8 @@ test "a label doesn't follow text that's below a frame" {
 
 test "a baseline on a frame's bottom edge counts, until a change takes it below" {
   var dialog = form()
-  picture = add_framed_article(edit dialog, dialog.root(), up_to_50, 38)
+  frame = dialog.tree.add_box(dialog.root(), Style { height: up_to_50 })
+  picture = add_article(edit dialog, frame, shrinking_view, 38)
   on_edge = dialog.layout(200, none)
   expect rect(on_edge, 1).1 == 38 and baselines(on_edge) == [50, 50] and rect(on_edge, 0).3 == 54
 
@@ -321,8 +303,9 @@ test "a baseline on a frame's bottom edge counts, until a change takes it below"
 test "a column passes over a frame whose text is below it" {
   var dialog = form()
   column = dialog.tree.add_box(dialog.root(), Style {})
-  _ = add_framed_article(edit dialog, column, up_to_50, 1000)
-  _ = dialog.add(column, text)
+  frame = dialog.tree.add_box(column, Style { height: up_to_50 })
+  _ = add_article(edit dialog, frame, shrinking_view, 1000)
+  _ = dialog.add(column, one_line)
 
   layout = dialog.layout(200, none)
   expect rect(layout, 1).1 == 50 and baselines(layout) == [62, 1012, 62]
@@ -332,8 +315,10 @@ test "a column passes over a frame whose text is below it" {
 test "a frame doesn't look for a later text, or ask whether its view covers the first" {
   (picture_height, label_y) = each((1000, 0), (38, 38))
   var dialog = form()
-  _ = add_framed_article(edit dialog, dialog.root(), up_to_50, picture_height)
-  _ = dialog.add(dialog.layout(200, none).boxes[2].box, text)
+  frame = dialog.tree.add_box(dialog.root(), Style { height: up_to_50 })
+  _ = add_article(edit dialog, frame, shrinking_view, picture_height)
+  _ = dialog.layout(200, none)
+  _ = dialog.add(frame, one_line)
 
   layout = dialog.layout(200, none)
   expect rect(layout, 1).1 == label_y and rect(layout, 3).3 == 34

@@ -4,12 +4,10 @@ import ../flex { Layout }
 import ../src/line { Extent }
 import ../src/node { BoxId }
 import ../src/style { Edges, Sizing, Style }
-import ./dialog { Asked, Dialog, Widget, content_rects }
+import ./dialog { Asked, Dialog, by_baseline, content_rects, text }
 
 const label = Style { width_group: 1, shrink: 1 }
-const form_row = Style { flow: :row, gap: 8, align: :baseline }
-
-fn text(words: Size) -> Widget { :text(words, 16) }
+const form_row = Style { ..by_baseline, gap: 8 }
 
 data Form { rows: List<BoxId> = [], labels: List<BoxId> = [] }
 

@@ -4,11 +4,9 @@ import ../flex { Layout }
 import ../src/line { Extent }
 import ../src/node { BoxId }
 import ../src/style { Style }
-import ./dialog { Asked, Dialog, Widget, content_rects }
+import ./dialog { Asked, Dialog, by_baseline, content_rects, text }
 
 const hidden = Style { hidden: true }
-
-fn text(words: Size) -> Widget { :text(words, 16) }
 
 // A row of texts that are 20, 30 and 40 wide.
 fn three_texts(style: Style = Style {}) -> (Dialog, List<BoxId>) {
@@ -57,7 +55,7 @@ test "a hidden box has no weight, and keeps the height that it was measured at" 
 }
 
 test "a hidden text gives no baseline" {
-  var dialog = Dialog(Style { flow: :row, align: :baseline })
+  var dialog = Dialog(by_baseline)
   _ = dialog.add(dialog.root(), text(2))
   column = dialog.tree.add_box(dialog.root(), Style {})
   tall = dialog.add(column, :label(40, 30))

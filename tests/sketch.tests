@@ -5,7 +5,7 @@ import ../src/content { Height }
 import ../src/line { Align, Extent, Justify }
 import ../src/node { BoxId }
 import ../src/style { Edges, Flow, Sizing, Style, max_number }
-import ./dialog { Dialog, Widget }
+import ./dialog { Dialog, Widget, by_baseline }
 
 pub data Sketch { style: Style, widget: Widget? = none, children: List<Sketch> = [] }
 
@@ -124,7 +124,7 @@ pub fn random_nest(edit rng: Rng) -> Sketch {
 
   nest.style.align_self = none
   label = Sketch { style: Style {}, widget: :label(16, 12) }
-  Sketch { style: Style { flow: :row, align: :baseline }, children: [label, nest] }
+  Sketch { style: by_baseline, children: [label, nest] }
 }
 
 fn nest_style(edit rng: Rng) -> Style {
