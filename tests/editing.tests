@@ -6,14 +6,16 @@ import ../src/node { BoxId }
 import ../src/place { Placed }
 import ../src/style { Style }
 import ./dialog { Asked, Dialog, Fault }
-import ./sketch { Sketch, form_style, random_group, random_style, random_widget, random_window }
+import ./sketch {
+  Sketch, style_for_views, random_group, random_style, random_widget, random_window,
+}
 
 // The test's own record of a box.
 data Record { style: Style, widget: Int? = none, parent: BoxId? = none, children: List<BoxId> = [] }
 
 type Session {
   dialog: Dialog,
-  is_form: Bool,
+  has_views: Bool,
   has_groups: Bool,
   has_hidden: Bool,
   // This keeps the boxes that have been removed too.
@@ -27,27 +29,27 @@ type Session {
 type Edit = add_box | add_content | set_style | change_content | move | remove
 
 test "an updated layout equals one from scratch, and measures only what it must" (seed: u64) {
-  edit_at_random(seed, is_form: false)
+  edit_at_random(seed, has_views: false)
 }
 
-test "so does a form's, as edits bring its views' text into sight and out of it" (seed: u64) {
-  edit_at_random(seed, is_form: true)
+test "so does one with views, as edits bring their text into sight and out of it" (seed: u64) {
+  edit_at_random(seed, has_views: true)
 }
 
 test "so does a layout with groups, as members join, change, move and leave" (seed: u64) {
-  edit_at_random(seed, is_form: false, has_groups: true)
+  edit_at_random(seed, has_views: false, has_groups: true)
 }
 
 test "so does one whose boxes are hidden, edited meanwhile and shown again" (seed: u64) {
-  edit_at_random(seed, is_form: seed % 2 == 0, has_groups: seed % 3 > 0, has_hidden: true)
+  edit_at_random(seed, has_views: seed % 2 == 0, has_groups: seed % 3 > 0, has_hidden: true)
 }
 
-fn edit_at_random(seed: u64, is_form: Bool, has_groups: Bool = false, has_hidden: Bool = false) {
+fn edit_at_random(seed: u64, has_views: Bool, has_groups: Bool = false, has_hidden: Bool = false) {
   var rng = random.new(seed), width: Int? = 300
   dialog = Dialog(Style {})
   var session = Session {
     dialog,
-    is_form,
+    has_views,
     has_groups,
     has_hidden,
     records: Map.of_pairs([(dialog.root(), Record { style: Style {} })]),
@@ -231,7 +233,7 @@ fn Session.apply(edit self, step: Edit, edit rng: Rng) {
   box = boxes[rng.below(boxes.size)]
   parents = boxes.filter(each => @record(each).widget is none)
   parent = parents[rng.below(parents.size)]
-  var style = if @is_form { form_style(edit rng) } else { random_style(edit rng) }
+  var style = if @has_views { style_for_views(edit rng) } else { random_style(edit rng) }
   is_member = @has_groups and rng.below(2) == 0
   if is_member { style.width_group = random_group(edit rng) }
   style.hidden = @has_hidden and rng.below(3) == 0

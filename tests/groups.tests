@@ -11,7 +11,8 @@ const form_row = Style { ..by_baseline, gap: 8 }
 
 data Form { rows: List<BoxId> = [], labels: List<BoxId> = [] }
 
-// Adds three rows, each with a label and then a field. So the labels are widgets 0, 2 and 4.
+// Adds README.md's form: three rows, each with a label and then a field. So the labels are widgets
+// 0, 2 and 4.
 fn add_form(edit dialog: Dialog, parent: BoxId) -> Form {
   var form = Form {}
   for words in [4, 9, 6] {

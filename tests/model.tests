@@ -13,10 +13,10 @@ test "the library agrees with a plain model" (seed: u64) {
   }
 }
 
-test "the library agrees with a plain model on forms" (seed: u64) {
+test "the library agrees with a plain model on views beside baselines" (seed: u64) {
   var rng = random.new(seed)
   for _ in 0..4 {
-    sketch = random_sketch(edit rng, 2).as_form(edit rng)
+    sketch = random_sketch(edit rng, 2).with_views(edit rng)
     compare(sketch, random_window(edit rng), rng.below(150))
   }
 }
@@ -37,8 +37,8 @@ test "the library agrees with a plain model on hidden boxes and members" (seed: 
   var rng = random.new(seed)
   compare_groups(random_sketch(edit rng, 2).with_groups(edit rng).with_hidden(edit rng), edit rng)
 
-  form = random_sketch(edit rng, 2).as_form(edit rng).with_hidden(edit rng)
-  compare(form, random_window(edit rng), rng.below(150))
+  views = random_sketch(edit rng, 2).with_views(edit rng).with_hidden(edit rng)
+  compare(views, random_window(edit rng), rng.below(150))
 }
 
 fn compare_groups(sketch: Sketch, edit rng: random.Rng) {

@@ -14,9 +14,9 @@ test "random dialogs keep the rules" (seed: u64) {
   }
 }
 
-test "random forms keep the rules at any window height" (seed: u64) {
+test "random views beside baselines keep the rules at any window height" (seed: u64) {
   var rng = random.new(seed)
-  sketch = random_sketch(edit rng, 3).as_form(edit rng)
+  sketch = random_sketch(edit rng, 3).with_views(edit rng)
   width = random_window(edit rng)
   check_dialog(sketch, width, none)
   for height in [0, rng.below(50), rng.below(150), rng.below(600)] {

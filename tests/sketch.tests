@@ -90,14 +90,14 @@ fn sometimes(edit rng: Rng, limit: Int) -> Int? {
   if rng.below(4) == 0 { rng.below(limit) } else { none }
 }
 
-// Returns the same dialog, with the styles of a form.
-pub fn Sketch.as_form(self, edit rng: Rng) -> Sketch {
-  style = form_style(edit rng)
-  Sketch { style, widget: @widget, children: @children.map(child => child.as_form(edit rng)) }
+// Returns the same dialog, with many of its boxes made views or aligned by baseline.
+pub fn Sketch.with_views(self, edit rng: Rng) -> Sketch {
+  style = style_for_views(edit rng)
+  Sketch { style, widget: @widget, children: @children.map(child => child.with_views(edit rng)) }
 }
 
-// Forms have many views, many baselines and few weights, which random styles seldom bring together.
-pub fn form_style(edit rng: Rng) -> Style {
+// These give many views, many baselines and few weights, which random styles seldom bring together.
+pub fn style_for_views(edit rng: Rng) -> Style {
   var style = random_style(edit rng)
   style.height.clips = rng.below(2) == 0
   if rng.below(3) == 0 { style.height.max = rng.below(40) }

@@ -4,7 +4,7 @@ import ../src/style { Edges, Style }
 import ./dialog { Asked, Dialog, content_rects }
 
 // Two rows that have been laid out, each with a label and then text that takes the rest.
-fn form() -> (Dialog, List<BoxId>) {
+fn two_rows() -> (Dialog, List<BoxId>) {
   var dialog = Dialog(Style {}), boxes = List<BoxId>()
   for _ in 0..2 {
     row = dialog.tree.add_box(dialog.root(), Style { flow: :row })
@@ -17,34 +17,34 @@ fn form() -> (Dialog, List<BoxId>) {
 }
 
 test "content is measured once, and not again for a change of height" {
-  var (dialog, _) = form()
+  var (dialog, _) = two_rows()
   expect dialog.asked == Asked { widths: [0, 1, 2, 3], heights: [0, 1, 2, 3] }
   _ = dialog.layout(100, 500)
   expect dialog.asked == Asked {}
 }
 
 test "a new window width only asks for the heights of content that gets a new width" {
-  var (dialog, _) = form()
+  var (dialog, _) = two_rows()
   _ = dialog.layout(90, none)
   expect dialog.asked == Asked { heights: [1, 3] }
 }
 
 test "a change moves the boxes below it without measuring them" {
-  var (dialog, boxes) = form()
+  var (dialog, boxes) = two_rows()
   dialog.change(boxes[1], 1, :text(30, 10))
   expect content_rects(dialog.layout(100, none))[3] == (20, 40, 80, 20)
   expect dialog.asked == Asked { widths: [1], heights: [1] }
 }
 
 test "a change that takes width from a neighbor has that one's height measured" {
-  var (dialog, boxes) = form()
+  var (dialog, boxes) = two_rows()
   dialog.change(boxes[0], 0, :text(6, 10))
   expect content_rects(dialog.layout(100, none))[1] == (60, 0, 40, 30)
   expect dialog.asked == Asked { widths: [0], heights: [0, 1] }
 }
 
 test "a new style or a move measures nothing that keeps its width" {
-  var (dialog, boxes) = form()
+  var (dialog, boxes) = two_rows()
   dialog.tree.set_style(boxes[0], Style { padding: Edges { top: 50 } })
   dialog.tree.move(boxes[2], dialog.layout(100, none).boxes[4].box, 1)
   expect dialog.asked == Asked {}
@@ -53,14 +53,14 @@ test "a new style or a move measures nothing that keeps its width" {
 }
 
 test "a change to a row or column covers all the content inside it" {
-  var (dialog, _) = form()
+  var (dialog, _) = two_rows()
   dialog.tree.content_changed(dialog.layout(100, none).boxes[4].box)
   _ = dialog.layout(100, none)
   expect dialog.asked == Asked { widths: [2, 3], heights: [2, 3] }
 }
 
 test "a layout that fails partway leaves nothing stale" {
-  var (dialog, _) = form()
+  var (dialog, _) = two_rows()
   before = dialog.layout(100, none)
   broken = u64(each(1, 3))
   expect dialog.tree.layout(

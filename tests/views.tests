@@ -10,7 +10,7 @@ const one_line: Widget = :label(16, 12)
 
 // A row that aligns by baseline, and starts with a label. So the label is box 1 of a layout, and
 // its neighbor is box 2.
-fn form(label: Widget = one_line) -> Dialog {
+fn labeled_row(label: Widget = one_line) -> Dialog {
   var dialog = Dialog(by_baseline)
   _ = dialog.add(dialog.root(), label)
   dialog
@@ -30,7 +30,7 @@ fn add_article(edit dialog: Dialog, parent: BoxId, style: Style, picture_height:
 }
 
 test "a label doesn't follow text that a view hides" {
-  var dialog = form()
+  var dialog = labeled_row()
   _ = add_article(edit dialog, dialog.root(), view_up_to(150), 1000)
 
   layout = dialog.layout(200, 200)
@@ -40,7 +40,7 @@ test "a label doesn't follow text that a view hides" {
 }
 
 test "a baseline on a view's bottom edge counts, until a change takes it out of sight" {
-  var dialog = form()
+  var dialog = labeled_row()
   picture = add_article(edit dialog, dialog.root(), view_up_to(150), 138)
   on_edge = dialog.layout(200, none)
   expect rect(on_edge, 1).1 == 138 and baselines(on_edge) == [150, 150]
@@ -55,7 +55,7 @@ test "a baseline on a view's bottom edge counts, until a change takes it out of 
 }
 
 test "a label beside an empty list is at the top, and stays there when an item arrives" {
-  var dialog = form()
+  var dialog = labeled_row()
   style = Style { width: Sizing { min: 40 }, height: Sizing { clips: true, preferred: 150 } }
   list = dialog.tree.add_box(dialog.root(), style)
 
@@ -68,7 +68,7 @@ test "a label beside an empty list is at the top, and stays there when an item a
 }
 
 test "a column passes over a view that hides its text" {
-  var dialog = form()
+  var dialog = labeled_row()
   column = dialog.tree.add_box(dialog.root(), Style {})
   _ = add_article(edit dialog, column, view_up_to(50), 1000)
   _ = dialog.add(column, one_line)
@@ -79,7 +79,7 @@ test "a column passes over a view that hides its text" {
 }
 
 test "content that hides its own text goes to the start, and still reports its baseline" {
-  var dialog = form()
+  var dialog = labeled_row()
   _ = dialog.add(dialog.root(), :label(40, 30), view_up_to(29))
 
   layout = dialog.layout(200, none)
@@ -88,7 +88,7 @@ test "content that hides its own text goes to the start, and still reports its b
 }
 
 test "a frame whose only text is hidden goes to the start" {
-  var dialog = form()
+  var dialog = labeled_row()
   frame = dialog.tree.add_box(dialog.root(), Style {})
   _ = add_article(edit dialog, frame, view_up_to(50), 1000)
   expect baselines(dialog.layout(200, none)) == [12, 1012]
@@ -101,7 +101,7 @@ fn add_list(edit dialog: Dialog, height: Sizing = scrolls) {
 }
 
 test "a list beside a label shrinks with the window, and scrolls" {
-  var dialog = form()
+  var dialog = labeled_row()
   add_list(edit dialog)
 
   layout = dialog.layout(200, 100)
@@ -118,7 +118,7 @@ test "a list beside a label shrinks with the window, and scrolls" {
 }
 
 test "a list that's lowered to its label's baseline has that much less room" {
-  var dialog = form(:label(40, 30))
+  var dialog = labeled_row(:label(40, 30))
   add_list(edit dialog)
 
   layout = dialog.layout(200, 100)
@@ -128,7 +128,7 @@ test "a list that's lowered to its label's baseline has that much less room" {
 
 test "a list stops at its minimum or its baseline, whichever leaves it taller" {
   (least, expected) = each((0, 16), (16, 16), (50, 50))
-  var dialog = form(:label(12, 12))
+  var dialog = labeled_row(:label(12, 12))
   add_list(edit dialog, Sizing { ..scrolls, min: least })
 
   layout = dialog.layout(200, 0)
@@ -136,7 +136,7 @@ test "a list stops at its minimum or its baseline, whichever leaves it taller" {
 }
 
 test "content that clips shrinks too, whatever its style says of children" {
-  var dialog = form()
+  var dialog = labeled_row()
   _ = dialog.add(dialog.root(), :label(300, 12), Style {
     height: scrolls,
     flow: :row,
@@ -148,7 +148,7 @@ test "content that clips shrinks too, whatever its style says of children" {
 }
 
 test "a view whose text is centered keeps its natural height" {
-  var dialog = form()
+  var dialog = labeled_row()
   style = Style { height: Sizing { ..scrolls, preferred: 60 }, justify: :center }
   _ = dialog.add(dialog.tree.add_box(dialog.root(), style), one_line)
 
@@ -159,7 +159,7 @@ test "a view whose text is centered keeps its natural height" {
 // Returns how tall a view that prefers 200 is in a window of 100. It holds a picture, a text that
 // may be in a column of its own, and another picture that shrinks.
 fn squeezed_height(view: Style, picture: Style, first: Style, is_nested: Bool) -> Int {
-  var dialog = form()
+  var dialog = labeled_row()
   box = dialog.tree.add_box(dialog.root(), Style {
     ..view,
     height: Sizing { ..scrolls, preferred: 200 },
@@ -190,7 +190,7 @@ test "a view only shrinks if its first text can't move" {
 const centered = Style { align_self: :center }
 
 test "a nested row is aligned by its text that's aligned by baseline, and not by a badge" {
-  var dialog = form()
+  var dialog = labeled_row()
   row = dialog.tree.add_box(dialog.root(), by_baseline)
   _ = dialog.add(row, :label(8, 6), centered)
   _ = dialog.add(row, :label(40, 30))
@@ -200,7 +200,7 @@ test "a nested row is aligned by its text that's aligned by baseline, and not by
 }
 
 test "a picture or a hidden text that's aligned by baseline doesn't outrank a badge" {
-  var dialog = form()
+  var dialog = labeled_row()
   row = dialog.tree.add_box(dialog.root(), by_baseline)
   _ = dialog.add(row, :label(8, 6), centered)
   _ = dialog.add(row, :picture(10, 40))
@@ -210,7 +210,7 @@ test "a picture or a hidden text that's aligned by baseline doesn't outrank a ba
 
 test "a wrapping row's baseline comes from its first line that has text" {
   (width, expected) = each((40, 56), (80, 80))
-  var dialog = form()
+  var dialog = labeled_row()
   style = Style { ..by_baseline, flow: :wrapping_row, width: Sizing { preferred: width } }
   row = dialog.tree.add_box(dialog.root(), style)
   _ = dialog.add(row, :picture(width, 50))
@@ -220,7 +220,7 @@ test "a wrapping row's baseline comes from its first line that has text" {
 }
 
 test "a row that comes to align by baseline finds the text in boxes that it has laid out" {
-  var dialog = form()
+  var dialog = labeled_row()
   dialog.tree.set_style(dialog.root(), Style { flow: :row })
   column = dialog.tree.add_box(dialog.root(), Style {})
   _ = add_article(edit dialog, column, view_up_to(150), 100)
@@ -235,7 +235,7 @@ fn empty_list(height: Int) -> Style {
 }
 
 test "a label beside a framed list is at the top, and stays there when an item arrives" {
-  var dialog = form(), frame = dialog.root()
+  var dialog = labeled_row(), frame = dialog.root()
   for _ in 0..each(1, 2) { frame = dialog.tree.add_box(frame, Style {}) }
   list = dialog.tree.add_box(frame, empty_list(150))
 
@@ -248,7 +248,7 @@ test "a label beside a framed list is at the top, and stays there when an item a
 }
 
 test "a column is only a frame while its view is shown" {
-  var dialog = form()
+  var dialog = labeled_row()
   column = dialog.tree.add_box(dialog.root(), Style {})
   _ = dialog.add(column, :picture(40, 30))
   list = dialog.tree.add_box(column, empty_list(20))
@@ -264,7 +264,7 @@ test "a column is only a frame while its view is shown" {
 }
 
 test "a frame follows the window while it has no text, and keeps its natural height with some" {
-  var dialog = form()
+  var dialog = labeled_row()
   frame = dialog.tree.add_box(dialog.root(), Style {})
   list = dialog.tree.add_box(frame, Style { ..empty_list(150), shrink: 1 })
   expect rect(dialog.layout(200, 100), 2) == (40, 0, 40, 100)
@@ -277,7 +277,7 @@ test "a frame follows the window while it has no text, and keeps its natural hei
 const up_to_50 = Sizing { max: 50 }
 
 test "a label doesn't follow text that's below a frame" {
-  var dialog = form()
+  var dialog = labeled_row()
   height = each(up_to_50, Sizing { preferred: 50 })
   frame = dialog.tree.add_box(dialog.root(), Style { height })
   _ = add_article(edit dialog, frame, shrinking_view, 1000)
@@ -289,7 +289,7 @@ test "a label doesn't follow text that's below a frame" {
 }
 
 test "a baseline on a frame's bottom edge counts, until a change takes it below" {
-  var dialog = form()
+  var dialog = labeled_row()
   frame = dialog.tree.add_box(dialog.root(), Style { height: up_to_50 })
   picture = add_article(edit dialog, frame, shrinking_view, 38)
   on_edge = dialog.layout(200, none)
@@ -301,7 +301,7 @@ test "a baseline on a frame's bottom edge counts, until a change takes it below"
 }
 
 test "a column passes over a frame whose text is below it" {
-  var dialog = form()
+  var dialog = labeled_row()
   column = dialog.tree.add_box(dialog.root(), Style {})
   frame = dialog.tree.add_box(column, Style { height: up_to_50 })
   _ = add_article(edit dialog, frame, shrinking_view, 1000)
@@ -314,7 +314,7 @@ test "a column passes over a frame whose text is below it" {
 
 test "a frame doesn't look for a later text, or ask whether its view covers the first" {
   (picture_height, label_y) = each((1000, 0), (38, 38))
-  var dialog = form()
+  var dialog = labeled_row()
   frame = dialog.tree.add_box(dialog.root(), Style { height: up_to_50 })
   _ = add_article(edit dialog, frame, shrinking_view, picture_height)
   _ = dialog.layout(200, none)
@@ -325,7 +325,7 @@ test "a frame doesn't look for a later text, or ask whether its view covers the 
 }
 
 test "a box whose text is below it has none just while it's a frame" {
-  var dialog = form()
+  var dialog = labeled_row()
   column = dialog.tree.add_box(dialog.root(), Style {})
   _ = dialog.add(column, :label(16, 30))
   inner = dialog.tree.add_box(dialog.tree.add_box(column, Style {}), Style {})
