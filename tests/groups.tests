@@ -1,10 +1,11 @@
 // Boxes that share one width.
 
 import ../flex { Layout }
+import ../src/content { Height }
 import ../src/line { Extent }
 import ../src/node { BoxId }
 import ../src/style { Edges, Sizing, Style }
-import ./dialog { Asked, Dialog, by_baseline, content_rects, text }
+import ./dialog { Asked, Dialog, by_baseline, content_rects, rect, text }
 
 const label = Style { width_group: 1, shrink: 1 }
 const form_row = Style { ..by_baseline, gap: 8 }
@@ -145,6 +146,22 @@ test "a box's maximum narrows the groups inside it, unless it clips" {
   expect dialog.layout(300, none).boxes[1].overflow.right == 28
 }
 
+test "a box's preferred width doesn't narrow the groups inside it, as its maximum does" {
+  var dialog = Dialog(Style { flow: :row })
+  sidebar = dialog.tree.add_box(dialog.root(), Style { width: Sizing { preferred: 120 } })
+  _ = add_form(edit dialog, sidebar)
+  _ = dialog.add(dialog.root(), text(30), Style { grow: 1, shrink: 1 })
+
+  wide = dialog.layout(170, none)
+  expect rect(wide, 1).2 == 158 and widths(wide)[..6] == [90, 60, 90, 60, 90, 60]
+  expect content_rects(wide)[6] == (158, 0, 12, 480)
+
+  dialog.tree.set_style(sidebar, Style { width: Sizing { preferred: 120, max: 120 } })
+  held = dialog.layout(170, none)
+  expect rect(held, 1).2 == 120 and widths(held)[..6] == [52, 60, 52, 60, 52, 60]
+  expect content_rects(held)[6] == (120, 0, 50, 96)
+}
+
 test "a limit that's already passed may be passed by that much and no more" {
   (most, window): (Int?, Int) = each((50, 300), (none, 50))
   var dialog = Dialog(Style { width: Sizing { max: most } })
@@ -255,6 +272,23 @@ test "a member that's added or changed while it's hidden is asked for its widths
   dialog.change(form.labels[1], 2, text(7))
   expect_lined_up(dialog.layout(300, none), 70, 222)
   expect dialog.asked == Asked { widths: [2], heights: [0, 1, 4, 5] }
+}
+
+test "a hidden member's bad answer only fails a layout while its group has a member that's shown" {
+  var (dialog, form) = new_form()
+  _ = dialog.layout(300, none)
+  dialog.hide(form.rows[1])
+  dialog.change(form.labels[1], 2, :odd(Extent { min: -1, natural: 90 }, Height { height: 16 }))
+  expect dialog.layout(300, none) fails :bad_measurement(2)
+
+  dialog.hide(form.rows[0])
+  dialog.hide(form.rows[2])
+  expect dialog.layout(300, none).boxes.map(box => box.box) == [dialog.root()]
+  expect dialog.asked == Asked {}
+
+  dialog.change(form.labels[1], 2, text(7))
+  dialog.show(form.rows[0])
+  expect content_rects(dialog.layout(300, none)) == [(0, 0, 70, 16), (78, 0, 222, 16)]
 }
 
 test "a group isn't measured until one of its members is shown" {

@@ -1,6 +1,6 @@
 import ../src/place { Overflow, Rect }
 import ../src/style { Edges, Sizing, Style }
-import ./dialog { Dialog, content_rects }
+import ./dialog { Dialog, baselines, content_rects, rect, text }
 
 // An icon beside a message, with two buttons at the bottom right.
 fn message_box() -> Dialog {
@@ -35,6 +35,16 @@ test "a window that's too small is overflowed, and nothing is squeezed" {
   layout = dialog.layout(60, 0)
   expect layout.overflow == Overflow { right: 10, bottom: 66 }
   expect layout.boxes == dialog.layout(70, 66).boxes
+}
+
+test "a root with a maximum stays at the top left, and content stays at the top of its box" {
+  var dialog = Dialog(Style { width: Sizing { max: 100 }, height: Sizing { max: 60 } })
+  _ = dialog.add(dialog.root(), text(4), Style { grow: 1 })
+
+  layout = dialog.layout(300, 200)
+  expect rect(layout, 0) == (0, 0, 100, 60) and rect(layout, 1) == (0, 0, 100, 60)
+  expect layout.overflow == Overflow {} and layout.boxes.all(box => box.overflow == Overflow {})
+  expect baselines(layout) == [12]
 }
 
 test "a box that clips reports what doesn't fit, and its parent doesn't overflow" {

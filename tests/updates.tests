@@ -1,7 +1,7 @@
 import ../src/content { Height }
 import ../src/node { BoxId }
 import ../src/style { Edges, Style }
-import ./dialog { Asked, Dialog, content_rects }
+import ./dialog { Asked, Dialog, content_rects, text }
 
 // Two rows that have been laid out, each with a label and then text that takes the rest.
 fn two_rows() -> (Dialog, List<BoxId>) {
@@ -27,6 +27,23 @@ test "a new window width only asks for the heights of content that gets a new wi
   var (dialog, _) = two_rows()
   _ = dialog.layout(90, none)
   expect dialog.asked == Asked { heights: [1, 3] }
+}
+
+test "content remembers its height at one width, so going back to an earlier one asks again" {
+  var dialog = Dialog(Style {})
+  _ = dialog.add(dialog.root(), text(9))
+  steps: List<(Int, Asked)> = [
+    (100, Asked { widths: [0], heights: [0] }),
+    (100, Asked {}),
+    (50, Asked { heights: [0] }),
+    (100, Asked { heights: [0] }),
+  ]
+
+  for (width, asked) in steps {
+    layout = dialog.layout(width, none)
+    expect dialog.asked == asked
+    expect content_rects(layout) == [(0, 0, width, if width == 50 { 32 } else { 16 })]
+  }
 }
 
 test "a change moves the boxes below it without measuring them" {

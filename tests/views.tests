@@ -4,7 +4,7 @@
 import ../src/node { BoxId }
 import ../src/place { Overflow }
 import ../src/style { Edges, Sizing, Style }
-import ./dialog { Asked, Dialog, Widget, baselines, by_baseline, rect }
+import ./dialog { Asked, Dialog, Widget, baselines, by_baseline, rect, text }
 
 const one_line: Widget = :label(16, 12)
 
@@ -133,6 +133,18 @@ test "a list stops at its minimum or its baseline, whichever leaves it taller" {
 
   layout = dialog.layout(200, 0)
   expect rect(layout, 2) == (40, 0, 40, expected) and layout.min_height == expected
+}
+
+test "a list may stop with its baseline in its bottom padding" {
+  var dialog = labeled_row(text(4))
+  list =
+    dialog.tree.add_box(dialog.root(), Style { height: scrolls, padding: Edges { bottom: 12 } })
+  for _ in 0..3 { _ = dialog.add(list, text(4)) }
+
+  layout = dialog.layout(200, 16)
+  expect rect(layout, 2) == (40, 0, 40, 16)
+  expect layout.boxes[2].inner.height == 4 and layout.boxes[2].overflow.bottom == 44
+  expect baselines(layout)[..2] == [12, 12] and layout.overflow == Overflow {}
 }
 
 test "content that clips shrinks too, whatever its style says of children" {

@@ -52,3 +52,27 @@ test "a natural width that's below the minimum counts as the minimum" {
 
   expect layout.boxes.map(box => box.rect.width) == [100, 50, 50]
 }
+
+// Returns the widths of a row of spacers that grow alike.
+fn spacer_widths(sizings: [Sizing], window: Int?) -> List<Int> {
+  var dialog = Dialog(Style { flow: :row })
+  for width in sizings {
+    _ = dialog.tree.add_box(dialog.root(), Style { width, grow: 1 })
+  }
+
+  dialog.layout(window, none).boxes[1..].map(box => box.rect.width)
+}
+
+test "boxes that prefer no width are only equal once the row has room for that" {
+  sizings = [Sizing { min: 20, preferred: 0 }, Sizing { min: 70, preferred: 0 }]
+  expect spacer_widths(sizings, none) == [20, 70]
+  expect spacer_widths(sizings, 100) == [30, 70]
+  expect spacer_widths(sizings, 140) == [70, 70]
+  expect spacer_widths(sizings, 141) == [71, 70]
+}
+
+test "a box may lose a pixel as its window gains one" {
+  sizings = List.filled(3, Sizing {})
+  expect spacer_widths(sizings, 100) == [33, 34, 33]
+  expect spacer_widths(sizings, 101) == [34, 33, 34]
+}

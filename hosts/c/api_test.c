@@ -142,11 +142,55 @@ static void a_box_is_hidden_and_shown_again(void) {
   flex_drop_Tree(&tree);
 }
 
+// The same words, on lines that are 16 tall.
+static flex_Height measure_tall_lines(void *context, uint64_t widget, int64_t width) {
+  int64_t lines = measure_height(context, widget, width).height / 10;
+  return (flex_Height){.height = 16 * lines, .baseline = {true, 12}};
+}
+
+static void a_layout_outlives_its_tree(void) {
+  flex_Tree tree;
+  flex_Tree_new(&tree);
+  flex_BoxId root = flex_Tree_root(&tree);
+  added(flex_Tree_add_content(&tree, &root, 0, &(flex_Style){0}));
+
+  Widgets widgets = {.words = {4}};
+  flex_IntOrNone no_window = {0};
+  flex_LayoutOrLayoutProblem result =
+      flex_Tree_layout(&tree, no_window, no_window, measure_widths, &widgets, measure_tall_lines, &widgets);
+  flex_drop_Tree(&tree);
+  EXPECT(result.kind == flex_LayoutOrLayoutProblem_ok);
+  EXPECT(result.ok.boxes.size == 2 && is_at(result.ok.boxes.data[1], 0, 0, 40, 16));
+  flex_drop_Layout(&result.ok);
+}
+
+// A call that stops frees everything on its heap, so these two tests don't drop their trees.
+static void null_callbacks_stop_only_the_call(void) {
+  flex_Heap heap = {0};
+  flex_Tree tree;
+  flex_IntOrNone no_window = {0};
+  EXPECT(flex_TRY(&heap, flex_Tree_new(&tree)) == flex_RETURNED);
+  EXPECT(flex_TRY(&heap, flex_Tree_layout(&tree, no_window, no_window, NULL, NULL, NULL, NULL)) == flex_PANICKED);
+  a_layout_outlives_its_tree();
+}
+
+static void a_bad_enum_stops_only_the_call(void) {
+  flex_Heap heap = {0};
+  flex_Tree tree;
+  EXPECT(flex_TRY(&heap, flex_Tree_new(&tree)) == flex_RETURNED);
+  flex_BoxId root = flex_Tree_root(&tree);
+  flex_Style style = {.flow = 7};
+  EXPECT(flex_TRY(&heap, flex_Tree_set_style(&tree, &root, &style)) == flex_PANICKED);
+  a_layout_outlives_its_tree();
+}
+
 int main(void) {
   a_row_is_filled_or_overflows();
   only_changed_content_is_measured_again();
   mistakes_are_refused_and_the_tree_survives();
   members_share_a_width();
   a_box_is_hidden_and_shown_again();
+  null_callbacks_stop_only_the_call();
+  a_bad_enum_stops_only_the_call();
   puts("api_test passed");
 }
