@@ -50,7 +50,8 @@ test "random dialogs with width groups keep the rules" (seed: u64) {
   }
 }
 
-// A group may then be wider than any style can say, so its members can't be pinned for `check`.
+// A group may then be wider than any style can say, so its members can't be pinned for
+// `check_box`.
 test "members share a width with the largest numbers" (seed: u64) {
   var rng = random.new(seed)
   for _ in 0..5 {
@@ -67,7 +68,8 @@ fn check_dialog(sketch: Sketch, width: Int?, height: Int?) {
   var dialog = sketch.build()
   layout = dialog.layout(width, height)
   group_widths = check_members(sketch, layout.boxes)
-  expect check(sketch.pinned(group_widths), layout.boxes) == layout.boxes.size
+  expect box_count(sketch) == layout.boxes.size
+  check_box(LaidOut { sketch: sketch.pinned(group_widths), boxes: layout.boxes })
   check_window(layout, width, height)
 }
 
@@ -95,75 +97,142 @@ fn check_window(layout: Layout, width: Int?, height: Int?) {
   expect layout.overflow.bottom == 0 or root.height == layout.min_height
 }
 
-// Checks the box that `boxes` starts with and all that's inside it, and returns how many that is.
-fn check(sketch: Sketch, boxes: [Placed]) -> Int {
-  box = boxes[0]
-  check_size(sketch.style.width, box.rect.width, box.inner.width, box.overflow.right)
-  check_size(sketch.style.height, box.rect.height, box.inner.height, box.overflow.bottom)
+// A box, with the places of it and all that's inside it, in drawing order.
+data LaidOut { sketch: Sketch, boxes: List<Placed> }
 
-  room = Rect {
-    ..box.inner,
-    width: box.inner.width + box.overflow.right,
-    height: box.inner.height + box.overflow.bottom,
+fn LaidOut.rect(self) -> Rect { @boxes[0].rect }
+
+// Returns where its contents are laid out, which is its inside and its overflow.
+fn LaidOut.room(self) -> Rect {
+  Placed { inner, overflow, .. } = @boxes[0]
+  Rect { ..inner, width: inner.width + overflow.right, height: inner.height + overflow.bottom }
+}
+
+fn LaidOut.children(self) -> List<LaidOut> {
+  var children = List<LaidOut>(), start = 1
+  for sketch in @sketch.children {
+    end = start + box_count(sketch)
+    children.push(LaidOut { sketch, boxes: @boxes[start..end] })
+    start = end
   }
 
-  // How far the contents reach, to the right and below.
-  var reach = (room.x, room.y)
-  if sketch.widget is some(widget) {
-    reach = (room.x + widget.widths().min, room.y + widget.height_at(room.width).height)
-  }
+  children
+}
 
-  var count = 1, children = List<Rect>(), baselines = List<Int>(), tops = List<Int>()
-  for child in sketch.children {
-    rect = boxes[count].rect
+fn LaidOut.first_text(self) -> Int? { first_text(@sketch, @boxes) }
+
+fn LaidOut.natural_height(self) -> Int { at_natural_height(@sketch, @rect().width)[0].rect.height }
+
+// Checks every rule on a box and all that's inside it.
+fn check_box(box: LaidOut) {
+  children = box.children()
+  check_limits(box)
+  check_children_are_apart(box, children)
+  check_overflow(box, children)
+  check_row_is_filled(box, children)
+  check_lines_are_whole(box, children)
+
+  aligned = children.filter(child => is_by_baseline(child.sketch, box.sketch))
+  check_text_is_level(box, aligned)
+  for child in aligned { check_view_or_frame(box, child) }
+
+  for child in children { check_box(child) }
+}
+
+fn check_limits(box: LaidOut) {
+  Placed { rect, inner, overflow, .. } = box.boxes[0]
+  check_size(box.sketch.style.width, rect.width, inner.width, overflow.right)
+  check_size(box.sketch.style.height, rect.height, inner.height, overflow.bottom)
+}
+
+fn check_size(sizing: Sizing, outer: Int, inner: Int, overflow: Int) {
+  expect outer >= sizing.min and inner >= 0 and overflow >= 0
+  expect overflow == 0 or sizing.clips
+  if sizing.clips and sizing.max is some(most) {
+    expect outer <= max(most, max(sizing.min, outer - inner))
+  }
+}
+
+// No child starts in the padding, or overlaps another. `check_overflow` covers where they end.
+fn check_children_are_apart(box: LaidOut, children: [LaidOut]) {
+  room = box.room()
+  rects = children.map(child => child.rect())
+  for i, rect in rects {
     expect room.x <= rect.x and room.y <= rect.y
-    expect children.all(earlier => right(earlier) <= rect.x or bottom(earlier) <= rect.y)
-    children.push(rect)
-    reach = (max(reach.0, right(rect)), max(reach.1, bottom(rect)))
+    expect rects[..i].all(earlier => right(earlier) <= rect.x or bottom(earlier) <= rect.y)
+  }
+}
 
-    // A wrapping row that's a view squashes nothing.
-    if sketch.style.flow is :wrapping_row and sketch.style.height.clips {
-      expect rect.height >= at_natural_height(child, rect.width)[0].rect.height
-    }
-
-    inside = boxes[count..count + check(child, boxes[count..])]
-    if is_by_baseline(child, sketch) {
-      text = first_text(child, inside)
-      if text is none and child.is_view_or_frame() {
-        expect sketch.style.flow is not :row or rect.y == room.y
-      } else {
-        baselines.push(text else bottom(rect))
-        tops.push(rect.y)
-      }
-
-      if text is some(baseline) and child.is_view_or_frame() {
-        // Nothing lines up with text that's below a view or a frame.
-        expect sketch.style.flow is :column or baseline <= bottom(rect)
-
-        // A view only loses height that its row has no room for, and a frame loses none.
-        natural = at_natural_height(child, rect.width)[0].rect.height
-        expect sketch.style.flow is not :row or rect.height == min(natural, bottom(room) - rect.y)
-        expect sketch.style.flow is :column or child.style.height.clips or rect.height == natural
-      }
-    }
-
-    count += inside.size
+// The overflow is neither more nor less than what doesn't fit.
+fn check_overflow(box: LaidOut, children: [LaidOut]) {
+  var contents = children.map(child => child.rect())
+  if box.sketch.widget is some(widget) {
+    room = box.room()
+    contents.push(Rect {
+      ..room,
+      width: widget.widths().min,
+      height: widget.height_at(room.width).height,
+    })
   }
 
-  // The overflow is neither more nor less than what doesn't fit.
-  expect box.overflow.right == max(reach.0 - right(box.inner), 0)
-  expect box.overflow.bottom == max(reach.1 - bottom(box.inner), 0)
-  expect sketch.style.flow is not :row or baselines.all(baseline => baseline == baselines[0])
+  Placed { inner, overflow, .. } = box.boxes[0]
+  expect overflow.right == max((contents.map(right).max() else inner.x) - right(inner), 0)
+  expect overflow.bottom == max((contents.map(bottom).max() else inner.y) - bottom(inner), 0)
+}
 
-  // Only a box that's on the baseline lowers the others.
-  expect sketch.style.flow is not :row or tops.is_empty() or tops.has(room.y)
+// One child that can grow without limit is enough to fill a row.
+fn check_row_is_filled(box: LaidOut, children: [LaidOut]) {
+  style = box.sketch.style
+  can_fill =
+    box.sketch.children.any(child => child.style.grow > 0 and child.style.width.max is none)
+  if style.flow is :row and can_fill {
+    gaps = (children.size - 1) * style.gap
+    expect children.sum(child => child.rect().width) + gaps == box.room().width
+  }
+}
 
-  can_fill = sketch.children.any(child => child.style.grow > 0 and child.style.width.max is none)
-  if sketch.style.flow is :row and can_fill {
-    expect children.sum(rect => rect.width) + (children.size - 1) * sketch.style.gap == room.width
+// A wrapping row that's a view squashes nothing.
+fn check_lines_are_whole(box: LaidOut, children: [LaidOut]) {
+  if box.sketch.style.flow is :wrapping_row and box.sketch.style.height.clips {
+    for child in children { expect child.rect().height >= child.natural_height() }
+  }
+}
+
+// The children of a row that are on its baseline are level, and only they lower each other.
+fn check_text_is_level(box: LaidOut, aligned: [LaidOut]) {
+  if box.sketch.style.flow is not :row { return }
+
+  var baselines = List<Int>(), tops = List<Int>()
+  for child in aligned {
+    text = child.first_text()
+    if text is none and child.sketch.is_view_or_frame() { continue }
+    baselines.push(text else bottom(child.rect()))
+    tops.push(child.rect().y)
   }
 
-  count
+  expect baselines.all(baseline => baseline == baselines[0])
+  expect tops.is_empty() or tops.has(box.room().y)
+}
+
+// Checks a child that's aligned by baseline, if it's a view or a frame.
+fn check_view_or_frame(box: LaidOut, child: LaidOut) {
+  flow = box.sketch.style.flow
+  if flow is :column or not child.sketch.is_view_or_frame() { return }
+
+  rect = child.rect()
+  baseline = child.first_text() else {
+    // With no text, it goes to the start.
+    expect flow is :wrapping_row or rect.y == box.room().y
+    return
+  }
+
+  // Nothing lines up with text that's below it.
+  expect baseline <= bottom(rect)
+
+  // A view only loses height that its row has no room for, and a frame loses none.
+  natural = child.natural_height()
+  expect flow is :wrapping_row or rect.height == min(natural, bottom(box.room()) - rect.y)
+  expect child.sketch.style.height.clips or rect.height == natural
 }
 
 // Returns the y of the text that the box at the start of `boxes` is aligned by, if it has any.
@@ -176,7 +245,7 @@ fn first_text(sketch: Sketch, boxes: [Placed]) -> Int? {
   text_inside(sketch, boxes)
 }
 
-// The same, even if the box hides that text.
+// The same, even if the box cuts that text off.
 fn text_inside(sketch: Sketch, boxes: [Placed]) -> Int? {
   if sketch.widget is not none { return boxes[0].baseline }
 
@@ -233,14 +302,6 @@ fn at_natural_height(sketch: Sketch, width: Int) -> List<Placed> {
   boxes = dialog.layout(0, none).boxes
   expect boxes[1].rect.width == width
   copy boxes[1..]
-}
-
-fn check_size(sizing: Sizing, outer: Int, inner: Int, overflow: Int) {
-  expect outer >= sizing.min and inner >= 0 and overflow >= 0
-  expect overflow == 0 or sizing.clips
-  if sizing.clips and sizing.max is some(most) {
-    expect outer <= max(most, max(sizing.min, outer - inner))
-  }
 }
 
 fn right(rect: Rect) -> Int { rect.x + rect.width }
