@@ -6,299 +6,387 @@
 
 enum { COUNT = 200000 };
 
-// All the content is text of this many pixels in one line, with lines of `line_height`.
+// ---- What the tests share ----
+
+// All of a dialog's content is the same text, which is `length` pixels long if it doesn't wrap.
 typedef struct {
   int64_t length, line_height;
-  long times_asked;
 } Text;
+
+static const Text word = {.length = 10, .line_height = 12};
+static const Text sentence = {.length = 200, .line_height = 12};
+
+typedef struct {
+  flex_Tree tree;
+  flex_BoxId root;
+  Text text;
+  // The latest layout, how many measurements it asked for, and how long it took.
+  flex_Layout layout;
+  long times_asked;
+  double seconds;
+} Dialog;
+
+static Dialog *new_dialog(Text text) {
+  Dialog *dialog = calloc(1, sizeof *dialog);
+  EXPECT(dialog);
+  flex_Tree_new(&dialog->tree);
+  dialog->root = flex_Tree_root(&dialog->tree);
+  dialog->text = text;
+  return dialog;
+}
+
+static void drop_layout(Dialog *dialog) {
+  if (dialog->layout.boxes.size > 0) flex_drop_Layout(&dialog->layout);
+}
+
+static void drop_dialog(Dialog *dialog) {
+  drop_layout(dialog);
+  flex_drop_Tree(&dialog->tree);
+  free(dialog);
+}
+
+static flex_BoxId add_box(Dialog *dialog, flex_BoxId parent, flex_Style style) {
+  return added(flex_Tree_add_box(&dialog->tree, &parent, &style));
+}
+
+static flex_BoxId add_text(Dialog *dialog, flex_BoxId parent, flex_Style style) {
+  return added(flex_Tree_add_content(&dialog->tree, &parent, 0, &style));
+}
 
 static flex_Extent measure_widths(void *context, uint64_t widget) {
   (void)widget;
-  Text *text = context;
-  text->times_asked++;
-  return (flex_Extent){.min = 10, .natural = text->length};
+  Dialog *dialog = context;
+  dialog->times_asked++;
+  return (flex_Extent){.min = 10, .natural = dialog->text.length};
 }
 
 static flex_Height measure_height(void *context, uint64_t widget, int64_t width) {
   (void)widget;
-  Text *text = context;
-  text->times_asked++;
-  int64_t lines = (text->length + width - 1) / width;
-  return (flex_Height){.height = lines * text->line_height, .baseline = {true, text->line_height}};
+  Dialog *dialog = context;
+  dialog->times_asked++;
+  Text text = dialog->text;
+  int64_t lines = (text.length + width - 1) / width;
+  return (flex_Height){.height = lines * text.line_height, .baseline = {true, text.line_height}};
 }
 
-static flex_Layout timed_layout(const char *name, flex_Tree *tree, Text *text, int64_t width) {
-  text->times_asked = 0;
+static void timed_layout(Dialog *dialog, const char *name, int64_t width) {
+  drop_layout(dialog);
+  dialog->times_asked = 0;
   clock_t start = clock();
-  flex_LayoutOrLayoutProblem result = flex_Tree_layout(
-      tree, (flex_IntOrNone){true, width}, (flex_IntOrNone){0}, measure_widths, text, measure_height, text);
+  flex_LayoutOrLayoutProblem result =
+      flex_Tree_layout(&dialog->tree, (flex_IntOrNone){true, width}, (flex_IntOrNone){0},
+                       measure_widths, dialog, measure_height, dialog);
+  dialog->seconds = (double)(clock() - start) / CLOCKS_PER_SEC;
   EXPECT(result.kind == flex_LayoutOrLayoutProblem_ok);
-  printf("%-22s %7zu boxes, %7ld measurements, %7.2f ms\n", name, result.ok.boxes.size, text->times_asked,
-         1000.0 * (double)(clock() - start) / CLOCKS_PER_SEC);
-  return result.ok;
+  dialog->layout = result.ok;
+  printf("%-22s %7zu boxes, %7ld measurements, %7.2f ms\n", name, result.ok.boxes.size,
+         dialog->times_asked, 1000 * dialog->seconds);
 }
 
-static void a_long_form(int rows) {
-  flex_Tree tree;
-  flex_Tree_new(&tree);
-  flex_BoxId root = flex_Tree_root(&tree), last = {0};
+// These return a box of the latest layout, counting from its first or back from its last.
+static flex_Placed box_at(Dialog *dialog, size_t index) { return dialog->layout.boxes.data[index]; }
+static flex_Placed from_end(Dialog *dialog, size_t index) {
+  return box_at(dialog, dialog->layout.boxes.size - 1 - index);
+}
+
+// ---- Long and wide dialogs ----
+
+// Each row has four texts, and wraps before the last.
+static void wrapping_rows(int rows) {
+  Dialog *dialog = new_dialog((Text){.length = 90, .line_height = 12});
+  flex_Style wrapping = {.flow = flex_Flow_wrapping_row, .gap = 4, .align = flex_Align_baseline};
+  flex_BoxId last = {0};
   for (int i = 0; i < rows; i++) {
-    flex_Style style = {.flow = flex_Flow_wrapping_row, .gap = 4, .align = flex_Align_baseline};
-    flex_BoxId row = added(flex_Tree_add_box(&tree, &root, &style));
-    for (int k = 0; k < 4; k++) last = added(flex_Tree_add_content(&tree, &row, 0, &(flex_Style){.grow = k + 1}));
+    flex_BoxId row = add_box(dialog, dialog->root, wrapping);
+    for (int k = 0; k < 4; k++) last = add_text(dialog, row, (flex_Style){.grow = k + 1});
   }
 
-  Text text = {.length = 90, .line_height = 12};
-  flex_Layout layout = timed_layout("form", &tree, &text, 300);
-  EXPECT(layout.min_height == 24 * rows && text.times_asked == 8 * rows);
-  flex_drop_Layout(&layout);
+  timed_layout(dialog, "rows", 300);
+  EXPECT(dialog->layout.min_height == 24 * rows && dialog->times_asked == 8 * rows);
 
-  EXPECT(flex_Tree_content_changed(&tree, &last).kind == flex_NothingOrProblem_ok);
-  layout = timed_layout("form, after a change", &tree, &text, 300);
-  EXPECT(layout.min_height == 24 * rows && text.times_asked == 2);
-  flex_drop_Layout(&layout);
-  flex_drop_Tree(&tree);
-}
-
-// Each level is a label beside the next level, and all are on one baseline.
-static void a_deep_nest(void) {
-  flex_Tree tree;
-  flex_Tree_new(&tree);
-  flex_BoxId parent = flex_Tree_root(&tree), outermost = {0};
-  flex_Style row = {.flow = flex_Flow_row, .align = flex_Align_baseline, .padding = {.top = 1}};
-  for (int i = 0; i < COUNT; i++) {
-    flex_BoxId inner = added(flex_Tree_add_box(&tree, &parent, &row));
-    if (i == 0) outermost = inner;
-    else added(flex_Tree_add_content(&tree, &parent, 0, &(flex_Style){0}));
-    parent = inner;
-  }
-  added(flex_Tree_add_content(&tree, &parent, 0, &(flex_Style){0}));
-
-  Text text = {.length = 10, .line_height = 12};
-  flex_Layout layout = timed_layout("deep nest", &tree, &text, 100);
-  EXPECT(layout.overflow.right == 10 * COUNT - 100);
-  for (size_t i = 0; i < layout.boxes.size; i++) {
-    flex_Placed box = layout.boxes.data[i];
-    EXPECT(!box.widget.is_some || box.baseline.value == COUNT + 12);
-  }
-
-  flex_drop_Layout(&layout);
-  EXPECT(flex_Tree_remove(&tree, &outermost).kind == flex_NothingOrProblem_ok);
-  flex_drop_Tree(&tree);
-}
-
-// Each view is the only child of the one before, and the last holds a text. If a row doesn't align
-// them by baseline, each is also stretched past its natural height.
-static void nested_views(bool is_by_baseline) {
-  flex_Tree tree;
-  flex_Tree_new(&tree);
-  flex_BoxId root = flex_Tree_root(&tree);
-  flex_Style row = {.flow = flex_Flow_row, .align = is_by_baseline ? flex_Align_baseline : flex_Align_start};
-  flex_BoxId parent = added(flex_Tree_add_box(&tree, &root, &row));
-  added(flex_Tree_add_content(&tree, &parent, 0, &(flex_Style){0}));
-  for (int i = 0; i < COUNT; i++) {
-    flex_Style padded = {.height = {.clips = true}, .padding = {.top = 1}, .shrink = 1};
-    flex_Style growing = {.height = {.clips = true, .min = COUNT + 12 - i}, .grow = 1, .justify = flex_Justify_end};
-    parent = added(flex_Tree_add_box(&tree, &parent, is_by_baseline ? &padded : &growing));
-  }
-  added(flex_Tree_add_content(&tree, &parent, 0, &(flex_Style){0}));
-
-  Text text = {.length = 10, .line_height = 12};
-  flex_Layout layout = timed_layout(is_by_baseline ? "views by baseline" : "growing views", &tree, &text, 100);
-  EXPECT(layout.boxes.data[2].baseline.value == (is_by_baseline ? COUNT + 12 : 12));
-  EXPECT(layout.boxes.data[layout.boxes.size - 1].baseline.value == COUNT + 12);
-  flex_drop_Layout(&layout);
-  flex_drop_Tree(&tree);
-}
-
-typedef enum { PLAIN, SQUEEZING, STRETCHING } Nesting;
-
-// A label is beside frames that are each the only child of the one before. The last holds a view,
-// which has a text and then a tall spacer. Among plain frames it's a row, so its text might move.
-static void nested_frames(Nesting nesting) {
-  flex_Tree tree;
-  flex_Tree_new(&tree);
-  flex_BoxId root = flex_Tree_root(&tree);
-  flex_Style row = {.flow = flex_Flow_row, .align = flex_Align_baseline};
-  flex_BoxId parent = added(flex_Tree_add_box(&tree, &root, &row));
-  added(flex_Tree_add_content(&tree, &parent, 0, &(flex_Style){0}));
-  for (int i = 0; i < COUNT; i++) {
-    const flex_Style frames[] = {
-        [PLAIN] = {.flow = i % 2 ? flex_Flow_row : flex_Flow_column},
-        [SQUEEZING] = {.height.max = {true, 12 + i}, .shrink = 1, .flow = i % 2 ? flex_Flow_row : flex_Flow_column},
-        [STRETCHING] = {.height.min = 2 * COUNT - i, .grow = 1, .justify = flex_Justify_end},
-    };
-    parent = added(flex_Tree_add_box(&tree, &parent, &frames[nesting]));
-  }
-
-  flex_Style view = {.height = {.clips = true, .max = {true, COUNT}}, .shrink = 1};
-  if (nesting == PLAIN) view.flow = flex_Flow_row;
-  parent = added(flex_Tree_add_box(&tree, &parent, &view));
-  added(flex_Tree_add_content(&tree, &parent, 0, &(flex_Style){0}));
-  added(flex_Tree_add_box(&tree, &parent, &(flex_Style){.height.min = 3 * COUNT}));
-
-  Text text = {.length = 10, .line_height = 12};
-  const char *names[] = {"plain frames", "squeezing frames", "stretching frames"};
-  clock_t start = clock();
-  flex_Layout layout = timed_layout(names[nesting], &tree, &text, 100);
-  EXPECT(clock() - start < 10 * CLOCKS_PER_SEC);
-  int64_t baseline = nesting == STRETCHING ? COUNT + 12 : 12;
-  EXPECT(layout.boxes.data[2].baseline.value == baseline);
-  EXPECT(layout.boxes.data[layout.boxes.size - 2].baseline.value == baseline);
-  flex_drop_Layout(&layout);
-  flex_drop_Tree(&tree);
+  EXPECT(flex_Tree_content_changed(&dialog->tree, &last).kind == flex_NothingOrProblem_ok);
+  timed_layout(dialog, "rows, after a change", 300);
+  EXPECT(dialog->layout.min_height == 24 * rows && dialog->times_asked == 2);
+  drop_dialog(dialog);
 }
 
 // One row is as wide as it can be. Another has to fill that width, and half its boxes freeze.
 static void the_largest_numbers(void) {
-  flex_Tree tree;
-  flex_Tree_new(&tree);
-  flex_BoxId root = flex_Tree_root(&tree);
-  flex_Style row = {.flow = flex_Flow_row, .gap = flex_max_number};
-  flex_BoxId wide = added(flex_Tree_add_box(&tree, &root, &row));
-  flex_BoxId filled = added(flex_Tree_add_box(&tree, &root, &(flex_Style){.flow = flex_Flow_row}));
+  Dialog *dialog = new_dialog((Text){.length = flex_max_number, .line_height = flex_max_number});
+  flex_BoxId wide = add_box(dialog, dialog->root, (flex_Style){.flow = flex_Flow_row, .gap = flex_max_number});
+  flex_BoxId filled = add_box(dialog, dialog->root, (flex_Style){.flow = flex_Flow_row});
   for (int i = 0; i < COUNT; i++) {
-    added(flex_Tree_add_content(&tree, &wide, 0, &(flex_Style){0}));
-    flex_Style style = {.grow = flex_max_number - i, .width = {.max = {i % 2, (int64_t)i * 10000}}};
-    added(flex_Tree_add_box(&tree, &filled, &style));
+    add_text(dialog, wide, (flex_Style){0});
+    add_box(dialog, filled, (flex_Style){.grow = flex_max_number - i, .width.max = {i % 2, (int64_t)i * 10000}});
   }
 
-  Text text = {.length = flex_max_number, .line_height = flex_max_number};
-  flex_Layout layout = timed_layout("largest numbers", &tree, &text, flex_max_number);
+  timed_layout(dialog, "largest numbers", flex_max_number);
   int64_t x = 0;
-  for (size_t i = layout.boxes.size - COUNT; i < layout.boxes.size; i++) {
-    EXPECT(layout.boxes.data[i].rect.x == x);
-    x += layout.boxes.data[i].rect.width;
+  for (int i = COUNT - 1; i >= 0; i--) {
+    EXPECT(from_end(dialog, i).rect.x == x);
+    x += from_end(dialog, i).rect.width;
   }
 
-  EXPECT(x == (int64_t)flex_max_number * (2 * COUNT - 1) && x == layout.min_width);
-  flex_drop_Layout(&layout);
-  flex_drop_Tree(&tree);
+  EXPECT(x == (int64_t)flex_max_number * (2 * COUNT - 1) && x == dialog->layout.min_width);
+  drop_dialog(dialog);
 }
 
 // A wrapping view has two tiles on each line. They're as tall as can be, and it has no height.
 static void a_tall_gallery(void) {
-  flex_Tree tree;
-  flex_Tree_new(&tree);
-  flex_BoxId root = flex_Tree_root(&tree);
+  Dialog *dialog = new_dialog(word);
   flex_Style view = {.flow = flex_Flow_wrapping_row, .height = {.clips = true, .max = {true, 0}}};
-  flex_BoxId gallery = added(flex_Tree_add_box(&tree, &root, &view));
+  flex_BoxId gallery = add_box(dialog, dialog->root, view);
   flex_Style tile = {.width.preferred = {true, 50}, .height.preferred = {true, flex_max_number}};
-  for (int i = 0; i < COUNT; i++) added(flex_Tree_add_box(&tree, &gallery, &tile));
+  for (int i = 0; i < COUNT; i++) add_box(dialog, gallery, tile);
 
-  flex_Layout layout = timed_layout("tall gallery", &tree, &(Text){0}, 100);
-  EXPECT(layout.boxes.data[1].overflow.bottom == (int64_t)flex_max_number * (COUNT / 2));
-  for (int i = 0; i < COUNT; i++) EXPECT(layout.boxes.data[2 + i].rect.height == flex_max_number);
-  flex_drop_Layout(&layout);
-  flex_drop_Tree(&tree);
+  timed_layout(dialog, "tall gallery", 100);
+  EXPECT(box_at(dialog, 1).overflow.bottom == (int64_t)flex_max_number * (COUNT / 2));
+  for (int i = 0; i < COUNT; i++) EXPECT(box_at(dialog, 2 + i).rect.height == flex_max_number);
+  drop_dialog(dialog);
 }
 
-// Each row has three cells. The columns are three groups, or else each cell is a group by itself.
-static void a_table(int rows, bool shares_columns, int64_t length) {
-  flex_Tree tree;
-  flex_Tree_new(&tree);
-  flex_BoxId root = flex_Tree_root(&tree);
-  for (int i = 0; i < rows; i++) {
-    flex_BoxId row = added(flex_Tree_add_box(&tree, &root, &(flex_Style){.flow = flex_Flow_row}));
-    for (int k = 1; k <= 3; k++) {
-      flex_Style cell = {.shrink = 1, .width_group = shares_columns ? k : 3 * i + k};
-      added(flex_Tree_add_content(&tree, &row, 0, &cell));
-    }
+// ---- Deep nests beside a label ----
+
+// Each level is a label beside the next level, and all are on one baseline.
+static void nested_rows(void) {
+  Dialog *dialog = new_dialog(word);
+  flex_Style row = {.flow = flex_Flow_row, .align = flex_Align_baseline, .padding.top = 1};
+  flex_BoxId outermost = add_box(dialog, dialog->root, row), parent = outermost;
+  for (int i = 1; i < COUNT; i++) {
+    flex_BoxId inner = add_box(dialog, parent, row);
+    add_text(dialog, parent, (flex_Style){0});
+    parent = inner;
+  }
+  add_text(dialog, parent, (flex_Style){0});
+
+  timed_layout(dialog, "nested rows", 100);
+  EXPECT(dialog->layout.overflow.right == 10 * COUNT - 100);
+  for (size_t i = 0; i < dialog->layout.boxes.size; i++) {
+    flex_Placed box = box_at(dialog, i);
+    EXPECT(!box.widget.is_some || box.baseline.value == COUNT + 12);
   }
 
-  Text text = {.length = length, .line_height = 1};
-  const int64_t columns[][3] = {{length / 2, 10, 10}, {length, length, length}};
-  for (int pass = 0; pass < 2; pass++) {
-    const int64_t *widths = columns[pass];
-    const char *names[][2] = {{"many groups, narrowed", "many groups"}, {"table, narrowed", "table"}};
-    clock_t start = clock();
-    flex_Layout layout = timed_layout(names[shares_columns][pass], &tree, &text, widths[0] + widths[1] + widths[2]);
-    EXPECT(rows > 10000 || clock() - start < CLOCKS_PER_SEC);
-    EXPECT(text.times_asked == (pass == 0 ? 6 : 3) * rows && layout.min_width == 30);
-    for (int i = 0; i < rows; i++) {
-      for (int k = 0; k < 3; k++) EXPECT(layout.boxes.data[2 + 4 * i + k].rect.width == widths[k]);
-    }
-    flex_drop_Layout(&layout);
+  EXPECT(flex_Tree_remove(&dialog->tree, &outermost).kind == flex_NothingOrProblem_ok);
+  drop_dialog(dialog);
+}
+
+// Adds a row that starts with a label, and returns the row.
+static flex_BoxId add_labeled_row(Dialog *dialog, flex_Align align) {
+  flex_BoxId row = add_box(dialog, dialog->root, (flex_Style){.flow = flex_Flow_row, .align = align});
+  add_text(dialog, row, (flex_Style){0});
+  return row;
+}
+
+static int64_t label_baseline(Dialog *dialog) { return box_at(dialog, 2).baseline.value; }
+
+// Each view is the only child of the one before, and the last holds a text.
+static void views_by_baseline(void) {
+  Dialog *dialog = new_dialog(word);
+  flex_BoxId parent = add_labeled_row(dialog, flex_Align_baseline);
+  flex_Style view = {.height.clips = true, .padding.top = 1, .shrink = 1};
+  for (int i = 0; i < COUNT; i++) parent = add_box(dialog, parent, view);
+  add_text(dialog, parent, (flex_Style){0});
+
+  timed_layout(dialog, "views by baseline", 100);
+  EXPECT(label_baseline(dialog) == COUNT + 12 && from_end(dialog, 0).baseline.value == COUNT + 12);
+  drop_dialog(dialog);
+}
+
+// Each view is stretched past its natural height, and no row aligns them by baseline.
+static void growing_views(void) {
+  Dialog *dialog = new_dialog(word);
+  flex_BoxId parent = add_labeled_row(dialog, flex_Align_start);
+  for (int i = 0; i < COUNT; i++) {
+    flex_Style view = {.height = {.clips = true, .min = COUNT + 12 - i}, .grow = 1, .justify = flex_Justify_end};
+    parent = add_box(dialog, parent, view);
   }
-  flex_drop_Tree(&tree);
+  add_text(dialog, parent, (flex_Style){0});
+
+  timed_layout(dialog, "growing views", 100);
+  EXPECT(label_baseline(dialog) == 12 && from_end(dialog, 0).baseline.value == COUNT + 12);
+  drop_dialog(dialog);
+}
+
+// Adds a view that holds a text and then a tall spacer, which makes frames of the boxes around it.
+static void add_tall_view(Dialog *dialog, flex_BoxId parent, flex_Flow flow) {
+  flex_Style style = {.height = {.clips = true, .max = {true, COUNT}}, .shrink = 1, .flow = flow};
+  flex_BoxId view = add_box(dialog, parent, style);
+  add_text(dialog, view, (flex_Style){0});
+  add_box(dialog, view, (flex_Style){.height.min = 3 * COUNT});
+}
+
+static flex_Flow alternating_flow(int level) { return level % 2 ? flex_Flow_row : flex_Flow_column; }
+
+// Each frame is the only child of the one before. The view is a row, so its text might move.
+static void plain_frames(void) {
+  Dialog *dialog = new_dialog(word);
+  flex_BoxId parent = add_labeled_row(dialog, flex_Align_baseline);
+  for (int i = 0; i < COUNT; i++) parent = add_box(dialog, parent, (flex_Style){.flow = alternating_flow(i)});
+  add_tall_view(dialog, parent, flex_Flow_row);
+
+  timed_layout(dialog, "plain frames", 100);
+  EXPECT(dialog->seconds < 10);
+  EXPECT(label_baseline(dialog) == 12 && from_end(dialog, 1).baseline.value == 12);
+  drop_dialog(dialog);
+}
+
+// Each frame is a pixel too short for the next.
+static void squeezing_frames(void) {
+  Dialog *dialog = new_dialog(word);
+  flex_BoxId parent = add_labeled_row(dialog, flex_Align_baseline);
+  for (int i = 0; i < COUNT; i++) {
+    flex_Style frame = {.height.max = {true, 12 + i}, .shrink = 1, .flow = alternating_flow(i)};
+    parent = add_box(dialog, parent, frame);
+  }
+  add_tall_view(dialog, parent, flex_Flow_column);
+
+  timed_layout(dialog, "squeezing frames", 100);
+  EXPECT(dialog->seconds < 10);
+  EXPECT(label_baseline(dialog) == 12 && from_end(dialog, 1).baseline.value == 12);
+  drop_dialog(dialog);
+}
+
+// Each frame is a pixel taller than the next, which grows to fill it.
+static void stretching_frames(void) {
+  Dialog *dialog = new_dialog(word);
+  flex_BoxId parent = add_labeled_row(dialog, flex_Align_baseline);
+  for (int i = 0; i < COUNT; i++) {
+    flex_Style frame = {.height.min = 2 * COUNT - i, .grow = 1, .justify = flex_Justify_end};
+    parent = add_box(dialog, parent, frame);
+  }
+  add_tall_view(dialog, parent, flex_Flow_column);
+
+  timed_layout(dialog, "stretching frames", 100);
+  EXPECT(dialog->seconds < 10);
+  EXPECT(label_baseline(dialog) == COUNT + 12 && from_end(dialog, 1).baseline.value == COUNT + 12);
+  drop_dialog(dialog);
+}
+
+// ---- Groups ----
+
+// Adds a row of three cells, which are in `first_group` and the two groups after it.
+static void add_cells(Dialog *dialog, int first_group) {
+  flex_BoxId row = add_box(dialog, dialog->root, (flex_Style){.flow = flex_Flow_row});
+  for (int k = 0; k < 3; k++) add_text(dialog, row, (flex_Style){.shrink = 1, .width_group = first_group + k});
+}
+
+static void expect_columns(Dialog *dialog, int rows, int64_t first, int64_t others) {
+  EXPECT(dialog->layout.min_width == 30);
+  for (int i = 0; i < rows; i++) {
+    EXPECT(box_at(dialog, 2 + 4 * i).rect.width == first);
+    EXPECT(box_at(dialog, 3 + 4 * i).rect.width == others && box_at(dialog, 4 + 4 * i).rect.width == others);
+  }
+}
+
+// Lays out rows of cells in a window that narrows them, and then in one that just fits them.
+// Returns how many seconds the slower layout took.
+static double narrow_and_widen(Dialog *dialog, const char *name, int rows) {
+  int64_t length = dialog->text.length;
+  timed_layout(dialog, name, length / 2 + 20);
+  EXPECT(dialog->times_asked == 6 * rows);
+  expect_columns(dialog, rows, length / 2, 10);
+  double narrowing = dialog->seconds;
+
+  timed_layout(dialog, "  at full width", 3 * length);
+  EXPECT(dialog->times_asked == 3 * rows);
+  expect_columns(dialog, rows, length, length);
+  return narrowing > dialog->seconds ? narrowing : dialog->seconds;
+}
+
+// Each column is a group.
+static void a_table(int64_t length) {
+  Dialog *dialog = new_dialog((Text){.length = length, .line_height = 1});
+  for (int i = 0; i < 10000; i++) add_cells(dialog, 1);
+  EXPECT(narrow_and_widen(dialog, "table", 10000) < 1);
+  drop_dialog(dialog);
+}
+
+// Each cell is a group by itself.
+static void many_groups(int rows, double most_seconds) {
+  Dialog *dialog = new_dialog((Text){.length = 200, .line_height = 1});
+  for (int i = 0; i < rows; i++) add_cells(dialog, 3 * i + 1);
+  EXPECT(narrow_and_widen(dialog, "many groups", rows) < most_seconds);
+  drop_dialog(dialog);
 }
 
 // Each level is a column. Its text is in a group by itself, on every `step`th level.
 static void deep_groups(int levels, int step) {
-  flex_Tree tree;
-  flex_Tree_new(&tree);
-  flex_BoxId parent = flex_Tree_root(&tree);
+  Dialog *dialog = new_dialog(sentence);
+  flex_BoxId parent = dialog->root;
   for (int i = 1; i <= levels; i++) {
-    parent = added(flex_Tree_add_box(&tree, &parent, &(flex_Style){0}));
-    if (i % step == 0) added(flex_Tree_add_content(&tree, &parent, 0, &(flex_Style){.shrink = 1, .width_group = i}));
+    parent = add_box(dialog, parent, (flex_Style){0});
+    if (i % step == 0) add_text(dialog, parent, (flex_Style){.shrink = 1, .width_group = i});
   }
 
-  Text text = {.length = 200, .line_height = 12};
-  flex_Layout layout = timed_layout("deep groups", &tree, &text, 100);
-  EXPECT(layout.overflow.right == 0 && layout.boxes.data[layout.boxes.size - 1].rect.width == 100);
-  flex_drop_Layout(&layout);
-  flex_drop_Tree(&tree);
+  timed_layout(dialog, "deep groups", 100);
+  EXPECT(dialog->layout.overflow.right == 0 && from_end(dialog, 0).rect.width == 100);
+  drop_dialog(dialog);
 }
 
-// Each row's text is a member of one group, and needs a pixel more than the one before.
+// ---- Hiding ----
+
+// Each row's text is a member of one group, and needs a pixel more than the one before. Only the
+// first row is shown at the start and at the end.
 static void hidden_rows(void) {
-  static flex_BoxId rows[COUNT / 2];
-  flex_Tree tree;
-  flex_Tree_new(&tree);
-  flex_BoxId root = flex_Tree_root(&tree);
-  for (int i = 0; i < COUNT / 2; i++) {
-    rows[i] = added(flex_Tree_add_box(&tree, &root, &(flex_Style){.flow = flex_Flow_row, .hidden = i > 0}));
-    added(flex_Tree_add_content(&tree, &rows[i], 0, &(flex_Style){.width.min = i + 1, .width_group = 1}));
+  enum { ROWS = COUNT / 2 };
+  static flex_BoxId rows[ROWS];
+  Dialog *dialog = new_dialog(word);
+  for (int i = 0; i < ROWS; i++) {
+    rows[i] = add_box(dialog, dialog->root, (flex_Style){.flow = flex_Flow_row, .hidden = i > 0});
+    add_text(dialog, rows[i], (flex_Style){.width.min = i + 1, .width_group = 1});
   }
 
-  Text text = {.length = 10, .line_height = 12};
-  const char *names[] = {"hidden rows", "hidden rows, shown", "hidden rows, again"};
-  const long asked[] = {COUNT / 2 + 1, COUNT / 2 - 1, 0};
-  for (int pass = 0; pass < 3; pass++) {
-    flex_Layout layout = timed_layout(names[pass], &tree, &text, COUNT);
-    EXPECT(layout.boxes.size == (pass == 1 ? COUNT + 1 : 3) && text.times_asked == asked[pass]);
-    EXPECT(layout.boxes.data[2].rect.width == COUNT / 2);
-    flex_drop_Layout(&layout);
-    for (int i = 1; i < COUNT / 2; i++) set_hidden(&tree, rows[i], pass == 1);
-  }
-  flex_drop_Tree(&tree);
+  timed_layout(dialog, "hidden rows", COUNT);
+  EXPECT(dialog->layout.boxes.size == 3 && dialog->times_asked == ROWS + 1);
+  EXPECT(box_at(dialog, 2).rect.width == ROWS);
+
+  for (int i = 1; i < ROWS; i++) set_hidden(&dialog->tree, rows[i], false);
+  timed_layout(dialog, "hidden rows, shown", COUNT);
+  EXPECT(dialog->layout.boxes.size == 2 * ROWS + 1 && dialog->times_asked == ROWS - 1);
+  EXPECT(box_at(dialog, 2).rect.width == ROWS);
+
+  for (int i = 1; i < ROWS; i++) set_hidden(&dialog->tree, rows[i], true);
+  timed_layout(dialog, "hidden rows, again", COUNT);
+  EXPECT(dialog->layout.boxes.size == 3 && dialog->times_asked == 0);
+  EXPECT(box_at(dialog, 2).rect.width == ROWS);
+  drop_dialog(dialog);
 }
 
 // The outermost level is hidden, the middle one is a member, and the last holds that member's text.
 static void a_deep_hidden_member(void) {
-  flex_Tree tree;
-  flex_Tree_new(&tree);
-  flex_BoxId parent = flex_Tree_root(&tree);
-  added(flex_Tree_add_box(&tree, &parent, &(flex_Style){.width_group = 1}));
+  Dialog *dialog = new_dialog(sentence);
+  flex_BoxId parent = dialog->root;
+  add_box(dialog, parent, (flex_Style){.width_group = 1});
   for (int i = 0; i < COUNT; i++) {
-    parent = added(flex_Tree_add_box(&tree, &parent, &(flex_Style){.hidden = i == 0, .width_group = i == COUNT / 2}));
+    parent = add_box(dialog, parent, (flex_Style){.hidden = i == 0, .width_group = i == COUNT / 2});
   }
-  added(flex_Tree_add_content(&tree, &parent, 0, &(flex_Style){0}));
+  add_text(dialog, parent, (flex_Style){0});
 
-  Text text = {.length = 200, .line_height = 12};
-  flex_Layout layout = timed_layout("deep hidden member", &tree, &text, 300);
-  EXPECT(layout.boxes.size == 2 && layout.boxes.data[1].rect.width == 200 && text.times_asked == 1);
-  flex_drop_Layout(&layout);
-  flex_drop_Tree(&tree);
+  timed_layout(dialog, "deep hidden member", 300);
+  EXPECT(dialog->layout.boxes.size == 2 && box_at(dialog, 1).rect.width == 200 && dialog->times_asked == 1);
+  drop_dialog(dialog);
 }
 
 int main(void) {
-  a_long_form(200);
-  a_long_form(COUNT / 5);
-  a_deep_nest();
-  nested_views(true);
-  nested_views(false);
-  nested_frames(PLAIN);
-  nested_frames(SQUEEZING);
-  nested_frames(STRETCHING);
+  wrapping_rows(200);
+  wrapping_rows(COUNT / 5);
   the_largest_numbers();
   a_tall_gallery();
-  a_table(10000, true, 200);
-  a_table(10000, true, flex_max_number / 3);
-  a_table(10000, false, 200);
-  a_table(COUNT / 4, false, 200);
+
+  nested_rows();
+  views_by_baseline();
+  growing_views();
+  plain_frames();
+  squeezing_frames();
+  stretching_frames();
+
+  a_table(200);
+  a_table(flex_max_number / 3);
+  many_groups(10000, 1);
+  many_groups(COUNT / 4, 10);
   deep_groups(COUNT, COUNT / 2);
   deep_groups(1000, 1);
+
   hidden_rows();
   a_deep_hidden_member();
 }
