@@ -6,15 +6,15 @@ import ./answers { has_true_heights, have_same_widths }
 import ./arrange
 import ./child { Child }
 import ./content { Height, LayoutProblem }
+import ./first_text { baseline_of, child_with_text, has_fixed_text }
 import ./line { Extent }
 import ./node { FirstText, Fit, Node, NodeId, Nodes }
-import ./sight
+import ./shortcuts { Shortcuts }
 import ./sound {
-  are_same_dialog, baseline_in, have_same_answers, are_fitted_for, is_asked_for_text, is_divided,
-  is_fitted_to, is_root, is_sound, is_up_to_date, is_worked_out, keeps_members, natural_baseline,
+  are_same_dialog, have_same_answers, are_fitted_for, is_asked_for_text, is_divided, is_fitted_to,
+  is_root, is_sound, is_up_to_date, is_worked_out, keeps_members,
 }
 import ./widths
-import ./wrap
 
 pub fn measure(edit nodes: Nodes, root: NodeId, width: Int, measure_content: fn(u64, Int) -> Height)
     fails LayoutProblem {
@@ -73,7 +73,6 @@ pub fn measure(edit nodes: Nodes, root: NodeId, width: Int, measure_content: fn(
       Height { height, baseline } = content.height_at(room, measure_content)
       fit.heights = Extent { min: height, natural: height }
       fit.first_text = baseline.map(offset => FirstText.own(offset))
-      fit.safe_height = baseline.map(offset => nodes.at(id).style.padding.top + offset)
     } else {
       fit_children(nodes, nodes.at(id), edit fit)
     }
@@ -113,44 +112,7 @@ fn fit_children(nodes: Nodes, node: Node, edit fit: Fit) {
   if not fit.needs_text { return }
   index = child_with_text(nodes, node, fit) else return
   fit.first_text = FirstText.in_child(index)
-  id = node.shown()[index]
-  var safe = nodes.at(id).fitted().safe_height
-  if nodes.at(id).is_view() {
-    fit.view_baseline = baseline_of(nodes, id)
-    if has_fixed_text(nodes, id) { safe = fit.view_baseline }
-  }
-
-  fit.safe_height = sight.safe_height(node.style, fit.children, fit.heights, index, safe)
-}
-
-// Returns the child that a box takes its baseline from. That's the first with text, unless a later
-// one on its line has text that's aligned by baseline, and its own isn't.
-fn child_with_text(nodes: Nodes, node: Node, fit: Fit) -> Size? {
-  spec children = node.shown().map(id => nodes.at(id))
-
-  proved require is_sound(nodes) and (every id in node.shown() { nodes.has(id) })
-  proved require fit.children.size == children.size
-  proved require every i, child in children {
-    sound.is_seen_down(fit.children[i], node.style, child)
-  }
-
-  proved require wrap.are_ascending(fit.across.lines)
-  claim match result {
-    some(index) => sound.has_first_text(node.style, fit.across.lines, children, index)
-    none => every child in children { not sound.has_text(child) }
-  }
-
-  first = try node.shown().find_where(id => has_text(nodes, id))
-  if node.style.flow is :column { return first }
-
-  run = fit.across.lines.first_where(run => first < run.end) else panic("it's on a line")
-  for index in first..run.end {
-    if fit.children[index].baseline is not none and has_text(nodes, node.shown()[index]) {
-      return index
-    }
-  }
-
-  first
+  fit.shortcuts = Shortcuts(nodes, node, fit, index)
 }
 
 fn fitted_child(nodes: Nodes, parent: Node, id: NodeId) -> Child {
@@ -169,94 +131,5 @@ fn fitted_child(nodes: Nodes, parent: Node, id: NodeId) -> Child {
     child
   } else {
     Child { ..child, baseline: child.item.limits.natural() }
-  }
-}
-
-// Returns true if a box's first text is in the same place however tall the box is.
-fn has_fixed_text(nodes: Nodes, id: NodeId) -> Bool {
-  proved require is_sound(nodes) and nodes.has(id)
-  claim result == sound.has_fixed_text(nodes.at(id))
-
-  node = nodes.at(id)
-  children = node.fitted().children
-  match node.fitted().first_text {
-    none => false
-    some(:own(_)) => true
-    some(:in_child(index)) => node.style.flow is :column
-      and node.style.justify is :start
-      and children[..index].all(child => child.item.is_rigid())
-      and (nodes.at(node.shown()[index]).content is not none or children[index].item.is_rigid())
-  }
-}
-
-fn has_text(nodes: Nodes, id: NodeId) -> Bool {
-  proved require is_sound(nodes)
-  claim nodes.has(id) and result == sound.has_text(nodes.at(id))
-
-  node = nodes.at(id)
-  node.fitted().first_text is not none
-    and (not node.is_view_or_frame()
-      or sight.surely_shows_text(nodes, id)
-      or baseline_of(nodes, id) is not none)
-}
-
-// Returns how far a box's first line of text is below its top, when the box has its natural height.
-// A view or a frame has no text if that's below its bottom edge. The box's fit has to have
-// `needs_text`.
-fn baseline_of(nodes: Nodes, id: NodeId) -> Int? {
-  proved require is_sound(nodes) and nodes.has(id)
-  claim (result is not none) == sound.has_text(nodes.at(id))
-  claim result is none or result == natural_baseline(nodes.at(id))
-
-  node = nodes.at(id)
-  if node.fitted().first_text is none { return none }
-
-  natural = node.height_limits().natural()
-  baseline = text_depth(nodes, id, natural)
-  if node.is_view_or_frame() and baseline > natural { none } else { baseline }
-}
-
-// Follows a box's first text inward, and returns how far down it is if the box is `box_height`
-// tall.
-fn text_depth(nodes: Nodes, box: NodeId, box_height: Int) -> Int {
-  spec baseline = baseline_in(nodes.at(box), box_height)
-
-  proved require is_sound(nodes) and nodes.has(box)
-  claim result == baseline
-
-  var id = box, top = 0, height = box_height
-  loop {
-    invariant nodes.has(id) and top + baseline_in(nodes.at(id), height) == baseline
-
-    node = nodes.at(id)
-    first_text = node.fitted().first_text else panic("only a box with text is followed")
-    match first_text {
-      :own(baseline) => return top + node.style.padding.top + baseline
-      :in_child(index) => {
-        span = node.divide_height(height)[index]
-        proof sound.children_fit(node, node.fitted(), node.widths(), height)
-        proof sound.text_is_in_child(node, index, height)
-        prove node.fitted().children[index].baseline is none
-            or node.fitted().children[index].can_shorten
-            or span.length == node.fitted().children[index].item.limits.natural() by {
-          if node.style.flow is not :column {
-            wrap.is_on_a_line(node.fitted().across.lines, node.shown().size, index)
-          }
-        }
-
-        top += node.style.padding.top + span.start
-
-        // Stopping here keeps nested rows and views from each walking all the way down.
-        child = node.fitted().children[index]
-        if child.baseline is some(known) { return top + known }
-        if node.fitted().view_baseline is some(known)
-            and span.length == child.item.limits.natural() {
-          return top + known
-        }
-
-        id = node.shown()[index]
-        height = span.length
-      }
-    }
   }
 }

@@ -8,6 +8,7 @@ import ./content { Content }
 import ./line { Extent, Span }
 import ./nesting { is_inside_itself }
 import ./share { Item, Limits }
+import ./shortcuts { Shortcuts }
 import ./sound {
   are_distinct, are_linked, are_same_dialog, have_same_answers, is_sound, is_up_to_date,
   is_worked_out, keeps_members, stay_measured,
@@ -67,10 +68,7 @@ pub data Fit {
   // It shows a view inside it, at any depth. That makes it a *frame*, unless it's a view itself.
   holds_view: Bool = false,
   first_text: FirstText? = none,
-  // If the child with that text is a view, its baseline at its natural height.
-  view_baseline: Int? = none,
-  // At this height or more, its first text isn't below its bottom edge (sight.stet).
-  safe_height: Int? = none,
+  shortcuts: Shortcuts = Shortcuts {},
 }
 
 // Where the first line of text in a box is. It passes over a child that hides its text, though the

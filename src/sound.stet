@@ -5,7 +5,7 @@ import ./child { Child }
 import ./line { Extent, Span }
 import ./node { FirstText, Fit, Node, NodeId, Nodes }
 import ./share { Limits }
-import ./sight
+import ./shortcuts { Shortcuts }
 import ./style { Sizing, Style }
 import ./wrap { Run, breaks_between }
 
@@ -200,13 +200,9 @@ spec fn is_fitted_to_content(node: Node, fit: Fit) -> Bool {
   known.width == max(fit.width - node.style.padding.left - node.style.padding.right, inner.min)
     and fit.children.size == 0
     and not fit.holds_view
-    and fit.view_baseline is none
+    and fit.shortcuts == Shortcuts {}
     and fit.heights == Extent { min: known.answer.height, natural: known.answer.height }
     and fit.first_text == known.answer.baseline.map(offset => FirstText.own(offset))
-    and match known.answer.baseline {
-      some(offset) => fit.safe_height is some(safe) and safe == node.style.padding.top + offset
-      none => fit.safe_height is none
-    }
 }
 
 // The fit's heights and first text are those of these children.
@@ -216,31 +212,13 @@ pub spec fn is_fitted_to(style: Style, fit: Fit, children: [Node]) -> Bool {
     and fit.heights == heights_if_any(style, fit.children, fit.across.lines)
     and fit.holds_view == any_view_in(children)
     and match fit.first_text {
-      none => fit.view_baseline is none
-        and fit.safe_height is none
+      none => fit.shortcuts == Shortcuts {}
         and (not fit.needs_text or every child in children { not has_text(child) })
       some(:in_child(index)) => fit.needs_text
         and has_first_text(style, fit.across.lines, children, index)
-        and match fit.view_baseline {
-          some(known) =>
-            children[index].style.height.clips and known == natural_baseline(children[index])
-          none => not children[index].style.height.clips
-        }
-        and fit.safe_height == sight.safe_height(
-          style,
-          fit.children,
-          fit.heights,
-          index,
-          safe_height_of(children[index], fit),
-        )
+        and shortcuts.are_worked_out(fit.shortcuts, style, fit, index, children[index])
       some(:own(_)) => false
     }
-}
-
-// Returns the safe height of the child that has a box's first text.
-pub spec fn safe_height_of(child: Node, parent_fit: Fit) -> Int? {
-  if child.style.height.clips and has_fixed_text(child) { return parent_fit.view_baseline }
-  child.fit?.safe_height
 }
 
 // A box takes its baseline from this child. Of two children with text, the earlier one wins, unless

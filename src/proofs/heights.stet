@@ -41,8 +41,7 @@ spec fn is_unfinished(fit: Fit) -> Bool {
   fit.children.size == 0
     and not fit.holds_view
     and fit.first_text is none
-    and fit.view_baseline is none
-    and fit.safe_height is none
+    and fit.shortcuts == Shortcuts {}
 }
 
 spec fn are_in_tree_order(

@@ -1,6 +1,31 @@
-// Why a box's first text is never below both its bottom edge and its safe height.
+// Why no shortcut changes an answer.
 
-part of sight
+part of shortcuts
+
+pub proof fn known_baseline_is_right(node: Node, index: Size, height: Int) {
+  spec spans = spans_down(node, height)
+
+  require is_worked_out(node) and node.fit?.first_text is some(:in_child(own)) and own == index
+  require index < spans.size
+
+  claim index < node.fitted_from.size
+  claim if node.fit is some(fit)
+      and known_baseline(fit, index, spans[index].length) is some(known) {
+    known == baseline_in(node.fitted_from[index], spans[index].length)
+  }
+
+  fit = node.fit else return
+  widths = node.inner_widths else return
+  sound.children_fit(node, fit, widths, height)
+  if node.style.flow is not :column {
+    wrap.is_on_a_line(fit.across.lines, node.shown().size, index)
+  }
+
+  child = fit.children[index]
+  prove child.baseline is none
+    or child.can_shorten
+    or spans[index].length == child.item.limits.natural()
+}
 
 spec fn is_safe(node: Node, height: Int, safe: Int) -> Bool {
   baseline_in(node, height) <= max(height, safe)
@@ -11,17 +36,18 @@ spec fn is_tall_enough(node: Node, height: Int) -> Bool {
   node.fit is some(fit) and height >= sound.least_length(node.style.height, padding, fit.heights)
 }
 
+// A box's first text is never below both its bottom edge and its safe height.
 proof fn height_is_safe(nodes: Nodes, id: NodeId, height: Int) {
   require is_sound(nodes) and nodes.has(id) and is_tall_enough(nodes.at(id), height)
   decreases box_count(nodes.at(id))
-  claim if nodes.at(id).fit?.safe_height is some(safe) { is_safe(nodes.at(id), height, safe) }
+  claim if safe_height_of(nodes.at(id)) is some(safe) { is_safe(nodes.at(id), height, safe) }
 
   node = nodes.at(id)
   fit = node.fit else return
-  safe = fit.safe_height else return
+  safe = fit.shortcuts.safe_height else return
   some(:in_child(index)) = fit.first_text else return
   child = node.fitted_from[index]
-  inner = sound.safe_height_of(child, fit) else return
+  inner = child_safe_height(fit.shortcuts, child) else return
   spans = spans_down(node, height)
   if has_fixed_text(node) {
     height_is_safe(nodes, node.shown()[index], natural_height(child))
@@ -39,7 +65,7 @@ spec fn is_passed_on(node: Node, fit: Fit, index: Size, inner: Int, safe: Int) -
   is_worked_out(node)
     and node.fit == fit
     and fit.first_text == some(:in_child(index))
-    and safe_height(node.style, fit.children, fit.heights, index, inner) == safe
+    and safe_height_around(node.style, fit.children, fit.heights, index, inner) == safe
 }
 
 proof fn moving_text_is_safe(
