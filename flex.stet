@@ -6,7 +6,7 @@ import ./src/answers {
   have_same_heights,
 }
 import ./src/content { Content, Height, LayoutProblem }
-import ./src/frames { Frame, show }
+import ./src/placement { Placement, show }
 import ./src/groups
 import ./src/heights
 import ./src/hidden
@@ -193,7 +193,7 @@ export fn Tree.widths(edit self, measure_widths: fn(widget: u64) -> Extent) -> E
   claim have_same_heights(old @nodes, @nodes)
   claim if has_true_widths(old @nodes, measure_widths) { has_true_widths(@nodes, measure_widths) }
   claim if succeeds {
-    @is_min_width(result.min) and result.natural == @root_frame(none, none).width
+    @is_min_width(result.min) and result.natural == @root_placement(none, none).width
   }
 
   widths.measure(edit @nodes, @root_id, measure_widths)
@@ -223,20 +223,19 @@ export fn Tree.layout(
   claim if has_true_heights(old @nodes, measure_height) { has_true_heights(@nodes, measure_height) }
 
   // No row aligns the root, so it's fitted in the same way each time.
-  claim if succeeds { @root_frame(width, height).node.fit?.needs_text == false }
+  claim if succeeds { @root_placement(width, height).node.fit?.needs_text == false }
 
   // The list has the root and everything that it shows, and each of those boxes keeps the rules.
   claim if succeeds {
-    frames = @root_frame(width, height).all()
-    show(result.boxes, frames)
-      and every frame in frames { frame.is_in(@nodes) and keeps_rules(frame) }
+    all = @root_placement(width, height).all()
+    show(result.boxes, all) and every box in all { box.is_in(@nodes) and keeps_rules(box) }
   }
 
-  claim if succeeds { keep_groups(@nodes, @root_frame(width, height).all()) }
+  claim if succeeds { keep_groups(@nodes, @root_placement(width, height).all()) }
 
   // It has no hidden box, and leaves out no other.
   claim if succeeds {
-    every frame in @root_frame(width, height).all() { keeps_hiding(@nodes, frame) }
+    every box in @root_placement(width, height).all() { keeps_hiding(@nodes, box) }
   }
 
   // The groups' widths come from the dialog as it is now, and not from any that they had before.
@@ -244,9 +243,9 @@ export fn Tree.layout(
 
   // The root only reaches past the window if it's as small as it can be, and that's reported.
   claim if succeeds {
-    root = @root_frame(width, height)
+    root = @root_placement(width, height)
     @is_min_width(result.min_width)
-      and result.min_height == @root_frame(0, 0).height
+      and result.min_height == @root_placement(0, 0).height
       and result.overflow.right == max(root.width - (width else root.width), 0)
       and result.overflow.bottom == max(root.height - (height else root.height), 0)
       and (result.overflow.right == 0 or root.width == result.min_width)
@@ -275,7 +274,7 @@ export fn Tree.layout(
     outline.twins_share_an_outline(@nodes, measured, @root_id, parts)
     hidden.twins_share_members(@nodes, measured, @root_id, parts, hidden_members)
     outline.outline_starts_at_root(@nodes, @root_id, parts)
-    rules.nothing_hidden_is_listed(@nodes, @root_frame(width, height))
+    rules.nothing_hidden_is_listed(@nodes, @root_placement(width, height))
     groups.stays_settled(settled, @nodes, parts, hidden_members, width, min_width)
     groups.members_share_widths(
       @nodes,
@@ -283,7 +282,7 @@ export fn Tree.layout(
       hidden_members,
       width,
       min_width,
-      @root_frame(width, height),
+      @root_placement(width, height),
     )
   }
 
@@ -334,13 +333,13 @@ spec fn Tree.has_added(
 
 // That's the root's minimum now, or it may be less if there are groups, which can be narrower.
 spec fn Tree.is_min_width(self, width: Int) -> Bool {
-  root = @root_frame(0, 0)
+  root = @root_placement(0, 0)
   width == root.width or (root.node.holds_members and width < root.width)
 }
 
 spec fn Tree.is_planned(self, window: Int?, min_width: Int) -> Bool {
   is_outline(@nodes, @root_id, @planned_from)
-    and hidden.are_members(@nodes, @root_id, @planned_from, @planned_hidden)
+    and hidden.are_hidden_members(@nodes, @root_id, @planned_from, @planned_hidden)
     and groups.is_settled(@nodes, @planned_from, @planned_hidden, window, min_width)
 }
 
@@ -351,11 +350,11 @@ pub spec fn Tree.parts(self) -> [Part] { @planned_from }
 pub spec fn Tree.hidden_members(self) -> [Part] { @planned_hidden }
 
 // Returns where a root that has been fitted goes in a window.
-pub spec fn Tree.root_frame(self, width: Int?, height: Int?) -> Frame {
+pub spec fn Tree.root_placement(self, width: Int?, height: Int?) -> Placement {
   node = @nodes.get(@root_id) else Node { style: Style {} }
   padding = node.style.padding
   nothing = Extent { min: 0, natural: 0 }
-  Frame {
+  Placement {
     id: @root_id,
     node,
     x: 0,

@@ -3,7 +3,7 @@
 import ./flex { Layout, Tree }
 import ./src/answers { has_true_heights, has_true_widths }
 import ./src/content { Height }
-import ./src/frames { box_count }
+import ./src/placement { box_count }
 import ./src/hidden
 import ./src/line { Extent }
 import ./src/node { BoxId, NodeId, Nodes }
@@ -53,7 +53,7 @@ pub fn lay_out_both(
       widths_agree(a, b, root, updated.parts(), root)
       fits_agree(a, b, root, updated.parts(), root)
       prove first.min_width == second.min_width
-      prove identical(updated.root_frame(width, height), fresh.root_frame(width, height))
+      prove identical(updated.root_placement(width, height), fresh.root_placement(width, height))
       prove first.boxes == second.boxes
     }
   }

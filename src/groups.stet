@@ -4,7 +4,7 @@ part proofs/groups
 
 import ./answers { has_true_widths, have_same_heights, keeps_known_widths }
 import ./content { LayoutProblem }
-import ./frames { Frame }
+import ./placement { Placement }
 import ./line { Extent }
 import ./node { Node, NodeId, Nodes, invalidate }
 import ./outline { Part, is_listed, is_outline, is_part }

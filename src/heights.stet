@@ -119,7 +119,7 @@ fn fitted_child(nodes: Nodes, parent: Node, id: NodeId) -> Child {
   proved require is_sound(nodes)
   claim nodes.has(id) and sound.is_seen_down(result, parent.style, nodes.at(id))
 
-  child = parent.view_of(nodes.at(id), nodes.at(id).height_limits())
+  child = parent.describe_child(nodes.at(id), nodes.at(id).height_limits())
   if not parent.aligns_by_baseline(nodes.at(id)) { return child }
 
   // A view or a frame with no text goes to the start. Any other box stands on the line, as a

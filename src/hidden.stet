@@ -31,7 +31,7 @@ pub fn measure_members(
   claim stay_measured(old nodes, nodes)
   claim if has_true_widths(old nodes, measure_content) { has_true_widths(nodes, measure_content) }
   claim if succeeds {
-    is_outline(nodes, root, parts) and are_members(nodes, root, parts, result)
+    is_outline(nodes, root, parts) and are_hidden_members(nodes, root, parts, result)
   }
 
   ids = find_members(nodes, root, parts)
@@ -79,7 +79,7 @@ fn find_members(nodes: Nodes, root: NodeId, parts: [Part]) -> List<NodeId> {
 }
 
 // These are the hidden members that count, as they're measured now.
-pub spec fn are_members(nodes: Nodes, root: NodeId, parts: [Part], members: [Part]) -> Bool {
+pub spec fn are_hidden_members(nodes: Nodes, root: NodeId, parts: [Part], members: [Part]) -> Bool {
   are_member_ids(nodes, root, parts, ids_of(members))
     and every member in members { is_part(nodes, member) and member.style.is_member() }
 }

@@ -71,8 +71,8 @@ pub data Fit {
   shortcuts: Shortcuts = Shortcuts {},
 }
 
-// Where the first line of text in a box is. It passes over a child that hides its text, though the
-// box may hide this one in turn.
+// Where the first line of text in a box is. It passes over a child that cuts off its text, though
+// the box may cut off this one in turn.
 pub type FirstText = own(baseline: Int) | in_child(index: Size)
 
 // Drops what was worked out for a box and those around it. The caller's answers are kept.
@@ -266,7 +266,7 @@ pub fn Node.aligns_by_baseline(self, child: Node) -> Bool {
 }
 
 // Returns a child as this box sees it, given its limits in one direction.
-pub fn Node.view_of(self, child: Node, limits: Limits) -> Child {
+pub fn Node.describe_child(self, child: Node, limits: Limits) -> Child {
   Child {
     item: Item { limits, grow: child.style.grow, shrink: child.style.shrink },
     align: child.style.align_self else @style.align,

@@ -4,7 +4,7 @@ part proofs/outline
 
 import ./arrange
 import ./child { Child }
-import ./frames { Frame, box_count }
+import ./placement { Placement, box_count }
 import ./line { Extent }
 import ./nesting { count_within, is_inside_itself }
 import ./node { Node, NodeId, Nodes }

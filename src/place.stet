@@ -1,6 +1,6 @@
 // The last pass, which gives each box its height and its place. It only reads the tree.
 
-import ./frames { Frame, show, shows }
+import ./placement { Placement, show, shows }
 import ./node { BoxId, Node, NodeId, Nodes }
 import ./rules { keeps_limits, keeps_rules, rules_pass_inward }
 import ./sound { is_sound, spans_down }
@@ -28,38 +28,38 @@ pub data Placed {
 
 // Returns every shown box in drawing order, which has each parent before its children.
 pub fn place(nodes: Nodes, root: NodeId, root_rect: Rect) -> List<Placed> {
-  spec all = frame_at(nodes, root, root_rect).all()
+  spec all = placement_at(nodes, root, root_rect).all()
 
   proved require is_sound(nodes) and nodes.has(root)
-  proved require keeps_limits(frame_at(nodes, root, root_rect))
+  proved require keeps_limits(placement_at(nodes, root, root_rect))
   claim show(result, all)
-  claim every frame in all { frame.is_in(nodes) and keeps_rules(frame) }
+  claim every box in all { box.is_in(nodes) and keeps_rules(box) }
 
-  spec var done: [Frame] = []
+  spec var done: [Placement] = []
   var boxes = List<Placed>(), pending: List<(NodeId, Rect)> = [(root, root_rect)]
   boxes.reserve(nodes.size())
   while pending.pop() is some((id, rect)) {
-    invariant show(boxes, done) and identical(done + frames_left(nodes, pending), all)
+    invariant show(boxes, done) and identical(done + placements_left(nodes, pending), all)
     invariant every each in done { each.is_in(nodes) and keeps_rules(each) }
     invariant are_ready(nodes, pending)
 
-    spec frame = frame_at(nodes, id, rect)
-    spec later = frames_left(nodes, pending)
-    spec done = done + [frame]
+    spec box = placement_at(nodes, id, rect)
+    spec later = placements_left(nodes, pending)
+    spec done = done + [box]
 
     node = nodes.at(id)
     placed = describe(id, node, rect)
     boxes.push(placed)
     if node.shown().is_empty() {
-      proof rules_pass_inward(nodes, frame)
+      proof rules_pass_inward(nodes, box)
       continue
     }
 
     downs = node.divide_height(rect.height)
     prove downs == spans_down(node, rect.height)
-    proof rules_pass_inward(nodes, frame)
+    proof rules_pass_inward(nodes, box)
     for i, child in reverse node.shown() {
-      invariant identical(frames_left(nodes, pending), frame.inside_from(i) + later)
+      invariant identical(placements_left(nodes, pending), box.inside_from(i) + later)
       invariant are_ready(nodes, pending)
 
       across = node.fitted().across.spans[i]
@@ -73,22 +73,24 @@ pub fn place(nodes: Nodes, root: NodeId, root_rect: Rect) -> List<Placed> {
   boxes
 }
 
-pub spec fn frame_at(nodes: Nodes, id: NodeId, rect: Rect) -> Frame {
+pub spec fn placement_at(nodes: Nodes, id: NodeId, rect: Rect) -> Placement {
   node = if nodes.has(id) { nodes.at(id) } else { Node { style: Style {} } }
-  Frame { id, node, x: rect.x, y: rect.y, width: rect.width, height: rect.height }
+  Placement { id, node, x: rect.x, y: rect.y, width: rect.width, height: rect.height }
 }
 
 spec fn are_ready(nodes: Nodes, pending: [(NodeId, Rect)]) -> Bool {
-  every (id, rect) in pending { nodes.has(id) and keeps_limits(frame_at(nodes, id, rect)) }
+  every (id, rect) in pending {
+    nodes.has(id) and keeps_limits(placement_at(nodes, id, rect))
+  }
 }
 
-spec fn frames_left(nodes: Nodes, pending: [(NodeId, Rect)]) -> [Frame] {
+spec fn placements_left(nodes: Nodes, pending: [(NodeId, Rect)]) -> [Placement] {
   (id, rect) = pending.last() else return []
-  frame_at(nodes, id, rect).all() + frames_left(nodes, pending[..pending.size - 1])
+  placement_at(nodes, id, rect).all() + placements_left(nodes, pending[..pending.size - 1])
 }
 
 fn describe(id: NodeId, node: Node, rect: Rect) -> Placed {
-  claim shows(result, Frame {
+  claim shows(result, Placement {
     id,
     node,
     x: rect.x,

@@ -68,7 +68,7 @@ fn groups_in(parts: [Part], hidden: [Part]) -> List<Group> {
 fn members_by_group(parts: [Part]) -> Map<Int, List<Size>> {
   claim not result.has(0)
   claim every number: Int {
-    if number != 0 { are_members(parts, number, result.get(number) else []) }
+    if number != 0 { are_positions_of(parts, number, result.get(number) else []) }
   }
 
   var members = Map<Int, List<Size>>()
@@ -88,7 +88,8 @@ fn members_by_group(parts: [Part]) -> Map<Int, List<Size>> {
 }
 
 fn Group.new(number: Int, parts: [Part], members: [Size], hidden: [Part], others: [Size]) -> Group {
-  proved require are_members(parts, number, members) and are_members(hidden, number, others)
+  proved require are_positions_of(parts, number, members)
+    and are_positions_of(hidden, number, others)
   claim is_suited(parts + hidden, result)
 
   items = members.map(at => by_itself(parts[at])) + others.map(at => by_itself(hidden[at]))
@@ -98,7 +99,7 @@ fn Group.new(number: Int, parts: [Part], members: [Size], hidden: [Part], others
 }
 
 // These are the positions of all of a group's members among the parts.
-spec fn are_members(parts: [Part], number: Int, positions: [Size]) -> Bool {
+spec fn are_positions_of(parts: [Part], number: Int, positions: [Size]) -> Bool {
   (every i in positions { i < parts.size and parts[i].style.width_group == number })
     and every i, part in parts {
       if part.style.width_group == number { positions.has(i) }

@@ -149,8 +149,8 @@ spec fn on_line(children: [Child], run: Run) -> [Child] {
   if run.start <= run.end <= children.size { children[run.start..run.end] } else { [] }
 }
 
-// The children of `run` that are aligned by their baselines have heights that allow it, and their
-// baselines are level.
+// Of the children from `start` up to `end`, those that are aligned by their baselines have heights
+// that allow it, and their baselines are level.
 pub spec fn are_level(children: [Child], spans: [Span], start: Int, end: Int) -> Bool {
   0 <= start and end <= spans.size <= children.size and every i in start..end {
     if children[i].baseline is some(own) {

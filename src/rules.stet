@@ -5,7 +5,7 @@ part proofs/rules
 import ./answers { is_within, step_out }
 import ./arrange { fit_across, fit_down }
 import ./child { Child }
-import ./frames { Frame, box_count }
+import ./placement { Placement, box_count }
 import ./line { Extent }
 import ./node { Node, NodeId, Nodes }
 import ./sound {
@@ -15,7 +15,7 @@ import ./sound {
 import ./style { Sizing, Style }
 import ./wrap
 
-pub spec fn keeps_rules(box: Frame) -> Bool {
+pub spec fn keeps_rules(box: Placement) -> Bool {
   opaque
 
   keeps_limits(box)
@@ -31,7 +31,7 @@ pub spec fn keeps_rules(box: Frame) -> Bool {
 
 // The box isn't below its minimum or past its maximum, and its inside was fitted to this width.
 // A member has its group's width, and `keep_groups` says when that may be past its maximum.
-pub spec fn keeps_limits(box: Frame) -> Bool {
+pub spec fn keeps_limits(box: Placement) -> Bool {
   style = box.node.style
   widths = box.node.inner_widths else return false
   fit = box.node.fit else return false
@@ -51,7 +51,7 @@ spec fn is_allowed(length: Int, sizing: Sizing, padding: Int, inner: Extent) -> 
 
 // Neither the box nor any around it is hidden. It shows all of its children that aren't, in order,
 // and those are the only ones that `keeps_rules` gives room or a gap.
-pub spec fn keeps_hiding(nodes: Nodes, box: Frame) -> Bool {
+pub spec fn keeps_hiding(nodes: Nodes, box: Placement) -> Bool {
   opaque
 
   is_shown(nodes, box.id)
@@ -69,7 +69,7 @@ spec fn is_shown(nodes: Nodes, id: NodeId) -> Bool {
 
 // The members of a group have the same width. That's only past one's maximum if it's the minimum of
 // one of them.
-pub spec fn keep_groups(nodes: Nodes, boxes: [Frame]) -> Bool {
+pub spec fn keep_groups(nodes: Nodes, boxes: [Placement]) -> Bool {
   opaque
 
   every box in boxes {
@@ -94,7 +94,7 @@ pub spec fn is_a_minimum(nodes: Nodes, group: Int, width: Int) -> Bool {
 }
 
 // Every child is inside the box's padding, apart from the overflow, and off all the others.
-spec fn holds_children(box: Frame) -> Bool {
+spec fn holds_children(box: Placement) -> Bool {
   every j in 0..box.node.shown().size {
     box.child(j) is some(child) and is_inside(child, box) and every i in 0..j {
       box.child(i) is some(earlier) and comes_before(earlier, child)
@@ -102,20 +102,22 @@ spec fn holds_children(box: Frame) -> Bool {
   }
 }
 
-spec fn is_inside(child: Frame, box: Frame) -> Bool {
+spec fn is_inside(child: Placement, box: Placement) -> Bool {
   box.inner_x() <= child.x
     and box.inner_y() <= child.y
     and child.x + child.width <= box.inner_x() + room_across(box)
     and child.y + child.height <= box.inner_y() + room_down(box)
 }
 
-spec fn comes_before(a: Frame, b: Frame) -> Bool { a.x + a.width <= b.x or a.y + a.height <= b.y }
+spec fn comes_before(a: Placement, b: Placement) -> Bool {
+  a.x + a.width <= b.x or a.y + a.height <= b.y
+}
 
-spec fn room_across(box: Frame) -> Int { box.inner_width() + box.overflow_right() }
-spec fn room_down(box: Frame) -> Int { box.inner_height() + box.overflow_bottom() }
+spec fn room_across(box: Placement) -> Int { box.inner_width() + box.overflow_right() }
+spec fn room_down(box: Placement) -> Int { box.inner_height() + box.overflow_bottom() }
 
 // Content overflows by just what the caller said it needs, at the width that it's given.
-spec fn holds_content(box: Frame) -> Bool {
+spec fn holds_content(box: Placement) -> Bool {
   content = box.node.content else return true
   widths = content.known_widths else return false
   known = content.known_height else return false
@@ -125,7 +127,7 @@ spec fn holds_content(box: Frame) -> Bool {
 }
 
 // Only a box that clips has any overflow, and then one of its children really reaches that far.
-spec fn reports_overflow(box: Frame) -> Bool {
+spec fn reports_overflow(box: Placement) -> Bool {
   count = box.node.shown().size
   is_content = box.node.content is not none
   reaches_right = any i in 0..count {
@@ -142,7 +144,7 @@ spec fn reports_overflow(box: Frame) -> Bool {
 }
 
 // Each line is shared by weight, is filled exactly if it can be, and keeps its gaps.
-spec fn shares_room(box: Frame) -> Bool {
+spec fn shares_room(box: Placement) -> Bool {
   node = box.node
   fit = node.fit else return false
   downs = spans_down(node, box.height)
@@ -152,7 +154,7 @@ spec fn shares_room(box: Frame) -> Bool {
 }
 
 // One child that can grow without limit is enough to fill a row. A member can't grow.
-spec fn fills_row(box: Frame) -> Bool {
+spec fn fills_row(box: Placement) -> Bool {
   node = box.node
   fit = node.fit else return false
   can_fill = any child in node.fitted_from {
@@ -166,7 +168,7 @@ spec fn fills_row(box: Frame) -> Bool {
 }
 
 // A wrapping row that's a view squashes nothing. `reports_overflow` covers what it then cuts off.
-spec fn keeps_lines_whole(box: Frame) -> Bool {
+spec fn keeps_lines_whole(box: Placement) -> Bool {
   if box.node.style.flow is :wrapping_row and box.node.style.height.clips {
     every i in 0..box.node.shown().size {
       box.child(i) is some(child) and child.height >= sound.natural_height(child.node)
@@ -175,7 +177,7 @@ spec fn keeps_lines_whole(box: Frame) -> Bool {
 }
 
 // On each line of a row, the children that are aligned by their baselines have the same one.
-spec fn levels_text(box: Frame) -> Bool {
+spec fn levels_text(box: Placement) -> Bool {
   fit = box.node.fit else return false
   box.node.style.flow is :column or every run in fit.across.lines {
     every j in run.start..run.end {
@@ -193,7 +195,7 @@ spec fn levels_text(box: Frame) -> Bool {
 
 // A row never lines anything up with a baseline that's below the bottom edge of a view or a frame
 // in it.
-spec fn keeps_text_in_sight(box: Frame) -> Bool {
+spec fn keeps_text_in_sight(box: Placement) -> Bool {
   every i in 0..box.node.shown().size {
     if box.child(i) is some(child)
         and sound.is_view_or_frame(child.node)
@@ -203,12 +205,12 @@ spec fn keeps_text_in_sight(box: Frame) -> Bool {
   }
 }
 
-spec fn baseline(box: Frame) -> Int { box.y + baseline_in(box.node, box.height) }
+spec fn baseline(box: Placement) -> Int { box.y + baseline_in(box.node, box.height) }
 
 // That baseline is where the first text inside the box is really drawn, or else its bottom edge.
 // `are_fitted_for` says that a box needs its text if a row aligns it, or one around it, by
 // baseline.
-pub proof fn baseline_is_first_text(nodes: Nodes, box: Frame) {
+pub proof fn baseline_is_first_text(nodes: Nodes, box: Placement) {
   spec children = box.node.fitted_from
 
   require is_sound(nodes) and box.is_in(nodes) and keeps_rules(box)

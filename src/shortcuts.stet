@@ -18,7 +18,7 @@ part proofs/shortcuts
 import ./arrange
 import ./child { Child }
 import ./first_text
-import ./frames { box_count }
+import ./placement { box_count }
 import ./line { Extent, least_along, natural_along }
 import ./node { Fit, Node, NodeId, Nodes }
 import ./share { Item }

@@ -75,7 +75,7 @@ fn unhidden(nodes: Nodes, ids: [NodeId]) -> List<NodeId>? {
 pub fn children(nodes: Nodes, node: Node) -> List<Child> {
   claim are_seen_across(nodes, node, result)
 
-  node.shown().map(id => node.view_of(nodes.at(id), nodes.at(id).width_limits()))
+  node.shown().map(id => node.describe_child(nodes.at(id), nodes.at(id).width_limits()))
 }
 
 // Nothing relies on a box that hasn't been measured. So it can be given its widths.

@@ -40,7 +40,7 @@ test "each line of a wrapping row has its own baseline" {
   expect baselines(dialog.layout(20, none)) == [16, 16, 28, 28]
 }
 
-test "a scrolling view that has another alignment fits the window, and its label stays in view" {
+test "a scrolling view that has another alignment fits the window, and its label stays in sight" {
   var dialog = Dialog(by_baseline)
   _ = dialog.add(dialog.root(), :text(1, 10))
   style = Style { height: Sizing { clips: true }, align_self: :start }

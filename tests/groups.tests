@@ -173,8 +173,8 @@ test "a limit that's already passed may be passed by that much and no more" {
 test "the window narrows a group inside a clipping box only if that box can't shrink" {
   (shrink, label_width) = each((1, 90), (0, 52))
   var dialog = Dialog(Style { flow: :row })
-  view = dialog.tree.add_box(dialog.root(), Style { width: Sizing { clips: true }, shrink })
-  _ = add_form(edit dialog, view)
+  clipping = dialog.tree.add_box(dialog.root(), Style { width: Sizing { clips: true }, shrink })
+  _ = add_form(edit dialog, clipping)
   expect_lined_up(dialog.layout(120, none), label_width, 60)
   expect dialog.layout(120, none).overflow.right == 0
 }
@@ -184,8 +184,9 @@ test "a box with no shrink in a row lets the window narrow a group, even around 
     each((0, none, 52), (1, none, 90), (0, 100, 90))
   var dialog = Dialog(Style { flow: :row })
   column = dialog.tree.add_box(dialog.root(), Style { shrink })
-  view = dialog.tree.add_box(column, Style { width: Sizing { clips: true, preferred }, shrink: 1 })
-  _ = add_form(edit dialog, view)
+  clipping =
+    dialog.tree.add_box(column, Style { width: Sizing { clips: true, preferred }, shrink: 1 })
+  _ = add_form(edit dialog, clipping)
   expect_lined_up(dialog.layout(120, none), label_width, 60)
 }
 

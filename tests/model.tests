@@ -62,7 +62,7 @@ fn compare(grouped: Sketch, width: Int?, height: Int?) {
 
   var dialog = grouped.build()
   layout = dialog.layout(width, height)
-  actual = layout.boxes.map(box => Frame {
+  actual = layout.boxes.map(box => Bounds {
     x: box.rect.x,
     y: box.rect.y,
     width: box.rect.width,
@@ -76,7 +76,7 @@ fn compare(grouped: Sketch, width: Int?, height: Int?) {
 
 const unlimited = 1_000_000
 
-data Frame { x: Int = 0, y: Int = 0, width: Int, height: Int, baseline: Int? = none }
+data Bounds { x: Int = 0, y: Int = 0, width: Int, height: Int, baseline: Int? = none }
 data Range { least: Int, preferred: Int, most: Int = unlimited, grow: Int = 1, shrink: Int = 1 }
 data Slot { at: Int, size: Int }
 
@@ -351,7 +351,7 @@ fn first_text(box: Sketch, width: Int, height: Int) -> Int? {
   text_inside(box, width, height)
 }
 
-// The same, even if the box hides that text.
+// The same, even if the box cuts that text off.
 fn text_inside(box: Sketch, width: Int, height: Int) -> Int? {
   top = box.style.padding.top
   if box.widget is some(widget) {
@@ -397,23 +397,23 @@ fn slots_down(box: Sketch, width: Int, height: Int, lines: [List<Cell>]) -> List
   downs
 }
 
-// Returns the frames of a box and all that's inside it, from the box's top left corner.
-fn arrange(box: Sketch, width: Int, height: Int) -> List<Frame> {
+// Returns the bounds of a box and all that's inside it, from the box's top left corner.
+fn arrange(box: Sketch, width: Int, height: Int) -> List<Bounds> {
   if box.widget is not none {
-    return [Frame { width, height, baseline: text_inside(box, width, height) }]
+    return [Bounds { width, height, baseline: text_inside(box, width, height) }]
   }
 
   lines = lines_of(box, width)
   downs = slots_down(box, width, height, lines)
-  var frames: List<Frame> = [Frame { width, height }]
+  var all: List<Bounds> = [Bounds { width, height }]
   for i, cell in lines.flat_map(cells => cells) {
     x = box.style.padding.left + cell.slot.at
     y = box.style.padding.top + downs[i].at
-    for frame in arrange(cell.child, cell.slot.size, downs[i].size) {
-      baseline = frame.baseline.map(offset => offset + y)
-      frames.push(Frame { ..frame, x: frame.x + x, y: frame.y + y, baseline })
+    for bounds in arrange(cell.child, cell.slot.size, downs[i].size) {
+      baseline = bounds.baseline.map(offset => offset + y)
+      all.push(Bounds { ..bounds, x: bounds.x + x, y: bounds.y + y, baseline })
     }
   }
 
-  frames
+  all
 }

@@ -29,7 +29,7 @@ fn add_article(edit dialog: Dialog, parent: BoxId, style: Style, picture_height:
   picture
 }
 
-test "a label doesn't follow text that a view hides" {
+test "a label doesn't follow text that a view cuts off" {
   var dialog = labeled_row()
   _ = add_article(edit dialog, dialog.root(), view_up_to(150), 1000)
 
@@ -47,8 +47,8 @@ test "a baseline on a view's bottom edge counts, until a change takes it out of 
   expect rect(on_edge, 0).3 == 154
 
   dialog.change(picture, 1, :picture(40, 139))
-  hidden = dialog.layout(200, none)
-  expect rect(hidden, 1).1 == 0 and rect(hidden, 0).3 == 150
+  below = dialog.layout(200, none)
+  expect rect(below, 1).1 == 0 and rect(below, 0).3 == 150
 
   dialog.change(picture, 1, :picture(40, 138))
   expect dialog.layout(200, none) == on_edge
@@ -67,7 +67,7 @@ test "a label beside an empty list is at the top, and stays there when an item a
   expect rect(dialog.layout(200, 100), 1).1 == 0
 }
 
-test "a column passes over a view that hides its text" {
+test "a column passes over a view that cuts off its text" {
   var dialog = labeled_row()
   column = dialog.tree.add_box(dialog.root(), Style {})
   _ = add_article(edit dialog, column, view_up_to(50), 1000)
@@ -78,7 +78,7 @@ test "a column passes over a view that hides its text" {
   expect rect(layout, 0).3 == 66
 }
 
-test "content that hides its own text goes to the start, and still reports its baseline" {
+test "content that cuts off its own text goes to the start, and still reports its baseline" {
   var dialog = labeled_row()
   _ = dialog.add(dialog.root(), :label(40, 30), view_up_to(29))
 
@@ -87,7 +87,7 @@ test "content that hides its own text goes to the start, and still reports its b
   expect baselines(layout) == [12, 30]
 }
 
-test "a frame whose only text is hidden goes to the start" {
+test "a frame whose only text is cut off goes to the start" {
   var dialog = labeled_row()
   frame = dialog.tree.add_box(dialog.root(), Style {})
   _ = add_article(edit dialog, frame, view_up_to(50), 1000)
@@ -211,7 +211,7 @@ test "a nested row is aligned by its text that's aligned by baseline, and not by
   expect rect(layout, 1).1 == 18 and baselines(layout) == [30, 22, 30]
 }
 
-test "a picture or a hidden text that's aligned by baseline doesn't outrank a badge" {
+test "a picture or a cut-off text that's aligned by baseline doesn't outrank a badge" {
   var dialog = labeled_row()
   row = dialog.tree.add_box(dialog.root(), by_baseline)
   _ = dialog.add(row, :label(8, 6), centered)

@@ -9,7 +9,7 @@ enum { MAX_WIDGETS = 16, MAX_WIDTH = 500 };
 
 typedef struct {
   const char *text;
-  bool has_frame;
+  bool has_border;
   flex_BoxId box;
 } Widget;
 
@@ -87,9 +87,9 @@ static Widget *add_label(Dialog *dialog, flex_BoxId parent, const char *text, fl
   return &dialog->widgets[index];
 }
 
-static void add_framed(Dialog *dialog, flex_BoxId parent, const char *text, flex_Style style) {
+static void add_bordered(Dialog *dialog, flex_BoxId parent, const char *text, flex_Style style) {
   style.padding = (flex_Edges){.left = 2, .top = 1, .right = 2, .bottom = 1};
-  add_label(dialog, parent, text, style)->has_frame = true;
+  add_label(dialog, parent, text, style)->has_border = true;
 }
 
 // Returns the label that shows the status.
@@ -105,25 +105,25 @@ static Widget *build(Dialog *dialog) {
   flex_Style label = {.width_group = 1}, field = {.grow = 1, .shrink = 1};
   flex_BoxId name = add_box(dialog, page, line);
   add_label(dialog, name, "Name:", label);
-  add_framed(dialog, name, "harbor at dusk", field);
+  add_bordered(dialog, name, "harbor at dusk", field);
   flex_BoxId folder = add_box(dialog, page, line);
   add_label(dialog, folder, "Folder:", label);
-  add_framed(dialog, folder, "sketches", field);
+  add_bordered(dialog, folder, "sketches", field);
 
   flex_BoxId formats = add_box(dialog, page, (flex_Style){.flow = flex_Flow_wrapping_row, .gap = 1});
   const char *choices[] = {"PNG", "JPEG", "SVG", "PDF"};
-  for (int i = 0; i < 4; i++) add_framed(dialog, formats, choices[i], (flex_Style){.grow = 1});
+  for (int i = 0; i < 4; i++) add_bordered(dialog, formats, choices[i], (flex_Style){.grow = 1});
 
   flex_BoxId footer = add_box(dialog, page, line);
   Widget *status = add_label(dialog, footer, "Ready.", (flex_Style){.grow = 1, .shrink = 1});
-  add_framed(dialog, footer, "Cancel", (flex_Style){0});
-  add_framed(dialog, footer, "Save", (flex_Style){0});
+  add_bordered(dialog, footer, "Cancel", (flex_Style){0});
+  add_bordered(dialog, footer, "Save", (flex_Style){0});
   return status;
 }
 
 // ---- Drawing ----
 
-static void draw_frame(Canvas *canvas, flex_Rect rect) {
+static void draw_border(Canvas *canvas, flex_Rect rect) {
   for (int64_t y = 0; y < rect.height; y++) {
     for (int64_t x = 0; x < rect.width; x++) {
       bool is_side = x == 0 || x == rect.width - 1, is_end = y == 0 || y == rect.height - 1;
@@ -144,12 +144,12 @@ static void show(Dialog *dialog, int64_t width) {
   Canvas canvas = {malloc((size_t)(root.width * root.height)), root.width};
   if (!canvas.cells) give_up("out of memory");
 
-  draw_frame(&canvas, root);
+  draw_border(&canvas, root);
   for (size_t i = 0; i < layout.boxes.size; i++) {
     flex_Placed placed = layout.boxes.data[i];
     if (!placed.widget.is_some) continue;
     Widget *widget = &dialog->widgets[placed.widget.value];
-    if (widget->has_frame) draw_frame(&canvas, placed.rect);
+    if (widget->has_border) draw_border(&canvas, placed.rect);
     wrap_text(widget->text, placed.inner, &canvas);
   }
 

@@ -45,7 +45,7 @@ pub proof fn members_share_widths(
   hidden: [Part],
   window: Int?,
   min_width: Int,
-  root: Frame,
+  root: Placement,
 ) {
   require is_sound(nodes) and root.is_in(nodes) and not root.node.style.is_member()
   require is_outline(nodes, root.id, parts) and is_settled(nodes, parts, hidden, window, min_width)
@@ -53,7 +53,7 @@ pub proof fn members_share_widths(
   require every box in root.all() { box.is_in(nodes) and keeps_rules(box) }
   claim keep_groups(nodes, root.all())
 
-  outline.frames_are_listed(nodes, root.id, parts, root, 0)
+  outline.placements_are_listed(nodes, root.id, parts, root, 0)
   if parts.size == 0 { return }
   chosen = plan_if_any(parts, hidden, window) else return
   prove every box in root.all() {
@@ -63,7 +63,7 @@ pub proof fn members_share_widths(
   }
 }
 
-spec fn is_as_planned(nodes: Nodes, chosen: Plan, box: Frame) -> Bool {
+spec fn is_as_planned(nodes: Nodes, chosen: Plan, box: Placement) -> Bool {
   style = box.node.style
   chosen.widths.get(style.width_group) is some(width)
     and width == box.width
@@ -76,7 +76,7 @@ proof fn member_is_as_planned(
   parts: [Part],
   hidden: [Part],
   chosen: Plan,
-  box: Frame,
+  box: Placement,
 ) {
   require is_sound(nodes) and box.is_in(nodes) and box.node.style.is_member()
   require is_listed(nodes, parts, box.id) and rules.keeps_limits(box)

@@ -2,7 +2,7 @@
 
 part of hidden
 
-spec fn are_twins(a: Nodes, b: Nodes, root: NodeId) -> Bool {
+spec fn are_rooted_twins(a: Nodes, b: Nodes, root: NodeId) -> Bool {
   outline.are_twins_across(a, b)
     and is_root(a, root)
     and is_root(b, root)
@@ -10,7 +10,7 @@ spec fn are_twins(a: Nodes, b: Nodes, root: NodeId) -> Bool {
 }
 
 proof fn twins_share_ids(a: Nodes, b: Nodes, root: NodeId, parts: [Part], ids: [NodeId]) {
-  require are_twins(a, b, root) and are_member_ids(b, root, parts, ids)
+  require are_rooted_twins(a, b, root) and are_member_ids(b, root, parts, ids)
   claim are_member_ids(a, root, parts, ids)
 
   prove every id: NodeId { is_within(a, id, root) == is_within(b, id, root) } by {
@@ -19,12 +19,12 @@ proof fn twins_share_ids(a: Nodes, b: Nodes, root: NodeId, parts: [Part], ids: [
 }
 
 pub proof fn twins_share_members(a: Nodes, b: Nodes, root: NodeId, parts: [Part], members: [Part]) {
-  require are_twins(a, b, root) and are_members(b, root, parts, members)
+  require are_rooted_twins(a, b, root) and are_hidden_members(b, root, parts, members)
   require every member in members {
     a.has(member.id) and a.at(member.id).inner_widths is not none
   }
 
-  claim are_members(a, root, parts, members)
+  claim are_hidden_members(a, root, parts, members)
 
   twins_share_ids(a, b, root, parts, ids_of(members))
   prove every member in members { is_part(a, member) } by {
@@ -41,8 +41,8 @@ pub proof fn members_agree(
   ours: [Part],
   theirs: [Part],
 ) {
-  require are_twins(a, b, root)
-  require are_members(a, root, parts, ours) and are_members(b, root, parts, theirs)
+  require are_rooted_twins(a, b, root)
+  require are_hidden_members(a, root, parts, ours) and are_hidden_members(b, root, parts, theirs)
   claim identical(ours, theirs)
 
   twins_share_ids(a, b, root, parts, ids_of(theirs))

@@ -220,14 +220,20 @@ pub proof fn child_is_listed(nodes: Nodes, root: NodeId, parts: [Part], id: Node
   }
 }
 
-pub proof fn frames_are_listed(nodes: Nodes, root: NodeId, parts: [Part], box: Frame, index: Int) {
+pub proof fn placements_are_listed(
+  nodes: Nodes,
+  root: NodeId,
+  parts: [Part],
+  box: Placement,
+  index: Int,
+) {
   require is_sound(nodes) and is_outline(nodes, root, parts)
   require box.is_in(nodes) and is_listed(nodes, parts, box.id)
   decreases (box_count(box.node), box.node.shown().size - index)
-  claim every frame in box.inside_from(index) { is_listed(nodes, parts, frame.id) }
+  claim every each in box.inside_from(index) { is_listed(nodes, parts, each.id) }
 
   child = box.child(index) else return
   child_is_listed(nodes, root, parts, box.id, child.id)
-  frames_are_listed(nodes, root, parts, child, 0)
-  frames_are_listed(nodes, root, parts, box, index + 1)
+  placements_are_listed(nodes, root, parts, child, 0)
+  placements_are_listed(nodes, root, parts, box, index + 1)
 }

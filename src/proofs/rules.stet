@@ -2,7 +2,7 @@
 
 part of rules
 
-pub proof fn rules_pass_inward(nodes: Nodes, box: Frame) {
+pub proof fn rules_pass_inward(nodes: Nodes, box: Placement) {
   spec node = box.node
   spec count = node.shown().size
 
@@ -59,18 +59,18 @@ proof fn baseline_stays(seen: Child, parent: Style, node: Node, height: Int) {
   claim keeps_baseline(seen, node, height)
 }
 
-pub proof fn nothing_hidden_is_listed(nodes: Nodes, root: Frame) {
+pub proof fn nothing_hidden_is_listed(nodes: Nodes, root: Placement) {
   require is_sound(nodes) and root.is_in(nodes) and root.node.inner_widths is not none
   require root.node.parent is none and not root.node.style.hidden
-  claim every frame in root.all() { keeps_hiding(nodes, frame) }
+  claim every each in root.all() { keeps_hiding(nodes, each) }
 
   hiding_passes_inward(nodes, root, 0)
 }
 
-proof fn hiding_passes_inward(nodes: Nodes, box: Frame, index: Int) {
+proof fn hiding_passes_inward(nodes: Nodes, box: Placement, index: Int) {
   require is_sound(nodes) and box.is_in(nodes) and is_shown(nodes, box.id)
   decreases (box_count(box.node), box.node.shown().size - index)
-  claim every frame in box.inside_from(index) { keeps_hiding(nodes, frame) }
+  claim every each in box.inside_from(index) { keeps_hiding(nodes, each) }
 
   child = box.child(index) else return
   is_shown_if_parent_is(nodes, child.id)
