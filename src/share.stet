@@ -94,32 +94,32 @@ pub fn share(items: [Item], space: Int) -> List<Int> {
   }
 
   is_growing = items.sum(item => item.limits.natural()) < space
-  parts = items.map(item => if is_growing { growing(item, space) } else { shrinking(item) })
+  pieces = items.map(item => if is_growing { growing(item, space) } else { shrinking(item) })
 
-  // Each unlimited part may take the whole space, so this sum can be too large for an Int.
-  most = parts.sum(part => i128(part.high))
-  total = max(parts.sum(part => part.low), Int(min(most, i128(space))))
-  lengths = divide(parts, total)
-  proof fair_to_items(items, space, parts, lengths)
+  // Each unlimited piece may take the whole space, so this sum can be too large for an Int.
+  most = pieces.sum(piece => i128(piece.high))
+  total = max(pieces.sum(piece => piece.low), Int(min(most, i128(space))))
+  lengths = divide(pieces, total)
+  proof fair_to_items(items, space, pieces, lengths)
   lengths
 }
 
 // An item, once it's known whether the items grow or shrink. A frozen one has no weight.
-data Part { base: Int, weight: Size, low: Int, high: Int }
+data Piece { base: Int, weight: Size, low: Int, high: Int }
   where 0 <= low <= high and (weight > 0 or low == base == high)
 
-fn frozen(length: Int) -> Part { Part { base: length, weight: 0, low: length, high: length } }
+fn frozen(length: Int) -> Piece { Piece { base: length, weight: 0, low: length, high: length } }
 
-fn growing(item: Item, space: Int) -> Part {
+fn growing(item: Item, space: Int) -> Piece {
   natural = item.limits.natural()
   if item.grow == 0 { return frozen(natural) }
-  Part { base: item.limits.preferred, weight: item.grow, low: natural, high: item.longest(space) }
+  Piece { base: item.limits.preferred, weight: item.grow, low: natural, high: item.longest(space) }
 }
 
-fn shrinking(item: Item) -> Part {
+fn shrinking(item: Item) -> Piece {
   natural = item.limits.natural()
   if item.shrink == 0 { return frozen(natural) }
-  Part { base: item.limits.preferred, weight: item.shrink, low: item.limits.min, high: natural }
+  Piece { base: item.limits.preferred, weight: item.shrink, low: item.limits.min, high: natural }
 }
 
 // Each unit of weight gets `spare / weight` pixels. To keep that exact, lengths are compared in
@@ -127,33 +127,33 @@ fn shrinking(item: Item) -> Part {
 data Rate { spare: Int, weight: Int } where weight > 0
 
 fn Rate.ticks(self, length: Int) -> i128 { i128(length) * @weight }
-fn Rate.offer(self, part: Part) -> i128 { @ticks(part.base) + i128(@spare) * part.weight }
-fn Rate.is_short(self, part: Part) -> Bool { @offer(part) < @ticks(part.low) }
-fn Rate.is_long(self, part: Part) -> Bool { @offer(part) > @ticks(part.high) }
+fn Rate.offer(self, piece: Piece) -> i128 { @ticks(piece.base) + i128(@spare) * piece.weight }
+fn Rate.is_short(self, piece: Piece) -> Bool { @offer(piece) < @ticks(piece.low) }
+fn Rate.is_long(self, piece: Piece) -> Bool { @offer(piece) > @ticks(piece.high) }
 
 spec fn Rate.is_near(self, length: Int, ticks: Int) -> Bool {
   (length - 1) * @weight < ticks < (length + 1) * @weight
 }
 
-fn divide(parts: [Part], total: Int) -> List<Int> {
-  proved require parts.sum(part => part.low) <= total <= parts.sum(part => part.high)
-  claim result.size == parts.size and result.sum() == total
-  claim every i, part in parts { part.low <= result[i] <= part.high }
-  claim is_fair_to_parts(parts, result)
+fn divide(pieces: [Piece], total: Int) -> List<Int> {
+  proved require pieces.sum(piece => piece.low) <= total <= pieces.sum(piece => piece.high)
+  claim result.size == pieces.size and result.sum() == total
+  claim every i, piece in pieces { piece.low <= result[i] <= piece.high }
+  claim is_fair_to_pieces(pieces, result)
 
-  var rest = copy parts
+  var rest = copy pieces
   loop {
     decreases total_weight(rest)
-    invariant rest.size == parts.size
-    invariant every i, part in parts { part.low <= rest[i].low and rest[i].high <= part.high }
-    invariant rest.sum(part => part.low) <= total <= rest.sum(part => part.high)
-    invariant has_same_shares(parts, rest, total)
+    invariant rest.size == pieces.size
+    invariant every i, piece in pieces { piece.low <= rest[i].low and rest[i].high <= piece.high }
+    invariant rest.sum(piece => piece.low) <= total <= rest.sum(piece => piece.high)
+    invariant has_same_shares(pieces, rest, total)
 
-    weight = rest.sum(part => Int(part.weight))
-    if weight == 0 { return rest.map(part => part.base) }
+    weight = rest.sum(piece => Int(piece.weight))
+    if weight == 0 { return rest.map(piece => piece.base) }
 
-    rate = Rate { spare: total - rest.sum(part => part.base), weight }
-    if not rest.any(part => rate.is_short(part) or rate.is_long(part)) {
+    rate = Rate { spare: total - rest.sum(piece => piece.base), weight }
+    if not rest.any(piece => rate.is_short(piece) or rate.is_long(piece)) {
       return round(rest, rate, total)
     }
 
@@ -161,37 +161,37 @@ fn divide(parts: [Part], total: Int) -> List<Int> {
   }
 }
 
-spec fn total_weight(parts: [Part]) -> Int { parts.sum(part => Int(part.weight)) }
+spec fn total_weight(pieces: [Piece]) -> Int { pieces.sum(piece => Int(piece.weight)) }
 
-spec fn Rate.divides(self, parts: [Part], total: Int) -> Bool {
-  @weight == total_weight(parts) and @spare == total - parts.sum(part => part.base)
+spec fn Rate.divides(self, pieces: [Piece], total: Int) -> Bool {
+  @weight == total_weight(pieces) and @spare == total - pieces.sum(piece => piece.base)
 }
 
-// Freezes the parts on one side of their limits. If keeping to every limit would take more than
-// there is, the rate has to fall, so the parts that are too short now will stay too short.
+// Freezes the pieces on one side of their limits. If keeping to every limit would take more than
+// there is, the rate has to fall, so the pieces that are too short now will stay too short.
 // Otherwise it has to rise, and those that are too long will stay so.
-fn freeze(parts: [Part], rate: Rate, total: Int) -> List<Part> {
-  proved require rate.divides(parts, total)
-  proved require parts.sum(part => part.low) <= total <= parts.sum(part => part.high)
-  proved require parts.any(part => rate.is_short(part) or rate.is_long(part))
-  claim total_weight(result) < total_weight(parts)
-  claim result.size == parts.size
-  claim every i, part in parts { part.low <= result[i].low and result[i].high <= part.high }
-  claim result.sum(part => part.low) <= total <= result.sum(part => part.high)
+fn freeze(pieces: [Piece], rate: Rate, total: Int) -> List<Piece> {
+  proved require rate.divides(pieces, total)
+  proved require pieces.sum(piece => piece.low) <= total <= pieces.sum(piece => piece.high)
+  proved require pieces.any(piece => rate.is_short(piece) or rate.is_long(piece))
+  claim total_weight(result) < total_weight(pieces)
+  claim result.size == pieces.size
+  claim every i, piece in pieces { piece.low <= result[i].low and result[i].high <= piece.high }
+  claim result.sum(piece => piece.low) <= total <= result.sum(piece => piece.high)
 
-  // A part is only frozen at the length that it would have had anyway.
-  claim has_same_shares(parts, result, total) by { freezing_is_fair(parts, result, total, rate) }
+  // A piece is only frozen at the length that it would have had anyway.
+  claim has_same_shares(pieces, result, total) by { freezing_is_fair(pieces, result, total, rate) }
 
   var needed: i128 = 0
-  for at, part in parts {
-    invariant needed == parts[..at].sum(each => rate.held(each))
+  for at, piece in pieces {
+    invariant needed == pieces[..at].sum(each => rate.held(each))
 
-    // Whichever side is frozen below, the parts can still add up to the total.
-    invariant needed >= parts[..at].sum(each => rate.capped(each).low) * rate.weight
-    invariant needed <= parts[..at].sum(each => rate.raised(each).high) * rate.weight
+    // Whichever side is frozen below, the pieces can still add up to the total.
+    invariant needed >= pieces[..at].sum(each => rate.capped(each).low) * rate.weight
+    invariant needed <= pieces[..at].sum(each => rate.raised(each).high) * rate.weight
 
-    // The side that's chosen below has a part to freeze.
-    spec done = parts[..at]
+    // The side that's chosen below has a piece to freeze.
+    spec done = pieces[..at]
     spec offered = done.sum(each => each.base) * rate.weight + total_weight(done) * rate.spare
     spec if_raised = done.sum(each => Int(rate.raised(each).weight))
     spec if_capped = done.sum(each => Int(rate.capped(each).weight))
@@ -203,46 +203,46 @@ fn freeze(parts: [Part], rate: Rate, total: Int) -> List<Part> {
       or done.all(each => not rate.is_short(each) and not rate.is_long(each))
     invariant needed >= offered or if_capped < total_weight(done)
 
-    needed += max(rate.ticks(part.low), min(rate.offer(part), rate.ticks(part.high)))
+    needed += max(rate.ticks(piece.low), min(rate.offer(piece), rate.ticks(piece.high)))
   }
 
   if needed > rate.ticks(total) {
-    parts.map(part => rate.raised(part))
+    pieces.map(piece => rate.raised(piece))
   } else {
-    parts.map(part => rate.capped(part))
+    pieces.map(piece => rate.capped(piece))
   }
 }
 
-fn Rate.raised(self, part: Part) -> Part {
-  if @is_short(part) { frozen(part.low) } else { part }
+fn Rate.raised(self, piece: Piece) -> Piece {
+  if @is_short(piece) { frozen(piece.low) } else { piece }
 }
 
-fn Rate.capped(self, part: Part) -> Part {
-  if @is_long(part) { frozen(part.high) } else { part }
+fn Rate.capped(self, piece: Piece) -> Piece {
+  if @is_long(piece) { frozen(piece.high) } else { piece }
 }
 
-// Rounds the edges between parts to the nearest pixel, and not their lengths, so that no pixel is
+// Rounds the edges between pieces to the nearest pixel, and not their lengths, so that no pixel is
 // lost or gained.
-fn round(parts: [Part], rate: Rate, total: Int) -> List<Int> {
-  proved require rate.divides(parts, total)
-  proved require every part in parts { not rate.is_short(part) and not rate.is_long(part) }
-  claim result.size == parts.size and result.sum() == total
-  claim every i, part in parts { part.low <= result[i] <= part.high }
-  claim is_fair_to_parts(parts, result) by { rounding_is_fair(parts, result, rate) }
+fn round(pieces: [Piece], rate: Rate, total: Int) -> List<Int> {
+  proved require rate.divides(pieces, total)
+  proved require every piece in pieces { not rate.is_short(piece) and not rate.is_long(piece) }
+  claim result.size == pieces.size and result.sum() == total
+  claim every i, piece in pieces { piece.low <= result[i] <= piece.high }
+  claim is_fair_to_pieces(pieces, result) by { rounding_is_fair(pieces, result, rate) }
 
   var lengths = List<Int>(), carry = i128(rate.weight / 2)
-  for at, part in parts {
+  for at, piece in pieces {
     invariant 0 <= carry < rate.weight and lengths.size == at
-    invariant every i in 0..at { parts[i].low <= lengths[i] <= parts[i].high }
+    invariant every i in 0..at { pieces[i].low <= lengths[i] <= pieces[i].high }
 
-    // The carry is less than a pixel both before and after a part, so its error is too.
-    invariant every i in 0..at { rate.is_near(lengths[i], rate.held(parts[i])) }
+    // The carry is less than a pixel both before and after a piece, so its error is too.
+    invariant every i in 0..at { rate.is_near(lengths[i], rate.held(pieces[i])) }
     invariant lengths.sum() * rate.weight + carry
       == rate.weight / 2
-        + parts[..at].sum(each => each.base) * rate.weight
-        + parts[..at].sum(each => Int(each.weight)) * rate.spare
+        + pieces[..at].sum(each => each.base) * rate.weight
+        + pieces[..at].sum(each => Int(each.weight)) * rate.spare
 
-    due = rate.offer(part) + carry
+    due = rate.offer(piece) + carry
     lengths.push(Int(due / rate.weight))
     carry = due % rate.weight
   }

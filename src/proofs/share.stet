@@ -1,30 +1,30 @@
-// Why freezing and rounding give each part its exact share.
+// Why freezing and rounding give each piece its exact share.
 
 part of share
 
-// Returns a part's offer, held within its limits.
-spec fn Rate.held(self, part: Part) -> Int {
-  max(part.low * @weight, min(part.base * @weight + @spare * part.weight, part.high * @weight))
+// Returns a piece's offer, held within its limits.
+spec fn Rate.held(self, piece: Piece) -> Int {
+  max(piece.low * @weight, min(piece.base * @weight + @spare * piece.weight, piece.high * @weight))
 }
 
-spec fn Rate.solves(self, parts: [Part], total: Int) -> Bool {
-  parts.sum(part => @held(part)) == total * @weight
+spec fn Rate.solves(self, pieces: [Piece], total: Int) -> Bool {
+  pieces.sum(piece => @held(piece)) == total * @weight
 }
 
-spec fn Rate.agrees(self, before: [Part], after: [Part]) -> Bool {
-  before.size == after.size and every i, part in before { @held(after[i]) == @held(part) }
+spec fn Rate.agrees(self, before: [Piece], after: [Piece]) -> Bool {
+  before.size == after.size and every i, piece in before { @held(after[i]) == @held(piece) }
 }
 
-spec fn has_same_shares(before: [Part], after: [Part], total: Int) -> Bool {
+spec fn has_same_shares(before: [Piece], after: [Piece], total: Int) -> Bool {
   every exact: Rate {
     if exact.solves(before, total) { exact.solves(after, total) and exact.agrees(before, after) }
   }
 }
 
-spec fn is_fair_to_parts(parts: [Part], lengths: [Int]) -> Bool {
-  lengths.size == parts.size and every exact: Rate {
-    if exact.solves(parts, lengths.sum()) {
-      every i, part in parts { exact.is_near(lengths[i], exact.held(part)) }
+spec fn is_fair_to_pieces(pieces: [Piece], lengths: [Int]) -> Bool {
+  lengths.size == pieces.size and every exact: Rate {
+    if exact.solves(pieces, lengths.sum()) {
+      every i, piece in pieces { exact.is_near(lengths[i], exact.held(piece)) }
     }
   }
 }
@@ -33,45 +33,47 @@ spec fn Rate.is_at_most(self, other: Rate) -> Bool {
   @spare * other.weight <= other.spare * @weight
 }
 
-proof fn held_rises(part: Part, low: Rate, high: Rate) {
-  spec low_offer = part.base * low.weight + low.spare * part.weight
+proof fn held_rises(piece: Piece, low: Rate, high: Rate) {
+  spec low_offer = piece.base * low.weight + low.spare * piece.weight
   spec both = low.weight * high.weight
 
   require low.is_at_most(high)
 
-  claim low.held(part) * high.weight <= high.held(part) * low.weight
-  claim if high.is_short(part) { low.is_short(part) }
-  claim if low.is_long(part) { high.is_long(part) }
+  claim low.held(piece) * high.weight <= high.held(piece) * low.weight
+  claim if high.is_short(piece) { low.is_short(piece) }
+  claim if low.is_long(piece) { high.is_long(piece) }
 
-  prove low.spare * high.weight * part.weight <= high.spare * low.weight * part.weight
-  prove low.held(part) * high.weight
-    == max(part.low * both, min(low_offer * high.weight, part.high * both))
+  prove low.spare * high.weight * piece.weight <= high.spare * low.weight * piece.weight
+  prove low.held(piece) * high.weight
+    == max(piece.low * both, min(low_offer * high.weight, piece.high * both))
 }
 
-// A higher rate gives no part less. So if it gives no more in all, it gives each part the same.
-proof fn total_rises(parts: [Part], low: Rate, high: Rate) {
-  spec at_low = parts.sum(part => low.held(part)) * high.weight
-  spec at_high = parts.sum(part => high.held(part)) * low.weight
+// A higher rate gives no piece less. So if it gives no more in all, it gives each piece the same.
+proof fn total_rises(pieces: [Piece], low: Rate, high: Rate) {
+  spec at_low = pieces.sum(piece => low.held(piece)) * high.weight
+  spec at_high = pieces.sum(piece => high.held(piece)) * low.weight
 
   require low.is_at_most(high)
 
   claim at_low <= at_high
   claim if at_low == at_high {
-    every part in parts { low.held(part) * high.weight == high.held(part) * low.weight }
+    every piece in pieces {
+      low.held(piece) * high.weight == high.held(piece) * low.weight
+    }
   }
 
-  if parts.last() is some(last) {
+  if pieces.last() is some(last) {
     held_rises(last, low, high)
-    total_rises(parts[..parts.size - 1], low, high)
+    total_rises(pieces[..pieces.size - 1], low, high)
   }
 }
 
-proof fn freezing_is_fair(before: [Part], after: [Part], total: Int, rate: Rate) {
-  spec is_too_high = before.sum(part => rate.held(part)) > total * rate.weight
+proof fn freezing_is_fair(before: [Piece], after: [Piece], total: Int, rate: Rate) {
+  spec is_too_high = before.sum(piece => rate.held(piece)) > total * rate.weight
 
   require after.size == before.size
-  require every i, part in before {
-    after[i] == if is_too_high { rate.raised(part) } else { rate.capped(part) }
+  require every i, piece in before {
+    after[i] == if is_too_high { rate.raised(piece) } else { rate.capped(piece) }
   }
 
   claim has_same_shares(before, after, total)
@@ -81,10 +83,10 @@ proof fn freezing_is_fair(before: [Part], after: [Part], total: Int, rate: Rate)
   } by {
     if exact.is_at_most(rate) {
       total_rises(before, exact, rate)
-      prove every i, part in before { exact.held(after[i]) == exact.held(part) } by {
-        held_rises(part, exact, rate)
+      prove every i, piece in before { exact.held(after[i]) == exact.held(piece) } by {
+        held_rises(piece, exact, rate)
         prove if not is_too_high {
-          exact.held(part) * rate.weight == rate.held(part) * exact.weight
+          exact.held(piece) * rate.weight == rate.held(piece) * exact.weight
         }
       }
     } else {
@@ -94,35 +96,35 @@ proof fn freezing_is_fair(before: [Part], after: [Part], total: Int, rate: Rate)
   }
 }
 
-proof fn offers_add_up(parts: [Part], rate: Rate) {
-  require every part in parts { not rate.is_short(part) and not rate.is_long(part) }
-  claim parts.sum(part => rate.held(part))
-    == parts.sum(part => part.base) * rate.weight + total_weight(parts) * rate.spare
+proof fn offers_add_up(pieces: [Piece], rate: Rate) {
+  require every piece in pieces { not rate.is_short(piece) and not rate.is_long(piece) }
+  claim pieces.sum(piece => rate.held(piece))
+    == pieces.sum(piece => piece.base) * rate.weight + total_weight(pieces) * rate.spare
 
-  if parts.size > 0 { offers_add_up(parts[..parts.size - 1], rate) }
+  if pieces.size > 0 { offers_add_up(pieces[..pieces.size - 1], rate) }
 }
 
-// Any two rates that reach the same total give each part the same share.
-proof fn rounding_is_fair(parts: [Part], lengths: [Int], rate: Rate) {
-  require rate.divides(parts, lengths.sum()) and lengths.size == parts.size
-  require every part in parts { not rate.is_short(part) and not rate.is_long(part) }
-  require every i, part in parts { rate.is_near(lengths[i], rate.held(part)) }
-  claim is_fair_to_parts(parts, lengths)
+// Any two rates that reach the same total give each piece the same share.
+proof fn rounding_is_fair(pieces: [Piece], lengths: [Int], rate: Rate) {
+  require rate.divides(pieces, lengths.sum()) and lengths.size == pieces.size
+  require every piece in pieces { not rate.is_short(piece) and not rate.is_long(piece) }
+  require every i, piece in pieces { rate.is_near(lengths[i], rate.held(piece)) }
+  claim is_fair_to_pieces(pieces, lengths)
 
-  offers_add_up(parts, rate)
+  offers_add_up(pieces, rate)
   prove every exact: Rate {
-    if exact.solves(parts, lengths.sum()) {
-      every i, part in parts { exact.is_near(lengths[i], exact.held(part)) }
+    if exact.solves(pieces, lengths.sum()) {
+      every i, piece in pieces { exact.is_near(lengths[i], exact.held(piece)) }
     }
   } by {
     if exact.is_at_most(rate) {
-      total_rises(parts, exact, rate)
+      total_rises(pieces, exact, rate)
     } else {
-      total_rises(parts, rate, exact)
+      total_rises(pieces, rate, exact)
     }
 
-    prove every i, part in parts { exact.is_near(lengths[i], exact.held(part)) } by {
-      stays_near(lengths[i], rate, rate.held(part), exact, exact.held(part))
+    prove every i, piece in pieces { exact.is_near(lengths[i], exact.held(piece)) } by {
+      stays_near(lengths[i], rate, rate.held(piece), exact, exact.held(piece))
     }
   }
 }
@@ -132,17 +134,17 @@ proof fn stays_near(length: Int, rate: Rate, ticks: Int, other: Rate, other_tick
   claim other.is_near(length, other_ticks)
 }
 
-proof fn fair_to_items(items: [Item], space: Int, parts: [Part], lengths: [Int]) {
+proof fn fair_to_items(items: [Item], space: Int, pieces: [Piece], lengths: [Int]) {
   spec natural = items.sum(item => item.limits.natural())
   spec is_growing = natural < space
   spec total = lengths.sum()
 
-  require parts.size == items.size and every i, item in items {
-    parts[i] == if is_growing { growing(item, space) } else { shrinking(item) }
+  require pieces.size == items.size and every i, item in items {
+    pieces[i] == if is_growing { growing(item, space) } else { shrinking(item) }
   }
 
   require if is_growing { natural <= total <= space } else { total <= natural }
-  require is_fair_to_parts(parts, lengths)
+  require is_fair_to_pieces(pieces, lengths)
 
   claim is_fair(items, lengths)
 
@@ -159,15 +161,15 @@ proof fn fair_to_items(items: [Item], space: Int, parts: [Part], lengths: [Int])
     }
 
     shares_move_together(items, rate)
-    prove every i, item in items { same.held(parts[i]) == item.exact_share(rate) } by {
-      part_stands_for_item(item, space, is_growing, rate, same)
+    prove every i, item in items { same.held(pieces[i]) == item.exact_share(rate) } by {
+      piece_stands_for_item(item, space, is_growing, rate, same)
     }
 
-    prove same.solves(parts, total)
+    prove same.solves(pieces, total)
   }
 }
 
-proof fn part_stands_for_item(item: Item, space: Int, is_growing: Bool, rate: Rate, same: Rate) {
+proof fn piece_stands_for_item(item: Item, space: Int, is_growing: Bool, rate: Rate, same: Rate) {
   spec natural = item.limits.natural() * rate.weight
 
   require same.weight == rate.weight
