@@ -2,21 +2,21 @@
 
 import idmap { IdMap }
 import ./src/answers {
-  adds_no_answers, ancestor, has_all_inside, has_no_answers, has_true_heights, has_true_widths,
-  have_same_heights,
+  adds_no_answers, has_no_answers, has_true_heights, has_true_widths, have_same_heights,
 }
 import ./src/content { Content, Height, LayoutProblem }
-import ./src/placement { Placement, show }
 import ./src/groups
 import ./src/heights
 import ./src/hidden
 import ./src/line { Extent }
 import ./src/members { has_member, is_in_member }
+import ./src/nesting { ancestor, has_all_inside, is_root }
 import ./src/node { BoxId, Node, NodeId, Nodes, invalidate, remove_subtree, subtree }
 import ./src/outline { Part, is_outline }
 import ./src/place { Overflow, Placed, Rect, place }
+import ./src/placement { Placement, show }
 import ./src/rules { keep_groups, keeps_hiding, keeps_rules }
-import ./src/sound { are_same_dialog, is_root, is_sound, least_length }
+import ./src/sound { are_same_dialog, is_sound, least_length }
 import ./src/style { Sizing, Style, is_in_range }
 import ./src/widths
 

@@ -3,11 +3,11 @@
 import ./flex { Layout, Tree }
 import ./src/answers { has_true_heights, has_true_widths }
 import ./src/content { Height }
-import ./src/placement { box_count }
 import ./src/hidden
 import ./src/line { Extent }
 import ./src/node { BoxId, NodeId, Nodes }
 import ./src/outline { Part, is_listed, is_outline }
+import ./src/placement { box_count }
 import ./src/sound { are_same_dialog, is_sound }
 import ./src/style { Style }
 

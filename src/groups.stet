@@ -4,15 +4,15 @@ part proofs/groups
 
 import ./answers { has_true_widths, have_same_heights, keeps_known_widths }
 import ./content { LayoutProblem }
-import ./placement { Placement }
 import ./line { Extent }
+import ./nesting { is_root }
 import ./node { Node, NodeId, Nodes, invalidate }
 import ./outline { Part, is_listed, is_outline, is_part }
+import ./placement { Placement }
 import ./plan { Plan, suits }
 import ./rules { keep_groups, keeps_rules }
 import ./sound {
-  are_same_dialog, have_same_answers, is_root, is_sound, keeps_members, keeps_own_widths,
-  own_minimum,
+  are_same_dialog, have_same_answers, is_sound, keeps_members, keeps_own_widths, own_minimum,
 }
 import ./widths
 

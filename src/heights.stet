@@ -8,11 +8,12 @@ import ./child { Child }
 import ./content { Height, LayoutProblem }
 import ./first_text { baseline_of, child_with_text, has_fixed_text }
 import ./line { Extent }
+import ./nesting { is_root }
 import ./node { FirstText, Fit, Node, NodeId, Nodes }
 import ./shortcuts { Shortcuts }
 import ./sound {
-  are_same_dialog, have_same_answers, are_fitted_for, is_asked_for_text, is_divided, is_fitted_to,
-  is_root, is_sound, is_up_to_date, is_worked_out, keeps_members,
+  are_fitted_for, are_same_dialog, have_same_answers, is_asked_for_text, is_divided, is_fitted_to,
+  is_sound, is_up_to_date, is_worked_out, keeps_members,
 }
 import ./widths
 

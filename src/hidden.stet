@@ -5,15 +5,13 @@
 
 part proofs/hidden
 
-import ./answers {
-  has_all_inside, has_true_widths, have_same_heights, is_within, keeps_known_widths,
-}
+import ./answers { has_true_widths, have_same_heights, keeps_known_widths }
 import ./content { LayoutProblem }
 import ./line { Extent }
-import ./nesting
+import ./nesting { has_all_inside, is_root, is_within }
 import ./node { NodeId, Nodes, subtree }
 import ./outline { Part, is_outline, is_part }
-import ./sound { are_same_dialog, is_root, is_sound, stay_measured }
+import ./sound { are_same_dialog, is_sound, stay_measured }
 import ./widths
 
 // Returns the hidden members of the groups that have a member among `parts`. A group with no member
@@ -55,7 +53,7 @@ pub fn measure_members(
 
 // They're in order of their ids, which is how two trees are proved to get the same list.
 fn find_members(nodes: Nodes, root: NodeId, parts: [Part]) -> List<NodeId> {
-  proved require sound.are_linked(nodes) and is_root(nodes, root)
+  proved require nesting.are_linked(nodes) and is_root(nodes, root)
   claim are_member_ids(nodes, root, parts, result)
 
   if parts.is_empty() or not nodes.at(root).holds_hidden { return [] }

@@ -1,8 +1,7 @@
 // Finds the members of width groups around a box and inside it, so that no edit nests two of them.
 
-import ./answers { has_all_inside, is_within, step_out }
+import ./nesting { are_linked, has_all_inside, is_within, step_out }
 import ./node { NodeId, Nodes, subtree }
-import ./sound { are_linked }
 
 // Returns true if the box, or one around it, is a member.
 pub fn is_in_member(nodes: Nodes, id: NodeId) -> Bool {

@@ -1,8 +1,50 @@
-// Why no box under the root is inside itself, so that a proof can work inward from any of them.
+// Says how boxes are linked, and which are inside which. No box under the root is inside itself, so
+// a proof can work inward from any of them.
 
-import ./answers { Levels, ancestor, is_within, step_out }
 import ./node { NodeId, Nodes }
-import ./sound { are_same_dialog, is_root }
+import ./sound { are_same_dialog }
+
+// Parents and children name each other, and no child is listed twice.
+pub spec fn are_linked(nodes: Nodes) -> Bool {
+  every id: NodeId {
+    if nodes.has(id) { is_linked(nodes, id) }
+  }
+}
+
+spec fn is_linked(nodes: Nodes, id: NodeId) -> Bool {
+  nodes.has(id) and {
+    node = nodes.at(id)
+    (node.content is none or node.children.size == 0)
+      and (every child in node.children { nodes.has(child) and nodes.at(child).parent == id })
+      and are_distinct(node.children)
+      and if node.parent is some(parent) { nodes.has(parent) and nodes.at(parent).children.has(id) }
+  }
+}
+
+pub spec fn are_distinct(ids: [NodeId]) -> Bool {
+  every j in 0..ids.size {
+    every i in 0..j { ids[i] != ids[j] }
+  }
+}
+
+pub spec fn is_root(nodes: Nodes, id: NodeId) -> Bool {
+  nodes.has(id) and nodes.at(id).parent is none
+}
+
+// Returns the box that's some number of levels out from this one.
+pub spec fn ancestor(nodes: Nodes, id: NodeId, levels: Int) -> NodeId? {
+  if not nodes.has(id) { return none }
+  if levels <= 0 { id } else { ancestor(nodes, try nodes.at(id).parent, levels - 1) }
+}
+
+pub spec data Levels { count: Int }
+
+// The box is `outer`, or is inside it at any depth.
+pub spec fn is_within(nodes: Nodes, id: NodeId, outer: NodeId) -> Bool {
+  opaque
+
+  any levels: Levels { ancestor(nodes, id, levels.count) == outer }
+}
 
 pub spec fn is_inside_itself(nodes: Nodes, id: NodeId) -> Bool {
   nodes.has(id) and nodes.at(id).parent is some(parent) and is_within(nodes, parent, id)
@@ -15,6 +57,63 @@ pub spec fn count_within(nodes: Nodes, outer: NodeId) -> Int {
   claim result >= 0
 
   nodes.ids().count(id => is_within(nodes, id, outer))
+}
+
+proof fn is_within_ancestor(nodes: Nodes, id: NodeId, outer: NodeId, levels: Levels) {
+  claim if ancestor(nodes, id, levels.count) == outer { is_within(nodes, id, outer) }
+}
+
+pub proof fn step_out(nodes: Nodes, id: NodeId, outer: NodeId) {
+  claim is_within(nodes, id, outer)
+    == (nodes.has(id)
+      and (id == outer
+        or (nodes.at(id).parent is some(parent) and is_within(nodes, parent, outer))))
+
+  is_within_ancestor(nodes, id, outer, Levels { count: 0 })
+  if nodes.has(id) and id != outer and nodes.at(id).parent is some(parent) {
+    prove every levels: Levels {
+      if ancestor(nodes, id, levels.count) == outer { is_within(nodes, parent, outer) }
+    } by {
+      is_within_ancestor(nodes, parent, outer, Levels { count: levels.count - 1 })
+    }
+
+    prove every levels: Levels {
+      if ancestor(nodes, parent, levels.count) == outer { is_within(nodes, id, outer) }
+    } by {
+      is_within_ancestor(nodes, id, outer, Levels { count: max(levels.count, 0) + 1 })
+    }
+  }
+}
+
+// A list that has a box, and the children of each box in it, has everything inside that box.
+pub proof fn has_all_inside(nodes: Nodes, ids: [NodeId], outer: NodeId) {
+  require are_linked(nodes) and ids.has(outer) and has_children(nodes, ids)
+  claim every id: NodeId {
+    every levels: Size {
+      if ancestor(nodes, id, levels) == outer { ids.has(id) }
+    }
+  } by {
+    has_descendant(nodes, ids, outer, id, levels)
+  }
+
+  claim every id: NodeId {
+    if is_within(nodes, id, outer) { ids.has(id) }
+  }
+}
+
+spec fn has_children(nodes: Nodes, ids: [NodeId]) -> Bool {
+  every id in ids {
+    nodes.has(id) and every child in nodes.at(id).children { ids.has(child) }
+  }
+}
+
+proof fn has_descendant(nodes: Nodes, ids: [NodeId], outer: NodeId, id: NodeId, levels: Int) {
+  require are_linked(nodes) and ids.has(outer) and has_children(nodes, ids)
+  claim if ancestor(nodes, id, levels) == outer { ids.has(id) }
+
+  if levels > 0 and nodes.has(id) and nodes.at(id).parent is some(parent) {
+    has_descendant(nodes, ids, outer, parent, levels - 1)
+  }
 }
 
 pub proof fn child_is_smaller(nodes: Nodes, parent: NodeId, child: NodeId) {

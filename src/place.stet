@@ -1,7 +1,7 @@
 // The last pass, which gives each box its height and its place. It only reads the tree.
 
-import ./placement { Placement, show, shows }
 import ./node { BoxId, Node, NodeId, Nodes }
+import ./placement { Placement, show, shows }
 import ./rules { keeps_limits, keeps_rules, rules_pass_inward }
 import ./sound { is_sound, spans_down }
 import ./style { Style }

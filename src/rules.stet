@@ -2,12 +2,12 @@
 
 part proofs/rules
 
-import ./answers { is_within, step_out }
 import ./arrange { fit_across, fit_down }
 import ./child { Child }
-import ./placement { Placement, box_count }
 import ./line { Extent }
+import ./nesting { is_within }
 import ./node { Node, NodeId, Nodes }
+import ./placement { Placement, box_count }
 import ./sound {
   baseline_in, children_fit, has_first_text, has_text, is_by_baseline, is_sound, least_length,
   spans_down,

@@ -18,9 +18,9 @@ part proofs/shortcuts
 import ./arrange
 import ./child { Child }
 import ./first_text
-import ./placement { box_count }
 import ./line { Extent, least_along, natural_along }
 import ./node { Fit, Node, NodeId, Nodes }
+import ./placement { box_count }
 import ./share { Item }
 import ./sound {
   baseline_in, has_fixed_text, is_sound, is_worked_out, natural_baseline, natural_height,

@@ -3,6 +3,7 @@
 import ./arrange { Across }
 import ./child { Child }
 import ./line { Extent, Span }
+import ./nesting { are_distinct, are_linked }
 import ./node { FirstText, Fit, Node, NodeId, Nodes }
 import ./share { Limits }
 import ./shortcuts { Shortcuts }
@@ -395,33 +396,6 @@ fn across_if_any(style: Style, children: [Child], inner: Extent, width: Int) -> 
 }
 
 pub fn widths_if_any(style: Style, children: [Child]) -> Extent? { arrange.widths(style, children) }
-
-pub spec fn are_distinct(ids: [NodeId]) -> Bool {
-  every j in 0..ids.size {
-    every i in 0..j { ids[i] != ids[j] }
-  }
-}
-
-// Parents and children name each other, and no child is listed twice.
-pub spec fn are_linked(nodes: Nodes) -> Bool {
-  every id: NodeId {
-    if nodes.has(id) { is_linked(nodes, id) }
-  }
-}
-
-pub spec fn is_root(nodes: Nodes, id: NodeId) -> Bool {
-  nodes.has(id) and nodes.at(id).parent is none
-}
-
-spec fn is_linked(nodes: Nodes, id: NodeId) -> Bool {
-  nodes.has(id) and {
-    node = nodes.at(id)
-    (node.content is none or node.children.size == 0)
-      and (every child in node.children { nodes.has(child) and nodes.at(child).parent == id })
-      and are_distinct(node.children)
-      and if node.parent is some(parent) { nodes.has(parent) and nodes.at(parent).children.has(id) }
-  }
-}
 
 // Both have the same boxes in the same places, with the same styles and widgets. They may remember
 // different things.

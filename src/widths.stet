@@ -57,11 +57,11 @@ pub fn measure(edit nodes: Nodes, root: NodeId, measure_content: fn(u64) -> Exte
 
 // Returns none if they're all shown, which spares most boxes a second list.
 fn unhidden(nodes: Nodes, ids: [NodeId]) -> List<NodeId>? {
-  proved require sound.are_distinct(ids) and every id in ids { nodes.has(id) }
+  proved require nesting.are_distinct(ids) and every id in ids { nodes.has(id) }
   claim match result {
     none => every id in ids { not nodes.at(id).style.hidden }
     some(shown) => sound.are_some_of(shown, ids)
-      and sound.are_distinct(shown)
+      and nesting.are_distinct(shown)
       and every id: NodeId {
         shown.has(id) == (ids.has(id) and not nodes.at(id).style.hidden)
       }

@@ -20,7 +20,7 @@ proof fn stays_sound(before: Nodes, after: Nodes, id: NodeId, width: Int) {
 
   claim is_sound(after)
 
-  prove sound.are_linked(after)
+  prove nesting.are_linked(after)
   prove every other: NodeId {
     if after.has(other) { sound.is_up_to_date(after, other) }
   }

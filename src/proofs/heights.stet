@@ -122,7 +122,7 @@ proof fn stays_queued(
 
   require are_same_dialog(before, after) and sound.differ_only_at(before, after, id)
   require identical(after.at(id), Node { ..before.at(id), fit: none })
-  require sound.are_linked(after) and is_root(after, root) and sound.shows_children(after.at(id))
+  require nesting.are_linked(after) and is_root(after, root) and sound.shows_children(after.at(id))
   require are_queued(before, root, width, was_pending, started)
   require is_divided(after.at(id), fit) and is_unfinished(fit)
   require has_queued_children(after, id, fit, after.at(id).shown().size, waiting, pending)
