@@ -16,7 +16,8 @@ import ./src/outline { Part, is_outline }
 import ./src/place { Overflow, Placed, Rect, place }
 import ./src/placement { Placement, show }
 import ./src/rules { keep_groups, keeps_hiding, keeps_rules }
-import ./src/sound { are_same_dialog, is_sound, least_length }
+import ./src/sizes { least_length }
+import ./src/sound { are_same_dialog, is_sound }
 import ./src/style { Sizing, Style, is_in_range }
 import ./src/widths
 

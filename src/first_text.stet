@@ -1,11 +1,12 @@
 // Finds a box's first text, which is what a row lines it up by.
 //
-// The whole rule is here. The two calls of `shortcuts` only save time in deep nests, and every
-// answer would be the same without them.
+// The whole rule is here, and baselines.stet specifies it. The two calls of `shortcuts` only save
+// time in deep nests, and every answer would be the same without them.
 
+import ./baselines { baseline_in, natural_baseline }
 import ./node { Fit, Node, NodeId, Nodes }
 import ./shortcuts
-import ./sound { baseline_in, is_sound, natural_baseline }
+import ./sound { is_sound }
 import ./wrap
 
 // Returns the child that a box takes its baseline from. That's the first with text, unless a later
@@ -21,8 +22,8 @@ pub fn child_with_text(nodes: Nodes, node: Node, fit: Fit) -> Size? {
 
   proved require wrap.are_ascending(fit.across.lines)
   claim match result {
-    some(index) => sound.has_first_text(node.style, fit.across.lines, children, index)
-    none => every child in children { not sound.has_text(child) }
+    some(index) => baselines.has_first_text(node.style, fit.across.lines, children, index)
+    none => every child in children { not baselines.has_text(child) }
   }
 
   first = try node.shown().find_where(id => has_text(nodes, id))
@@ -43,7 +44,7 @@ pub fn child_with_text(nodes: Nodes, node: Node, fit: Fit) -> Size? {
 // `needs_text`.
 pub fn baseline_of(nodes: Nodes, id: NodeId) -> Int? {
   proved require is_sound(nodes) and nodes.has(id)
-  claim (result is not none) == sound.has_text(nodes.at(id))
+  claim (result is not none) == baselines.has_text(nodes.at(id))
   claim result is none or result == natural_baseline(nodes.at(id))
 
   node = nodes.at(id)
@@ -57,7 +58,7 @@ pub fn baseline_of(nodes: Nodes, id: NodeId) -> Int? {
 // Returns true if `baseline_of` would find one, which is seldom worth working out just for this.
 fn has_text(nodes: Nodes, id: NodeId) -> Bool {
   proved require is_sound(nodes)
-  claim nodes.has(id) and result == sound.has_text(nodes.at(id))
+  claim nodes.has(id) and result == baselines.has_text(nodes.at(id))
 
   node = nodes.at(id)
   if node.fitted().first_text is none { return false }
@@ -84,7 +85,7 @@ fn text_depth(nodes: Nodes, box: NodeId, box_height: Int) -> Int {
       :own(offset) => return top + offset
       :in_child(index) => {
         span = node.divide_height(height)[index]
-        proof sound.text_is_in_child(node, index, height)
+        proof baselines.text_is_in_child(node, index, height)
         proof shortcuts.known_baseline_is_right(node, index, height)
 
         top += span.start
@@ -102,7 +103,7 @@ fn text_depth(nodes: Nodes, box: NodeId, box_height: Int) -> Int {
 // Returns true if a box's first text is in the same place however tall the box is.
 pub fn has_fixed_text(nodes: Nodes, id: NodeId) -> Bool {
   proved require is_sound(nodes) and nodes.has(id)
-  claim result == sound.has_fixed_text(nodes.at(id))
+  claim result == baselines.has_fixed_text(nodes.at(id))
 
   node = nodes.at(id)
   children = node.fitted().children

@@ -11,9 +11,8 @@ import ./outline { Part, is_listed, is_outline, is_part }
 import ./placement { Placement }
 import ./plan { Plan, suits }
 import ./rules { keep_groups, keeps_rules }
-import ./sound {
-  are_same_dialog, have_same_answers, is_sound, keeps_members, keeps_own_widths, own_minimum,
-}
+import ./sizes { own_minimum }
+import ./sound { are_same_dialog, have_same_answers, is_sound, keeps_members, keeps_own_widths }
 import ./widths
 
 // Returns the root's minimum width with every group at its least. The widths have to have been

@@ -1,9 +1,9 @@
 // The last pass, which gives each box its height and its place. It only reads the tree.
 
 import ./node { BoxId, Node, NodeId, Nodes }
-import ./placement { Placement, show, shows }
+import ./placement { Placement, show, shows, spans_down }
 import ./rules { keeps_limits, keeps_rules, rules_pass_inward }
-import ./sound { is_sound, spans_down }
+import ./sound { is_sound }
 import ./style { Style }
 
 // In pixels, to the right of and below the window's top left corner.

@@ -1,9 +1,9 @@
 // Says what a layout's list of boxes is. A `Placement` is a fitted box with its place in the
 // window.
 
+import ./line { Span }
 import ./node { Node, NodeId, Nodes }
 import ./place { Placed }
-import ./sound { spans_down }
 
 pub spec data Placement { id: NodeId, node: Node, x: Int, y: Int, width: Int, height: Int }
 
@@ -45,6 +45,15 @@ pub spec fn Placement.child(self, index: Int) -> Placement? {
     height: down.length,
   }
 }
+
+// Returns where each child goes from top to bottom, or nothing if that can't be worked out.
+pub spec fn spans_down(node: Node, height: Int) -> [Span] {
+  if not Int.min_value() <= height <= Int.max_value() { return [] }
+  if spans_down_if_any(node, height) is some(spans) { spans } else { [] }
+}
+
+// To a proof, this is none if its call wouldn't return.
+fn spans_down_if_any(node: Node, height: Int) -> List<Span>? { node.divide_height(height) }
 
 // Returns this placement and all those inside it, in drawing order.
 pub spec fn Placement.all(self) -> [Placement] { [self] + @inside_from(0) }

@@ -5,7 +5,7 @@ import ./line
 import ./node { own_limits }
 import ./outline { Part }
 import ./share { Item }
-import ./sound { own_minimum }
+import ./sizes { own_minimum }
 import ./trial { Trial }
 
 pub data Plan {

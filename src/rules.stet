@@ -3,15 +3,14 @@
 part proofs/rules
 
 import ./arrange { fit_across, fit_down }
+import ./baselines { baseline_in, has_first_text, has_text, is_by_baseline }
 import ./child { Child }
 import ./line { Extent }
 import ./nesting { is_within }
 import ./node { Node, NodeId, Nodes }
-import ./placement { Placement, box_count }
-import ./sound {
-  baseline_in, children_fit, has_first_text, has_text, is_by_baseline, is_sound, least_length,
-  spans_down,
-}
+import ./placement { Placement, box_count, spans_down }
+import ./sizes { least_length }
+import ./sound { children_fit, is_sound }
 import ./style { Sizing, Style }
 import ./wrap
 
@@ -38,7 +37,7 @@ pub spec fn keeps_limits(box: Placement) -> Bool {
   fit.width == box.width
     and match box.node.group_width {
       some(width) =>
-        style.width_group != 0 and box.width == width and width >= sound.own_minimum(style, widths)
+        style.width_group != 0 and box.width == width and width >= sizes.own_minimum(style, widths)
       none => is_allowed(box.width, style.width, style.padding.left + style.padding.right, widths)
     }
     and is_allowed(box.height, style.height, style.padding.top + style.padding.bottom, fit.heights)
@@ -89,7 +88,7 @@ pub spec fn is_a_minimum(nodes: Nodes, group: Int, width: Int) -> Bool {
     nodes.has(id)
       and nodes.at(id).style.width_group == group
       and nodes.at(id).inner_widths is some(inner)
-      and sound.own_minimum(nodes.at(id).style, inner) == width
+      and sizes.own_minimum(nodes.at(id).style, inner) == width
   }
 }
 
@@ -171,7 +170,7 @@ spec fn fills_row(box: Placement) -> Bool {
 spec fn keeps_lines_whole(box: Placement) -> Bool {
   if box.node.style.flow is :wrapping_row and box.node.style.height.clips {
     every i in 0..box.node.shown().size {
-      box.child(i) is some(child) and child.height >= sound.natural_height(child.node)
+      box.child(i) is some(child) and child.height >= sizes.natural_height(child.node)
     }
   }
 }
@@ -198,7 +197,7 @@ spec fn levels_text(box: Placement) -> Bool {
 spec fn keeps_text_in_sight(box: Placement) -> Bool {
   every i in 0..box.node.shown().size {
     if box.child(i) is some(child)
-        and sound.is_view_or_frame(child.node)
+        and baselines.is_view_or_frame(child.node)
         and is_by_baseline(child.node, box.node.style) {
       baseline(child) <= child.y + child.height
     }
@@ -229,6 +228,6 @@ pub proof fn baseline_is_first_text(nodes: Nodes, box: Placement) {
   }
 
   if box.node.fit?.first_text is some(:in_child(index)) {
-    sound.text_is_in_child(box.node, index, box.height)
+    baselines.text_is_in_child(box.node, index, box.height)
   }
 }

@@ -16,16 +16,15 @@
 part proofs/shortcuts
 
 import ./arrange
+import ./baselines { baseline_in, has_fixed_text, natural_baseline }
 import ./child { Child }
 import ./first_text
 import ./line { Extent, least_along, natural_along }
 import ./node { Fit, Node, NodeId, Nodes }
-import ./placement { box_count }
+import ./placement { box_count, spans_down }
 import ./share { Item }
-import ./sound {
-  baseline_in, has_fixed_text, is_sound, is_worked_out, natural_baseline, natural_height,
-  spans_down,
-}
+import ./sizes { natural_height }
+import ./sound { is_sound, is_worked_out }
 import ./style { Style }
 import ./wrap
 
@@ -39,7 +38,8 @@ pub data Shortcuts {
 // The box's first text is in the child at `index`, and the rest of its fit is finished.
 pub fn Shortcuts.new(nodes: Nodes, node: Node, fit: Fit, index: Size) -> Shortcuts {
   proved require is_sound(nodes) and index < node.shown().size
-  proved require nodes.has(node.shown()[index]) and sound.has_text(nodes.at(node.shown()[index]))
+  proved require nodes.has(node.shown()[index])
+    and baselines.has_text(nodes.at(node.shown()[index]))
   claim are_worked_out(result, node.style, fit, index, nodes.at(node.shown()[index]))
 
   id = node.shown()[index]
@@ -72,7 +72,7 @@ fn view_baseline(fit: Fit, index: Size, height: Int) -> Int? {
 // look to tell.
 pub fn surely_has_text(nodes: Nodes, id: NodeId) -> Bool {
   proved require is_sound(nodes) and nodes.has(id)
-  claim if result { sound.has_text(nodes.at(id)) }
+  claim if result { baselines.has_text(nodes.at(id)) }
 
   natural = nodes.at(id).height_limits().natural()
   proof height_is_safe(nodes, id, natural)
@@ -87,14 +87,14 @@ fn reaches_safe_height(node: Node, height: Int) -> Bool {
 // it gives that child just that height, it has the text too.
 fn keeps_child_natural(nodes: Nodes, id: NodeId, natural: Int) -> Bool {
   proved require is_sound(nodes) and nodes.has(id) and natural == natural_height(nodes.at(id))
-  claim if result { sound.has_text(nodes.at(id)) }
+  claim if result { baselines.has_text(nodes.at(id)) }
 
   node = nodes.at(id)
   some(:in_child(index)) = node.fitted().first_text else return false
   if node.is_view() or not nodes.at(node.shown()[index]).is_view_or_frame() { return false }
   span = node.divide_height(natural)[index]
   proof sound.children_fit(node, node.fitted(), node.widths(), natural)
-  proof sound.text_is_in_child(node, index, natural)
+  proof baselines.text_is_in_child(node, index, natural)
   span.length == node.fitted().children[index].item.limits.natural()
 }
 

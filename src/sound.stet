@@ -1,14 +1,19 @@
 // What's always true of a tree between calls.
 
 import ./arrange { Across }
+import ./baselines {
+  any_view_in, asks_for_baseline, has_first_text, has_fixed_text, has_text, is_by_baseline,
+  natural_baseline,
+}
 import ./child { Child }
-import ./line { Extent, Span }
+import ./line { Extent }
 import ./nesting { are_distinct, are_linked }
 import ./node { FirstText, Fit, Node, NodeId, Nodes }
-import ./share { Limits }
+import ./placement { spans_down }
 import ./shortcuts { Shortcuts }
-import ./style { Sizing, Style }
-import ./wrap { Run, breaks_between }
+import ./sizes { are_limits, own_minimum }
+import ./style { Style }
+import ./wrap { Run }
 
 // The links agree, and whatever a box remembers is what it would work out now.
 pub spec fn is_sound(nodes: Nodes) -> Bool {
@@ -104,22 +109,6 @@ spec fn is_seen_with_style(seen: Child, parent: Style, style: Style) -> Bool {
     and seen.align == (style.align_self else parent.align)
 }
 
-// A box's minimum covers its padding and, unless it clips, what's inside it.
-pub spec fn least_length(sizing: Sizing, padding: Int, inner: Extent) -> Int {
-  max(sizing.min, padding + if sizing.clips { 0 } else { inner.min })
-}
-
-// Returns the minimum width that a box has by itself, whether or not it's in a group.
-pub spec fn own_minimum(style: Style, inner: Extent) -> Int {
-  least_length(style.width, style.padding.left + style.padding.right, inner)
-}
-
-pub spec fn are_limits(limits: Limits, sizing: Sizing, padding: Int, inner: Extent) -> Bool {
-  limits.min == least_length(sizing, padding, inner)
-    and limits.preferred == (sizing.preferred else (padding + inner.natural))
-    and limits.max == sizing.max.map(most => max(most, limits.min))
-}
-
 // What a box remembers follows from what it was worked out from.
 pub spec fn is_worked_out(node: Node) -> Bool {
   node.style.is_valid() and are_widths_worked_out(node) and is_fit_worked_out(node)
@@ -190,10 +179,6 @@ pub spec fn is_asked_for_text(child: Style, parent: Style, parent_fit: Fit) -> B
   parent_fit.needs_text or asks_for_baseline(child, parent)
 }
 
-spec fn asks_for_baseline(child: Style, parent: Style) -> Bool {
-  parent.flow is not :column and (child.align_self else parent.align) is :baseline
-}
-
 // The fit has the caller's answer for the room that the content has now.
 spec fn is_fitted_to_content(node: Node, fit: Fit) -> Bool {
   known = node.content?.known_height else return false
@@ -222,51 +207,6 @@ pub spec fn is_fitted_to(style: Style, fit: Fit, children: [Node]) -> Bool {
     }
 }
 
-// A box takes its baseline from this child. Of two children with text, the earlier one wins, unless
-// they're on one line of a row and only the later one is aligned by baseline.
-pub spec fn has_first_text(style: Style, lines: [Run], children: [Node], index: Int) -> Bool {
-  0 <= index < children.size and has_text(children[index]) and every i, other in children {
-    is_aligned = is_by_baseline(children[index], style)
-    if i < index and has_text(other) {
-      is_aligned and not is_by_baseline(other, style) and not breaks_between(lines, i, index)
-    } else if i > index and has_text(other) {
-      is_aligned or not is_by_baseline(other, style) or breaks_between(lines, index, i)
-    }
-  }
-}
-
-// The box clips its height, or shows one that does inside it, at any depth.
-pub spec fn is_view_or_frame(node: Node) -> Bool {
-  node.style.height.clips or any_view_in(node.fitted_from)
-}
-
-pub spec fn any_view_in(boxes: [Node]) -> Bool {
-  opaque
-
-  any box in boxes { box.style.height.clips or any_view_in(box.fitted_from) }
-}
-
-// A view or a frame has no text if, at its natural height, its baseline is below its bottom edge.
-pub spec fn has_text(node: Node) -> Bool {
-  node.fit?.first_text is not none
-    and not (is_view_or_frame(node) and natural_baseline(node) > natural_height(node))
-}
-
-pub spec fn natural_baseline(node: Node) -> Int { baseline_in(node, natural_height(node)) }
-
-pub spec fn natural_height(node: Node) -> Int {
-  inner = node.fit?.heights else return 0
-  padding = node.style.padding.top + node.style.padding.bottom
-  sizing = node.style.height
-  preferred = sizing.preferred else (padding + inner.natural)
-  max(min(preferred, sizing.max else preferred), least_length(sizing, padding, inner))
-}
-
-// A view or a frame with no text is aligned to the start instead.
-pub spec fn is_by_baseline(child: Node, parent: Style) -> Bool {
-  asks_for_baseline(child.style, parent) and (has_text(child) or not is_view_or_frame(child))
-}
-
 pub spec fn is_seen_down(seen: Child, parent: Style, child: Node) -> Bool {
   fit = child.fit else return false
   padding = child.style.padding.top + child.style.padding.bottom
@@ -280,85 +220,6 @@ pub spec fn is_seen_down(seen: Child, parent: Style, child: Node) -> Bool {
     }
     and seen.can_shorten
       == (seen.baseline is not none and child.style.height.clips and has_fixed_text(child))
-}
-
-// The box is content, or a column that's justified to the start. In that, no child before the one
-// with the first text has a grow or a shrink, and that one is content or has neither.
-pub spec fn has_fixed_text(node: Node) -> Bool {
-  children = node.fitted_from
-  match node.fit?.first_text {
-    none => false
-    some(:own(_)) => true
-    some(:in_child(index)) => node.style.flow is :column
-      and node.style.justify is :start
-      and index < children.size
-      and (every i in 0..index { has_no_weights(children[i].style) })
-      and (children[index].fit?.first_text is some(:own(_))
-        or has_no_weights(children[index].style))
-  }
-}
-
-spec fn has_no_weights(style: Style) -> Bool { style.grow == 0 and style.shrink == 0 }
-
-// Returns how far the first text in a box is below its top, however deeply that text is nested, if
-// the box is `height` tall. With no text, that's its bottom edge. Fixed text is found without the
-// height, and `text_is_in_child` proves that this comes to the same.
-pub spec fn baseline_in(node: Node, height: Int) -> Int {
-  match node.fit?.first_text {
-    none => height
-    some(:own(offset)) => node.style.padding.top + offset
-    some(:in_child(index)) if has_fixed_text(node) => {
-      child = node.fitted_from[index]
-      node.style.padding.top + fixed_start(node, index) + baseline_in(child, natural_height(child))
-    }
-    some(:in_child(index)) => {
-      spans = spans_down(node, height)
-      if index >= min(spans.size, node.fitted_from.size) { return 0 }
-      node.style.padding.top
-        + spans[index].start
-        + baseline_in(node.fitted_from[index], spans[index].length)
-    }
-  }
-}
-
-// Returns where a child of a column starts, if those before it are packed at their natural heights.
-pub spec fn fixed_start(node: Node, index: Int) -> Int {
-  if not 0 < index <= node.fitted_from.size { return 0 }
-  fixed_start(node, index - 1) + natural_height(node.fitted_from[index - 1]) + node.style.gap
-}
-
-// Fixed text is where the box's children put it, at any height.
-pub proof fn text_is_in_child(node: Node, index: Size, height: Int) {
-  spec spans = spans_down(node, height)
-
-  require is_worked_out(node) and node.fit?.first_text is some(:in_child(own)) and own == index
-  require spans.size > 0
-
-  claim index < spans.size and index < node.fitted_from.size
-  claim baseline_in(node, height)
-    == node.style.padding.top
-      + spans[index].start
-      + baseline_in(node.fitted_from[index], spans[index].length)
-
-  fit = node.fit else return
-  widths = node.inner_widths else return
-  children_fit(node, fit, widths, height)
-  if has_fixed_text(node) { starts_are_fixed(node, spans, index) }
-}
-
-proof fn starts_are_fixed(node: Node, spans: [Span], index: Int) {
-  require 0 <= index < spans.size and spans.size == node.fitted_from.size
-  require line.are_packed(spans, node.style.gap)
-  require every i in 0..index { spans[i].length == natural_height(node.fitted_from[i]) }
-  claim spans[index].start == fixed_start(node, index)
-
-  if index > 0 { starts_are_fixed(node, spans, index - 1) }
-}
-
-// Returns where each child goes from top to bottom, or nothing if that can't be worked out.
-pub spec fn spans_down(node: Node, height: Int) -> [Span] {
-  if not Int.min_value() <= height <= Int.max_value() { return [] }
-  if spans_down_if_any(node, height) is some(spans) { spans } else { [] }
 }
 
 // A fitted box has room for its children, and they keep the rules in it.
@@ -384,8 +245,6 @@ pub proof fn children_fit(node: Node, fit: Fit, inner: Extent, height: Int) {
 }
 
 // To a proof, each of these is none if its call wouldn't return.
-
-fn spans_down_if_any(node: Node, height: Int) -> List<Span>? { node.divide_height(height) }
 
 fn heights_if_any(style: Style, children: [Child], lines: [Run]) -> Extent? {
   arrange.heights(style, children, lines)

@@ -45,7 +45,7 @@ pub proof fn rules_pass_inward(nodes: Nodes, box: Placement) {
 
 spec fn keeps_baseline(seen: Child, node: Node, height: Int) -> Bool {
   if seen.baseline is some(own) {
-    baseline_in(node, height) == own and (own <= height or not sound.is_view_or_frame(node))
+    baseline_in(node, height) == own and (own <= height or not baselines.is_view_or_frame(node))
   }
 }
 

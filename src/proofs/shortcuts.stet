@@ -33,7 +33,7 @@ spec fn is_safe(node: Node, height: Int, safe: Int) -> Bool {
 
 spec fn is_tall_enough(node: Node, height: Int) -> Bool {
   padding = node.style.padding.top + node.style.padding.bottom
-  node.fit is some(fit) and height >= sound.least_length(node.style.height, padding, fit.heights)
+  node.fit is some(fit) and height >= sizes.least_length(node.style.height, padding, fit.heights)
 }
 
 // A box's first text is never below both its bottom edge and its safe height.
@@ -85,7 +85,7 @@ proof fn moving_text_is_safe(
   claim is_safe(node, height, safe)
 
   sound.children_fit(node, fit, node.widths(), height)
-  sound.text_is_in_child(node, index, height)
+  baselines.text_is_in_child(node, index, height)
 }
 
 proof fn fixed_text_is_safe(node: Node, fit: Fit, index: Size, height: Int, inner: Int, safe: Int) {
@@ -106,7 +106,7 @@ proof fn fixed_text_is_safe(node: Node, fit: Fit, index: Size, height: Int, inne
 // The boxes before `index` take the same room in the column's least and natural heights.
 proof fn rigid_boxes_add_up(node: Node, items: [Item], index: Int) {
   spec gap = node.style.gap
-  spec start = sound.fixed_start(node, index)
+  spec start = baselines.fixed_start(node, index)
 
   require 0 <= index < items.size and items.size == node.fitted_from.size and gap >= 0
   require every i in 0..index {
