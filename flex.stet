@@ -4,6 +4,7 @@ import idmap { IdMap }
 import ./src/answers {
   adds_no_answers, has_no_answers, has_true_heights, has_true_widths, have_same_heights,
 }
+import ./src/compare { are_same_dialog }
 import ./src/content { Content, Height, LayoutProblem }
 import ./src/groups
 import ./src/heights
@@ -17,7 +18,7 @@ import ./src/place { Overflow, Placed, Rect, place }
 import ./src/placement { Placement, show }
 import ./src/rules { keep_groups, keeps_hiding, keeps_rules }
 import ./src/sizes { least_length }
-import ./src/sound { are_same_dialog, is_sound }
+import ./src/sound { is_sound }
 import ./src/style { Sizing, Style, is_in_range }
 import ./src/widths
 
@@ -98,7 +99,8 @@ export fn Tree.set_style(edit self, box: BoxId, style: Style) fails Problem {
   claim if fails { identical(self, old self) }
   claim succeeds == ((old self).can_have_style(box, style) and style.is_valid())
   claim if succeeds { @node_of(box)?.style == style }
-  claim @root_id == old @root_id and sound.are_same_but_for_style(old @nodes, @nodes, box.node_id())
+  claim @root_id == old @root_id
+    and compare.are_same_but_for_style(old @nodes, @nodes, box.node_id())
 
   id = @find(box)
   if not style.is_valid() { fail :bad_style }

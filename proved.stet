@@ -2,13 +2,14 @@
 
 import ./flex { Layout, Tree }
 import ./src/answers { has_true_heights, has_true_widths }
+import ./src/compare { are_same_dialog }
 import ./src/content { Height }
 import ./src/hidden
 import ./src/line { Extent }
 import ./src/node { BoxId, NodeId, Nodes }
 import ./src/outline { Part, is_listed, is_outline }
 import ./src/placement { box_count }
-import ./src/sound { are_same_dialog, is_sound }
+import ./src/sound { is_sound }
 import ./src/style { Style }
 
 // Two trees that have the same boxes get the same layout, whatever edits, layouts and failures each

@@ -1,4 +1,5 @@
-// Says when the answers that a tree remembers are the ones that the caller would give now.
+// Says when the answers that a tree remembers are the ones that the caller would give now, and when
+// they're the same as another tree's.
 
 import ./content { Height }
 import ./line { Extent }
@@ -22,6 +23,13 @@ pub spec fn has_true_heights(nodes: Nodes, measure: fn(u64, Int) -> Height) -> B
         and content.known_height is some(known) {
       known.answer == measure(content.widget, known.width)
     }
+  }
+}
+
+// Both remember the same of what the caller has said about each widget.
+pub spec fn have_same_answers(a: Nodes, b: Nodes) -> Bool {
+  every id: NodeId {
+    if a.has(id) and b.has(id) { identical(a.at(id).content, b.at(id).content) }
   }
 }
 

@@ -2,7 +2,8 @@
 
 part proofs/groups
 
-import ./answers { has_true_widths, have_same_heights, keeps_known_widths }
+import ./answers { has_true_widths, have_same_answers, have_same_heights, keeps_known_widths }
+import ./compare { are_same_dialog, keeps_members, keeps_own_widths }
 import ./content { LayoutProblem }
 import ./line { Extent }
 import ./nesting { is_root }
@@ -12,7 +13,7 @@ import ./placement { Placement }
 import ./plan { Plan, suits }
 import ./rules { keep_groups, keeps_rules }
 import ./sizes { own_minimum }
-import ./sound { are_same_dialog, have_same_answers, is_sound, keeps_members, keeps_own_widths }
+import ./sound { is_sound }
 import ./widths
 
 // Returns the root's minimum width with every group at its least. The widths have to have been
@@ -94,14 +95,11 @@ fn give_width(edit nodes: Nodes, id: NodeId, width: Int) {
   claim is_sound(nodes)
     and are_same_dialog(old nodes, nodes)
     and have_same_answers(old nodes, nodes)
+  claim keeps_own_widths(old nodes, nodes)
   claim every other: NodeId {
-    if (old nodes).has(other)
-        and nodes.has(other)
-        and (old nodes).at(other).style.is_member()
-        and (old nodes).at(other).inner_widths is not none {
-      nodes.at(other).inner_widths == (old nodes).at(other).inner_widths
-        and nodes.at(other).group_width
-          == if other == id { some(width) } else { (old nodes).at(other).group_width }
+    if (old nodes).has(other) and nodes.has(other) {
+      nodes.at(other).group_width
+        == if other == id { some(width) } else { (old nodes).at(other).group_width }
     }
   }
 

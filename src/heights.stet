@@ -2,9 +2,10 @@
 
 part proofs/heights
 
-import ./answers { has_true_heights, have_same_widths }
+import ./answers { has_true_heights, have_same_answers, have_same_widths }
 import ./arrange
 import ./child { Child }
+import ./compare { are_same_dialog, keeps_members }
 import ./content { Height, LayoutProblem }
 import ./first_text { baseline_of, child_with_text, has_fixed_text }
 import ./line { Extent }
@@ -12,8 +13,8 @@ import ./nesting { is_root }
 import ./node { FirstText, Fit, Node, NodeId, Nodes }
 import ./shortcuts { Shortcuts }
 import ./sound {
-  are_fitted_for, are_same_dialog, have_same_answers, is_asked_for_text, is_divided, is_fitted_to,
-  is_sound, is_up_to_date, is_worked_out, keeps_members,
+  are_fitted_for, is_asked_for_text, is_divided, is_fitted_to, is_sound, is_up_to_date,
+  is_worked_out,
 }
 import ./widths
 

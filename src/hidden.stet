@@ -6,12 +6,13 @@
 part proofs/hidden
 
 import ./answers { has_true_widths, have_same_heights, keeps_known_widths }
+import ./compare { are_same_dialog, stay_measured }
 import ./content { LayoutProblem }
 import ./line { Extent }
 import ./nesting { has_all_inside, is_root, is_within }
 import ./node { NodeId, Nodes, subtree }
 import ./outline { Part, is_outline, is_part }
-import ./sound { are_same_dialog, is_sound, stay_measured }
+import ./sound { is_sound }
 import ./widths
 
 // Returns the hidden members of the groups that have a member among `parts`. A group with no member

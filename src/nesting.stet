@@ -1,8 +1,8 @@
 // Says how boxes are linked, and which are inside which. No box under the root is inside itself, so
 // a proof can work inward from any of them.
 
+import ./compare { are_same_dialog }
 import ./node { NodeId, Nodes }
-import ./sound { are_same_dialog }
 
 // Parents and children name each other, and no child is listed twice.
 pub spec fn are_linked(nodes: Nodes) -> Bool {

@@ -1,17 +1,16 @@
 // A box as the tree stores it.
 
 import idmap { Id, IdMap }
+import ./answers { have_same_answers }
 import ./arrange { Across }
 import ./child { Child }
+import ./compare { are_same_dialog, keeps_members, stay_measured }
 import ./content { Content }
 import ./line { Extent, Span }
 import ./nesting { are_distinct, are_linked, is_inside_itself, is_within, step_out }
 import ./share { Item, Limits }
 import ./shortcuts { Shortcuts }
-import ./sound {
-  are_same_dialog, have_same_answers, is_sound, is_up_to_date, is_worked_out, keeps_members,
-  stay_measured,
-}
+import ./sound { is_sound, is_up_to_date, is_worked_out }
 import ./style { Sizing, Style }
 
 pub type Nodes = IdMap<Node>

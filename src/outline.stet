@@ -4,12 +4,13 @@ part proofs/outline
 
 import ./arrange
 import ./child { Child }
+import ./compare { are_same_dialog }
 import ./line { Extent }
 import ./nesting { count_within, is_inside_itself }
 import ./node { Node, NodeId, Nodes }
 import ./placement { Placement, box_count }
 import ./share { Item, Limits }
-import ./sound { are_same_dialog, is_sound, is_up_to_date, is_worked_out }
+import ./sound { is_sound, is_up_to_date, is_worked_out }
 import ./style { Style }
 import ./widths
 

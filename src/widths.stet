@@ -3,14 +3,12 @@
 import ./answers { has_true_widths, have_same_heights, keeps_known_widths }
 import ./arrange
 import ./child { Child }
+import ./compare { are_same_dialog, keeps_members, stay_measured }
 import ./content { LayoutProblem }
 import ./line { Extent }
 import ./nesting { is_inside_itself }
 import ./node { Node, NodeId, Nodes, subtree }
-import ./sound {
-  are_same_dialog, are_seen_across, is_sound, is_worked_out, keeps_members, shows_unhidden,
-  stay_measured,
-}
+import ./sound { are_seen_across, is_sound, is_worked_out, shows_unhidden }
 
 // Measures `root` and all that it shows, whether or not it's hidden itself.
 pub fn measure(edit nodes: Nodes, root: NodeId, measure_content: fn(u64) -> Extent)
@@ -82,7 +80,7 @@ pub fn children(nodes: Nodes, node: Node) -> List<Child> {
 proof fn stays_sound(before: Nodes, after: Nodes, id: NodeId) {
   require is_sound(before)
     and are_same_dialog(before, after)
-    and sound.differ_only_at(before, after, id)
+    and compare.differ_only_at(before, after, id)
   require before.at(id).inner_widths is none and after.at(id).fit is none
   require is_worked_out(after.at(id))
     and shows_unhidden(before, after.at(id))

@@ -1,5 +1,6 @@
 // Breaks a row into lines.
 
+import ./line { natural_along }
 import ./share { Item }
 
 // The items from `start` up to but not including `end`.
@@ -59,7 +60,7 @@ fn line_from(items: [Item], start: Size, space: Int, gap: Size) -> Run {
 
   var end = start + 1, used = items[start].limits.natural()
   while end < items.size and used + gap + items[end].limits.natural() <= space {
-    invariant start < end <= items.size and used == natural_width(items[start..end], gap)
+    invariant start < end <= items.size and used == natural_along(items[start..end], gap)
     invariant end == start + 1 or used <= space
 
     used += gap + items[end].limits.natural()
@@ -76,12 +77,8 @@ pub spec fn are_full_lines(items: [Item], lines: [Run], space: Int, gap: Int) ->
 // The line isn't empty, it's only too wide if it has one item, and the next item wouldn't fit.
 spec fn is_full_line(items: [Item], run: Run, space: Int, gap: Int) -> Bool {
   run.start < run.end <= items.size
-    and (run.end == run.start + 1 or natural_width(items[run.start..run.end], gap) <= space)
-    and (run.end == items.size or natural_width(items[run.start..run.end + 1], gap) > space)
-}
-
-spec fn natural_width(items: [Item], gap: Int) -> Int {
-  items.sum(item => item.limits.natural()) + (items.size - 1) * gap
+    and (run.end == run.start + 1 or natural_along(items[run.start..run.end], gap) <= space)
+    and (run.end == items.size or natural_along(items[run.start..run.end + 1], gap) > space)
 }
 
 pub proof fn is_on_a_line(lines: [Run], count: Int, index: Int) {

@@ -8,7 +8,7 @@ proof fn stays_sound(before: Nodes, after: Nodes, id: NodeId, width: Int) {
 
   require is_sound(before)
     and are_same_dialog(before, after)
-    and sound.differ_only_at(before, after, id)
+    and compare.differ_only_at(before, after, id)
   require after.at(id).group_width == width
     and identical(after.at(id), Node { ..member, group_width: after.at(id).group_width })
   require member.style.is_member()

@@ -120,7 +120,7 @@ proof fn stays_queued(
   spec was_pending = waiting + [(id, fit.width, fit.needs_text)]
   spec now_started = started + [(id, fit)]
 
-  require are_same_dialog(before, after) and sound.differ_only_at(before, after, id)
+  require are_same_dialog(before, after) and compare.differ_only_at(before, after, id)
   require identical(after.at(id), Node { ..before.at(id), fit: none })
   require nesting.are_linked(after) and is_root(after, root) and sound.shows_children(after.at(id))
   require are_queued(before, root, width, was_pending, started)
@@ -172,7 +172,7 @@ proof fn stays_sound(before: Nodes, after: Nodes, id: NodeId) {
   require after.at(id).holds_hidden == before.at(id).holds_hidden
   require after.at(id).unhidden == before.at(id).unhidden
   require after.at(id).group_width == before.at(id).group_width
-  require sound.differ_only_at(before, after, id)
+  require compare.differ_only_at(before, after, id)
   require is_worked_out(after.at(id)) and is_up_to_date(after, id)
   claim is_sound(after)
 }
