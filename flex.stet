@@ -11,8 +11,10 @@ import ./src/heights
 import ./src/hidden
 import ./src/line { Extent }
 import ./src/members { has_member, is_in_member }
-import ./src/nesting { ancestor, has_all_inside, is_root }
-import ./src/node { BoxId, Node, NodeId, Nodes, invalidate, remove_subtree, subtree }
+import ./src/nesting { ancestor, is_root }
+import ./src/node {
+  BoxId, Node, NodeId, Nodes, any_enclosing, everything_in, invalidate, remove_subtree,
+}
 import ./src/outline { Part, is_outline }
 import ./src/place { Overflow, Placed, Rect, place }
 import ./src/placement { Placement, show }
@@ -136,9 +138,7 @@ export fn Tree.content_changed(edit self, box: BoxId) fails Problem {
     }
   }
 
-  outer = @find(box)
-  changed = subtree(@nodes, outer, (_, _) => true)
-  proof has_all_inside(@nodes, changed, outer)
+  changed = everything_in(@nodes, @find(box))
   for at, id in changed {
     invariant is_sound(@nodes) and are_same_dialog(old @nodes, @nodes)
     invariant adds_no_answers(old @nodes, @nodes)
@@ -163,8 +163,8 @@ export fn Tree.move(edit self, box: BoxId, parent: BoxId, position: Int) fails P
   if id == @root_id { fail :is_root }
 
   // Unless the new parent is in the box or in a member, one walk to the root is enough.
-  is_enclosed = @is_within(parent_id, at => at == id or @nodes.at(at).style.is_member())
-  if is_enclosed and @is_within(parent_id, at => at == id) { fail :inside_itself }
+  is_enclosed = any_enclosing(@nodes, parent_id, (at, node) => at == id or node.style.is_member())
+  if is_enclosed and any_enclosing(@nodes, parent_id, (at, _) => at == id) { fail :inside_itself }
   if not 0 <= position <= @nodes.at(parent_id).children.count(child => child != id) {
     fail :bad_position
   }
@@ -394,12 +394,6 @@ fn Tree.find_parent(self, box: BoxId) -> NodeId fails Problem {
   id = @find(box)
   if @nodes.at(id).content is not none { fail :is_content }
   id
-}
-
-fn Tree.is_within(self, id: NodeId, is_outer: fn(NodeId) -> Bool) -> Bool {
-  var at = id
-  while not is_outer(at) { at = @nodes.at(at).parent else return false }
-  true
 }
 
 fn Tree.add(edit self, parent: BoxId, take node: Node) -> BoxId fails Problem {

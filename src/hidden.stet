@@ -9,8 +9,8 @@ import ./answers { has_true_widths, have_same_heights, keeps_known_widths }
 import ./compare { are_same_dialog, stay_measured }
 import ./content { LayoutProblem }
 import ./line { Extent }
-import ./nesting { has_all_inside, is_root, is_within }
-import ./node { NodeId, Nodes, subtree }
+import ./nesting { is_root, is_within }
+import ./node { NodeId, Nodes, everything_in }
 import ./outline { Part, is_outline, is_part }
 import ./sound { is_sound }
 import ./widths
@@ -70,9 +70,7 @@ fn find_members(nodes: Nodes, root: NodeId, parts: [Part]) -> List<NodeId> {
     }
   }
 
-  boxes = subtree(nodes, root, (_, _) => true)
-  proof has_all_inside(nodes, boxes, root)
-  boxes
+  everything_in(nodes, root)
     .filter(id => groups.has(nodes.at(id).style.width_group) and not shown.has(id))
     .sorted_by(id => id.number())
 }

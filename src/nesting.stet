@@ -85,6 +85,17 @@ pub proof fn step_out(nodes: Nodes, id: NodeId, outer: NodeId) {
   }
 }
 
+// `step_out`, for every outer box at once.
+pub proof fn look_outward(nodes: Nodes, id: NodeId) {
+  require nodes.has(id)
+  claim every outer: NodeId {
+    is_within(nodes, id, outer)
+      == (id == outer or (nodes.at(id).parent is some(parent) and is_within(nodes, parent, outer)))
+  } by {
+    step_out(nodes, id, outer)
+  }
+}
+
 // A list that has a box, and the children of each box in it, has everything inside that box.
 pub proof fn has_all_inside(nodes: Nodes, ids: [NodeId], outer: NodeId) {
   require are_linked(nodes) and ids.has(outer) and has_children(nodes, ids)

@@ -182,6 +182,37 @@ pub fn subtree(nodes: Nodes, root: NodeId, is_wanted: fn(NodeId, Node) -> Bool) 
   found
 }
 
+// Returns a box and everything inside it, hidden or not.
+pub fn everything_in(nodes: Nodes, outer: NodeId) -> List<NodeId> {
+  proved require are_linked(nodes)
+  claim every id: NodeId { result.has(id) == is_within(nodes, id, outer) }
+
+  boxes = subtree(nodes, outer, (_, _) => true)
+  proof nesting.has_all_inside(nodes, boxes, outer)
+  boxes
+}
+
+// Returns true if the box, or one around it, is wanted.
+pub fn any_enclosing(nodes: Nodes, id: NodeId, is_wanted: fn(NodeId, Node) -> Bool) -> Bool {
+  claim result == any outer: NodeId {
+    nodes.has(outer) and is_within(nodes, id, outer) and is_wanted(outer, nodes.at(outer))
+  }
+
+  var at = id
+  loop {
+    invariant every outer: NodeId {
+      if nodes.has(outer) and is_wanted(outer, nodes.at(outer)) {
+        is_within(nodes, id, outer) == is_within(nodes, at, outer)
+      }
+    }
+
+    node = nodes.at(at)
+    proof nesting.look_outward(nodes, at)
+    if is_wanted(at, node) { return true }
+    at = node.parent else return false
+  }
+}
+
 // Removes a box that has no parent, and everything inside it.
 pub fn remove_subtree(edit nodes: Nodes, id: NodeId) {
   spec before = old nodes
@@ -196,7 +227,7 @@ pub fn remove_subtree(edit nodes: Nodes, id: NodeId) {
     }
   }
 
-  doomed = subtree(nodes, id, (_, _) => true)
+  doomed = everything_in(nodes, id)
   prove every each in doomed {
     each == id or (nodes.at(each).parent is some(outer) and doomed.has(outer))
   }
