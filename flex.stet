@@ -1,5 +1,7 @@
 // Lays out nested rows and columns of boxes, for a program that draws its own dialogs.
 
+part src/tree_claims, src/tree_steps
+
 import idmap { IdMap }
 import ./src/answers {
   adds_no_answers, has_no_answers, has_true_heights, has_true_widths, have_same_heights,
@@ -19,9 +21,9 @@ import ./src/outline { Part, is_outline }
 import ./src/place { Overflow, Placed, Rect, place }
 import ./src/placement { Placement, show }
 import ./src/rules { keep_groups, keeps_hiding, keeps_rules }
-import ./src/sizes { least_length }
+import ./src/sizes { root_length }
 import ./src/sound { is_sound }
-import ./src/style { Sizing, Style, is_in_range }
+import ./src/style { Style, is_in_range }
 import ./src/widths
 
 // Why an edit was refused. The tree is then as it was.
@@ -295,141 +297,4 @@ export fn Tree.layout(
     min_width,
     min_height: down.min,
   }
-}
-
-spec fn Tree.node_of(self, box: BoxId) -> Node? { @nodes.get(try box.node_id()) }
-
-spec fn Tree.can_be_parent(self, box: BoxId, child: Style) -> Bool {
-  id = box.node_id() else return false
-  @node_of(box) is some(node)
-    and node.content is none
-    and not (child.width_group != 0 and members.any_around(@nodes, id))
-}
-
-spec fn Tree.can_have_style(self, box: BoxId, style: Style) -> Bool {
-  id = box.node_id() else return false
-  node = @node_of(box) else return false
-  if style.hidden and id == @root_id { return false }
-  if style.width_group != 0 and node.style.width_group == 0 {
-    id != @root_id and not members.any_around(@nodes, id) and not members.any_inside(@nodes, id)
-  }
-}
-
-// The box is new, and is the last child of `parent`.
-spec fn Tree.has_added(
-  self,
-  before: Tree,
-  box: BoxId,
-  parent: BoxId,
-  style: Style,
-  widget: u64?,
-) -> Bool {
-  id = box.node_id() else return false
-  siblings = before.node_of(parent)?.children else return false
-  before.node_of(box) is none
-    and @node_of(box) is some(node)
-    and node.style == style
-    and node.content?.widget == widget
-    and @node_of(parent) is some(outer)
-    and outer.children == siblings + [id]
-}
-
-// That's the root's minimum now, or it may be less if there are groups, which can be narrower.
-spec fn Tree.is_min_width(self, width: Int) -> Bool {
-  root = @root_placement(0, 0)
-  width == root.width or (root.node.holds_members and width < root.width)
-}
-
-spec fn Tree.is_planned(self, window: Int?, min_width: Int) -> Bool {
-  is_outline(@nodes, @root_id, @planned_from)
-    and hidden.are_hidden_members(@nodes, @root_id, @planned_from, @planned_hidden)
-    and groups.is_settled(@nodes, @planned_from, @planned_hidden, window, min_width)
-}
-
-// These let proved.stet speak of a tree's private fields.
-pub spec fn Tree.all_nodes(self) -> Nodes { @nodes }
-pub spec fn Tree.root_node(self) -> NodeId { @root_id }
-pub spec fn Tree.parts(self) -> [Part] { @planned_from }
-pub spec fn Tree.hidden_members(self) -> [Part] { @planned_hidden }
-
-// Returns where a root that has been fitted goes in a window.
-pub spec fn Tree.root_placement(self, width: Int?, height: Int?) -> Placement {
-  node = @nodes.get(@root_id) else Node { style: Style {} }
-  padding = node.style.padding
-  nothing = Extent { min: 0, natural: 0 }
-  Placement {
-    id: @root_id,
-    node,
-    x: 0,
-    y: 0,
-    width: root_length(
-      width,
-      node.style.width,
-      padding.left + padding.right,
-      node.inner_widths else nothing,
-    ),
-    height: root_length(
-      height,
-      node.style.height,
-      padding.top + padding.bottom,
-      node.fit?.heights else nothing,
-    ),
-  }
-}
-
-spec fn root_length(window: Int?, sizing: Sizing, padding: Int, inner: Extent) -> Int {
-  wanted = window else (sizing.preferred else (padding + inner.natural))
-  max(min(wanted, sizing.max else wanted), least_length(sizing, padding, inner))
-}
-
-fn excess(length: Int, window: Int?) -> Int { max(length - (window else length), 0) }
-
-fn Tree.find(self, box: BoxId) -> NodeId fails Problem {
-  id = box.node_id() else fail :no_such_box
-  if not @nodes.has(id) { fail :no_such_box }
-  id
-}
-
-fn Tree.find_parent(self, box: BoxId) -> NodeId fails Problem {
-  id = @find(box)
-  if @nodes.at(id).content is not none { fail :is_content }
-  id
-}
-
-fn Tree.add(edit self, parent: BoxId, take node: Node) -> BoxId fails Problem {
-  proved require node.parent is none and node.children.is_empty()
-  proved require node.inner_widths is none and node.group_width is none and node.fit is none
-  proved require node.content?.known_widths is none and node.content?.known_height is none
-
-  parent_id = @find_parent(parent)
-  if not node.style.is_valid() { fail :bad_style }
-  if node.style.is_member() and is_in_member(@nodes, parent_id) { fail :misplaced_member }
-
-  id = @nodes.add(node)
-  @attach(id, parent_id, @nodes.at(parent_id).children.size)
-  BoxId(id)
-}
-
-fn Tree.attach(edit self, id: NodeId, parent: NodeId, position: Int) {
-  proved require @nodes.has(id) and @nodes.at(id).parent is none and id != @root_id
-  proved require @nodes.has(parent) and @nodes.at(parent).content is none
-
-  invalidate(edit @nodes, parent)
-  @nodes.at(id).parent = parent
-  @nodes.at(parent).children.insert(position, id)
-}
-
-fn Tree.detach(edit self, id: NodeId) {
-  claim @nodes.has(id) and @nodes.at(id).parent is none and @root_id == old @root_id
-  claim every other: NodeId {
-    @nodes.has(other) == (old @nodes).has(other)
-      and if @nodes.has(other) {
-        identical(@nodes.at(other).content, (old @nodes).at(other).content)
-      }
-  }
-
-  parent = @nodes.at(id).parent else panic("only the root has no parent")
-  invalidate(edit @nodes, parent)
-  @nodes.at(id).parent = none
-  @nodes.at(parent).children.retain(child => child != id)
 }

@@ -28,3 +28,9 @@ pub spec fn natural_height(node: Node) -> Int {
   preferred = sizing.preferred else (padding + inner.natural)
   max(min(preferred, sizing.max else preferred), least_length(sizing, padding, inner))
 }
+
+// Returns the root's width or height in a window. With no window, that's its natural one.
+pub spec fn root_length(window: Int?, sizing: Sizing, padding: Int, inner: Extent) -> Int {
+  wanted = window else (sizing.preferred else (padding + inner.natural))
+  max(min(wanted, sizing.max else wanted), least_length(sizing, padding, inner))
+}
