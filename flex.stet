@@ -1,6 +1,6 @@
 // Lays out nested rows and columns of boxes, for a program that draws its own dialogs.
 
-part src/tree_claims, src/tree_steps
+part src/tree_claims, src/tree_steps, src/proofs/flex
 
 import idmap { IdMap }
 import ./src/answers {
@@ -59,9 +59,9 @@ pub data Layout {
 pub type Tree {
   nodes: Nodes,
   root_id: NodeId,
-  // What the last layout chose its groups' widths from.
-  planned_from: ProofOnly<List<Part>> = proof_only([]),
-  planned_hidden: ProofOnly<List<Part>> = proof_only([]),
+  // What the groups' widths were last chosen from.
+  parts: ProofOnly<List<Part>> = proof_only([]),
+  hidden_members: ProofOnly<List<Part>> = proof_only([]),
 }
   claim is_sound(@nodes) and is_root(@nodes, @root_id) and not @nodes.at(@root_id).style.is_member()
   claim not @nodes.at(@root_id).style.hidden
@@ -201,10 +201,7 @@ export fn Tree.widths(edit self, measure_widths: fn(widget: u64) -> Extent) -> E
     @is_min_width(result.min) and result.natural == @root_placement(none, none).width
   }
 
-  widths.measure(edit @nodes, @root_id, measure_widths)
-  parts = outline.parts_of(@nodes, @root_id)
-  hidden_members = hidden.measure_members(edit @nodes, @root_id, parts, measure_widths)
-  min_width = groups.settle(edit @nodes, @root_id, parts, hidden_members, none, measure_widths)
+  min_width = @settle_widths(none, measure_widths)
   Extent { min: min_width, natural: @nodes.at(@root_id).width_limits().natural() }
 }
 
@@ -259,14 +256,8 @@ export fn Tree.layout(
 
   if not (is_in_range(width else 0) and is_in_range(height else 0)) { fail :bad_size }
 
-  widths.measure(edit @nodes, @root_id, measure_widths)
-  parts = outline.parts_of(@nodes, @root_id)
-  hidden_members = hidden.measure_members(edit @nodes, @root_id, parts, measure_widths)
-  spec measured = @nodes
-  min_width = groups.settle(edit @nodes, @root_id, parts, hidden_members, width, measure_widths)
-  spec settled = @nodes
-  @planned_from = proof_only(parts)
-  @planned_hidden = proof_only(hidden_members)
+  min_width = @settle_widths(width, measure_widths)
+  spec settled = self
   across = @nodes.at(@root_id).width_limits()
   root_width = across.nearest(width else across.preferred)
 
@@ -275,21 +266,7 @@ export fn Tree.layout(
   root_height = down.nearest(height else down.preferred)
 
   boxes = place(@nodes, @root_id, Rect { x: 0, y: 0, width: root_width, height: root_height })
-  proof {
-    outline.twins_share_an_outline(@nodes, measured, @root_id, parts)
-    hidden.twins_share_members(@nodes, measured, @root_id, parts, hidden_members)
-    outline.outline_starts_at_root(@nodes, @root_id, parts)
-    rules.nothing_hidden_is_listed(@nodes, @root_placement(width, height))
-    groups.stays_settled(settled, @nodes, parts, hidden_members, width, min_width)
-    groups.members_share_widths(
-      @nodes,
-      parts,
-      hidden_members,
-      width,
-      min_width,
-      @root_placement(width, height),
-    )
-  }
+  proof keeps_groups_and_hiding(settled, self, width, height, min_width)
 
   Layout {
     boxes,

@@ -32,12 +32,7 @@ pub fn settle(
   claim have_same_heights(old nodes, nodes) and keeps_known_widths(old nodes, nodes)
   claim if has_true_widths(old nodes, measure_content) { has_true_widths(nodes, measure_content) }
   claim if succeeds { is_settled(nodes, parts, hidden, window, result) }
-  claim if succeeds {
-    nodes.at(root).inner_widths is some(inner) and {
-      now = own_minimum(nodes.at(root).style, inner)
-      now == result or (nodes.at(root).holds_members and result < now <= (window else now))
-    }
-  }
+  claim if succeeds { needs_at_least(nodes.at(root), window, result) }
 
   proof outline.outline_starts_at_root(nodes, root, parts)
   if parts.is_empty() { return nodes.at(root).width_limits().min }
@@ -109,6 +104,13 @@ fn give_width(edit nodes: Nodes, id: NodeId, width: Int) {
   spec before = nodes
   nodes.at(id).group_width = width
   proof stays_sound(before, nodes, id, width)
+}
+
+// The root needs `min_width`, or else its groups have widened, and it still fits the window.
+pub spec fn needs_at_least(root: Node, window: Int?, min_width: Int) -> Bool {
+  inner = root.inner_widths else return false
+  now = own_minimum(root.style, inner)
+  now == min_width or (root.holds_members and min_width < now <= (window else now))
 }
 
 // The members have the widths that are planned for this window, and `min_width` is that plan's.

@@ -46,16 +46,20 @@ spec fn Tree.is_min_width(self, width: Int) -> Bool {
 }
 
 spec fn Tree.is_planned(self, window: Int?, min_width: Int) -> Bool {
-  is_outline(@nodes, @root_id, @planned_from)
-    and hidden.are_hidden_members(@nodes, @root_id, @planned_from, @planned_hidden)
-    and groups.is_settled(@nodes, @planned_from, @planned_hidden, window, min_width)
+  @has_outline() and groups.is_settled(@nodes, @parts, @hidden_members, window, min_width)
+}
+
+// `parts` and `hidden_members` are those of the dialog as it is now.
+spec fn Tree.has_outline(self) -> Bool {
+  is_outline(@nodes, @root_id, @parts)
+    and hidden.are_hidden_members(@nodes, @root_id, @parts, @hidden_members)
 }
 
 // These let proved.stet speak of a tree's private fields.
 pub spec fn Tree.all_nodes(self) -> Nodes { @nodes }
 pub spec fn Tree.root_node(self) -> NodeId { @root_id }
-pub spec fn Tree.parts(self) -> [Part] { @planned_from }
-pub spec fn Tree.hidden_members(self) -> [Part] { @planned_hidden }
+pub spec fn Tree.parts(self) -> [Part] { @parts }
+pub spec fn Tree.hidden_members(self) -> [Part] { @hidden_members }
 
 // Returns where a root that has been fitted goes in a window.
 pub spec fn Tree.root_placement(self, width: Int?, height: Int?) -> Placement {

@@ -2,6 +2,29 @@
 
 part of flex
 
+// Works out how wide each box has to be and would like to be, once the groups have their widths for
+// this window. Returns the root's minimum width with every group at its least.
+fn Tree.settle_widths(edit self, window: Int?, measure_widths: fn(u64) -> Extent) -> Int
+    fails LayoutProblem {
+  claim are_same_dialog(old @nodes, @nodes) and @root_id == old @root_id
+  claim have_same_heights(old @nodes, @nodes)
+  claim if has_true_widths(old @nodes, measure_widths) { has_true_widths(@nodes, measure_widths) }
+  claim if succeeds {
+    @is_planned(window, result) and groups.needs_at_least(@nodes.at(@root_id), window, result)
+  }
+
+  widths.measure(edit @nodes, @root_id, measure_widths)
+  parts = outline.parts_of(@nodes, @root_id)
+  hidden_members = hidden.measure_members(edit @nodes, @root_id, parts, measure_widths)
+  @parts = proof_only(parts)
+  @hidden_members = proof_only(hidden_members)
+
+  spec measured = self
+  min_width = groups.settle(edit @nodes, @root_id, parts, hidden_members, window, measure_widths)
+  proof keeps_outline(measured, self)
+  min_width
+}
+
 fn excess(length: Int, window: Int?) -> Int { max(length - (window else length), 0) }
 
 fn Tree.find(self, box: BoxId) -> NodeId fails Problem {
