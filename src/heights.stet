@@ -4,6 +4,7 @@ part proofs/heights
 
 import ./answers { has_true_heights, have_same_answers, have_same_widths }
 import ./arrange
+import ./baselines
 import ./child { Child }
 import ./compare { are_same_dialog, keeps_members }
 import ./content { Height, LayoutProblem }
@@ -75,12 +76,15 @@ pub fn measure(edit nodes: Nodes, root: NodeId, width: Int, measure_content: fn(
       Height { height, baseline } = content.height_at(room, measure_content)
       fit.heights = Extent { min: height, natural: height }
       fit.first_text = baseline.map(offset => FirstText.own(offset))
+      prove sound.is_fitted_to_content(nodes.at(id), fit)
     } else {
       fit_children(nodes, nodes.at(id), edit fit)
     }
 
+    spec finished = fit
     nodes.at(id).fit = fit
     nodes.at(id).fitted_from = proof_only(children)
+    proof is_finished(before.at(id), nodes.at(id), finished)
     proof stays_sound(before, nodes, id)
   }
 }
@@ -110,6 +114,7 @@ fn fit_children(nodes: Nodes, node: Node, edit fit: Fit) {
   fit.children = node.shown().map(id => fitted_child(nodes, node, id))
   fit.heights = arrange.heights(node.style, fit.children, fit.across.lines)
   fit.holds_view = node.shown().any(id => nodes.at(id).is_view_or_frame())
+  proof finds_views(nodes, node)
 
   if not fit.needs_text { return }
   index = child_with_text(nodes, node, fit) else return

@@ -200,12 +200,6 @@ pub fn any_enclosing(nodes: Nodes, id: NodeId, is_wanted: fn(NodeId, Node) -> Bo
 
   var at = id
   loop {
-    invariant every outer: NodeId {
-      if nodes.has(outer) and is_wanted(outer, nodes.at(outer)) {
-        is_within(nodes, id, outer) == is_within(nodes, at, outer)
-      }
-    }
-
     node = nodes.at(at)
     proof nesting.look_outward(nodes, at)
     if is_wanted(at, node) { return true }

@@ -180,7 +180,7 @@ pub spec fn is_asked_for_text(child: Style, parent: Style, parent_fit: Fit) -> B
 }
 
 // The fit has the caller's answer for the room that the content has now.
-spec fn is_fitted_to_content(node: Node, fit: Fit) -> Bool {
+pub spec fn is_fitted_to_content(node: Node, fit: Fit) -> Bool {
   known = node.content?.known_height else return false
   inner = node.inner_widths else return false
   known.width == max(fit.width - node.style.padding.left - node.style.padding.right, inner.min)

@@ -164,6 +164,36 @@ proof fn children_are_fitted(
   prove is_started(nodes, id, fit, [], earlier + [(id, fit)])
 }
 
+// A box holds a view just if one of its children is a view, or remembers that it holds one.
+proof fn finds_views(nodes: Nodes, node: Node) {
+  require is_sound(nodes)
+  require every id in node.shown() { nodes.has(id) and nodes.at(id).fit is not none }
+  claim baselines.any_view_in(node.shown().map(id => nodes.at(id)))
+    == any id in node.shown() { nodes.at(id).is_view_or_frame() }
+
+  prove every id in node.shown() {
+    nodes.at(id).is_view_or_frame() == baselines.is_view_or_frame(nodes.at(id))
+  }
+}
+
+// A box's widths are still worked out once it has been given its fit.
+proof fn is_finished(before: Node, after: Node, fit: Fit) {
+  require is_worked_out(before) and is_divided(before, fit) and after.fit == fit
+  require identical(after, Node {
+    ..before,
+    content: after.content,
+    fit: after.fit,
+    fitted_from: after.fitted_from,
+  })
+
+  require (after.content is none) == (before.content is none)
+  require after.content?.known_widths == before.content?.known_widths
+  require are_fitted_for(after.fitted_from, after.style, fit)
+  require after.content is none or sound.is_fitted_to_content(after, fit)
+  require after.content is not none or is_fitted_to(after.style, fit, after.fitted_from)
+  claim is_worked_out(after)
+}
+
 // Nothing relies on a box that has no fit, apart from its widths. So it can be given one.
 proof fn stays_sound(before: Nodes, after: Nodes, id: NodeId) {
   require is_sound(before) and are_same_dialog(before, after) and before.has(id) and after.has(id)
