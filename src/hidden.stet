@@ -36,6 +36,8 @@ pub fn measure_members(
   ids = find_members(nodes, root, parts)
   for id in ids {
     invariant is_sound(nodes) and are_same_dialog(old nodes, nodes)
+
+    // Measuring one member forgets no answer. The prover can find this, but only slowly.
     invariant have_same_heights(old nodes, nodes) and keeps_known_widths(old nodes, nodes)
 
     proof nesting.stays_under_root(old nodes, nodes, id, root)

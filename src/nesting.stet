@@ -138,8 +138,10 @@ pub proof fn child_is_smaller(nodes: Nodes, parent: NodeId, child: NodeId) {
     is_within_parent(nodes, parent, child, id)
   }
 
-  // The parent counts itself, and its child doesn't count it.
+  // The parent counts itself.
   step_out(nodes, parent, parent)
+
+  // Its child doesn't count it.
   step_out(nodes, parent, child)
 }
 

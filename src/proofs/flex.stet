@@ -40,8 +40,9 @@ proof fn keeps_groups_and_hiding(
   claim every box in root.all() { keeps_hiding(tree.nodes, box) }
 
   keeps_outline(settled, tree)
-  outline.outline_starts_at_root(tree.nodes, tree.root_id, tree.parts)
   rules.nothing_hidden_is_listed(tree.nodes, root)
+
+  // The height pass leaves the members' widths alone, so they're still the planned ones.
   groups.stays_settled(settled.nodes, tree.nodes, tree.parts, tree.hidden_members, width, min_width)
   groups.members_share_widths(tree.nodes, tree.parts, tree.hidden_members, width, min_width, root)
 }

@@ -170,10 +170,6 @@ proof fn finds_views(nodes: Nodes, node: Node) {
   require every id in node.shown() { nodes.has(id) and nodes.at(id).fit is not none }
   claim baselines.any_view_in(node.shown().map(id => nodes.at(id)))
     == any id in node.shown() { nodes.at(id).is_view_or_frame() }
-
-  prove every id in node.shown() {
-    nodes.at(id).is_view_or_frame() == baselines.is_view_or_frame(nodes.at(id))
-  }
 }
 
 // A box's widths are still worked out once it has been given its fit.
